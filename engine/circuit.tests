@@ -1,0 +1,35 @@
+fn circuit_of(modules: List<(Text, Module)>) -> Circuit {
+  Circuit.new(Patch { modules: Map.of_pairs(modules) })
+}
+
+test "a signal is as slow as its inputs allow" {
+  circuit = circuit_of([
+    ("screen", :combine(:add, :wire("shade"), :wire("x"))),
+    ("x", :ramp(:across)),
+    ("y", :ramp(:down)),
+    ("gray", :mix(:level(0), :level(200), :level(100))),
+    ("shade", :combine(:multiply, :wire("y"), :wire("gray"))),
+    ("parts", :rgb(:wire("x"), :wire("y"), :wire("gray"))),
+    ("part", :channel(:green, :wire("parts"))),
+  ])
+
+  expect circuit.rate("gray") == :frame
+  expect circuit.rate("y") == :line and circuit.rate("shade") == :line
+  expect circuit.rate("x") == :pixel and circuit.rate("screen") == :pixel
+  expect circuit.rate("parts") == :pixel and circuit.rate("part") == :line
+  expect circuit.rate("missing") is none
+}
+
+test "bad wiring is refused" {
+  expect circuit_of([]) fails :no_screen
+  expect circuit_of([("screen", :pass(:wire("x")))]) fails :unknown_module("x")
+  expect circuit_of([("screen", :pass(:wire("screen")))]) fails :loop_without_delay(["screen"])
+}
+
+test "a loop is refused even if the screen doesn't show it" {
+  expect circuit_of([
+    ("screen", :ramp(:down)),
+    ("a", :combine(:add, :level(1), :wire("b"))),
+    ("b", :mix(:wire("screen"), :level(0), :wire("a"))),
+  ]) fails :loop_without_delay(["a", "b"])
+}

@@ -1,0 +1,92 @@
+// A patch as a graph of one-byte signals, each of which knows how often it has to be worked out.
+
+import ../patch { Axis, Operation, Rate }
+
+// A signal's place in its graph. It only reads signals that have lower ids.
+pub type Id = Size
+
+// What a signal changes with, apart from the frame. One that changes across a line, but is the
+// same on every line, is in the column stage, and only one line of it is worked out in a frame.
+pub table Stage | rate: Rate {
+  frame         | :frame
+  line          | :line
+  column        | :pixel
+  pixel         | :pixel
+}
+
+// Returns the stage of a signal that's made from two others.
+pub table join(a: Stage, b: Stage) -> Stage {
+  :frame  | _       => b
+  _       | :frame  => a
+  :line   | :line   => :line
+  :column | :column => :column
+  _       | _       => :pixel
+}
+
+spec fn changes_across(stage: Stage) -> Bool { stage is :column | :pixel }
+spec fn changes_down(stage: Stage) -> Bool { stage is :line | :pixel }
+
+// The result is never too slow to follow its inputs, and never faster than it has to be.
+claim every a: Stage, b: Stage {
+  changes_across(join(a, b)) == (changes_across(a) or changes_across(b))
+    and changes_down(join(a, b)) == (changes_down(a) or changes_down(b))
+}
+
+pub type Node =
+  | level(u8)
+  | ramp(Axis)
+  | combine(Operation, Id, Id)
+  | mix(Id, Id, amount: Id)
+  | spread(Id)  // a slower signal's byte, repeated to fill a row
+
+pub data Signal { node: Node, stage: Stage }
+
+// Equal signals are stored once, so a gray costs a third of what a color does.
+pub type Graph { pub readonly signals: List<Signal> = [], ids: Map<Signal, Id> = Map() }
+
+pub fn Graph.new() -> Graph { Graph {} }
+
+pub fn Graph.stage(self, id: Id) -> Stage { @signals[id].stage }
+
+pub fn Graph.level(edit self, level: u8) -> Id { @add(:level(level), :frame) }
+
+pub fn Graph.ramp(edit self, axis: Axis) -> Id { @add(:ramp(axis), stage_along(axis)) }
+
+pub fn Graph.combine(edit self, operation: Operation, a: Id, b: Id) -> Id {
+  stage = join(@stage(a), @stage(b))
+  node = Node.combine(operation, @row_for(stage, a), @row_for(stage, b))
+  @add(node, stage)
+}
+
+pub fn Graph.mix(edit self, a: Id, b: Id, amount: Id) -> Id {
+  stage = join(join(@stage(a), @stage(b)), @stage(amount))
+  node = Node.mix(@row_for(stage, a), @row_for(stage, b), @row_for(stage, amount))
+  @add(node, stage)
+}
+
+// Returns a signal in the shape of row that a stage works on. That's a byte for each line in the
+// line stage, and a byte for each pixel of one line in the column and pixel stages.
+pub fn Graph.row_for(edit self, reader: Stage, id: Id) -> Id {
+  match (@stage(id), reader) {
+    (:frame, :line) => @add(:spread(id), :line)
+    (:frame, :column | :pixel) => @add(:spread(id), :column)
+    (:line, :pixel) => @add(:spread(id), :pixel)
+    else => id
+  }
+}
+
+fn Graph.add(edit self, node: Node, stage: Stage) -> Id {
+  signal = Signal { node, stage }
+  if @ids.get(signal) is some(id) { return id }
+
+  id = @signals.size
+  @ids[signal] = id
+  @signals.push(signal)
+  id
+}
+
+table stage_along(axis: Axis) -> Stage {
+  :across           => :column
+  :down             => :line
+  :radius or :angle => :pixel
+}
