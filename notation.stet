@@ -1,0 +1,89 @@
+// Reads a patch from text, which has a module on each line. README.md describes it.
+
+import ./patch { Axis, Channel, Color, Input, Module, Operation, Patch }
+
+// The first line is number 1.
+pub data BadLine { line_number: Int, reason: Text }
+
+BadLine is Shown {
+  fn text(self) -> Text { "line {@line_number}: {@reason}" }
+}
+
+// A BadLine that doesn't have its number yet.
+type Mistake { reason: Text }
+
+pub fn parse(text: Str) -> Patch fails BadLine {
+  var patch = Patch { modules: Map() }
+  for index, line in text.lines() {
+    (code, _) = line.cut_text("//")
+    add_line(edit patch, code) catch mistake {
+      fail BadLine { line_number: index + 1, reason: mistake.reason }
+    }
+  }
+
+  patch
+}
+
+fn add_line(edit patch: Patch, line: Str) {
+  if line.is_blank() { return }
+
+  (before, after) = line.cut('=')
+  definition = after else fail Mistake { reason: "expected NAME = MODULE" }
+  name = parse_name(before.trim())
+  if patch.modules.has(name) { fail Mistake { reason: "{name} is already defined" } }
+  patch.modules[name] = parse_module(definition.words().list())
+}
+
+fn parse_module(words: [Str]) -> Module {
+  match words {
+    [] => fail Mistake { reason: "expected a module after =" }
+    [input] => :pass(parse_input(input))
+    ["ramp", axis] =>
+      :ramp(Axis.from_name(axis) else fail expected("across, down, radius or angle", axis))
+    ["mix", a, b, amount] => :mix(parse_input(a), parse_input(b), parse_input(amount))
+    ["rgb", red, green, blue] => :rgb(parse_input(red), parse_input(green), parse_input(blue))
+    [kind, a] if Channel.from_name(kind) is some(channel) => :channel(channel, parse_input(a))
+    [kind, a, b] if Operation.from_name(kind) is some(operation) => {
+      :combine(operation, parse_input(a), parse_input(b))
+    }
+    [kind, ..] => {
+      inputs = (words.size - 1).with_noun("input", "inputs")
+      fail Mistake { reason: "there's no module called {kind} that takes {inputs}" }
+    }
+  }
+}
+
+fn parse_input(word: Str) -> Input {
+  if word.strip_prefix("#") is some(digits) {
+    return :color(parse_color(digits) else fail expected("a color such as #ff8000", word))
+  }
+
+  if is_name(word) { :wire(word) } else { :level(parse_level(word)) }
+}
+
+fn parse_color(digits: Str) -> Color? {
+  if digits.size != 6 { return none }
+
+  rgb = try digits.parse_digits(16)
+  Color { red: u8.wrap(rgb >> 16), green: u8.wrap(rgb >> 8), blue: u8.wrap(rgb) }
+}
+
+fn parse_level(word: Str) -> u8 {
+  if word.to_int() is some(number) and u8.of(number) is some(level) { return level }
+  fail expected("a level from 0 to 255", word)
+}
+
+fn parse_name(word: Str) -> Text {
+  if not is_name(word) { fail expected("a name", word) }
+  word
+}
+
+fn is_name(word: Str) -> Bool {
+  word.get(0) is some(first)
+    and first.is_letter()
+    and word.bytes.all(byte => byte.is_letter() or byte.is_digit() or byte == '_')
+}
+
+fn expected(wanted: Str, found: Str) -> Mistake {
+  Mistake { reason: "expected {wanted}, but found \"{found}\"" }
+}

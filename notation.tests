@@ -1,0 +1,31 @@
+fn module_of(definition: Str) -> Module {
+  parse("it = {definition}").modules.get("it") else panic("the line defines it")
+}
+
+fn complaint(text: Str) -> Text {
+  _ = parse(text) catch bad { return bad.text() }
+  "none"
+}
+
+expect module_of("7") == :pass(:level(7))
+expect module_of("#ff8001") == :pass(:color(Color { red: 255, green: 128, blue: 1 }))
+expect module_of("ramp radius") == :ramp(:radius)
+expect module_of("subtract 255 x") == :combine(:subtract, :level(255), :wire("x"))
+expect module_of("mix a b c") == :mix(:wire("a"), :wire("b"), :wire("c"))
+expect module_of("rgb a 0 c") == :rgb(:wire("a"), :level(0), :wire("c"))
+expect module_of("green a_1") == :channel(:green, :wire("a_1"))
+
+expect parse("// a note\r\n\r\n  a=1 // another\r\nb = a").modules.keys() == ["a", "b"]
+
+expect complaint("\nscreen") == "line 2: expected NAME = MODULE"
+expect complaint("a = 1\na = 2") == "line 2: a is already defined"
+expect complaint("a =") == "line 1: expected a module after ="
+expect complaint("1a = 1") == `line 1: expected a name, but found "1a"`
+expect complaint("a = 256") == `line 1: expected a level from 0 to 255, but found "256"`
+expect complaint("a = #fff") == `line 1: expected a color such as #ff8000, but found "#fff"`
+expect complaint("a = add 1") == "line 1: there's no module called add that takes 1 input"
+
+test "any text is read or refused, without a panic" (text: Text) {
+  _ = complaint(text)
+  _ = complaint("a = {text}")
+}
