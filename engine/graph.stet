@@ -39,6 +39,15 @@ pub type Node =
   | mix(Id, Id, amount: Id)
   | spread(Id)  // a slower signal's byte, repeated to fill a row
 
+pub fn Node.inputs(self) -> List<Id> {
+  match self {
+    :level(_) | :ramp(_) => []
+    :spread(a) => [a]
+    :combine(_, a, b) => [a, b]
+    :mix(a, b, amount) => [a, b, amount]
+  }
+}
+
 pub data Signal { node: Node, stage: Stage }
 
 // Equal signals are stored once, so a gray costs a third of what a color does.

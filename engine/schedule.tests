@@ -1,0 +1,40 @@
+import ../notation
+import ./circuit { Circuit }
+
+fn schedule_of(text: Str) -> Schedule {
+  circuit = Circuit.new(notation.parse(text))
+  Schedule.new(circuit.graph.signals, circuit.screen)
+}
+
+test "slow signals add nothing to the inner loop" {
+  schedule = schedule_of("""
+    x = ramp across
+    y = ramp down
+    gain = add 100 20
+    columns = multiply x gain
+    lines = mix y 255 gain
+    screen = difference columns lines
+    """)
+
+  // One step repeats the line's level across a row, and one takes the difference.
+  expect schedule.each_line.size == 2
+}
+
+test "unused and repeated modules cost nothing" {
+  schedule = schedule_of("""
+    r = ramp radius
+    unused = ramp angle
+    a = add r 9
+    b = add r 9
+    screen = rgb a b a
+    """)
+
+  expect schedule.each_line.size == 2
+}
+
+test "a long chain takes turns in two rows" {
+  var text = "m0 = ramp radius\nscreen = m100\n"
+  for n in 0..100 { text.add("m{n + 1} = add m{n} m{n}\n") }
+
+  expect schedule_of(text).row_stages == [:pixel, :pixel]
+}
