@@ -54,3 +54,22 @@ inline fn by_words(edit out: [u8], a: [u8], b: [u8], operate: pure fn(u64, u64) 
     out.store_le64(at, operate(a.load_le64(at), b.load_le64(at)))
   }
 }
+
+pub simd fn ramp(edit out: [u8], positions: [u16]) {
+  require positions.size == out.size
+
+  for x in 0..out.size { out[x] = u8(positions[x] >> 8) }
+}
+
+// Writes four bytes for each pixel: red, green, blue and an alpha of 255.
+pub simd fn interleave(edit rgba: [u8], red: [u8], green: [u8], blue: [u8]) {
+  require green.size == red.size, blue.size == red.size, rgba.size == 4 * red.size
+
+  for x in 0..red.size {
+    rgba.store_le32(4 * x, pack(red[x], green[x], blue[x]) | 0xff00_0000)
+  }
+}
+
+inline fn pack(red: u8, green: u8, blue: u8) -> u32 {
+  u32(red) | (u32(green) << 8) | (u32(blue) << 16)
+}
