@@ -1,6 +1,6 @@
 // Reads a patch from text, which has a module on each line. README.md describes it.
 
-import ./patch { Axis, Channel, Color, Input, Module, Operation, Patch }
+import ./patch { Axis, Channel, Color, Input, Module, Operation, Oscillator, Patch, Setting, Wave }
 
 // The first line is number 1.
 pub data BadLine { line_number: Int, reason: Text }
@@ -30,6 +30,9 @@ fn add_line(edit patch: Patch, line: Str) {
   (before, after) = line.cut('=')
   definition = after else fail Mistake { reason: "expected NAME = MODULE" }
   name = parse_name(before.trim())
+
+  // A wave's name is a whole definition, so it couldn't also stand for a wire.
+  if Wave.from_name(name) is not none { fail Mistake { reason: "{name} is the name of a wave" } }
   if patch.modules.has(name) { fail Mistake { reason: "{name} is already defined" } }
   patch.modules[name] = parse_module(definition.words().list())
 }
@@ -37,6 +40,8 @@ fn add_line(edit patch: Patch, line: Str) {
 fn parse_module(words: [Str]) -> Module {
   match words {
     [] => fail Mistake { reason: "expected a module after =" }
+    [kind, ..] if Wave.from_name(kind) is some(wave) =>
+      :oscillator(parse_oscillator(wave, words[1..]))
     [input] => :pass(parse_input(input))
     ["ramp", axis] =>
       :ramp(Axis.from_name(axis) else fail expected("across, down, radius or angle", axis))
@@ -52,6 +57,45 @@ fn parse_module(words: [Str]) -> Module {
     }
   }
 }
+
+fn parse_oscillator(wave: Wave, words: [Str]) -> Oscillator {
+  var oscillator = Oscillator { wave }
+  for option, value in parse_options(words) {
+    match option {
+      "across" => oscillator.across = parse_setting(value)
+      "down" => oscillator.down = parse_setting(value)
+      "rings" => oscillator.rings = parse_setting(value)
+      "arms" => oscillator.arms = parse_setting(value)
+      "speed" => oscillator.speed = parse_setting(value)
+      "phase" => oscillator.phase = parse_input(value)
+      else => fail expected("across, down, rings, arms, speed or phase", option)
+    }
+  }
+
+  oscillator
+}
+
+fn parse_options(words: [Str]) -> Map<Text, Text> {
+  var options = Map<Text, Text>()
+  for word in words {
+    (option, value) = word.cut('=')
+    if options.has(option) { fail Mistake { reason: "{option} is given twice" } }
+    options[option] = value else fail expected("OPTION=VALUE", word)
+  }
+
+  options
+}
+
+// Reads a number, or a sweep such as depth:0.5..2.
+fn parse_setting(word: Str) -> Setting {
+  (first, rest) = word.cut(':')
+  ends = rest else return :fixed(parse_number(first))
+  (low, high) = ends.cut_text("..")
+  high_end = high else fail expected("CONTROL:LOW..HIGH", word)
+  :swept(parse_input(first), parse_number(low), parse_number(high_end))
+}
+
+fn parse_number(word: Str) -> F64 { word.to_float() else fail expected("a number", word) }
 
 fn parse_input(word: Str) -> Input {
   if word.strip_prefix("#") is some(digits) {

@@ -15,6 +15,13 @@ expect module_of("mix a b c") == :mix(:wire("a"), :wire("b"), :wire("c"))
 expect module_of("rgb a 0 c") == :rgb(:wire("a"), :level(0), :wire("c"))
 expect module_of("green a_1") == :channel(:green, :wire("a_1"))
 
+expect module_of("saw arms=-2.5 speed=k:0..0.1 phase=p") == :oscillator(Oscillator {
+  wave: :saw,
+  arms: :fixed(-2.5),
+  speed: :swept(:wire("k"), 0.0, 0.1),
+  phase: :wire("p"),
+})
+
 expect parse("// a note\r\n\r\n  a=1 // another\r\nb = a").modules.keys() == ["a", "b"]
 
 expect complaint("\nscreen") == "line 2: expected NAME = MODULE"
@@ -24,6 +31,11 @@ expect complaint("1a = 1") == `line 1: expected a name, but found "1a"`
 expect complaint("a = 256") == `line 1: expected a level from 0 to 255, but found "256"`
 expect complaint("a = #fff") == `line 1: expected a color such as #ff8000, but found "#fff"`
 expect complaint("a = add 1") == "line 1: there's no module called add that takes 1 input"
+expect complaint("saw = 1") == "line 1: saw is the name of a wave"
+expect complaint("a = saw down=1 down=2") == "line 1: down is given twice"
+expect complaint("a = saw down") == `line 1: expected OPTION=VALUE, but found "down"`
+expect complaint("a = saw down=k") == `line 1: expected a number, but found "k"`
+expect complaint("a = saw down=k:1") == `line 1: expected CONTROL:LOW..HIGH, but found "k:1"`
 
 test "any text is read or refused, without a panic" (text: Text) {
   _ = complaint(text)

@@ -21,9 +21,32 @@ pub type Channel = red | green | blue
 // clockwise from three o'clock.
 pub type Axis = across | down | radius | angle
 
+// A number that's finer than a level. A swept one goes from `low`, when the brightest channel of
+// its control is 0, to `high` at 255. The control has to be a signal that changes once a frame.
+pub type Setting = fixed(F64) | swept(control: Input, low: F64, high: F64)
+
+// A square starts its cycle at 255, and the others at 0.
+pub type Wave = sine | triangle | saw | square
+
+// The first four settings are how many cycles there are along each axis.
+pub data Oscillator {
+  wave: Wave,
+  across: Setting = :fixed(0.0),
+  down: Setting = :fixed(0.0),
+  rings: Setting = :fixed(0.0),
+  arms: Setting = :fixed(0.0),
+
+  // In cycles for each frame.
+  speed: Setting = :fixed(0.0),
+
+  // This is added to the phase, in 256ths of a cycle. It can be any signal.
+  phase: Input = :level(0),
+}
+
 pub type Module =
   | pass(Input)
   | ramp(Axis)
+  | oscillator(Oscillator)
   | combine(Operation, Input, Input)
   | mix(Input, Input, amount: Input)  // the first where the amount is 0, and the second at 255
   | rgb(Input, Input, Input)          // the first's red, the second's green and the third's blue
@@ -40,6 +63,8 @@ pub type Problem =
   | no_screen
   | unknown_module(Text)
   | loop_without_delay(List<Text>)  // each of these reads the next, and the last reads the first
+  | setting_too_fast(module: Text)
+  | setting_out_of_range(module: Text, low: F64, high: F64)
 
 Problem is Shown {
   fn text(self) -> Text {
@@ -47,6 +72,8 @@ Problem is Shown {
       :no_screen => "no module is named screen"
       :unknown_module(name) => "no module is named {name}"
       :loop_without_delay(names) => "this loop has no delay in it: {names.join(", ")}"
+      :setting_too_fast(name) => "{name} has a setting whose control changes within a frame"
+      :setting_out_of_range(name, low, high) => "{name} has a setting outside {low} to {high}"
     }
   }
 }
@@ -55,8 +82,15 @@ Problem is Shown {
 internal fn Module.live_inputs(self) -> List<Input> {
   match self {
     :ramp(_) => []
+    :oscillator(Oscillator { across, down, rings, arms, speed, phase, .. }) => {
+      controls([across, down, rings, arms, speed]) + [phase]
+    }
     :pass(a) | :channel(_, a) => [a]
     :combine(_, a, b) => [a, b]
     :mix(a, b, c) | :rgb(a, b, c) => [a, b, c]
   }
+}
+
+fn controls(settings: [Setting]) -> List<Input> {
+  settings.filter_map(setting => if setting is :swept(control, _, _) { control } else { none })
 }

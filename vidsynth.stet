@@ -15,6 +15,9 @@ pub type Color = patch.Color
 pub type Channel = patch.Channel
 pub type Axis = patch.Axis
 pub type Operation = patch.Operation
+pub type Oscillator = patch.Oscillator
+pub type Wave = patch.Wave
+pub type Setting = patch.Setting
 pub type Rate = patch.Rate
 pub type Problem = patch.Problem
 pub type BadLine = notation.BadLine

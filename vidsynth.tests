@@ -25,3 +25,46 @@ expect first_reds("screen = ramp angle", 3, 3) == [160, 192, 224, 128, 0, 0, 96,
 expect first_reds("x = ramp across\nscreen = add x x", 4, 1) == [0, 128, 255, 255]
 expect first_reds("x = ramp across\nscreen = subtract 100 x", 4, 1) == [100, 36, 0, 0]
 expect first_reds("x = ramp across\nscreen = compare x 128", 4, 1) == [0, 0, 0, 255]
+
+expect first_reds("screen = saw across=2", 4, 1) == [0, 128, 0, 128]
+expect first_reds("screen = saw down=-1", 1, 4) == [0, 192, 128, 64]
+expect first_reds("screen = square across=1", 4, 1) == [255, 255, 0, 0]
+expect first_reds("screen = triangle across=1", 4, 1) == [0, 128, 255, 127]
+expect first_reds("screen = sine across=1", 8, 1) == [0, 38, 129, 219, 255, 217, 126, 36]
+expect first_reds("x = ramp across\nscreen = saw across=1 phase=x", 4, 1) == [0, 128, 0, 128]
+expect first_reds("screen = saw arms=1", 3, 3) == first_reds("screen = ramp angle", 3, 3)
+expect first_reds("screen = saw rings=1", 3, 3) == first_reds("screen = ramp radius", 3, 3)
+
+// Returns the red of a one-pixel screen in each of its first frames.
+fn levels_over_time(text: Str, frames: Size) -> List<u8> {
+  var synth = synth_of(text)
+  List.filled_by(frames, _ => synth.next_reds()[0])
+}
+
+expect levels_over_time("screen = saw speed=0.25", 5) == [0, 64, 128, 192, 0]
+
+test "a change of speed doesn't make a wave jump" {
+  text = "gate = square speed=0.25\nscreen = saw speed=gate:0..0.125"
+  expect levels_over_time(text, 7) == [0, 32, 64, 64, 64, 96, 128]
+}
+
+test "an oscillator's rate follows its axes and its phase" {
+  synth = synth_of("""
+    pulse = sine speed=0.1
+    bars = sine down=pulse:1..2 phase=pulse
+    stripes = sine across=3
+    screen = sine phase=stripes
+    """)
+
+  expect synth.rate("pulse") == :frame and synth.rate("bars") == :line
+  expect synth.rate("stripes") == :pixel and synth.rate("screen") == :pixel
+}
+
+test "a setting that can't be followed is refused" {
+  expect synth_of("y = ramp down\nscreen = saw across=y:1..2") fails :setting_too_fast("screen")
+  expect synth_of("screen = saw speed=screen:1..2") fails :loop_without_delay(["screen"])
+
+  across = Setting.swept(:level(0), 1.0, each(32_768.0, -1.0e300, F64.infinity(), 0.0 / 0.0))
+  modules = Map<Text, Module>.of_pairs([("screen", :oscillator(Oscillator { wave: :saw, across }))])
+  expect Synth.new(Patch { modules }, 1, 1) fails :setting_out_of_range("screen", _, _)
+}

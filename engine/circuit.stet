@@ -1,11 +1,17 @@
 // Checks a patch's wiring, and turns each of its modules into three signals of a graph.
 
-import ../patch { Input, Module, Patch, Problem, Rate }
-import ./graph { Graph, Id, join }
+import ../patch { Input, Module, Oscillator, Patch, Problem, Rate, Setting }
+import ./graph { Dial, Graph, Id, Phase, join }
 import ./order
 
 // A color's red, green and blue signals.
 pub type Channels = [Id; 3]
+
+// The values that a setting may have.
+type Range { low: F64, high: F64 }
+
+// A setting is kept as a number with 16 bits on each side of the point.
+const any_setting = Range { low: -32_767.0, high: 32_767.0 }
 
 pub type Circuit {
   pub readonly graph: Graph,
@@ -16,7 +22,8 @@ pub type Circuit {
 pub fn Circuit.new(patch: Patch) -> Circuit fails Problem {
   var circuit = Circuit { graph: Graph.new(), screen: [0; 3], outputs: Map() }
   for name in wiring_order(patch) {
-    output = circuit.add(patch.modules.get(name) else panic("the order has the patch's names"))
+    module = patch.modules.get(name) else panic("the order has the patch's names")
+    output = circuit.add(name, module)
     circuit.outputs[name] = output
   }
 
@@ -52,10 +59,11 @@ fn wiring_order(patch: Patch) -> List<Text> fails Problem {
   }
 }
 
-fn Circuit.add(edit self, module: Module) -> Channels fails Problem {
+fn Circuit.add(edit self, name: Str, module: Module) -> Channels fails Problem {
   match module {
     :pass(input) => @read(input)
     :ramp(axis) => [@graph.ramp(axis); 3]
+    :oscillator(oscillator) => @add_oscillator(name, oscillator)
     :combine(operation, first, second) => {
       (a, b) = (@read(first), @read(second))
       each_channel(c => @graph.combine(operation, a[c], b[c]))
@@ -67,6 +75,46 @@ fn Circuit.add(edit self, module: Module) -> Channels fails Problem {
     :rgb(red, green, blue) => [@read(red)[0], @read(green)[1], @read(blue)[2]]
     :channel(channel, input) => [@read(input)[Int(channel)]; 3]
   }
+}
+
+fn Circuit.add_oscillator(edit self, name: Str, oscillator: Oscillator) -> Channels fails Problem {
+  clock = Phase {
+    across: @dial(name, oscillator.across),
+    down: @dial(name, oscillator.down),
+    rings: @dial(name, oscillator.rings),
+    arms: @dial(name, oscillator.arms),
+    speed: @dial(name, oscillator.speed),
+  }
+
+  (phase, shift) = (@graph.phase(clock), @read(oscillator.phase))
+  each_channel(c => @graph.wave(oscillator.wave, phase, shift[c]))
+}
+
+fn Circuit.dial(edit self, name: Str, setting: Setting, range: Range = any_setting) -> Dial
+    fails Problem {
+  (input, low, high) = match setting {
+    :fixed(value) => (Input.level(0), value, value)
+    :swept(input, low, high) => (input, low, high)
+  }
+
+  levels = @read(input)
+  control = @brightest(levels)
+  if @graph.stage(control) is not :frame { fail :setting_too_fast(name) }
+  Dial { control, low: fixed_point(name, low, range), high: fixed_point(name, high, range) }
+}
+
+fn fixed_point(name: Str, value: F64, range: Range) -> Int fails Problem {
+  if not range.low <= value <= range.high {
+    fail :setting_out_of_range(name, range.low, range.high)
+  }
+
+  (value * 65_536.0).round().to_int() else panic("every range fits")
+}
+
+fn Circuit.brightest(edit self, color: Channels) -> Id {
+  [red, green, blue] = color
+  warm = @graph.combine(:lighten, red, green)
+  @graph.combine(:lighten, warm, blue)
 }
 
 fn Circuit.read(edit self, input: Input) -> Channels fails Problem {

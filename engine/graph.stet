@@ -1,6 +1,6 @@
 // A patch as a graph of one-byte signals, each of which knows how often it has to be worked out.
 
-import ../patch { Axis, Operation, Rate }
+import ../patch { Axis, Operation, Rate, Wave }
 
 // A signal's place in its graph. It only reads signals that have lower ids.
 pub type Id = Size
@@ -32,9 +32,29 @@ claim every a: Stage, b: Stage {
     and changes_down(join(a, b)) == (changes_down(a) or changes_down(b))
 }
 
+// A setting, in 65,536ths. Its control is in the frame stage.
+pub data Dial { control: Id, low: Int, high: Int }
+
+pub fn Dial.value_at(self, level: u8) -> Int { @low + (@high - @low) * level / 255 }
+
+pub fn Dial.is_off(self) -> Bool { @low == 0 and @high == 0 }
+
+// How an oscillator's phase follows the pixel clock.
+pub data Phase { across: Dial, down: Dial, rings: Dial, arms: Dial, speed: Dial }
+
+pub fn Phase.is_round(self) -> Bool { not (@rings.is_off() and @arms.is_off()) }
+
+fn Phase.stage(self) -> Stage {
+  if @is_round() { return :pixel }
+
+  join(if @across.is_off() { :frame } else { :column }, if @down.is_off() { :frame } else { :line })
+}
+
 pub type Node =
   | level(u8)
   | ramp(Axis)
+  | phase(Phase)
+  | wave(Wave, phase: Id, shift: Id)
   | combine(Operation, Id, Id)
   | mix(Id, Id, amount: Id)
   | spread(Id)  // a slower signal's byte, repeated to fill a row
@@ -43,7 +63,10 @@ pub fn Node.inputs(self) -> List<Id> {
   match self {
     :level(_) | :ramp(_) => []
     :spread(a) => [a]
-    :combine(_, a, b) => [a, b]
+    :phase(Phase { across, down, rings, arms, speed }) => {
+      [across, down, rings, arms, speed].map(dial => dial.control)
+    }
+    :wave(_, a, b) | :combine(_, a, b) => [a, b]
     :mix(a, b, amount) => [a, b, amount]
   }
 }
@@ -60,6 +83,14 @@ pub fn Graph.stage(self, id: Id) -> Stage { @signals[id].stage }
 pub fn Graph.level(edit self, level: u8) -> Id { @add(:level(level), :frame) }
 
 pub fn Graph.ramp(edit self, axis: Axis) -> Id { @add(:ramp(axis), stage_along(axis)) }
+
+pub fn Graph.phase(edit self, phase: Phase) -> Id { @add(:phase(phase), phase.stage()) }
+
+pub fn Graph.wave(edit self, wave: Wave, phase: Id, shift: Id) -> Id {
+  stage = join(@stage(phase), @stage(shift))
+  node = Node.wave(wave, @row_for(stage, phase), @row_for(stage, shift))
+  @add(node, stage)
+}
 
 pub fn Graph.combine(edit self, operation: Operation, a: Id, b: Id) -> Id {
   stage = join(@stage(a), @stage(b))

@@ -1,19 +1,28 @@
 // Runs a circuit's schedule, to draw one frame after another.
 
 import ./circuit { Channels, Circuit }
-import ./graph { Id }
+import ./graph { Dial, Id, Phase }
 import ./grid { Grid, block }
 import ./rows
 import ./schedule { Schedule }
 
-pub type Player { pub readonly circuit: Circuit, pub readonly grid: Grid, schedule: Schedule }
+pub type Player {
+  pub readonly circuit: Circuit,
+  pub readonly grid: Grid,
+  schedule: Schedule,
+
+  // How far each phase signal has run, by its id. It's a running total, so that a change of speed
+  // doesn't make the picture jump.
+  drifts: List<u32>,
+}
 
 // The rows that hold the signals, as the schedule numbers them.
 type Bank = List<List<u8>>
 
 pub fn Player.new(take circuit: Circuit, take grid: Grid) -> Player {
   schedule = Schedule.new(circuit.graph.signals, circuit.screen)
-  Player { circuit, grid, schedule }
+  drifts = List.filled(circuit.graph.signals.size, u32(0))
+  Player { circuit, grid, schedule, drifts }
 }
 
 pub fn Player.draw(edit self, edit rgba: [u8]) {
@@ -26,6 +35,16 @@ pub fn Player.draw(edit self, edit rgba: [u8]) {
 
     (red, green, blue) = @line_of(bank, @circuit.screen)
     rows.interleave(edit rgba.chunk(y, 4 * @grid.width), red, green, blue)
+  }
+
+  @advance_phases(bank)
+}
+
+fn Player.advance_phases(edit self, bank: Bank) {
+  for id, signal in @circuit.graph.signals {
+    if signal.node is :phase(phase) and @schedule.row_of[id] is not none {
+      @drifts[id] = @drifts[id] +% (@cycles(bank, phase.speed) <<% 16)
+    }
   }
 }
 
@@ -48,6 +67,8 @@ fn Player.work_out(self, edit bank: Bank, id: Id, y: Size) {
   match @circuit.graph.signals[id].node {
     :level(level) => out.fill(level)
     :ramp(axis) => rows.ramp(edit out, @grid.positions(axis, y))
+    :phase(phase) => @fill_phase(edit out, bank, id, phase, y)
+    :wave(wave, phase, shift) => rows.wave(edit out, wave, @row(bank, phase), @row(bank, shift))
     :combine(operation, a, b) => rows.combine(edit out, operation, @row(bank, a), @row(bank, b))
     :mix(a, b, amount) => rows.mix(edit out, @row(bank, a), @row(bank, b), @row(bank, amount))
     :spread(slower) => out.fill(@row(bank, slower)[y])
@@ -55,6 +76,29 @@ fn Player.work_out(self, edit bank: Bank, id: Id, y: Size) {
 
   bank[@schedule.row(id)] = out
 }
+
+fn Player.fill_phase(self, edit out: [u8], bank: Bank, id: Id, phase: Phase, y: Size) {
+  (across, down) = (@cycles(bank, phase.across), @cycles(bank, phase.down))
+  (xs, ys) = (@grid.positions(:across, y), @grid.positions(:down, y))
+  line_start = @drifts[id] +% down *% u32(ys[y])
+  match @circuit.graph.stage(id) {
+    :frame => out.fill(u8(@drifts[id] >> 24))
+    :line => rows.straight_phase(edit out, @drifts[id], down, ys)
+    :pixel if phase.is_round() => {
+      cycles = [across, @cycles(bank, phase.rings), @cycles(bank, phase.arms)]
+      (radii, angles) = (@grid.positions(:radius, y), @grid.positions(:angle, y))
+      rows.round_phase(edit out, line_start, cycles, xs, radii, angles)
+    }
+    :column | :pixel => rows.straight_phase(edit out, line_start, across, xs)
+  }
+}
+
+fn Player.setting(self, bank: Bank, dial: Dial) -> Int {
+  dial.value_at(@row(bank, dial.control)[0])
+}
+
+// A negative setting wraps, and so runs a phase backward.
+fn Player.cycles(self, bank: Bank, dial: Dial) -> u32 { u32.wrap(@setting(bank, dial)) }
 
 fn Player.row(self, bank: Bank, id: Id) -> [u8] { bank[@schedule.row(id)] }
 

@@ -1,7 +1,11 @@
 // The inner loops. Each works out one signal for a whole row of pixels, one byte for each.
 
-import ../patch { Operation }
+import math { tau }
+import ../patch { Operation, Wave }
 import ./words
+
+// The first quarter of a cycle. Vector code can read a table of this size by shuffles.
+const quarter_sine: [u8; 64] = sine_table()
 
 pub spec fn combined(operation: Operation, a: Int, b: Int) -> Int {
   match operation {
@@ -59,6 +63,64 @@ pub simd fn ramp(edit out: [u8], positions: [u16]) {
   require positions.size == out.size
 
   for x in 0..out.size { out[x] = u8(positions[x] >> 8) }
+}
+
+// A phase is in 2^32ths of a cycle, so it's meant to wrap. Its top byte is kept.
+pub simd fn straight_phase(edit out: [u8], start: u32, cycles: u32, positions: [u16]) {
+  require positions.size == out.size
+
+  for x in 0..out.size { out[x] = u8((start +% cycles *% u32(positions[x])) >> 24) }
+}
+
+// A phase that depends on three axes, each with its cycles and its positions.
+pub simd fn round_phase(
+  edit out: [u8],
+  start: u32,
+  cycles: [u32; 3],
+  a: [u16],
+  b: [u16],
+  c: [u16],
+) {
+  require a.size == out.size, b.size == out.size, c.size == out.size
+
+  for x in 0..out.size {
+    phase = start +% cycles[0] *% u32(a[x]) +% cycles[1] *% u32(b[x]) +% cycles[2] *% u32(c[x])
+    out[x] = u8(phase >> 24)
+  }
+}
+
+pub simd fn wave(edit out: [u8], shape: Wave, phase: [u8], shift: [u8]) {
+  require phase.size == out.size, shift.size == out.size
+
+  match shape {
+    :sine => for x in 0..out.size { out[x] = sine(phase[x] +% shift[x]) }
+    :triangle => for x in 0..out.size { out[x] = triangle(phase[x] +% shift[x]) }
+    :saw => for x in 0..out.size { out[x] = phase[x] +% shift[x] }
+    :square => for x in 0..out.size {
+      out[x] = if phase[x] +% shift[x] < 128 { 255 } else { 0 }
+    }
+  }
+}
+
+inline fn triangle(phase: u8) -> u8 {
+  if phase < 128 { phase <<% 1 } else { ~(phase <<% 1) }
+}
+
+// The second half of a cycle mirrors the first, and the second quarter is the first turned over.
+inline fn sine(phase: u8) -> u8 {
+  rising = if phase < 128 { phase } else { ~phase }
+  flip: u8 = if rising < 64 { 0 } else { 255 }
+  quarter_sine[(rising ^ flip) & 63] ^ flip
+}
+
+fn sine_table() -> [u8; 64] {
+  var levels = [u8(0); 64]
+  for phase in 0..64 {
+    level = 127.5 - 127.5 * ((F64(phase) + 0.5) / 256.0 * tau).cos()
+    levels[phase] = u8(level.round().to_int() else panic("a cosine is finite"))
+  }
+
+  levels
 }
 
 // Writes four bytes for each pixel: red, green, blue and an alpha of 255.

@@ -21,13 +21,6 @@ pub inline fn add(a: u64, b: u64) -> u64 {
   low_sums | ((a | b) & top_bits) | spread_top_bits(overflows)
 }
 
-// Adds each pair of pixels, going around from 255 to 0 as a phase does.
-pub inline fn add_around(a: u64, b: u64) -> u64 {
-  claim every at in 0..8 { pixel(result, at) == (pixel(a, at) + pixel(b, at)) % 256 }
-
-  ((a & ~top_bits) +% (b & ~top_bits)) ^ ((a ^ b) & top_bits)
-}
-
 // Subtracts each pair of pixels, stopping at 0.
 pub inline fn subtract(a: u64, b: u64) -> u64 {
   claim every at in 0..8 { pixel(result, at) == max(pixel(a, at) - pixel(b, at), 0) }

@@ -2,9 +2,16 @@
 // obvious, and must share no code with the real one.
 
 import math { tau }
-import vidsynth { Axis, Color, Input, Module, Operation, Patch }
+import vidsynth { Axis, Color, Input, Module, Operation, Oscillator, Patch, Setting, Wave }
 
-pub type Plain { patch: Patch, width: Int, height: Int }
+pub type Plain {
+  patch: Patch,
+  width: Int,
+  height: Int,
+
+  // How far each oscillator has run in earlier frames, in 65,536ths of a cycle.
+  travel: Map<Text, Int> = Map(),
+}
 
 type Rgb = [Int; 3]
 
@@ -27,13 +34,26 @@ pub fn Plain.next_rgba(edit self) -> List<u8> {
     }
   }
 
+  @run_oscillators()
   rgba
+}
+
+fn Plain.run_oscillators(edit self) {
+  var dot = Dot { x: @width - 1, y: @height - 1 }, travel = copy @travel
+  for name, module in @patch.modules {
+    if module is :oscillator(oscillator) {
+      travel.get_or_insert(name, 0) += @setting(edit dot, oscillator.speed)
+    }
+  }
+
+  @travel = travel
 }
 
 fn Plain.output(self, edit dot: Dot, name: Str) -> Rgb {
   if dot.known.get(name) is some(color) { return color }
 
-  color = @work_out(edit dot, @patch.modules.get(name) else panic("no module is named {name}"))
+  color =
+    @work_out(edit dot, name, @patch.modules.get(name) else panic("no module is named {name}"))
   dot.known[name] = color
   color
 }
@@ -46,10 +66,11 @@ fn Plain.read(self, edit dot: Dot, input: Input) -> Rgb {
   }
 }
 
-fn Plain.work_out(self, edit dot: Dot, module: Module) -> Rgb {
+fn Plain.work_out(self, edit dot: Dot, name: Str, module: Module) -> Rgb {
   match module {
     :pass(input) => @read(edit dot, input)
     :ramp(axis) => gray(@position(dot, axis) / 256)
+    :oscillator(oscillator) => @oscillate(edit dot, name, oscillator)
     :combine(operation, first, second) => {
       (a, b) = (@read(edit dot, first), @read(edit dot, second))
       by_channel(c => operate(operation, a[c], b[c]))
@@ -62,6 +83,36 @@ fn Plain.work_out(self, edit dot: Dot, module: Module) -> Rgb {
     :channel(:red, input) => gray(@read(edit dot, input)[0])
     :channel(:green, input) => gray(@read(edit dot, input)[1])
     :channel(:blue, input) => gray(@read(edit dot, input)[2])
+  }
+}
+
+fn Plain.oscillate(self, edit dot: Dot, name: Str, oscillator: Oscillator) -> Rgb {
+  phase = (@travel.get(name) else 0) * 65_536
+    + @setting(edit dot, oscillator.across) * @position(dot, :across)
+    + @setting(edit dot, oscillator.down) * @position(dot, :down)
+    + @setting(edit dot, oscillator.rings) * @position(dot, :radius)
+    + @setting(edit dot, oscillator.arms) * @position(dot, :angle)
+
+  shift = @read(edit dot, oscillator.phase)
+  by_channel(c => shape(oscillator.wave, (phase.floor_div(65_536 * 256) + shift[c]).floor_mod(256)))
+}
+
+table shape(wave: Wave, phase: Int) -> Int {
+  :saw      | _ => phase
+  :square   | _ => if phase < 128 { 255 } else { 0 }
+  :triangle | _ => min(2 * phase, 511 - 2 * phase)
+  :sine     | _ => round(127.5 - 127.5 * (tau * (F64(phase) + 0.5) / 256.0).cos())
+}
+
+// In 65,536ths.
+fn Plain.setting(self, edit dot: Dot, setting: Setting) -> Int {
+  match setting {
+    :fixed(value) => round(value * 65_536.0)
+    :swept(control, low, high) => {
+      [red, green, blue] = @read(edit dot, control)
+      (from, to) = (round(low * 65_536.0), round(high * 65_536.0))
+      from + (to - from) * max(red, max(green, blue)) / 255
+    }
   }
 }
 
@@ -90,5 +141,7 @@ table operate(operation: Operation, a: Int, b: Int) -> Int {
 fn gray(level: Int) -> Rgb { [level; 3] }
 
 fn by_channel(level: fn(Int) -> Int) -> Rgb { [level(0), level(1), level(2)] }
+
+fn round(number: F64) -> Int { floor(number.round()) }
 
 fn floor(number: F64) -> Int { number.floor().to_int() else panic("{number} is too large") }

@@ -1,12 +1,18 @@
 // Makes valid patches at random, as text, so that a failing one can be read and played.
 
 import random { Rng }
-import vidsynth { Axis, Channel, Operation }
+import vidsynth { Axis, Channel, Operation, Wave }
 
 type Maker { rng: Rng, names: List<Text> = [] }
 
+// Every patch has these, which change once a frame, to control its settings.
+const controls: List<Text> = ["pulse", "tint"]
+
 pub fn random_patch(seed: u64) -> Text {
   var maker = Maker { rng: random.new(seed) }, lines = List<Text>()
+  lines.push("pulse = {maker.wave()} speed={maker.number(0.3)}")
+  lines.push("tint = rgb 40 pulse 0")
+  maker.names.extend(controls)
   for number in 0..4 + maker.rng.below(12) {
     lines.push("m{number} = {maker.module()}")
     maker.names.push("m{number}")
@@ -21,14 +27,37 @@ pub fn random_patch(seed: u64) -> Text {
 }
 
 fn Maker.module(edit self) -> Text {
-  match @rng.below(if @names.size < 2 { 2 } else { 10 }) {
+  match @rng.below(13) {
     0 | 1 => "ramp {one_of(edit @rng, Axis.all).name}"
     2 => @input()
     3 => "{one_of(edit @rng, Channel.all).name} {@input()}"
     4 => "rgb {@input()} {@input()} {@input()}"
     5 => "mix {@input()} {@input()} {@input()}"
+    6..=8 => @oscillator()
     else => "{one_of(edit @rng, Operation.all).name} {@input()} {@input()}"
   }
+}
+
+fn Maker.oscillator(edit self) -> Text {
+  var text = @wave()
+  for option in ["across", "down", "rings", "arms", "speed"] {
+    if @rng.below(3) == 0 { text.add(" {option}={@setting(0.0, 9.0)}") }
+  }
+
+  if @rng.below(2) == 0 { text.add(" phase={@input()}") }
+  text
+}
+
+fn Maker.wave(edit self) -> Text { one_of(edit @rng, Wave.all).name }
+
+fn Maker.setting(edit self, middle: F64, spread: F64) -> Text {
+  (low, high) = (middle + @number(spread), middle + @number(spread))
+  if @rng.below(2) == 0 { "{low}" } else { "{one_of(edit @rng, controls)}:{low}..{high}" }
+}
+
+// Returns a number from -spread to spread, which is often 0.
+fn Maker.number(edit self, spread: F64) -> F64 {
+  if @rng.below(6) == 0 { 0.0 } else { (2.0 * @rng.float() - 1.0) * spread }
 }
 
 fn Maker.input(edit self) -> Text {
