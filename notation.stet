@@ -1,6 +1,8 @@
-// Reads a patch from text, which has a module on each line. README.md describes it.
+// Reads a patch from text, which has a module or a move on each line. README.md describes it.
 
-import ./patch { Axis, Channel, Color, Input, Module, Operation, Oscillator, Patch, Setting, Wave }
+import ./patch {
+  Axis, Channel, Color, Input, Module, Move, Operation, Oscillator, Patch, Setting, Wave,
+}
 
 // The first line is number 1.
 pub data BadLine { line_number: Int, reason: Text }
@@ -28,7 +30,11 @@ fn add_line(edit patch: Patch, line: Str) {
   if line.is_blank() { return }
 
   (before, after) = line.cut('=')
-  definition = after else fail Mistake { reason: "expected NAME = MODULE" }
+  definition = after else {
+    patch.moves.push(parse_move(line.words().list()))
+    return
+  }
+
   name = parse_name(before.trim())
 
   // A wave's name is a whole definition, so it couldn't also stand for a wire.
@@ -37,12 +43,36 @@ fn add_line(edit patch: Patch, line: Str) {
   patch.modules[name] = parse_module(definition.words().list())
 }
 
+fn parse_move(words: [Str]) -> Move {
+  match words {
+    ["at", at, "turn", knob, "to", to] => parse_glide(at, knob, to, "0")
+    ["at", at, "turn", knob, "to", to, "over", over] => parse_glide(at, knob, to, over)
+    ["at", ..] => fail Mistake { reason: "expected at FRAME turn KNOB to LEVEL [over FRAMES]" }
+    else => fail Mistake { reason: "expected NAME = MODULE" }
+  }
+}
+
+fn parse_glide(at: Str, knob: Str, to: Str, over: Str) -> Move {
+  Move {
+    knob: parse_name(knob),
+    at: parse_frames(at),
+    to: parse_level(to),
+    over: parse_frames(over),
+  }
+}
+
+fn parse_frames(word: Str) -> u32 {
+  if word.to_int() is some(number) and u32.of(number) is some(frames) { return frames }
+  fail expected("a number of frames from 0 to {u32.max_value()}", word)
+}
+
 fn parse_module(words: [Str]) -> Module {
   match words {
     [] => fail Mistake { reason: "expected a module after =" }
     [kind, ..] if Wave.from_name(kind) is some(wave) =>
       :oscillator(parse_oscillator(wave, words[1..]))
     [input] => :pass(parse_input(input))
+    ["knob", level] => :knob(parse_level(level))
     ["ramp", axis] =>
       :ramp(Axis.from_name(axis) else fail expected("across, down, radius or angle", axis))
     ["mix", a, b, amount] => :mix(parse_input(a), parse_input(b), parse_input(amount))

@@ -22,6 +22,11 @@ expect module_of("saw arms=-2.5 speed=k:0..0.1 phase=p") == :oscillator(Oscillat
   phase: :wire("p"),
 })
 
+expect module_of("knob 9") == :knob(9)
+
+expect parse("at 5 turn k to 9\nat 0 turn k to 1 over 30").moves
+  == [Move { knob: "k", at: 5, to: 9 }, Move { knob: "k", at: 0, to: 1, over: 30 }]
+
 expect parse("// a note\r\n\r\n  a=1 // another\r\nb = a").modules.keys() == ["a", "b"]
 
 expect complaint("\nscreen") == "line 2: expected NAME = MODULE"
@@ -36,6 +41,8 @@ expect complaint("a = saw down=1 down=2") == "line 1: down is given twice"
 expect complaint("a = saw down") == `line 1: expected OPTION=VALUE, but found "down"`
 expect complaint("a = saw down=k") == `line 1: expected a number, but found "k"`
 expect complaint("a = saw down=k:1") == `line 1: expected CONTROL:LOW..HIGH, but found "k:1"`
+expect complaint("at 5 turn k") == "line 1: expected at FRAME turn KNOB to LEVEL [over FRAMES]"
+expect complaint("at -1 turn k to 0").starts_with("line 1: expected a number of frames")
 
 test "any text is read or refused, without a panic" (text: Text) {
   _ = complaint(text)

@@ -45,6 +45,7 @@ pub data Oscillator {
 
 pub type Module =
   | pass(Input)
+  | knob(start: u8)
   | ramp(Axis)
   | oscillator(Oscillator)
   | combine(Operation, Input, Input)
@@ -52,8 +53,12 @@ pub type Module =
   | rgb(Input, Input, Input)          // the first's red, the second's green and the third's blue
   | channel(Channel, Input)           // one channel, as a gray
 
-// The modules can be in any order. The one that's named "screen" is shown.
-pub data Patch { modules: Map<Text, Module> }
+// A knob sets off on frame `at`, from wherever it is, and arrives `over` frames later. The first
+// frame is number 0.
+pub data Move { knob: Text, at: Size, to: u8, over: u32 = 0 }
+
+// The modules and the moves can be in any order. The one that's named "screen" is shown.
+pub data Patch { modules: Map<Text, Module>, moves: List<Move> = [] }
 
 // How often a signal can change.
 pub type Rate = frame | line | pixel
@@ -62,6 +67,7 @@ pub type Rate = frame | line | pixel
 pub type Problem =
   | no_screen
   | unknown_module(Text)
+  | unknown_knob(Text)
   | loop_without_delay(List<Text>)  // each of these reads the next, and the last reads the first
   | setting_too_fast(module: Text)
   | setting_out_of_range(module: Text, low: F64, high: F64)
@@ -71,6 +77,7 @@ Problem is Shown {
     match self {
       :no_screen => "no module is named screen"
       :unknown_module(name) => "no module is named {name}"
+      :unknown_knob(name) => "no knob is named {name}"
       :loop_without_delay(names) => "this loop has no delay in it: {names.join(", ")}"
       :setting_too_fast(name) => "{name} has a setting whose control changes within a frame"
       :setting_out_of_range(name, low, high) => "{name} has a setting outside {low} to {high}"
@@ -81,7 +88,7 @@ Problem is Shown {
 // Returns the inputs whose values are needed for the frame that's being drawn.
 internal fn Module.live_inputs(self) -> List<Input> {
   match self {
-    :ramp(_) => []
+    :knob(_) | :ramp(_) => []
     :oscillator(Oscillator { across, down, rings, arms, speed, phase, .. }) => {
       controls([across, down, rings, arms, speed]) + [phase]
     }

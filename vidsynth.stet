@@ -18,6 +18,7 @@ pub type Operation = patch.Operation
 pub type Oscillator = patch.Oscillator
 pub type Wave = patch.Wave
 pub type Setting = patch.Setting
+pub type Move = patch.Move
 pub type Rate = patch.Rate
 pub type Problem = patch.Problem
 pub type BadLine = notation.BadLine
@@ -51,6 +52,18 @@ pub fn Synth.height(self) -> Side { @player.grid.height }
 
 // Returns how often a module's signal can change, or none if the patch has no such module.
 pub fn Synth.rate(self, name: Str) -> Rate? { @player.circuit.rate(name) }
+
+// Returns the level that a knob will have in the next frame.
+pub fn Synth.knob(self, name: Str) -> u8 fails Problem {
+  @player.knobs.level(@player.circuit.knob_number(name))
+}
+
+// Starts a move on the next frame. It takes over from any move that the knob is making, and the
+// patch's later moves still happen.
+pub fn Synth.turn(edit self, name: Str, to: u8, over: u32 = 0) fails Problem {
+  knob = @player.circuit.knob_number(name)
+  @player.knobs.turn(knob, to, over)
+}
 
 pub fn Synth.next_frame(edit self) -> Frame {
   var rgba = List.filled(4 * @width() * @height(), u8(0))

@@ -68,3 +68,38 @@ test "a setting that can't be followed is refused" {
   modules = Map<Text, Module>.of_pairs([("screen", :oscillator(Oscillator { wave: :saw, across }))])
   expect Synth.new(Patch { modules }, 1, 1) fails :setting_out_of_range("screen", _, _)
 }
+
+fn knob_over_time(moves: [Str], frames: Size) -> List<u8> {
+  levels_over_time("k = knob 100\nscreen = k\n{moves.join("\n")}", frames)
+}
+
+expect knob_over_time(["at 0 turn k to 7"], 2) == [7, 7]
+expect knob_over_time(["at 2 turn k to 7"], 4) == [100, 100, 7, 7]
+expect knob_over_time(["at 1 turn k to 0 over 3"], 6) == [100, 100, 67, 34, 0, 0]
+
+expect knob_over_time(["at 0 turn k to 0 over 4294967295", "at 4294967295 turn k to 1"], 2)
+  == [100, 100]
+
+test "a later move takes over from where the knob is, wherever it's listed" {
+  moves: List<Str> = ["at 2 turn k to 0 over 2", "at 0 turn k to 200 over 10"]
+  expect knob_over_time(moves, 6) == [100, 110, 120, 60, 0, 0]
+}
+
+test "moves on the same frame happen in the order that they're listed" {
+  expect knob_over_time(["at 1 turn k to 0", "at 1 turn k to 20 over 2"], 4) == [100, 0, 10, 20]
+}
+
+test "a knob can be turned by hand, and the patch's later moves still happen" {
+  var synth = synth_of("screen = knob 0\nat 0 turn screen to 99 over 9\nat 3 turn screen to 5")
+  synth.turn("screen", 200, over: 2)
+  expect List.filled_by(3, _ => synth.next_reds()[0]) == [0, 100, 200]
+  expect synth.knob("screen") == 5 and synth.next_reds() == [5]
+  expect synth.rate("screen") == :frame
+}
+
+test "only a knob can be turned" {
+  expect synth_of("screen = 0\nat 0 turn screen to 1") fails :unknown_knob("screen")
+
+  var synth = synth_of("screen = 0")
+  expect synth.turn("missing", 1) fails :unknown_knob("missing")
+}

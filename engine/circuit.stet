@@ -2,6 +2,7 @@
 
 import ../patch { Input, Module, Oscillator, Patch, Problem, Rate, Setting }
 import ./graph { Dial, Graph, Id, Phase, join }
+import ./knobs { Cue }
 import ./order
 
 // A color's red, green and blue signals.
@@ -17,6 +18,9 @@ pub type Circuit {
   pub readonly graph: Graph,
   pub readonly screen: Channels,
   outputs: Map<Text, Channels>,
+  knob_numbers: Map<Text, Size> = Map(),
+  pub readonly knob_starts: List<u8> = [],
+  pub readonly cues: List<Cue> = [],
 }
 
 pub fn Circuit.new(patch: Patch) -> Circuit fails Problem {
@@ -27,9 +31,18 @@ pub fn Circuit.new(patch: Patch) -> Circuit fails Problem {
     circuit.outputs[name] = output
   }
 
+  for move in patch.moves {
+    knob = circuit.knob_number(move.knob)
+    circuit.cues.push(Cue { knob, at: move.at, to: move.to, over: move.over })
+  }
+
   screen = circuit.outputs.get("screen") else fail :no_screen
   circuit.screen = circuit.as_lines(screen)
   circuit
+}
+
+pub fn Circuit.knob_number(self, name: Str) -> Size fails Problem {
+  @knob_numbers.get(name) else fail :unknown_knob(name)
 }
 
 // A module is as fast as its fastest channel.
@@ -62,6 +75,12 @@ fn wiring_order(patch: Patch) -> List<Text> fails Problem {
 fn Circuit.add(edit self, name: Str, module: Module) -> Channels fails Problem {
   match module {
     :pass(input) => @read(input)
+    :knob(start) => {
+      number = @knob_starts.size
+      @knob_starts.push(start)
+      @knob_numbers[name] = number
+      [@graph.knob(number); 3]
+    }
     :ramp(axis) => [@graph.ramp(axis); 3]
     :oscillator(oscillator) => @add_oscillator(name, oscillator)
     :combine(operation, first, second) => {

@@ -52,6 +52,7 @@ fn Phase.stage(self) -> Stage {
 
 pub type Node =
   | level(u8)
+  | knob(Size)
   | ramp(Axis)
   | phase(Phase)
   | wave(Wave, phase: Id, shift: Id)
@@ -61,7 +62,7 @@ pub type Node =
 
 pub fn Node.inputs(self) -> List<Id> {
   match self {
-    :level(_) | :ramp(_) => []
+    :level(_) | :knob(_) | :ramp(_) => []
     :spread(a) => [a]
     :phase(Phase { across, down, rings, arms, speed }) => {
       [across, down, rings, arms, speed].map(dial => dial.control)
@@ -81,6 +82,8 @@ pub fn Graph.new() -> Graph { Graph {} }
 pub fn Graph.stage(self, id: Id) -> Stage { @signals[id].stage }
 
 pub fn Graph.level(edit self, level: u8) -> Id { @add(:level(level), :frame) }
+
+pub fn Graph.knob(edit self, number: Size) -> Id { @add(:knob(number), :frame) }
 
 pub fn Graph.ramp(edit self, axis: Axis) -> Id { @add(:ramp(axis), stage_along(axis)) }
 

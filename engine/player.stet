@@ -3,12 +3,14 @@
 import ./circuit { Channels, Circuit }
 import ./graph { Dial, Id, Phase }
 import ./grid { Grid, block }
+import ./knobs { Knobs }
 import ./rows
 import ./schedule { Schedule }
 
 pub type Player {
   pub readonly circuit: Circuit,
   pub readonly grid: Grid,
+  pub knobs: Knobs,
   schedule: Schedule,
 
   // How far each phase signal has run, by its id. It's a running total, so that a change of speed
@@ -22,7 +24,8 @@ type Bank = List<List<u8>>
 pub fn Player.new(take circuit: Circuit, take grid: Grid) -> Player {
   schedule = Schedule.new(circuit.graph.signals, circuit.screen)
   drifts = List.filled(circuit.graph.signals.size, u32(0))
-  Player { circuit, grid, schedule, drifts }
+  knobs = Knobs.new(circuit.knob_starts, circuit.cues)
+  Player { circuit, grid, knobs, schedule, drifts }
 }
 
 pub fn Player.draw(edit self, edit rgba: [u8]) {
@@ -38,6 +41,7 @@ pub fn Player.draw(edit self, edit rgba: [u8]) {
   }
 
   @advance_phases(bank)
+  @knobs.advance()
 }
 
 fn Player.advance_phases(edit self, bank: Bank) {
@@ -66,6 +70,7 @@ fn Player.work_out(self, edit bank: Bank, id: Id, y: Size) {
   var out = replace(edit bank[@schedule.row(id)], [])
   match @circuit.graph.signals[id].node {
     :level(level) => out.fill(level)
+    :knob(number) => out.fill(@knobs.level(number))
     :ramp(axis) => rows.ramp(edit out, @grid.positions(axis, y))
     :phase(phase) => @fill_phase(edit out, bank, id, phase, y)
     :wave(wave, phase, shift) => rows.wave(edit out, wave, @row(bank, phase), @row(bank, shift))

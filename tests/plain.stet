@@ -8,6 +8,7 @@ pub type Plain {
   patch: Patch,
   width: Int,
   height: Int,
+  frame: Int = 0,
 
   // How far each oscillator has run in earlier frames, in 65,536ths of a cycle.
   travel: Map<Text, Int> = Map(),
@@ -35,6 +36,7 @@ pub fn Plain.next_rgba(edit self) -> List<u8> {
   }
 
   @run_oscillators()
+  @frame += 1
   rgba
 }
 
@@ -69,6 +71,7 @@ fn Plain.read(self, edit dot: Dot, input: Input) -> Rgb {
 fn Plain.work_out(self, edit dot: Dot, name: Str, module: Module) -> Rgb {
   match module {
     :pass(input) => @read(edit dot, input)
+    :knob(start) => gray(@knob(name, start))
     :ramp(axis) => gray(@position(dot, axis) / 256)
     :oscillator(oscillator) => @oscillate(edit dot, name, oscillator)
     :combine(operation, first, second) => {
@@ -84,6 +87,25 @@ fn Plain.work_out(self, edit dot: Dot, name: Str, module: Module) -> Rgb {
     :channel(:green, input) => gray(@read(edit dot, input)[1])
     :channel(:blue, input) => gray(@read(edit dot, input)[2])
   }
+}
+
+// Replays the knob's moves from the first frame.
+fn Plain.knob(self, name: Str, start: Int) -> Int {
+  var from = start, to = start, began = 0, over = 0
+  for frame in 0..=@frame {
+    for move in @patch.moves {
+      if move.knob != name or move.at != frame { continue }
+
+      from = partway(from, to, frame - began, over)
+      (to, began, over) = (Int(move.to), frame, Int(move.over))
+    }
+  }
+
+  partway(from, to, @frame - began, over)
+}
+
+fn partway(from: Int, to: Int, elapsed: Int, over: Int) -> Int {
+  if elapsed >= over { to } else { from + (to - from) * elapsed / over }
 }
 
 fn Plain.oscillate(self, edit dot: Dot, name: Str, oscillator: Oscillator) -> Rgb {

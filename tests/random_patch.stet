@@ -6,12 +6,17 @@ import vidsynth { Axis, Channel, Operation, Wave }
 type Maker { rng: Rng, names: List<Text> = [] }
 
 // Every patch has these, which change once a frame, to control its settings.
-const controls: List<Text> = ["pulse", "tint"]
+const controls: List<Text> = ["dial", "pulse", "tint"]
 
 pub fn random_patch(seed: u64) -> Text {
   var maker = Maker { rng: random.new(seed) }, lines = List<Text>()
   lines.push("pulse = {maker.wave()} speed={maker.number(0.3)}")
-  lines.push("tint = rgb 40 pulse 0")
+  lines.push("tint = rgb 40 pulse dial")
+  lines.push("dial = knob {maker.level()}")
+  for _ in 0..maker.rng.below(4) {
+    lines.push("at {maker.rng.below(4)} turn dial to {maker.level()} over {maker.rng.below(4)}")
+  }
+
   maker.names.extend(controls)
   for number in 0..4 + maker.rng.below(12) {
     lines.push("m{number} = {maker.module()}")
