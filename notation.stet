@@ -76,6 +76,7 @@ fn parse_module(words: [Str]) -> Module {
     ["ramp", axis] =>
       :ramp(Axis.from_name(axis) else fail expected("across, down, radius or angle", axis))
     ["mix", a, b, amount] => :mix(parse_input(a), parse_input(b), parse_input(amount))
+    ["key", a, b, within] => :key(parse_input(a), parse_input(b), parse_input(within))
     ["rgb", red, green, blue] => :rgb(parse_input(red), parse_input(green), parse_input(blue))
     [kind, a] if Channel.from_name(kind) is some(channel) => :channel(channel, parse_input(a))
     [kind, a, b] if Operation.from_name(kind) is some(operation) => {

@@ -12,6 +12,7 @@ expect module_of("#ff8001") == :pass(:color(Color { red: 255, green: 128, blue: 
 expect module_of("ramp radius") == :ramp(:radius)
 expect module_of("subtract 255 x") == :combine(:subtract, :level(255), :wire("x"))
 expect module_of("mix a b c") == :mix(:wire("a"), :wire("b"), :wire("c"))
+expect module_of("key a b 9") == :key(:wire("a"), :wire("b"), :level(9))
 expect module_of("rgb a 0 c") == :rgb(:wire("a"), :level(0), :wire("c"))
 expect module_of("green a_1") == :channel(:green, :wire("a_1"))
 

@@ -50,6 +50,7 @@ pub type Module =
   | oscillator(Oscillator)
   | combine(Operation, Input, Input)
   | mix(Input, Input, amount: Input)  // the first where the amount is 0, and the second at 255
+  | key(Input, Input, within: Input)  // white where two colors are that close in every channel
   | rgb(Input, Input, Input)          // the first's red, the second's green and the third's blue
   | channel(Channel, Input)           // one channel, as a gray
 
@@ -94,7 +95,7 @@ internal fn Module.live_inputs(self) -> List<Input> {
     }
     :pass(a) | :channel(_, a) => [a]
     :combine(_, a, b) => [a, b]
-    :mix(a, b, c) | :rgb(a, b, c) => [a, b, c]
+    :mix(a, b, c) | :key(a, b, c) | :rgb(a, b, c) => [a, b, c]
   }
 }
 

@@ -103,3 +103,12 @@ test "only a knob can be turned" {
   var synth = synth_of("screen = 0")
   expect synth.turn("missing", 1) fails :unknown_knob("missing")
 }
+
+test "a key is white only where every channel is close enough" {
+  colors = "x = ramp across\ncolors = rgb x 10 20\n"
+  expect first_reds("{colors}screen = key colors #400a14 0", 4, 1) == [0, 255, 0, 0]
+  expect first_reds("{colors}screen = key colors #400a14 63", 4, 1) == [0, 255, 0, 0]
+  expect first_reds("{colors}screen = key colors #400a14 64", 4, 1) == [255, 255, 255, 0]
+  expect first_reds("{colors}screen = key colors #400aff 64", 4, 1) == [0, 0, 0, 0]
+  expect first_reds("{colors}screen = key colors #400aff #0000ff", 4, 1) == [0, 255, 0, 0]
+}

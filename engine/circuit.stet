@@ -91,6 +91,10 @@ fn Circuit.add(edit self, name: Str, module: Module) -> Channels fails Problem {
       (a, b, amount) = (@read(first), @read(second), @read(control))
       each_channel(c => @graph.mix(a[c], b[c], amount[c]))
     }
+    :key(first, second, tolerance) => {
+      (a, b, within) = (@read(first), @read(second), @read(tolerance))
+      [@key(a, b, within); 3]
+    }
     :rgb(red, green, blue) => [@read(red)[0], @read(green)[1], @read(blue)[2]]
     :channel(channel, input) => [@read(input)[Int(channel)]; 3]
   }
@@ -107,6 +111,13 @@ fn Circuit.add_oscillator(edit self, name: Str, oscillator: Oscillator) -> Chann
 
   (phase, shift) = (@graph.phase(clock), @read(oscillator.phase))
   each_channel(c => @graph.wave(oscillator.wave, phase, shift[c]))
+}
+
+fn Circuit.key(edit self, a: Channels, b: Channels, within: Channels) -> Id {
+  gaps = each_channel(c => @graph.combine(:difference, a[c], b[c]))
+  misses = each_channel(c => @graph.combine(:compare, gaps[c], within[c]))
+  (white, any_miss) = (@graph.level(255), @brightest(misses))
+  @graph.combine(:subtract, white, any_miss)
 }
 
 fn Circuit.dial(edit self, name: Str, setting: Setting, range: Range = any_setting) -> Dial

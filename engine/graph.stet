@@ -96,6 +96,9 @@ pub fn Graph.wave(edit self, wave: Wave, phase: Id, shift: Id) -> Id {
 }
 
 pub fn Graph.combine(edit self, operation: Operation, a: Id, b: Id) -> Id {
+  // This makes it free to find the brightest channel of a gray.
+  if operation is :lighten and a == b { return a }
+
   stage = join(@stage(a), @stage(b))
   node = Node.combine(operation, @row_for(stage, a), @row_for(stage, b))
   @add(node, stage)

@@ -82,6 +82,10 @@ fn Plain.work_out(self, edit dot: Dot, name: Str, module: Module) -> Rgb {
       (a, b, amount) = (@read(edit dot, first), @read(edit dot, second), @read(edit dot, control))
       by_channel(c => (a[c] * (255 - amount[c]) + b[c] * amount[c]) / 255)
     }
+    :key(first, second, tolerance) => {
+      (a, b, within) = (@read(edit dot, first), @read(edit dot, second), @read(edit dot, tolerance))
+      gray(if [0, 1, 2].all(c => (a[c] - b[c]).abs() <= within[c]) { 255 } else { 0 })
+    }
     :rgb(r, g, b) => [@read(edit dot, r)[0], @read(edit dot, g)[1], @read(edit dot, b)[2]]
     :channel(:red, input) => gray(@read(edit dot, input)[0])
     :channel(:green, input) => gray(@read(edit dot, input)[1])

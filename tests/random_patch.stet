@@ -32,13 +32,14 @@ pub fn random_patch(seed: u64) -> Text {
 }
 
 fn Maker.module(edit self) -> Text {
-  match @rng.below(13) {
+  match @rng.below(14) {
     0 | 1 => "ramp {one_of(edit @rng, Axis.all).name}"
     2 => @input()
     3 => "{one_of(edit @rng, Channel.all).name} {@input()}"
     4 => "rgb {@input()} {@input()} {@input()}"
     5 => "mix {@input()} {@input()} {@input()}"
     6..=8 => @oscillator()
+    9 => "key {@input()} {@input()} {@input()}"
     else => "{one_of(edit @rng, Operation.all).name} {@input()} {@input()}"
   }
 }
