@@ -1,7 +1,8 @@
 // Reads a patch from text, which has a module or a move on each line. README.md describes it.
 
 import ./patch {
-  Axis, Channel, Color, Input, Module, Move, Operation, Oscillator, Patch, Setting, Wave,
+  Age, Axis, Channel, Color, Delay, Input, Module, Move, Operation, Oscillator, Patch, Setting,
+  Wave,
 }
 
 // The first line is number 1.
@@ -76,6 +77,7 @@ fn parse_module(words: [Str]) -> Module {
     ["ramp", axis] =>
       :ramp(Axis.from_name(axis) else fail expected("across, down, radius or angle", axis))
     ["mix", a, b, amount] => :mix(parse_input(a), parse_input(b), parse_input(amount))
+    ["delay", picture, ..] => :delay(parse_delay(picture, words[2..]))
     ["key", a, b, within] => :key(parse_input(a), parse_input(b), parse_input(within))
     ["rgb", red, green, blue] => :rgb(parse_input(red), parse_input(green), parse_input(blue))
     [kind, a] if Channel.from_name(kind) is some(channel) => :channel(channel, parse_input(a))
@@ -104,6 +106,27 @@ fn parse_oscillator(wave: Wave, words: [Str]) -> Oscillator {
   }
 
   oscillator
+}
+
+fn parse_delay(picture: Str, words: [Str]) -> Delay {
+  var delay = Delay { picture: parse_input(picture) }
+  for option, value in parse_options(words) {
+    match option {
+      "frames" => delay.frames = parse_age(value)
+      "zoom" => delay.zoom = parse_setting(value)
+      "turn" => delay.turn = parse_setting(value)
+      "right" => delay.right = parse_setting(value)
+      "down" => delay.down = parse_setting(value)
+      else => fail expected("frames, zoom, turn, right or down", option)
+    }
+  }
+
+  delay
+}
+
+fn parse_age(word: Str) -> Age {
+  if word.to_int() is some(number) and Age.of(number) is some(age) { return age }
+  fail expected("a delay of 1 frame or more", word)
 }
 
 fn parse_options(words: [Str]) -> Map<Text, Text> {

@@ -23,6 +23,9 @@ expect module_of("saw arms=-2.5 speed=k:0..0.1 phase=p") == :oscillator(Oscillat
   phase: :wire("p"),
 })
 
+expect module_of("delay a frames=3 turn=-2")
+  == :delay(Delay { picture: :wire("a"), frames: 3, turn: :fixed(-2.0) })
+
 expect module_of("knob 9") == :knob(9)
 
 expect parse("at 5 turn k to 9\nat 0 turn k to 1 over 30").moves
@@ -44,6 +47,9 @@ expect complaint("a = saw down=k") == `line 1: expected a number, but found "k"`
 expect complaint("a = saw down=k:1") == `line 1: expected CONTROL:LOW..HIGH, but found "k:1"`
 expect complaint("at 5 turn k") == "line 1: expected at FRAME turn KNOB to LEVEL [over FRAMES]"
 expect complaint("at -1 turn k to 0").starts_with("line 1: expected a number of frames")
+
+expect complaint("a = delay a frames=0")
+  == `line 1: expected a delay of 1 frame or more, but found "0"`
 
 test "any text is read or refused, without a panic" (text: Text) {
   _ = complaint(text)

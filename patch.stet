@@ -43,11 +43,30 @@ pub data Oscillator {
   phase: Input = :level(0),
 }
 
+// A number of frames ago. It can't be 0, since that frame isn't finished.
+pub type Age = Int where it >= 1
+
+// Shows an earlier frame of any signal, moved, and then zoomed and turned about the middle of the
+// screen. It's black beyond that picture's edges, and until there's a frame that old.
+pub data Delay {
+  picture: Input,
+  frames: Age = 1,
+  zoom: Setting = :fixed(1.0),
+
+  // In degrees, clockwise.
+  turn: Setting = :fixed(0.0),
+
+  // In screen widths and heights.
+  right: Setting = :fixed(0.0),
+  down: Setting = :fixed(0.0),
+}
+
 pub type Module =
   | pass(Input)
   | knob(start: u8)
   | ramp(Axis)
   | oscillator(Oscillator)
+  | delay(Delay)
   | combine(Operation, Input, Input)
   | mix(Input, Input, amount: Input)  // the first where the amount is 0, and the second at 255
   | key(Input, Input, within: Input)  // white where two colors are that close in every channel
@@ -72,6 +91,7 @@ pub type Problem =
   | loop_without_delay(List<Text>)  // each of these reads the next, and the last reads the first
   | setting_too_fast(module: Text)
   | setting_out_of_range(module: Text, low: F64, high: F64)
+  | too_large  // a frame of all the delayed signals would be more than 8 GiB
 
 Problem is Shown {
   fn text(self) -> Text {
@@ -82,17 +102,20 @@ Problem is Shown {
       :loop_without_delay(names) => "this loop has no delay in it: {names.join(", ")}"
       :setting_too_fast(name) => "{name} has a setting whose control changes within a frame"
       :setting_out_of_range(name, low, high) => "{name} has a setting outside {low} to {high}"
+      :too_large => "too many signals are delayed for a screen of this size"
     }
   }
 }
 
-// Returns the inputs whose values are needed for the frame that's being drawn.
+// Returns the inputs whose values are needed for the frame that's being drawn. A delay's picture
+// isn't one of them, and that's what lets a loop through a delay be played.
 internal fn Module.live_inputs(self) -> List<Input> {
   match self {
     :knob(_) | :ramp(_) => []
     :oscillator(Oscillator { across, down, rings, arms, speed, phase, .. }) => {
       controls([across, down, rings, arms, speed]) + [phase]
     }
+    :delay(Delay { zoom, turn, right, down, .. }) => controls([zoom, turn, right, down])
     :pass(a) | :channel(_, a) => [a]
     :combine(_, a, b) => [a, b]
     :mix(a, b, c) | :key(a, b, c) | :rgb(a, b, c) => [a, b, c]

@@ -3,7 +3,7 @@
 pub module
 
 import ./engine/circuit { Circuit }
-import ./engine/grid { Grid }
+import ./engine/grid
 import ./engine/player { Player }
 import ./notation
 import ./patch
@@ -18,6 +18,8 @@ pub type Operation = patch.Operation
 pub type Oscillator = patch.Oscillator
 pub type Wave = patch.Wave
 pub type Setting = patch.Setting
+pub type Delay = patch.Delay
+pub type Age = patch.Age
 pub type Move = patch.Move
 pub type Rate = patch.Rate
 pub type Problem = patch.Problem
@@ -43,7 +45,7 @@ pub fn Frame.pixel(self, x: Int, y: Int) -> Color {
 pub type Synth { player: Player }
 
 pub fn Synth.new(design: Patch, width: Side, height: Side) -> Synth fails Problem {
-  Synth { player: Player.new(Circuit.new(design), Grid.new(width, height)) }
+  Synth { player: Player.new(Circuit.new(design), width, height) }
 }
 
 pub fn Synth.width(self) -> Side { @player.grid.width }

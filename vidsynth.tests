@@ -112,3 +112,39 @@ test "a key is white only where every channel is close enough" {
   expect first_reds("{colors}screen = key colors #400aff 64", 4, 1) == [0, 0, 0, 0]
   expect first_reds("{colors}screen = key colors #400aff #0000ff", 4, 1) == [0, 255, 0, 0]
 }
+
+expect levels_over_time("echo = delay screen\nscreen = add echo 100", 4) == [100, 200, 255, 255]
+expect levels_over_time("echo = delay screen frames=2\nscreen = add echo 1", 5) == [1, 1, 2, 2, 3]
+expect levels_over_time("a = delay 9\nb = delay a frames=2\nscreen = blue b", 5) == [0, 0, 0, 9, 9]
+expect levels_over_time("screen = delay 9 frames={Int.max_value()}", 2) == [0, 0]
+
+test "feedback never sees the frame that's being drawn" {
+  // Each dot reads one that's drawn before it, so a leak would light them all in the first frame.
+  (option, width, height) = each(("right=0.25", 4, 1), ("down=0.25", 1, 4))
+  var synth = synth_of("echo = delay screen {option}\nscreen = add echo 1", width, height)
+  expect synth.next_reds() == [1, 1, 1, 1]
+  expect synth.next_reds() == [1, 2, 2, 2]
+  expect synth.next_reds() == [1, 2, 3, 3]
+}
+
+test "a delay doesn't see another's picture beyond its own edge" {
+  right = each(-1.0, -0.5, 0.5, 1.0)
+  text = "a = delay #ff0000 right={right}\nb = delay #00ff00 right={right}\nscreen = rgb b a 0"
+  var synth = synth_of(text, 3, 2)
+  for _ in 0..3 {
+    expect synth.next_frame().rgba.chunks(4).all(pixel => pixel == [0, 0, 0, 255])
+  }
+}
+
+test "a delay that can't be played is refused" {
+  expect synth_of("screen = delay missing") fails :unknown_module("missing")
+  expect synth_of("unused = delay missing\nscreen = 0") fails :unknown_module("missing")
+  expect synth_of("screen = delay 0 turn=screen:0..1") fails :loop_without_delay(["screen"])
+  expect synth_of(
+    "screen = delay 0 zoom={each("0", "-1", "257", "0:1..0")}"
+  ) fails :setting_out_of_range("screen", _, _)
+
+  var text = "d0 = 1\nscreen = d8\n"
+  for n in 0..8 { text.add("d{n + 1} = delay d{n}\n") }
+  expect synth_of(text, 16_384, 16_384) fails :too_large
+}

@@ -1,6 +1,7 @@
 // Checks a patch's wiring, and turns each of its modules into three signals of a graph.
 
-import ../patch { Input, Module, Oscillator, Patch, Problem, Rate, Setting }
+import ../patch { Age, Channel, Delay, Input, Module, Oscillator, Patch, Problem, Rate, Setting }
+import ./camera
 import ./graph { Dial, Graph, Id, Phase, join }
 import ./knobs { Cue }
 import ./order
@@ -14,9 +15,35 @@ type Range { low: F64, high: F64 }
 // A setting is kept as a number with 16 bits on each side of the point.
 const any_setting = Range { low: -32_767.0, high: 32_767.0 }
 
+const zooms = Range { low: camera.min_zoom, high: camera.max_zoom }
+
+// A delay. It fills its output's signals from one track of the tape.
+pub data Tap {
+  output: Channels,
+  track: Size,
+  age: Age,
+  zoom: Dial,
+  turn: Dial,
+  right: Dial,
+  down: Dial,
+}
+
+pub fn Tap.signals(self) -> List<Id> {
+  [@zoom, @turn, @right, @down].map(dial => dial.control) + copy @output[..]
+}
+
+// A delay whose picture isn't connected yet, because that may come from a later module.
+type LooseTap { tap: Tap, picture: Input }
+
 pub type Circuit {
   pub readonly graph: Graph,
   pub readonly screen: Channels,
+
+  // The delays that affect the screen, and the colors that are recorded for them.
+  pub readonly taps: List<Tap> = [],
+  pub readonly tracks: List<Channels> = [],
+
+  loose_taps: List<LooseTap> = [],
   outputs: Map<Text, Channels>,
   knob_numbers: Map<Text, Size> = Map(),
   pub readonly knob_starts: List<u8> = [],
@@ -38,7 +65,16 @@ pub fn Circuit.new(patch: Patch) -> Circuit fails Problem {
 
   screen = circuit.outputs.get("screen") else fail :no_screen
   circuit.screen = circuit.as_lines(screen)
+  circuit.connect_taps()
   circuit
+}
+
+// Returns the signals that the screen, the tape and the delays read or write.
+pub fn Circuit.terminals(self) -> List<Id> {
+  var ids = copy @screen[..]
+  for track in @tracks { ids.extend(track) }
+  for tap in @taps { ids.extend(tap.signals()) }
+  ids
 }
 
 pub fn Circuit.knob_number(self, name: Str) -> Size fails Problem {
@@ -83,6 +119,7 @@ fn Circuit.add(edit self, name: Str, module: Module) -> Channels fails Problem {
     }
     :ramp(axis) => [@graph.ramp(axis); 3]
     :oscillator(oscillator) => @add_oscillator(name, oscillator)
+    :delay(delay) => @add_delay(name, delay)
     :combine(operation, first, second) => {
       (a, b) = (@read(first), @read(second))
       each_channel(c => @graph.combine(operation, a[c], b[c]))
@@ -111,6 +148,51 @@ fn Circuit.add_oscillator(edit self, name: Str, oscillator: Oscillator) -> Chann
 
   (phase, shift) = (@graph.phase(clock), @read(oscillator.phase))
   each_channel(c => @graph.wave(oscillator.wave, phase, shift[c]))
+}
+
+fn Circuit.add_delay(edit self, name: Str, delay: Delay) -> Channels fails Problem {
+  number = @loose_taps.size
+  output = each_channel(c => @graph.delayed(number, Channel.all[c]))
+  tap = Tap {
+    output,
+    track: 0,
+    age: delay.frames,
+    zoom: @dial(name, delay.zoom, zooms),
+    turn: @dial(name, delay.turn),
+    right: @dial(name, delay.right),
+    down: @dial(name, delay.down),
+  }
+
+  @loose_taps.push(LooseTap { tap, picture: delay.picture })
+  output
+}
+
+// Follows the wires back from the screen, and gives a track to each delay that it comes to.
+fn Circuit.connect_taps(edit self) fails Problem {
+  loose = replace(edit @loose_taps, [])
+  pictures = loose.map(each => {
+    picture = @read(each.picture)
+    @as_lines(picture)
+  })
+
+  var seen = Set<Id>(), waiting = copy @screen[..]
+  while waiting.pop() is some(id) {
+    if seen.has(id) { continue }
+
+    seen.add(id)
+    node = @graph.signals[id].node
+    waiting.extend(node.inputs())
+    :delayed(number, channel) = node else continue
+
+    // A delay's channels are worked out together, so any of them leads here with the red one.
+    waiting.extend(loose[number].tap.output)
+    if channel is not :red { continue }
+
+    waiting.extend(pictures[number])
+    @tracks.push_unique(pictures[number])
+    track = @tracks.find(pictures[number]) else panic("it was just added")
+    @taps.push(Tap { ..loose[number].tap, track })
+  }
 }
 
 fn Circuit.key(edit self, a: Channels, b: Channels, within: Channels) -> Id {

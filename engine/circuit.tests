@@ -33,3 +33,14 @@ test "a loop is refused even if the screen doesn't show it" {
     ("b", :mix(:wire("screen"), :level(0), :wire("a"))),
   ]) fails :loop_without_delay(["a", "b"])
 }
+
+test "a signal is recorded once, and only if a delay of it reaches the screen" {
+  circuit = circuit_of([
+    ("screen", :combine(:add, :wire("near"), :wire("far"))),
+    ("near", :delay(Delay { picture: :wire("screen") })),
+    ("far", :delay(Delay { picture: :wire("screen"), frames: 9 })),
+    ("unused", :delay(Delay { picture: :wire("near") })),
+  ])
+
+  expect circuit.taps.size == 2 and circuit.tracks == [circuit.screen]
+}

@@ -1,6 +1,6 @@
 // A patch as a graph of one-byte signals, each of which knows how often it has to be worked out.
 
-import ../patch { Axis, Operation, Rate, Wave }
+import ../patch { Axis, Channel, Operation, Rate, Wave }
 
 // A signal's place in its graph. It only reads signals that have lower ids.
 pub type Id = Size
@@ -54,6 +54,7 @@ pub type Node =
   | level(u8)
   | knob(Size)
   | ramp(Axis)
+  | delayed(tap: Size, Channel)
   | phase(Phase)
   | wave(Wave, phase: Id, shift: Id)
   | combine(Operation, Id, Id)
@@ -62,7 +63,7 @@ pub type Node =
 
 pub fn Node.inputs(self) -> List<Id> {
   match self {
-    :level(_) | :knob(_) | :ramp(_) => []
+    :level(_) | :knob(_) | :ramp(_) | :delayed(_, _) => []
     :spread(a) => [a]
     :phase(Phase { across, down, rings, arms, speed }) => {
       [across, down, rings, arms, speed].map(dial => dial.control)
@@ -86,6 +87,10 @@ pub fn Graph.level(edit self, level: u8) -> Id { @add(:level(level), :frame) }
 pub fn Graph.knob(edit self, number: Size) -> Id { @add(:knob(number), :frame) }
 
 pub fn Graph.ramp(edit self, axis: Axis) -> Id { @add(:ramp(axis), stage_along(axis)) }
+
+pub fn Graph.delayed(edit self, tap: Size, channel: Channel) -> Id {
+  @add(:delayed(tap, channel), :pixel)
+}
 
 pub fn Graph.phase(edit self, phase: Phase) -> Id { @add(:phase(phase), phase.stage()) }
 

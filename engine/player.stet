@@ -1,17 +1,21 @@
 // Runs a circuit's schedule, to draw one frame after another.
 
-import ./circuit { Channels, Circuit }
+import ../patch { Problem }
+import ./camera { Aim, Camera }
+import ./circuit { Channels, Circuit, Tap }
 import ./graph { Dial, Id, Phase }
-import ./grid { Grid, block }
+import ./grid { Grid, Side, block }
 import ./knobs { Knobs }
 import ./rows
 import ./schedule { Schedule }
+import ./tape { Layout, Tape }
 
 pub type Player {
   pub readonly circuit: Circuit,
   pub readonly grid: Grid,
   pub knobs: Knobs,
   schedule: Schedule,
+  tape: Tape,
 
   // How far each phase signal has run, by its id. It's a running total, so that a change of speed
   // doesn't make the picture jump.
@@ -21,11 +25,16 @@ pub type Player {
 // The rows that hold the signals, as the schedule numbers them.
 type Bank = List<List<u8>>
 
-pub fn Player.new(take circuit: Circuit, take grid: Grid) -> Player {
-  schedule = Schedule.new(circuit.graph.signals, circuit.screen)
+pub fn Player.new(take circuit: Circuit, width: Side, height: Side) -> Player fails Problem {
+  // The camera finds a recorded pixel by a 32-bit index.
+  layout = Layout { width, height, tracks: circuit.tracks.size }
+  if layout.frame_size() > 1 << 31 { fail :too_large }
+
+  tape = Tape.new(layout, circuit.taps.map(tap => Int(tap.age)).max() else 0)
+  schedule = Schedule.new(circuit.graph.signals, circuit.terminals())
   drifts = List.filled(circuit.graph.signals.size, u32(0))
   knobs = Knobs.new(circuit.knob_starts, circuit.cues)
-  Player { circuit, grid, knobs, schedule, drifts }
+  Player { circuit, grid: Grid.new(width, height), knobs, schedule, tape, drifts }
 }
 
 pub fn Player.draw(edit self, edit rgba: [u8]) {
@@ -33,15 +42,64 @@ pub fn Player.draw(edit self, edit rgba: [u8]) {
 
   var bank = @new_bank()
   for id in @schedule.each_frame { @work_out(edit bank, id, 0) }
+  cameras = @circuit.taps.map(tap => @aim_camera(bank, tap))
+
+  // The recording's first line is its border.
+  var recording = @tape.take_blank()
+  @draw_lines(edit rgba, edit recording[@tape.layout.stride()..], bank, cameras)
+
+  @tape.add(recording)
+  @advance_phases(bank)
+  @knobs.advance()
+}
+
+fn Player.draw_lines(
+  self,
+  edit rgba: [u8],
+  edit recording: [u32],
+  slow_rows: Bank,
+  cameras: [Camera],
+) {
+  var bank = copy slow_rows
+  (width, layout) = (@grid.width, @tape.layout)
   for y in 0..@grid.height {
+    for number, tap in @circuit.taps { @replay(edit bank, tap, cameras[number], y) }
     for id in @schedule.each_line { @work_out(edit bank, id, y) }
 
     (red, green, blue) = @line_of(bank, @circuit.screen)
-    rows.interleave(edit rgba.chunk(y, 4 * @grid.width), red, green, blue)
+    rows.interleave(edit rgba.chunk(y, 4 * width), red, green, blue)
+    for track, color in @circuit.tracks {
+      (r, g, b) = @line_of(bank, color)
+      start = y * layout.stride() + layout.track_start(track) + 1
+      rows.record(edit recording[start..start + width], r, g, b)
+    }
+  }
+}
+
+fn Player.aim_camera(self, bank: Bank, tap: Tap) -> Camera {
+  aim = Aim {
+    zoom: @setting(bank, tap.zoom),
+    turn: @setting(bank, tap.turn),
+    right: @setting(bank, tap.right),
+    down: @setting(bank, tap.down),
   }
 
-  @advance_phases(bank)
-  @knobs.advance()
+  Camera.new(@grid.width, @grid.height, aim)
+}
+
+// Fills a delay's rows. Until there's a frame that's old enough, they stay black.
+fn Player.replay(self, edit bank: Bank, tap: Tap, camera: Camera, y: Size) {
+  frame = @tape.frame(tap.age) else return
+  picture = frame[@tape.layout.track_start(tap.track)..]
+  [r, g, b] = tap.output
+  bank.edit_three(
+    @schedule.row(r),
+    @schedule.row(g),
+    @schedule.row(b),
+    (edit red, edit green, edit blue) => {
+      camera.scan(edit red, edit green, edit blue, picture, u32(@tape.layout.stride()), y)
+    },
+  )
 }
 
 fn Player.advance_phases(edit self, bank: Bank) {
@@ -72,6 +130,7 @@ fn Player.work_out(self, edit bank: Bank, id: Id, y: Size) {
     :level(level) => out.fill(level)
     :knob(number) => out.fill(@knobs.level(number))
     :ramp(axis) => rows.ramp(edit out, @grid.positions(axis, y))
+    :delayed(_, _) => panic("a delay isn't one of the schedule's steps")
     :phase(phase) => @fill_phase(edit out, bank, id, phase, y)
     :wave(wave, phase, shift) => rows.wave(edit out, wave, @row(bank, phase), @row(bank, shift))
     :combine(operation, a, b) => rows.combine(edit out, operation, @row(bank, a), @row(bank, b))

@@ -132,6 +132,13 @@ pub simd fn interleave(edit rgba: [u8], red: [u8], green: [u8], blue: [u8]) {
   }
 }
 
+// Writes a word for each pixel, with red in its lowest byte.
+pub simd fn record(edit line: [u32], red: [u8], green: [u8], blue: [u8]) {
+  require green.size == red.size, blue.size == red.size, line.size == red.size
+
+  for x in 0..red.size { line[x] = pack(red[x], green[x], blue[x]) }
+}
+
 inline fn pack(red: u8, green: u8, blue: u8) -> u32 {
   u32(red) | (u32(green) << 8) | (u32(blue) << 16)
 }

@@ -29,6 +29,12 @@ pub fn Schedule.new(signals: [Signal], wanted: [Id]) -> Schedule {
       continue
     }
 
+    // The delays fill their rows before a line's first step, so those can't be shared.
+    if signal.node is :delayed(_, _) {
+      schedule.row_of[id] = schedule.add_row(:pixel)
+      continue
+    }
+
     schedule.each_line.push(id)
     schedule.row_of[id] = free.pop() else schedule.add_row(:pixel)
 

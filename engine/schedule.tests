@@ -3,7 +3,7 @@ import ./circuit { Circuit }
 
 fn schedule_of(text: Str) -> Schedule {
   circuit = Circuit.new(notation.parse(text))
-  Schedule.new(circuit.graph.signals, circuit.screen)
+  Schedule.new(circuit.graph.signals, circuit.terminals())
 }
 
 test "slow signals add nothing to the inner loop" {

@@ -21,14 +21,14 @@ pub type Tape {
   pub readonly layout: Layout,
 
   // How many frames are kept. Their memory is only taken as they're recorded.
-  length: Size,
+  length: Int,
 
   // The newest is first.
   frames: Deque<List<u32>> = Deque(),
   spare: List<u32>? = none,
 }
 
-pub fn Tape.new(layout: Layout, length: Size) -> Tape {
+pub fn Tape.new(layout: Layout, length: Int) -> Tape {
   claim every age: Int { result.frame(age) is none }
 
   Tape { layout, length }

@@ -11,3 +11,14 @@ test "each wave has the plain version's level at every phase" {
   wave = each("sine", "triangle", "saw", "square")
   expect first_difference("screen = {wave} across=1", 256, 1, 1) == none
 }
+
+test "settings at the ends of their ranges give the plain version's pixels" {
+  (zoom, turn) = (each("0.00390625", "256"), each("0", "45", "-32767"))
+  slide = each("right=0", "right=32767 down=-32767", "right=-0.99")
+  text = """
+    seed = saw across=32767 down=-32767 rings=32767 arms=-32767 speed=32766.9
+    screen = delay seed zoom={zoom} turn={turn} {slide}
+    """
+
+  expect first_difference(text, 33, 3, 3) == none
+}

@@ -2,7 +2,7 @@
 // obvious, and must share no code with the real one.
 
 import math { tau }
-import vidsynth { Axis, Color, Input, Module, Operation, Oscillator, Patch, Setting, Wave }
+import vidsynth { Axis, Color, Delay, Input, Module, Operation, Oscillator, Patch, Setting, Wave }
 
 pub type Plain {
   patch: Patch,
@@ -12,6 +12,9 @@ pub type Plain {
 
   // How far each oscillator has run in earlier frames, in 65,536ths of a cycle.
   travel: Map<Text, Int> = Map(),
+
+  // What went into each delay, at every dot of every earlier frame.
+  history: List<Map<Text, List<Rgb>>> = [],
 }
 
 type Rgb = [Int; 3]
@@ -24,11 +27,17 @@ pub fn Plain.new(take patch: Patch, width: Int, height: Int) -> Plain {
 }
 
 pub fn Plain.next_rgba(edit self) -> List<u8> {
-  var rgba = List<u8>()
+  var rgba = List<u8>(), pictures = Map<Text, List<Rgb>>()
   for y in 0..@height {
     for x in 0..@width {
       var dot = Dot { x, y }
-      for name, _ in @patch.modules { _ = @output(edit dot, name) }
+      for name, module in @patch.modules {
+        _ = @output(edit dot, name)
+        if module is :delay(delay) {
+          color = @read(edit dot, delay.picture)
+          pictures.get_or_insert(name, []).push(color)
+        }
+      }
 
       [red, green, blue] = @output(edit dot, "screen")
       rgba.extend([u8(red), u8(green), u8(blue), 255])
@@ -36,6 +45,7 @@ pub fn Plain.next_rgba(edit self) -> List<u8> {
   }
 
   @run_oscillators()
+  @history.push(pictures)
   @frame += 1
   rgba
 }
@@ -51,6 +61,7 @@ fn Plain.run_oscillators(edit self) {
   @travel = travel
 }
 
+// allow(may-not-terminate): it only gets patches that Synth.new has found no loop in.
 fn Plain.output(self, edit dot: Dot, name: Str) -> Rgb {
   if dot.known.get(name) is some(color) { return color }
 
@@ -74,6 +85,7 @@ fn Plain.work_out(self, edit dot: Dot, name: Str, module: Module) -> Rgb {
     :knob(start) => gray(@knob(name, start))
     :ramp(axis) => gray(@position(dot, axis) / 256)
     :oscillator(oscillator) => @oscillate(edit dot, name, oscillator)
+    :delay(delay) => @look_back(edit dot, name, delay)
     :combine(operation, first, second) => {
       (a, b) = (@read(edit dot, first), @read(edit dot, second))
       by_channel(c => operate(operation, a[c], b[c]))
@@ -91,6 +103,33 @@ fn Plain.work_out(self, edit dot: Dot, name: Str, module: Module) -> Rgb {
     :channel(:green, input) => gray(@read(edit dot, input)[1])
     :channel(:blue, input) => gray(@read(edit dot, input)[2])
   }
+}
+
+fn Plain.look_back(self, edit dot: Dot, name: Str, delay: Delay) -> Rgb {
+  if delay.frames > @frame { return gray(0) }
+
+  picture = @history[@frame - delay.frames].get(name) else panic("every delay is recorded")
+  zoom = F64(@setting(edit dot, delay.zoom)) / 65_536.0
+  turn = (F64(@setting(edit dot, delay.turn)) / 65_536.0).to_radians()
+  (cos, sin) = (round(32_768.0 * turn.cos() / zoom), round(32_768.0 * turn.sin() / zoom))
+
+  // dx and dy are in half pixels from the middle, and u and v in 65,536ths from the first pixel.
+  (dx, dy) = (2 * dot.x + 1 - @width, 2 * dot.y + 1 - @height)
+  u = cos * dx + sin * dy + 32_768 * (@width - 1) - @setting(edit dot, delay.right) * @width
+  v = cos * dy - sin * dx + 32_768 * (@height - 1) - @setting(edit dot, delay.down) * @height
+  (x, y) = (u.floor_div(65_536), v.floor_div(65_536))
+  above = between(@pixel(picture, x, y), @pixel(picture, x + 1, y), u)
+  below = between(@pixel(picture, x, y + 1), @pixel(picture, x + 1, y + 1), u)
+  between(above, below, v)
+}
+
+fn Plain.pixel(self, picture: [Rgb], x: Int, y: Int) -> Rgb {
+  if 0 <= x < @width and 0 <= y < @height { picture[y * @width + x] } else { gray(0) }
+}
+
+fn between(a: Rgb, b: Rgb, place: Int) -> Rgb {
+  weight = place.floor_mod(65_536) / 256
+  by_channel(c => (a[c] * (256 - weight) + b[c] * weight + 128) / 256)
 }
 
 // Replays the knob's moves from the first frame.

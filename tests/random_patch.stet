@@ -32,13 +32,14 @@ pub fn random_patch(seed: u64) -> Text {
 }
 
 fn Maker.module(edit self) -> Text {
-  match @rng.below(14) {
+  match @rng.below(17) {
     0 | 1 => "ramp {one_of(edit @rng, Axis.all).name}"
     2 => @input()
     3 => "{one_of(edit @rng, Channel.all).name} {@input()}"
     4 => "rgb {@input()} {@input()} {@input()}"
     5 => "mix {@input()} {@input()} {@input()}"
     6..=8 => @oscillator()
+    10..=12 => @delay()
     9 => "key {@input()} {@input()} {@input()}"
     else => "{one_of(edit @rng, Operation.all).name} {@input()} {@input()}"
   }
@@ -51,6 +52,19 @@ fn Maker.oscillator(edit self) -> Text {
   }
 
   if @rng.below(2) == 0 { text.add(" phase={@input()}") }
+  text
+}
+
+// The picture can be any module, even a later one, so most of these make loops.
+fn Maker.delay(edit self) -> Text {
+  picture = if @rng.below(2) == 0 { @input() } else { one_of(edit @rng, ["screen", "blend", "m3"]) }
+  var text = "delay {picture} frames={1 + @rng.below(3)}"
+  if @rng.below(3) != 0 { text.add(" zoom={@setting(1.0, 0.9)}") }
+  if @rng.below(2) == 0 { text.add(" turn={@setting(0.0, 400.0)}") }
+  if @rng.below(3) == 0 {
+    text.add(" right={@setting(0.0, 0.7)} down={@setting(0.0, 0.7)}")
+  }
+
   text
 }
 
