@@ -22,3 +22,11 @@ test "settings at the ends of their ranges give the plain version's pixels" {
 
   expect first_difference(text, 33, 3, 3) == none
 }
+
+const demo_patches = embed "../demo/patches/"
+
+test "the demo's patches give the plain version's pixels" {
+  for (_, bytes) in demo_patches {
+    expect first_difference(bytes.utf8_lossy(), 24, 14, 8) == none
+  }
+}

@@ -1,0 +1,101 @@
+// Plays a patch in the terminal, records it as pictures, or times it.
+
+import cli
+import io
+import tasks
+import vidsynth { Frame, Patch, Side, Synth }
+
+// Plays a video synthesizer's patch.
+data Options {
+  action: Action,  // play in the terminal, record PPM pictures to standard output, or time it
+  patch: cli.File,
+  width: Side?,         // in pixels (1280, or the terminal's)
+  height: Side?,        // in pixels (720, or the terminal's)
+  frames: Count = 600,  // how many frames to draw
+}
+
+type Action = play | record | time
+type Count = Int where it >= 1, "has to be at least 1"
+
+Options is cli.Cli { action as "ACTION", patch as "PATCH" }
+
+const frames_per_second = 60
+
+fn main() -> u8 {
+  options = cli.read<Options>("demo") catch e { return cli.report(e) }
+  run(options) catch e {
+    io.print_error("demo: {e}")
+    return 1
+  }
+
+  0
+}
+
+fn run(options: Options) {
+  patch = vidsynth.parse(io.read_text(options.patch.path()))
+  (width, height) = if options.action is :play { terminal_size() } else { (1280, 720) }
+  var synth = Synth.new(patch, options.width else width, options.height else height)
+  match options.action {
+    :play => play(edit synth, options.frames)
+    :record => for _ in 0..options.frames { io.write_stdout(to_ppm(synth.next_frame())) }
+    :time => time(edit synth, patch, options.frames)
+  }
+}
+
+// A character is two pixels, one above the other. The last row is left for the cursor.
+fn terminal_size() -> (Side, Side) {
+  if Terminal.size(:output) is :ok(columns, rows)
+      and Side.of(columns) is some(width)
+      and Side.of(2 * (rows - 1)) is some(height) {
+    return (width, height)
+  }
+
+  (80, 46)
+}
+
+fn play(edit synth: Synth, frames: Count) {
+  io.write_stdout("\u{1b}[2J")
+  start = Clock.monotonic()
+  for number in 0..frames {
+    io.write_stdout(to_terminal(synth.next_frame()))
+    due = start + 1s * (number + 1) / frames_per_second
+    if tasks.sleep(max(due - Clock.monotonic(), 0s)) is not :woke { return }
+  }
+}
+
+fn to_terminal(frame: Frame) -> Text {
+  var text = "\u{1b}[H"
+  for y in 0..frame.height by 2 {
+    for x in 0..frame.width {
+      (top, bottom) = (frame.pixel(x, y), frame.pixel(x, min(y + 1, frame.height - 1)))
+      text.add("\u{1b}[38;2;{top.red};{top.green};{top.blue}")
+      text.add(";48;2;{bottom.red};{bottom.green};{bottom.blue}m▀")
+    }
+
+    text.add("\u{1b}[0m\n")
+  }
+
+  text
+}
+
+fn to_ppm(frame: Frame) -> List<u8> {
+  var ppm = copy "P6\n{frame.width} {frame.height}\n255\n".bytes
+  for pixel in frame.rgba.chunks(4) { ppm.extend(pixel[..3]) }
+  ppm
+}
+
+fn time(edit synth: Synth, patch: Patch, frames: Count) {
+  for name, _ in patch.modules {
+    rate = synth.rate(name) else panic("every module has a rate")
+    Console.print("{name.pad_end(12)} per {rate.name}")
+  }
+
+  var rgba = List.filled(4 * synth.width() * synth.height(), u8(0))
+  start = Clock.monotonic()
+  for _ in 0..frames { synth.draw_next_frame(edit rgba) }
+
+  seconds = (Clock.monotonic() - start).float_seconds()
+  Console.print(
+    "{synth.width()}x{synth.height()}: {(F64(frames) / seconds).to_fixed(1)} frames a second"
+  )
+}
