@@ -1,5 +1,6 @@
 // Runs a circuit's schedule, to draw one frame after another.
 
+import parallel
 import ../patch { Problem }
 import ./camera { Aim, Camera }
 import ./circuit { Channels, Circuit, Tap }
@@ -9,6 +10,9 @@ import ./knobs { Knobs }
 import ./rows
 import ./schedule { Schedule }
 import ./tape { Layout, Tape }
+
+// The number of lines that one core draws at a time.
+const band_height = 48
 
 pub type Player {
   pub readonly circuit: Circuit,
@@ -46,31 +50,49 @@ pub fn Player.draw(edit self, edit rgba: [u8]) {
 
   // The recording's first line is its border.
   var recording = @tape.take_blank()
-  @draw_lines(edit rgba, edit recording[@tape.layout.stride()..], bank, cameras)
+  @draw_bands(edit rgba, edit recording[@tape.layout.stride()..], bank, cameras)
 
   @tape.add(recording)
   @advance_phases(bank)
   @knobs.advance()
 }
 
-fn Player.draw_lines(
+// Lines don't depend on each other, so the cores share them out in bands.
+fn Player.draw_bands(
   self,
   edit rgba: [u8],
   edit recording: [u32],
   slow_rows: Bank,
   cameras: [Camera],
 ) {
+  (rgba_size, recording_size) = (band_height * 4 * @grid.width, band_height * @tape.layout.stride())
+  parallel.each_index(@grid.height.ceil_div(band_height), band => {
+    edit band_rgba = rgba.chunk_up_to(band, rgba_size)
+    edit band_recording = recording.chunk_up_to(band, recording_size)
+    @draw_band(edit band_rgba, edit band_recording, band * band_height, slow_rows, cameras)
+  })
+}
+
+// `rgba` and `recording` both start at line `top`.
+fn Player.draw_band(
+  self,
+  edit rgba: [u8],
+  edit recording: [u32],
+  top: Size,
+  slow_rows: Bank,
+  cameras: [Camera],
+) {
   var bank = copy slow_rows
   (width, layout) = (@grid.width, @tape.layout)
-  for y in 0..@grid.height {
+  for y in top..min(top + band_height, @grid.height) {
     for number, tap in @circuit.taps { @replay(edit bank, tap, cameras[number], y) }
     for id in @schedule.each_line { @work_out(edit bank, id, y) }
 
     (red, green, blue) = @line_of(bank, @circuit.screen)
-    rows.interleave(edit rgba.chunk(y, 4 * width), red, green, blue)
+    rows.interleave(edit rgba.chunk(y - top, 4 * width), red, green, blue)
     for track, color in @circuit.tracks {
       (r, g, b) = @line_of(bank, color)
-      start = y * layout.stride() + layout.track_start(track) + 1
+      start = (y - top) * layout.stride() + layout.track_start(track) + 1
       rows.record(edit recording[start..start + width], r, g, b)
     }
   }

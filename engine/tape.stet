@@ -8,8 +8,9 @@ import ./grid { Side }
 // which is what a delay sees beyond the picture's edge.
 pub data Layout { width: Side, height: Side, tracks: Size }
 
-// The number of pixels from one line to the next.
-pub fn Layout.stride(self) -> Int { @tracks * (@width + 2) }
+// The number of pixels from one line to the next. With no tracks, a line still has one, so that a
+// frame can be cut into bands like any other.
+pub fn Layout.stride(self) -> Int { max(@tracks * (@width + 2), 1) }
 
 // Where a track's left border is in a line.
 pub fn Layout.track_start(self, track: Size) -> Int { track * (@width + 2) }

@@ -30,3 +30,10 @@ test "the demo's patches give the plain version's pixels" {
     expect first_difference(bytes.utf8_lossy(), 24, 14, 8) == none
   }
 }
+
+test "a screen of several bands gives the plain version's pixels" (seed: u64) {
+  expect first_difference(random_patch(seed), 3, each(48, 49, 100), 4) == none
+}
+
+// A patch with no delay has nothing to record in its bands.
+expect first_difference("screen = ramp down", 1, 200, 1) == none
