@@ -73,6 +73,11 @@ pub fn Node.inputs(self) -> List<Id> {
   }
 }
 
+// Whether it needs each dot's radius or angle.
+pub fn Node.is_round(self) -> Bool {
+  self is :ramp(:radius | :angle) or (self is :phase(phase) and phase.is_round())
+}
+
 pub data Signal { node: Node, stage: Stage }
 
 // Equal signals are stored once, so a gray costs a third of what a color does.

@@ -1,6 +1,7 @@
 // Where each dot of the screen is. A position is in 65,536ths of its axis.
 
 import math { tau }
+import parallel
 import ../patch { Axis }
 
 // A position on the screen has to fit in 31 bits, with 16 of them for a fraction of a pixel.
@@ -15,27 +16,34 @@ pub type Grid {
   across: List<u16>,
   down: List<u16>,
 
-  // These have a row for each line.
-  radius: List<u16>,
-  angle: List<u16>,
+  // These have a row for each line. They're slow to make, so only a round grid has them.
+  radius: List<u16> = [],
+  angle: List<u16> = [],
 }
 
-pub fn Grid.new(width: Side, height: Side) -> Grid {
-  var radius = List<u16>(), angle = List<u16>()
-  diagonal = F64(width * width + height * height).sqrt()
-  for y in 0..height {
-    for x in 0..width {
-      // These are in half pixels, from the middle of the screen to the middle of the dot.
-      (dx, dy) = (F64(2 * x + 1 - width), F64(2 * y + 1 - height))
-      radius.push(fraction((dx * dx + dy * dy).sqrt() / diagonal))
-      angle.push(fraction(dy.atan2(dx) / tau))
-    }
-
-    radius.grow_to(radius.size.round_up(block), 0)
-    angle.grow_to(angle.size.round_up(block), 0)
+pub fn Grid.new(width: Side, height: Side, is_round: Bool) -> Grid {
+  var grid = Grid { width, height, across: steps(width), down: steps(height) }
+  if is_round {
+    diagonal = F64(width * width + height * height).sqrt()
+    grid.radius = grid.plane((dx, dy) => (dx * dx + dy * dy).sqrt() / diagonal)
+    grid.angle = grid.plane((dx, dy) => dy.atan2(dx) / tau)
   }
 
-  Grid { width, height, across: steps(width), down: steps(height), radius, angle }
+  grid
+}
+
+// `position` is given the half pixels from the middle of the screen to the middle of each dot.
+fn Grid.plane(self, position: pure fn(F64, F64) -> F64) -> List<u16> {
+  row_size = @row_size()
+  var plane = List.filled(row_size * @height, u16(0))
+  parallel.each_index(@height, y => {
+    edit line = plane.chunk(y, row_size)
+    for x in 0..@width {
+      line[x] = fraction(position(F64(2 * x + 1 - @width), F64(2 * y + 1 - @height)))
+    }
+  })
+
+  plane
 }
 
 // The size of a row that has a byte for each pixel of a line.

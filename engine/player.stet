@@ -36,9 +36,11 @@ pub fn Player.new(take circuit: Circuit, width: Side, height: Side) -> Player fa
 
   tape = Tape.new(layout, circuit.taps.map(tap => Int(tap.age)).max() else 0)
   schedule = Schedule.new(circuit.graph.signals, circuit.terminals())
+  is_round = schedule.each_line.any(id => circuit.graph.signals[id].node.is_round())
+  grid = Grid.new(width, height, is_round)
   drifts = List.filled(circuit.graph.signals.size, u32(0))
   knobs = Knobs.new(circuit.knob_starts, circuit.cues)
-  Player { circuit, grid: Grid.new(width, height), knobs, schedule, tape, drifts }
+  Player { circuit, grid, knobs, schedule, tape, drifts }
 }
 
 pub fn Player.draw(edit self, edit rgba: [u8]) {
