@@ -1,0 +1,44 @@
+// Ordinary tests run vector code a lane at a time, on one core. test/built.sh builds this program,
+// so that the code that ships is compared with the plain version too, and at real sizes.
+
+import vidsynth { Color, Side, Synth }
+import ./compare { first_difference }
+import ./random_patch { random_patch }
+
+const feedback = """
+  seed = sine rings=9 arms=3 phase=#0055aa
+  echo = delay screen zoom=1.1 turn=7
+  screen = add seed echo
+  """
+
+fn main() {
+  for seed in 0..120 { check(random_patch(u64(seed)), 30 + seed, 130 - seed, 5) }
+  for seed in 0..6 {
+    check(random_patch(u64(seed)), 16_384, 2, 4)
+    check(random_patch(u64(seed)), 2, 16_384, 4)
+  }
+
+  check(feedback, 1920, 1080, 2)
+  check_largest_screen()
+}
+
+fn check(text: Str, width: Side, height: Side, frames: Int) {
+  if first_difference(text, width, height, frames) is some(description) { panic("{description}") }
+}
+
+// This is too large for the plain version, so it uses a picture that's easy to work out.
+fn check_largest_screen() {
+  side = 16_384
+  text = "x = ramp across\ny = ramp down\nramps = rgb x y 7\nscreen = delay ramps turn=180"
+  var synth = Synth.new(vidsynth.parse(text), side, side)
+  _ = synth.next_frame()
+
+  frame = synth.next_frame()
+  for y in 0..side {
+    for x in 0..side {
+      if frame.pixel(x, y) != Color { red: u8(255 - x / 64), green: u8(255 - y / 64), blue: 7 } {
+        panic("the largest screen is wrong at ({x}, {y})")
+      }
+    }
+  }
+}
