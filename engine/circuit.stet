@@ -2,7 +2,7 @@
 
 import ../patch { Age, Channel, Delay, Input, Module, Oscillator, Patch, Problem, Rate, Setting }
 import ./camera
-import ./graph { Dial, Graph, Id, Phase, join }
+import ./graph { Dial, Graph, Id, Phase, Signal, join }
 import ./knobs { Cue }
 import ./order
 
@@ -167,7 +167,7 @@ fn Circuit.add_delay(edit self, name: Str, delay: Delay) -> Channels fails Probl
   output
 }
 
-// Follows the wires back from the screen, and gives a track to each delay that it comes to.
+// Keeps the delays that affect the screen, and gives each a track.
 fn Circuit.connect_taps(edit self) fails Problem {
   loose = replace(edit @loose_taps, [])
   pictures = loose.map(each => {
@@ -175,24 +175,32 @@ fn Circuit.connect_taps(edit self) fails Problem {
     @as_lines(picture)
   })
 
-  var seen = Set<Id>(), waiting = copy @screen[..]
-  while waiting.pop() is some(id) {
-    if seen.has(id) { continue }
+  needed = find_needed(@graph.signals, @screen, pictures)
+  for number, each in loose {
+    if not each.tap.output.any(id => needed.has(id)) { continue }
 
-    seen.add(id)
-    node = @graph.signals[id].node
-    waiting.extend(node.inputs())
-    :delayed(number, channel) = node else continue
-
-    // A delay's channels are worked out together, so any of them leads here with the red one.
-    waiting.extend(loose[number].tap.output)
-    if channel is not :red { continue }
-
-    waiting.extend(pictures[number])
     @tracks.push_unique(pictures[number])
     track = @tracks.find(pictures[number]) else panic("it was just added")
-    @taps.push(Tap { ..loose[number].tap, track })
+    @taps.push(Tap { ..each.tap, track })
   }
+}
+
+// Follows the wires back from the screen, and through each delay to its picture.
+fn find_needed(signals: [Signal], screen: Channels, pictures: [Channels]) -> Set<Id> {
+  var unseen = Set<Id>(), needed = Set<Id>(), waiting = copy screen[..]
+  for id in 0..signals.size { unseen.add(id) }
+  while waiting.pop() is some(id) {
+    decreases unseen.size + waiting.size
+
+    needed.add(id)
+    node = signals[id].node
+    sources = if node is :delayed(tap, _) { copy pictures[tap][..] } else { node.inputs() }
+    for source in sources {
+      if unseen.swap_remove(source) { waiting.push(source) }
+    }
+  }
+
+  needed
 }
 
 fn Circuit.key(edit self, a: Channels, b: Channels, within: Channels) -> Id {

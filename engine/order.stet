@@ -29,6 +29,7 @@ pub fn sort(needs: [List<Size>]) -> Outcome {
   }
 
   claim if result is :looped(members) { is_loop(needs, members) }
+  claim terminates
 
   var order = List<Size>(), marks = List.filled(needs.size, Mark.unseen)
   for start in 0..needs.size {
@@ -43,6 +44,7 @@ pub fn sort(needs: [List<Size>]) -> Outcome {
     var path: List<Size> = [start]
     marks[start] = :on_path
     while path.last() is some(last) {
+      decreases 2 * marks.count(mark => mark is :unseen) + path.size
       invariant marks.size == needs.size and is_in_order(needs, order) and is_chain(needs, path)
       invariant every n in 0..marks.size {
         if marks[n] is :placed { order.has(n) }

@@ -20,6 +20,18 @@ test "slow signals add nothing to the inner loop" {
   expect schedule.each_line.size == 2
 }
 
+test "nor do knobs, or oscillators that follow one axis or none" {
+  schedule = schedule_of("""
+    depth = knob 9
+    pulse = sine speed=depth:0..0.1
+    columns = sine across=pulse:1..9 phase=depth
+    lines = triangle down=3 phase=pulse
+    screen = add columns lines
+    """)
+
+  expect schedule.each_line.size == 2
+}
+
 test "unused and repeated modules cost nothing" {
   schedule = schedule_of("""
     r = ramp radius
