@@ -42,6 +42,7 @@ pub fn Knobs.level(self, knob: Size) -> u8 { @glides[knob].level() }
 // Starts from wherever the knob is, even if that's partway through another move.
 pub fn Knobs.turn(edit self, knob: Size, to: u8, over: u32) {
   claim @level(knob) == if over == 0 { to } else { (old self).level(knob) }
+  claim @glides[knob].to == to and @glides[knob].frames == over and @glides[knob].elapsed == 0
   claim every other in 0..@glides.size { other == knob or @glides[other] == (old @glides)[other] }
 
   @glides[knob] = Glide { from: @level(knob), to, frames: over }
@@ -55,6 +56,8 @@ pub fn Knobs.advance(edit self) {
 
 fn Knobs.start_due_cues(edit self) {
   while @cues.last() is some(cue) and cue.at <= @frame {
+    decreases @cues.size
+
     @turn(cue.knob, cue.to, cue.over)
     _ = @cues.pop()
   }
