@@ -2,6 +2,8 @@
 
 ## Open questions
 - The spec doesn't say what a patch looks like, or which waves and mixers there are. README.md gives the ones that were chosen.
+- The spec doesn't say what playing speed is. It's taken as 60 frames a second at 1920×1080.
+- Should a faster signal be able to sweep a frequency or a zoom? For now that's refused, rather than sampled once a frame without saying so. Any signal can bend a wave through its phase.
 
 ## Rules that must always hold
 1. I get exactly the pixels that I'd get if every module were worked out at every dot.
@@ -10,3 +12,16 @@
 4. A pixel that gets too bright or too dark stops at white or black, and its neighbor doesn't change.
 5. A knob moves on the frame that I said, never overshoots, and ends where I sent it.
 6. Work that changes once a frame or once a line isn't done for each pixel, so my patch plays at full speed.
+
+## Other rules
+- A loop or a missing module is refused even in a part of the patch that the screen doesn't show.
+- A loop through a setting, even a delay's or a wave's speed, has no delay in it, and is refused.
+- A move takes over from wherever its knob is. Moves on the same frame happen in the order they're listed, and a turn by hand comes after them.
+- A gliding knob and a swept setting round toward where they started. Settings are kept in 65,536ths.
+- `multiply` and `mix` round down, so fading feedback reaches black.
+- A change of speed never makes a wave jump. It affects the step to the next frame.
+- A wave with a positive speed travels toward the start of its axis. A square starts its cycle at 255, and the other waves at 0.
+- A delay blends the four pixels around each place, so with no zoom, turn or move it's an exact copy.
+- A delay's output counts as per pixel, whatever goes into it.
+- A name starts with an ASCII letter, has only letters, digits and `_`, and can't be a wave's.
+- A patch is refused as too large if one frame of all its delayed signals would pass 8 GiB.
