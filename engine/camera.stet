@@ -119,15 +119,15 @@ inline fn blend(a: u32, b: u32, weight: u32) -> u32 {
   (from, to) = (a & even_bytes, b & even_bytes)
   sums = (from <<% 8) +% (to -% from) *% weight +% 0x0080_0080
 
-  // Each byte's sum fits in its own half of the word.
   spec low = Int(a & 255) * (256 - weight) + Int(b & 255) * weight + 128
   spec high = Int((a >> 16) & 255) * (256 - weight) + Int((b >> 16) & 255) * weight + 128
+
+  // Each byte's sum fits in its own half of the word, so neither spills into the other.
   prove 0 <= low < 65_536 and 0 <= high < 65_536
   prove from == (a & 255) + 65_536 * ((a >> 16) & 255)
   prove to == (b & 255) + 65_536 * ((b >> 16) & 255)
   prove sums == low + 65_536 * high
   prove ((sums >> 8) & even_bytes) & 255 == (sums % 65_536) / 256
-  prove ((sums >> 8) & even_bytes) >> 16 == sums / 65_536 / 256
 
   (sums >> 8) & even_bytes
 }

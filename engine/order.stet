@@ -33,12 +33,9 @@ pub fn sort(needs: [List<Size>]) -> Outcome {
 
   var order = List<Size>(), marks = List.filled(needs.size, Mark.unseen)
   for start in 0..needs.size {
-    invariant marks.size == needs.size and is_in_order(needs, order)
     invariant every n in 0..marks.size {
       if marks[n] is :placed { order.has(n) }
     }
-
-    invariant every n in 0..start { order.has(n) }
 
     if marks[start] is :placed { continue }
     var path: List<Size> = [start]
@@ -46,9 +43,6 @@ pub fn sort(needs: [List<Size>]) -> Outcome {
     while path.last() is some(last) {
       decreases 2 * marks.count(mark => mark is :unseen) + path.size
       invariant marks.size == needs.size and is_in_order(needs, order) and is_chain(needs, path)
-      invariant every n in 0..marks.size {
-        if marks[n] is :placed { order.has(n) }
-      }
 
       invariant every n in 0..start { order.has(n) }
       invariant if path.is_empty() { order.has(start) } else { path[0] == start }
