@@ -102,12 +102,12 @@ pub simd fn wave(edit out: [u8], shape: Wave, phase: [u8], shift: [u8]) {
   }
 }
 
-inline fn triangle(phase: u8) -> u8 {
+pub inline fn triangle(phase: u8) -> u8 {
   if phase < 128 { phase <<% 1 } else { ~(phase <<% 1) }
 }
 
 // The second half of a cycle mirrors the first, and the second quarter is the first turned over.
-inline fn sine(phase: u8) -> u8 {
+pub inline fn sine(phase: u8) -> u8 {
   rising = if phase < 128 { phase } else { ~phase }
   flip: u8 = if rising < 64 { 0 } else { 255 }
   quarter_sine[(rising ^ flip) & 63] ^ flip

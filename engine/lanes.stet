@@ -1,0 +1,61 @@
+// A vector of 64 bytes, and the ways to fill and read its lanes. In a `simd fn`, each of these is
+// one instruction or none, but only in this exact form, so check an edit with `stet asm`.
+
+pub type Vector = [u8; 64]
+
+pub inline fn of_u8(lane: fn(Int) -> u8) -> Vector {
+  var vector = [u8(0); 64]
+  for k in 0..64 { vector[k] = lane(k) }
+  vector
+}
+
+pub inline fn of_u16(lane: fn(Int) -> u16) -> Vector {
+  var vector = [u8(0); 64], values = [u16(0); 32]
+  for k in 0..32 { values[k] = lane(k) }
+  for k in 0..32 { vector.store_le16(2 * k, values[k]) }
+  vector
+}
+
+pub inline fn of_u64(lane: fn(Int) -> u64) -> Vector {
+  var vector = [u8(0); 64], values = [u64(0); 8]
+  for k in 0..8 { values[k] = lane(k) }
+  for k in 0..8 { vector.store_le64(8 * k, values[k]) }
+  vector
+}
+
+pub inline fn u16_at(vector: Vector, k: Int) -> u16 { vector.load_le16(2 * k) }
+
+pub inline fn high_product(a: u16, b: u16) -> u16 { u16((u32(a) * u32(b)) >> 16) }
+
+// Multiplies each weight by a signed byte, and adds up each pair in a 16-bit lane. The clamp is
+// part of the instruction, and weights that add up to 256 or less never reach it.
+pub inline fn weigh_pairs(weights: Vector, signed: Vector) -> Vector {
+  of_u16(k => {
+    first = i32(weights[2 * k]) * i32(i8.wrap(signed[2 * k]))
+    second = i32(weights[2 * k + 1]) * i32(i8.wrap(signed[2 * k + 1]))
+    u16.wrap(i16((first + second).clamp(-32_768, 32_767)))
+  })
+}
+
+// Pairs a's bytes with b's, from the first or second half of each group of 16.
+pub inline fn zip(a: Vector, b: Vector, half: Int) -> Vector {
+  of_u8(k => {
+    at = k / 16 * 16 + half * 8 + k % 16 / 2
+    if k % 2 == 0 { a[at] } else { b[at] }
+  })
+}
+
+// Turns each 16-bit lane into a byte, in the order that the bytes had before `zip`.
+pub inline fn unzip(first: Vector, second: Vector) -> Vector {
+  of_u8(k => {
+    at = k / 16 * 8 + k % 8
+    if k % 16 < 8 { narrow(u16_at(first, at)) } else { narrow(u16_at(second, at)) }
+  })
+}
+
+inline fn narrow(lane: u16) -> u8 { u8(i16.wrap(lane).clamp(0, 255)) }
+
+// Takes its even bytes from the tops of one vector's 16-bit lanes, and its odd ones from another's.
+pub inline fn top_bytes(even: Vector, odd: Vector) -> Vector {
+  of_u8(k => if k % 2 == 0 { even[k | 1] } else { odd[k] })
+}

@@ -1,0 +1,59 @@
+// Arithmetic on a tile, which is one signal's bytes for a square of 8 by 8 dots.
+
+import ../patch { Operation, Wave }
+import ./lanes { Vector, high_product, of_u8, of_u16, of_u64, u16_at }
+import ./rows { combined }
+import ./words
+
+// The dot in column x and line y is byte 8 * x + y, so each column is one word.
+pub type Tile = Vector
+
+pub inline fn combine(operation: Operation, a: Tile, b: Tile) -> Tile {
+  tested claim every k in 0..64 { result[k] == combined(operation, a[k], b[k]) }
+
+  match operation {
+    :add => of_u64(k => words.add(a.load_le64(8 * k), b.load_le64(8 * k)))
+    :subtract => of_u64(k => words.subtract(a.load_le64(8 * k), b.load_le64(8 * k)))
+    :multiply => multiply(a, b)
+    :lighten => of_u8(k => max(a[k], b[k]))
+    :darken => of_u8(k => min(a[k], b[k]))
+    :difference => of_u8(k => max(a[k], b[k]) -% min(a[k], b[k]))
+    :compare => of_u8(k => if a[k] > b[k] { 255 } else { 0 })
+  }
+}
+
+// a * b / 255 is the top byte of the 32-bit product of 256 * a + 1 and 257 * b.
+inline fn multiply(a: Tile, b: Tile) -> Tile {
+  (even_b, odd_b) = (of_u8(k => b[k & ~1]), of_u8(k => b[k | 1]))
+  lanes.top_bytes(
+    of_u16(k => high_product((u16_at(a, k) <<% 8) | 1, u16_at(even_b, k))),
+    of_u16(k => high_product((u16_at(a, k) & 0xff00) | 1, u16_at(odd_b, k))),
+  )
+}
+
+// Fades from a, where the amount is 0, to b, where it's 255.
+pub inline fn mix(a: Tile, b: Tile, amount: Tile) -> Tile {
+  tested claim every k in 0..64 {
+    result[k] == (a[k] * (255 - amount[k]) + b[k] * amount[k]) / 255
+  }
+
+  lanes.unzip(mix_half(a, b, amount, 0), mix_half(a, b, amount, 1))
+}
+
+// The levels are weighed as signed bytes, which leaves each sum 128 * 255 too low. A sum divided by
+// 255 is the top half of the product of sum + 1 and 257.
+inline fn mix_half(a: Tile, b: Tile, amount: Tile, half: Int) -> Vector {
+  weights = lanes.zip(of_u8(k => ~amount[k]), amount, half)
+  sums = lanes.weigh_pairs(weights, lanes.zip(of_u8(k => a[k] ^ 128), of_u8(k => b[k] ^ 128), half))
+  of_u16(k => high_product(u16_at(sums, k) +% (128 * 255 + 1), 257))
+}
+
+pub inline fn wave(shape: Wave, phase: Tile, shift: Tile) -> Tile {
+  shifted = of_u8(k => phase[k] +% shift[k])
+  match shape {
+    :sine => of_u8(k => rows.sine(shifted[k]))
+    :triangle => of_u8(k => rows.triangle(shifted[k]))
+    :saw => shifted
+    :square => of_u8(k => if shifted[k] < 128 { 255 } else { 0 })
+  }
+}
