@@ -2,7 +2,8 @@
 // Places in the picture are in 65,536ths of a pixel, from the top left pixel of its border.
 
 import cpu/simd
-import ./grid { Side, block }
+import ./bank { Count, Row }
+import ./grid { Side }
 
 // The zoom has to be in this range, so that the places in a block of pixels stay close together.
 pub const min_zoom = 1.0 / 256.0
@@ -10,14 +11,14 @@ pub const max_zoom = 256.0
 
 const one_pixel = 65_536
 
+// The number of dots that are read at once, which is two columns of a tile.
+const block = 16
+
 // How far the place moves from one dot to the next, which is at most 256 pixels.
 type Step = Int where -(1 << 24) <= it <= 1 << 24
 
 // A block that starts this far outside the picture can't reach it.
 const out_of_reach = block << 24
-
-// How many lines ahead the picture is fetched into the cache.
-const lookahead = 8
 
 // Dot (x, y) shows the place (left + cos * x + sin * y, top - sin * x + cos * y).
 pub type Camera { width: Side, height: Side, left: Int, top: Int, cos: Step, sin: Step }
@@ -46,36 +47,35 @@ fn half_step(pixels: F64) -> Int {
   (pixels * 32_768.0).round().to_int() else panic("the zoom is in its range")
 }
 
-// Fills three rows with line y of what the camera sees. Each dot is a blend of the four pixels
-// around its place. `picture` starts at a track of a recorded frame, with that frame's stride.
+// Fills three rows with what the camera sees in a run of tiles, whose first dot is (left, top).
+// Each dot is a blend of the four pixels around its place. `picture` starts at a track of a
+// recorded frame, with that frame's stride.
 pub simd fn Camera.scan(
   self,
-  edit red: [u8],
-  edit green: [u8],
-  edit blue: [u8],
+  edit bank: [Row],
+  out: [Size; 3],
   picture: [u32],
   stride: u32,
-  y: Size,
+  left: Size,
+  top: Size,
+  count: Count,
 ) {
-  require red.size % block == 0, green.size == red.size, blue.size == red.size
   require picture.size <= 1 << 31, (@height + 2) * Int(stride) + @width + 2 < picture.size
 
   simd.enable_gathers()
   (max_u, max_v) = (i32((@width + 1) * one_pixel), i32((@height + 1) * one_pixel))
   var u_offsets = [i32(0); block], v_offsets = [i32(0); block]
   for k in 0..block {
-    (u_offsets[k], v_offsets[k]) = (i32(@cos * k), i32(-@sin * k))
+    (u_offsets[k], v_offsets[k]) =
+      (i32(@cos * (k / 8) + @sin * (k % 8)), i32(@cos * (k % 8) - @sin * (k / 8)))
   }
 
-  // The dot that's fetched ahead moves along its block from line to line, to cover any turn.
-  (ahead_u, ahead_v) =
-    (@cos * (y % block) + @sin * lookahead, @cos * lookahead - @sin * (y % block))
-  var block_u = @left + @sin * y, block_v = @top + @cos * y
-  for number in 0..red.size / block {
-    picture.prefetch(((block_v + ahead_v) >> 16) * Int(stride) + ((block_u + ahead_u) >> 16))
+  var block_u = @left + @cos * left + @sin * top, block_v = @top - @sin * left + @cos * top
+  for number in 0..4 * count {
+    picture.prefetch(((block_v + 16 * @cos) >> 16) * Int(stride) + ((block_u + 16 * @sin) >> 16))
     first_u = i32(block_u.clamp(-out_of_reach, Int(max_u) + out_of_reach))
     first_v = i32(block_v.clamp(-out_of_reach, Int(max_v) + out_of_reach))
-    (block_u, block_v) = (block_u + @cos * block, block_v - @sin * block)
+    (block_u, block_v) = (block_u + 2 * @cos, block_v - 2 * @sin)
 
     // A place outside the picture is moved to its border.
     var u = [u32(0); block], v = [u32(0); block], at = [u32(0); block]
@@ -97,10 +97,10 @@ pub simd fn Camera.scan(
         blend(blend(a[k] >> 8, b[k] >> 8, right), blend(c[k] >> 8, d[k] >> 8, right), down)
     }
 
-    x = number * block
-    for k in 0..block { red[x + k] = u8.wrap(red_blue[k]) }
-    for k in 0..block { green[x + k] = u8.wrap(greens[k]) }
-    for k in 0..block { blue[x + k] = u8.wrap(red_blue[k] >> 16) }
+    (n, x) = (number / 4, number % 4 * block)
+    for k in 0..block { bank[out[0]][n][x + k] = u8.wrap(red_blue[k]) }
+    for k in 0..block { bank[out[1]][n][x + k] = u8.wrap(greens[k]) }
+    for k in 0..block { bank[out[2]][n][x + k] = u8.wrap(red_blue[k] >> 16) }
   }
 }
 

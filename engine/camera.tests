@@ -5,11 +5,9 @@ const straight = Aim { zoom: one_pixel, turn: 0, right: 0, down: 0 }
 
 fn reds_seen(aim: Aim) -> List<u8> {
   camera = Camera.new(2, 2, aim)
-  [0, 1].flat_map(y => {
-    var red = [u8(0); block], green = [u8(0); block], blue = [u8(0); block]
-    camera.scan(edit red, edit green, edit blue, picture, 4, y)
-    copy red[..2]
-  })
+  var bank = List<Row>.filled(3, [[0; 64]; 16])
+  camera.scan(edit bank, [0, 1, 2], picture, 4, 0, 0, 1)
+  [0, 8, 1, 9].map(dot => bank[0][0][dot])
 }
 
 expect reds_seen(straight) == [40, 80, 120, 240]

@@ -28,9 +28,7 @@ pub data Tap {
   down: Dial,
 }
 
-pub fn Tap.signals(self) -> List<Id> {
-  [@zoom, @turn, @right, @down].map(dial => dial.control) + copy @output[..]
-}
+pub fn Tap.controls(self) -> List<Id> { [@zoom, @turn, @right, @down].map(dial => dial.control) }
 
 // A delay whose picture isn't connected yet, because that may come from a later module.
 type LooseTap { tap: Tap, picture: Input }
@@ -63,17 +61,16 @@ pub fn Circuit.new(patch: Patch) -> Circuit fails Problem {
     circuit.cues.push(Cue { knob, at: move.at, to: move.to, over: move.over })
   }
 
-  screen = circuit.outputs.get("screen") else fail :no_screen
-  circuit.screen = circuit.as_lines(screen)
+  circuit.screen = circuit.outputs.get("screen") else fail :no_screen
   circuit.connect_taps()
   circuit
 }
 
-// Returns the signals that the screen, the tape and the delays read or write.
+// Returns the signals that the screen, the tape and the delays' settings read.
 pub fn Circuit.terminals(self) -> List<Id> {
   var ids = copy @screen[..]
   for track in @tracks { ids.extend(track) }
-  for tap in @taps { ids.extend(tap.signals()) }
+  for tap in @taps { ids.extend(tap.controls()) }
   ids
 }
 
@@ -170,11 +167,7 @@ fn Circuit.add_delay(edit self, name: Str, delay: Delay) -> Channels fails Probl
 // Keeps the delays that affect the screen, and gives each a track.
 fn Circuit.connect_taps(edit self) fails Problem {
   loose = replace(edit @loose_taps, [])
-  pictures = loose.map(each => {
-    picture = @read(each.picture)
-    @as_lines(picture)
-  })
-
+  pictures = loose.map(each => @read(each.picture))
   needed = find_needed(@graph.signals, @screen, pictures)
   for number, each in loose {
     if not each.tap.output.any(id => needed.has(id)) { continue }
@@ -243,11 +236,6 @@ fn Circuit.read(edit self, input: Input) -> Channels fails Problem {
     :color(color) => [@graph.level(color.red), @graph.level(color.green), @graph.level(color.blue)]
     :wire(name) => @outputs.get(name) else fail :unknown_module(name)
   }
-}
-
-// Returns the same color with a byte for every pixel of a line, however slowly it changes.
-fn Circuit.as_lines(edit self, color: Channels) -> Channels {
-  each_channel(c => @graph.row_for(:pixel, color[c]))
 }
 
 fn each_channel(signal: fn(Int) -> Id) -> Channels { [signal(0), signal(1), signal(2)] }

@@ -59,7 +59,7 @@ pub type Node =
   | wave(Wave, phase: Id, shift: Id)
   | combine(Operation, Id, Id)
   | mix(Id, Id, amount: Id)
-  | spread(Id)  // a slower signal's byte, repeated to fill a row
+  | spread(Id)  // a per-frame signal's byte, repeated to fill a row
 
 pub fn Node.inputs(self) -> List<Id> {
   match self {
@@ -120,15 +120,10 @@ pub fn Graph.mix(edit self, a: Id, b: Id, amount: Id) -> Id {
   @add(node, stage)
 }
 
-// Returns a signal in the shape of row that a stage works on. That's a byte for each line in the
-// line stage, and a byte for each pixel of one line in the column and pixel stages.
-pub fn Graph.row_for(edit self, reader: Stage, id: Id) -> Id {
-  match (@stage(id), reader) {
-    (:frame, :line) => @add(:spread(id), :line)
-    (:frame, :column | :pixel) => @add(:spread(id), :column)
-    (:line, :pixel) => @add(:spread(id), :pixel)
-    else => id
-  }
+// Returns a signal in the shape of row that a slow stage works on, which is a byte for each line or
+// for each column. The pixel stage reads a signal of any stage.
+fn Graph.row_for(edit self, reader: Stage, id: Id) -> Id {
+  if @stage(id) is :frame and reader is :line | :column { @add(:spread(id), reader) } else { id }
 }
 
 fn Graph.add(edit self, node: Node, stage: Stage) -> Id {

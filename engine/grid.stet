@@ -1,24 +1,29 @@
 // Where each dot of the screen is. A position is in 65,536ths of its axis.
 
+import arrays
 import math { tau }
 import parallel
-import ../patch { Axis }
+import ./lanes { Vector, of_u16 }
 
 // A position on the screen has to fit in 31 bits, with 16 of them for a fraction of a pixel.
 pub type Side = Int where 1 <= it <= 16_384
 
-// Rows are padded to a multiple of this, so that no inner loop has pixels left over.
-pub const block = 16
+// The positions of a tile's dots in 16-bit lanes: those on its even lines, and then its odd ones.
+pub type Positions = [Vector; 2]
 
+// The screen is cut into bands of 8 lines, and each band into tiles of 8 columns. The last of each
+// may hang over the edge.
 pub type Grid {
   pub readonly width: Side,
   pub readonly height: Side,
-  across: List<u16>,
-  down: List<u16>,
 
-  // These have a row for each line. They're slow to make, so only a round grid has them.
-  radius: List<u16> = [],
-  angle: List<u16> = [],
+  // The position of each column and each line, up to the end of the last tile.
+  pub readonly across: List<u16>,
+  pub readonly down: List<u16>,
+
+  // These have a list for each band. They're slow to make, so only a round grid has them.
+  pub readonly radius: List<List<Positions>> = [],
+  pub readonly angle: List<List<Positions>> = [],
 }
 
 pub fn Grid.new(width: Side, height: Side, is_round: Bool) -> Grid {
@@ -32,41 +37,25 @@ pub fn Grid.new(width: Side, height: Side, is_round: Bool) -> Grid {
   grid
 }
 
+pub fn Grid.tiles_across(self) -> Size { @across.size / 8 }
+
+pub fn Grid.bands(self) -> Size { @down.size / 8 }
+
 // `position` is given the half pixels from the middle of the screen to the middle of each dot.
-fn Grid.plane(self, position: pure fn(F64, F64) -> F64) -> List<u16> {
-  row_size = @row_size()
-  var plane = List.filled(row_size * @height, u16(0))
-  parallel.each_index(@height, y => {
-    edit line = plane.chunk(y, row_size)
-    for x in 0..@width {
-      line[x] = fraction(position(F64(2 * x + 1 - @width), F64(2 * y + 1 - @height)))
-    }
-  })
-
-  plane
-}
-
-// The size of a row that has a byte for each pixel of a line.
-pub fn Grid.row_size(self) -> Size { @across.size }
-
-// The size of a row that has a byte for each line.
-pub fn Grid.column_size(self) -> Size { @down.size }
-
-// Returns the position of each pixel of line y, or for `:down`, of each line.
-pub fn Grid.positions(self, axis: Axis, y: Size) -> [u16] {
-  match axis {
-    :across => @across
-    :down => @down
-    :radius => @radius.chunk(y, @row_size())
-    :angle => @angle.chunk(y, @row_size())
-  }
+fn Grid.plane(self, position: pure fn(F64, F64) -> F64) -> List<List<Positions>> {
+  parallel.filled_by(@bands(), band => List.filled_by(@tiles_across(), tile => {
+    arrays.map([0, 1], half => of_u16(k => {
+      (x, y) = (8 * tile + k / 4, 8 * band + k % 4 * 2 + half)
+      fraction(position(F64(2 * x + 1 - @width), F64(2 * y + 1 - @height)))
+    }))
+  }))
 }
 
 fn steps(count: Side) -> List<u16> {
-  List.filled_by(count.round_up(block), n => if n < count { u16(n * 65_536 / count) } else { 0 })
+  List.filled_by(count.round_up(8), n => if n < count { u16(n * 65_536 / count) } else { 0 })
 }
 
 // A negative angle goes around to the top of the range.
 fn fraction(part: F64) -> u16 {
-  u16.wrap((part * 65_536.0).floor().to_int() else panic("a position is between -1 and 1"))
+  u16.wrap((part * 65_536.0).floor().to_int() else panic("a position is finite"))
 }

@@ -1,4 +1,4 @@
-// The inner loops. Each works out one signal for a whole row of pixels, one byte for each.
+// The loops for slow signals. Each fills a row, which has a byte for each line or for each column.
 
 import math { tau }
 import ../patch { Operation, Wave }
@@ -72,23 +72,6 @@ pub simd fn straight_phase(edit out: [u8], start: u32, cycles: u32, positions: [
   for x in 0..out.size { out[x] = u8((start +% cycles *% u32(positions[x])) >> 24) }
 }
 
-// A phase that depends on three axes, each with its cycles and its positions.
-pub simd fn round_phase(
-  edit out: [u8],
-  start: u32,
-  cycles: [u32; 3],
-  a: [u16],
-  b: [u16],
-  c: [u16],
-) {
-  require a.size == out.size, b.size == out.size, c.size == out.size
-
-  for x in 0..out.size {
-    phase = start +% cycles[0] *% u32(a[x]) +% cycles[1] *% u32(b[x]) +% cycles[2] *% u32(c[x])
-    out[x] = u8(phase >> 24)
-  }
-}
-
 pub simd fn wave(edit out: [u8], shape: Wave, phase: [u8], shift: [u8]) {
   require phase.size == out.size, shift.size == out.size
 
@@ -121,24 +104,4 @@ fn sine_table() -> [u8; 64] {
   }
 
   levels
-}
-
-// Writes four bytes for each pixel: red, green, blue and an alpha of 255.
-pub simd fn interleave(edit rgba: [u8], red: [u8], green: [u8], blue: [u8]) {
-  require green.size == red.size, blue.size == red.size, rgba.size == 4 * red.size
-
-  for x in 0..red.size {
-    rgba.store_le32(4 * x, pack(red[x], green[x], blue[x]) | 0xff00_0000)
-  }
-}
-
-// Writes a word for each pixel, with red in its lowest byte.
-pub simd fn record(edit line: [u32], red: [u8], green: [u8], blue: [u8]) {
-  require green.size == red.size, blue.size == red.size, line.size == red.size
-
-  for x in 0..red.size { line[x] = pack(red[x], green[x], blue[x]) }
-}
-
-inline fn pack(red: u8, green: u8, blue: u8) -> u32 {
-  u32(red) | (u32(green) << 8) | (u32(blue) << 16)
 }

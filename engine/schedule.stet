@@ -1,73 +1,154 @@
-// Decides when each signal is worked out, and which row of memory holds it.
+// Decides when each signal is worked out, and where a per-pixel one is kept in the meantime.
 
-import ./graph { Id, Signal, Stage }
+import ../patch { Axis, Operation, Wave }
+import ./bank { Source }
+import ./circuit { Channels, Circuit }
+import ./graph { Id, Signal }
+
+// `out` is a row of the bank, and may be one that the step reads.
+pub type Step =
+  | spread_columns(out: Size, signal: Id)
+  | replay(out: [Size; 3], tap: Size)
+  | ramp(out: Size, Axis)
+  | phase(out: Size, signal: Id)
+  | wave(out: Size, Wave, phase: Source, shift: Source)
+  | combine(out: Size, Operation, Source, Source)
+  | mix(out: Size, Source, Source, amount: Source)
+  | record(track: Size, [Source; 3])
+  | show([Source; 3])
 
 pub data Schedule {
   // The slow work, which is done once before a frame's first line.
   each_frame: List<Id> = [],
 
-  // The signals that differ at every dot, which are worked out again for each line.
-  each_line: List<Id> = [],
+  // The per-frame and per-line signals that the steps read, and their rows.
+  each_band: List<(Id, Size)> = [],
 
-  // The row that holds each signal, or none if nothing needs it.
-  row_of: List<Size?>,
+  // The work that differs at every dot.
+  each_run: List<Step> = [],
 
-  // The stage that each row belongs to, which decides its size.
-  row_stages: List<Stage> = [],
+  // Every phase signal that's needed, whatever its stage.
+  phases: List<Id> = [],
+  bank_size: Size = 0,
+
+  // Whether a step needs each dot's radius or angle.
+  is_round: Bool = false,
 }
 
-// `wanted` are the signals that are read when the work is done. Those that they don't depend on are
-// left out. A line's signals take turns in a few rows, so that a large patch stays in the cache.
-pub fn Schedule.new(signals: [Signal], wanted: [Id]) -> Schedule {
-  last_readers = find_last_readers(signals, wanted)
-  var schedule = Schedule { row_of: List<Size?>.filled(signals.size, none) }, free = List<Size>()
+// A schedule that's being made. Signals take turns in a few rows, so that a large patch stays in
+// the cache.
+type Planner {
+  signals: [Signal],
+  schedule: Schedule = Schedule {},
+  sources: Map<Id, Source> = Map(),
+  free_rows: List<Size> = [],
+
+  // How many reads of each signal have no step yet.
+  unread: List<Int>,
+}
+
+// Signals that the screen doesn't depend on are left out.
+pub fn Schedule.new(circuit: Circuit) -> Schedule {
+  signals = circuit.graph.signals[..]
+  reads = count_reads(signals, circuit.terminals())
+  var planner = Planner { signals, unread: reads }
+  for number, tap in circuit.taps { planner.add_replay(number, tap.output) }
   for id, signal in signals {
-    if last_readers[id] is none { continue }
-    if signal.stage is not :pixel {
-      schedule.each_frame.push(id)
-      schedule.row_of[id] = schedule.add_row(signal.stage)
-      continue
-    }
-
-    // The delays fill their rows before a line's first step, so those can't be shared.
-    if signal.node is :delayed(_, _) {
-      schedule.row_of[id] = schedule.add_row(:pixel)
-      continue
-    }
-
-    schedule.each_line.push(id)
-    schedule.row_of[id] = free.pop() else schedule.add_row(:pixel)
-
-    // These are freed afterward, so that a step never writes a row that it's reading.
-    for input in signal.node.inputs() {
-      if signals[input].stage is :pixel and last_readers[input] == id {
-        free.push_unique(schedule.row(input))
-      }
-    }
+    if reads[id] == 0 { continue }
+    if signal.node is :phase(_) { planner.schedule.phases.push(id) }
+    if signal.node.is_round() { planner.schedule.is_round = true }
+    if signal.stage is :pixel { planner.add_step(id) } else { planner.schedule.each_frame.push(id) }
   }
 
-  schedule
+  for track, color in circuit.tracks {
+    sources = planner.read_all(color)
+    planner.schedule.each_run.push(:record(track, sources))
+  }
+
+  screen = planner.read_all(circuit.screen)
+  planner.schedule.each_run.push(:show(screen))
+  take planner.schedule
 }
 
-pub fn Schedule.row(self, id: Id) -> Size {
-  @row_of[id] else panic("a signal that's read is scheduled")
+fn Planner.add_replay(edit self, tap: Size, output: Channels) {
+  out = [@give_row(output[0]), @give_row(output[1]), @give_row(output[2])]
+  @schedule.each_run.push(:replay(out, tap))
 }
 
-fn Schedule.add_row(edit self, stage: Stage) -> Size {
-  @row_stages.push(stage)
-  @row_stages.size - 1
+fn Planner.add_step(edit self, id: Id) {
+  step: Step = match @signals[id].node {
+    :ramp(axis) => :ramp(@give_row(id), axis)
+    :phase(_) => :phase(@give_row(id), id)
+    :wave(shape, first, second) => {
+      [phase, shift] = @read_all([first, second])
+      :wave(@give_row(id), shape, phase, shift)
+    }
+    :combine(operation, first, second) => {
+      [a, b] = @read_all([first, second])
+      :combine(@give_row(id), operation, a, b)
+    }
+    :mix(first, second, control) => {
+      [a, b, amount] = @read_all([first, second, control])
+      :mix(@give_row(id), a, b, amount)
+    }
+    :delayed(_, _) => return
+    :level(_) | :knob(_) | :spread(_) => panic("these are never per pixel")
+  }
+
+  @schedule.each_run.push(step)
 }
 
-// Returns the last signal that reads each one. For those that are wanted, it's past the end.
-fn find_last_readers(signals: [Signal], wanted: [Id]) -> List<Id?> {
-  var last_readers = List<Id?>.filled(signals.size, none)
-  for id in wanted { last_readers[id] = signals.size }
+// Finds a step's inputs, and then frees the rows that no later step reads.
+fn Planner.read_all<n>(edit self, inputs: [Id; n]) -> [Source; n] {
+  var sources = [Source { row: 0, is_steady: false }; n]
+  for k in 0..n { sources[k] = @source(inputs[k]) }
+  for k in 0..n {
+    @unread[inputs[k]] -= 1
+    if @unread[inputs[k]] == 0 and not sources[k].is_steady { @free_rows.push(sources[k].row) }
+  }
+
+  sources
+}
+
+// A slow signal is brought into the bank when it's first read.
+fn Planner.source(edit self, id: Id) -> Source {
+  if @sources.get(id) is some(source) { return source }
+
+  match @signals[id].stage {
+    :frame | :line => {
+      source = Source { row: @add_row(), is_steady: true }
+      @schedule.each_band.push((id, source.row))
+      @sources[id] = source
+      source
+    }
+    :column => {
+      row = @give_row(id)
+      @schedule.each_run.push(:spread_columns(row, id))
+      Source { row, is_steady: false }
+    }
+    :pixel => panic("a signal's step comes before those that read it")
+  }
+}
+
+fn Planner.give_row(edit self, id: Id) -> Size {
+  row = @free_rows.pop() else @add_row()
+  @sources[id] = Source { row, is_steady: false }
+  row
+}
+
+fn Planner.add_row(edit self) -> Size {
+  @schedule.bank_size += 1
+  @schedule.bank_size - 1
+}
+
+// Counts how often each signal is read, by the terminals and by the signals that they depend on.
+fn count_reads(signals: [Signal], terminals: [Id]) -> List<Int> {
+  var reads = List.filled(signals.size, 0)
+  for id in terminals { reads[id] += 1 }
   for id in reverse 0..signals.size {
-    if last_readers[id] is none { continue }
-    for input in signals[id].node.inputs() {
-      if last_readers[input] is none { last_readers[input] = id }
-    }
+    if reads[id] == 0 { continue }
+    for input in signals[id].node.inputs() { reads[input] += 1 }
   }
 
-  last_readers
+  reads
 }

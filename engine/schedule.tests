@@ -1,9 +1,10 @@
 import ../notation
-import ./circuit { Circuit }
 
-fn schedule_of(text: Str) -> Schedule {
-  circuit = Circuit.new(notation.parse(text))
-  Schedule.new(circuit.graph.signals, circuit.terminals())
+fn schedule_of(text: Str) -> Schedule { Schedule.new(Circuit.new(notation.parse(text))) }
+
+// Counts the steps that work out a signal.
+fn Schedule.work(self) -> Int {
+  @each_run.count(step => step is not :record(_, _) | :show(_))
 }
 
 test "slow signals add nothing to the inner loop" {
@@ -16,8 +17,8 @@ test "slow signals add nothing to the inner loop" {
     screen = difference columns lines
     """)
 
-  // One step repeats the line's level across a row, and one takes the difference.
-  expect schedule.each_line.size == 2
+  // One step repeats each column's level down a tile, and one takes the difference.
+  expect schedule.work() == 2
 }
 
 test "nor do knobs, or oscillators that follow one axis or none" {
@@ -29,7 +30,7 @@ test "nor do knobs, or oscillators that follow one axis or none" {
     screen = add columns lines
     """)
 
-  expect schedule.each_line.size == 2
+  expect schedule.work() == 2
 }
 
 test "unused and repeated modules cost nothing" {
@@ -41,12 +42,12 @@ test "unused and repeated modules cost nothing" {
     screen = rgb a b a
     """)
 
-  expect schedule.each_line.size == 2
+  expect schedule.work() == 2
 }
 
-test "a long chain takes turns in two rows" {
+test "a long chain takes turns in one row" {
   var text = "m0 = ramp radius\nscreen = m100\n"
   for n in 0..100 { text.add("m{n + 1} = add m{n} m{n}\n") }
 
-  expect schedule_of(text).row_stages == [:pixel, :pixel]
+  expect schedule_of(text).bank_size == 1
 }

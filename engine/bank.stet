@@ -1,0 +1,102 @@
+// The tiles that one core is working on, and the loops that fill a row of them from other rows.
+
+import ../patch { Operation, Wave }
+import ./tiles { Tile }
+
+// The number of tiles, side by side, that a step works on before the next step has its turn.
+pub const run_length = 16
+
+// A row of the bank, which holds a run of tiles. A steady signal is the same all the way across the
+// screen, so only its first tile is filled.
+pub data Source { row: Size, is_steady: Bool }
+
+// A run's tiles, for one signal.
+pub type Row = [Tile; run_length]
+
+// How many tiles a run has. Only the last in a band is short.
+pub type Count = Int where 1 <= it <= run_length
+
+pub inline fn Source.tile(self, bank: [Row], n: Int) -> Tile {
+  require 0 <= n < run_length
+
+  bank[@row][n & (if @is_steady { 0 } else { run_length - 1 })]
+}
+
+pub inline fn fill(edit bank: [Row], out: Size, count: Count, tile: fn(Int) -> Tile) {
+  edit row = bank[out]
+  for n in 0..count { row[n] = tile(n) }
+}
+
+// Each arm has its own copy of the loop, with no choice left inside it.
+pub inline fn combine(
+  edit bank: [Row],
+  out: Size,
+  count: Count,
+  operation: Operation,
+  a: Source,
+  b: Source,
+) {
+  match operation {
+    :add => of_two(edit bank, out, count, a, b, (x, y) => tiles.combine(:add, x, y))
+    :subtract => of_two(edit bank, out, count, a, b, (x, y) => tiles.combine(:subtract, x, y))
+    :multiply => of_two(edit bank, out, count, a, b, (x, y) => tiles.combine(:multiply, x, y))
+    :lighten => of_two(edit bank, out, count, a, b, (x, y) => tiles.combine(:lighten, x, y))
+    :darken => of_two(edit bank, out, count, a, b, (x, y) => tiles.combine(:darken, x, y))
+    :difference => of_two(edit bank, out, count, a, b, (x, y) => tiles.combine(:difference, x, y))
+    :compare => of_two(edit bank, out, count, a, b, (x, y) => tiles.combine(:compare, x, y))
+  }
+}
+
+pub inline fn wave(edit bank: [Row], out: Size, count: Count, shape: Wave, a: Source, b: Source) {
+  match shape {
+    :sine => of_two(edit bank, out, count, a, b, (x, y) => tiles.wave(:sine, x, y))
+    :triangle => of_two(edit bank, out, count, a, b, (x, y) => tiles.wave(:triangle, x, y))
+    :saw => of_two(edit bank, out, count, a, b, (x, y) => tiles.wave(:saw, x, y))
+    :square => of_two(edit bank, out, count, a, b, (x, y) => tiles.wave(:square, x, y))
+  }
+}
+
+// A steady tile is read before the loop, so that any work on it alone is done once.
+inline fn of_two(
+  edit bank: [Row],
+  out: Size,
+  count: Count,
+  a: Source,
+  b: Source,
+  operate: fn(Tile, Tile) -> Tile,
+) {
+  require out < bank.size, a.row < bank.size, b.row < bank.size
+
+  if b.is_steady {
+    steady = copy bank[b.row][0]
+    for n in 0..count { bank[out][n] = operate(bank[a.row][n], steady) }
+  } else if a.is_steady {
+    steady = copy bank[a.row][0]
+    for n in 0..count { bank[out][n] = operate(steady, bank[b.row][n]) }
+  } else {
+    for n in 0..count { bank[out][n] = operate(bank[a.row][n], bank[b.row][n]) }
+  }
+}
+
+pub inline fn of_three(
+  edit bank: [Row],
+  out: Size,
+  count: Count,
+  a: Source,
+  b: Source,
+  c: Source,
+  operate: fn(Tile, Tile, Tile) -> Tile,
+) {
+  require out < bank.size, a.row < bank.size, b.row < bank.size, c.row < bank.size
+
+  if c.is_steady {
+    steady = copy bank[c.row][0]
+    for n in 0..count {
+      bank[out][n] = operate(a.tile(bank, n), b.tile(bank, n), steady)
+    }
+  } else {
+    for n in 0..count {
+      bank[out][n] = operate(a.tile(bank, n), b.tile(bank, n), bank[c.row][n])
+    }
+  }
+}

@@ -1,0 +1,77 @@
+// Works out an oscillator's phase for a tile. A phase is in 2^32ths of a cycle, so it's meant to
+// wrap. It's kept in two 16-bit halves, since a vector multiplies those four times as fast.
+
+import ./grid { Positions }
+import ./lanes { Vector, high_product, of_u8, of_u16, u16_at }
+import ./tiles { Tile }
+
+// An oscillator's settings in one frame. The last four are its cycles along each axis, in
+// 65,536ths.
+pub data Tuning { start: u32 = 0, across: u32 = 0, down: u32 = 0, rings: u32 = 0, arms: u32 = 0 }
+
+// The phases of half of a tile's dots.
+pub type Phases { high: Vector, low: Vector }
+
+// Returns where the even and the odd lines of a band start, given their positions down the screen.
+pub inline fn Tuning.line_starts(self, lines: [u16; 8]) -> [Phases; 2] {
+  start = Phases { high: of_u16(_ => u16(@start >> 16)), low: of_u16(_ => u16.wrap(@start)) }
+  [
+    start.plus(along(@down, of_u16(k => lines[k % 4 * 2]))),
+    start.plus(along(@down, of_u16(k => lines[k % 4 * 2 + 1]))),
+  ]
+}
+
+// Returns the part of the phase that comes from a tile's columns, which is the same in both halves.
+pub inline fn Tuning.column_phases(self, columns: [u16; 8]) -> Phases {
+  along(@across, of_u16(k => columns[k / 4]))
+}
+
+// Whether `simply_round` can be used. That's so for most rings and spirals, since arms that aren't
+// whole leave a seam.
+pub fn Tuning.is_simply_round(self) -> Bool {
+  @across == 0 and @down == 0 and u16.wrap(@arms) == 0 and u16.wrap(@start) == 0
+}
+
+pub inline fn straight(starts: [Phases; 2], columns: Phases) -> Tile {
+  lanes.top_bytes(starts[0].plus(columns).high, starts[1].plus(columns).high)
+}
+
+pub inline fn Tuning.round(
+  self,
+  starts: [Phases; 2],
+  columns: Phases,
+  radius: Positions,
+  angle: Positions,
+) -> Tile {
+  even = starts[0].plus(columns).plus(along(@rings, radius[0])).plus(along(@arms, angle[0]))
+  odd = starts[1].plus(columns).plus(along(@rings, radius[1])).plus(along(@arms, angle[1]))
+  lanes.top_bytes(even.high, odd.high)
+}
+
+// Only the rings have a low half here, so nothing can be carried into the high one.
+pub inline fn Tuning.simply_round(self, radius: Positions, angle: Positions) -> Tile {
+  lanes.top_bytes(@simple_half(radius[0], angle[0]), @simple_half(radius[1], angle[1]))
+}
+
+inline fn Tuning.simple_half(self, radius: Vector, angle: Vector) -> Vector {
+  rings = along(@rings, radius).high
+  of_u16(k => u16_at(rings, k) +% u16(@arms >> 16) *% u16_at(angle, k) +% u16(@start >> 16))
+}
+
+inline fn along(cycles: u32, positions: Vector) -> Phases {
+  (whole, part) = (u16(cycles >> 16), u16.wrap(cycles))
+  Phases {
+    high: of_u16(k => whole *% u16_at(positions, k) +% high_product(part, u16_at(positions, k))),
+    low: of_u16(k => part *% u16_at(positions, k)),
+  }
+}
+
+inline fn Phases.plus(self, other: Phases) -> Phases {
+  low = of_u16(k => u16_at(@low, k) +% u16_at(other.low, k))
+  sums = of_u16(k => u16_at(@high, k) +% u16_at(other.high, k))
+  high = of_u16(k => {
+    if u16_at(low, k) < u16_at(@low, k) { u16_at(sums, k) +% 1 } else { u16_at(sums, k) }
+  })
+
+  Phases { high, low }
+}

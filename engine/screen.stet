@@ -1,0 +1,76 @@
+// Turns tiles into lines of pixels, with four bytes for each: red, green, blue and an alpha of 255.
+
+import cpu/simd512
+import ./bank { Count, Row, Source }
+import ./grid { Side }
+import ./lanes { Vector, of_u8, of_u16, u16_at }
+import ./tiles { Tile }
+
+// Writes a run of tiles into a band's lines, from its tile `first`.
+pub simd fn show(
+  edit rgba: [u8],
+  width: Side,
+  first: Size,
+  count: Count,
+  bank: [Row],
+  color: [Source; 3],
+) {
+  simd512.enable()
+  [red, green, blue] = color
+  stride = 4 * width
+  whole = if rgba.size == 8 * stride { min(count, width / 8 - first) } else { 0 }
+  if whole > 0 {
+    edit lines = rgba[32 * first..32 * (first + whole) + 7 * stride]
+    for n in 0..whole {
+      pixels = interleave(red.tile(bank, n), green.tile(bank, n), blue.tile(bank, n))
+      for y in 0..8 {
+        for k in 0..32 {
+          lines[y * stride + 32 * n + k] = pixels[y / 2][y % 2 * 32 + k]
+        }
+      }
+    }
+  }
+
+  // These hang over the screen's right or bottom edge.
+  for n in whole..count {
+    pixels = interleave(red.tile(bank, n), green.tile(bank, n), blue.tile(bank, n))
+    left = 32 * (first + n)
+    size = min(32, stride - left)
+    for y in 0..rgba.size / stride {
+      rgba[y * stride + left..][..size].copy_from(pixels[y / 2][y % 2 * 32..][..size])
+    }
+  }
+}
+
+// Returns two lines in each vector. The tile's upper four lines go in the even bytes and its lower
+// four in the odd ones, since those are paired up by shifts, which run beside the shuffles.
+inline fn interleave(red: Tile, green: Tile, blue: Tile) -> [Vector; 4] {
+  (r, g, b) = (by_lines(red), by_lines(green), by_lines(blue))
+  upper_warm = of_u16(k => (u16_at(r, k) & 255) | (u16_at(g, k) <<% 8))
+  lower_warm = of_u16(k => (u16_at(r, k) >> 8) | (u16_at(g, k) & 0xff00))
+  upper_cool = of_u16(k => u16_at(b, k) | 0xff00)
+  lower_cool = of_u16(k => (u16_at(b, k) >> 8) | 0xff00)
+  [
+    zip_u16(upper_warm, upper_cool, 0),
+    zip_u16(upper_warm, upper_cool, 1),
+    zip_u16(lower_warm, lower_cool, 0),
+    zip_u16(lower_warm, lower_cool, 1),
+  ]
+}
+
+// Puts each dot where `zip_u16` will take it from.
+inline fn by_lines(tile: Tile) -> Vector {
+  of_u8(k => {
+    (group, lane) = (k / 16, k % 16 / 2)
+    (x, y) = (group % 2 * 4 + lane % 4, k % 2 * 4 + lane / 4 * 2 + group / 2)
+    tile[8 * x + y]
+  })
+}
+
+// Pairs a's 16-bit lanes with b's, from the first or second half of each group of 8.
+inline fn zip_u16(a: Vector, b: Vector, half: Int) -> Vector {
+  of_u16(k => {
+    at = k / 8 * 8 + half * 4 + k % 8 / 2
+    if k % 2 == 0 { u16_at(a, at) } else { u16_at(b, at) }
+  })
+}
