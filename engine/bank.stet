@@ -16,6 +16,9 @@ pub type Row = [Tile; run_length]
 // How many tiles a run has. Only the last in a band is short.
 pub type Count = Int where 1 <= it <= run_length
 
+// `count` tiles of one band, starting with its tile `first`.
+pub data Run { band: Size, first: Size, count: Count }
+
 pub inline fn Source.tile(self, bank: [Row], n: Int) -> Tile {
   require 0 <= n < run_length
 

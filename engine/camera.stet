@@ -1,45 +1,80 @@
 // Reads a recorded picture as a camera would that's zoomed, turned and moved in front of it.
-// Places in the picture are in 65,536ths of a pixel, from the top left pixel of its border.
+// Places in the picture are in 65,536ths of a pixel, from its top left pixel.
+//
+// Fetching each dot's pixels one by one is slow. So the camera loads a window of 8 by 8 pixels,
+// which is one vector, and picks out the pixels for a group of nearby dots with one shuffle.
 
-import cpu/simd
-import ./bank { Count, Row }
-import ./grid { Side }
+import arrays
+import masks
+import cpu/simd512
+import ./bank { Row, Run }
+import ./blend { Corners, Weights }
+import ./grid { Grid }
+import ./lanes { Vector, of_u8, of_u32, u32_at }
+import ./strips { Strip }
 
-// The zoom has to be in this range, so that the places in a block of pixels stay close together.
+// The zoom has to be in this range, so that the places in a tile stay close together.
 pub const min_zoom = 1.0 / 256.0
 pub const max_zoom = 256.0
 
 const one_pixel = 65_536
 
-// The number of dots that are read at once, which is two columns of a tile.
-const block = 16
-
 // How far the place moves from one dot to the next, which is at most 256 pixels.
 type Step = Int where -(1 << 24) <= it <= 1 << 24
 
-// A block that starts this far outside the picture can't reach it.
-const out_of_reach = block << 24
+// A batch of windows that starts this far outside the picture can't reach it.
+const out_of_reach = 1 << 29
+
+// A group is `side` dots each way. The more the picture shrinks, the fewer dots a window can cover.
+table Group | side: Int {
+  large     | 4
+  small     | 2
+  single    | 1
+}
+
+// A number for each of the 64 windows that are found at once.
+type Batch = [i32; 64]
 
 // Dot (x, y) shows the place (left + cos * x + sin * y, top - sin * x + cos * y).
-pub type Camera { width: Side, height: Side, left: Int, top: Int, cos: Step, sin: Step }
+pub type Camera {
+  left: Int,
+  top: Int,
+  cos: Step,
+  sin: Step,
+  group: Group,
+
+  // From the place of a batch's first dot to the top left of each group's places.
+  group_u: Batch,
+  group_v: Batch,
+
+  // From there to the place of each dot in a square.
+  dot_u: Vector,
+  dot_v: Vector,
+}
 
 // These are all in 65,536ths: of a magnification, a degree, and the screen's width and height.
 pub data Aim { zoom: Int, turn: Int, right: Int, down: Int }
 
-pub fn Camera.new(width: Side, height: Side, aim: Aim) -> Camera {
+pub fn Camera.new(grid: Grid, aim: Aim) -> Camera {
+  (width, height) = (grid.width, grid.height)
   (zoom, turn) = (F64(aim.zoom) / 65_536.0, (F64(aim.turn) / 65_536.0).to_radians())
 
   // The middle of the screen may be between two dots, so this works in half steps.
   (half_cos, half_sin) = (half_step(turn.cos() / zoom), half_step(turn.sin() / zoom))
-  middle_x = (width + 1) * one_pixel / 2 - aim.right * width
-  middle_y = (height + 1) * one_pixel / 2 - aim.down * height
+  (cos, sin) = (2 * half_cos, 2 * half_sin)
+  middle_x = (width - 1) * one_pixel / 2 - aim.right * width
+  middle_y = (height - 1) * one_pixel / 2 - aim.down * height
+  group = largest_group(cos.abs() + sin.abs())
   Camera {
-    width,
-    height,
     left: middle_x - half_cos * (width - 1) - half_sin * (height - 1),
     top: middle_y + half_sin * (width - 1) - half_cos * (height - 1),
-    cos: 2 * half_cos,
-    sin: 2 * half_sin,
+    cos,
+    sin,
+    group,
+    group_u: group_offsets(group.side, cos, sin),
+    group_v: group_offsets(group.side, -sin, cos),
+    dot_u: dot_offsets(group.side, cos, sin),
+    dot_v: dot_offsets(group.side, -sin, cos),
   }
 }
 
@@ -47,87 +82,181 @@ fn half_step(pixels: F64) -> Int {
   (pixels * 32_768.0).round().to_int() else panic("the zoom is in its range")
 }
 
-// Fills three rows with what the camera sees in a run of tiles, whose first dot is (left, top).
-// Each dot is a blend of the four pixels around its place. `picture` starts at a track of a
-// recorded frame, with that frame's stride.
-pub simd fn Camera.scan(
+// A group's places may start anywhere in a window's first pixel, and each needs the pixel after it.
+// That leaves 6 pixels for them to spread over.
+fn largest_group(spread_of_a_step: Int) -> Group {
+  Group.all.first_where(group => (group.side - 1) * spread_of_a_step <= 6 * one_pixel) else :single
+}
+
+// The groups go square by square, and the squares and the groups in each go a column at a time.
+fn group_offsets(side: Int, across: Int, down: Int) -> Batch {
+  var offsets = [i32(0); 64]
+  per_side = 4 / side
+  for k in 0..64 {
+    (square, group) = (k / (per_side * per_side), k % (per_side * per_side))
+    x = square / 2 * 4 + group / per_side * side
+    y = square % 2 * 4 + group % per_side * side
+    offsets[k] = i32(across * x + down * y + least_offset(side, across, down))
+  }
+
+  offsets
+}
+
+fn dot_offsets(side: Int, across: Int, down: Int) -> Vector {
+  of_u32(
+    k => u32(across * (k / 4 % side) + down * (k % 4 % side) - least_offset(side, across, down))
+  )
+}
+
+fn least_offset(side: Int, across: Int, down: Int) -> Int {
+  (side - 1) * (min(across, 0) + min(down, 0))
+}
+
+// A recorded frame's strips, with a black one above them and two below.
+pub type View { grid: read Grid, strips: List<[u8]> }
+
+pub fn View.new(grid: Grid, picture: [Strip], black: [u8]) -> View {
+  var all: List<[u8]> = [black]
+  for strip in picture { all.push(strip) }
+  all.extend([black, black])
+  View { grid, strips: all }
+}
+
+// Fills a row for each channel with what the camera sees in a run of tiles.
+pub inline fn Camera.scan(self, edit bank: [Row], out: [Size; 3], view: View, run: Run) {
+  match @group {
+    :large => @scan_large(edit bank, out, view, run)
+    :small => @scan_small(edit bank, out, view, run)
+    :single => @scan_single(edit bank, out, view, run)
+  }
+}
+
+simd fn Camera.scan_large(self, edit bank: [Row], out: [Size; 3], view: View, run: Run) {
+  simd512.enable()
+  @scan_groups(edit bank, out, view, run, 4)
+}
+
+simd fn Camera.scan_small(self, edit bank: [Row], out: [Size; 3], view: View, run: Run) {
+  simd512.enable()
+  @scan_groups(edit bank, out, view, run, 2)
+}
+
+simd fn Camera.scan_single(self, edit bank: [Row], out: [Size; 3], view: View, run: Run) {
+  simd512.enable()
+  @scan_groups(edit bank, out, view, run, 1)
+}
+
+// Where each window of a batch is.
+type Windows {
+  // Its top line is in this strip of the view, a column after this byte.
+  strip: Batch,
+  start: Batch,
+
+  // The top left of its group's places, within its first pixel.
+  u: Batch,
+  v: Batch,
+
+  // A bit for each window that overlaps the picture.
+  visible: u64,
+}
+
+inline fn Camera.scan_groups(
   self,
   edit bank: [Row],
   out: [Size; 3],
-  picture: [u32],
-  stride: u32,
-  left: Size,
-  top: Size,
-  count: Count,
+  view: View,
+  run: Run,
+  side: Int,
 ) {
-  require picture.size <= 1 << 31, (@height + 2) * Int(stride) + @width + 2 < picture.size
+  require out[0] < bank.size, out[1] < bank.size, out[2] < bank.size
 
-  simd.enable_gathers()
-  (max_u, max_v) = (i32((@width + 1) * one_pixel), i32((@height + 1) * one_pixel))
-  var u_offsets = [i32(0); block], v_offsets = [i32(0); block]
-  for k in 0..block {
-    (u_offsets[k], v_offsets[k]) =
-      (i32(@cos * (k / 8) + @sin * (k % 8)), i32(@cos * (k % 8) - @sin * (k / 8)))
-  }
+  (tiles_per_batch, per_square) = (side * side, 16 / (side * side))
+  plane_size = Int(strips.plane_size(view.grid))
+  for first in 0..run.count by tiles_per_batch {
+    windows = @find_windows(view.grid, 8 * (run.first + first), 8 * run.band)
+    for n in 0..min(tiles_per_batch, run.count - first) {
+      if (windows.visible >> (4 * per_square * n)) & (u64.max_value() >> (64 - 4 * per_square))
+          == 0 {
+        for plane in 0..3 { bank[out[plane]][first + n] = [0; 64] }
+        continue
+      }
 
-  var block_u = @left + @cos * left + @sin * top, block_v = @top - @sin * left + @cos * top
-  for number in 0..4 * count {
-    picture.prefetch(((block_v + 16 * @cos) >> 16) * Int(stride) + ((block_u + 16 * @sin) >> 16))
-    first_u = i32(block_u.clamp(-out_of_reach, Int(max_u) + out_of_reach))
-    first_v = i32(block_v.clamp(-out_of_reach, Int(max_v) + out_of_reach))
-    (block_u, block_v) = (block_u + 2 * @cos, block_v - 2 * @sin)
+      var u = [[u8(0); 64]; 4], v = [[u8(0); 64]; 4], corners = [[[u8(0); 64]; 4]; 3]
+      for square in 0..4 {
+        number = (4 * n + square) * per_square
+        u[square] =
+          of_u32(k => u32.wrap(windows.u[number + group_of(k, side)]) +% u32_at(@dot_u, k))
+        v[square] =
+          of_u32(k => u32.wrap(windows.v[number + group_of(k, side)]) +% u32_at(@dot_v, k))
+        picks = corner_picks(u[square], v[square])
+        for group in 0..per_square {
+          strip = Int(u32.wrap(windows.strip[number + group]))
+          start = Int(u32.wrap(windows.start[number + group]))
+          end = start + 2 * plane_size + 72
+          lower = view.strips[strip + 1][start..end]
+          upper = view.strips[strip][start..end]
+          for plane in 0..3 {
+            window = load_window(upper, lower, plane * plane_size, start % 8)
+            earlier = corners[plane][square]
+            picked = of_u8(k => window[picks[k] & 63])
+            corners[plane][square] = of_u8(k => {
+              if group_of(k / 4, side) == group { picked[k] } else { earlier[k] }
+            })
+          }
+        }
+      }
 
-    // A place outside the picture is moved to its border.
-    var u = [u32(0); block], v = [u32(0); block], at = [u32(0); block]
-    for k in 0..block { u[k] = u32((first_u +% u_offsets[k]).clamp(0, max_u)) }
-    for k in 0..block { v[k] = u32((first_v +% v_offsets[k]).clamp(0, max_v)) }
-    for k in 0..block { at[k] = (v[k] >> 16) * stride + (u[k] >> 16) }
-
-    var a = [u32(0); block], b = [u32(0); block], c = [u32(0); block], d = [u32(0); block]
-    for k in 0..block { a[k] = picture[Int(at[k])] }
-    for k in 0..block { b[k] = picture[Int(at[k] + 1)] }
-    for k in 0..block { c[k] = picture[Int(at[k] + stride)] }
-    for k in 0..block { d[k] = picture[Int(at[k] + stride + 1)] }
-
-    var red_blue = [u32(0); block], greens = [u32(0); block]
-    for k in 0..block {
-      (right, down) = ((u[k] >> 8) & 255, (v[k] >> 8) & 255)
-      red_blue[k] = blend(blend(a[k], b[k], right), blend(c[k], d[k], right), down)
-      greens[k] =
-        blend(blend(a[k] >> 8, b[k] >> 8, right), blend(c[k] >> 8, d[k] >> 8, right), down)
+      weights = Weights.new(u, v)
+      for plane in 0..3 { bank[out[plane]][first + n] = weights.blend(corners[plane]) }
     }
-
-    (n, x) = (number / 4, number % 4 * block)
-    for k in 0..block { bank[out[0]][n][x + k] = u8.wrap(red_blue[k]) }
-    for k in 0..block { bank[out[1]][n][x + k] = u8.wrap(greens[k]) }
-    for k in 0..block { bank[out[2]][n][x + k] = u8.wrap(red_blue[k] >> 16) }
   }
 }
 
-const even_bytes: u32 = 0x00ff_00ff
+// Returns which of its square's groups a dot is in.
+inline fn group_of(dot: Int, side: Int) -> Int { dot / 4 / side * (4 / side) + dot % 4 / side }
 
-spec fn blended(a: Int, b: Int, weight: Int) -> Int {
-  (a * (256 - weight) + b * weight + 128) / 256
+// (x, y) is the batch's first dot.
+inline fn Camera.find_windows(self, grid: Grid, x: Int, y: Int) -> Windows {
+  far = (1 << 30) + out_of_reach
+  first_u = i32((@left + @cos * x + @sin * y).clamp(-out_of_reach, far))
+  first_v = i32((@top - @sin * x + @cos * y).clamp(-out_of_reach, far))
+  (width, height) = (i32(grid.width), i32(grid.height))
+  (u, v) = (batch(k => first_u +% @group_u[k]), batch(k => first_v +% @group_v[k]))
+  (left, top) = (batch(k => u[k] >> 16), batch(k => v[k] >> 16))
+  Windows {
+    // A window that's outside the picture is moved onto the black around it.
+    strip: batch(k => (top[k].clamp(-8, height) >> 3) + 1),
+    start: batch(
+      k => strips.margin - 8 + 8 * left[k].clamp(-8, width) + (top[k].clamp(-8, height) & 7)
+    ),
+    u: batch(k => u[k] & 0xffff),
+    v: batch(k => v[k] & 0xffff),
+    visible: masks.bitmask_x64(k => {
+      (left[k] > -8) & (left[k] < width) & (top[k] > -8) & (top[k] < height)
+    }),
+  }
 }
 
-// Goes `weight` 256ths of the way from a to b, in bytes 0 and 2 at once, with one multiplication.
-inline fn blend(a: u32, b: u32, weight: u32) -> u32 {
-  require weight <= 255
-  claim result & 255 == blended(a & 255, b & 255, weight)
-  claim result >> 16 == blended((a >> 16) & 255, (b >> 16) & 255, weight)
+inline fn batch(number: fn(Int) -> i32) -> Batch {
+  var numbers = [i32(0); 64]
+  for k in 0..64 { numbers[k] = number(k) }
+  numbers
+}
 
-  (from, to) = (a & even_bytes, b & even_bytes)
-  sums = (from <<% 8) +% (to -% from) *% weight +% 0x0080_0080
+// Returns where each dot's four pixels are in its window.
+inline fn corner_picks(u: Vector, v: Vector) -> Vector {
+  top_left = of_u32(k => ((u32_at(u, k) <<% 3) & 0x38_0000) | u32_at(v, k))
+  of_u8(k => top_left[k / 4 * 4 + 2] +% [u8(0), 8, 1, 9][k % 4])
+}
 
-  spec low = Int(a & 255) * (256 - weight) + Int(b & 255) * weight + 128
-  spec high = Int((a >> 16) & 255) * (256 - weight) + Int((b >> 16) & 255) * weight + 128
+// For a window that starts on each line of a band, the bytes that are in the band below.
+const lower_bytes: [u64; 8] = arrays.map([0, 1, 2, 3, 4, 5, 6, 7], line => {
+  ((u64(0xff00) >> line) & 0xff) * 0x0101_0101_0101_0101
+})
 
-  // Each byte's sum fits in its own half of the word, so neither spills into the other.
-  prove 0 <= low < 65_536 and 0 <= high < 65_536
-  prove from == (a & 255) + 65_536 * ((a >> 16) & 255)
-  prove to == (b & 255) + 65_536 * ((b >> 16) & 255)
-  prove sums == low + 65_536 * high
-  prove ((sums >> 8) & even_bytes) & 255 == (sums % 65_536) / 256
-
-  (sums >> 8) & even_bytes
+// Joins the lines from two bands, so that the pixel in column x and line y is byte 8 * x + y.
+inline fn load_window(upper: [u8], lower: [u8], at: Int, line: Int) -> Vector {
+  (above, below) = (of_u8(k => upper[at + 8 + k]), of_u8(k => lower[at + k]))
+  is_below = lower_bytes[line]
+  of_u8(k => if (is_below >> k) & 1 != 0 { below[k] } else { above[k] })
 }

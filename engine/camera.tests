@@ -1,13 +1,18 @@
-// The reds of a picture that's two pixels square, with its border and the spare line below it.
-const picture: List<u32> = [0, 0, 0, 0, 0, 40, 80, 0, 0, 120, 240, 0] + List.filled(9, u32(0))
+import ./bank { Source }
 
 const straight = Aim { zoom: one_pixel, turn: 0, right: 0, down: 0 }
 
+// The picture is two pixels square, and its reds are 40 and 80, above 120 and 240.
 fn reds_seen(aim: Aim) -> List<u8> {
-  camera = Camera.new(2, 2, aim)
-  var bank = List<Row>.filled(3, [[0; 64]; 16])
-  camera.scan(edit bank, [0, 1, 2], picture, 4, 0, 0, 1)
-  [0, 8, 1, 9].map(dot => bank[0][0][dot])
+  (grid, run, dots) = (Grid.new(2, 2, false), Run { band: 0, first: 0, count: 1 }, [0, 8, 1, 9])
+  var bank = List<Row>.filled(3, [[7; 64]; 16]), strip = strips.black(grid)
+  for n, red in [40, 80, 120, 240] { bank[0][0][dots[n]] = u8(red) }
+  strips.record(edit strip, grid, run, bank, [Source { row: 0, is_steady: false }; 3])
+
+  (picture, black) = ([strip], strips.black(grid))
+  view = View.new(grid, picture, black)
+  Camera.new(grid, aim).scan(edit bank, [0, 1, 2], view, run)
+  dots.map(dot => bank[0][0][dot])
 }
 
 expect reds_seen(straight) == [40, 80, 120, 240]

@@ -74,6 +74,13 @@ pub fn Circuit.terminals(self) -> List<Id> {
   ids
 }
 
+// Returns how many frames of each track have to be kept.
+pub fn Circuit.track_lengths(self) -> List<Int> {
+  var lengths = List.filled(@tracks.size, 0)
+  for tap in @taps { lengths[tap.track] = max(lengths[tap.track], tap.age) }
+  lengths
+}
+
 pub fn Circuit.knob_number(self, name: Str) -> Size fails Problem {
   @knob_numbers.get(name) else fail :unknown_knob(name)
 }

@@ -16,6 +16,13 @@ pub inline fn of_u16(lane: fn(Int) -> u16) -> Vector {
   vector
 }
 
+pub inline fn of_u32(lane: fn(Int) -> u32) -> Vector {
+  var vector = [u8(0); 64], values = [u32(0); 16]
+  for k in 0..16 { values[k] = lane(k) }
+  for k in 0..16 { vector.store_le32(4 * k, values[k]) }
+  vector
+}
+
 pub inline fn of_u64(lane: fn(Int) -> u64) -> Vector {
   var vector = [u8(0); 64], values = [u64(0); 8]
   for k in 0..8 { values[k] = lane(k) }
@@ -24,6 +31,8 @@ pub inline fn of_u64(lane: fn(Int) -> u64) -> Vector {
 }
 
 pub inline fn u16_at(vector: Vector, k: Int) -> u16 { vector.load_le16(2 * k) }
+
+pub inline fn u32_at(vector: Vector, k: Int) -> u32 { vector.load_le32(4 * k) }
 
 pub inline fn high_product(a: u16, b: u16) -> u16 { u16((u32(a) * u32(b)) >> 16) }
 

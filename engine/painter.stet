@@ -1,50 +1,52 @@
 // Runs a schedule's per-pixel steps over bands of the screen, a run of tiles at a time.
 
-import arrays
 import cpu/simd512
 import ./bank as banks
-import ./bank { Count, Row, Source, run_length }
-import ./camera { Camera }
-import ./circuit { Tap }
+import ./bank { Row, Run, run_length }
+import ./camera { Camera, View }
 import ./graph { Id }
 import ./grid { Grid }
 import ./lanes { of_u8, of_u64 }
 import ./phases { Tuning }
 import ./schedule { Schedule }
 import ./screen
-import ./tape { Tape }
+import ./strips { Strip }
 import ./tiles
 
 // All that the cores read while they draw a frame.
 pub data Scene {
   grid: read Grid,
   schedule: read Schedule,
-  taps: [Tap],
-  tape: read Tape,
-  cameras: [Camera],
+  tracks: Size,
+  black: [u8],
+
+  // What each delay sees, or none until there's a frame that's old enough.
+  shots: [(Camera, View)?],
 
   // The slow signals' rows and the oscillators' settings, by their signals' ids.
   slow_rows: [List<u8>],
   tunings: [Tuning],
 }
 
-// `count` tiles of one band, starting with its tile `first`.
-type Run { band: Size, first: Size, count: Count }
+// Draws as many bands as `rgba` has, starting with band `top`. `recording` has a strip for each
+// track of each of those bands.
+pub fn Scene.paint(self, edit rgba: [u8], edit recording: [Strip], top: Size) {
+  for edit strip in recording {
+    if strip.is_empty() { strip = copy @black }
+  }
 
-// `rgba` and `recording` both start at band `top`, and as many bands are drawn as `rgba` has.
-pub fn Scene.paint(self, edit rgba: [u8], edit recording: [u32], top: Size) {
   var bank = List<Row>.filled(@schedule.bank_size, [[0; 64]; run_length])
-  (rgba_size, recording_size) = (8 * 4 * @grid.width, 8 * @tape.layout.stride())
-  for n in 0..rgba.size.ceil_div(rgba_size) {
-    edit band_rgba = rgba.chunk_up_to(n, rgba_size)
-    @paint_band(edit band_rgba, edit recording.chunk_up_to(n, recording_size), edit bank, top + n)
+  band_size = 8 * 4 * @grid.width
+  for n in 0..rgba.size.ceil_div(band_size) {
+    edit band_rgba = rgba.chunk_up_to(n, band_size)
+    @paint_band(edit band_rgba, edit recording.chunk(n, @tracks), edit bank, top + n)
   }
 }
 
 simd fn Scene.paint_band(
   self,
   edit rgba: [u8],
-  edit recording: [u32],
+  edit recording: [Strip],
   edit bank: [Row],
   band: Size,
 ) {
@@ -78,7 +80,7 @@ simd fn Scene.paint_band(
         :wave(out, shape, phase, shift) => banks.wave(edit bank, out, count, shape, phase, shift)
         :combine(out, operation, a, b) => banks.combine(edit bank, out, count, operation, a, b)
         :mix(out, a, b, amount) => banks.of_three(edit bank, out, count, a, b, amount, tiles.mix)
-        :record(track, color) => @record(edit recording, bank, track, color, run)
+        :record(track, color) => strips.record(edit recording[track], @grid, run, bank, color)
         :show(color) => screen.show(edit rgba, @grid.width, first, count, bank, color)
       }
     }
@@ -118,37 +120,10 @@ inline fn eight(positions: [u16], number: Int) -> [u16; 8] {
   some_eight
 }
 
-// Until there's a frame that's old enough, a delay is black.
-fn Scene.replay(self, edit bank: [Row], out: [Size; 3], number: Size, run: Run) {
-  tap = @taps[number]
-  frame = @tape.frame(tap.age) else {
+inline fn Scene.replay(self, edit bank: [Row], out: [Size; 3], tap: Size, run: Run) {
+  if @shots[tap] is some((camera, view)) {
+    camera.scan(edit bank, out, view, run)
+  } else {
     for row in out { bank[row].fill([0; 64]) }
-    return
-  }
-
-  picture = frame[@tape.layout.track_start(tap.track)..]
-  stride = u32(@tape.layout.stride())
-  @cameras[number].scan(edit bank, out, picture, stride, 8 * run.first, 8 * run.band, run.count)
-}
-
-// Writes a word for each pixel, with red in its lowest byte.
-fn Scene.record(
-  self,
-  edit recording: [u32],
-  bank: [Row],
-  track: Size,
-  color: [Source; 3],
-  run: Run,
-) {
-  for n in 0..run.count {
-    [red, green, blue] = arrays.map(color, source => source.tile(bank, n))
-    left = 8 * (run.first + n)
-    for y in 0..min(8, @grid.height - 8 * run.band) {
-      start = y * @tape.layout.stride() + @tape.layout.track_start(track) + 1 + left
-      for x in 0..min(8, @grid.width - left) {
-        dot = 8 * x + y
-        recording[start + x] = u32(red[dot]) | (u32(green[dot]) << 8) | (u32(blue[dot]) << 16)
-      }
-    }
   }
 }

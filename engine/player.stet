@@ -2,7 +2,7 @@
 
 import parallel
 import ../patch { Problem }
-import ./camera { Aim, Camera }
+import ./camera { Aim, Camera, View }
 import ./circuit { Circuit, Tap }
 import ./graph { Dial, Id, Phase, Stage }
 import ./grid { Grid, Side }
@@ -11,17 +11,24 @@ import ./painter { Scene }
 import ./phases { Tuning }
 import ./rows
 import ./schedule { Schedule }
-import ./tape { Layout, Tape }
+import ./strips { Strip }
+import ./tape { Tape }
 
 // The number of bands that one core draws at a time.
 const bands_at_once = 3
+
+// This is for one frame of all the tracks, counting a thin border around each.
+const max_recorded_pixels = 1 << 31
 
 pub type Player {
   pub readonly circuit: Circuit,
   pub readonly grid: Grid,
   pub knobs: Knobs,
   schedule: Schedule,
-  tape: Tape,
+
+  // The recordings of each track, and a strip of black.
+  tapes: List<Tape>,
+  black: Strip,
 
   // Each slow signal's levels in this frame, by its id.
   slow_rows: List<List<u8>>,
@@ -32,11 +39,8 @@ pub type Player {
 }
 
 pub fn Player.new(take circuit: Circuit, width: Side, height: Side) -> Player fails Problem {
-  // The camera finds a recorded pixel by a 32-bit index.
-  layout = Layout { width, height, tracks: circuit.tracks.size }
-  if layout.frame_size() > 1 << 31 { fail :too_large }
+  if circuit.tracks.size * (width + 2) * (height + 3) >= max_recorded_pixels { fail :too_large }
 
-  tape = Tape.new(layout, circuit.taps.map(tap => Int(tap.age)).max() else 0)
   schedule = Schedule.new(circuit)
   signals = circuit.graph.signals[..]
   grid = Grid.new(width, height, schedule.is_round)
@@ -45,7 +49,9 @@ pub fn Player.new(take circuit: Circuit, width: Side, height: Side) -> Player fa
 
   tunings = List.filled(signals.size, Tuning {})
   knobs = Knobs.new(circuit.knob_starts, circuit.cues)
-  Player { circuit, grid, knobs, schedule, tape, slow_rows, tunings }
+  tapes = circuit.track_lengths().map(length => Tape.new(grid.bands(), length))
+  black = strips.black(grid)
+  Player { circuit, grid, knobs, schedule, tapes, black, slow_rows, tunings }
 }
 
 fn new_row(grid: Grid, stage: Stage) -> List<u8> {
@@ -65,11 +71,10 @@ pub fn Player.draw(edit self, edit rgba: [u8]) {
   for id in copy @schedule.each_frame { @work_out(id) }
   for id in @schedule.phases { @tunings[id] = @tuning(id) }
 
-  // The recording's first line is its border.
-  var recording = @tape.take_blank()
-  @paint(edit rgba, edit recording[@tape.layout.stride()..])
+  var recording = @take_blanks()
+  @paint(edit rgba, edit recording)
+  @add_to_tapes(edit recording)
 
-  @tape.add(recording)
   for id in @schedule.phases {
     @tunings[id].start = @tunings[id].start +% (@cycles(@phase(id).speed) <<% 16)
   }
@@ -78,20 +83,21 @@ pub fn Player.draw(edit self, edit rgba: [u8]) {
 }
 
 // Bands don't depend on each other, so the cores share them out.
-fn Player.paint(self, edit rgba: [u8], edit recording: [u32]) {
-  cameras = @circuit.taps.map(tap => @aim_camera(tap))
+fn Player.paint(self, edit rgba: [u8], edit recording: [Strip]) {
+  var shots = List<(Camera, View)?>()
+  for tap in @circuit.taps { shots.push(@shot(tap)) }
+
   scene = Scene {
     grid: @grid,
     schedule: @schedule,
-    taps: @circuit.taps,
-    tape: @tape,
-    cameras,
+    tracks: @tapes.size,
+    black: @black,
+    shots,
     slow_rows: @slow_rows,
     tunings: @tunings,
   }
 
-  lines = 8 * bands_at_once
-  (rgba_size, recording_size) = (lines * 4 * @grid.width, lines * @tape.layout.stride())
+  (rgba_size, recording_size) = (bands_at_once * 8 * 4 * @grid.width, bands_at_once * @tapes.size)
   parallel.each_index(@grid.bands().ceil_div(bands_at_once), part => {
     edit part_rgba = rgba.chunk_up_to(part, rgba_size)
     edit part_recording = recording.chunk_up_to(part, recording_size)
@@ -99,7 +105,26 @@ fn Player.paint(self, edit rgba: [u8], edit recording: [u32]) {
   })
 }
 
-fn Player.aim_camera(self, tap: Tap) -> Camera {
+// Returns every track's strips, band by band, so that each core can be given its own.
+fn Player.take_blanks(edit self) -> List<Strip> {
+  tracks = @tapes.size
+  var recording = List<Strip>.filled(max(tracks, 1) * @grid.bands(), [])
+  for track, edit tape in @tapes {
+    for band, strip in take tape.take_blank() { recording[band * tracks + track] = strip }
+  }
+
+  recording
+}
+
+fn Player.add_to_tapes(edit self, edit recording: [Strip]) {
+  (tracks, bands) = (@tapes.size, @grid.bands())
+  for track, edit tape in @tapes {
+    tape.add(List.filled_by(bands, band => recording[band * tracks + track].take()))
+  }
+}
+
+fn Player.shot(self, tap: Tap) -> (Camera, View)? {
+  picture = try @tapes[tap.track].frame(tap.age)
   aim = Aim {
     zoom: @setting(tap.zoom),
     turn: @setting(tap.turn),
@@ -107,7 +132,7 @@ fn Player.aim_camera(self, tap: Tap) -> Camera {
     down: @setting(tap.down),
   }
 
-  Camera.new(@grid.width, @grid.height, aim)
+  (Camera.new(@grid, aim), View.new(@grid, picture, @black))
 }
 
 // Fills a slow signal's row.

@@ -37,3 +37,25 @@ test "a screen of several bands gives the plain version's pixels" (seed: u64) {
 
 // A patch with no delay has nothing to record in its bands.
 expect first_difference("screen = ramp down", 1, 200, 1) == none
+
+test "a shrinking delay gives the plain version's pixels, on each side of where it reads less at once" {
+  lens = each(
+    "zoom=0.5",
+    "zoom=0.49999",
+    "zoom=0.7072 turn=45",
+    "zoom=0.707 turn=-135",
+    "zoom=0.16667 turn=90",
+    "zoom=0.16666 turn=180",
+  )
+
+  text = """
+    seed = saw across=37.3 down=91.7 rings=5 phase=#0055aa
+    screen = delay seed {lens} right=0.013 down=-0.021
+    """
+
+  expect first_difference(text, 43, 21, 2) == none
+}
+
+test "a screen of more than one run of tiles gives the plain version's pixels" (seed: u64) {
+  expect first_difference(random_patch(seed), each(128, 131), 2, 3) == none
+}
