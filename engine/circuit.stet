@@ -30,6 +30,15 @@ pub data Tap {
 
 pub fn Tap.controls(self) -> List<Id> { [@zoom, @turn, @right, @down].map(dial => dial.control) }
 
+// Whether it always shows its picture exactly where that was.
+pub fn Tap.is_still(self) -> Bool {
+  @zoom.low == 65_536 and @zoom.high == 65_536 and [@turn, @right, @down].all(dial => dial.is_off())
+}
+
+// A color that's recorded, and the number of its frames that have to be kept. If the oldest is only
+// read by still delays, each of its tiles can be recorded over as soon as it has been read.
+pub data Track { color: Channels, length: Age, is_oldest_still: Bool }
+
 // A delay whose picture isn't connected yet, because that may come from a later module.
 type LooseTap { tap: Tap, picture: Input }
 
@@ -39,7 +48,7 @@ pub type Circuit {
 
   // The delays that affect the screen, and the colors that are recorded for them.
   pub readonly taps: List<Tap> = [],
-  pub readonly tracks: List<Channels> = [],
+  pub readonly tracks: List<Track> = [],
 
   loose_taps: List<LooseTap> = [],
   outputs: Map<Text, Channels>,
@@ -69,16 +78,9 @@ pub fn Circuit.new(patch: Patch) -> Circuit fails Problem {
 // Returns the signals that the screen, the tape and the delays' settings read.
 pub fn Circuit.terminals(self) -> List<Id> {
   var ids = copy @screen[..]
-  for track in @tracks { ids.extend(track) }
+  for track in @tracks { ids.extend(track.color) }
   for tap in @taps { ids.extend(tap.controls()) }
   ids
-}
-
-// Returns how many frames of each track have to be kept.
-pub fn Circuit.track_lengths(self) -> List<Int> {
-  var lengths = List.filled(@tracks.size, 0)
-  for tap in @taps { lengths[tap.track] = max(lengths[tap.track], tap.age) }
-  lengths
 }
 
 pub fn Circuit.knob_number(self, name: Str) -> Size fails Problem {
@@ -179,10 +181,19 @@ fn Circuit.connect_taps(edit self) fails Problem {
   for number, each in loose {
     if not each.tap.output.any(id => needed.has(id)) { continue }
 
-    @tracks.push_unique(pictures[number])
-    track = @tracks.find(pictures[number]) else panic("it was just added")
-    @taps.push(Tap { ..each.tap, track })
+    @taps.push(Tap { ..each.tap, track: @track_for(pictures[number], each.tap) })
   }
+}
+
+fn Circuit.track_for(edit self, color: Channels, tap: Tap) -> Size {
+  number = @tracks.find_where(track => track.color == color) else @tracks.size
+  fresh = Track { color, length: tap.age, is_oldest_still: tap.is_still() }
+  if number == @tracks.size { @tracks.push(fresh) }
+
+  edit track = @tracks[number]
+  if tap.age > track.length { track = fresh }
+  if tap.age == track.length and not tap.is_still() { track.is_oldest_still = false }
+  number
 }
 
 // Follows the wires back from the screen, and through each delay to its picture.

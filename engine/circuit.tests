@@ -42,5 +42,5 @@ test "a signal is recorded once, and only if a delay of it reaches the screen" {
     ("unused", :delay(Delay { picture: :wire("near") })),
   ])
 
-  expect circuit.taps.size == 2 and circuit.tracks == [circuit.screen]
+  expect circuit.taps.size == 2 and circuit.tracks.map(track => track.color) == [circuit.screen]
 }

@@ -11,16 +11,17 @@ import ./phases { Tuning }
 import ./schedule { Schedule }
 import ./screen
 import ./strips { Strip }
+import ./tape { Tape }
 import ./tiles
 
 // All that the cores read while they draw a frame.
 pub data Scene {
   grid: read Grid,
   schedule: read Schedule,
-  tracks: Size,
+  tapes: [Tape],
   black: [u8],
 
-  // What each delay sees, or none until there's a frame that's old enough.
+  // What each moving delay sees, or none until there's a frame that's old enough.
   shots: [(Camera, View)?],
 
   // The slow signals' rows and the oscillators' settings, by their signals' ids.
@@ -39,7 +40,7 @@ pub fn Scene.paint(self, edit rgba: [u8], edit recording: [Strip], top: Size) {
   band_size = 8 * 4 * @grid.width
   for n in 0..rgba.size.ceil_div(band_size) {
     edit band_rgba = rgba.chunk_up_to(n, band_size)
-    @paint_band(edit band_rgba, edit recording.chunk(n, @tracks), edit bank, top + n)
+    @paint_band(edit band_rgba, edit recording.chunk(n, @tapes.size), edit bank, top + n)
   }
 }
 
@@ -71,6 +72,9 @@ simd fn Scene.paint_band(
           })
         }
         :replay(out, tap) => @replay(edit bank, out, tap, run)
+        :echo(out, track, age) => {
+          strips.play(edit bank, out, @old_strip(recording, track, age, band), @grid, run)
+        }
         :ramp(out, axis) => {
           plane = if axis is :radius { @grid.radius[..] } else { @grid.angle[..] }
           positions = plane[band][first..first + count]
@@ -126,4 +130,11 @@ inline fn Scene.replay(self, edit bank: [Row], out: [Size; 3], tap: Size, run: R
   } else {
     for row in out { bank[row].fill([0; 64]) }
   }
+}
+
+// A run is recorded by its last steps, so until then a looped tape's oldest tiles are still there.
+inline fn Scene.old_strip(self, recording: [Strip], track: Size, age: Int, band: Size) -> [u8] {
+  tape = @tapes[track]
+  if tape.is_looped and age == tape.length { return recording[track] }
+  if tape.frame(age) is some(picture) { picture[band][..] } else { @black }
 }

@@ -49,7 +49,7 @@ pub fn Player.new(take circuit: Circuit, width: Side, height: Side) -> Player fa
 
   tunings = List.filled(signals.size, Tuning {})
   knobs = Knobs.new(circuit.knob_starts, circuit.cues)
-  tapes = circuit.track_lengths().map(length => Tape.new(grid.bands(), length))
+  tapes = circuit.tracks.map(track => Tape.new(grid.bands(), track.length, track.is_oldest_still))
   black = strips.black(grid)
   Player { circuit, grid, knobs, schedule, tapes, black, slow_rows, tunings }
 }
@@ -90,7 +90,7 @@ fn Player.paint(self, edit rgba: [u8], edit recording: [Strip]) {
   scene = Scene {
     grid: @grid,
     schedule: @schedule,
-    tracks: @tapes.size,
+    tapes: @tapes,
     black: @black,
     shots,
     slow_rows: @slow_rows,
@@ -124,6 +124,8 @@ fn Player.add_to_tapes(edit self, edit recording: [Strip]) {
 }
 
 fn Player.shot(self, tap: Tap) -> (Camera, View)? {
+  if tap.is_still() { return none }
+
   picture = try @tapes[tap.track].frame(tap.age)
   aim = Aim {
     zoom: @setting(tap.zoom),

@@ -1,14 +1,16 @@
 // Decides when each signal is worked out, and where a per-pixel one is kept in the meantime.
 
-import ../patch { Axis, Operation, Wave }
+import arrays
+import ../patch { Age, Axis, Operation, Wave }
 import ./bank { Source }
-import ./circuit { Channels, Circuit }
+import ./circuit { Circuit, Tap }
 import ./graph { Id, Signal }
 
 // `out` is a row of the bank, and may be one that the step reads.
 pub type Step =
   | spread_columns(out: Size, signal: Id)
   | replay(out: [Size; 3], tap: Size)
+  | echo(out: [Size; 3], track: Size, age: Age)  // a delay that's still
   | ramp(out: Size, Axis)
   | phase(out: Size, signal: Id)
   | wave(out: Size, Wave, phase: Source, shift: Source)
@@ -52,7 +54,7 @@ pub fn Schedule.new(circuit: Circuit) -> Schedule {
   signals = circuit.graph.signals[..]
   reads = count_reads(signals, circuit.terminals())
   var planner = Planner { signals, unread: reads }
-  for number, tap in circuit.taps { planner.add_replay(number, tap.output) }
+  for number, tap in circuit.taps { planner.add_replay(number, tap) }
   for id, signal in signals {
     if reads[id] == 0 { continue }
     if signal.node is :phase(_) { planner.schedule.phases.push(id) }
@@ -60,9 +62,9 @@ pub fn Schedule.new(circuit: Circuit) -> Schedule {
     if signal.stage is :pixel { planner.add_step(id) } else { planner.schedule.each_frame.push(id) }
   }
 
-  for track, color in circuit.tracks {
-    sources = planner.read_all(color)
-    planner.schedule.each_run.push(:record(track, sources))
+  for number, track in circuit.tracks {
+    sources = planner.read_all(track.color)
+    planner.schedule.each_run.push(:record(number, sources))
   }
 
   screen = planner.read_all(circuit.screen)
@@ -70,9 +72,10 @@ pub fn Schedule.new(circuit: Circuit) -> Schedule {
   take planner.schedule
 }
 
-fn Planner.add_replay(edit self, tap: Size, output: Channels) {
-  out = [@give_row(output[0]), @give_row(output[1]), @give_row(output[2])]
-  @schedule.each_run.push(:replay(out, tap))
+fn Planner.add_replay(edit self, number: Size, tap: Tap) {
+  out = arrays.map(tap.output, id => @give_row(id))
+  step: Step = if tap.is_still() { :echo(out, tap.track, tap.age) } else { :replay(out, number) }
+  @schedule.each_run.push(step)
 }
 
 fn Planner.add_step(edit self, id: Id) {

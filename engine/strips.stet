@@ -3,6 +3,7 @@
 // delay sees beyond the picture's edge.
 
 import cpu/simd512
+import ./bank as banks
 import ./bank { Row, Run, Source }
 import ./grid { Grid }
 import ./lanes { of_u8 }
@@ -41,5 +42,14 @@ pub simd fn record(edit strip: [u8], grid: Grid, run: Run, bank: [Row], color: [
         of_u8(k => if (u8(k / 8) < u8(columns)) & (u8(k % 8) < u8(lines)) { tile[k] } else { flip })
       for k in 0..64 { part[64 * n + k] = kept[k] }
     }
+  }
+}
+
+// Fills a row for each channel with a run of tiles, just as they were recorded.
+pub simd fn play(edit bank: [Row], out: [Size; 3], strip: [u8], grid: Grid, run: Run) {
+  simd512.enable()
+  for plane, row in out {
+    part = strip[margin + plane * plane_size(grid) + 64 * run.first..][..64 * run.count]
+    banks.fill(edit bank, row, run.count, n => of_u8(k => part[64 * n + k] ^ flip))
   }
 }

@@ -10,17 +10,20 @@ pub type Tape {
   bands: Size,
 
   // How many frames are kept. Their memory is only taken as they're recorded.
-  length: Int,
+  pub readonly length: Int,
+
+  // Whether a frame is recorded over the oldest one, instead of beside it.
+  pub readonly is_looped: Bool,
 
   // The newest is first.
   frames: Deque<Picture> = Deque(),
   spare: Picture? = none,
 }
 
-pub fn Tape.new(bands: Size, length: Int) -> Tape {
+pub fn Tape.new(bands: Size, length: Int, is_looped: Bool) -> Tape {
   claim every age: Int { result.frame(age) is none }
 
-  Tape { bands, length }
+  Tape { bands, length, is_looped }
 }
 
 // Returns the frame from `age` frames before the one that's being drawn, if there was one.
@@ -29,11 +32,17 @@ pub fn Tape.frame(self, age: Int) -> [Strip]? {
   try @frames.get(age - 1)
 }
 
-// Returns a frame to record over. A new one's strips are empty, so that the cores can share the
-// work of making them.
+// Returns a frame to record over, which for a full loop is its oldest. A new one's strips are
+// empty, so that the cores can share the work of making them.
 pub fn Tape.take_blank(edit self) -> Picture {
-  claim @length == old @length and identical(@frames, old @frames)
+  tested claim @length == old @length
+  tested claim if not @is_looped { identical(@frames, old @frames) }
+  tested claim every age in 1..@length { @frame(age) == (old self).frame(age) }
+  tested claim if @is_looped and old @frames.size == @length and @length >= 1 {
+    (old self).frame(@length) == result[..]
+  }
 
+  if @is_looped and @frames.size == @length and @frames.pop_back() is some(oldest) { return oldest }
   @spare.take() else List<Strip>.filled(@bands, [])
 }
 

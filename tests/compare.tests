@@ -59,3 +59,17 @@ test "a shrinking delay gives the plain version's pixels, on each side of where 
 test "a screen of more than one run of tiles gives the plain version's pixels" (seed: u64) {
   expect first_difference(random_patch(seed), each(128, 131), 2, 3) == none
 }
+
+test "still and moving delays of one signal give the plain version's pixels" {
+  (first, second) =
+    (each("frames=1", "frames=3", "frames=2 zoom=0.9"), each("frames=2", "frames=2 turn=9"))
+  text = """
+    ink = saw across=1 down=2 speed=0.2 phase=#0055aa
+    a = delay screen {first}
+    b = delay screen {second}
+    both = difference a b
+    screen = mix both ink 99
+    """
+
+  expect first_difference(text, 11, 10, 7) == none
+}
