@@ -122,8 +122,8 @@ pub fn View.new(grid: Grid, picture: [Strip], black: [u8]) -> View {
   View { grid, strips: all }
 }
 
-// Fills a row for each channel with what the camera sees in a run of tiles.
-pub inline fn Camera.scan(self, edit bank: [Row], out: [Size; 3], view: View, run: Run) {
+// Fills a row for each plane with what the camera sees in a run of tiles.
+pub inline fn Camera.scan(self, edit bank: [Row], out: [Size], view: View, run: Run) {
   match @group {
     :large => @scan_large(edit bank, out, view, run)
     :small => @scan_small(edit bank, out, view, run)
@@ -131,19 +131,27 @@ pub inline fn Camera.scan(self, edit bank: [Row], out: [Size; 3], view: View, ru
   }
 }
 
-simd fn Camera.scan_large(self, edit bank: [Row], out: [Size; 3], view: View, run: Run) {
+simd fn Camera.scan_large(self, edit bank: [Row], out: [Size], view: View, run: Run) {
   simd512.enable()
-  @scan_groups(edit bank, out, view, run, 4)
+  @scan_planes(edit bank, out, view, run, 4)
 }
 
-simd fn Camera.scan_small(self, edit bank: [Row], out: [Size; 3], view: View, run: Run) {
+simd fn Camera.scan_small(self, edit bank: [Row], out: [Size], view: View, run: Run) {
   simd512.enable()
-  @scan_groups(edit bank, out, view, run, 2)
+  @scan_planes(edit bank, out, view, run, 2)
 }
 
-simd fn Camera.scan_single(self, edit bank: [Row], out: [Size; 3], view: View, run: Run) {
+simd fn Camera.scan_single(self, edit bank: [Row], out: [Size], view: View, run: Run) {
   simd512.enable()
-  @scan_groups(edit bank, out, view, run, 1)
+  @scan_planes(edit bank, out, view, run, 1)
+}
+
+inline fn Camera.scan_planes(self, edit bank: [Row], out: [Size], view: View, run: Run, side: Int) {
+  match out {
+    [gray] => @scan_groups(edit bank, [gray], view, run, side)
+    [red, green, blue] => @scan_groups(edit bank, [red, green, blue], view, run, side)
+    else => panic("a track has one plane or three")
+  }
 }
 
 // Where each window of a batch is.
@@ -160,16 +168,14 @@ type Windows {
   visible: u64,
 }
 
-inline fn Camera.scan_groups(
+inline fn Camera.scan_groups<planes>(
   self,
   edit bank: [Row],
-  out: [Size; 3],
+  out: [Size; planes],
   view: View,
   run: Run,
   side: Int,
 ) {
-  require out[0] < bank.size, out[1] < bank.size, out[2] < bank.size
-
   (tiles_per_batch, per_square) = (side * side, 16 / (side * side))
   plane_size = Int(strips.plane_size(view.grid))
   for first in 0..run.count by tiles_per_batch {
@@ -177,11 +183,11 @@ inline fn Camera.scan_groups(
     for n in 0..min(tiles_per_batch, run.count - first) {
       if (windows.visible >> (4 * per_square * n)) & (u64.max_value() >> (64 - 4 * per_square))
           == 0 {
-        for plane in 0..3 { bank[out[plane]][first + n] = [0; 64] }
+        for plane in 0..planes { bank[out[plane]][first + n] = [0; 64] }
         continue
       }
 
-      var u = [[u8(0); 64]; 4], v = [[u8(0); 64]; 4], corners = [[[u8(0); 64]; 4]; 3]
+      var u = [[u8(0); 64]; 4], v = [[u8(0); 64]; 4], corners = [[[u8(0); 64]; 4]; planes]
       for square in 0..4 {
         number = (4 * n + square) * per_square
         u[square] =
@@ -192,10 +198,10 @@ inline fn Camera.scan_groups(
         for group in 0..per_square {
           strip = Int(u32.wrap(windows.strip[number + group]))
           start = Int(u32.wrap(windows.start[number + group]))
-          end = start + 2 * plane_size + 72
+          end = start + (planes - 1) * plane_size + 72
           lower = view.strips[strip + 1][start..end]
           upper = view.strips[strip][start..end]
-          for plane in 0..3 {
+          for plane in 0..planes {
             window = load_window(upper, lower, plane * plane_size, start % 8)
             earlier = corners[plane][square]
             picked = of_u8(k => window[picks[k] & 63])
@@ -207,7 +213,7 @@ inline fn Camera.scan_groups(
       }
 
       weights = Weights.new(u, v)
-      for plane in 0..3 { bank[out[plane]][first + n] = weights.blend(corners[plane]) }
+      for plane in 0..planes { bank[out[plane]][first + n] = weights.blend(corners[plane]) }
     }
   }
 }

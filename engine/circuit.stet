@@ -3,11 +3,15 @@
 import ../patch { Age, Channel, Delay, Input, Module, Oscillator, Patch, Problem, Rate, Setting }
 import ./camera
 import ./graph { Dial, Graph, Id, Phase, Signal, join }
+import ./grays
 import ./knobs { Cue }
 import ./order
 
 // A color's red, green and blue signals.
 pub type Channels = [Id; 3]
+
+// How many channels are recorded. A gray needs only one.
+pub type Planes = Int where it == 1 or it == 3
 
 // The values that a setting may have.
 type Range { low: F64, high: F64 }
@@ -17,9 +21,9 @@ const any_setting = Range { low: -32_767.0, high: 32_767.0 }
 
 const zooms = Range { low: camera.min_zoom, high: camera.max_zoom }
 
-// A delay. It fills its output's signals from one track of the tape.
+// A delay. It fills a signal from each plane of one track.
 pub data Tap {
-  output: Channels,
+  output: List<Id>,
   track: Size,
   age: Age,
   zoom: Dial,
@@ -37,7 +41,9 @@ pub fn Tap.is_still(self) -> Bool {
 
 // A color that's recorded, and the number of its frames that have to be kept. If the oldest is only
 // read by still delays, each of its tiles can be recorded over as soon as it has been read.
-pub data Track { color: Channels, length: Age, is_oldest_still: Bool }
+pub data Track { color: Channels, planes: Planes, length: Age, is_oldest_still: Bool }
+
+pub fn Track.signals(self) -> [Id] { @color[..@planes] }
 
 // A delay whose picture isn't connected yet, because that may come from a later module.
 type LooseTap { tap: Tap, picture: Input }
@@ -52,13 +58,15 @@ pub type Circuit {
 
   loose_taps: List<LooseTap> = [],
   outputs: Map<Text, Channels>,
+  colored: Set<Text>,
   knob_numbers: Map<Text, Size> = Map(),
   pub readonly knob_starts: List<u8> = [],
   pub readonly cues: List<Cue> = [],
 }
 
 pub fn Circuit.new(patch: Patch) -> Circuit fails Problem {
-  var circuit = Circuit { graph: Graph.new(), screen: [0; 3], outputs: Map() }
+  colored = grays.find_colored(patch)
+  var circuit = Circuit { graph: Graph.new(), screen: [0; 3], outputs: Map(), colored }
   for name in wiring_order(patch) {
     module = patch.modules.get(name) else panic("the order has the patch's names")
     output = circuit.add(name, module)
@@ -78,7 +86,7 @@ pub fn Circuit.new(patch: Patch) -> Circuit fails Problem {
 // Returns the signals that the screen, the tape and the delays' settings read.
 pub fn Circuit.terminals(self) -> List<Id> {
   var ids = copy @screen[..]
-  for track in @tracks { ids.extend(track.color) }
+  for track in @tracks { ids.extend(track.signals()) }
   for tap in @taps { ids.extend(tap.controls()) }
   ids
 }
@@ -158,9 +166,10 @@ fn Circuit.add_oscillator(edit self, name: Str, oscillator: Oscillator) -> Chann
 
 fn Circuit.add_delay(edit self, name: Str, delay: Delay) -> Channels fails Problem {
   number = @loose_taps.size
-  output = each_channel(c => @graph.delayed(number, Channel.all[c]))
+  planes = if @colored.has(name) { 3 } else { 1 }
+  output = each_channel(c => @graph.delayed(number, Channel.all[c % planes]))
   tap = Tap {
-    output,
+    output: copy output[..planes],
     track: 0,
     age: delay.frames,
     zoom: @dial(name, delay.zoom, zooms),
@@ -186,8 +195,10 @@ fn Circuit.connect_taps(edit self) fails Problem {
 }
 
 fn Circuit.track_for(edit self, color: Channels, tap: Tap) -> Size {
-  number = @tracks.find_where(track => track.color == color) else @tracks.size
-  fresh = Track { color, length: tap.age, is_oldest_still: tap.is_still() }
+  planes = tap.output.size
+  number =
+    @tracks.find_where(track => track.color == color and track.planes == planes) else @tracks.size
+  fresh = Track { color, planes, length: tap.age, is_oldest_still: tap.is_still() }
   if number == @tracks.size { @tracks.push(fresh) }
 
   edit track = @tracks[number]

@@ -1,3 +1,5 @@
+import ../patch { Color }
+
 fn circuit_of(modules: List<(Text, Module)>) -> Circuit {
   Circuit.new(Patch { modules: Map.of_pairs(modules) })
 }
@@ -43,4 +45,14 @@ test "a signal is recorded once, and only if a delay of it reaches the screen" {
   ])
 
   expect circuit.taps.size == 2 and circuit.tracks.map(track => track.color) == [circuit.screen]
+}
+
+test "a gray is recorded in one plane, even around a loop" {
+  (ink, planes) = each((Input.level(9), 1), (Input.color(Color { red: 9, green: 9, blue: 8 }), 3))
+  circuit = circuit_of([
+    ("screen", :combine(:add, :wire("echo"), ink)),
+    ("echo", :delay(Delay { picture: :wire("screen") })),
+  ])
+
+  expect circuit.tracks.map(track => Int(track.planes)) == [planes]
 }

@@ -4,6 +4,7 @@ import cpu/simd512
 import ./bank as banks
 import ./bank { Row, Run, run_length }
 import ./camera { Camera, View }
+import ./circuit { Track }
 import ./graph { Id }
 import ./grid { Grid }
 import ./lanes { of_u8, of_u64 }
@@ -18,6 +19,7 @@ import ./tiles
 pub data Scene {
   grid: read Grid,
   schedule: read Schedule,
+  tracks: [Track],
   tapes: [Tape],
   black: [u8],
 
@@ -32,8 +34,10 @@ pub data Scene {
 // Draws as many bands as `rgba` has, starting with band `top`. `recording` has a strip for each
 // track of each of those bands.
 pub fn Scene.paint(self, edit rgba: [u8], edit recording: [Strip], top: Size) {
-  for edit strip in recording {
-    if strip.is_empty() { strip = copy @black }
+  for n, edit strip in recording {
+    if strip.is_empty() {
+      strip = strips.black(@grid, @tracks[n % @tracks.size].planes)
+    }
   }
 
   var bank = List<Row>.filled(@schedule.bank_size, [[0; 64]; run_length])
@@ -72,8 +76,8 @@ simd fn Scene.paint_band(
           })
         }
         :replay(out, tap) => @replay(edit bank, out, tap, run)
-        :echo(out, track, age) => {
-          strips.play(edit bank, out, @old_strip(recording, track, age, band), @grid, run)
+        :echo(out, track, plane, age) => {
+          strips.play(edit bank, out, @old_strip(recording, track, age, band), plane, @grid, run)
         }
         :ramp(out, axis) => {
           plane = if axis is :radius { @grid.radius[..] } else { @grid.angle[..] }
@@ -84,7 +88,9 @@ simd fn Scene.paint_band(
         :wave(out, shape, phase, shift) => banks.wave(edit bank, out, count, shape, phase, shift)
         :combine(out, operation, a, b) => banks.combine(edit bank, out, count, operation, a, b)
         :mix(out, a, b, amount) => banks.of_three(edit bank, out, count, a, b, amount, tiles.mix)
-        :record(track, color) => strips.record(edit recording[track], @grid, run, bank, color)
+        :record(track, plane, source) => {
+          strips.record(edit recording[track], plane, @grid, run, bank, source)
+        }
         :show(color) => screen.show(edit rgba, @grid.width, first, count, bank, color)
       }
     }
@@ -124,7 +130,7 @@ inline fn eight(positions: [u16], number: Int) -> [u16; 8] {
   some_eight
 }
 
-inline fn Scene.replay(self, edit bank: [Row], out: [Size; 3], tap: Size, run: Run) {
+inline fn Scene.replay(self, edit bank: [Row], out: [Size], tap: Size, run: Run) {
   if @shots[tap] is some((camera, view)) {
     camera.scan(edit bank, out, view, run)
   } else {
@@ -132,7 +138,7 @@ inline fn Scene.replay(self, edit bank: [Row], out: [Size; 3], tap: Size, run: R
   }
 }
 
-// A run is recorded by its last steps, so until then a looped tape's oldest tiles are still there.
+// A looped tape's oldest tiles are still there, since a plane's echoes come before its recording.
 inline fn Scene.old_strip(self, recording: [Strip], track: Size, age: Int, band: Size) -> [u8] {
   tape = @tapes[track]
   if tape.is_looped and age == tape.length { return recording[track] }

@@ -39,7 +39,8 @@ pub type Player {
 }
 
 pub fn Player.new(take circuit: Circuit, width: Side, height: Side) -> Player fails Problem {
-  if circuit.tracks.size * (width + 2) * (height + 3) >= max_recorded_pixels { fail :too_large }
+  colors = Set.of(circuit.tracks.map(track => track.color))
+  if colors.size * (width + 2) * (height + 3) >= max_recorded_pixels { fail :too_large }
 
   schedule = Schedule.new(circuit)
   signals = circuit.graph.signals[..]
@@ -50,7 +51,7 @@ pub fn Player.new(take circuit: Circuit, width: Side, height: Side) -> Player fa
   tunings = List.filled(signals.size, Tuning {})
   knobs = Knobs.new(circuit.knob_starts, circuit.cues)
   tapes = circuit.tracks.map(track => Tape.new(grid.bands(), track.length, track.is_oldest_still))
-  black = strips.black(grid)
+  black = strips.black(grid, 3)
   Player { circuit, grid, knobs, schedule, tapes, black, slow_rows, tunings }
 }
 
@@ -90,6 +91,7 @@ fn Player.paint(self, edit rgba: [u8], edit recording: [Strip]) {
   scene = Scene {
     grid: @grid,
     schedule: @schedule,
+    tracks: @circuit.tracks,
     tapes: @tapes,
     black: @black,
     shots,

@@ -1,22 +1,22 @@
 // Decides when each signal is worked out, and where a per-pixel one is kept in the meantime.
 
-import arrays
 import ../patch { Age, Axis, Operation, Wave }
 import ./bank { Source }
-import ./circuit { Circuit, Tap }
-import ./graph { Id, Signal }
+import ./circuit { Circuit }
+import ./graph { Id }
+import ./jobs { Job, Jobs }
 
 // `out` is a row of the bank, and may be one that the step reads.
 pub type Step =
   | spread_columns(out: Size, signal: Id)
-  | replay(out: [Size; 3], tap: Size)
-  | echo(out: [Size; 3], track: Size, age: Age)  // a delay that's still
+  | replay(out: List<Size>, tap: Size)
+  | echo(out: Size, track: Size, plane: Size, age: Age)  // a delay that's still
   | ramp(out: Size, Axis)
   | phase(out: Size, signal: Id)
   | wave(out: Size, Wave, phase: Source, shift: Source)
   | combine(out: Size, Operation, Source, Source)
   | mix(out: Size, Source, Source, amount: Source)
-  | record(track: Size, [Source; 3])
+  | record(track: Size, plane: Size, Source)
   | show([Source; 3])
 
 pub data Schedule {
@@ -40,7 +40,8 @@ pub data Schedule {
 // A schedule that's being made. Signals take turns in a few rows, so that a large patch stays in
 // the cache.
 type Planner {
-  signals: [Signal],
+  circuit: read Circuit,
+  jobs: read Jobs,
   schedule: Schedule = Schedule {},
   sources: Map<Id, Source> = Map(),
   free_rows: List<Size> = [],
@@ -51,86 +52,74 @@ type Planner {
 
 // Signals that the screen doesn't depend on are left out.
 pub fn Schedule.new(circuit: Circuit) -> Schedule {
-  signals = circuit.graph.signals[..]
-  reads = count_reads(signals, circuit.terminals())
-  var planner = Planner { signals, unread: reads }
-  for number, tap in circuit.taps { planner.add_replay(number, tap) }
-  for id, signal in signals {
-    if reads[id] == 0 { continue }
+  work = Jobs.new(circuit)
+  var planner = Planner { circuit, jobs: work, unread: work.count_reads() }
+  for id, signal in circuit.graph.signals {
+    if not work.is_needed(id) { continue }
     if signal.node is :phase(_) { planner.schedule.phases.push(id) }
     if signal.node.is_round() { planner.schedule.is_round = true }
-    if signal.stage is :pixel { planner.add_step(id) } else { planner.schedule.each_frame.push(id) }
+    if signal.stage is not :pixel { planner.schedule.each_frame.push(id) }
   }
 
-  for number, track in circuit.tracks {
-    sources = planner.read_all(track.color)
-    planner.schedule.each_run.push(:record(number, sources))
-  }
-
-  screen = planner.read_all(circuit.screen)
-  planner.schedule.each_run.push(:show(screen))
+  for job in work.order { planner.add(job) }
   take planner.schedule
 }
 
-fn Planner.add_replay(edit self, number: Size, tap: Tap) {
-  out = arrays.map(tap.output, id => @give_row(id))
-  step: Step = if tap.is_still() { :echo(out, tap.track, tap.age) } else { :replay(out, number) }
-  @schedule.each_run.push(step)
+fn Planner.add(edit self, job: Job) {
+  // The inputs' rows are freed first, so that the step can write over one of them.
+  inputs = @jobs.inputs(job).map(id => @read(id))
+  step: Step? = match job {
+    :signal(id) => @step_for(id, inputs)
+    :record(track, plane) => :record(track, plane, inputs[0])
+    :show => :show([inputs[0], inputs[1], inputs[2]])
+  }
+
+  if step is some(work) { @schedule.each_run.push(work) }
 }
 
-fn Planner.add_step(edit self, id: Id) {
-  step: Step = match @signals[id].node {
+fn Planner.step_for(edit self, id: Id, inputs: [Source]) -> Step? {
+  signal = @circuit.graph.signals[id]
+  if signal.stage is :column { return :spread_columns(@give_row(id), id) }
+
+  match signal.node {
     :ramp(axis) => :ramp(@give_row(id), axis)
     :phase(_) => :phase(@give_row(id), id)
-    :wave(shape, first, second) => {
-      [phase, shift] = @read_all([first, second])
-      :wave(@give_row(id), shape, phase, shift)
-    }
-    :combine(operation, first, second) => {
-      [a, b] = @read_all([first, second])
-      :combine(@give_row(id), operation, a, b)
-    }
-    :mix(first, second, control) => {
-      [a, b, amount] = @read_all([first, second, control])
-      :mix(@give_row(id), a, b, amount)
-    }
-    :delayed(_, _) => return
+    :wave(shape, _, _) => :wave(@give_row(id), shape, inputs[0], inputs[1])
+    :combine(operation, _, _) => :combine(@give_row(id), operation, inputs[0], inputs[1])
+    :mix(_, _, _) => :mix(@give_row(id), inputs[0], inputs[1], inputs[2])
+    :delayed(_, _) => @delay_step(id)
     :level(_) | :knob(_) | :spread(_) => panic("these are never per pixel")
   }
-
-  @schedule.each_run.push(step)
 }
 
-// Finds a step's inputs, and then frees the rows that no later step reads.
-fn Planner.read_all<n>(edit self, inputs: [Id; n]) -> [Source; n] {
-  var sources = [Source { row: 0, is_steady: false }; n]
-  for k in 0..n { sources[k] = @source(inputs[k]) }
-  for k in 0..n {
-    @unread[inputs[k]] -= 1
-    if @unread[inputs[k]] == 0 and not sources[k].is_steady { @free_rows.push(sources[k].row) }
+// A moving delay fills all of its planes in the first one's step.
+fn Planner.delay_step(edit self, id: Id) -> Step? {
+  (number, plane) = @jobs.plane_of(id)
+  tap = @circuit.taps[number]
+  if tap.is_still() { return :echo(@give_row(id), tap.track, plane, tap.age) }
+  if plane > 0 { return none }
+
+  out = tap.output.map(signal => @give_row(signal))
+  for n, signal in tap.output {
+    if @unread[signal] == 0 { @free_rows.push(out[n]) }
   }
 
-  sources
+  :replay(out, number)
 }
 
-// A slow signal is brought into the bank when it's first read.
-fn Planner.source(edit self, id: Id) -> Source {
-  if @sources.get(id) is some(source) { return source }
+fn Planner.read(edit self, id: Id) -> Source {
+  source = @sources.get(id) else @add_steady(id)
+  @unread[id] -= 1
+  if @unread[id] == 0 and not source.is_steady { @free_rows.push(source.row) }
+  source
+}
 
-  match @signals[id].stage {
-    :frame | :line => {
-      source = Source { row: @add_row(), is_steady: true }
-      @schedule.each_band.push((id, source.row))
-      @sources[id] = source
-      source
-    }
-    :column => {
-      row = @give_row(id)
-      @schedule.each_run.push(:spread_columns(row, id))
-      Source { row, is_steady: false }
-    }
-    :pixel => panic("a signal's step comes before those that read it")
-  }
+// A per-frame or per-line signal has no job, and keeps its row for the whole band.
+fn Planner.add_steady(edit self, id: Id) -> Source {
+  source = Source { row: @add_row(), is_steady: true }
+  @schedule.each_band.push((id, source.row))
+  @sources[id] = source
+  source
 }
 
 fn Planner.give_row(edit self, id: Id) -> Size {
@@ -142,16 +131,4 @@ fn Planner.give_row(edit self, id: Id) -> Size {
 fn Planner.add_row(edit self) -> Size {
   @schedule.bank_size += 1
   @schedule.bank_size - 1
-}
-
-// Counts how often each signal is read, by the terminals and by the signals that they depend on.
-fn count_reads(signals: [Signal], terminals: [Id]) -> List<Int> {
-  var reads = List.filled(signals.size, 0)
-  for id in terminals { reads[id] += 1 }
-  for id in reverse 0..signals.size {
-    if reads[id] == 0 { continue }
-    for input in signals[id].node.inputs() { reads[input] += 1 }
-  }
-
-  reads
 }

@@ -1,0 +1,115 @@
+// Puts the per-pixel work in order. Each signal is worked out just before it's first read, so that
+// few are waiting at once, and the writes to memory are spread out among the arithmetic.
+
+import ./circuit { Circuit }
+import ./graph { Id }
+
+pub type Job = signal(Id) | record(track: Size, plane: Size) | show
+
+pub type Jobs {
+  circuit: read Circuit,
+  pub readonly order: List<Job> = [],
+
+  // The signals that the screen depends on, and those that have been given their place.
+  needed: List<Bool>,
+  placed: Set<Id> = Set(),
+
+  // The tap and the plane of each signal that a delay fills.
+  planes: Map<Id, (Size, Size)> = Map(),
+}
+
+pub fn Jobs.new(circuit: Circuit) -> Jobs {
+  var jobs = Jobs { circuit, needed: find_needed(circuit) }
+  for number, tap in circuit.taps {
+    for plane, id in tap.output { jobs.planes[id] = (number, plane) }
+  }
+
+  for number in circuit.tracks.sorted_indexes((a, b) => a.color[0] < b.color[0]) {
+    for plane in 0..circuit.tracks[number].planes { jobs.add_recording(number, plane) }
+  }
+
+  jobs.add(:show)
+  jobs
+}
+
+pub fn Jobs.is_needed(self, id: Id) -> Bool { @needed[id] }
+
+pub fn Jobs.plane_of(self, id: Id) -> (Size, Size) {
+  @planes.get(id) else panic("a delay that's needed has a tap")
+}
+
+// Returns the signals whose tiles a job reads.
+pub fn Jobs.inputs(self, job: Job) -> List<Id> {
+  match job {
+    :signal(id) => @signal_inputs(id)
+    :record(track, plane) => [@circuit.tracks[track].color[plane]]
+    :show => copy @circuit.screen[..]
+  }
+}
+
+fn Jobs.signal_inputs(self, id: Id) -> List<Id> {
+  signal = @circuit.graph.signals[id]
+  if signal.stage is not :pixel or signal.node is :phase(_) { return [] }
+  if signal.node is not :delayed(_, _) { return signal.node.inputs() }
+
+  // A moving delay's later planes wait for its first, which fills them all.
+  (number, plane) = @plane_of(id)
+  tap = @circuit.taps[number]
+  if plane == 0 or tap.is_still() { [] } else { [tap.output[0]] }
+}
+
+// Counts how often the jobs read each signal.
+pub fn Jobs.count_reads(self) -> List<Int> {
+  var reads = List.filled(@needed.size, 0)
+  for job in @order {
+    for id in @inputs(job) { reads[id] += 1 }
+  }
+
+  reads
+}
+
+fn Jobs.add_recording(edit self, number: Size, plane: Size) {
+  track = @circuit.tracks[number]
+  @add_signal(track.color[plane])
+
+  // The oldest tiles may be about to be recorded over, so their echoes can't wait any longer.
+  for tap in @circuit.taps {
+    is_oldest = tap.track == number and tap.age == track.length and track.is_oldest_still
+    if is_oldest and @needed[tap.output[plane]] { @add_signal(tap.output[plane]) }
+  }
+
+  @add(:record(number, plane))
+}
+
+fn Jobs.add(edit self, job: Job) {
+  for id in @inputs(job) { @add_signal(id) }
+  @order.push(job)
+}
+
+// A chain of signals can be too long for recursion.
+fn Jobs.add_signal(edit self, wanted: Id) {
+  var path: List<Id> = [wanted]
+  while path.last() is some(id) {
+    if @signal_inputs(id).first_where(input => not @placed.has(input)) is some(input) {
+      path.push(input)
+      continue
+    }
+
+    // A per-frame or per-line signal is the same for a whole band, so it needs no job.
+    if not @placed.has(id) and @circuit.graph.stage(id).rate is :pixel { @order.push(:signal(id)) }
+    @placed.add(id)
+    _ = path.pop()
+  }
+}
+
+fn find_needed(circuit: Circuit) -> List<Bool> {
+  signals = circuit.graph.signals[..]
+  var needed = List.filled(signals.size, false)
+  for id in circuit.terminals() { needed[id] = true }
+  for id in reverse 0..signals.size {
+    if not needed[id] { continue }
+    for input in signals[id].node.inputs() { needed[input] = true }
+  }
+
+  needed
+}
