@@ -1,6 +1,8 @@
 // The tiles that one core is working on, and the loops that fill a row of them from other rows.
 
+import arrays
 import ../patch { Operation, Wave }
+import ./lanes
 import ./tiles { Tile }
 
 // The number of tiles, side by side, that a step works on before the next step has its turn.
@@ -102,4 +104,16 @@ pub inline fn of_three(
       bank[out][n] = operate(a.tile(bank, n), b.tile(bank, n), bank[c.row][n])
     }
   }
+}
+
+// `inputs` has a picture's channels, and then those of a steady color and its steady tolerances.
+pub inline fn key(edit bank: [Row], out: Size, count: Count, inputs: [Source; 9]) {
+  color = arrays.map([3, 4, 5], n => bank[inputs[n].row][0])
+  within = arrays.map([6, 7, 8], n => bank[inputs[n].row][0])
+  of_three(edit bank, out, count, inputs[0], inputs[1], inputs[2], (red, green, blue) => {
+    r = tiles.excess(red, color[0], within[0])
+    g = tiles.excess(green, color[1], within[1])
+    b = tiles.excess(blue, color[2], within[2])
+    lanes.of_u8(k => if (r[k] | g[k] | b[k]) == 0 { 255 } else { 0 })
+  })
 }

@@ -226,10 +226,22 @@ fn find_needed(signals: [Signal], screen: Channels, pictures: [Channels]) -> Set
 }
 
 fn Circuit.key(edit self, a: Channels, b: Channels, within: Channels) -> Id {
+  if @is_one_step_key(a, b, within) { return @graph.key(a, b, within) }
+  if @is_one_step_key(b, a, within) { return @graph.key(b, a, within) }
+
   gaps = each_channel(c => @graph.combine(:difference, a[c], b[c]))
   misses = each_channel(c => @graph.combine(:compare, gaps[c], within[c]))
   (white, any_miss) = (@graph.level(255), @brightest(misses))
   @graph.combine(:subtract, white, any_miss)
+}
+
+// Most keys look for one color in a whole picture. A gray picture is left to the general way, which
+// can share the work between its channels.
+fn Circuit.is_one_step_key(self, picture: Channels, color: Channels, within: Channels) -> Bool {
+  picture.all(id => @graph.stage(id) is :pixel)
+    and picture != [picture[0]; 3]
+    and color.all(id => @graph.is_steady(id))
+    and within.all(id => @graph.is_steady(id))
 }
 
 fn Circuit.dial(edit self, name: Str, setting: Setting, range: Range = any_setting) -> Dial

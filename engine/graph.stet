@@ -59,6 +59,7 @@ pub type Node =
   | wave(Wave, phase: Id, shift: Id)
   | combine(Operation, Id, Id)
   | mix(Id, Id, amount: Id)
+  | key([Id; 3], color: [Id; 3], within: [Id; 3])  // only for a picture and two steady colors
   | spread(Id)  // a per-frame signal's byte, repeated to fill a row
 
 pub fn Node.inputs(self) -> List<Id> {
@@ -70,6 +71,7 @@ pub fn Node.inputs(self) -> List<Id> {
     }
     :wave(_, a, b) | :combine(_, a, b) => [a, b]
     :mix(a, b, amount) => [a, b, amount]
+    :key(picture, color, within) => copy picture[..] + color + within
   }
 }
 
@@ -78,7 +80,8 @@ pub fn Node.is_round(self) -> Bool {
   self is :ramp(:radius | :angle) or (self is :phase(phase) and phase.is_round())
 }
 
-pub data Signal { node: Node, stage: Stage }
+// A gate is always either 0 or 255.
+pub data Signal { node: Node, stage: Stage, is_gate: Bool }
 
 // Equal signals are stored once, so a gray costs a third of what a color does.
 pub type Graph { pub readonly signals: List<Signal> = [], ids: Map<Signal, Id> = Map() }
@@ -86,6 +89,11 @@ pub type Graph { pub readonly signals: List<Signal> = [], ids: Map<Signal, Id> =
 pub fn Graph.new() -> Graph { Graph {} }
 
 pub fn Graph.stage(self, id: Id) -> Stage { @signals[id].stage }
+
+pub fn Graph.is_gate(self, id: Id) -> Bool { @signals[id].is_gate }
+
+// Whether it's the same all the way across the screen.
+pub fn Graph.is_steady(self, id: Id) -> Bool { @stage(id) is :frame | :line }
 
 pub fn Graph.level(edit self, level: u8) -> Id { @add(:level(level), :frame) }
 
@@ -110,8 +118,23 @@ pub fn Graph.combine(edit self, operation: Operation, a: Id, b: Id) -> Id {
   if operation is :lighten and a == b { return a }
 
   stage = join(@stage(a), @stage(b))
-  node = Node.combine(operation, @row_for(stage, a), @row_for(stage, b))
+  node = Node.combine(@cheapest(operation, a, b), @row_for(stage, a), @row_for(stage, b))
   @add(node, stage)
+}
+
+// Returns the quickest operation that gives the same levels for these two signals.
+fn Graph.cheapest(self, operation: Operation, a: Id, b: Id) -> Operation {
+  has_gate = @is_gate(a) or @is_gate(b)
+  match operation {
+    :multiply if has_gate => :darken
+    :add if has_gate => :lighten
+    :subtract if @signals[a].node == :level(255) => :difference
+    else => operation
+  }
+}
+
+pub fn Graph.key(edit self, picture: [Id; 3], color: [Id; 3], within: [Id; 3]) -> Id {
+  @add(:key(picture, color, within), :pixel)
 }
 
 pub fn Graph.mix(edit self, a: Id, b: Id, amount: Id) -> Id {
@@ -127,13 +150,23 @@ fn Graph.row_for(edit self, reader: Stage, id: Id) -> Id {
 }
 
 fn Graph.add(edit self, node: Node, stage: Stage) -> Id {
-  signal = Signal { node, stage }
+  signal = Signal { node, stage, is_gate: @makes_gate(node) }
   if @ids.get(signal) is some(id) { return id }
 
   id = @signals.size
   @ids[signal] = id
   @signals.push(signal)
   id
+}
+
+fn Graph.makes_gate(self, node: Node) -> Bool {
+  match node {
+    :level(level) => level is 0 | 255
+    :wave(shape, _, _) => shape is :square
+    :combine(:compare, _, _) | :key(_, _, _) => true
+    :combine(_, _, _) | :mix(_, _, _) | :spread(_) => node.inputs().all(id => @is_gate(id))
+    :knob(_) | :ramp(_) | :delayed(_, _) | :phase(_) => false
+  }
 }
 
 table stage_along(axis: Axis) -> Stage {

@@ -88,6 +88,8 @@ simd fn Scene.paint_band(
         :wave(out, shape, phase, shift) => banks.wave(edit bank, out, count, shape, phase, shift)
         :combine(out, operation, a, b) => banks.combine(edit bank, out, count, operation, a, b)
         :mix(out, a, b, amount) => banks.of_three(edit bank, out, count, a, b, amount, tiles.mix)
+        :select(out, a, b, gate) => banks.of_three(edit bank, out, count, a, b, gate, tiles.select)
+        :key(out, inputs) => banks.key(edit bank, out, count, inputs)
         :record(track, plane, source) => {
           strips.record(edit recording[track], plane, @grid, run, bank, source)
         }

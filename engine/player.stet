@@ -148,7 +148,7 @@ fn Player.work_out(edit self, id: Id) {
     :knob(number) => out.fill(@knobs.level(number))
     :ramp(axis) =>
       rows.ramp(edit out, if axis is :down { @grid.down[..] } else { @grid.across[..] })
-    :delayed(_, _) => panic("a delay is per pixel")
+    :delayed(_, _) | :key(_, _, _) => panic("these are always per pixel")
     :phase(_) => @fill_phase(edit out, id)
     :wave(wave, phase, shift) => rows.wave(edit out, wave, @row(phase), @row(shift))
     :combine(operation, a, b) => rows.combine(edit out, operation, @row(a), @row(b))

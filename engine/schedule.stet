@@ -1,5 +1,6 @@
 // Decides when each signal is worked out, and where a per-pixel one is kept in the meantime.
 
+import arrays
 import ../patch { Age, Axis, Operation, Wave }
 import ./bank { Source }
 import ./circuit { Circuit }
@@ -16,6 +17,8 @@ pub type Step =
   | wave(out: Size, Wave, phase: Source, shift: Source)
   | combine(out: Size, Operation, Source, Source)
   | mix(out: Size, Source, Source, amount: Source)
+  | select(out: Size, Source, Source, gate: Source)
+  | key(out: Size, [Source; 9])  // a picture's channels, and then a color's and their tolerances
   | record(track: Size, plane: Size, Source)
   | show([Source; 3])
 
@@ -86,6 +89,10 @@ fn Planner.step_for(edit self, id: Id, inputs: [Source]) -> Step? {
     :phase(_) => :phase(@give_row(id), id)
     :wave(shape, _, _) => :wave(@give_row(id), shape, inputs[0], inputs[1])
     :combine(operation, _, _) => :combine(@give_row(id), operation, inputs[0], inputs[1])
+    :mix(_, _, amount) if @circuit.graph.is_gate(amount) => {
+      :select(@give_row(id), inputs[0], inputs[1], inputs[2])
+    }
+    :key(_, _, _) => :key(@give_row(id), arrays.map([0, 1, 2, 3, 4, 5, 6, 7, 8], n => inputs[n]))
     :mix(_, _, _) => :mix(@give_row(id), inputs[0], inputs[1], inputs[2])
     :delayed(_, _) => @delay_step(id)
     :level(_) | :knob(_) | :spread(_) => panic("these are never per pixel")

@@ -48,6 +48,18 @@ inline fn mix_half(a: Tile, b: Tile, amount: Tile, half: Int) -> Vector {
   of_u16(k => high_product(u16_at(sums, k) +% (128 * 255 + 1), 257))
 }
 
+// A mix whose amount is only ever 0 or 255.
+pub inline fn select(a: Tile, b: Tile, gate: Tile) -> Tile {
+  of_u8(k => (a[k] & ~gate[k]) | (b[k] & gate[k]))
+}
+
+// Returns how far each level is outside the range that's `within` of `middle`.
+pub inline fn excess(levels: Tile, middle: Tile, within: Tile) -> Tile {
+  low = of_u8(k => middle[k].saturating_sub(within[k]))
+  high = of_u8(k => middle[k].saturating_add(within[k]))
+  of_u8(k => low[k].saturating_sub(levels[k]) | levels[k].saturating_sub(high[k]))
+}
+
 pub inline fn wave(shape: Wave, phase: Tile, shift: Tile) -> Tile {
   shifted = of_u8(k => phase[k] +% shift[k])
   match shape {

@@ -73,3 +73,24 @@ test "still and moving delays of one signal give the plain version's pixels" {
 
   expect first_difference(text, 11, 10, 7) == none
 }
+
+test "a gate gives the plain version's pixels, whatever it goes into" {
+  gate = each("compare ink 99", "square across=2 down=1", "key ink #406080 #503070", "key 99 ink y")
+  screen = each(
+    "add gate ink",
+    "multiply ink gate",
+    "subtract 255 ink",
+    "mix ink y gate",
+    "mix y ink both",
+  )
+  text = """
+    ink = saw across=1 down=2 phase=#002050
+    y = ramp down
+    gate = {gate}
+    other = compare y ink
+    both = difference gate other
+    screen = {screen}
+    """
+
+  expect first_difference(text, 13, 9, 1) == none
+}
