@@ -117,3 +117,10 @@ pub inline fn key(edit bank: [Row], out: Size, count: Count, inputs: [Source; 9]
     lanes.of_u8(k => if (r[k] | g[k] | b[k]) == 0 { 255 } else { 0 })
   })
 }
+
+pub inline fn look_up(edit bank: [Row], out: Size, count: Count, source: Source, curve: [u8]) {
+  require out < bank.size, source.row < bank.size, curve.size == 256
+
+  quarters = arrays.map([0, 1, 2, 3], n => lanes.of_u8(k => curve[64 * n + k]))
+  for n in 0..count { bank[out][n] = tiles.look_up(quarters, bank[source.row][n]) }
+}

@@ -95,6 +95,18 @@ pub fn Graph.is_gate(self, id: Id) -> Bool { @signals[id].is_gate }
 // Whether it's the same all the way across the screen.
 pub fn Graph.is_steady(self, id: Id) -> Bool { @stage(id) is :frame | :line }
 
+// Returns about how many vector instructions a per-pixel signal's own step takes for each tile.
+pub fn Graph.cost(self, id: Id) -> Int {
+  match @signals[id].node {
+    :delayed(_, _) => 40
+    :phase(_) => 16
+    :key(_, _, _) => 12
+    :mix(_, _, amount) => if @is_gate(amount) { 3 } else { 12 }
+    :wave(:sine, _, _) | :combine(:add | :subtract | :multiply, _, _) => 8
+    :level(_) | :knob(_) | :ramp(_) | :wave(_, _, _) | :combine(_, _, _) | :spread(_) => 3
+  }
+}
+
 pub fn Graph.level(edit self, level: u8) -> Id { @add(:level(level), :frame) }
 
 pub fn Graph.knob(edit self, number: Size) -> Id { @add(:knob(number), :frame) }

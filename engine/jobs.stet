@@ -2,6 +2,7 @@
 // few are waiting at once, and the writes to memory are spread out among the arithmetic.
 
 import ./circuit { Circuit }
+import ./curves { Curves }
 import ./graph { Id }
 
 pub type Job = signal(Id) | record(track: Size, plane: Size) | show
@@ -9,6 +10,7 @@ pub type Job = signal(Id) | record(track: Size, plane: Size) | show
 pub type Jobs {
   circuit: read Circuit,
   pub readonly order: List<Job> = [],
+  pub readonly curves: Curves,
 
   // The signals that the screen depends on, and those that have been given their place.
   needed: List<Bool>,
@@ -19,7 +21,9 @@ pub type Jobs {
 }
 
 pub fn Jobs.new(circuit: Circuit) -> Jobs {
-  var jobs = Jobs { circuit, needed: find_needed(circuit) }
+  reads = count_wires(circuit)
+  curves = Curves.new(circuit.graph, reads)
+  var jobs = Jobs { circuit, curves, needed: reads.map(count => count > 0) }
   for number, tap in circuit.taps {
     for plane, id in tap.output { jobs.planes[id] = (number, plane) }
   }
@@ -50,6 +54,7 @@ pub fn Jobs.inputs(self, job: Job) -> List<Id> {
 fn Jobs.signal_inputs(self, id: Id) -> List<Id> {
   signal = @circuit.graph.signals[id]
   if signal.stage is not :pixel or signal.node is :phase(_) { return [] }
+  if @curves.lookups.get(id) is some(source) { return [source] }
   if signal.node is not :delayed(_, _) { return signal.node.inputs() }
 
   // A moving delay's later planes wait for its first, which fills them all.
@@ -102,14 +107,15 @@ fn Jobs.add_signal(edit self, wanted: Id) {
   }
 }
 
-fn find_needed(circuit: Circuit) -> List<Bool> {
+// Counts the wires from each signal, to the terminals and to the signals that they depend on.
+fn count_wires(circuit: Circuit) -> List<Int> {
   signals = circuit.graph.signals[..]
-  var needed = List.filled(signals.size, false)
-  for id in circuit.terminals() { needed[id] = true }
+  var wires = List.filled(signals.size, 0)
+  for id in circuit.terminals() { wires[id] += 1 }
   for id in reverse 0..signals.size {
-    if not needed[id] { continue }
-    for input in signals[id].node.inputs() { needed[input] = true }
+    if wires[id] == 0 { continue }
+    for input in signals[id].node.inputs() { wires[input] += 1 }
   }
 
-  needed
+  wires
 }

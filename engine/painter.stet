@@ -26,7 +26,8 @@ pub data Scene {
   // What each moving delay sees, or none until there's a frame that's old enough.
   shots: [(Camera, View)?],
 
-  // The slow signals' rows and the oscillators' settings, by their signals' ids.
+  // The slow signals' rows, the curves' tables and the oscillators' settings, by their signals'
+  // ids.
   slow_rows: [List<u8>],
   tunings: [Tuning],
 }
@@ -56,11 +57,9 @@ simd fn Scene.paint_band(
   band: Size,
 ) {
   simd512.enable()
-  for (id, row) in @schedule.each_band {
-    // A per-frame signal's row is one word, with the same level for every line.
-    levels = @slow_rows[id][..]
-    lines = levels.load_le64(if levels.size == 8 { 0 } else { 8 * band })
-    bank[row][0] = of_u64(_ => lines)
+  for steady in @schedule.each_band {
+    lines = @slow_rows[steady.signal].load_le64(if steady.is_per_line { 8 * band } else { 0 })
+    bank[steady.row][0] = of_u64(_ => lines)
   }
 
   for first in 0..@grid.tiles_across() by run_length {
@@ -90,6 +89,8 @@ simd fn Scene.paint_band(
         :mix(out, a, b, amount) => banks.of_three(edit bank, out, count, a, b, amount, tiles.mix)
         :select(out, a, b, gate) => banks.of_three(edit bank, out, count, a, b, gate, tiles.select)
         :key(out, inputs) => banks.key(edit bank, out, count, inputs)
+        :look_up(out, source, curve) =>
+          banks.look_up(edit bank, out, count, source, @slow_rows[curve])
         :record(track, plane, source) => {
           strips.record(edit recording[track], plane, @grid, run, bank, source)
         }

@@ -47,6 +47,7 @@ pub fn Player.new(take circuit: Circuit, width: Side, height: Side) -> Player fa
   grid = Grid.new(width, height, schedule.is_round)
   var slow_rows = List<List<u8>>.filled(signals.size, [])
   for id in schedule.each_frame { slow_rows[id] = new_row(grid, signals[id].stage) }
+  for id in schedule.curve_sources { slow_rows[id] = List.filled_by(256, level => u8(level)) }
 
   tunings = List.filled(signals.size, Tuning {})
   knobs = Knobs.new(circuit.knob_starts, circuit.cues)
@@ -55,12 +56,13 @@ pub fn Player.new(take circuit: Circuit, width: Side, height: Side) -> Player fa
   Player { circuit, grid, knobs, schedule, tapes, black, slow_rows, tunings }
 }
 
+// A per-pixel signal's row is its curve, with a byte for each level of its source. A per-frame
+// one's is as long, so that a curve can read it.
 fn new_row(grid: Grid, stage: Stage) -> List<u8> {
   size = match stage {
-    :frame => 8
+    :frame | :pixel => 256
     :line => grid.down.size
     :column => grid.across.size
-    :pixel => panic("a per-pixel signal has no row")
   }
 
   List.filled(size, u8(0))
@@ -139,7 +141,7 @@ fn Player.shot(self, tap: Tap) -> (Camera, View)? {
   (Camera.new(@grid, aim), View.new(@grid, picture, @black))
 }
 
-// Fills a slow signal's row.
+// Fills a slow signal's row, or a curve's table.
 fn Player.work_out(edit self, id: Id) {
   // The row is taken out while it's written, so that the others can be read.
   var out = @slow_rows[id].take()

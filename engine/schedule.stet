@@ -19,15 +19,21 @@ pub type Step =
   | mix(out: Size, Source, Source, amount: Source)
   | select(out: Size, Source, Source, gate: Source)
   | key(out: Size, [Source; 9])  // a picture's channels, and then a color's and their tolerances
+  | look_up(out: Size, Source, curve: Id)
   | record(track: Size, plane: Size, Source)
   | show([Source; 3])
 
+pub data Steady { signal: Id, is_per_line: Bool, row: Size }
+
 pub data Schedule {
-  // The slow work, which is done once before a frame's first line.
+  // The slow signals and the curves' tables, which are worked out before a frame's first line.
   each_frame: List<Id> = [],
 
+  // The signals that curves are looked up by.
+  curve_sources: List<Id> = [],
+
   // The per-frame and per-line signals that the steps read, and their rows.
-  each_band: List<(Id, Size)> = [],
+  each_band: List<Steady> = [],
 
   // The work that differs at every dot.
   each_run: List<Step> = [],
@@ -61,9 +67,12 @@ pub fn Schedule.new(circuit: Circuit) -> Schedule {
     if not work.is_needed(id) { continue }
     if signal.node is :phase(_) { planner.schedule.phases.push(id) }
     if signal.node.is_round() { planner.schedule.is_round = true }
-    if signal.stage is not :pixel { planner.schedule.each_frame.push(id) }
+    if signal.stage is not :pixel or work.curves.tabled.has(id) {
+      planner.schedule.each_frame.push(id)
+    }
   }
 
+  planner.schedule.curve_sources = work.curves.lookups.values()
   for job in work.order { planner.add(job) }
   take planner.schedule
 }
@@ -83,6 +92,7 @@ fn Planner.add(edit self, job: Job) {
 fn Planner.step_for(edit self, id: Id, inputs: [Source]) -> Step? {
   signal = @circuit.graph.signals[id]
   if signal.stage is :column { return :spread_columns(@give_row(id), id) }
+  if @jobs.curves.lookups.has(id) { return :look_up(@give_row(id), inputs[0], id) }
 
   match signal.node {
     :ramp(axis) => :ramp(@give_row(id), axis)
@@ -124,7 +134,8 @@ fn Planner.read(edit self, id: Id) -> Source {
 // A per-frame or per-line signal has no job, and keeps its row for the whole band.
 fn Planner.add_steady(edit self, id: Id) -> Source {
   source = Source { row: @add_row(), is_steady: true }
-  @schedule.each_band.push((id, source.row))
+  is_per_line = @circuit.graph.stage(id) is :line
+  @schedule.each_band.push(Steady { signal: id, is_per_line, row: source.row })
   @sources[id] = source
   source
 }

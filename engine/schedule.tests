@@ -46,10 +46,11 @@ test "unused and repeated modules cost nothing" {
 }
 
 test "a long chain takes turns in one row" {
-  var text = "m0 = ramp radius\nscreen = m100\n"
-  for n in 0..100 { text.add("m{n + 1} = add m{n} m{n}\n") }
+  var text = "y = ramp down\nm0 = ramp radius\nscreen = m100\n"
+  for n in 0..100 { text.add("m{n + 1} = add m{n} y\n") }
 
-  expect schedule_of(text).bank_size == 1
+  // The other row is y's.
+  expect schedule_of(text).work() == 101 and schedule_of(text).bank_size == 2
 }
 
 test "a key of one color is one step, and a mix by it only selects" {
@@ -58,4 +59,11 @@ test "a key of one color is one step, and a mix by it only selects" {
   expect schedule.each_run.count(step => step is :key(_, _)) == 1
   expect schedule.each_run.count(step => step is :select(_, _, _, _)) == 3
   expect schedule.work() == 7
+}
+
+test "a chain from one signal is looked up, however long it is" {
+  var text = "gain = knob 9\nm0 = ramp radius\nscreen = m100\n"
+  for n in 0..100 { text.add("m{n + 1} = mix m{n} m0 gain\n") }
+
+  expect schedule_of(text).work() == 2
 }

@@ -60,6 +60,20 @@ pub inline fn excess(levels: Tile, middle: Tile, within: Tile) -> Tile {
   of_u8(k => low[k].saturating_sub(levels[k]) | levels[k].saturating_sub(high[k]))
 }
 
+// Reads a table of 256 bytes. A shuffle can only read 64, so the top two bits choose among four.
+pub inline fn look_up(quarters: [Vector; 4], levels: Tile) -> Tile {
+  doubled = of_u8(k => levels[k] +% levels[k])
+  low = by_top_bit(doubled, shuffle(quarters[0], levels), shuffle(quarters[1], levels))
+  high = by_top_bit(doubled, shuffle(quarters[2], levels), shuffle(quarters[3], levels))
+  by_top_bit(levels, low, high)
+}
+
+inline fn shuffle(bytes: Vector, picks: Vector) -> Vector { of_u8(k => bytes[picks[k] & 63]) }
+
+inline fn by_top_bit(bits: Vector, clear: Vector, set: Vector) -> Vector {
+  of_u8(k => if i8.wrap(bits[k]) < 0 { set[k] } else { clear[k] })
+}
+
 pub inline fn wave(shape: Wave, phase: Tile, shift: Tile) -> Tile {
   shifted = of_u8(k => phase[k] +% shift[k])
   match shape {

@@ -39,3 +39,9 @@ test "a wave is a row's wave" (shape: Wave, phase: Tile, shift: Tile) {
   rows.wave(edit expected, shape, phase, shift)
   expect wave(shape, phase, shift) == expected
 }
+
+test "a table is read at every level" {
+  quarters = [levels(3), levels(0), levels(2), levels(1)]
+  quarter = each(0..4)
+  expect look_up(quarters, levels(quarter)) == quarters[quarter]
+}
