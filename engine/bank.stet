@@ -124,3 +124,15 @@ pub inline fn look_up(edit bank: [Row], out: Size, count: Count, source: Source,
   quarters = arrays.map([0, 1, 2, 3], n => lanes.of_u8(k => curve[64 * n + k]))
   for n in 0..count { bank[out][n] = tiles.look_up(quarters, bank[source.row][n]) }
 }
+
+pub inline fn is_all(bank: [Row], count: Count, source: Source, level: u8) -> Bool {
+  row = bank[source.row]
+  if row[0] != [level; 64] { return false }
+
+  var differences = [u8(0); 64]
+  for n in 1..(if source.is_steady { 1 } else { count }) {
+    differences = lanes.of_u8(k => differences[k] | (row[n][k] ^ level))
+  }
+
+  differences == [0; 64]
+}

@@ -128,10 +128,21 @@ pub fn Graph.wave(edit self, wave: Wave, phase: Id, shift: Id) -> Id {
 pub fn Graph.combine(edit self, operation: Operation, a: Id, b: Id) -> Id {
   // This makes it free to find the brightest channel of a gray.
   if operation is :lighten and a == b { return a }
+  if @changes_nothing(operation, b) { return a }
+  if @changes_nothing(operation, a) and operation is not :subtract { return b }
 
   stage = join(@stage(a), @stage(b))
   node = Node.combine(@cheapest(operation, a, b), @row_for(stage, a), @row_for(stage, b))
   @add(node, stage)
+}
+
+// A tint or an offset often leaves one of its channels alone.
+fn Graph.changes_nothing(self, operation: Operation, operand: Id) -> Bool {
+  match operation {
+    :multiply | :darken => @signals[operand].node == :level(255)
+    :add | :subtract | :lighten | :difference => @signals[operand].node == :level(0)
+    :compare => false
+  }
 }
 
 // Returns the quickest operation that gives the same levels for these two signals.

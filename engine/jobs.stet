@@ -7,6 +7,9 @@ import ./graph { Id }
 
 pub type Job = signal(Id) | record(track: Size, plane: Size) | show
 
+// An input makes no difference wherever this gate is at this level.
+pub data Cutoff { gate: Id, level: u8 }
+
 pub type Jobs {
   circuit: read Circuit,
   pub readonly order: List<Job> = [],
@@ -63,6 +66,25 @@ fn Jobs.signal_inputs(self, id: Id) -> List<Id> {
   if plane == 0 or tap.is_still() { [] } else { [tap.output[0]] }
 }
 
+// Returns the cutoff of each of a job's inputs.
+pub fn Jobs.cutoffs(self, job: Job) -> List<Cutoff?> {
+  graph = @circuit.graph
+  uncut = List<Cutoff?>.filled(@inputs(job).size, none)
+  :signal(id) = job else return uncut
+  if graph.stage(id) is not :pixel or @curves.lookups.has(id) { return uncut }
+
+  match graph.signals[id].node {
+    :mix(_, _, gate) if graph.is_gate(gate) => {
+      [Cutoff { gate, level: 255 }, Cutoff { gate, level: 0 }, none]
+    }
+    :combine(:darken, _, gate) if graph.is_gate(gate) => [Cutoff { gate, level: 0 }, none]
+    :combine(:darken, gate, _) if graph.is_gate(gate) => [none, Cutoff { gate, level: 0 }]
+    :combine(:lighten, _, gate) if graph.is_gate(gate) => [Cutoff { gate, level: 255 }, none]
+    :combine(:lighten, gate, _) if graph.is_gate(gate) => [none, Cutoff { gate, level: 255 }]
+    else => uncut
+  }
+}
+
 // Counts how often the jobs read each signal.
 pub fn Jobs.count_reads(self) -> List<Int> {
   var reads = List.filled(@needed.size, 0)
@@ -95,7 +117,9 @@ fn Jobs.add(edit self, job: Job) {
 fn Jobs.add_signal(edit self, wanted: Id) {
   var path: List<Id> = [wanted]
   while path.last() is some(id) {
-    if @signal_inputs(id).first_where(input => not @placed.has(input)) is some(input) {
+    // A gate goes before the inputs that it may cut off.
+    gates = @cutoffs(:signal(id)).filter_map(cutoff => cutoff?.gate)
+    if (gates + @signal_inputs(id)).first_where(input => not @placed.has(input)) is some(input) {
       path.push(input)
       continue
     }

@@ -65,7 +65,9 @@ simd fn Scene.paint_band(
   for first in 0..@grid.tiles_across() by run_length {
     count = min(run_length, @grid.tiles_across() - first)
     run = Run { band, first, count }
-    for step in @schedule.each_run {
+    var next: Size = 0
+    while @schedule.each_run.get(next) is some(step) {
+      next += 1
       match step {
         :spread_columns(out, id) => {
           levels = @slow_rows[id][8 * first..8 * (first + count)]
@@ -91,6 +93,7 @@ simd fn Scene.paint_band(
         :key(out, inputs) => banks.key(edit bank, out, count, inputs)
         :look_up(out, source, curve) =>
           banks.look_up(edit bank, out, count, source, @slow_rows[curve])
+        :skip(steps, gate, level) => if banks.is_all(bank, count, gate, level) { next += steps }
         :record(track, plane, source) => {
           strips.record(edit recording[track], plane, @grid, run, bank, source)
         }

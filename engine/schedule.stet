@@ -4,8 +4,10 @@ import arrays
 import ../patch { Age, Axis, Operation, Wave }
 import ./bank { Source }
 import ./circuit { Circuit }
+import ./curves { lookup_cost }
+import ./cutoffs
 import ./graph { Id }
-import ./jobs { Job, Jobs }
+import ./jobs { Cutoff, Job, Jobs }
 
 // `out` is a row of the bank, and may be one that the step reads.
 pub type Step =
@@ -20,6 +22,7 @@ pub type Step =
   | select(out: Size, Source, Source, gate: Source)
   | key(out: Size, [Source; 9])  // a picture's channels, and then a color's and their tolerances
   | look_up(out: Size, Source, curve: Id)
+  | skip(steps: Size, gate: Source, level: u8)  // if the gate is at that level across the run
   | record(track: Size, plane: Size, Source)
   | show([Source; 3])
 
@@ -45,6 +48,9 @@ pub data Schedule {
   // Whether a step needs each dot's radius or angle.
   is_round: Bool = false,
 }
+
+// The cost of the least work that's worth testing a gate for.
+const least_to_skip = 8
 
 // A schedule that's being made. Signals take turns in a few rows, so that a large patch stays in
 // the cache.
@@ -73,8 +79,30 @@ pub fn Schedule.new(circuit: Circuit) -> Schedule {
   }
 
   planner.schedule.curve_sources = work.curves.lookups.values()
-  for job in work.order { planner.add(job) }
+  var place = 0
+  for stretch in cutoffs.find(work).chunks_by(cutoff => cutoff) {
+    planner.add_stretch(work.order[place..place + stretch.size], stretch[0])
+    place += stretch.size
+  }
+
   take planner.schedule
+}
+
+// Adds jobs that share a cutoff, behind a test of its gate if they cost more than that does.
+fn Planner.add_stretch(edit self, stretch: [Job], cutoff: Cutoff?) {
+  start = @schedule.each_run.size
+  for job in stretch { @add(job) }
+
+  Cutoff { gate, level } = cutoff else return
+  steps = @schedule.each_run.size - start
+  if steps > 0 and stretch.sum(job => @cost(job)) >= least_to_skip {
+    @schedule.each_run.insert(start, :skip(steps, @source(gate), level))
+  }
+}
+
+fn Planner.cost(self, job: Job) -> Int {
+  :signal(id) = job else return 0
+  if @jobs.curves.lookups.has(id) { lookup_cost } else { @circuit.graph.cost(id) }
 }
 
 fn Planner.add(edit self, job: Job) {
@@ -125,14 +153,16 @@ fn Planner.delay_step(edit self, id: Id) -> Step? {
 }
 
 fn Planner.read(edit self, id: Id) -> Source {
-  source = @sources.get(id) else @add_steady(id)
+  source = @source(id)
   @unread[id] -= 1
   if @unread[id] == 0 and not source.is_steady { @free_rows.push(source.row) }
   source
 }
 
 // A per-frame or per-line signal has no job, and keeps its row for the whole band.
-fn Planner.add_steady(edit self, id: Id) -> Source {
+fn Planner.source(edit self, id: Id) -> Source {
+  if @sources.get(id) is some(source) { return source }
+
   source = Source { row: @add_row(), is_steady: true }
   is_per_line = @circuit.graph.stage(id) is :line
   @schedule.each_band.push(Steady { signal: id, is_per_line, row: source.row })

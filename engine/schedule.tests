@@ -67,3 +67,22 @@ test "a chain from one signal is looked up, however long it is" {
 
   expect schedule_of(text).work() == 2
 }
+
+test "work is skipped behind a gate, unless something else needs it too" {
+  (screen, skips) = each(
+    ("mix echo rings gate", 2),
+    ("add cut rings", 1),
+    ("mix rings cut 9", 1),
+    ("add cut echo", 1),
+  )
+  schedule = schedule_of("""
+    y = ramp down
+    gate = compare y 99
+    rings = sine rings=9 arms=2
+    echo = delay screen zoom=0.9
+    cut = mix echo rings gate
+    screen = {screen}
+    """)
+
+  expect schedule.each_run.count(step => step is :skip(_, _, _)) == skips
+}

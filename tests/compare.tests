@@ -94,3 +94,27 @@ test "a gate gives the plain version's pixels, whatever it goes into" {
 
   expect first_difference(text, 13, 9, 1) == none
 }
+
+test "what a gate hides in one band doesn't leak into the next" {
+  gate = each("compare y 128", "square speed=0.3", "compare r 200", "key r 0 150")
+  screen = each(
+    "mix echo ink gate",
+    "multiply gate echo",
+    "add ink gate",
+    "mix inner ink gate",
+    "mix echo inner top",
+  )
+  text = """
+    y = ramp down
+    r = ramp radius
+    gate = {gate}
+    top = compare 60 y
+    ink = sine rings=3 arms=2 speed=0.1 phase=#0055aa
+    lit = difference screen ink
+    echo = delay lit zoom=0.9 turn=20
+    inner = mix ink echo gate
+    screen = {screen}
+    """
+
+  expect first_difference(text, 3, 48, 3) == none
+}

@@ -8,11 +8,17 @@ type Maker { rng: Rng, names: List<Text> = [] }
 // Every patch has these, which change once a frame, to control its settings.
 const controls: List<Text> = ["dial", "pulse", "tint"]
 
+// And these, which are 0 or 255 over wide areas.
+const gates: List<Text> = ["blink", "bars", "disc"]
+
 pub fn random_patch(seed: u64) -> Text {
   var maker = Maker { rng: random.new(seed) }, lines = List<Text>()
   lines.push("pulse = {maker.wave()} speed={maker.number(0.3)}")
   lines.push("tint = rgb 40 pulse dial")
   lines.push("dial = knob {maker.level()}")
+  lines.push("blink = compare pulse {maker.level()}")
+  lines.push("bars = square down={maker.number(3.0)} speed={maker.number(0.3)}")
+  lines.push("radius = ramp radius\ndisc = compare {maker.level()} radius")
   for _ in 0..maker.rng.below(4) {
     lines.push("at {maker.rng.below(4)} turn dial to {maker.level()} over {maker.rng.below(4)}")
   }
@@ -32,12 +38,14 @@ pub fn random_patch(seed: u64) -> Text {
 }
 
 fn Maker.module(edit self) -> Text {
-  match @rng.below(17) {
+  match @rng.below(20) {
     0 | 1 => "ramp {one_of(edit @rng, Axis.all).name}"
     2 => @input()
     3 => "{one_of(edit @rng, Channel.all).name} {@input()}"
     4 => "rgb {@input()} {@input()} {@input()}"
     5 => "mix {@input()} {@input()} {@input()}"
+    17 | 18 => "mix {@input()} {@input()} {one_of(edit @rng, gates)}"
+    19 => "{one_of(edit @rng, Operation.all).name} {@input()} {one_of(edit @rng, gates)}"
     6..=8 => @oscillator()
     10..=12 => @delay()
     9 => "key {@input()} {@input()} {@input()}"
