@@ -4,7 +4,7 @@ const straight = Aim { zoom: one_pixel, turn: 0, right: 0, down: 0 }
 
 // The picture is two pixels square, and its reds are 40 and 80, above 120 and 240.
 fn reds_seen(aim: Aim) -> List<u8> {
-  (grid, run, dots) = (Grid.new(2, 2, false), Run { band: 0, first: 0, count: 1 }, [0, 8, 1, 9])
+  (grid, run, dots) = (Grid.new(2, 2), Run { band: 0, first: 0, count: 1 }, [0, 8, 1, 9])
   var bank = List<Row>.filled(1, [[7; 64]; 16]), strip = strips.black(grid, 1)
   for n, red in [40, 80, 120, 240] { bank[0][0][dots[n]] = u8(red) }
   strips.record(edit strip, 0, grid, run, bank, Source { row: 0, is_steady: false })

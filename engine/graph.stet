@@ -42,7 +42,7 @@ pub fn Dial.is_off(self) -> Bool { @low == 0 and @high == 0 }
 // How an oscillator's phase follows the pixel clock.
 pub data Phase { across: Dial, down: Dial, rings: Dial, arms: Dial, speed: Dial }
 
-pub fn Phase.is_round(self) -> Bool { not (@rings.is_off() and @arms.is_off()) }
+fn Phase.is_round(self) -> Bool { not (@rings.is_off() and @arms.is_off()) }
 
 fn Phase.stage(self) -> Stage {
   if @is_round() { return :pixel }
@@ -75,9 +75,12 @@ pub fn Node.inputs(self) -> List<Id> {
   }
 }
 
-// Whether it needs each dot's radius or angle.
-pub fn Node.is_round(self) -> Bool {
-  self is :ramp(:radius | :angle) or (self is :phase(phase) and phase.is_round())
+pub fn Node.needs_radius(self) -> Bool {
+  self is :ramp(:radius) or (self is :phase(phase) and not phase.rings.is_off())
+}
+
+pub fn Node.needs_angle(self) -> Bool {
+  self is :ramp(:angle) or (self is :phase(phase) and not phase.arms.is_off())
 }
 
 // A gate is always either 0 or 255.

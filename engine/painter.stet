@@ -9,6 +9,7 @@ import ./graph { Id }
 import ./grid { Grid }
 import ./lanes { of_u8, of_u64 }
 import ./phases { Tuning }
+import ./polar { Polar, RunPositions }
 import ./schedule { Schedule }
 import ./screen
 import ./strips { Strip }
@@ -18,6 +19,7 @@ import ./tiles
 // All that the cores read while they draw a frame.
 pub data Scene {
   grid: read Grid,
+  polar: read Polar,
   schedule: read Schedule,
   tracks: [Track],
   tapes: [Tape],
@@ -32,6 +34,14 @@ pub data Scene {
   tunings: [Tuning],
 }
 
+// A run's radii and angles, which are only unfolded when a step first needs them.
+type Round {
+  radii: RunPositions = [[[0; 64]; 2]; run_length],
+  angles: RunPositions = [[[0; 64]; 2]; run_length],
+  has_radii: Bool = false,
+  has_angles: Bool = false,
+}
+
 // Draws as many bands as `rgba` has, starting with band `top`. `recording` has a strip for each
 // track of each of those bands.
 pub fn Scene.paint(self, edit rgba: [u8], edit recording: [Strip], top: Size) {
@@ -42,10 +52,17 @@ pub fn Scene.paint(self, edit rgba: [u8], edit recording: [Strip], top: Size) {
   }
 
   var bank = List<Row>.filled(@schedule.bank_size, [[0; 64]; run_length])
+  var round = Round {}
   band_size = 8 * 4 * @grid.width
   for n in 0..rgba.size.ceil_div(band_size) {
     edit band_rgba = rgba.chunk_up_to(n, band_size)
-    @paint_band(edit band_rgba, edit recording.chunk(n, @tapes.size), edit bank, top + n)
+    @paint_band(
+      edit band_rgba,
+      edit recording.chunk(n, @tapes.size),
+      edit bank,
+      edit round,
+      top + n,
+    )
   }
 }
 
@@ -54,6 +71,7 @@ simd fn Scene.paint_band(
   edit rgba: [u8],
   edit recording: [Strip],
   edit bank: [Row],
+  edit round: Round,
   band: Size,
 ) {
   simd512.enable()
@@ -65,6 +83,7 @@ simd fn Scene.paint_band(
   for first in 0..@grid.tiles_across() by run_length {
     count = min(run_length, @grid.tiles_across() - first)
     run = Run { band, first, count }
+    (round.has_radii, round.has_angles) = (false, false)
     var next: Size = 0
     while @schedule.each_run.get(next) is some(step) {
       next += 1
@@ -81,11 +100,11 @@ simd fn Scene.paint_band(
           strips.play(edit bank, out, @old_strip(recording, track, age, band), plane, @grid, run)
         }
         :ramp(out, axis) => {
-          plane = if axis is :radius { @grid.radius[..] } else { @grid.angle[..] }
-          positions = plane[band][first..first + count]
+          @unfold(edit round, run, axis is :radius, axis is :angle)
+          positions = if axis is :radius { round.radii[..] } else { round.angles[..] }
           banks.fill(edit bank, out, count, n => lanes.top_bytes(positions[n][0], positions[n][1]))
         }
-        :phase(out, id) => @fill_phase(edit bank, out, @tunings[id], run)
+        :phase(out, id) => @fill_phase(edit bank, edit round, out, @tunings[id], run)
         :wave(out, shape, phase, shift) => banks.wave(edit bank, out, count, shape, phase, shift)
         :combine(out, operation, a, b) => banks.combine(edit bank, out, count, operation, a, b)
         :mix(out, a, b, amount) => banks.of_three(edit bank, out, count, a, b, amount, tiles.mix)
@@ -103,7 +122,14 @@ simd fn Scene.paint_band(
   }
 }
 
-inline fn Scene.fill_phase(self, edit bank: [Row], out: Size, tuning: Tuning, run: Run) {
+inline fn Scene.fill_phase(
+  self,
+  edit bank: [Row],
+  edit round: Round,
+  out: Size,
+  tuning: Tuning,
+  run: Run,
+) {
   Run { band, first, count } = run
   across = @grid.across[8 * first..8 * (first + count)]
   if tuning.rings == 0 and tuning.arms == 0 {
@@ -115,16 +141,23 @@ inline fn Scene.fill_phase(self, edit bank: [Row], out: Size, tuning: Tuning, ru
     return
   }
 
-  radius = @grid.radius[band][first..first + count]
-  angle = @grid.angle[band][first..first + count]
+  // Where an oscillator has no cycles, it makes no difference what positions it's given.
+  @unfold(edit round, run, tuning.rings != 0, tuning.arms != 0)
   if tuning.is_simply_round() {
-    banks.fill(edit bank, out, count, n => tuning.simply_round(radius[n], angle[n]))
+    banks.fill(edit bank, out, count, n => tuning.simply_round(round.radii[n], round.angles[n]))
   } else {
     starts = tuning.line_starts(eight(@grid.down, band))
     banks.fill(edit bank, out, count, n => {
-      tuning.round(starts, tuning.column_phases(eight(across, n)), radius[n], angle[n])
+      tuning.round(starts, tuning.column_phases(eight(across, n)), round.radii[n], round.angles[n])
     })
   }
+}
+
+simd fn Scene.unfold(self, edit round: Round, run: Run, radii: Bool, angles: Bool) {
+  simd512.enable()
+  if radii and not round.has_radii { @polar.fill_radii(edit round.radii, @grid, run) }
+  if angles and not round.has_angles { @polar.fill_angles(edit round.angles, @grid, run) }
+  (round.has_radii, round.has_angles) = (round.has_radii or radii, round.has_angles or angles)
 }
 
 // Returns the positions of a tile's columns, or of a band's lines.

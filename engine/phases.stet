@@ -1,8 +1,8 @@
 // Works out an oscillator's phase for a tile. A phase is in 2^32ths of a cycle, so it's meant to
 // wrap. It's kept in two 16-bit halves, since a vector multiplies those four times as fast.
 
-import ./grid { Positions }
 import ./lanes { Vector, high_product, of_u8, of_u16, u16_at }
+import ./polar { Positions }
 import ./tiles { Tile }
 
 // An oscillator's settings in one frame. The last four are its cycles along each axis, in

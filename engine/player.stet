@@ -9,6 +9,7 @@ import ./grid { Grid, Side }
 import ./knobs { Knobs }
 import ./painter { Scene }
 import ./phases { Tuning }
+import ./polar { Polar }
 import ./rows
 import ./schedule { Schedule }
 import ./strips { Strip }
@@ -23,6 +24,7 @@ const max_recorded_pixels = 1 << 31
 pub type Player {
   pub readonly circuit: Circuit,
   pub readonly grid: Grid,
+  polar: Polar,
   pub knobs: Knobs,
   schedule: Schedule,
 
@@ -44,7 +46,8 @@ pub fn Player.new(take circuit: Circuit, width: Side, height: Side) -> Player fa
 
   schedule = Schedule.new(circuit)
   signals = circuit.graph.signals[..]
-  grid = Grid.new(width, height, schedule.is_round)
+  grid = Grid.new(width, height)
+  polar = Polar.new(grid, schedule.needs_radius, schedule.needs_angle)
   var slow_rows = List<List<u8>>.filled(signals.size, [])
   for id in schedule.each_frame { slow_rows[id] = new_row(grid, signals[id].stage) }
   for id in schedule.curve_sources { slow_rows[id] = List.filled_by(256, level => u8(level)) }
@@ -53,7 +56,7 @@ pub fn Player.new(take circuit: Circuit, width: Side, height: Side) -> Player fa
   knobs = Knobs.new(circuit.knob_starts, circuit.cues)
   tapes = circuit.tracks.map(track => Tape.new(grid.bands(), track.length, track.is_oldest_still))
   black = strips.black(grid, 3)
-  Player { circuit, grid, knobs, schedule, tapes, black, slow_rows, tunings }
+  Player { circuit, grid, polar, knobs, schedule, tapes, black, slow_rows, tunings }
 }
 
 // A per-pixel signal's row is its curve, with a byte for each level of its source. A per-frame
@@ -92,6 +95,7 @@ fn Player.paint(self, edit rgba: [u8], edit recording: [Strip]) {
 
   scene = Scene {
     grid: @grid,
+    polar: @polar,
     schedule: @schedule,
     tracks: @circuit.tracks,
     tapes: @tapes,

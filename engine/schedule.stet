@@ -45,8 +45,8 @@ pub data Schedule {
   phases: List<Id> = [],
   bank_size: Size = 0,
 
-  // Whether a step needs each dot's radius or angle.
-  is_round: Bool = false,
+  needs_radius: Bool = false,
+  needs_angle: Bool = false,
 }
 
 // The cost of the least work that's worth testing a gate for.
@@ -72,7 +72,8 @@ pub fn Schedule.new(circuit: Circuit) -> Schedule {
   for id, signal in circuit.graph.signals {
     if not work.is_needed(id) { continue }
     if signal.node is :phase(_) { planner.schedule.phases.push(id) }
-    if signal.node.is_round() { planner.schedule.is_round = true }
+    if signal.node.needs_radius() { planner.schedule.needs_radius = true }
+    if signal.node.needs_angle() { planner.schedule.needs_angle = true }
     if signal.stage is not :pixel or work.curves.tabled.has(id) {
       planner.schedule.each_frame.push(id)
     }

@@ -6,3 +6,6 @@ stet build tests/full_size.stet -o tmp/full_size
 tmp/full_size
 stet build tests/full_size.stet --no-avx512 -o tmp/full_size_narrow
 tmp/full_size_narrow
+
+stet build tests/every_angle.stet -o tmp/every_angle
+tmp/every_angle

@@ -118,3 +118,14 @@ test "what a gate hides in one band doesn't leak into the next" {
 
   expect first_difference(text, 3, 48, 3) == none
 }
+
+test "each dot has the plain version's radius and angle, down to their lowest bits" {
+  text = """
+    a = saw arms=256
+    r = saw rings=256
+    both = saw arms=1.5 rings=-2.25 across=0.7 down=3.1
+    screen = rgb a r both
+    """
+
+  expect first_difference(text, each(1, 8, 15, 17, 24, 34), each(1, 8, 9, 16, 24), 1) == none
+}
