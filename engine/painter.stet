@@ -1,5 +1,6 @@
 // Runs a schedule's per-pixel steps over bands of the screen, a run of tiles at a time.
 
+import parallel
 import cpu/simd512
 import ./bank as banks
 import ./bank { Row, Run, run_length }
@@ -15,6 +16,11 @@ import ./screen
 import ./strips { Strip }
 import ./tape { Tape }
 import ./tiles
+
+const regions = 8
+
+// The least that one core draws at a time.
+const bands_at_once = 2
 
 // All that the cores read while they draw a frame.
 pub data Scene {
@@ -42,9 +48,44 @@ type Round {
   has_angles: Bool = false,
 }
 
-// Draws as many bands as `rgba` has, starting with band `top`. `recording` has a strip for each
-// track of each of those bands.
-pub fn Scene.paint(self, edit rgba: [u8], edit recording: [Strip], top: Size) {
+// Bands don't depend on each other, so the cores share them out. Each takes a region of its own,
+// since a zoom reads much of what it read for the band above. A core that has finished helps with
+// another's.
+//
+// `recording` has a strip for each track of each band.
+pub fn Scene.paint(self, edit rgba: [u8], edit recording: [Strip]) {
+  bands = @grid.bands().ceil_div(regions)
+  @share_out(edit rgba, edit recording, bands, (edit region, edit region_strips, top) => {
+    @share_out(edit region, edit region_strips, bands_at_once, (edit part, edit part_strips, n) => {
+      @paint_bands(edit part, edit part_strips, top + n)
+    })
+  })
+}
+
+// `paint` is given parts of that many bands, each with the number of bands that are before it.
+inline fn Scene.share_out(
+  self,
+  edit rgba: [u8],
+  edit recording: [Strip],
+  bands: Size,
+  paint: pure fn(edit [u8], edit [Strip], Size),
+) {
+  (rgba_size, recording_size) = (bands * 8 * 4 * @grid.width, bands * @tracks.size)
+  if recording.is_empty() {
+    return rgba.parallel_chunks(rgba_size, (start, edit part) => {
+      var no_strips = List<Strip>()
+      paint(edit part, edit no_strips, start / rgba_size * bands)
+    })
+  }
+
+  parallel.each_index(rgba.size.ceil_div(rgba_size), n => {
+    edit part = rgba.chunk_up_to(n, rgba_size)
+    edit part_strips = recording.chunk_up_to(n, recording_size)
+    paint(edit part, edit part_strips, n * bands)
+  })
+}
+
+fn Scene.paint_bands(self, edit rgba: [u8], edit recording: [Strip], top: Size) {
   for n, edit strip in recording {
     if strip.is_empty() {
       strip = strips.black(@grid, @tracks[n % @tracks.size].planes)

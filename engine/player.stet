@@ -1,6 +1,5 @@
 // Draws one frame after another. It works out the slow signals, and has the cores paint the rest.
 
-import parallel
 import ../patch { Problem }
 import ./camera { Aim, Camera, View }
 import ./circuit { Circuit, Tap }
@@ -14,9 +13,6 @@ import ./rows
 import ./schedule { Schedule }
 import ./strips { Strip }
 import ./tape { Tape }
-
-// The number of bands that one core draws at a time.
-const bands_at_once = 3
 
 // This is for one frame of all the tracks, counting a thin border around each.
 const max_recorded_pixels = 1 << 31
@@ -88,7 +84,6 @@ pub fn Player.draw(edit self, edit rgba: [u8]) {
   @knobs.advance()
 }
 
-// Bands don't depend on each other, so the cores share them out.
 fn Player.paint(self, edit rgba: [u8], edit recording: [Strip]) {
   var shots = List<(Camera, View)?>()
   for tap in @circuit.taps { shots.push(@shot(tap)) }
@@ -105,18 +100,13 @@ fn Player.paint(self, edit rgba: [u8], edit recording: [Strip]) {
     tunings: @tunings,
   }
 
-  (rgba_size, recording_size) = (bands_at_once * 8 * 4 * @grid.width, bands_at_once * @tapes.size)
-  parallel.each_index(@grid.bands().ceil_div(bands_at_once), part => {
-    edit part_rgba = rgba.chunk_up_to(part, rgba_size)
-    edit part_recording = recording.chunk_up_to(part, recording_size)
-    scene.paint(edit part_rgba, edit part_recording, part * bands_at_once)
-  })
+  scene.paint(edit rgba, edit recording)
 }
 
 // Returns every track's strips, band by band, so that each core can be given its own.
 fn Player.take_blanks(edit self) -> List<Strip> {
   tracks = @tapes.size
-  var recording = List<Strip>.filled(max(tracks, 1) * @grid.bands(), [])
+  var recording = List<Strip>.filled(tracks * @grid.bands(), [])
   for track, edit tape in @tapes {
     for band, strip in take tape.take_blank() { recording[band * tracks + track] = strip }
   }
