@@ -187,6 +187,8 @@ inline fn Camera.scan_groups<planes>(
         continue
       }
 
+      (x, y) = (8 * (run.first + first + n), 8 * run.band + 20)
+      (ahead_u, ahead_v) = (@left +% @cos *% x +% @sin *% y, @top -% @sin *% x +% @cos *% y)
       var u = [[u8(0); 64]; 4], v = [[u8(0); 64]; 4], corners = [[[u8(0); 64]; 4]; planes]
       for square in 0..4 {
         number = (4 * n + square) * per_square
@@ -212,9 +214,19 @@ inline fn Camera.scan_groups<planes>(
         }
       }
 
+      // Two places are enough to touch most of what this tile will read two bands further down.
+      warm<planes>(view, ahead_u, ahead_v)
+      warm<planes>(view, ahead_u +% 4 *% (@cos +% @sin), ahead_v +% 4 *% (@cos -% @sin))
       weights = Weights.new(u, v)
       for plane in 0..planes { bank[out[plane]][first + n] = weights.blend(corners[plane]) }
     }
+  }
+}
+
+inline fn warm<planes>(view: View, u: Int, v: Int) {
+  strip = view.strips.get((v >> 19) + 1) else return
+  for plane in 0..planes {
+    strip.prefetch(strips.tile_start(view.grid, plane, 0) + 8 * (u >> 16))
   }
 }
 

@@ -16,6 +16,7 @@ import ./screen
 import ./strips { Strip }
 import ./tape { Tape }
 import ./tiles
+import ./warming
 
 const regions = 8
 
@@ -157,6 +158,7 @@ simd fn Scene.paint_band(
         :record(track, plane, source) => {
           strips.record(edit recording[track], plane, @grid, run, bank, source)
         }
+        :warm(target) => warming.warm(target, rgba, recording, @grid, run)
         :show(color) => screen.show(edit rgba, @grid.width, first, count, bank, color)
       }
     }

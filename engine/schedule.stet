@@ -8,6 +8,7 @@ import ./curves { lookup_cost }
 import ./cutoffs
 import ./graph { Id }
 import ./jobs { Cutoff, Job, Jobs }
+import ./warming { Target }
 
 // `out` is a row of the bank, and may be one that the step reads.
 pub type Step =
@@ -25,6 +26,7 @@ pub type Step =
   | skip(steps: Size, gate: Source, level: u8)  // if the gate is at that level across the run
   | record(track: Size, plane: Size, Source)
   | show([Source; 3])
+  | warm(Target)
 
 pub data Steady { signal: Id, is_per_line: Bool, row: Size }
 
@@ -86,7 +88,28 @@ pub fn Schedule.new(circuit: Circuit) -> Schedule {
     place += stretch.size
   }
 
-  take planner.schedule
+  steps = planner.schedule.each_run.take()
+  Schedule {
+    ..take planner.schedule,
+    each_run: with_warming(steps, warming.targets(circuit.tracks)),
+  }
+}
+
+// Spreads the targets evenly before the steps, but not among those that may be skipped.
+fn with_warming(steps: [Step], targets: [Target]) -> List<Step> {
+  var all = List<Step>(), warmed = 0, unskipped = 0
+  for n, step in steps {
+    if n >= unskipped {
+      due = ((n + 1) * targets.size).ceil_div(steps.size)
+      for target in targets[warmed..due] { all.push(:warm(target)) }
+      warmed = due
+    }
+
+    if step is :skip(count, _, _) { unskipped = n + 1 + count }
+    all.push(step)
+  }
+
+  all
 }
 
 // Adds jobs that share a cutoff, behind a test of its gate if they cost more than that does.

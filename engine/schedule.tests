@@ -4,7 +4,7 @@ fn schedule_of(text: Str) -> Schedule { Schedule.new(Circuit.new(notation.parse(
 
 // Counts the steps that work out a signal.
 fn Schedule.work(self) -> Int {
-  @each_run.count(step => step is not :record(_, _, _) | :show(_))
+  @each_run.count(step => step is not :record(_, _, _) | :show(_) | :warm(_))
 }
 
 test "slow signals add nothing to the inner loop" {

@@ -19,6 +19,10 @@ pub const margin = 128
 // The bytes from one plane to the next, which includes the black tile between them.
 pub fn plane_size(grid: Grid) -> u32 { u32(64 * (grid.tiles_across() + 1)) }
 
+pub inline fn tile_start(grid: Grid, plane: Size, tile: Int) -> Int {
+  margin + plane * plane_size(grid) + 64 * tile
+}
+
 pub fn black(grid: Grid, planes: Size) -> Strip {
   List.filled(margin + planes * plane_size(grid) + 64, flip)
 }
@@ -32,7 +36,7 @@ pub inline fn record(
   source: Source,
 ) {
   Run { band, first, count } = run
-  edit part = strip[margin + plane * plane_size(grid) + 64 * first..][..64 * count]
+  edit part = strip[tile_start(grid, plane, first)..][..64 * count]
   for n in 0..count {
     tile = source.tile(bank, n)
     for k in 0..64 { part[64 * n + k] = tile[k] ^ flip }
@@ -51,6 +55,6 @@ pub inline fn record(
 
 // Fills a row with a run of tiles, just as they were recorded.
 pub inline fn play(edit bank: [Row], out: Size, strip: [u8], plane: Size, grid: Grid, run: Run) {
-  part = strip[margin + plane * plane_size(grid) + 64 * run.first..][..64 * run.count]
+  part = strip[tile_start(grid, plane, run.first)..][..64 * run.count]
   banks.fill(edit bank, out, run.count, n => of_u8(k => part[64 * n + k] ^ flip))
 }
