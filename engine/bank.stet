@@ -99,9 +99,16 @@ pub inline fn of_three(
     for n in 0..count {
       bank[out][n] = operate(a.tile(bank, n), b.tile(bank, n), steady)
     }
-  } else {
+  } else if a.is_steady and b.is_steady {
+    (first, second) = (copy bank[a.row][0], copy bank[b.row][0])
+    for n in 0..count { bank[out][n] = operate(first, second, bank[c.row][n]) }
+  } else if a.is_steady or b.is_steady {
     for n in 0..count {
       bank[out][n] = operate(a.tile(bank, n), b.tile(bank, n), bank[c.row][n])
+    }
+  } else {
+    for n in 0..count {
+      bank[out][n] = operate(bank[a.row][n], bank[b.row][n], bank[c.row][n])
     }
   }
 }

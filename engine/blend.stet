@@ -1,7 +1,7 @@
 // Blends the four pixels around each place that a camera sees. A square is 4 by 4 of a tile's dots,
 // with a 32-bit lane for each, a column at a time.
 
-import ./lanes { Vector, of_u8, of_u16, u16_at }
+import ./lanes { Vector, of_u8, of_u16, shuffle, u16_at }
 import ./tiles { Tile }
 
 // Each dot's top left, top right, bottom left and bottom right pixels, as a strip keeps them.
@@ -32,29 +32,38 @@ inline fn weight_pairs(doubled: Vector) -> Vector {
   of_u8(k => flipped[k].saturating_add(ones[k]))
 }
 
+// Which top bytes to pick when two squares are joined, and then a tile's left and right halves. If
+// these were constants, each pair of shuffles would be merged into one instruction that's slower.
+pub type Joins { squares: Vector, halves: Vector }
+
+pub fn Joins.new() -> Joins {
+  Joins {
+    squares: of_u8(k => u8(k / 4 * 4 + k % 2 * 2 + 1)),
+    halves: of_u8(k => {
+      (x, y) = (k / 8, k % 8)
+      u8(4 * (x % 4 * 4 + y % 4) + y / 4 * 2 + 1)
+    }),
+  }
+}
+
 // The squares are the tile's top left, bottom left, top right and bottom right.
-pub inline fn Weights.blend(self, squares: [Corners; 4]) -> Tile {
-  left = lanes.weigh_pairs(@down[0], @blend_across(squares, 0))
-  right = lanes.weigh_pairs(@down[1], @blend_across(squares, 2))
+pub inline fn Weights.blend(self, squares: [Corners; 4], joins: Joins) -> Tile {
+  left = lanes.weigh_pairs(@down[0], @blend_across(squares, 0, joins))
+  right = lanes.weigh_pairs(@down[1], @blend_across(squares, 2, joins))
 
   // This rounds as `weigh` does, and also turns the bytes back into levels.
   left_levels = of_u16(k => (127 * 256 + 128) -% u16_at(left, k))
   right_levels = of_u16(k => (127 * 256 + 128) -% u16_at(right, k))
-  of_u8(k => {
-    (x, y) = (k / 8, k % 8)
-    at = 4 * (x % 4 * 4 + y % 4) + y / 4 * 2 + 1
-    if x < 4 { left_levels[at] } else { right_levels[at] }
-  })
+  (from_left, from_right) =
+    (shuffle(left_levels, joins.halves), shuffle(right_levels, joins.halves))
+  of_u8(k => if k < 32 { from_left[k] } else { from_right[k] })
 }
 
 // Returns a top and a bottom level in each 16-bit lane, from two squares by turns.
-inline fn Weights.blend_across(self, squares: [Corners; 4], first: Int) -> Vector {
-  upper = weigh(@across[first], squares[first])
-  lower = weigh(@across[first + 1], squares[first + 1])
-  of_u8(k => {
-    at = k / 4 * 4 + k % 2 * 2 + 1
-    if k % 4 < 2 { upper[at] } else { lower[at] }
-  })
+inline fn Weights.blend_across(self, squares: [Corners; 4], first: Int, joins: Joins) -> Vector {
+  upper = shuffle(weigh(@across[first], squares[first]), joins.squares)
+  lower = shuffle(weigh(@across[first + 1], squares[first + 1]), joins.squares)
+  of_u8(k => if k % 4 < 2 { upper[k] } else { lower[k] })
 }
 
 // Leaves each pair's blend in the top byte of its lane. A kept byte is 127 minus its level, so

@@ -6,7 +6,7 @@ fn between(a: Int, b: Int, weight: Int) -> Int { (a * (256 - weight) + b * weigh
 // Gives every dot the same four levels and the same place.
 fn blended(levels: [u8; 4], right: u8, down: u8) -> Tile {
   (u, v) = (of_u32(_ => (u32(right) << 8) | 0x3_00ff), of_u32(_ => (u32(down) << 8) | 0x5_0000))
-  Weights.new([u; 4], [v; 4]).blend([of_u8(k => levels[k % 4] ^ flip); 4])
+  Weights.new([u; 4], [v; 4]).blend([of_u8(k => levels[k % 4] ^ flip); 4], Joins.new())
 }
 
 test "a blend goes across and then down, and rounds each time" (

@@ -8,7 +8,7 @@ import arrays
 import masks
 import cpu/simd512
 import ./bank { Row, Run }
-import ./blend { Corners, Weights }
+import ./blend { Joins, Weights }
 import ./grid { Grid }
 import ./lanes { Vector, of_u8, of_u32, u32_at }
 import ./strips { Strip }
@@ -24,6 +24,9 @@ type Step = Int where -(1 << 24) <= it <= 1 << 24
 
 // A batch of windows that starts this far outside the picture can't reach it.
 const out_of_reach = 1 << 29
+
+// How many lines ahead the picture is fetched into the cache.
+const lookahead = 24
 
 // A group is `side` dots each way. The more the picture shrinks, the fewer dots a window can cover.
 table Group | side: Int {
@@ -50,6 +53,7 @@ pub type Camera {
   // From there to the place of each dot in a square.
   dot_u: Vector,
   dot_v: Vector,
+  joins: Joins = Joins.new(),
 }
 
 // These are all in 65,536ths: of a magnification, a degree, and the screen's width and height.
@@ -154,11 +158,29 @@ inline fn Camera.scan_planes(self, edit bank: [Row], out: [Size], view: View, ru
   }
 }
 
-// Where each window of a batch is.
+// Where each window of a batch is kept. Its top line is in this strip of the view, a column after
+// this byte.
+type Places { strips: Batch, starts: Batch }
+
+inline fn Places.place(self, window: Int) -> (Int, Int) {
+  (Int(u32.wrap(@strips[window])), Int(u32.wrap(@starts[window])))
+}
+
+// A window that's outside the picture is moved onto the black around it.
+inline fn Places.new(grid: Grid, u: Batch, v: Batch) -> Places {
+  left = batch(k => (u[k] >> 16).clamp(-8, i32(grid.width)))
+  top = batch(k => (v[k] >> 16).clamp(-8, i32(grid.height)))
+  Places {
+    strips: batch(k => (top[k] >> 3) +% 1),
+    starts: batch(k => (strips.margin - 8) +% 8 *% left[k] +% (top[k] & 7)),
+  }
+}
+
 type Windows {
-  // Its top line is in this strip of the view, a column after this byte.
-  strip: Batch,
-  start: Batch,
+  here: Places,
+
+  // Where the same groups' windows will be, `lookahead` lines further down the screen.
+  ahead: Places,
 
   // The top left of its group's places, within its first pixel.
   u: Batch,
@@ -166,6 +188,22 @@ type Windows {
 
   // A bit for each window that overlaps the picture.
   visible: u64,
+}
+
+// Fetches what will soon be read, given a tile's first window.
+inline fn Windows.warm<planes>(self, view: View, plane_size: Int, first: Int, per_square: Int) {
+  // Two opposite squares are enough to touch most of what this tile will read further down.
+  for square in [0, 3] {
+    (strip, start) = @ahead.place(first + square * per_square)
+    for plane in 0..planes { view.strips[strip].prefetch(start + plane * plane_size) }
+  }
+
+  // By the time that's read it has left the first cache, so it's fetched again a few tiles before.
+  (top, start) = @here.place((first + 14 * per_square) % 64)
+  for below in 0..3 {
+    strip = view.strips.get(top + below) else continue
+    for plane in 0..planes { strip.prefetch(start + 64 + plane * plane_size) }
+  }
 }
 
 inline fn Camera.scan_groups<planes>(
@@ -187,8 +225,6 @@ inline fn Camera.scan_groups<planes>(
         continue
       }
 
-      (x, y) = (8 * (run.first + first + n), 8 * run.band + 20)
-      (ahead_u, ahead_v) = (@left +% @cos *% x +% @sin *% y, @top -% @sin *% x +% @cos *% y)
       var u = [[u8(0); 64]; 4], v = [[u8(0); 64]; 4], corners = [[[u8(0); 64]; 4]; planes]
       for square in 0..4 {
         number = (4 * n + square) * per_square
@@ -198,15 +234,14 @@ inline fn Camera.scan_groups<planes>(
           of_u32(k => u32.wrap(windows.v[number + group_of(k, side)]) +% u32_at(@dot_v, k))
         picks = corner_picks(u[square], v[square])
         for group in 0..per_square {
-          strip = Int(u32.wrap(windows.strip[number + group]))
-          start = Int(u32.wrap(windows.start[number + group]))
+          (strip, start) = windows.here.place(number + group)
           end = start + (planes - 1) * plane_size + 72
           lower = view.strips[strip + 1][start..end]
           upper = view.strips[strip][start..end]
           for plane in 0..planes {
             window = load_window(upper, lower, plane * plane_size, start % 8)
             earlier = corners[plane][square]
-            picked = of_u8(k => window[picks[k] & 63])
+            picked = lanes.shuffle(window, picks)
             corners[plane][square] = of_u8(k => {
               if group_of(k / 4, side) == group { picked[k] } else { earlier[k] }
             })
@@ -214,19 +249,12 @@ inline fn Camera.scan_groups<planes>(
         }
       }
 
-      // Two places are enough to touch most of what this tile will read two bands further down.
-      warm<planes>(view, ahead_u, ahead_v)
-      warm<planes>(view, ahead_u +% 4 *% (@cos +% @sin), ahead_v +% 4 *% (@cos -% @sin))
+      windows.warm<planes>(view, plane_size, 4 * n * per_square, per_square)
       weights = Weights.new(u, v)
-      for plane in 0..planes { bank[out[plane]][first + n] = weights.blend(corners[plane]) }
+      for plane in 0..planes {
+        bank[out[plane]][first + n] = weights.blend(corners[plane], @joins)
+      }
     }
-  }
-}
-
-inline fn warm<planes>(view: View, u: Int, v: Int) {
-  strip = view.strips.get((v >> 19) + 1) else return
-  for plane in 0..planes {
-    strip.prefetch(strips.tile_start(view.grid, plane, 0) + 8 * (u >> 16))
   }
 }
 
@@ -240,18 +268,18 @@ inline fn Camera.find_windows(self, grid: Grid, x: Int, y: Int) -> Windows {
   first_v = i32((@top - @sin * x + @cos * y).clamp(-out_of_reach, far))
   (width, height) = (i32(grid.width), i32(grid.height))
   (u, v) = (batch(k => first_u +% @group_u[k]), batch(k => first_v +% @group_v[k]))
+  (ahead_u, ahead_v) = (i32(lookahead * @sin), i32(lookahead * @cos))
   (left, top) = (batch(k => u[k] >> 16), batch(k => v[k] >> 16))
+
+  // This is negative if any of the window's four distances into the picture is.
+  margins =
+    batch(k => (left[k] +% 7) | (width -% 1 -% left[k]) | (top[k] +% 7) | (height -% 1 -% top[k]))
   Windows {
-    // A window that's outside the picture is moved onto the black around it.
-    strip: batch(k => (top[k].clamp(-8, height) >> 3) + 1),
-    start: batch(
-      k => strips.margin - 8 + 8 * left[k].clamp(-8, width) + (top[k].clamp(-8, height) & 7)
-    ),
+    here: Places.new(grid, u, v),
+    ahead: Places.new(grid, batch(k => u[k] +% ahead_u), batch(k => v[k] +% ahead_v)),
     u: batch(k => u[k] & 0xffff),
     v: batch(k => v[k] & 0xffff),
-    visible: masks.bitmask_x64(k => {
-      (left[k] > -8) & (left[k] < width) & (top[k] > -8) & (top[k] < height)
-    }),
+    visible: masks.bitmask_x64(k => margins[k] >= 0),
   }
 }
 

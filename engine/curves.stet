@@ -3,8 +3,9 @@
 
 import ./graph { Graph, Id, Node }
 
-// What looking up a tile costs, in the units of `Graph.cost`.
-pub const lookup_cost = 8
+// What looking up a tile costs, in the units of `Graph.cost`. It's nearer 8 with AVX-512, and
+// several times that without, so it isn't worth it for any one step.
+pub const lookup_cost = 12
 
 pub data Curves {
   // The source of each signal that's looked up.

@@ -34,6 +34,9 @@ pub inline fn u16_at(vector: Vector, k: Int) -> u16 { vector.load_le16(2 * k) }
 
 pub inline fn u32_at(vector: Vector, k: Int) -> u32 { vector.load_le32(4 * k) }
 
+// Only the low 6 bits of a pick count.
+pub inline fn shuffle(bytes: Vector, picks: Vector) -> Vector { of_u8(k => bytes[picks[k] & 63]) }
+
 pub inline fn high_product(a: u16, b: u16) -> u16 { u16((u32(a) * u32(b)) >> 16) }
 
 // Multiplies each weight by a signed byte, and adds up each pair in a 16-bit lane. The clamp is

@@ -121,6 +121,5 @@ inline fn Polar.unfold(
 // column.
 inline fn flipped(row: [u8], column: Int, flips: u8) -> Vector {
   part = row[64 + 8 * column..][..64]
-  (entries, picks) = (of_u8(k => part[k]), of_u8(k => u8(k) ^ flips))
-  of_u8(k => entries[picks[k] & 63])
+  lanes.shuffle(of_u8(k => part[k]), of_u8(k => u8(k) ^ flips))
 }

@@ -1,7 +1,7 @@
 // Arithmetic on a tile, which is one signal's bytes for a square of 8 by 8 dots.
 
 import ../patch { Operation, Wave }
-import ./lanes { Vector, high_product, of_u8, of_u16, of_u64, u16_at }
+import ./lanes { Vector, high_product, of_u8, of_u16, of_u64, shuffle, u16_at }
 import ./rows { combined }
 import ./words
 
@@ -67,8 +67,6 @@ pub inline fn look_up(quarters: [Vector; 4], levels: Tile) -> Tile {
   high = by_top_bit(doubled, shuffle(quarters[2], levels), shuffle(quarters[3], levels))
   by_top_bit(levels, low, high)
 }
-
-inline fn shuffle(bytes: Vector, picks: Vector) -> Vector { of_u8(k => bytes[picks[k] & 63]) }
 
 inline fn by_top_bit(bits: Vector, clear: Vector, set: Vector) -> Vector {
   of_u8(k => if i8.wrap(bits[k]) < 0 { set[k] } else { clear[k] })
