@@ -35,10 +35,10 @@ pub fn Tape.frame(self, age: Int) -> [Strip]? {
 // Returns a frame to record over, which for a full loop is its oldest. A new one's strips are
 // empty, so that the cores can share the work of making them.
 pub fn Tape.take_blank(edit self) -> Picture {
-  tested claim @length == old @length
-  tested claim if not @is_looped { identical(@frames, old @frames) }
-  tested claim every age in 1..@length { @frame(age) == (old self).frame(age) }
-  tested claim if @is_looped and old @frames.size == @length and @length >= 1 {
+  claim @length == old @length
+  claim if not @is_looped { identical(@frames, old @frames) }
+  claim every age in 1..@length { @frame(age) == (old self).frame(age) }
+  claim if @is_looped and old @frames.size == @length and @length >= 1 {
     (old self).frame(@length) == result[..]
   }
 
