@@ -1,6 +1,5 @@
 // The tiles that one core is working on, and the loops that fill a row of them from other rows.
 
-import arrays
 import ../patch { Operation, Wave }
 import ./lanes
 import ./tiles { Tile }
@@ -11,6 +10,8 @@ pub const run_length = 16
 // A row of the bank, which holds a run of tiles. A steady signal is the same all the way across the
 // screen, so only its first tile is filled.
 pub data Source { row: Size, is_steady: Bool }
+
+pub type Rgb = [Source; 3]
 
 // A run's tiles, for one signal.
 pub type Row = [Tile; run_length]
@@ -113,11 +114,17 @@ pub inline fn of_three(
   }
 }
 
-// `inputs` has a picture's channels, and then those of a steady color and its steady tolerances.
-pub inline fn key(edit bank: [Row], out: Size, count: Count, inputs: [Source; 9]) {
-  color = arrays.map([3, 4, 5], n => bank[inputs[n].row][0])
-  within = arrays.map([6, 7, 8], n => bank[inputs[n].row][0])
-  of_three(edit bank, out, count, inputs[0], inputs[1], inputs[2], (red, green, blue) => {
+// The color and its tolerances are steady.
+pub inline fn key(
+  edit bank: [Row],
+  out: Size,
+  count: Count,
+  picture: Rgb,
+  sought: Rgb,
+  tolerance: Rgb,
+) {
+  (color, within) = (first_tiles(bank, sought), first_tiles(bank, tolerance))
+  of_three(edit bank, out, count, picture[0], picture[1], picture[2], (red, green, blue) => {
     r = tiles.excess(red, color[0], within[0])
     g = tiles.excess(green, color[1], within[1])
     b = tiles.excess(blue, color[2], within[2])
@@ -125,10 +132,15 @@ pub inline fn key(edit bank: [Row], out: Size, count: Count, inputs: [Source; 9]
   })
 }
 
+inline fn first_tiles(bank: [Row], color: Rgb) -> [Tile; 3] {
+  [bank[color[0].row][0], bank[color[1].row][0], bank[color[2].row][0]]
+}
+
 pub inline fn look_up(edit bank: [Row], out: Size, count: Count, source: Source, curve: [u8]) {
   require out < bank.size, source.row < bank.size, curve.size == 256
 
-  quarters = arrays.map([0, 1, 2, 3], n => lanes.of_u8(k => curve[64 * n + k]))
+  var quarters = [[u8(0); 64]; 4]
+  for n in 0..4 { quarters[n] = lanes.of_u8(k => curve[64 * n + k]) }
   for n in 0..count { bank[out][n] = tiles.look_up(quarters, bank[source.row][n]) }
 }
 

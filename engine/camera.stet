@@ -4,7 +4,6 @@
 // Fetching each dot's pixels one by one is slow. So the camera loads a window of 8 by 8 pixels,
 // which is one vector, and picks out the pixels for a group of nearby dots with one shuffle.
 
-import arrays
 import masks
 import cpu/simd512
 import ./bank { Row, Run }
@@ -296,9 +295,16 @@ inline fn corner_picks(u: Vector, v: Vector) -> Vector {
 }
 
 // For a window that starts on each line of a band, the bytes that are in the band below.
-const lower_bytes: [u64; 8] = arrays.map([0, 1, 2, 3, 4, 5, 6, 7], line => {
-  ((u64(0xff00) >> line) & 0xff) * 0x0101_0101_0101_0101
-})
+const lower_bytes: [u64; 8] = [
+  0x0000_0000_0000_0000,
+  0x8080_8080_8080_8080,
+  0xc0c0_c0c0_c0c0_c0c0,
+  0xe0e0_e0e0_e0e0_e0e0,
+  0xf0f0_f0f0_f0f0_f0f0,
+  0xf8f8_f8f8_f8f8_f8f8,
+  0xfcfc_fcfc_fcfc_fcfc,
+  0xfefe_fefe_fefe_fefe,
+]
 
 // Joins the lines from two bands, so that the pixel in column x and line y is byte 8 * x + y.
 inline fn load_window(upper: [u8], lower: [u8], at: Int, line: Int) -> Vector {

@@ -151,7 +151,8 @@ simd fn Scene.paint_band(
         :combine(out, operation, a, b) => banks.combine(edit bank, out, count, operation, a, b)
         :mix(out, a, b, amount) => banks.of_three(edit bank, out, count, a, b, amount, tiles.mix)
         :select(out, a, b, gate) => banks.of_three(edit bank, out, count, a, b, gate, tiles.select)
-        :key(out, inputs) => banks.key(edit bank, out, count, inputs)
+        :key(out, picture, color, within) =>
+          banks.key(edit bank, out, count, picture, color, within)
         :look_up(out, source, curve) =>
           banks.look_up(edit bank, out, count, source, @slow_rows[curve])
         :skip(steps, gate, level) => if banks.is_all(bank, count, gate, level) { next += steps }

@@ -1,7 +1,6 @@
 // Each dot's radius and angle, in 65,536ths. They're slow to work out, so they're kept in tables.
 // The screen's quarters mirror each other, so a table only has the top left one.
 
-import arrays
 import math { tau }
 import parallel
 import ./bank { Run, run_length }
@@ -70,11 +69,7 @@ pub inline fn Polar.fill_radii(self, edit out: RunPositions, grid: Grid, run: Ru
 pub inline fn Polar.fill_angles(self, edit out: RunPositions, grid: Grid, run: Run) {
   columns = of_u16(k => u16(k / 4))
   (first_column, middle) = (u16(8 * run.first), u16(grid.width / 2))
-  above = arrays.map([0, 1], half => {
-    line = u16(8 * run.band + half)
-    of_u16(k => if line +% u16(k % 4 * 2) < u16(grid.height / 2) { 0xffff } else { 0 })
-  })
-
+  above = [flips_above(grid, 8 * run.band), flips_above(grid, 8 * run.band + 1)]
   @unfold(edit out, @angles, grid, run, (n, half, angles) => {
     column = first_column +% u16(8 * n)
     of_u16(k => {
@@ -82,6 +77,12 @@ pub inline fn Polar.fill_angles(self, edit out: RunPositions, grid: Grid, run: R
       mirror(u16_at(angles, k), left ^ u16_at(above[half], k))
     })
   })
+}
+
+// Returns the flips for every other line of a band, starting with this one.
+inline fn flips_above(grid: Grid, line: Int) -> Vector {
+  (first, middle) = (u16(line), u16(grid.height / 2))
+  of_u16(k => if first +% u16(k % 4 * 2) < middle { 0xffff } else { 0 })
 }
 
 // Takes a `quarter_angle` to another quarter. The flips are 0x7fff on the left, and then 0xffff

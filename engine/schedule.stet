@@ -1,8 +1,7 @@
 // Decides when each signal is worked out, and where a per-pixel one is kept in the meantime.
 
-import arrays
 import ../patch { Age, Axis, Operation, Wave }
-import ./bank { Source }
+import ./bank { Rgb, Source }
 import ./circuit { Circuit }
 import ./curves { lookup_cost }
 import ./cutoffs
@@ -21,11 +20,11 @@ pub type Step =
   | combine(out: Size, Operation, Source, Source)
   | mix(out: Size, Source, Source, amount: Source)
   | select(out: Size, Source, Source, gate: Source)
-  | key(out: Size, [Source; 9])  // a picture's channels, and then a color's and their tolerances
+  | key(out: Size, Rgb, color: Rgb, within: Rgb)
   | look_up(out: Size, Source, curve: Id)
   | skip(steps: Size, gate: Source, level: u8)  // if the gate is at that level across the run
   | record(track: Size, plane: Size, Source)
-  | show([Source; 3])
+  | show(Rgb)
   | warm(Target)
 
 pub data Steady { signal: Id, is_per_line: Bool, row: Size }
@@ -135,7 +134,7 @@ fn Planner.add(edit self, job: Job) {
   step: Step? = match job {
     :signal(id) => @step_for(id, inputs)
     :record(track, plane) => :record(track, plane, inputs[0])
-    :show => :show([inputs[0], inputs[1], inputs[2]])
+    :show => :show(rgb(inputs))
   }
 
   if step is some(work) { @schedule.each_run.push(work) }
@@ -154,12 +153,14 @@ fn Planner.step_for(edit self, id: Id, inputs: [Source]) -> Step? {
     :mix(_, _, amount) if @circuit.graph.is_gate(amount) => {
       :select(@give_row(id), inputs[0], inputs[1], inputs[2])
     }
-    :key(_, _, _) => :key(@give_row(id), arrays.map([0, 1, 2, 3, 4, 5, 6, 7, 8], n => inputs[n]))
+    :key(_, _, _) => :key(@give_row(id), rgb(inputs), rgb(inputs[3..]), rgb(inputs[6..]))
     :mix(_, _, _) => :mix(@give_row(id), inputs[0], inputs[1], inputs[2])
     :delayed(_, _) => @delay_step(id)
     :level(_) | :knob(_) | :spread(_) => panic("these are never per pixel")
   }
 }
+
+fn rgb(sources: [Source]) -> Rgb { [sources[0], sources[1], sources[2]] }
 
 // A moving delay fills all of its planes in the first one's step.
 fn Planner.delay_step(edit self, id: Id) -> Step? {

@@ -56,7 +56,7 @@ test "a long chain takes turns in one row" {
 test "a key of one color is one step, and a mix by it only selects" {
   schedule =
     schedule_of("echo = delay screen\nnear = key echo #102030 9\nscreen = mix echo #ff0000 near")
-  expect schedule.each_run.count(step => step is :key(_, _)) == 1
+  expect schedule.each_run.count(step => step is :key(_, _, _, _)) == 1
   expect schedule.each_run.count(step => step is :select(_, _, _, _)) == 3
   expect schedule.work() == 7
 }

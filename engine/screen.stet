@@ -1,20 +1,13 @@
 // Turns tiles into lines of pixels, with four bytes for each: red, green, blue and an alpha of 255.
 
 import cpu/simd512
-import ./bank { Count, Row, Source }
+import ./bank { Count, Rgb, Row }
 import ./grid { Side }
 import ./lanes { Vector, of_u8, of_u16, u16_at }
 import ./tiles { Tile }
 
 // Writes a run of tiles into a band's lines, from its tile `first`.
-pub simd fn show(
-  edit rgba: [u8],
-  width: Side,
-  first: Size,
-  count: Count,
-  bank: [Row],
-  color: [Source; 3],
-) {
+pub simd fn show(edit rgba: [u8], width: Side, first: Size, count: Count, bank: [Row], color: Rgb) {
   simd512.enable()
   [red, green, blue] = color
   stride = 4 * width

@@ -11,12 +11,20 @@ const feedback = """
   screen = add seed echo
   """
 
+const demo_patches = embed "../demo/patches/"
+
 fn main() {
   for seed in 0..120 { check(random_patch(u64(seed)), 30 + seed, 130 - seed, 5) }
   for seed in 0..6 {
     check(random_patch(u64(seed)), 16_384, 2, 4)
     check(random_patch(u64(seed)), 2, 16_384, 4)
   }
+
+  for seed in 120..160 {
+    check(random_patch(u64(seed)), 230 + seed, 8 * (seed % 7 + 6), 5)
+  }
+
+  for (_, patch) in demo_patches { check(patch.utf8_lossy(), 272, 72, 18) }
 
   check(feedback, 1920, 1080, 2)
   check_largest_screen()
