@@ -1,4 +1,5 @@
 // The tiles that one core is working on, and the loops that fill a row of them from other rows.
+// Arithmetic does a whole row even in a short run, since a loop of a fixed length starts quicker.
 
 import ../patch { Operation, Wave }
 import ./lanes
@@ -34,31 +35,24 @@ pub inline fn fill(edit bank: [Row], out: Size, count: Count, tile: fn(Int) -> T
 }
 
 // Each arm has its own copy of the loop, with no choice left inside it.
-pub inline fn combine(
-  edit bank: [Row],
-  out: Size,
-  count: Count,
-  operation: Operation,
-  a: Source,
-  b: Source,
-) {
+pub inline fn combine(edit bank: [Row], out: Size, operation: Operation, a: Source, b: Source) {
   match operation {
-    :add => of_two(edit bank, out, count, a, b, (x, y) => tiles.combine(:add, x, y))
-    :subtract => of_two(edit bank, out, count, a, b, (x, y) => tiles.combine(:subtract, x, y))
-    :multiply => of_two(edit bank, out, count, a, b, (x, y) => tiles.combine(:multiply, x, y))
-    :lighten => of_two(edit bank, out, count, a, b, (x, y) => tiles.combine(:lighten, x, y))
-    :darken => of_two(edit bank, out, count, a, b, (x, y) => tiles.combine(:darken, x, y))
-    :difference => of_two(edit bank, out, count, a, b, (x, y) => tiles.combine(:difference, x, y))
-    :compare => of_two(edit bank, out, count, a, b, (x, y) => tiles.combine(:compare, x, y))
+    :add => of_two(edit bank, out, a, b, (x, y) => tiles.combine(:add, x, y))
+    :subtract => of_two(edit bank, out, a, b, (x, y) => tiles.combine(:subtract, x, y))
+    :multiply => of_two(edit bank, out, a, b, (x, y) => tiles.combine(:multiply, x, y))
+    :lighten => of_two(edit bank, out, a, b, (x, y) => tiles.combine(:lighten, x, y))
+    :darken => of_two(edit bank, out, a, b, (x, y) => tiles.combine(:darken, x, y))
+    :difference => of_two(edit bank, out, a, b, (x, y) => tiles.combine(:difference, x, y))
+    :compare => of_two(edit bank, out, a, b, (x, y) => tiles.combine(:compare, x, y))
   }
 }
 
-pub inline fn wave(edit bank: [Row], out: Size, count: Count, shape: Wave, a: Source, b: Source) {
+pub inline fn wave(edit bank: [Row], out: Size, shape: Wave, a: Source, b: Source) {
   match shape {
-    :sine => of_two(edit bank, out, count, a, b, (x, y) => tiles.wave(:sine, x, y))
-    :triangle => of_two(edit bank, out, count, a, b, (x, y) => tiles.wave(:triangle, x, y))
-    :saw => of_two(edit bank, out, count, a, b, (x, y) => tiles.wave(:saw, x, y))
-    :square => of_two(edit bank, out, count, a, b, (x, y) => tiles.wave(:square, x, y))
+    :sine => of_two(edit bank, out, a, b, (x, y) => tiles.wave(:sine, x, y))
+    :triangle => of_two(edit bank, out, a, b, (x, y) => tiles.wave(:triangle, x, y))
+    :saw => of_two(edit bank, out, a, b, (x, y) => tiles.wave(:saw, x, y))
+    :square => of_two(edit bank, out, a, b, (x, y) => tiles.wave(:square, x, y))
   }
 }
 
@@ -66,7 +60,6 @@ pub inline fn wave(edit bank: [Row], out: Size, count: Count, shape: Wave, a: So
 inline fn of_two(
   edit bank: [Row],
   out: Size,
-  count: Count,
   a: Source,
   b: Source,
   operate: fn(Tile, Tile) -> Tile,
@@ -75,19 +68,18 @@ inline fn of_two(
 
   if b.is_steady {
     steady = copy bank[b.row][0]
-    for n in 0..count { bank[out][n] = operate(bank[a.row][n], steady) }
+    for n in 0..run_length { bank[out][n] = operate(bank[a.row][n], steady) }
   } else if a.is_steady {
     steady = copy bank[a.row][0]
-    for n in 0..count { bank[out][n] = operate(steady, bank[b.row][n]) }
+    for n in 0..run_length { bank[out][n] = operate(steady, bank[b.row][n]) }
   } else {
-    for n in 0..count { bank[out][n] = operate(bank[a.row][n], bank[b.row][n]) }
+    for n in 0..run_length { bank[out][n] = operate(bank[a.row][n], bank[b.row][n]) }
   }
 }
 
 pub inline fn of_three(
   edit bank: [Row],
   out: Size,
-  count: Count,
   a: Source,
   b: Source,
   c: Source,
@@ -97,34 +89,27 @@ pub inline fn of_three(
 
   if c.is_steady {
     steady = copy bank[c.row][0]
-    for n in 0..count {
+    for n in 0..run_length {
       bank[out][n] = operate(a.tile(bank, n), b.tile(bank, n), steady)
     }
   } else if a.is_steady and b.is_steady {
     (first, second) = (copy bank[a.row][0], copy bank[b.row][0])
-    for n in 0..count { bank[out][n] = operate(first, second, bank[c.row][n]) }
+    for n in 0..run_length { bank[out][n] = operate(first, second, bank[c.row][n]) }
   } else if a.is_steady or b.is_steady {
-    for n in 0..count {
+    for n in 0..run_length {
       bank[out][n] = operate(a.tile(bank, n), b.tile(bank, n), bank[c.row][n])
     }
   } else {
-    for n in 0..count {
+    for n in 0..run_length {
       bank[out][n] = operate(bank[a.row][n], bank[b.row][n], bank[c.row][n])
     }
   }
 }
 
 // The color and its tolerances are steady.
-pub inline fn key(
-  edit bank: [Row],
-  out: Size,
-  count: Count,
-  picture: Rgb,
-  sought: Rgb,
-  tolerance: Rgb,
-) {
+pub inline fn key(edit bank: [Row], out: Size, picture: Rgb, sought: Rgb, tolerance: Rgb) {
   (color, within) = (first_tiles(bank, sought), first_tiles(bank, tolerance))
-  of_three(edit bank, out, count, picture[0], picture[1], picture[2], (red, green, blue) => {
+  of_three(edit bank, out, picture[0], picture[1], picture[2], (red, green, blue) => {
     r = tiles.excess(red, color[0], within[0])
     g = tiles.excess(green, color[1], within[1])
     b = tiles.excess(blue, color[2], within[2])
@@ -136,12 +121,12 @@ inline fn first_tiles(bank: [Row], color: Rgb) -> [Tile; 3] {
   [bank[color[0].row][0], bank[color[1].row][0], bank[color[2].row][0]]
 }
 
-pub inline fn look_up(edit bank: [Row], out: Size, count: Count, source: Source, curve: [u8]) {
+pub inline fn look_up(edit bank: [Row], out: Size, source: Source, curve: [u8]) {
   require out < bank.size, source.row < bank.size, curve.size == 256
 
   var quarters = [[u8(0); 64]; 4]
   for n in 0..4 { quarters[n] = lanes.of_u8(k => curve[64 * n + k]) }
-  for n in 0..count { bank[out][n] = tiles.look_up(quarters, bank[source.row][n]) }
+  for n in 0..run_length { bank[out][n] = tiles.look_up(quarters, bank[source.row][n]) }
 }
 
 pub inline fn is_all(bank: [Row], count: Count, source: Source, level: u8) -> Bool {

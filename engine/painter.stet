@@ -147,14 +147,12 @@ simd fn Scene.paint_band(
           banks.fill(edit bank, out, count, n => lanes.top_bytes(positions[n][0], positions[n][1]))
         }
         :phase(out, id) => @fill_phase(edit bank, edit round, out, @tunings[id], run)
-        :wave(out, shape, phase, shift) => banks.wave(edit bank, out, count, shape, phase, shift)
-        :combine(out, operation, a, b) => banks.combine(edit bank, out, count, operation, a, b)
-        :mix(out, a, b, amount) => banks.of_three(edit bank, out, count, a, b, amount, tiles.mix)
-        :select(out, a, b, gate) => banks.of_three(edit bank, out, count, a, b, gate, tiles.select)
-        :key(out, picture, color, within) =>
-          banks.key(edit bank, out, count, picture, color, within)
-        :look_up(out, source, curve) =>
-          banks.look_up(edit bank, out, count, source, @slow_rows[curve])
+        :wave(out, shape, phase, shift) => banks.wave(edit bank, out, shape, phase, shift)
+        :combine(out, operation, a, b) => banks.combine(edit bank, out, operation, a, b)
+        :mix(out, a, b, amount) => banks.of_three(edit bank, out, a, b, amount, tiles.mix)
+        :select(out, a, b, gate) => banks.of_three(edit bank, out, a, b, gate, tiles.select)
+        :key(out, picture, color, within) => banks.key(edit bank, out, picture, color, within)
+        :look_up(out, source, curve) => banks.look_up(edit bank, out, source, @slow_rows[curve])
         :skip(steps, gate, level) => if banks.is_all(bank, count, gate, level) { next += steps }
         :record(track, plane, source) => {
           strips.record(edit recording[track], plane, @grid, run, bank, source)
