@@ -23,6 +23,9 @@ type Step = Int where -(1 << 24) <= it <= 1 << 24
 
 // A batch of windows that starts this far outside the picture can't reach it.
 const out_of_reach = 1 << 29
+const farthest = (1 << 30) + out_of_reach
+
+type Start = i32 where -out_of_reach <= it <= farthest
 
 // How many lines ahead the picture is fetched into the cache.
 const lookahead = 24
@@ -35,7 +38,11 @@ table Group | side: Int {
 }
 
 // A number for each of the 64 windows that are found at once.
-type Batch = [i32; 64]
+type Batch<T> = [T; 64]
+
+// How far a group can be from its batch's first dot, and a dot from the top left of its window.
+type GroupOffset = i32 where -(1 << 28) <= it <= 1 << 28
+type DotOffset = u32 where it < 7 * one_pixel
 
 // Dot (x, y) shows the place (left + cos * x + sin * y, top - sin * x + cos * y).
 pub type Camera {
@@ -46,12 +53,12 @@ pub type Camera {
   group: Group,
 
   // From the place of a batch's first dot to the top left of each group's places.
-  group_u: Batch,
-  group_v: Batch,
+  group_u: Batch<GroupOffset>,
+  group_v: Batch<GroupOffset>,
 
   // From there to the place of each dot in a square.
-  dot_u: Vector,
-  dot_v: Vector,
+  dot_u: [DotOffset; 16],
+  dot_v: [DotOffset; 16],
   joins: Joins = Joins.new(),
 }
 
@@ -92,8 +99,8 @@ fn largest_group(spread_of_a_step: Int) -> Group {
 }
 
 // The groups go square by square, and the squares and the groups in each go a column at a time.
-fn group_offsets(side: Int, across: Int, down: Int) -> Batch {
-  var offsets = [i32(0); 64]
+fn group_offsets(side: Int, across: Int, down: Int) -> Batch<GroupOffset> {
+  var offsets: Batch<GroupOffset> = [0; 64]
   per_side = 4 / side
   for k in 0..64 {
     (square, group) = (k / (per_side * per_side), k % (per_side * per_side))
@@ -105,10 +112,14 @@ fn group_offsets(side: Int, across: Int, down: Int) -> Batch {
   offsets
 }
 
-fn dot_offsets(side: Int, across: Int, down: Int) -> Vector {
-  of_u32(
-    k => u32(across * (k / 4 % side) + down * (k % 4 % side) - least_offset(side, across, down))
-  )
+fn dot_offsets(side: Int, across: Int, down: Int) -> [DotOffset; 16] {
+  var offsets: [DotOffset; 16] = [0; 16]
+  for k in 0..16 {
+    offsets[k] =
+      u32(across * (k / 4 % side) + down * (k % 4 % side) - least_offset(side, across, down))
+  }
+
+  offsets
 }
 
 fn least_offset(side: Int, across: Int, down: Int) -> Int {
@@ -125,7 +136,8 @@ pub fn View.new(grid: Grid, picture: [Strip], black: [u8]) -> View {
   View { grid, strips: all }
 }
 
-// Fills a row for each plane with what the camera sees in a run of tiles.
+// Fills a row for each plane with what the camera sees in a run of tiles. A small edit to the code
+// below can cost it its version for AVX-512, so check that `stet build -v` still lists all three.
 pub inline fn Camera.scan(self, edit bank: [Row], out: [Size], view: View, run: Run) {
   match @group {
     :large => @scan_large(edit bank, out, view, run)
@@ -159,19 +171,21 @@ inline fn Camera.scan_planes(self, edit bank: [Row], out: [Size], view: View, ru
 
 // Where each window of a batch is kept. Its top line is in this strip of the view, a column after
 // this byte.
-type Places { strips: Batch, starts: Batch }
+type Places { strips: Batch<u32>, starts: Batch<u32> }
 
 inline fn Places.place(self, window: Int) -> (Int, Int) {
-  (Int(u32.wrap(@strips[window])), Int(u32.wrap(@starts[window])))
+  (Int(@strips[window]), Int(@starts[window]))
 }
 
 // A window that's outside the picture is moved onto the black around it.
-inline fn Places.new(grid: Grid, u: Batch, v: Batch) -> Places {
-  left = batch(k => (u[k] >> 16).clamp(-8, i32(grid.width)))
-  top = batch(k => (v[k] >> 16).clamp(-8, i32(grid.height)))
+inline fn Places.new(grid: Grid, u: Batch<i32>, v: Batch<i32>) -> Places {
+  (width, height) = (i32(grid.width), i32(grid.height))
   Places {
-    strips: batch(k => (top[k] >> 3) +% 1),
-    starts: batch(k => (strips.margin - 8) +% 8 *% left[k] +% (top[k] & 7)),
+    strips: batch(u32(0), k => u32(((v[k] >> 16).clamp(-8, height) >> 3) + 1)),
+    starts: batch(u32(0), k => {
+      (left, top) = ((u[k] >> 16).clamp(-8, width), (v[k] >> 16).clamp(-8, height))
+      u32(strips.margin - 8 + 8 * left + (top & 7))
+    }),
   }
 }
 
@@ -182,8 +196,8 @@ type Windows {
   ahead: Places,
 
   // The top left of its group's places, within its first pixel.
-  u: Batch,
-  v: Batch,
+  u: Batch<DotOffset>,
+  v: Batch<DotOffset>,
 
   // A bit for each window that overlaps the picture.
   visible: u64,
@@ -227,10 +241,8 @@ inline fn Camera.scan_groups<planes>(
       var u = [[u8(0); 64]; 4], v = [[u8(0); 64]; 4], corners = [[[u8(0); 64]; 4]; planes]
       for square in 0..4 {
         number = (4 * n + square) * per_square
-        u[square] =
-          of_u32(k => u32.wrap(windows.u[number + group_of(k, side)]) +% u32_at(@dot_u, k))
-        v[square] =
-          of_u32(k => u32.wrap(windows.v[number + group_of(k, side)]) +% u32_at(@dot_v, k))
+        u[square] = of_u32(k => windows.u[number + group_of(k, side)] + @dot_u[k])
+        v[square] = of_u32(k => windows.v[number + group_of(k, side)] + @dot_v[k])
         picks = corner_picks(u[square], v[square])
         for group in 0..per_square {
           (strip, start) = windows.here.place(number + group)
@@ -262,33 +274,43 @@ inline fn group_of(dot: Int, side: Int) -> Int { dot / 4 / side * (4 / side) + d
 
 // (x, y) is the batch's first dot.
 inline fn Camera.find_windows(self, grid: Grid, x: Int, y: Int) -> Windows {
-  far = (1 << 30) + out_of_reach
-  first_u = i32((@left + @cos * x + @sin * y).clamp(-out_of_reach, far))
-  first_v = i32((@top - @sin * x + @cos * y).clamp(-out_of_reach, far))
+  (first_u, first_v) = @batch_start(x, y)
   (width, height) = (i32(grid.width), i32(grid.height))
-  (u, v) = (batch(k => first_u +% @group_u[k]), batch(k => first_v +% @group_v[k]))
-  (ahead_u, ahead_v) = (i32(lookahead * @sin), i32(lookahead * @cos))
-  (left, top) = (batch(k => u[k] >> 16), batch(k => v[k] >> 16))
+  (ahead_u, ahead_v) = @batch_start(x, y + lookahead)
+  (u, v) = (moved(@group_u, first_u), moved(@group_v, first_v))
 
   // This is negative if any of the window's four distances into the picture is.
-  margins =
-    batch(k => (left[k] +% 7) | (width -% 1 -% left[k]) | (top[k] +% 7) | (height -% 1 -% top[k]))
+  margins = batch(i32(0), k => {
+    (left, top) = (u[k] >> 16, v[k] >> 16)
+    (left + 7) | (width - 1 - left) | (top + 7) | (height - 1 - top)
+  })
+
   Windows {
     here: Places.new(grid, u, v),
-    ahead: Places.new(grid, batch(k => u[k] +% ahead_u), batch(k => v[k] +% ahead_v)),
-    u: batch(k => u[k] & 0xffff),
-    v: batch(k => v[k] & 0xffff),
+    ahead: Places.new(grid, moved(@group_u, ahead_u), moved(@group_v, ahead_v)),
+    u: batch<DotOffset>(0, k => u32(u[k] & 0xffff)),
+    v: batch<DotOffset>(0, k => u32(v[k] & 0xffff)),
     visible: masks.bitmask_x64(k => margins[k] >= 0),
   }
 }
 
-inline fn batch(number: fn(Int) -> i32) -> Batch {
-  var numbers = [i32(0); 64]
+inline fn Camera.batch_start(self, x: Int, y: Int) -> (Start, Start) {
+  (u, v) = (@left + @cos * x + @sin * y, @top - @sin * x + @cos * y)
+  (i32(u.clamp(-out_of_reach, farthest)), i32(v.clamp(-out_of_reach, farthest)))
+}
+
+inline fn moved(offsets: Batch<GroupOffset>, start: Start) -> Batch<i32> {
+  batch(i32(0), k => start + offsets[k])
+}
+
+inline fn batch<T: Plain>(zero: T, number: fn(Int) -> T) -> Batch<T> {
+  var numbers = [zero; 64]
   for k in 0..64 { numbers[k] = number(k) }
   numbers
 }
 
-// Returns where each dot's four pixels are in its window.
+// Returns where each dot's four pixels are in its window, as a shuffle's picks, which are
+// modulo 64.
 inline fn corner_picks(u: Vector, v: Vector) -> Vector {
   top_left = of_u32(k => ((u32_at(u, k) <<% 3) & 0x38_0000) | u32_at(v, k))
   of_u8(k => top_left[k / 4 * 4 + 2] +% [u8(0), 8, 1, 9][k % 4])

@@ -68,12 +68,11 @@ pub inline fn Polar.fill_radii(self, edit out: RunPositions, grid: Grid, run: Ru
 
 pub inline fn Polar.fill_angles(self, edit out: RunPositions, grid: Grid, run: Run) {
   columns = of_u16(k => u16(k / 4))
-  (first_column, middle) = (u16(8 * run.first), u16(grid.width / 2))
   above = [flips_above(grid, 8 * run.band), flips_above(grid, 8 * run.band + 1)]
   @unfold(edit out, @angles, grid, run, (n, half, angles) => {
-    column = first_column +% u16(8 * n)
+    on_left = u16((grid.width / 2 - 8 * (run.first + n)).clamp(0, 8))
     of_u16(k => {
-      left: u16 = if column +% u16_at(columns, k) < middle { 0x7fff } else { 0 }
+      left: u16 = if u16_at(columns, k) < on_left { 0x7fff } else { 0 }
       mirror(u16_at(angles, k), left ^ u16_at(above[half], k))
     })
   })
@@ -81,8 +80,8 @@ pub inline fn Polar.fill_angles(self, edit out: RunPositions, grid: Grid, run: R
 
 // Returns the flips for every other line of a band, starting with this one.
 inline fn flips_above(grid: Grid, line: Int) -> Vector {
-  (first, middle) = (u16(line), u16(grid.height / 2))
-  of_u16(k => if first +% u16(k % 4 * 2) < middle { 0xffff } else { 0 })
+  lines_above = u16((grid.height / 2 - line).clamp(0, 8))
+  of_u16(k => if u16(k % 4 * 2) < lines_above { 0xffff } else { 0 })
 }
 
 // Takes a `quarter_angle` to another quarter. The flips are 0x7fff on the left, and then 0xffff

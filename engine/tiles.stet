@@ -17,7 +17,7 @@ pub inline fn combine(operation: Operation, a: Tile, b: Tile) -> Tile {
     :multiply => multiply(a, b)
     :lighten => of_u8(k => max(a[k], b[k]))
     :darken => of_u8(k => min(a[k], b[k]))
-    :difference => of_u8(k => max(a[k], b[k]) -% min(a[k], b[k]))
+    :difference => of_u8(k => max(a[k], b[k]) - min(a[k], b[k]))
     :compare => of_u8(k => if a[k] > b[k] { 255 } else { 0 })
   }
 }
