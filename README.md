@@ -69,27 +69,39 @@ Each line is `NAME = MODULE` or a move, in any order, and `//` starts a comment.
 - **Loops.** A loop has to pass through a delay's input A. Any other is refused, and its modules are named.
 
 ## Speed
-Each channel of each module is classified by what it changes with. Per-frame and per-line signals are worked out before a frame's first line, and so are per-pixel ones that are the same on every line. Repeated and unused signals are dropped. The rest runs a line at a time, on all cores. Sums, differences and comparisons work on eight pixels in each 64-bit word, and on several words at once where the processor has vectors.
+Each channel of each module is classified by what it changes with. Per-frame and per-line signals are worked out before a frame's first line, and so are per-pixel ones that are the same on every line. Repeated and unused signals are dropped.
 
-These are frames a second at 1920×1080, over several runs on a shared 2.1 GHz Xeon:
+The rest runs on all cores, in tiles of 8×8 dots, each of which is one 64-byte vector:
+- Saturating sums and differences work on eight pixels in each 64-bit word, and on eight words at once. The other mixers use the vector's own lanes.
+- A chain of modules on one per-pixel signal becomes a table of 256 levels, which is made once a frame.
+- What a comparator, a key or a square wave hides across 16 tiles isn't worked out there.
+- A zoom loads 8×8 pixels at once, and picks out those that 16 dots need with one shuffle.
 
-| Patch | One core | Four cores |
-|-|-|-|
-| stripes | 175 to 330 | 770 to 900 |
-| tunnel | 60 to 80 | 220 to 350 |
-| spiral | 45 to 80 | 175 to 270 |
+`bench/run.sh` times the four patches in demo/patches, of which live.patch is a set of 37 modules. These are frames a second with `draw_next_frame`, and the whole program's peak memory, on a shared 2.1 GHz Xeon with AVX-512. They vary by about a fifth from run to run.
 
-Delays keep 4 bytes a pixel for each different signal that's delayed, for as many frames as the *longest* delay, plus one.
+| Patch | 1920×1080, one core | 1920×1080, four cores | 3840×2160, four cores |
+|-|-|-|-|
+| live | 115 | 330 in 139 MB | 77 in 541 MB |
+| tunnel | 410 | 1,020 in 29 MB | 340 in 109 MB |
+| spiral | 480 | 1,210 in 25 MB | 370 in 92 MB |
+| stripes | 1,060 | 3,270 in 11 MB | 990 in 34 MB |
+
+Without AVX-512, a frame takes two to four times as long. `next_frame` has to clear a new buffer, which adds about 0.2 ms at 1920×1080. A program that calls `cores.use_huge_pages()` gains up to a tenth at 3840×2160.
+
+Each different signal that's delayed takes 3 bytes a pixel, or 1 if it's a gray, for as many frames as its own longest delay. It takes one more frame if that delay zooms, turns or moves.
 
 ## What's proved
-- Adding, subtracting, multiplying, comparing and mixing two rows of pixels, and taking their greater, lesser or difference, gives each pixel the answer for its own inputs alone. So an overflow stops at white or black, and never spills into a neighbor. The blend that a zoom uses keeps the two channels in its word apart too.
+- Adding or subtracting two words of eight pixels gives each pixel the answer for its own inputs alone. So an overflow stops at white or black, and never spills into a neighbor. Cutting a tile into those words is only tested.
+- For signals that are worked out once a frame, and for the tables, the same holds of a whole row, and also for multiplying, comparing and mixing, and taking the greater, lesser or difference.
 - Given what each module reads, the search for loops ends, with either a real loop or an order that puts every module after its inputs. Listing what a module reads is only tested.
-- When a finished frame is added to the delays' store, it becomes the one that's 1 frame old, and each of the others that's kept becomes one frame older. That the player adds whole frames, and asks for the right one, is only tested.
+- When a finished frame is added to a signal's store, it becomes the one that's 1 frame old, and each of the others that's kept becomes one frame older. Taking a frame to record over leaves all but the oldest alone. It's only tested that the player adds whole frames, asks for the right one, and reads each tile of the oldest before recording over it.
 - A knob's glide starts where the knob was, stays between its ends, never turns back, and arrives after exactly its number of steps. Starting each move on the right frame, and stepping it once a frame, are only tested.
 - The rule that combines two signals' rates gives the slowest rate that can follow both.
 
 ## What's only tested
-- That the optimized patch gives exactly the pixels of tests/plain.stet, which works out every module at every dot. They're compared on random patches and sizes, and again in the optimized build, with its vectors and threads. This covers ramps, waves, keys, zooms and feedback.
+- That the optimized patch gives exactly the pixels of tests/plain.stet, which works out every module at every dot. They're compared on random patches and sizes, and again in the optimized build, with its vectors and threads. This covers ramps, waves, keys, zooms and their blending, feedback, tables and skipped work.
+- That the mixers give the right levels on tiles. They're tried on every pair of levels, and `mix` on every three.
+- That mirroring a quarter of the screen's angles gives the rest. It's tried on every dot that a screen can have.
 - That slow signals stay out of the inner loop, and the reading of patches from text.
 
 Indexes and sums that aren't proved are checked at run time. Passing a buffer of the wrong size, or a pixel that's off the frame, panics.
