@@ -3,7 +3,7 @@
 ## Open questions
 - The spec doesn't say what a patch looks like, or which waves and mixers there are. README.md gives the ones that were chosen.
 - The spec doesn't say what playing speed is. It's taken as 60 frames a second at 1920×1080.
-- Does a vector register count as one of the spec's words? It's taken not to, so adding and subtracting, which are what saturates, are done in 64-bit words. The processor's own saturating bytes would save about 3% on the live set.
+- Does a vector register count as one of the spec's words? It's taken not to, so adding and subtracting, which are what saturates, are done in 64-bit words. The processor's own saturating bytes would save an estimated 3% on the live set.
 - Should a faster signal be able to sweep a frequency or a zoom? For now that's refused, rather than sampled once a frame without saying so. Any signal can bend a wave through its phase.
 
 ## Rules that must always hold
