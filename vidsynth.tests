@@ -148,3 +148,20 @@ test "a delay that can't be played is refused" {
   for n in 0..8 { text.add("d{n + 1} = delay d{n}\n") }
   expect synth_of(text, 16_384, 16_384) fails :too_large
 }
+
+test "drawing into a buffer leaves nothing of what it held" {
+  (width, height) = each((1, 1), (8, 8), (13, 11), (131, 17))
+  text = each(
+    "screen = 0",
+    "screen = delay 9 frames=2 right=0.5",
+    "y = ramp down\ntop = compare 99 y\nink = sine rings=3 arms=2\nscreen = multiply ink top",
+  )
+
+  var fresh = synth_of(text, width, height), reused = synth_of(text, width, height)
+  var rgba = List.filled(4 * width * height, u8(0))
+  for stale in [u8(0xff), 0x55, 0xaa] {
+    rgba.fill(stale)
+    reused.draw_next_frame(edit rgba)
+    expect rgba == fresh.next_frame().rgba
+  }
+}

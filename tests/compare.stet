@@ -7,7 +7,13 @@ pub fn first_difference(text: Str, width: Side, height: Side, frames: Int) -> Te
   patch = vidsynth.parse(text)
   var synth = Synth.new(patch, width, height), plain = Plain.new(patch, width, height)
   for frame in 0..frames {
-    (got, expected) = (synth.next_frame().rgba, plain.next_rgba())
+    expected = plain.next_rgba()
+    got = if frame % 3 == 2 {
+      synth.next_frame().rgba
+    } else {
+      draw_over(edit synth, expected, frame)
+    }
+
     for at, byte in expected {
       if got[at] == byte { continue }
 
@@ -17,4 +23,12 @@ pub fn first_difference(text: Str, width: Side, height: Side, frames: Int) -> Te
   }
 
   none
+}
+
+// Draws into a buffer that starts with every bit wrong, so a byte that's left alone or only partly
+// written will show. It's `offset` bytes into its memory, since a caller's needn't be aligned.
+fn draw_over(edit synth: Synth, expected: [u8], offset: Size) -> List<u8> {
+  var buffer = List.filled(offset, u8(0)) + expected.map(byte => ~byte)
+  synth.draw_next_frame(edit buffer[offset..])
+  buffer.split_off(offset)
 }
