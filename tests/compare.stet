@@ -1,12 +1,24 @@
-import vidsynth { Side, Synth }
+import vidsynth { Move, Side, Synth }
 import ./plain { Plain }
 
 // Plays a patch on the real synthesizer and the plain one, and describes the first pixel at which
-// they differ.
-pub fn first_difference(text: Str, width: Side, height: Side, frames: Int) -> Text? {
+// they differ. Each of `turns` is made by hand, just before its frame.
+pub fn first_difference(
+  text: Str,
+  width: Side,
+  height: Side,
+  frames: Int,
+  turns: [Move] = [],
+) -> Text? {
   patch = vidsynth.parse(text)
   var synth = Synth.new(patch, width, height), plain = Plain.new(patch, width, height)
   for frame in 0..frames {
+    for turn in turns {
+      if turn.at != frame { continue }
+      synth.turn(turn.knob, turn.to, turn.over)
+      plain.turn(turn.knob, turn.to, turn.over)
+    }
+
     expected = plain.next_rgba()
     got = if frame % 3 == 2 {
       synth.next_frame().rgba

@@ -1,10 +1,24 @@
-import ./random_patch { random_patch }
+import ./random_patch { random_patch, random_turns }
 
 type Width = Int where 1 <= it <= 36
 type Height = Int where 1 <= it <= 20
 
 test "a random patch gives the plain version's pixels" (seed: u64, width: Width, height: Height) {
-  expect first_difference(random_patch(seed), width, height, 5) == none
+  expect first_difference(random_patch(seed), width, height, 5, random_turns(seed, 5)) == none
+}
+
+test "a random patch with long delays and moves gives the plain version's pixels" (seed: u64) {
+  // It's played for long enough that each of its frames' memory is used again.
+  expect first_difference(random_patch(seed, 18), 3, 2, 40, random_turns(seed, 40)) == none
+}
+
+test "each of several knobs follows its own moves and turns" (seed: u64) {
+  var text = "dial = knob 9\nfader = knob 9\nslider = knob 200\nscreen = rgb slider dial fader\n"
+  for move in random_turns(~seed, 9) {
+    text.add("at {move.at} turn {move.knob} to {move.to} over {move.over}\n")
+  }
+
+  expect first_difference(text, 1, 1, 18, random_turns(seed, 9)) == none
 }
 
 test "each wave has the plain version's level at every phase" {

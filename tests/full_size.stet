@@ -1,9 +1,9 @@
 // Ordinary tests run vector code a lane at a time, on one core. test/built.sh builds this program,
 // so that the code that ships is compared with the plain version too, and at real sizes.
 
-import vidsynth { Color, Side, Synth }
+import vidsynth { Color, Move, Side, Synth }
 import ./compare { first_difference }
-import ./random_patch { random_patch }
+import ./random_patch { random_patch, random_turns }
 
 const feedback = """
   seed = sine rings=9 arms=3 phase=#0055aa
@@ -24,14 +24,20 @@ fn main() {
     check(random_patch(u64(seed)), 230 + seed, 8 * (seed % 7 + 6), 5)
   }
 
+  for seed in u64(160)..220 {
+    check(random_patch(seed, 18), 19, 18, 40, random_turns(seed, 40))
+  }
+
   for (_, patch) in demo_patches { check(patch.utf8_lossy(), 272, 72, 18) }
 
   check(feedback, 1920, 1080, 2)
   check_largest_screen()
 }
 
-fn check(text: Str, width: Side, height: Side, frames: Int) {
-  if first_difference(text, width, height, frames) is some(description) { panic("{description}") }
+fn check(text: Str, width: Side, height: Side, frames: Int, turns: [Move] = []) {
+  if first_difference(text, width, height, frames, turns) is some(description) {
+    panic("{description}")
+  }
 }
 
 // This is too large for the plain version, so it uses a picture that's easy to work out.

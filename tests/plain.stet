@@ -26,6 +26,11 @@ pub fn Plain.new(take patch: Patch, width: Int, height: Int) -> Plain {
   Plain { patch, width, height }
 }
 
+// A turn by hand is a move on the next frame, after any others.
+pub fn Plain.turn(edit self, knob: Str, to: u8, over: u32) {
+  @patch.moves.push(vidsynth.Move { knob, at: @frame, to, over })
+}
+
 pub fn Plain.next_rgba(edit self) -> List<u8> {
   var rgba = List<u8>(), pictures = Map<Text, List<Rgb>>()
   for y in 0..@height {

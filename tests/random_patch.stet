@@ -1,26 +1,29 @@
 // Makes valid patches at random, as text, so that a failing one can be read and played.
 
 import random { Rng }
-import vidsynth { Axis, Channel, Operation, Wave }
+import vidsynth { Axis, Channel, Move, Operation, Wave }
 
-type Maker { rng: Rng, names: List<Text> = [] }
+// `frames` is how long the patch will be played for, which limits its moves and its delays.
+type Maker { rng: Rng, frames: Int, names: List<Text> = [] }
+
+const knobs: List<Text> = ["dial", "fader", "slider"]
 
 // Every patch has these, which change once a frame, to control its settings.
-const controls: List<Text> = ["dial", "pulse", "tint"]
+const controls: List<Text> = knobs + ["pulse", "tint"]
 
 // And these, which are 0 or 255 over wide areas.
 const gates: List<Text> = ["blink", "bars", "disc"]
 
-pub fn random_patch(seed: u64) -> Text {
-  var maker = Maker { rng: random.new(seed) }, lines = List<Text>()
+pub fn random_patch(seed: u64, frames: Int = 4) -> Text {
+  var maker = Maker { rng: random.new(seed), frames }, lines = List<Text>()
   lines.push("pulse = {maker.wave()} speed={maker.number(0.3)}")
   lines.push("tint = rgb 40 pulse dial")
-  lines.push("dial = knob {maker.level()}")
+  for knob in knobs { lines.push("{knob} = knob {maker.level()}") }
   lines.push("blink = compare pulse {maker.level()}")
   lines.push("bars = square down={maker.number(3.0)} speed={maker.number(0.3)}")
   lines.push("radius = ramp radius\ndisc = compare {maker.level()} radius")
-  for _ in 0..maker.rng.below(4) {
-    lines.push("at {maker.rng.below(4)} turn dial to {maker.level()} over {maker.rng.below(4)}")
+  for move in maker.moves() {
+    lines.push("at {move.at} turn {move.knob} to {move.to} over {move.over}")
   }
 
   maker.names.extend(controls)
@@ -35,6 +38,21 @@ pub fn random_patch(seed: u64) -> Text {
   lines.push("screen = difference blend {last[2]}")
   maker.rng.shuffle(edit lines)
   lines.join("\n")
+}
+
+// Returns turns of a random patch's knobs, to be made by hand.
+pub fn random_turns(seed: u64, frames: Int) -> List<Move> {
+  var maker = Maker { rng: random.new(~seed), frames }
+  maker.moves()
+}
+
+fn Maker.moves(edit self) -> List<Move> {
+  List.filled_by(@rng.below(10), _ => Move {
+    knob: one_of(edit @rng, knobs),
+    at: @rng.below(@frames),
+    to: u8(@level()),
+    over: u32(@rng.below(@frames)),
+  })
 }
 
 fn Maker.module(edit self) -> Text {
@@ -66,7 +84,8 @@ fn Maker.oscillator(edit self) -> Text {
 // The picture can be any module, even a later one, so most of these make loops.
 fn Maker.delay(edit self) -> Text {
   picture = if @rng.below(2) == 0 { @input() } else { one_of(edit @rng, ["screen", "blend", "m3"]) }
-  var text = "delay {picture} frames={1 + @rng.below(3)}"
+  longest = one_of(edit @rng, [3, @frames - 1])
+  var text = "delay {picture} frames={1 + @rng.below(longest)}"
   if @rng.below(3) != 0 { text.add(" zoom={@setting(1.0, 0.9)}") }
   if @rng.below(2) == 0 { text.add(" turn={@setting(0.0, 400.0)}") }
   if @rng.below(3) == 0 {
