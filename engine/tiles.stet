@@ -9,7 +9,7 @@ import ./words
 pub type Tile = Vector
 
 pub inline fn combine(operation: Operation, a: Tile, b: Tile) -> Tile {
-  tested claim every k in 0..64 { result[k] == combined(operation, a[k], b[k]) }
+  claim every k in 0..64 { result[k] == combined(operation, a[k], b[k]) }
 
   match operation {
     :add => of_u64(k => words.add(a.load_le64(8 * k), b.load_le64(8 * k)))
@@ -24,16 +24,33 @@ pub inline fn combine(operation: Operation, a: Tile, b: Tile) -> Tile {
 
 // a * b / 255 is the top byte of the 32-bit product of 256 * a + 1 and 257 * b.
 inline fn multiply(a: Tile, b: Tile) -> Tile {
+  claim every k in 0..64 { result[k] == a[k] * b[k] / 255 }
+
   (even_b, odd_b) = (of_u8(k => b[k & ~1]), of_u8(k => b[k | 1]))
-  lanes.top_bytes(
-    of_u16(k => high_product((u16_at(a, k) <<% 8) | 1, u16_at(even_b, k))),
-    of_u16(k => high_product((u16_at(a, k) & 0xff00) | 1, u16_at(odd_b, k))),
-  )
+  even = of_u16(k => high_product((u16_at(a, k) <<% 8) | 1, u16_at(even_b, k)))
+  odd = of_u16(k => high_product((u16_at(a, k) & 0xff00) | 1, u16_at(odd_b, k)))
+  prove every k in 0..32 { u16_at(even, k) / 256 == a[2 * k] * b[2 * k] / 255 } by {
+    prove u16_at(even_b, k) == 257 * b[2 * k]
+    prove (u16_at(a, k) <<% 8) | 1 == 256 * a[2 * k] + 1
+    top_byte_is_product(a[2 * k], b[2 * k])
+  }
+
+  prove every k in 0..32 { u16_at(odd, k) / 256 == a[2 * k + 1] * b[2 * k + 1] / 255 } by {
+    prove u16_at(odd_b, k) == 257 * b[2 * k + 1]
+    prove (u16_at(a, k) & 0xff00) | 1 == 256 * a[2 * k + 1] + 1
+    top_byte_is_product(a[2 * k + 1], b[2 * k + 1])
+  }
+
+  lanes.top_bytes(even, odd)
+}
+
+proof fn top_byte_is_product(a: u8, b: u8) {
+  claim (256 * a + 1) * (257 * b) / 65_536 / 256 == a * b / 255
 }
 
 // Fades from a, where the amount is 0, to b, where it's 255.
 pub inline fn mix(a: Tile, b: Tile, amount: Tile) -> Tile {
-  tested claim every k in 0..64 {
+  claim every k in 0..64 {
     result[k] == (a[k] * (255 - amount[k]) + b[k] * amount[k]) / 255
   }
 
@@ -43,8 +60,25 @@ pub inline fn mix(a: Tile, b: Tile, amount: Tile) -> Tile {
 // The levels are weighed as signed bytes, which leaves each sum 128 * 255 too low. A sum divided by
 // 255 is the top half of the product of sum + 1 and 257.
 inline fn mix_half(a: Tile, b: Tile, amount: Tile, half: Int) -> Vector {
+  proved require half is 0 | 1
+  claim every k in 0..32 {
+    at = lanes.zipped_from(k, half)
+    u16_at(result, k) == (a[at] * (255 - amount[at]) + b[at] * amount[at]) / 255
+  }
+
   weights = lanes.zip(of_u8(k => ~amount[k]), amount, half)
   sums = lanes.weigh_pairs(weights, lanes.zip(of_u8(k => a[k] ^ 128), of_u8(k => b[k] ^ 128), half))
+  prove every k in 0..32 {
+    at = lanes.zipped_from(k, half)
+    u16_at(sums, k) +% (128 * 255 + 1) == a[at] * (255 - amount[at]) + b[at] * amount[at] + 1
+  } by {
+    at = lanes.zipped_from(k, half)
+    prove weights[2 * k] == 255 - amount[at] and weights[2 * k + 1] == amount[at]
+    prove i8.wrap(a[at] ^ 128) == a[at] - 128 and i8.wrap(b[at] ^ 128) == b[at] - 128
+    prove i16.wrap(u16_at(sums, k))
+      == (255 - amount[at]) * (a[at] - 128) + amount[at] * (b[at] - 128)
+  }
+
   of_u16(k => high_product(u16_at(sums, k) +% (128 * 255 + 1), 257))
 }
 
