@@ -3,6 +3,7 @@
 
 import ../patch { Operation, Wave }
 import ./lanes
+import ./rows { combined, is_near, mixed, waved }
 import ./tiles { Tile }
 
 // The number of tiles, side by side, that a step works on before the next step has its turn.
@@ -25,8 +26,32 @@ pub data Run { band: Size, first: Size, count: Count }
 
 pub inline fn Source.tile(self, bank: [Row], n: Int) -> Tile {
   require 0 <= n < run_length
+  claim result == @held(bank, n)
 
   bank[@row][n & (if @is_steady { 0 } else { run_length - 1 })]
+}
+
+// Whether a step can read this source. A steady row's one tile is read again and again, so the step
+// mustn't be writing over it.
+pub spec fn Source.can_feed(self, bank: [Row], out: Size) -> Bool {
+  @row < bank.size and not (@is_steady and @row == out)
+}
+
+spec fn Source.held(self, bank: [Row], n: Int) -> Tile {
+  require @row < bank.size, 0 <= n < run_length
+
+  bank[@row][if @is_steady { 0 } else { n }]
+}
+
+// A source's level at dot k of a run's tile n.
+pub spec fn Source.level(self, bank: [Row], n: Int, k: Int) -> u8 {
+  require @row < bank.size, 0 <= n < run_length, 0 <= k < 64
+
+  @held(bank, n)[k]
+}
+
+spec fn differs_only_at(bank: [Row], before: [Row], out: Size) -> Bool {
+  bank.size == before.size and every row in 0..bank.size { row == out or bank[row] == before[row] }
 }
 
 pub inline fn fill(edit bank: [Row], out: Size, count: Count, tile: fn(Int) -> Tile) {
@@ -36,6 +61,15 @@ pub inline fn fill(edit bank: [Row], out: Size, count: Count, tile: fn(Int) -> T
 
 // Each arm has its own copy of the loop, with no choice left inside it.
 pub inline fn combine(edit bank: [Row], out: Size, operation: Operation, a: Source, b: Source) {
+  claim differs_only_at(bank, old bank, out)
+  claim if not (a.is_steady and b.is_steady) {
+    every n in 0..run_length {
+      every k in 0..64 {
+        bank[out][n][k] == combined(operation, a.level(old bank, n, k), b.level(old bank, n, k))
+      }
+    }
+  }
+
   match operation {
     :add => of_two(edit bank, out, a, b, (x, y) => tiles.combine(:add, x, y))
     :subtract => of_two(edit bank, out, a, b, (x, y) => tiles.combine(:subtract, x, y))
@@ -48,6 +82,15 @@ pub inline fn combine(edit bank: [Row], out: Size, operation: Operation, a: Sour
 }
 
 pub inline fn wave(edit bank: [Row], out: Size, shape: Wave, a: Source, b: Source) {
+  claim differs_only_at(bank, old bank, out)
+  claim if not (a.is_steady and b.is_steady) {
+    every n in 0..run_length {
+      every k in 0..64 {
+        bank[out][n][k] == waved(shape, a.level(old bank, n, k), b.level(old bank, n, k))
+      }
+    }
+  }
+
   match shape {
     :sine => of_two(edit bank, out, a, b, (x, y) => tiles.wave(:sine, x, y))
     :triangle => of_two(edit bank, out, a, b, (x, y) => tiles.wave(:triangle, x, y))
@@ -65,6 +108,12 @@ inline fn of_two(
   operate: fn(Tile, Tile) -> Tile,
 ) {
   require out < bank.size, a.row < bank.size, b.row < bank.size
+  claim differs_only_at(bank, old bank, out)
+  claim if not (a.is_steady and b.is_steady) {
+    every n in 0..run_length {
+      bank[out][n] == operate(a.held(old bank, n), b.held(old bank, n))
+    }
+  }
 
   if b.is_steady {
     steady = copy bank[b.row][0]
@@ -77,7 +126,7 @@ inline fn of_two(
   }
 }
 
-pub inline fn of_three(
+inline fn of_three(
   edit bank: [Row],
   out: Size,
   a: Source,
@@ -86,6 +135,12 @@ pub inline fn of_three(
   operate: fn(Tile, Tile, Tile) -> Tile,
 ) {
   require out < bank.size, a.row < bank.size, b.row < bank.size, c.row < bank.size
+  claim differs_only_at(bank, old bank, out)
+  claim if a.can_feed(bank, out) and b.can_feed(bank, out) {
+    every n in 0..run_length {
+      bank[out][n] == operate(a.held(old bank, n), b.held(old bank, n), c.held(old bank, n))
+    }
+  }
 
   if c.is_steady {
     steady = copy bank[c.row][0]
@@ -106,14 +161,60 @@ pub inline fn of_three(
   }
 }
 
+pub inline fn mix(edit bank: [Row], out: Size, a: Source, b: Source, amount: Source) {
+  claim differs_only_at(bank, old bank, out)
+  claim if a.can_feed(bank, out) and b.can_feed(bank, out) {
+    every n in 0..run_length {
+      every k in 0..64 {
+        bank[out][n][k]
+          == mixed(a.level(old bank, n, k), b.level(old bank, n, k), amount.level(old bank, n, k))
+      }
+    }
+  }
+
+  of_three(edit bank, out, a, b, amount, tiles.mix)
+}
+
+pub inline fn select(edit bank: [Row], out: Size, a: Source, b: Source, gate: Source) {
+  claim differs_only_at(bank, old bank, out)
+  claim if a.can_feed(bank, out) and b.can_feed(bank, out) {
+    every n in 0..run_length {
+      every k in 0..64 {
+        amount = gate.level(old bank, n, k)
+        if amount is 0 | 255 {
+          bank[out][n][k] == mixed(a.level(old bank, n, k), b.level(old bank, n, k), amount)
+        }
+      }
+    }
+  }
+
+  of_three(edit bank, out, a, b, gate, tiles.select)
+}
+
 // The color and its tolerances are steady.
 pub inline fn key(edit bank: [Row], out: Size, picture: Rgb, sought: Rgb, tolerance: Rgb) {
+  claim differs_only_at(bank, old bank, out)
+  claim if every c in 0..3 {
+    picture[c].can_feed(bank, out) and sought[c].is_steady and tolerance[c].is_steady
+  } {
+    every n in 0..run_length {
+      every k in 0..64 {
+        is_keyed = every c in 0..3 {
+          is_near(
+            picture[c].level(old bank, n, k),
+            sought[c].level(old bank, n, k),
+            tolerance[c].level(old bank, n, k),
+          )
+        }
+
+        bank[out][n][k] == if is_keyed { 255 } else { 0 }
+      }
+    }
+  }
+
   (color, within) = (first_tiles(bank, sought), first_tiles(bank, tolerance))
   of_three(edit bank, out, picture[0], picture[1], picture[2], (red, green, blue) => {
-    r = tiles.excess(red, color[0], within[0])
-    g = tiles.excess(green, color[1], within[1])
-    b = tiles.excess(blue, color[2], within[2])
-    lanes.of_u8(k => if (r[k] | g[k] | b[k]) == 0 { 255 } else { 0 })
+    tiles.key(red, green, blue, color, within)
   })
 }
 
@@ -123,6 +224,12 @@ inline fn first_tiles(bank: [Row], color: Rgb) -> [Tile; 3] {
 
 pub inline fn look_up(edit bank: [Row], out: Size, source: Source, curve: [u8]) {
   require out < bank.size, source.row < bank.size, curve.size == 256
+  claim differs_only_at(bank, old bank, out)
+  claim if not source.is_steady {
+    every n in 0..run_length {
+      every k in 0..64 { bank[out][n][k] == curve[source.level(old bank, n, k)] }
+    }
+  }
 
   var quarters = [[u8(0); 64]; 4]
   for n in 0..4 { quarters[n] = lanes.of_u8(k => curve[64 * n + k]) }
@@ -130,6 +237,10 @@ pub inline fn look_up(edit bank: [Row], out: Size, source: Source, curve: [u8]) 
 }
 
 pub inline fn is_all(bank: [Row], count: Count, source: Source, level: u8) -> Bool {
+  claim result == every n in 0..count {
+    every k in 0..64 { source.level(bank, n, k) == level }
+  }
+
   row = bank[source.row]
   if row[0] != [level; 64] { return false }
 

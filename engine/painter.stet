@@ -15,7 +15,6 @@ import ./schedule { Schedule }
 import ./screen
 import ./strips { Strip }
 import ./tape { Tape }
-import ./tiles
 import ./warming
 
 const regions = 8
@@ -149,8 +148,8 @@ simd fn Scene.paint_band(
         :phase(out, id) => @fill_phase(edit bank, edit round, out, @tunings[id], run)
         :wave(out, shape, phase, shift) => banks.wave(edit bank, out, shape, phase, shift)
         :combine(out, operation, a, b) => banks.combine(edit bank, out, operation, a, b)
-        :mix(out, a, b, amount) => banks.of_three(edit bank, out, a, b, amount, tiles.mix)
-        :select(out, a, b, gate) => banks.of_three(edit bank, out, a, b, gate, tiles.select)
+        :mix(out, a, b, amount) => banks.mix(edit bank, out, a, b, amount)
+        :select(out, a, b, gate) => banks.select(edit bank, out, a, b, gate)
         :key(out, picture, color, within) => banks.key(edit bank, out, picture, color, within)
         :look_up(out, source, curve) => banks.look_up(edit bank, out, source, @slow_rows[curve])
         :skip(steps, gate, level) => if banks.is_all(bank, count, gate, level) { next += steps }

@@ -19,6 +19,21 @@ pub spec fn combined(operation: Operation, a: Int, b: Int) -> Int {
   }
 }
 
+pub spec fn mixed(a: Int, b: Int, amount: Int) -> Int { (a * (255 - amount) + b * amount) / 255 }
+
+pub spec fn waved(shape: Wave, phase: u8, shift: u8) -> Int {
+  shifted = phase +% shift
+  match shape {
+    :sine => sine(shifted)
+    :triangle => min(2 * shifted, 511 - 2 * shifted)
+    :saw => shifted
+    :square => if shifted < 128 { 255 } else { 0 }
+  }
+}
+
+// Whether a key counts one channel as close enough.
+pub spec fn is_near(a: Int, b: Int, within: Int) -> Bool { max(a - b, b - a) <= within }
+
 pub simd fn combine(edit out: [u8], operation: Operation, a: [u8], b: [u8]) {
   require out.size % 8 == 0, a.size == out.size, b.size == out.size
   claim every x in 0..out.size { out[x] == combined(operation, a[x], b[x]) }
@@ -39,10 +54,7 @@ pub simd fn combine(edit out: [u8], operation: Operation, a: [u8], b: [u8]) {
 // Fades from a, where the amount is 0, to b, where it's 255.
 pub simd fn mix(edit out: [u8], a: [u8], b: [u8], amount: [u8]) {
   require a.size == out.size, b.size == out.size, amount.size == out.size
-  claim every x in 0..out.size {
-    out[x] == (a[x] * (255 - amount[x]) + b[x] * amount[x]) / 255
-  }
-
+  claim every x in 0..out.size { out[x] == mixed(a[x], b[x], amount[x]) }
   claim every x in 0..out.size { min(a[x], b[x]) <= out[x] <= max(a[x], b[x]) }
 
   for x in 0..out.size {
@@ -74,6 +86,7 @@ pub simd fn straight_phase(edit out: [u8], start: u32, cycles: u32, positions: [
 
 pub simd fn wave(edit out: [u8], shape: Wave, phase: [u8], shift: [u8]) {
   require phase.size == out.size, shift.size == out.size
+  claim every x in 0..out.size { out[x] == waved(shape, phase[x], shift[x]) }
 
   match shape {
     :sine => for x in 0..out.size { out[x] = sine(phase[x] +% shift[x]) }

@@ -2,7 +2,7 @@
 
 import ../patch { Operation, Wave }
 import ./lanes { Vector, high_product, of_u8, of_u16, of_u64, shuffle, u16_at }
-import ./rows { combined }
+import ./rows { combined, is_near, mixed, waved }
 import ./words
 
 // The dot in column x and line y is byte 8 * x + y, so each column is one word.
@@ -50,9 +50,7 @@ proof fn top_byte_is_product(a: u8, b: u8) {
 
 // Fades from a, where the amount is 0, to b, where it's 255.
 pub inline fn mix(a: Tile, b: Tile, amount: Tile) -> Tile {
-  claim every k in 0..64 {
-    result[k] == (a[k] * (255 - amount[k]) + b[k] * amount[k]) / 255
-  }
+  claim every k in 0..64 { result[k] == mixed(a[k], b[k], amount[k]) }
 
   lanes.unzip(mix_half(a, b, amount, 0), mix_half(a, b, amount, 1))
 }
@@ -63,7 +61,7 @@ inline fn mix_half(a: Tile, b: Tile, amount: Tile, half: Int) -> Vector {
   proved require half is 0 | 1
   claim every k in 0..32 {
     at = lanes.zipped_from(k, half)
-    u16_at(result, k) == (a[at] * (255 - amount[at]) + b[at] * amount[at]) / 255
+    u16_at(result, k) == mixed(a[at], b[at], amount[at])
   }
 
   weights = lanes.zip(of_u8(k => ~amount[k]), amount, half)
@@ -84,11 +82,31 @@ inline fn mix_half(a: Tile, b: Tile, amount: Tile, half: Int) -> Vector {
 
 // A mix whose amount is only ever 0 or 255.
 pub inline fn select(a: Tile, b: Tile, gate: Tile) -> Tile {
+  claim every k in 0..64 {
+    if gate[k] is 0 | 255 { result[k] == mixed(a[k], b[k], gate[k]) }
+  }
+
   of_u8(k => (a[k] & ~gate[k]) | (b[k] & gate[k]))
 }
 
+pub inline fn key(red: Tile, green: Tile, blue: Tile, color: [Tile; 3], within: [Tile; 3]) -> Tile {
+  claim every k in 0..64 {
+    is_keyed = is_near(red[k], color[0][k], within[0][k])
+      and is_near(green[k], color[1][k], within[1][k])
+      and is_near(blue[k], color[2][k], within[2][k])
+    result[k] == if is_keyed { 255 } else { 0 }
+  }
+
+  r = excess(red, color[0], within[0])
+  g = excess(green, color[1], within[1])
+  b = excess(blue, color[2], within[2])
+  of_u8(k => if (r[k] | g[k] | b[k]) == 0 { 255 } else { 0 })
+}
+
 // Returns how far each level is outside the range that's `within` of `middle`.
-pub inline fn excess(levels: Tile, middle: Tile, within: Tile) -> Tile {
+inline fn excess(levels: Tile, middle: Tile, within: Tile) -> Tile {
+  claim every k in 0..64 { (result[k] == 0) == is_near(levels[k], middle[k], within[k]) }
+
   low = of_u8(k => middle[k].saturating_sub(within[k]))
   high = of_u8(k => middle[k].saturating_add(within[k]))
   of_u8(k => low[k].saturating_sub(levels[k]) | levels[k].saturating_sub(high[k]))
@@ -96,6 +114,8 @@ pub inline fn excess(levels: Tile, middle: Tile, within: Tile) -> Tile {
 
 // Reads a table of 256 bytes. A shuffle can only read 64, so the top two bits choose among four.
 pub inline fn look_up(quarters: [Vector; 4], levels: Tile) -> Tile {
+  claim every k in 0..64 { result[k] == quarters[levels[k] / 64][levels[k] % 64] }
+
   doubled = of_u8(k => levels[k] +% levels[k])
   low = by_top_bit(doubled, shuffle(quarters[0], levels), shuffle(quarters[1], levels))
   high = by_top_bit(doubled, shuffle(quarters[2], levels), shuffle(quarters[3], levels))
@@ -107,6 +127,8 @@ inline fn by_top_bit(bits: Vector, clear: Vector, set: Vector) -> Vector {
 }
 
 pub inline fn wave(shape: Wave, phase: Tile, shift: Tile) -> Tile {
+  claim every k in 0..64 { result[k] == waved(shape, phase[k], shift[k]) }
+
   shifted = of_u8(k => phase[k] +% shift[k])
   match shape {
     :sine => of_u8(k => rows.sine(shifted[k]))
