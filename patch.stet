@@ -107,9 +107,37 @@ Problem is Shown {
   }
 }
 
+// Whether this input is plugged into any socket but a delay's picture. Each pattern names every
+// field, so a socket that's added later can't be left out unnoticed.
+internal spec fn Module.reads_now(self, input: Input) -> Bool {
+  match self {
+    :knob(_) | :ramp(_) => false
+    :pass(a) | :channel(_, a) => input == a
+    :combine(_, a, b) => input == a or input == b
+    :mix(a, b, c) | :key(a, b, c) | :rgb(a, b, c) => input == a or input == b or input == c
+    :oscillator(Oscillator { wave: _, across, down, rings, arms, speed, phase }) => {
+      input == phase
+        or sweeps(input, across)
+        or sweeps(input, down)
+        or sweeps(input, rings)
+        or sweeps(input, arms)
+        or sweeps(input, speed)
+    }
+    :delay(Delay { picture: _, frames: _, zoom, turn, right, down }) => {
+      sweeps(input, zoom) or sweeps(input, turn) or sweeps(input, right) or sweeps(input, down)
+    }
+  }
+}
+
+spec fn sweeps(input: Input, setting: Setting) -> Bool {
+  setting is :swept(control, _, _) and control == input
+}
+
 // Returns the inputs whose values are needed for the frame that's being drawn. A delay's picture
 // isn't one of them, and that's what lets a loop through a delay be played.
 internal fn Module.live_inputs(self) -> List<Input> {
+  claim every input: Input { result.has(input) == @reads_now(input) }
+
   match self {
     :knob(_) | :ramp(_) => []
     :oscillator(Oscillator { across, down, rings, arms, speed, phase, .. }) => {
@@ -123,5 +151,9 @@ internal fn Module.live_inputs(self) -> List<Input> {
 }
 
 fn controls(settings: [Setting]) -> List<Input> {
+  claim every input: Input {
+    result.has(input) == settings.any(setting => sweeps(input, setting))
+  }
+
   settings.filter_map(setting => if setting is :swept(control, _, _) { control } else { none })
 }

@@ -165,3 +165,20 @@ test "drawing into a buffer leaves nothing of what it held" {
     expect rgba == fresh.next_frame().rgba
   }
 }
+
+test "a loop through any socket but a delay's picture is refused" {
+  var modules: List<Text> = ["_", "red _", "add _ 1", "add 1 _", "sine phase=_"]
+  for kind in ["mix", "key", "rgb"] {
+    modules.extend(["{kind} _ 1 1", "{kind} 1 _ 1", "{kind} 1 1 _"])
+  }
+
+  for option in ["across", "down", "rings", "arms", "speed"] {
+    modules.push("sine {option}=_:1..2")
+  }
+
+  for option in ["zoom", "turn", "right", "down"] { modules.push("delay 1 {option}=_:1..2") }
+
+  module = modules[each(0..modules.size)]
+  text = "a = {module.replace("_", "b")}\nb = a\nscreen = 0"
+  expect synth_of(text) fails :loop_without_delay(["a", "b"])
+}

@@ -5,7 +5,7 @@ import ./camera
 import ./graph { Dial, Graph, Id, Phase, Signal, join }
 import ./grays
 import ./knobs { Cue }
-import ./order
+import ./wiring
 
 // A color's red, green and blue signals.
 pub type Channels = [Id; 3]
@@ -67,7 +67,7 @@ pub type Circuit {
 pub fn Circuit.new(patch: Patch) -> Circuit fails Problem {
   colored = grays.find_colored(patch)
   var circuit = Circuit { graph: Graph.new(), screen: [0; 3], outputs: Map(), colored }
-  for name in wiring_order(patch) {
+  for name in wiring.sort(patch) {
     module = patch.modules.get(name) else panic("the order has the patch's names")
     output = circuit.add(name, module)
     circuit.outputs[name] = output
@@ -99,27 +99,6 @@ pub fn Circuit.knob_number(self, name: Str) -> Size fails Problem {
 pub fn Circuit.rate(self, name: Str) -> Rate? {
   [red, green, blue] = try @outputs.get(name)
   join(join(@graph.stage(red), @graph.stage(green)), @graph.stage(blue)).rate
-}
-
-// Returns the modules' names, with each after those that it reads in the same frame.
-fn wiring_order(patch: Patch) -> List<Text> fails Problem {
-  names = patch.modules.keys()
-  var numbers = Map<Text, Size>(), needs = List<List<Size>>()
-  for number, name in names { numbers[name] = number }
-  for _, module in patch.modules {
-    var sources = List<Size>()
-    for input in module.live_inputs() {
-      :wire(name) = input else continue
-      sources.push(numbers.get(name) else fail :unknown_module(name))
-    }
-
-    needs.push(sources)
-  }
-
-  match order.sort(needs) {
-    :ordered(sorted) => sorted.map(number => names[number])
-    :looped(members) => fail :loop_without_delay(members.map(number => names[number]))
-  }
 }
 
 fn Circuit.add(edit self, name: Str, module: Module) -> Channels fails Problem {

@@ -10,6 +10,12 @@ pub spec fn is_in_order(needs: [List<Size>], order: [Size]) -> Bool {
   }
 }
 
+pub spec fn has_no_repeats(members: [Size]) -> Bool {
+  every at in 0..members.size {
+    every earlier in 0..at { members[earlier] != members[at] }
+  }
+}
+
 // Each member needs the next.
 pub spec fn is_chain(needs: [List<Size>], members: [Size]) -> Bool {
   (every member in members { member < needs.size })
@@ -25,7 +31,9 @@ type Mark = unseen | on_path | placed
 // The search keeps its own stack, so that a long chain can't overflow the real one.
 pub fn sort(needs: [List<Size>]) -> Outcome {
   claim if result is :ordered(order) {
-    is_in_order(needs, order) and every n in 0..needs.size { order.has(n) }
+    is_in_order(needs, order)
+      and has_no_repeats(order)
+      and every n in 0..needs.size { order.has(n) }
   }
 
   claim if result is :looped(members) { is_loop(needs, members) }
@@ -37,6 +45,8 @@ pub fn sort(needs: [List<Size>]) -> Outcome {
       if marks[n] is :placed { order.has(n) }
     }
 
+    invariant has_no_repeats(order) and every n in order { n < marks.size and marks[n] is :placed }
+
     if marks[start] is :placed { continue }
     var path: List<Size> = [start]
     marks[start] = :on_path
@@ -44,6 +54,8 @@ pub fn sort(needs: [List<Size>]) -> Outcome {
       decreases 2 * marks.count(mark => mark is :unseen) + path.size
       invariant marks.size == needs.size and is_in_order(needs, order) and is_chain(needs, path)
 
+      invariant has_no_repeats(order) and every n in order { marks[n] is :placed }
+      invariant has_no_repeats(path) and every n in path { marks[n] is :on_path }
       invariant every n in 0..start { order.has(n) }
       invariant if path.is_empty() { order.has(start) } else { path[0] == start }
 
