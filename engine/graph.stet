@@ -1,6 +1,8 @@
 // A patch as a graph of one-byte signals, each of which knows how often it has to be worked out.
 
 import ../patch { Axis, Channel, Operation, Rate, Wave }
+import ./dots { Dot }
+import ./rows { combined, mixed, waved }
 
 // A signal's place in its graph. It only reads signals that have lower ids.
 pub type Id = Size
@@ -62,7 +64,28 @@ pub type Node =
   | key([Id; 3], color: [Id; 3], within: [Id; 3])  // only for a picture and two steady colors
   | spread(Id)  // a per-frame signal's byte, repeated to fill a row
 
+pub spec fn Node.reads(self, id: Int) -> Bool {
+  match self {
+    :level(_) | :knob(_) | :ramp(_) | :delayed(_, _) => false
+    :spread(a) => id == a
+    :phase(Phase { across, down, rings, arms, speed }) => {
+      id == across.control
+        or id == down.control
+        or id == rings.control
+        or id == arms.control
+        or id == speed.control
+    }
+    :wave(_, a, b) | :combine(_, a, b) => id == a or id == b
+    :mix(a, b, amount) => id == a or id == b or id == amount
+    :key(picture, color, within) => any c in 0..3 {
+      id == picture[c] or id == color[c] or id == within[c]
+    }
+  }
+}
+
 pub fn Node.inputs(self) -> List<Id> {
+  claim every id: Id { result.has(id) == @reads(id) }
+
   match self {
     :level(_) | :knob(_) | :ramp(_) | :delayed(_, _) => []
     :spread(a) => [a]
@@ -88,6 +111,20 @@ pub data Signal { node: Node, stage: Stage, is_gate: Bool }
 
 // Equal signals are stored once, so a gray costs a third of what a color does.
 pub type Graph { pub readonly signals: List<Signal> = [], ids: Map<Signal, Id> = Map() }
+  claim every signal, id in @ids { id < @signals.size and @signals[id] == signal }
+  claim every id, signal in @signals { @ids.get(signal) == id }
+  claim every dot: Dot {
+    if dot.obeys(@signals) {
+      every id, signal in @signals {
+        if signal.is_gate { dot.at(id) is 0 | 255 }
+      }
+    }
+  }
+
+// Whether a graph has only been added to, and now has this signal.
+pub spec fn Graph.grew_from(self, before: [Signal], id: Int) -> Bool {
+  before.is_prefix_of(@signals) and id < @signals.size
+}
 
 pub fn Graph.new() -> Graph { Graph {} }
 
@@ -110,25 +147,54 @@ pub fn Graph.cost(self, id: Id) -> Int {
   }
 }
 
-pub fn Graph.level(edit self, level: u8) -> Id { @add(:level(level), :frame) }
+pub fn Graph.level(edit self, level: u8) -> Id {
+  claim @grew_from(old @signals, result) and @signals[result].node == :level(level)
 
-pub fn Graph.knob(edit self, number: Size) -> Id { @add(:knob(number), :frame) }
+  @add(:level(level), :frame)
+}
 
-pub fn Graph.ramp(edit self, axis: Axis) -> Id { @add(:ramp(axis), stage_along(axis)) }
+pub fn Graph.knob(edit self, number: Size) -> Id {
+  claim @grew_from(old @signals, result) and @signals[result].node == :knob(number)
+
+  @add(:knob(number), :frame)
+}
+
+pub fn Graph.ramp(edit self, axis: Axis) -> Id {
+  claim @grew_from(old @signals, result) and @signals[result].node == :ramp(axis)
+
+  @add(:ramp(axis), stage_along(axis))
+}
 
 pub fn Graph.delayed(edit self, tap: Size, channel: Channel) -> Id {
+  claim @grew_from(old @signals, result) and @signals[result].node == :delayed(tap, channel)
+
   @add(:delayed(tap, channel), :pixel)
 }
 
-pub fn Graph.phase(edit self, phase: Phase) -> Id { @add(:phase(phase), phase.stage()) }
+pub fn Graph.phase(edit self, phase: Phase) -> Id {
+  claim @grew_from(old @signals, result) and @signals[result].node == :phase(phase)
+
+  @add(:phase(phase), phase.stage())
+}
 
 pub fn Graph.wave(edit self, wave: Wave, phase: Id, shift: Id) -> Id {
+  claim @grew_from(old @signals, result)
+  claim every dot: Dot {
+    if dot.obeys(@signals) { dot.at(result) == waved(wave, dot.at(phase), dot.at(shift)) }
+  }
+
   stage = join(@stage(phase), @stage(shift))
   node = Node.wave(wave, @row_for(stage, phase), @row_for(stage, shift))
   @add(node, stage)
 }
 
 pub fn Graph.combine(edit self, operation: Operation, a: Id, b: Id) -> Id {
+  require a < @signals.size, b < @signals.size
+  claim @grew_from(old @signals, result)
+  claim every dot: Dot {
+    if dot.obeys(@signals) { dot.at(result) == combined(operation, dot.at(a), dot.at(b)) }
+  }
+
   // This makes it free to find the brightest channel of a gray.
   if operation is :lighten and a == b { return a }
   if @changes_nothing(operation, b) { return a }
@@ -150,6 +216,12 @@ fn Graph.changes_nothing(self, operation: Operation, operand: Id) -> Bool {
 
 // Returns the quickest operation that gives the same levels for these two signals.
 fn Graph.cheapest(self, operation: Operation, a: Id, b: Id) -> Operation {
+  claim every dot: Dot {
+    if dot.obeys(@signals) {
+      combined(result, dot.at(a), dot.at(b)) == combined(operation, dot.at(a), dot.at(b))
+    }
+  }
+
   has_gate = @is_gate(a) or @is_gate(b)
   match operation {
     :multiply if has_gate => :darken
@@ -160,10 +232,22 @@ fn Graph.cheapest(self, operation: Operation, a: Id, b: Id) -> Operation {
 }
 
 pub fn Graph.key(edit self, picture: [Id; 3], color: [Id; 3], within: [Id; 3]) -> Id {
+  claim @grew_from(old @signals, result)
+  claim every dot: Dot {
+    if dot.obeys(@signals) { dot.at(result) == dot.keyed(picture, color, within) }
+  }
+
   @add(:key(picture, color, within), :pixel)
 }
 
 pub fn Graph.mix(edit self, a: Id, b: Id, amount: Id) -> Id {
+  claim @grew_from(old @signals, result)
+  claim every dot: Dot {
+    if dot.obeys(@signals) {
+      dot.at(result) == mixed(dot.at(a), dot.at(b), dot.at(amount))
+    }
+  }
+
   stage = join(join(@stage(a), @stage(b)), @stage(amount))
   node = Node.mix(@row_for(stage, a), @row_for(stage, b), @row_for(stage, amount))
   @add(node, stage)
@@ -172,10 +256,18 @@ pub fn Graph.mix(edit self, a: Id, b: Id, amount: Id) -> Id {
 // Returns a signal in the shape of row that a slow stage works on, which is a byte for each line or
 // for each column. The pixel stage reads a signal of any stage.
 fn Graph.row_for(edit self, reader: Stage, id: Id) -> Id {
+  claim @grew_from(old @signals, result)
+  claim every dot: Dot {
+    if dot.obeys(@signals) { dot.at(result) == dot.at(id) }
+  }
+
   if @stage(id) is :frame and reader is :line | :column { @add(:spread(id), reader) } else { id }
 }
 
 fn Graph.add(edit self, node: Node, stage: Stage) -> Id {
+  claim @grew_from(old @signals, result)
+  claim @signals[result].node == node and @signals[result].stage == stage
+
   signal = Signal { node, stage, is_gate: @makes_gate(node) }
   if @ids.get(signal) is some(id) { return id }
 
@@ -186,6 +278,10 @@ fn Graph.add(edit self, node: Node, stage: Stage) -> Id {
 }
 
 fn Graph.makes_gate(self, node: Node) -> Bool {
+  claim every dot: Dot, level: u8 {
+    if result and dot.obeys(@signals) and dot.makes(node, level) { level is 0 | 255 }
+  }
+
   match node {
     :level(level) => level is 0 | 255
     :wave(shape, _, _) => shape is :square
