@@ -25,8 +25,14 @@ pub table join(a: Stage, b: Stage) -> Stage {
   _       | _       => :pixel
 }
 
-spec fn changes_across(stage: Stage) -> Bool { stage is :column | :pixel }
-spec fn changes_down(stage: Stage) -> Bool { stage is :line | :pixel }
+pub spec fn changes_across(stage: Stage) -> Bool { stage is :column | :pixel }
+pub spec fn changes_down(stage: Stage) -> Bool { stage is :line | :pixel }
+
+// Whether a signal in this stage is worked out often enough to follow one in the other.
+pub spec fn can_follow(stage: Stage, other: Stage) -> Bool {
+  (changes_across(stage) or not changes_across(other))
+    and (changes_down(stage) or not changes_down(other))
+}
 
 // The result is never too slow to follow its inputs, and never faster than it has to be.
 claim every a: Stage, b: Stage {
@@ -98,6 +104,25 @@ pub fn Node.inputs(self) -> List<Id> {
   }
 }
 
+// What a node changes with by itself, apart from its inputs.
+pub spec fn Node.own_stage(self) -> Stage {
+  match self {
+    :delayed(_, _) | :ramp(:radius | :angle) => :pixel
+    :ramp(:across) => :column
+    :ramp(:down) => :line
+    :phase(Phase { across, down, rings, arms, speed: _ }) => {
+      if has_cycles(rings) or has_cycles(arms) or (has_cycles(across) and has_cycles(down)) {
+        return :pixel
+      }
+
+      if has_cycles(across) { :column } else if has_cycles(down) { :line } else { :frame }
+    }
+    else => :frame
+  }
+}
+
+spec fn has_cycles(dial: Dial) -> Bool { dial.low != 0 or dial.high != 0 }
+
 pub fn Node.needs_radius(self) -> Bool {
   self is :ramp(:radius) or (self is :phase(phase) and not phase.rings.is_off())
 }
@@ -109,10 +134,20 @@ pub fn Node.needs_angle(self) -> Bool {
 // A gate is always either 0 or 255.
 pub data Signal { node: Node, stage: Stage, is_gate: Bool }
 
+// Whether a node can come after these signals, and be worked out in this stage.
+pub spec fn can_add(signals: [Signal], node: Node, stage: Stage) -> Bool {
+  can_follow(stage, node.own_stage()) and every input: Id {
+    if node.reads(input) {
+      input < signals.size and can_follow(stage, signals[input].stage)
+    }
+  }
+}
+
 // Equal signals are stored once, so a gray costs a third of what a color does.
 pub type Graph { pub readonly signals: List<Signal> = [], ids: Map<Signal, Id> = Map() }
   claim every signal, id in @ids { id < @signals.size and @signals[id] == signal }
   claim every id, signal in @signals { @ids.get(signal) == id }
+  claim every id, signal in @signals { can_add(@signals[..id], signal.node, signal.stage) }
   claim every dot: Dot {
     if dot.obeys(@signals) {
       every id, signal in @signals {
@@ -149,18 +184,21 @@ pub fn Graph.cost(self, id: Id) -> Int {
 
 pub fn Graph.level(edit self, level: u8) -> Id {
   claim @grew_from(old @signals, result) and @signals[result].node == :level(level)
+  claim @signals[result].stage == @signals[result].node.own_stage()
 
   @add(:level(level), :frame)
 }
 
 pub fn Graph.knob(edit self, number: Size) -> Id {
   claim @grew_from(old @signals, result) and @signals[result].node == :knob(number)
+  claim @signals[result].stage == @signals[result].node.own_stage()
 
   @add(:knob(number), :frame)
 }
 
 pub fn Graph.ramp(edit self, axis: Axis) -> Id {
   claim @grew_from(old @signals, result) and @signals[result].node == :ramp(axis)
+  claim @signals[result].stage == @signals[result].node.own_stage()
 
   @add(:ramp(axis), stage_along(axis))
 }
@@ -172,13 +210,16 @@ pub fn Graph.delayed(edit self, tap: Size, channel: Channel) -> Id {
 }
 
 pub fn Graph.phase(edit self, phase: Phase) -> Id {
+  require Node.phase(phase).inputs().all(id => id < @signals.size and @stage(id) is :frame)
   claim @grew_from(old @signals, result) and @signals[result].node == :phase(phase)
+  claim @signals[result].stage == @signals[result].node.own_stage()
 
   @add(:phase(phase), phase.stage())
 }
 
 pub fn Graph.wave(edit self, wave: Wave, phase: Id, shift: Id) -> Id {
   claim @grew_from(old @signals, result)
+  claim @signals[result].stage == join(@signals[phase].stage, @signals[shift].stage)
   claim every dot: Dot {
     if dot.obeys(@signals) { dot.at(result) == waved(wave, dot.at(phase), dot.at(shift)) }
   }
@@ -191,6 +232,7 @@ pub fn Graph.wave(edit self, wave: Wave, phase: Id, shift: Id) -> Id {
 pub fn Graph.combine(edit self, operation: Operation, a: Id, b: Id) -> Id {
   require a < @signals.size, b < @signals.size
   claim @grew_from(old @signals, result)
+  claim can_follow(join(@signals[a].stage, @signals[b].stage), @signals[result].stage)
   claim every dot: Dot {
     if dot.obeys(@signals) { dot.at(result) == combined(operation, dot.at(a), dot.at(b)) }
   }
@@ -232,6 +274,7 @@ fn Graph.cheapest(self, operation: Operation, a: Id, b: Id) -> Operation {
 }
 
 pub fn Graph.key(edit self, picture: [Id; 3], color: [Id; 3], within: [Id; 3]) -> Id {
+  require every c in 0..3 { max(picture[c], max(color[c], within[c])) < @signals.size }
   claim @grew_from(old @signals, result)
   claim every dot: Dot {
     if dot.obeys(@signals) { dot.at(result) == dot.keyed(picture, color, within) }
@@ -242,6 +285,8 @@ pub fn Graph.key(edit self, picture: [Id; 3], color: [Id; 3], within: [Id; 3]) -
 
 pub fn Graph.mix(edit self, a: Id, b: Id, amount: Id) -> Id {
   claim @grew_from(old @signals, result)
+  claim @signals[result].stage
+    == join(join(@signals[a].stage, @signals[b].stage), @signals[amount].stage)
   claim every dot: Dot {
     if dot.obeys(@signals) {
       dot.at(result) == mixed(dot.at(a), dot.at(b), dot.at(amount))
@@ -257,6 +302,7 @@ pub fn Graph.mix(edit self, a: Id, b: Id, amount: Id) -> Id {
 // for each column. The pixel stage reads a signal of any stage.
 fn Graph.row_for(edit self, reader: Stage, id: Id) -> Id {
   claim @grew_from(old @signals, result)
+  claim @signals[result].stage == reader or result == id
   claim every dot: Dot {
     if dot.obeys(@signals) { dot.at(result) == dot.at(id) }
   }
@@ -265,6 +311,7 @@ fn Graph.row_for(edit self, reader: Stage, id: Id) -> Id {
 }
 
 fn Graph.add(edit self, node: Node, stage: Stage) -> Id {
+  proved require can_add(@signals, node, stage)
   claim @grew_from(old @signals, result)
   claim @signals[result].node == node and @signals[result].stage == stage
 
