@@ -1,10 +1,14 @@
 // Checks a patch's wiring, and turns each of its modules into three signals of a graph.
 
-import ../patch { Age, Channel, Delay, Input, Module, Oscillator, Patch, Problem, Rate, Setting }
+import ../patch {
+  Age, Channel, Delay, Input, Module, Move, Operation, Oscillator, Patch, Problem, Rate, Setting,
+}
 import ./camera
+import ./dots { Dot }
 import ./graph { Dial, Graph, Id, Phase, Signal, join }
 import ./grays
 import ./knobs { Cue }
+import ./rows { combined, mixed }
 import ./wiring
 
 // A color's red, green and blue signals.
@@ -64,23 +68,104 @@ pub type Circuit {
   pub readonly cues: List<Cue> = [],
 }
 
+// Whether a module's signals follow its inputs at every dot.
+spec fn Circuit.works_out(self, name: Text, module: Module) -> Bool {
+  @outputs.get(name) is some(output) and every dot: Dot {
+    if dot.obeys(@graph.signals) { dot.follows(@outputs, module, output) }
+  }
+}
+
+spec fn Circuit.grew_from(self, before: Circuit) -> Bool {
+  before.graph.signals.is_prefix_of(@graph.signals)
+}
+
 pub fn Circuit.new(patch: Patch) -> Circuit fails Problem {
+  claim if succeeds {
+    every name, module in patch.modules { result.works_out(name, module) }
+  }
+
+  claim if succeeds { result.outputs.get("screen") == result.screen }
+  claim if succeeds {
+    every names: List<Text> { not wiring.is_loop(patch, names) }
+  }
+
+  claim if fails :loop_without_delay(names) { wiring.is_loop(patch, names) }
+  claim if succeeds {
+    result.cues.size == patch.moves.size
+      and every n, move in patch.moves { result.is_cue_for(result.cues[n], move) }
+  }
+
   colored = grays.find_colored(patch)
   var circuit = Circuit { graph: Graph.new(), screen: [0; 3], outputs: Map(), colored }
-  for name in wiring.sort(patch) {
-    module = patch.modules.get(name) else panic("the order has the patch's names")
-    output = circuit.add(name, module)
-    circuit.outputs[name] = output
+  names = wiring.sort(patch)
+  prove every members: List<Text> { not wiring.is_loop(patch, members) } by {
+    wiring.a_loop_has_no_order(patch, names, members)
   }
 
-  for move in patch.moves {
-    knob = circuit.knob_number(move.knob)
-    circuit.cues.push(Cue { knob, at: move.at, to: move.to, over: move.over })
-  }
-
+  circuit.add_in_order(patch, names)
+  circuit.cues = circuit.cues_for(patch.moves)
   circuit.screen = circuit.outputs.get("screen") else fail :no_screen
   circuit.connect_taps()
   circuit
+}
+
+fn Circuit.add_in_order(edit self, patch: Patch, names: [Text]) fails Problem {
+  proved require wiring.is_in_order(patch, names)
+  claim if succeeds {
+    every name, module in patch.modules { @works_out(name, module) }
+  }
+
+  claim never fails :loop_without_delay(_)
+
+  for at, name in names {
+    invariant every done in 0..at {
+      patch.modules.get(names[done]) is some(module) and @works_out(names[done], module)
+    }
+
+    module = patch.modules.get(name) else panic("the order has the patch's names")
+    spec before = self
+    output = @add(name, module)
+    @outputs[name] = output
+    prove every done in 0..at + 1 {
+      patch.modules.get(names[done]) is some(each) and @works_out(names[done], each)
+    } by {
+      if patch.modules.get(names[done]) is some(each) {
+        prove not wiring.needs_now(patch, names[done], name)
+        prove every dot: Dot {
+          if dot.obeys(@graph.signals) {
+            @outputs.get(names[done]) is some(ids) and dot.follows(@outputs, each, ids)
+          }
+        } by {
+          prove dot.obeys(before.graph.signals)
+          if @outputs.get(names[done]) is some(ids) {
+            dots.other_outputs_change_nothing(dot, before.outputs, @outputs, each, ids)
+          }
+        }
+      }
+    }
+  }
+}
+
+spec fn Circuit.is_cue_for(self, cue: Cue, move: Move) -> Bool {
+  @knob_numbers.get(move.knob) == cue.knob
+    and cue.at == move.at
+    and cue.to == move.to
+    and cue.over == move.over
+}
+
+fn Circuit.cues_for(self, moves: [Move]) -> List<Cue> fails Problem {
+  claim if succeeds {
+    result.size == moves.size and every n, move in moves { @is_cue_for(result[n], move) }
+  }
+
+  claim succeeds or fails :unknown_knob(_)
+
+  moves.map(move => Cue {
+    knob: @knob_number(move.knob),
+    at: move.at,
+    to: move.to,
+    over: move.over,
+  })
 }
 
 // Returns the signals that the screen, the tape and the delays' settings read.
@@ -102,6 +187,22 @@ pub fn Circuit.rate(self, name: Str) -> Rate? {
 }
 
 fn Circuit.add(edit self, name: Str, module: Module) -> Channels fails Problem {
+  claim if succeeds and module is :knob(start) {
+    @knob_numbers.get(name) is some(number)
+      and @knob_starts.get(number) == start
+      and every id in result {
+        id < @graph.signals.size and @graph.signals[id].node == :knob(number)
+      }
+  }
+
+  claim @grew_from(old self)
+  claim never fails :loop_without_delay(_)
+  claim if succeeds {
+    every dot: Dot {
+      if dot.obeys(@graph.signals) { dot.follows(@outputs, module, result) }
+    }
+  }
+
   match module {
     :pass(input) => @read(input)
     :knob(start) => {
@@ -115,11 +216,11 @@ fn Circuit.add(edit self, name: Str, module: Module) -> Channels fails Problem {
     :delay(delay) => @add_delay(name, delay)
     :combine(operation, first, second) => {
       (a, b) = (@read(first), @read(second))
-      each_channel(c => @graph.combine(operation, a[c], b[c]))
+      @combine(operation, a, b)
     }
     :mix(first, second, control) => {
       (a, b, amount) = (@read(first), @read(second), @read(control))
-      each_channel(c => @graph.mix(a[c], b[c], amount[c]))
+      @mix(a, b, amount)
     }
     :key(first, second, tolerance) => {
       (a, b, within) = (@read(first), @read(second), @read(tolerance))
@@ -131,6 +232,9 @@ fn Circuit.add(edit self, name: Str, module: Module) -> Channels fails Problem {
 }
 
 fn Circuit.add_oscillator(edit self, name: Str, oscillator: Oscillator) -> Channels fails Problem {
+  claim @grew_from(old self)
+  claim never fails :loop_without_delay(_)
+
   clock = Phase {
     across: @dial(name, oscillator.across),
     down: @dial(name, oscillator.down),
@@ -144,6 +248,9 @@ fn Circuit.add_oscillator(edit self, name: Str, oscillator: Oscillator) -> Chann
 }
 
 fn Circuit.add_delay(edit self, name: Str, delay: Delay) -> Channels fails Problem {
+  claim @grew_from(old self)
+  claim never fails :loop_without_delay(_)
+
   number = @loose_taps.size
   planes = if @colored.has(name) { 3 } else { 1 }
   output = each_channel(c => @graph.delayed(number, Channel.all[c % planes]))
@@ -163,6 +270,9 @@ fn Circuit.add_delay(edit self, name: Str, delay: Delay) -> Channels fails Probl
 
 // Keeps the delays that affect the screen, and gives each a track.
 fn Circuit.connect_taps(edit self) fails Problem {
+  claim @grew_from(old self)
+  claim never fails :loop_without_delay(_)
+
   loose = replace(edit @loose_taps, [])
   pictures = loose.map(each => @read(each.picture))
   needed = find_needed(@graph.signals, @screen, pictures)
@@ -204,12 +314,43 @@ fn find_needed(signals: [Signal], screen: Channels, pictures: [Channels]) -> Set
   needed
 }
 
+fn Circuit.combine(edit self, operation: Operation, a: Channels, b: Channels) -> Channels {
+  claim @grew_from(old self)
+  claim every dot: Dot {
+    if dot.obeys(@graph.signals) {
+      every c in 0..3 {
+        dot.at(result[c]) == combined(operation, dot.at(a[c]), dot.at(b[c]))
+      }
+    }
+  }
+
+  each_channel(c => @graph.combine(operation, a[c], b[c]))
+}
+
+fn Circuit.mix(edit self, a: Channels, b: Channels, amount: Channels) -> Channels {
+  claim @grew_from(old self)
+  claim every dot: Dot {
+    if dot.obeys(@graph.signals) {
+      every c in 0..3 {
+        dot.at(result[c]) == mixed(dot.at(a[c]), dot.at(b[c]), dot.at(amount[c]))
+      }
+    }
+  }
+
+  each_channel(c => @graph.mix(a[c], b[c], amount[c]))
+}
+
 fn Circuit.key(edit self, a: Channels, b: Channels, within: Channels) -> Id {
+  claim @grew_from(old self)
+  claim every dot: Dot {
+    if dot.obeys(@graph.signals) { dot.at(result) == dot.keyed(a, b, within) }
+  }
+
   if @is_one_step_key(a, b, within) { return @graph.key(a, b, within) }
   if @is_one_step_key(b, a, within) { return @graph.key(b, a, within) }
 
-  gaps = each_channel(c => @graph.combine(:difference, a[c], b[c]))
-  misses = each_channel(c => @graph.combine(:compare, gaps[c], within[c]))
+  gaps = @combine(:difference, a, b)
+  misses = @combine(:compare, gaps, within)
   (white, any_miss) = (@graph.level(255), @brightest(misses))
   @graph.combine(:subtract, white, any_miss)
 }
@@ -225,6 +366,10 @@ fn Circuit.is_one_step_key(self, picture: Channels, color: Channels, within: Cha
 
 fn Circuit.dial(edit self, name: Str, setting: Setting, range: Range = any_setting) -> Dial
     fails Problem {
+  claim if succeeds { @graph.is_per_frame(result.control) }
+  claim @grew_from(old self)
+  claim never fails :loop_without_delay(_)
+
   (input, low, high) = match setting {
     :fixed(value) => (Input.level(0), value, value)
     :swept(input, low, high) => (input, low, high)
@@ -245,12 +390,27 @@ fn fixed_point(name: Str, value: F64, range: Range) -> Int fails Problem {
 }
 
 fn Circuit.brightest(edit self, color: Channels) -> Id {
+  claim @grew_from(old self)
+  claim every dot: Dot {
+    if dot.obeys(@graph.signals) {
+      dot.at(result) == max(dot.at(color[0]), max(dot.at(color[1]), dot.at(color[2])))
+    }
+  }
+
   [red, green, blue] = color
   warm = @graph.combine(:lighten, red, green)
   @graph.combine(:lighten, warm, blue)
 }
 
 fn Circuit.read(edit self, input: Input) -> Channels fails Problem {
+  claim @grew_from(old self)
+  claim never fails :loop_without_delay(_)
+  claim if succeeds {
+    every dot: Dot {
+      if dot.obeys(@graph.signals) { dot.shows(@outputs, input, result) }
+    }
+  }
+
   match input {
     :level(level) => [@graph.level(level); 3]
     :color(color) => [@graph.level(color.red), @graph.level(color.green), @graph.level(color.blue)]

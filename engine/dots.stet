@@ -1,6 +1,7 @@
 // What a graph means: the level of each of its signals at one dot of one frame. This is only for
 // claims, and none of it is built.
 
+import ../patch { Input, Module }
 import ./graph { Graph, Id, Node, Signal, Stage, can_follow }
 import ./rows { combined, is_near, mixed, waved }
 
@@ -33,6 +34,54 @@ pub spec fn Dot.keyed(self, a: [Id; 3], b: [Id; 3], within: [Id; 3]) -> Int {
 // Whether every signal has been worked out at this dot, with no shortcuts.
 pub spec fn Dot.obeys(self, signals: [Signal]) -> Bool {
   every id in 0..signals.size { @makes(signals[id].node, @at(id)) }
+}
+
+// One channel of what's plugged into a socket, given each module's three signals.
+pub spec fn Dot.read(self, outputs: Map<Text, [Id; 3]>, input: Input, channel: Int) -> u8 {
+  require 0 <= channel < 3
+
+  match input {
+    :level(level) => level
+    :color(color) => if channel == 0 {
+      color.red
+    } else if channel == 1 {
+      color.green
+    } else {
+      color.blue
+    }
+    :wire(name) => if outputs.get(name) is some(ids) { @at(ids[channel]) } else { 0 }
+  }
+}
+
+pub spec fn Dot.shows(self, outputs: Map<Text, [Id; 3]>, input: Input, ids: [Id; 3]) -> Bool {
+  every c in 0..3 { @at(ids[c]) == @read(outputs, input, c) }
+}
+
+// Whether three signals have the color that README.md gives for this module. Those that make a
+// picture of their own can have any.
+pub spec fn Dot.follows(self, outputs: Map<Text, [Id; 3]>, module: Module, ids: [Id; 3]) -> Bool {
+  every c in 0..3 {
+    level = @at(ids[c])
+    match module {
+      :knob(_) | :ramp(_) | :oscillator(_) | :delay(_) => true
+      :pass(a) => level == @read(outputs, a, c)
+      :combine(operation, a, b) =>
+        level == combined(operation, @read(outputs, a, c), @read(outputs, b, c))
+      :mix(a, b, amount) =>
+        level == mixed(@read(outputs, a, c), @read(outputs, b, c), @read(outputs, amount, c))
+      :key(a, b, within) => {
+        is_keyed = is_near(@read(outputs, a, 0), @read(outputs, b, 0), @read(outputs, within, 0))
+          and is_near(@read(outputs, a, 1), @read(outputs, b, 1), @read(outputs, within, 1))
+          and is_near(@read(outputs, a, 2), @read(outputs, b, 2), @read(outputs, within, 2))
+        level == if is_keyed { 255 } else { 0 }
+      }
+      :rgb(red, green, blue) =>
+        level == @read(outputs, if c == 0 { red } else if c == 1 { green } else { blue }, c)
+      :channel(:red, a) => level == @read(outputs, a, 0)
+      :channel(:green, a) => level == @read(outputs, a, 1)
+      :channel(:blue, a) => level == @read(outputs, a, 2)
+    }
+  }
 }
 
 pub spec fn is_source(node: Node) -> Bool {
@@ -75,4 +124,19 @@ pub proof fn same_inputs_make_the_same(node: Node, here: Dot, there: Dot, first:
   }
 
   claim first == second
+}
+
+pub proof fn other_outputs_change_nothing(
+  dot: Dot,
+  before: Map<Text, [Id; 3]>,
+  after: Map<Text, [Id; 3]>,
+  module: Module,
+  ids: [Id; 3],
+) {
+  require dot.follows(before, module, ids)
+  require every name: Text {
+    if module.reads_now(:wire(name)) { after.get(name) == before.get(name) }
+  }
+
+  claim dot.follows(after, module, ids)
 }

@@ -161,6 +161,10 @@ pub spec fn Graph.grew_from(self, before: [Signal], id: Int) -> Bool {
   before.is_prefix_of(@signals) and id < @signals.size
 }
 
+pub spec fn Graph.is_per_frame(self, id: Id) -> Bool {
+  id < @signals.size and @signals[id].stage is :frame
+}
+
 pub fn Graph.new() -> Graph { Graph {} }
 
 pub fn Graph.stage(self, id: Id) -> Stage { @signals[id].stage }
@@ -210,7 +214,10 @@ pub fn Graph.delayed(edit self, tap: Size, channel: Channel) -> Id {
 }
 
 pub fn Graph.phase(edit self, phase: Phase) -> Id {
-  require Node.phase(phase).inputs().all(id => id < @signals.size and @stage(id) is :frame)
+  proved require every id: Id {
+    if Node.phase(phase).reads(id) { @is_per_frame(id) }
+  }
+
   claim @grew_from(old @signals, result) and @signals[result].node == :phase(phase)
   claim @signals[result].stage == @signals[result].node.own_stage()
 
