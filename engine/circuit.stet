@@ -4,7 +4,7 @@ import ../patch {
   Age, Channel, Delay, Input, Module, Move, Operation, Oscillator, Patch, Problem, Rate, Setting,
 }
 import ./camera
-import ./dots { Dot }
+import ./dots { Dot, is_gray }
 import ./graph { Dial, Graph, Id, Phase, Signal, join }
 import ./grays
 import ./knobs { Cue }
@@ -67,6 +67,12 @@ pub type Circuit {
   pub readonly knob_starts: List<u8> = [],
   pub readonly cues: List<Cue> = [],
 }
+  // Recording one plane of a color loses nothing.
+  claim every track in @tracks { track.planes == 3 or is_gray(@graph.signals, track.color) }
+  claim every name, output in @outputs { @colored.has(name) or is_gray(@graph.signals, output) }
+  claim every loose in @loose_taps {
+    loose.tap.output.size == 3 or grays.is_gray(@colored, loose.picture)
+  }
 
 // Whether a module's signals follow its inputs at every dot.
 spec fn Circuit.works_out(self, name: Text, module: Module) -> Bool {
@@ -111,6 +117,10 @@ pub fn Circuit.new(patch: Patch) -> Circuit fails Problem {
 
 fn Circuit.add_in_order(edit self, patch: Patch, names: [Text]) fails Problem {
   proved require wiring.is_in_order(patch, names)
+  proved require every name, module in patch.modules {
+    @colored.has(name) or grays.stays_gray(@colored, module)
+  }
+
   claim if succeeds {
     every name, module in patch.modules { @works_out(name, module) }
   }
@@ -187,6 +197,8 @@ pub fn Circuit.rate(self, name: Str) -> Rate? {
 }
 
 fn Circuit.add(edit self, name: Str, module: Module) -> Channels fails Problem {
+  proved require @colored.has(name) or grays.stays_gray(@colored, module)
+  claim if succeeds { @colored.has(name) or is_gray(@graph.signals, result) }
   claim if succeeds and module is :knob(start) {
     @knob_numbers.get(name) is some(number)
       and @knob_starts.get(number) == start
@@ -232,6 +244,10 @@ fn Circuit.add(edit self, name: Str, module: Module) -> Channels fails Problem {
 }
 
 fn Circuit.add_oscillator(edit self, name: Str, oscillator: Oscillator) -> Channels fails Problem {
+  claim if succeeds and grays.is_gray(@colored, oscillator.phase) {
+    is_gray(@graph.signals, result)
+  }
+
   claim @grew_from(old self)
   claim never fails :loop_without_delay(_)
 
@@ -248,12 +264,19 @@ fn Circuit.add_oscillator(edit self, name: Str, oscillator: Oscillator) -> Chann
 }
 
 fn Circuit.add_delay(edit self, name: Str, delay: Delay) -> Channels fails Problem {
+  proved require @colored.has(name) or grays.is_gray(@colored, delay.picture)
+  claim if succeeds { @colored.has(name) or is_gray(@graph.signals, result) }
   claim @grew_from(old self)
   claim never fails :loop_without_delay(_)
 
   number = @loose_taps.size
   planes = if @colored.has(name) { 3 } else { 1 }
-  output = each_channel(c => @graph.delayed(number, Channel.all[c % planes]))
+  output = if planes == 3 {
+    each_channel(c => @graph.delayed(number, Channel.all[c]))
+  } else {
+    [@graph.delayed(number, :red); 3]
+  }
+
   tap = Tap {
     output: copy output[..planes],
     track: 0,
@@ -274,7 +297,16 @@ fn Circuit.connect_taps(edit self) fails Problem {
   claim never fails :loop_without_delay(_)
 
   loose = replace(edit @loose_taps, [])
-  pictures = loose.map(each => @read(each.picture))
+  var pictures = List<Channels>()
+  for number, each in loose {
+    invariant pictures.size == number and @grew_from(old self)
+    invariant every n in 0..number {
+      loose[n].tap.output.size == 3 or is_gray(@graph.signals, pictures[n])
+    }
+
+    pictures.push(@read(each.picture))
+  }
+
   needed = find_needed(@graph.signals, @screen, pictures)
   for number, each in loose {
     if not each.tap.output.any(id => needed.has(id)) { continue }
@@ -284,6 +316,9 @@ fn Circuit.connect_taps(edit self) fails Problem {
 }
 
 fn Circuit.track_for(edit self, color: Channels, tap: Tap) -> Size {
+  proved require tap.output.size == 3 or is_gray(@graph.signals, color)
+  claim identical(@graph, old @graph)
+
   planes = tap.output.size
   number =
     @tracks.find_where(track => track.color == color and track.planes == planes) else @tracks.size
@@ -403,6 +438,7 @@ fn Circuit.brightest(edit self, color: Channels) -> Id {
 }
 
 fn Circuit.read(edit self, input: Input) -> Channels fails Problem {
+  claim if succeeds and grays.is_gray(@colored, input) { is_gray(@graph.signals, result) }
   claim @grew_from(old self)
   claim never fails :loop_without_delay(_)
   claim if succeeds {

@@ -84,6 +84,15 @@ pub spec fn Dot.follows(self, outputs: Map<Text, [Id; 3]>, module: Module, ids: 
   }
 }
 
+// Whether three signals have the same level as each other at every dot.
+pub spec fn is_gray(signals: [Signal], ids: [Id; 3]) -> Bool {
+  every dot: Dot {
+    if dot.obeys(signals) {
+      dot.at(ids[0]) == dot.at(ids[1]) and dot.at(ids[1]) == dot.at(ids[2])
+    }
+  }
+}
+
 pub spec fn is_source(node: Node) -> Bool {
   node is :knob(_) | :ramp(_) | :delayed(_, _) | :phase(_)
 }
