@@ -5,6 +5,7 @@ pub module
 import ./engine/circuit { Circuit }
 import ./engine/grid
 import ./engine/player { Player }
+import ./engine/wiring
 import ./notation
 import ./patch
 
@@ -43,8 +44,15 @@ pub fn Frame.pixel(self, x: Int, y: Int) -> Color {
 
 // A patch that's being played.
 pub type Synth { player: Player }
+  claim @player.has_tapes(false)
 
 pub fn Synth.new(design: Patch, width: Side, height: Side) -> Synth fails Problem {
+  claim if succeeds {
+    every names: List<Text> { not wiring.is_loop(design, names) }
+  }
+
+  claim if fails :loop_without_delay(names) { wiring.is_loop(design, names) }
+
   Synth { player: Player.new(Circuit.new(design), width, height) }
 }
 

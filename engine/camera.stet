@@ -129,7 +129,14 @@ fn least_offset(side: Int, across: Int, down: Int) -> Int {
 // A recorded frame's strips, with a black one above them and two below.
 pub type View { grid: read Grid, strips: List<[u8]> }
 
+pub spec fn View.shows(self, picture: [Strip]) -> Bool {
+  @strips.size == picture.size + 3
+    and every band, strip in picture { @strips[band + 1] == strip[..] }
+}
+
 pub fn View.new(grid: Grid, picture: [Strip], black: [u8]) -> View {
+  claim result.shows(picture)
+
   var all: List<[u8]> = [black]
   for strip in picture { all.push(strip) }
   all.extend([black, black])

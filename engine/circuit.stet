@@ -49,6 +49,14 @@ pub data Track { color: Channels, planes: Planes, length: Age, is_oldest_still: 
 
 pub fn Track.signals(self) -> [Id] { @color[..@planes] }
 
+// Whether it keeps the frame that a delay reads. One that moves can read any tile at any time, so
+// its frame mustn't be the one that's being recorded over.
+pub spec fn Track.serves(self, tap: Tap) -> Bool {
+  @planes == tap.output.size
+    and tap.age <= @length
+    and (tap.age < @length or tap.is_still() or not @is_oldest_still)
+}
+
 // A delay whose picture isn't connected yet, because that may come from a later module.
 type LooseTap { tap: Tap, picture: Input }
 
@@ -67,6 +75,8 @@ pub type Circuit {
   pub readonly knob_starts: List<u8> = [],
   pub readonly cues: List<Cue> = [],
 }
+  claim every tap in @taps { tap.track < @tracks.size and @tracks[tap.track].serves(tap) }
+
   // Recording one plane of a color loses nothing.
   claim every track in @tracks { track.planes == 3 or is_gray(@graph.signals, track.color) }
   claim every name, output in @outputs { @colored.has(name) or is_gray(@graph.signals, output) }
@@ -318,6 +328,7 @@ fn Circuit.connect_taps(edit self) fails Problem {
 fn Circuit.track_for(edit self, color: Channels, tap: Tap) -> Size {
   proved require tap.output.size == 3 or is_gray(@graph.signals, color)
   claim identical(@graph, old @graph)
+  claim result < @tracks.size and @tracks[result].color == color and @tracks[result].serves(tap)
 
   planes = tap.output.size
   number =

@@ -220,6 +220,17 @@ inline fn Scene.replay(self, edit bank: [Row], out: [Size], tap: Size, run: Run)
 
 // A looped tape's oldest tiles are still there, since a plane's echoes come before its recording.
 inline fn Scene.old_strip(self, recording: [Strip], track: Size, age: Int, band: Size) -> [u8] {
+  spec source = @tapes[track]
+  claim if source.is_recording and 1 <= age <= source.length {
+    if age > source.reach() {
+      result == recording[track][..]
+    } else if age <= source.past.size {
+      result == source.past[age - 1][band][..]
+    } else {
+      result == @black
+    }
+  }
+
   tape = @tapes[track]
   if tape.is_looped and age == tape.length { return recording[track] }
   if tape.frame(age) is some(picture) { picture[band][..] } else { @black }

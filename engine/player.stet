@@ -12,7 +12,7 @@ import ./polar { Polar }
 import ./rows
 import ./schedule { Schedule }
 import ./strips { Strip }
-import ./tape { Tape }
+import ./tape { Picture, Tape }
 
 // This is for one frame of all the tracks, counting a thin border around each.
 const max_recorded_pixels = 1 << 31
@@ -36,7 +36,26 @@ pub type Player {
   tunings: List<Tuning>,
 }
 
+// Whether each track has a tape of its own length, which has been given every frame so far.
+pub spec fn Player.has_tapes(self, is_recording: Bool) -> Bool {
+  @tapes.size == @circuit.tracks.size and every number, track in @circuit.tracks {
+    tape = @tapes[number]
+    tape.bands == @grid.bands()
+      and tape.length == track.length
+      and tape.is_looped == track.is_oldest_still
+      and tape.past.size == @knobs.frame
+      and tape.is_recording == is_recording
+  }
+}
+
 pub fn Player.new(take circuit: Circuit, width: Side, height: Side) -> Player fails Problem {
+  claim if succeeds { result.has_tapes(false) and result.knobs.frame == 0 }
+  claim if succeeds {
+    result.knobs.script == old circuit.cues and identical(result.circuit, old circuit)
+  }
+
+  claim succeeds or fails :too_large
+
   colors = Set.of(circuit.tracks.map(track => track.color))
   if colors.size * (width + 2) * (height + 3) >= max_recorded_pixels { fail :too_large }
 
@@ -69,6 +88,13 @@ fn new_row(grid: Grid, stage: Stage) -> List<u8> {
 
 pub fn Player.draw(edit self, edit rgba: [u8]) {
   require rgba.size == 4 * @grid.width * @grid.height
+  proved require @has_tapes(false)
+  claim @has_tapes(false) and @knobs.frame == old @knobs.frame + 1
+
+  // The tapes only get a frame once it's finished, and the knobs only move on after that.
+  claim before Tape.add(_, _) { Player.paint returned _ }
+  claim before Player.work_out(_, _) { Knobs.advance never called }
+  claim Knobs.advance.calls.size == 1
 
   for id in copy @schedule.each_frame { @work_out(id) }
   for id in @schedule.phases { @tunings[id] = @tuning(id) }
@@ -85,6 +111,8 @@ pub fn Player.draw(edit self, edit rgba: [u8]) {
 }
 
 fn Player.paint(self, edit rgba: [u8], edit recording: [Strip]) {
+  proved require @has_tapes(true)
+
   var shots = List<(Camera, View)?>()
   for tap in @circuit.taps { shots.push(@shot(tap)) }
 
@@ -105,6 +133,16 @@ fn Player.paint(self, edit rgba: [u8], edit recording: [Strip]) {
 
 // Returns every track's strips, band by band, so that each core can be given its own.
 fn Player.take_blanks(edit self) -> List<Strip> {
+  proved require @has_tapes(false)
+  claim @has_tapes(true) and every track, tape in @tapes { tape.past == (old @tapes)[track].past }
+  claim result.size == @tapes.size * @grid.bands() and every track, tape in @tapes {
+    if tape.is_looped {
+      every band in 0..tape.bands {
+        result[band * @tapes.size + track] == tape.oldest_strip(band)
+      }
+    }
+  }
+
   tracks = @tapes.size
   var recording = List<Strip>.filled(tracks * @grid.bands(), [])
   for track, edit tape in @tapes {
@@ -115,13 +153,56 @@ fn Player.take_blanks(edit self) -> List<Strip> {
 }
 
 fn Player.add_to_tapes(edit self, edit recording: [Strip]) {
+  proved require @has_tapes(true) and recording.size == @tapes.size * @grid.bands()
+  claim @tapes.size == old @tapes.size and every track, tape in @tapes {
+    before = (old @tapes)[track]
+    tape.bands == before.bands
+      and tape.length == before.length
+      and tape.is_looped == before.is_looped
+      and not tape.is_recording
+      and tape.past.size == before.past.size + 1
+      and tape.past[1..] == before.past
+  }
+
+  claim every track, tape in @tapes {
+    every band in 0..tape.bands {
+      tape.past[0][band] == (old recording)[band * @tapes.size + track]
+    }
+  }
+
   (tracks, bands) = (@tapes.size, @grid.bands())
   for track, edit tape in @tapes {
-    tape.add(List.filled_by(bands, band => recording[band * tracks + track].take()))
+    invariant recording.size == old recording.size
+    invariant every at in 0..recording.size {
+      at % tracks < track or recording[at] == (old recording)[at]
+    }
+
+    invariant every done in 0..track {
+      @tapes[done].past.size > 0 and @tapes[done].bands == bands and every band in 0..bands {
+        @tapes[done].past[0][band] == (old recording)[band * tracks + done]
+      }
+    }
+
+    tape.add(take_picture(edit recording, bands, tracks, track))
   }
 }
 
+fn take_picture(edit recording: [Strip], bands: Size, tracks: Size, track: Size) -> Picture {
+  proved require track < tracks and recording.size == tracks * bands
+  claim result.size == bands
+    and every band in 0..bands { result[band] == (old recording)[band * tracks + track] }
+  claim every at in 0..recording.size {
+    at % tracks == track or recording[at] == (old recording)[at]
+  }
+
+  List.filled_by(bands, band => recording[band * tracks + track].take())
+}
+
 fn Player.shot(self, tap: Tap) -> (Camera, View)? {
+  proved require @has_tapes(true) and @circuit.taps.has(tap)
+  claim (result is not none) == (not tap.is_still() and tap.age <= @knobs.frame)
+  claim if result is some((_, view)) { view.shows(@tapes[tap.track].past[tap.age - 1]) }
+
   if tap.is_still() { return none }
 
   picture = try @tapes[tap.track].frame(tap.age)

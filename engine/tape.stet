@@ -1,16 +1,17 @@
 // The finished frames of one signal, which its delays read. A frame only gets here once it's whole,
 // so there's no way to read the one that's being drawn.
 
+import ../patch { Age }
 import ./strips { Strip }
 
 // A recorded frame, with a strip for each band.
 pub type Picture = List<Strip>
 
 pub type Tape {
-  bands: Size,
+  pub readonly bands: Size,
 
   // How many frames are kept. Their memory is only taken as they're recorded.
-  pub readonly length: Int,
+  pub readonly length: Age,
 
   // Whether a frame is recorded over the oldest one, instead of beside it.
   pub readonly is_looped: Bool,
@@ -18,16 +19,35 @@ pub type Tape {
   // The newest is first.
   frames: Deque<Picture> = Deque(),
   spare: Picture? = none,
+
+  // Every frame that has ever been added, with the newest first, and whether a blank is out.
+  pub readonly past: ProofOnly<List<Picture>> = proof_only([]),
+  pub readonly is_recording: ProofOnly<Bool> = proof_only(false),
+}
+  claim @frames.size == min(@past.size, @reach())
+  claim every n in 0..@frames.size { @frames[n] == @past[n] }
+  claim not @is_looped or @spare is none
+  claim every picture in @past { picture.size == @bands }
+  claim if @spare is some(picture) { picture.size == @bands }
+
+// The age of the oldest frame that can be read.
+pub spec fn Tape.reach(self) -> Int {
+  if @is_looped and @is_recording { @length - 1 } else { @length }
 }
 
-pub fn Tape.new(bands: Size, length: Int, is_looped: Bool) -> Tape {
+pub fn Tape.new(bands: Size, length: Age, is_looped: Bool) -> Tape {
   claim every age: Int { result.frame(age) is none }
+  claim result.past.size == 0 and not result.is_recording
+  claim result.length == length and result.is_looped == is_looped and result.bands == bands
 
   Tape { bands, length, is_looped }
 }
 
 // Returns the frame from `age` frames before the one that's being drawn, if there was one.
 pub fn Tape.frame(self, age: Int) -> [Strip]? {
+  claim (result is not none) == (1 <= age <= min(@past.size, @reach()))
+  claim if result is some(picture) { picture == @past[age - 1] }
+
   if age < 1 { return none }
   try @frames.get(age - 1)
 }
@@ -35,22 +55,36 @@ pub fn Tape.frame(self, age: Int) -> [Strip]? {
 // Returns a frame to record over, which for a full loop is its oldest. A new one's strips are
 // empty, so that the cores can share the work of making them.
 pub fn Tape.take_blank(edit self) -> Picture {
-  claim @length == old @length
+  proved require not @is_recording
+  claim @length == old @length and @is_looped == old @is_looped and @bands == old @bands
+  claim @is_recording and @past == old @past
   claim if not @is_looped { identical(@frames, old @frames) }
   claim every age in 1..@length { @frame(age) == (old self).frame(age) }
-  claim if @is_looped and old @frames.size == @length and @length >= 1 {
-    (old self).frame(@length) == result[..]
+  claim if @is_looped and old @frames.size == @length { (old self).frame(@length) == result[..] }
+  claim result.size == @bands
+  claim if @is_looped {
+    every band, strip in result { strip == @oldest_strip(band) }
   }
 
+  @is_recording = proof_only(true)
   if @is_looped and @frames.size == @length and @frames.pop_back() is some(oldest) { return oldest }
   @spare.take() else List<Strip>.filled(@bands, [])
 }
 
+// A band of the frame that's as old as the tape is long. It's empty if there isn't one yet.
+pub spec fn Tape.oldest_strip(self, band: Int) -> [u8] {
+  picture = @past.get(@length - 1) else return []
+  picture.get(band) else []
+}
+
 pub fn Tape.add(edit self, take finished: Picture) {
-  claim @length == old @length
-  claim if @length >= 1 { @frame(1) == (old finished)[..] }
+  proved require @is_recording and finished.size == @bands
+  claim @length == old @length and @is_looped == old @is_looped and @bands == old @bands
+  claim not @is_recording and @past == [old finished] + old @past
+  claim @frame(1) == (old finished)[..]
   claim every age in 2..@length + 1 { @frame(age) == (old self).frame(age - 1) }
 
+  (@past, @is_recording) = (proof_only([finished] + @past), proof_only(false))
   @frames.push_front(finished)
   if @frames.size > @length { @spare = @frames.pop_back() }
 }
