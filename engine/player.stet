@@ -11,6 +11,7 @@ import ./phases { Tuning }
 import ./polar { Polar }
 import ./rows
 import ./schedule { Schedule }
+import ./slow_work { SlowWork }
 import ./strips { Strip }
 import ./tape { Picture, Tape }
 
@@ -60,6 +61,10 @@ pub fn Player.new(take circuit: Circuit, width: Side, height: Side) -> Player fa
   if colors.size * (width + 2) * (height + 3) >= max_recorded_pixels { fail :too_large }
 
   schedule = Schedule.new(circuit)
+  if SlowWork.check(circuit.graph, schedule) is none {
+    panic("the schedule doesn't play this patch")
+  }
+
   signals = circuit.graph.signals[..]
   grid = Grid.new(width, height)
   polar = Polar.new(grid, schedule.needs_radius, schedule.needs_angle)
