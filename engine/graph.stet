@@ -174,6 +174,13 @@ pub fn Graph.is_gate(self, id: Id) -> Bool { @signals[id].is_gate }
 // Whether it's the same all the way across the screen.
 pub fn Graph.is_steady(self, id: Id) -> Bool { @stage(id) is :frame | :line }
 
+// Returns the per-pixel signal that has this node, if there is one.
+pub fn Graph.find(self, node: Node) -> Id? {
+  claim if result is some(id) { id < @signals.size and @signals[id].node == node }
+
+  @ids.get(Signal { node, stage: :pixel, is_gate: @makes_gate(node) })
+}
+
 // Returns about how many vector instructions a per-pixel signal's own step takes for each tile.
 pub fn Graph.cost(self, id: Id) -> Int {
   match @signals[id].node {

@@ -5,7 +5,7 @@ import cpu/simd512
 import ./bank as banks
 import ./bank { Row, Run, run_length }
 import ./camera { Camera, View }
-import ./circuit { Track }
+import ./circuit { Tap, Track }
 import ./graph { Id }
 import ./grid { Grid }
 import ./lanes { of_u8, of_u64 }
@@ -27,6 +27,7 @@ pub data Scene {
   grid: read Grid,
   polar: read Polar,
   schedule: read Schedule,
+  taps: [Tap],
   tracks: [Track],
   tapes: [Tape],
   black: [u8],
@@ -137,8 +138,9 @@ simd fn Scene.paint_band(
           })
         }
         :replay(out, tap) => @replay(edit bank, out, tap, run)
-        :echo(out, track, plane, age) => {
-          strips.play(edit bank, out, @old_strip(recording, track, age, band), plane, @grid, run)
+        :echo(out, tap, plane) => {
+          strip = @old_strip(recording, @taps[tap].track, @taps[tap].age, band)
+          strips.play(edit bank, out, strip, plane, @grid, run)
         }
         :ramp(out, axis) => {
           @unfold(edit round, run, axis is :radius, axis is :angle)

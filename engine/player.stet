@@ -1,6 +1,7 @@
 // Draws one frame after another. It works out the slow signals, and has the cores paint the rest.
 
 import ../patch { Problem }
+import ./audit
 import ./camera { Aim, Camera, View }
 import ./circuit { Circuit, Tap }
 import ./graph { Dial, Id, Phase, Stage }
@@ -11,7 +12,6 @@ import ./phases { Tuning }
 import ./polar { Polar }
 import ./rows
 import ./schedule { Schedule }
-import ./slow_work { SlowWork }
 import ./strips { Strip }
 import ./tape { Picture, Tape }
 
@@ -61,9 +61,7 @@ pub fn Player.new(take circuit: Circuit, width: Side, height: Side) -> Player fa
   if colors.size * (width + 2) * (height + 3) >= max_recorded_pixels { fail :too_large }
 
   schedule = Schedule.new(circuit)
-  if SlowWork.check(circuit.graph, schedule) is none {
-    panic("the schedule doesn't play this patch")
-  }
+  if not audit.passes(circuit, schedule) { panic("the schedule doesn't play this patch") }
 
   signals = circuit.graph.signals[..]
   grid = Grid.new(width, height)
@@ -125,6 +123,7 @@ fn Player.paint(self, edit rgba: [u8], edit recording: [Strip]) {
     grid: @grid,
     polar: @polar,
     schedule: @schedule,
+    taps: @circuit.taps,
     tracks: @circuit.tracks,
     tapes: @tapes,
     black: @black,

@@ -1,8 +1,9 @@
 // Decides when each signal is worked out, and where a per-pixel one is kept in the meantime.
 
-import ../patch { Age, Axis, Operation, Wave }
+import ../patch { Axis, Operation, Wave }
 import ./bank { Rgb, Source }
 import ./circuit { Circuit }
+import ./covers { Covers }
 import ./curves { lookup_cost }
 import ./cutoffs
 import ./graph { Id }
@@ -13,7 +14,7 @@ import ./warming { Target }
 pub type Step =
   | spread_columns(out: Size, signal: Id)
   | replay(out: List<Size>, tap: Size)
-  | echo(out: Size, track: Size, plane: Size, age: Age)  // a delay that's still
+  | echo(out: Size, tap: Size, plane: Size)  // a delay that's still
   | ramp(out: Size, Axis)
   | phase(out: Size, signal: Id)
   | wave(out: Size, Wave, phase: Source, shift: Source)
@@ -41,6 +42,9 @@ pub data Schedule {
 
   // The work that differs at every dot.
   each_run: List<Step> = [],
+
+  // The signals that may be skipped. Only the audit reads this.
+  covers: Covers = Covers {},
 
   // Every phase signal that's needed, whatever its stage.
   phases: List<Id> = [],
@@ -81,8 +85,10 @@ pub fn Schedule.new(circuit: Circuit) -> Schedule {
   }
 
   planner.schedule.curve_sources = work.curves.lookups.values()
+  found = cutoffs.find(work)
+  planner.schedule.covers = Covers.new(work.order, found)
   var place = 0
-  for stretch in cutoffs.find(work).chunks_by(cutoff => cutoff) {
+  for stretch in found.chunks_by(cutoff => cutoff) {
     planner.add_stretch(work.order[place..place + stretch.size], stretch[0])
     place += stretch.size
   }
@@ -166,7 +172,7 @@ fn rgb(sources: [Source]) -> Rgb { [sources[0], sources[1], sources[2]] }
 fn Planner.delay_step(edit self, id: Id) -> Step? {
   (number, plane) = @jobs.plane_of(id)
   tap = @circuit.taps[number]
-  if tap.is_still() { return :echo(@give_row(id), tap.track, plane, tap.age) }
+  if tap.is_still() { return :echo(@give_row(id), number, plane) }
   if plane > 0 { return none }
 
   out = tap.output.map(signal => @give_row(signal))
