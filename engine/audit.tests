@@ -1,4 +1,5 @@
 import ../notation
+import ../tests/gated_patch { gated_patch }
 
 // It has a still delay that's recorded over, a zoom behind a gate, and a steady signal.
 const text = """
@@ -68,4 +69,13 @@ test "inputs that are swapped are refused" {
     :combine(out, operation, a, b) = steps[at] else panic("it's a subtraction")
     steps[at] = :combine(out, operation, b, a)
   })
+}
+
+test "the gated patches that are compared with the plain version often hide one gate behind another" {
+  nested = List.filled_by(40, seed => {
+    schedule = Schedule.new(Circuit.new(notation.parse(gated_patch(u64(seed)))))
+    schedule.covers.by_signal.values().any(cover => cover.depth > 0)
+  })
+
+  expect nested.count(is_nested => is_nested) >= 10
 }

@@ -1,3 +1,4 @@
+import ./gated_patch { gated_patch }
 import ./random_patch { random_patch, random_turns }
 
 type Width = Int where 1 <= it <= 36
@@ -19,6 +20,10 @@ test "each of several knobs follows its own moves and turns" (seed: u64) {
   }
 
   expect first_difference(text, 1, 1, 18, random_turns(seed, 9)) == none
+}
+
+test "gates that hide each other give the plain version's pixels" (seed: u64) {
+  expect first_difference(gated_patch(seed), 2, 24, 4) == none
 }
 
 test "each wave has the plain version's level at every phase" {

@@ -3,6 +3,7 @@
 
 import vidsynth { Color, Move, Side, Synth }
 import ./compare { first_difference }
+import ./gated_patch { gated_patch }
 import ./random_patch { random_patch, random_turns }
 
 const feedback = """
@@ -28,10 +29,23 @@ fn main() {
     check(random_patch(seed, 18), 19, 18, 40, random_turns(seed, 40))
   }
 
+  for seed in u64(0)..150 {
+    check(gated_patch(seed), if seed < 20 { 136 } else { 8 }, 24, 4)
+  }
+
   for (_, patch) in demo_patches { check(patch.utf8_lossy(), 272, 72, 18) }
 
   check(feedback, 1920, 1080, 2)
   check_largest_screen()
+  check_audits()
+}
+
+// A schedule that fails its audit is a panic. Nothing is drawn here, so many more can be tried.
+fn check_audits() {
+  for seed in u64(0)..5_000 {
+    _ = Synth.new(vidsynth.parse(random_patch(seed)), 1, 1)
+    _ = Synth.new(vidsynth.parse(gated_patch(seed)), 1, 1)
+  }
 }
 
 fn check(text: Str, width: Side, height: Side, frames: Int, turns: [Move] = []) {
