@@ -50,7 +50,7 @@ pub spec fn Source.level(self, bank: [Row], n: Int, k: Int) -> u8 {
   @held(bank, n)[k]
 }
 
-spec fn differs_only_at(bank: [Row], before: [Row], out: Size) -> Bool {
+pub spec fn differs_only_at(bank: [Row], before: [Row], out: Size) -> Bool {
   bank.size == before.size and every row in 0..bank.size { row == out or bank[row] == before[row] }
 }
 

@@ -38,6 +38,16 @@ pub simd fn show(edit rgba: [u8], width: Side, first: Size, count: Count, bank: 
 // Returns two lines in each vector. The tile's upper four lines go in the even bytes and its lower
 // four in the odd ones, since those are paired up by shifts, which run beside the shuffles.
 inline fn interleave(red: Tile, green: Tile, blue: Tile) -> [Vector; 4] {
+  claim every y in 0..8 {
+    every x in 0..8 {
+      (line, at, dot) = (result[y / 2], y % 2 * 32 + 4 * x, 8 * x + y)
+      line[at] == red[dot]
+        and line[at + 1] == green[dot]
+        and line[at + 2] == blue[dot]
+        and line[at + 3] == 255
+    }
+  }
+
   (r, g, b) = (by_lines(red), by_lines(green), by_lines(blue))
   upper_warm = of_u16(k => (u16_at(r, k) & 255) | (u16_at(g, k) <<% 8))
   lower_warm = of_u16(k => (u16_at(r, k) >> 8) | (u16_at(g, k) & 0xff00))

@@ -27,6 +27,11 @@ pub fn black(grid: Grid, planes: Size) -> Strip {
   List.filled(margin + planes * plane_size(grid) + 64, flip)
 }
 
+// Whether dot k of a run's tile n is inside the screen's edges.
+spec fn is_on_screen(grid: Grid, run: Run, n: Int, k: Int) -> Bool {
+  8 * (run.first + n) + k / 8 < grid.width and 8 * run.band + k % 8 < grid.height
+}
+
 pub inline fn record(
   edit strip: [u8],
   plane: Size,
@@ -35,9 +40,27 @@ pub inline fn record(
   bank: [Row],
   source: Source,
 ) {
+  require source.row < bank.size
+  spec start = tile_start(grid, plane, run.first)
+
+  // The other runs and planes are left alone, so their echoes still find the oldest frame.
+  claim every at in 0..strip.size {
+    start <= at < start + 64 * run.count or strip[at] == (old strip)[at]
+  }
+
+  claim every n in 0..run.count {
+    every k in 0..64 {
+      if is_on_screen(grid, run, n, k) {
+        strip[start + 64 * n + k] == source.level(bank, n, k) ^ flip
+      }
+    }
+  }
+
   Run { band, first, count } = run
   edit part = strip[tile_start(grid, plane, first)..][..64 * count]
   for n in 0..count {
+    invariant every at in 0..64 * n { part[at] == source.level(bank, at / 64, at % 64) ^ flip }
+
     tile = source.tile(bank, n)
     for k in 0..64 { part[64 * n + k] = tile[k] ^ flip }
   }
@@ -46,6 +69,12 @@ pub inline fn record(
   lines = min(8, grid.height - 8 * band)
   whole = if lines == 8 { min(count, grid.width / 8 - first) } else { 0 }
   for n in whole..count {
+    invariant every at in 0..64 * count {
+      if is_on_screen(grid, run, at / 64, at % 64) {
+        part[at] == source.level(bank, at / 64, at % 64) ^ flip
+      }
+    }
+
     (right, bottom) = (u8(min(8, grid.width - 8 * (first + n))), u8(lines))
     tile = of_u8(k => part[64 * n + k])
     kept = of_u8(k => if (u8(k / 8) < right) & (u8(k % 8) < bottom) { tile[k] } else { flip })
@@ -55,6 +84,13 @@ pub inline fn record(
 
 // Fills a row with a run of tiles, just as they were recorded.
 pub inline fn play(edit bank: [Row], out: Size, strip: [u8], plane: Size, grid: Grid, run: Run) {
+  claim banks.differs_only_at(bank, old bank, out)
+  claim every n in 0..run.count {
+    every k in 0..64 {
+      bank[out][n][k] == strip[tile_start(grid, plane, run.first) + 64 * n + k] ^ flip
+    }
+  }
+
   part = strip[tile_start(grid, plane, run.first)..][..64 * run.count]
   banks.fill(edit bank, out, run.count, n => of_u8(k => part[64 * n + k] ^ flip))
 }
