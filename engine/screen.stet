@@ -1,13 +1,43 @@
 // Turns tiles into lines of pixels, with four bytes for each: red, green, blue and an alpha of 255.
 
 import cpu/simd512
-import ./bank { Count, Rgb, Row }
+import ./bank { Count, Rgb, Row, run_length }
 import ./grid { Side }
 import ./lanes { Vector, of_u8, of_u16, u16_at }
 import ./tiles { Tile }
 
+// What one byte of a run's line has to be, counting from the run's left edge.
+spec fn byte_of(bank: [Row], color: Rgb, y: Int, at: Int) -> u8 {
+  (n, x, channel) = (at / 32, at % 32 / 4, at % 4)
+  if not (0 <= y < 8 and 0 <= at < 32 * run_length) or channel == 3 { return 255 }
+  if color[channel].row < bank.size { color[channel].level(bank, n, 8 * x + y) } else { 0 }
+}
+
+// Whether a run's first tiles have been written, and some lines of its next, and nothing else has.
+spec fn is_shown(
+  rgba: [u8],
+  before: [u8],
+  stride: Int,
+  first: Int,
+  bank: [Row],
+  color: Rgb,
+  tiles: Int,
+  lines: Int,
+) -> Bool {
+  // A band has up to 8 whole lines.
+  if stride <= 0 or before.size % stride != 0 or before.size > 8 * stride { return true }
+
+  rgba.size == before.size and every at in 0..rgba.size {
+    (y, offset) = (at / stride, at % stride - 32 * first)
+    is_written = 0 <= offset < 32 * (if y < lines { tiles + 1 } else { tiles })
+    rgba[at] == if is_written { byte_of(bank, color, y, offset) } else { before[at] }
+  }
+}
+
 // Writes a run of tiles into a band's lines, from its tile `first`.
 pub simd fn show(edit rgba: [u8], width: Side, first: Size, count: Count, bank: [Row], color: Rgb) {
+  claim is_shown(rgba, old rgba, 4 * width, first, bank, color, count, 0)
+
   simd512.enable()
   [red, green, blue] = color
   stride = 4 * width
@@ -15,8 +45,18 @@ pub simd fn show(edit rgba: [u8], width: Side, first: Size, count: Count, bank: 
   if whole > 0 {
     edit lines = rgba[32 * first..32 * (first + whole) + 7 * stride]
     for n in 0..whole {
+      invariant is_shown(rgba, old rgba, 4 * width, first, bank, color, n, 0)
+
       pixels = interleave(red.tile(bank, n), green.tile(bank, n), blue.tile(bank, n))
+      prove every y in 0..8 {
+        every k in 0..32 {
+          pixels[y / 2][y % 2 * 32 + k] == byte_of(bank, color, y, 32 * n + k)
+        }
+      }
+
       for y in 0..8 {
+        invariant is_shown(rgba, old rgba, 4 * width, first, bank, color, n, y)
+
         for k in 0..32 {
           lines[y * stride + 32 * n + k] = pixels[y / 2][y % 2 * 32 + k]
         }
@@ -26,10 +66,20 @@ pub simd fn show(edit rgba: [u8], width: Side, first: Size, count: Count, bank: 
 
   // These hang over the screen's right or bottom edge.
   for n in whole..count {
+    invariant is_shown(rgba, old rgba, 4 * width, first, bank, color, n, 0)
+
     pixels = interleave(red.tile(bank, n), green.tile(bank, n), blue.tile(bank, n))
     left = 32 * (first + n)
     size = min(32, stride - left)
+    prove every y in 0..8 {
+      every k in 0..32 {
+        pixels[y / 2][y % 2 * 32 + k] == byte_of(bank, color, y, 32 * n + k)
+      }
+    }
+
     for y in 0..rgba.size / stride {
+      invariant is_shown(rgba, old rgba, 4 * width, first, bank, color, n, y)
+
       rgba[y * stride + left..][..size].copy_from(pixels[y / 2][y % 2 * 32..][..size])
     }
   }
