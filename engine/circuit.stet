@@ -275,6 +275,15 @@ fn Circuit.add_oscillator(edit self, name: Str, oscillator: Oscillator) -> Chann
 
 fn Circuit.add_delay(edit self, name: Str, delay: Delay) -> Channels fails Problem {
   proved require @colored.has(name) or grays.is_gray(@colored, delay.picture)
+  claim if succeeds {
+    @loose_taps.last() is some(LooseTap { tap, picture })
+      and @loose_taps == old @loose_taps + [LooseTap { tap, picture }]
+      and picture == delay.picture
+      and tap.age == delay.frames
+      and tap.output.size is 1 | 3
+      and every c in 0..3 { result[c] == tap.output[c % tap.output.size] }
+  }
+
   claim if succeeds { @colored.has(name) or is_gray(@graph.signals, result) }
   claim @grew_from(old self)
   claim never fails :loop_without_delay(_)
@@ -301,8 +310,27 @@ fn Circuit.add_delay(edit self, name: Str, delay: Delay) -> Channels fails Probl
   output
 }
 
+// Whether it's the same delay, and its track records the picture that was plugged into it.
+spec fn Circuit.connects(self, tap: Tap, loose: LooseTap) -> Bool {
+  tap == Tap { ..loose.tap, track: tap.track }
+    and @tracks.get(tap.track) is some(track)
+    and @carries(track.color, loose.picture)
+}
+
+spec fn Circuit.carries(self, color: Channels, input: Input) -> Bool {
+  every dot: Dot {
+    if dot.obeys(@graph.signals) { dot.shows(@outputs, input, color) }
+  }
+}
+
 // Keeps the delays that affect the screen, and gives each a track.
 fn Circuit.connect_taps(edit self) fails Problem {
+  claim if succeeds and old @taps.size == 0 {
+    every tap in @taps {
+      any loose in old @loose_taps { @connects(tap, loose) }
+    }
+  }
+
   claim @grew_from(old self)
   claim never fails :loop_without_delay(_)
 
@@ -310,6 +338,7 @@ fn Circuit.connect_taps(edit self) fails Problem {
   var pictures = List<Channels>()
   for number, each in loose {
     invariant pictures.size == number and @grew_from(old self)
+    invariant every n in 0..number { @carries(pictures[n], loose[n].picture) }
     invariant every n in 0..number {
       loose[n].tap.output.size == 3 or is_gray(@graph.signals, pictures[n])
     }
@@ -319,6 +348,14 @@ fn Circuit.connect_taps(edit self) fails Problem {
 
   needed = find_needed(@graph.signals, @screen, pictures)
   for number, each in loose {
+    invariant @grew_from(old self)
+      and every n in 0..loose.size { @carries(pictures[n], loose[n].picture) }
+    invariant if old @taps.size == 0 {
+      every tap in @taps {
+        any n in 0..number { @connects(tap, loose[n]) }
+      }
+    }
+
     if not each.tap.output.any(id => needed.has(id)) { continue }
 
     @taps.push(Tap { ..each.tap, track: @track_for(pictures[number], each.tap) })
@@ -329,6 +366,7 @@ fn Circuit.track_for(edit self, color: Channels, tap: Tap) -> Size {
   proved require tap.output.size == 3 or is_gray(@graph.signals, color)
   claim identical(@graph, old @graph)
   claim result < @tracks.size and @tracks[result].color == color and @tracks[result].serves(tap)
+  claim every n, track in old @tracks { n < @tracks.size and @tracks[n].color == track.color }
 
   planes = tap.output.size
   number =

@@ -14,6 +14,7 @@ import ./rows
 import ./schedule { Schedule }
 import ./strips { Strip }
 import ./tape { Picture, Tape }
+import ./traces { Trace }
 
 // This is for one frame of all the tracks, counting a thin border around each.
 const max_recorded_pixels = 1 << 31
@@ -36,6 +37,10 @@ pub type Player {
   // speed doesn't make the picture jump.
   tunings: List<Tuning>,
 }
+  // Only a schedule that has passed its audit is ever played.
+  claim every trace: Trace {
+    if trace.is_from(@circuit, @schedule) { trace.is_right(@circuit, @schedule) }
+  }
 
 // Whether each track has a tape of its own length, which has been given every frame so far.
 pub spec fn Player.has_tapes(self, is_recording: Bool) -> Bool {
