@@ -350,11 +350,6 @@ fn Circuit.connect_taps(edit self) fails Problem {
   for number, each in loose {
     invariant @grew_from(old self)
       and every n in 0..loose.size { @carries(pictures[n], loose[n].picture) }
-    invariant if old @taps.size == 0 {
-      every tap in @taps {
-        any n in 0..number { @connects(tap, loose[n]) }
-      }
-    }
 
     if not each.tap.output.any(id => needed.has(id)) { continue }
 

@@ -112,6 +112,7 @@ pub proof fn lifting_changes_nothing(graph: Graph, stage: Stage, here: Dot, ther
     if can_follow(stage, signal.stage) { here.at(id) == there.at(id) }
   }
 
+  // By induction, since a signal's inputs come before it and are no faster than it is.
   prove every id in 0..graph.signals.size {
     if can_follow(stage, graph.signals[id].stage) { here.at(id) == there.at(id) }
   } by {

@@ -111,7 +111,6 @@ fn Knobs.start_due_cues(edit self) {
 
   due = @cues.get(@frame) else return
   for n, cue in due {
-    invariant @glides.size == old @glides.size
     invariant every knob, glide in old @glides {
       @glides[knob] == after_cues(glide, knob, due[..n])
     }

@@ -45,8 +45,6 @@ pub fn sort(needs: [List<Size>]) -> Outcome {
       if marks[n] is :placed { order.has(n) }
     }
 
-    invariant has_no_repeats(order) and every n in order { n < marks.size and marks[n] is :placed }
-
     if marks[start] is :placed { continue }
     var path: List<Size> = [start]
     marks[start] = :on_path

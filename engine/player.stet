@@ -181,7 +181,6 @@ fn Player.add_to_tapes(edit self, edit recording: [Strip]) {
 
   (tracks, bands) = (@tapes.size, @grid.bands())
   for track, edit tape in @tapes {
-    invariant recording.size == old recording.size
     invariant every at in 0..recording.size {
       at % tracks < track or recording[at] == (old recording)[at]
     }

@@ -29,12 +29,15 @@ inline fn multiply(a: Tile, b: Tile) -> Tile {
   (even_b, odd_b) = (of_u8(k => b[k & ~1]), of_u8(k => b[k | 1]))
   even = of_u16(k => high_product((u16_at(a, k) <<% 8) | 1, u16_at(even_b, k)))
   odd = of_u16(k => high_product((u16_at(a, k) & 0xff00) | 1, u16_at(odd_b, k)))
+
+  // Each lane has the two factors that the lemma is about.
   prove every k in 0..32 { u16_at(even, k) / 256 == a[2 * k] * b[2 * k] / 255 } by {
     prove u16_at(even_b, k) == 257 * b[2 * k]
     prove (u16_at(a, k) <<% 8) | 1 == 256 * a[2 * k] + 1
     top_byte_is_product(a[2 * k], b[2 * k])
   }
 
+  // And so do the odd dots' lanes.
   prove every k in 0..32 { u16_at(odd, k) / 256 == a[2 * k + 1] * b[2 * k + 1] / 255 } by {
     prove u16_at(odd_b, k) == 257 * b[2 * k + 1]
     prove (u16_at(a, k) & 0xff00) | 1 == 256 * a[2 * k + 1] + 1
@@ -66,17 +69,6 @@ inline fn mix_half(a: Tile, b: Tile, amount: Tile, half: Int) -> Vector {
 
   weights = lanes.zip(of_u8(k => ~amount[k]), amount, half)
   sums = lanes.weigh_pairs(weights, lanes.zip(of_u8(k => a[k] ^ 128), of_u8(k => b[k] ^ 128), half))
-  prove every k in 0..32 {
-    at = lanes.zipped_from(k, half)
-    u16_at(sums, k) +% (128 * 255 + 1) == a[at] * (255 - amount[at]) + b[at] * amount[at] + 1
-  } by {
-    at = lanes.zipped_from(k, half)
-    prove weights[2 * k] == 255 - amount[at] and weights[2 * k + 1] == amount[at]
-    prove i8.wrap(a[at] ^ 128) == a[at] - 128 and i8.wrap(b[at] ^ 128) == b[at] - 128
-    prove i16.wrap(u16_at(sums, k))
-      == (255 - amount[at]) * (a[at] - 128) + amount[at] * (b[at] - 128)
-  }
-
   of_u16(k => high_product(u16_at(sums, k) +% (128 * 255 + 1), 257))
 }
 

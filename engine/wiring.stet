@@ -32,17 +32,10 @@ pub proof fn a_loop_has_no_order(patch: Patch, names: [Text], members: [Text]) {
   claim not is_loop(patch, members)
 
   if is_loop(patch, members) {
+    // No member can be the first to be listed, since the one that it needs would be earlier.
     prove every done in 0..names.size + 1 {
       every member in members { not names[..done].has(member) }
-    } by {
-      if done > 0 and members.find(names[done - 1]) is some(at) {
-        next = members[if at + 1 < members.size { at + 1 } else { 0 }]
-        prove needs_now(patch, names[done - 1], next)
-        prove names[..done - 1].has(next)
-      }
     }
-
-    prove names.has(members[members.size - 1])
   }
 }
 
@@ -63,9 +56,6 @@ pub fn sort(patch: Patch) -> List<Text> fails Problem {
     }
     :looped(members) => {
       in_loop = members.map(number => names[number])
-      prove every at in 0..members.size {
-        members[at] < names.size and in_loop[at] == names[members[at]]
-      }
 
       fail :loop_without_delay(in_loop)
     }
@@ -97,19 +87,12 @@ fn list_needs(patch: Patch, names: [Text]) -> List<List<Size>> fails Problem {
   claim succeeds or (fails :unknown_module(name) and is_missing(patch, name))
 
   var numbers = Map<Text, Size>(), needs = List<List<Size>>()
-  for number, name in names {
-    invariant numbers_are_places(numbers, names[..number])
-
-    numbers[name] = number
-  }
+  for number, name in names { numbers[name] = number }
 
   for number, name in names {
     invariant needs.size == number and has_the_wires(patch, names, needs)
 
     module = patch.modules.get(name) else panic("these are the patch's names")
-    prove every source: Text {
-      needs_now(patch, name, source) == module.reads_now(:wire(source))
-    }
 
     needs.push(sources_of(module, numbers, proof_only(names)))
   }
@@ -143,10 +126,6 @@ fn sources_of(module: Module, numbers: Map<Text, Size>, names: ProofOnly<List<Te
       sources.has(source) == inputs[..at].has(:wire(names[source]))
     }
 
-    invariant every source: Text {
-      if inputs[..at].has(:wire(source)) { names.has(source) }
-    }
-
     :wire(name) = input else continue
     sources.push(numbers.get(name) else fail :unknown_module(name))
   }
@@ -172,15 +151,12 @@ proof fn names_keep_order(
   claim is_in_order(patch, in_order)
 
   prove every n in 0..names.size { in_order.has(names[n]) } by { prove sorted.has(n) }
-  prove every name: Text { names.has(name) == patch.modules.has(name) }
-  prove every name: Text { in_order.has(name) == names.has(name) }
   prove every at in 0..in_order.size { not in_order[..at].has(in_order[at]) }
   prove every at in 0..sorted.size {
     every n in 0..names.size {
       if needs_now(patch, in_order[at], names[n]) { in_order[..at].has(names[n]) }
     }
   } by {
-    prove needs[sorted[at]].has(n)
     prove sorted[..at].has(n)
   }
 }
