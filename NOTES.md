@@ -24,5 +24,6 @@
 - A wave with a positive speed travels toward the start of its axis. A square starts its cycle at 255, and the other waves at 0.
 - A delay blends the four pixels around each place, so with no zoom, turn or move it's an exact copy.
 - A delay's output counts as per pixel, whatever goes into it.
+- Drawing into my own buffer writes every byte of it, whatever it held.
 - A name starts with an ASCII letter, has only letters, digits and `_`, and can't be a wave's.
 - A patch is refused as too large if one frame of all its different delayed signals would pass 8 GiB, counted at 4 bytes a pixel.

@@ -91,17 +91,39 @@ Without AVX-512, a frame takes two to four times as long. `next_frame` has to cl
 Each different signal that's delayed takes 3 bytes a pixel, or 1 if it's a gray, for as many frames as its own longest delay. It takes one more frame if that delay zooms, turns or moves.
 
 ## What's proved
-- Adding or subtracting two words of eight pixels gives each pixel the answer for its own inputs alone. So an overflow stops at white or black, and never spills into a neighbor. Cutting a tile into those words is only tested.
-- For signals that are worked out once a frame, and for the tables, the same holds of a whole row, and also for multiplying, comparing and mixing, and taking the greater, lesser or difference.
-- Given what each module reads, the search for loops ends, with either a real loop or an order that puts every module after its inputs. Listing what a module reads is only tested.
-- When a finished frame is added to a signal's store, it becomes the one that's 1 frame old, and each of the others that's kept becomes one frame older. Taking a frame to record over leaves all but the oldest alone. It's only tested that the player adds whole frames, asks for the right one, and reads each tile of the oldest before recording over it.
-- A knob's glide starts where the knob was, stays between its ends, never turns back, and arrives after exactly its number of steps. Starting each move on the right frame, and stepping it once a frame, are only tested.
-- The rule that combines two signals' rates gives the slowest rate that can follow both.
+The promise that you get the pixels of working out every module at every dot is proved in the pieces below. Each says where it stops. The whole, from a patch to a frame, is only tested.
+
+**Overflow and arithmetic**
+- Every mixer gives each dot the answer for its own inputs alone, in a word, a row, a tile and a run of tiles. So an overflow stops at white or black, and never spills into a neighbor. The same goes for keys, tables, and turning a phase into a wave. The sine's own levels are only tested.
+- Showing a run of tiles writes all four bytes of each of its pixels, whatever the buffer held, and no others. Recording a run, and playing it back through a still delay, keep each dot in its place. That the runs cover the screen, and that the edges of a recording stay black, are only tested.
+- A zoom blends each dot from its own four pixels and its own place, across and then down. Finding that place and fetching those pixels are only tested.
+
+**The shortcuts**
+- Sharing and simplifying signals changes no level: each mixer, key, `rgb`, channel and plain wire has the levels in the table above, given its inputs. Working out the ramps and the oscillators, and applying their settings and a delay's, are only tested.
+- A signal that's treated as only ever 0 or 255 is.
+- A signal that's worked out once a frame, a line or a column is the same at every dot that shares it, provided that the knobs, ramps and phases only change along their own axes. A mixer's rate is never faster than its inputs need.
+- A color that's recorded in one plane is gray at every dot.
+
+**The schedule, which is checked on every `Synth.new`**
+- The planner that reuses rows, skips what a gate hides, makes tables and orders the steps isn't proved. Each schedule that it makes is audited instead, and one that failed would be a panic. It's only tested that none does.
+- It's proved that a schedule which passes shows and records the same levels as working out every signal, at every dot, whichever skips are taken and whatever was left in the rows. That includes reading each tile of a still delay's oldest frame before it's recorded over.
+- That proof is about a description of what each step does, in engine/traces.stet and engine/slow_work.stet. The loops for the mixers, keys, waves, tables and gates are proved above, but it's only tested that the player and the painter follow the description as a whole.
+
+**Feedback**
+- A signal's store is given one frame for each that's drawn, and only once that's finished. It keeps enough of them for each of its delays, and never records over a frame that a moving delay reads.
+- A delay keeps the age and the picture that it was given. A moving one is handed the finished frame of exactly that age, or none if there isn't one yet. A still one that asks for its age gets that frame, or black. Where that's the frame being recorded over, it starts out as the oldest, and recording a run leaves its other tiles alone.
+- It's only tested that each core is given the right bands, and that no delay which affects the screen is dropped.
+
+**Loops**
+- A patch is refused if it has a loop through any sockets but delays' pictures, settings included. If it's refused for a loop, the modules that are named are such a loop, so one through a delay is never the reason. The search always ends.
+
+**Knobs**
+- Each move starts on its frame and on no other, from wherever its knob is, and moves on the same frame happen in the order that they're listed. The knobs take one step for each frame, after it's drawn.
+- A glide goes steadily, stays between its ends, never turns back, and arrives after exactly its number of steps. Copying a knob's level into its signal is only tested.
 
 ## What's only tested
-- That the optimized patch gives exactly the pixels of tests/plain.stet, which works out every module at every dot. They're compared on random patches and sizes, and again in the optimized build, with its vectors and threads. This covers ramps, waves, keys, zooms and their blending, feedback, tables and skipped work.
-- That the mixers give the right levels on tiles. They're tried on every pair of levels, and `mix` on every three.
+- That the optimized patch gives exactly the pixels of tests/plain.stet, which works out every module at every dot. They're compared on random patches and sizes, and again in the optimized build, with its vectors and threads. The patches have three knobs, turns by hand, delays of up to 17 frames, and gates that hide each other. Two frames in three are drawn into a buffer that starts with every bit wrong.
 - That mirroring a quarter of the screen's angles gives the rest. It's tried on every dot that a screen can have.
 - That slow signals stay out of the inner loop, and the reading of patches from text.
 
-Indexes and sums that aren't proved are checked at run time. Passing a buffer of the wrong size, or a pixel that's off the frame, panics.
+Indexes and sums that aren't proved are checked at run time, and the proofs are about calls that don't panic. Passing a buffer of the wrong size, or a pixel that's off the frame, panics.
