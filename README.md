@@ -94,7 +94,7 @@ Each different signal that's delayed takes 3 bytes a pixel, or 1 if it's a gray,
 The promise that you get the pixels of working out every module at every dot is proved in the pieces below. Each says where it stops. The whole, from a patch to a frame, is only tested.
 
 **Overflow and arithmetic**
-- Every mixer gives each dot the answer for its own inputs alone, in a word, a row, a tile and a run of tiles. So an overflow stops at white or black, and never spills into a neighbor. The same goes for keys, tables, and turning a phase into a wave. The sine's own levels are only tested.
+- Every mixer gives each dot the answer for its own inputs alone, both in a slow signal's row and in a run of tiles. So an overflow stops at white or black, and never spills into a neighbor. The same goes for keys, tables, and turning a phase into a wave. The sine's own levels are only tested.
 - Showing a run of tiles writes all four bytes of each of its pixels, whatever the buffer held, and no others. Recording a run, and playing it back through a still delay, keep each dot in its place. That the runs cover the screen, and that the edges of a recording stay black, are only tested.
 - A zoom blends each dot from its own four pixels and its own place, across and then down. Finding that place and fetching those pixels are only tested.
 
@@ -111,8 +111,8 @@ The promise that you get the pixels of working out every module at every dot is 
 
 **Feedback**
 - A signal's store is given one frame for each that's drawn, and only once that's finished. It keeps enough of them for each of its delays, and never records over a frame that a moving delay reads.
-- A delay keeps the age and the picture that it was given. A moving one is handed the finished frame of exactly that age, or none if there isn't one yet. A still one that asks for its age gets that frame, or black. Where that's the frame being recorded over, it starts out as the oldest, and recording a run leaves its other tiles alone.
-- It's only tested that each core is given the right bands, and that no delay which affects the screen is dropped.
+- A delay keeps the age and the picture that it was given. A moving one is handed the finished frame of exactly that age, or none if there isn't one yet. Looking up a still one's age finds that frame, or black. Where that's the frame being recorded over, it starts out as the oldest, and recording a run leaves its other tiles alone.
+- It's only tested that the painter looks up each delay's own frame, that each core is given the right bands, and that no delay which affects the screen is dropped.
 
 **Loops**
 - A patch is refused if it has a loop through any sockets but delays' pictures, settings included. If it's refused for a loop, the modules that are named are such a loop, so one through a delay is never the reason. The search always ends.
