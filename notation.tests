@@ -45,6 +45,10 @@ expect complaint("a = saw down=1 down=2") == "line 1: down is given twice"
 expect complaint("a = saw down") == `line 1: expected OPTION=VALUE, but found "down"`
 expect complaint("a = saw down=k") == `line 1: expected a number, but found "k"`
 expect complaint("a = saw down=k:1") == `line 1: expected CONTROL:LOW..HIGH, but found "k:1"`
+
+expect complaint("a = delay a zoom=k:0.5...2")
+  == `line 1: expected CONTROL:LOW..HIGH, but found "k:0.5...2"`
+
 expect complaint("at 5 turn k") == "line 1: expected at FRAME turn KNOB to LEVEL [over FRAMES]"
 expect complaint("at -1 turn k to 0").starts_with("line 1: expected a number of frames")
 
