@@ -55,6 +55,22 @@ expect complaint("at -1 turn k to 0").starts_with("line 1: expected a number of 
 expect complaint("a = delay a frames=0")
   == `line 1: expected a delay of 1 frame or more, but found "0"`
 
+type Quarters = Int where -12 <= it <= 12
+
+test "a sweep is read as it was meant, or refused if its ends aren't two dots apart" (
+  first: Quarters,
+  second: Quarters,
+) {
+  (low, high, dots) = (F64(first) / 4.0, F64(second) / 4.0, each(0..6))
+  definition = "saw down=k:{low}{".".repeat(dots)}{high}"
+  if dots == 2 {
+    expect module_of(definition)
+      == :oscillator(Oscillator { wave: :saw, down: :swept(:wire("k"), low, high) })
+  } else {
+    expect module_of(definition) fails BadLine { .. }
+  }
+}
+
 test "any text is read or refused, without a panic" (text: Text) {
   _ = complaint(text)
   _ = complaint("a = {text}")
