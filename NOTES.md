@@ -25,5 +25,6 @@
 - A delay blends the four pixels around each place, so with no zoom, turn or move it's an exact copy.
 - A delay's output counts as per pixel, whatever goes into it.
 - Drawing into my own buffer writes every byte of it, whatever it held.
+- A sweep's ends are exactly two dots apart, so `k:0...5` is refused. Write `k:0..0.5` or `k:0..5`.
 - A name starts with an ASCII letter, has only letters, digits and `_`, and can't be a wave's.
 - A patch is refused as too large if one frame of all its different delayed signals would pass 8 GiB, counted at 4 bytes a pixel.

@@ -144,9 +144,13 @@ fn parse_options(words: [Str]) -> Map<Text, Text> {
 fn parse_setting(word: Str) -> Setting {
   (first, rest) = word.cut(':')
   ends = rest else return :fixed(parse_number(first))
-  (low, high) = ends.cut_text("..")
-  high_end = high else fail expected("CONTROL:LOW..HIGH", word)
-  :swept(parse_input(first), parse_number(low), parse_number(high_end))
+
+  // A number may begin with its point, so a third dot would turn 1...2 into 1..0.2.
+  if ends.cut_text("..") is (low, some(high)) and not high.starts_with(".") {
+    return :swept(parse_input(first), parse_number(low), parse_number(high))
+  }
+
+  fail expected("CONTROL:LOW..HIGH", word)
 }
 
 fn parse_number(word: Str) -> F64 { word.to_float() else fail expected("a number", word) }
