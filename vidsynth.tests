@@ -149,6 +149,16 @@ test "a delay that can't be played is refused" {
   expect synth_of(text, 16_384, 16_384) fails :too_large
 }
 
+// A patch in which that many different signals are delayed.
+fn chain_of_delays(count: Size) -> Text {
+  var text = "d0 = 1\nscreen = d{count}\n"
+  for n in 0..count { text.add("d{n + 1} = delay d{n}\n") }
+  text
+}
+
+// A frame of these is 7.97 GiB.
+expect synth_of(chain_of_delays(1_032), 1_920, 1_080) succeeds
+
 test "drawing into a buffer leaves nothing of what it held" {
   (width, height) = each((1, 1), (8, 8), (13, 11), (131, 17))
   text = each(
