@@ -159,6 +159,18 @@ fn chain_of_delays(count: Size) -> Text {
 // A frame of these is 7.97 GiB.
 expect synth_of(chain_of_delays(1_032), 1_920, 1_080) succeeds
 
+type ManyDelays = Int where 17 <= it <= 60
+type WideSide = Int where 8_192 <= it <= 16_384
+
+test "a patch is too large only once a frame of its delayed signals passes 8 GiB" (
+  count: ManyDelays,
+  width: WideSide,
+) {
+  tallest = (8 << 30) / (4 * count * width)
+  expect synth_of(chain_of_delays(count), width, tallest) succeeds
+  expect synth_of(chain_of_delays(count), width, tallest + 1) fails :too_large
+}
+
 test "drawing into a buffer leaves nothing of what it held" {
   (width, height) = each((1, 1), (8, 8), (13, 11), (131, 17))
   text = each(

@@ -62,6 +62,9 @@ pub fn Player.new(take circuit: Circuit, width: Side, height: Side) -> Player fa
 
   claim succeeds or fails :too_large
 
+  // A patch is never refused if a frame of all its tracks would fit in 8 GiB.
+  claim if fails { 4 * old circuit.tracks.size * width * height > 8 << 30 }
+
   colors = Set.of(circuit.tracks.map(track => track.color))
   if colors.size * (width + 2) * (height + 3) >= max_recorded_pixels { fail :too_large }
 
