@@ -143,10 +143,6 @@ test "a delay that can't be played is refused" {
   expect synth_of(
     "screen = delay 0 zoom={each("0", "-1", "257", "0:1..0")}"
   ) fails :setting_out_of_range("screen", _, _)
-
-  var text = "d0 = 1\nscreen = d8\n"
-  for n in 0..8 { text.add("d{n + 1} = delay d{n}\n") }
-  expect synth_of(text, 16_384, 16_384) fails :too_large
 }
 
 // A patch in which that many different signals are delayed.
@@ -158,6 +154,10 @@ fn chain_of_delays(count: Size) -> Text {
 
 // A frame of these is 7.97 GiB.
 expect synth_of(chain_of_delays(1_032), 1_920, 1_080) succeeds
+
+// And these are exactly 8 GiB, and 9.
+expect synth_of(chain_of_delays(8), 16_384, 16_384) succeeds
+expect synth_of(chain_of_delays(9), 16_384, 16_384) fails :too_large
 
 type ManyDelays = Int where 17 <= it <= 60
 type WideSide = Int where 8_192 <= it <= 16_384

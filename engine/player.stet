@@ -16,7 +16,7 @@ import ./strips { Strip }
 import ./tape { Picture, Tape }
 import ./traces { Trace }
 
-// This is for one frame of all the tracks, counting a thin border around each.
+// This is for one frame of all the tracks. At 4 bytes a pixel, it's 8 GiB.
 const max_recorded_pixels = 1 << 31
 
 pub type Player {
@@ -66,7 +66,7 @@ pub fn Player.new(take circuit: Circuit, width: Side, height: Side) -> Player fa
   claim if fails { 4 * old circuit.tracks.size * width * height > 8 << 30 }
 
   colors = Set.of(circuit.tracks.map(track => track.color))
-  if colors.size * (width + 2) * (height + 3) >= max_recorded_pixels { fail :too_large }
+  if colors.size * width * height > max_recorded_pixels { fail :too_large }
 
   schedule = Schedule.new(circuit)
   if not audit.passes(circuit, schedule) { panic("the schedule doesn't play this patch") }
