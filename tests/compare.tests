@@ -1,5 +1,5 @@
 import ./gated_patch { gated_patch }
-import ./random_patch { random_patch, random_turns }
+import ./random_patch { random_lens, random_patch, random_turns }
 
 type Width = Int where 1 <= it <= 36
 type Height = Int where 1 <= it <= 20
@@ -24,6 +24,10 @@ test "each of several knobs follows its own moves and turns" (seed: u64) {
 
 test "gates that hide each other give the plain version's pixels" (seed: u64) {
   expect first_difference(gated_patch(seed), 2, 24, 4) == none
+}
+
+test "any zoom gives the plain version's pixels" (seed: u64, width: Width, height: Height) {
+  expect first_difference(random_lens(seed), width, height, 2) == none
 }
 
 test "each wave has the plain version's level at every phase" {

@@ -4,7 +4,7 @@
 import vidsynth { Color, Move, Side, Synth }
 import ./compare { first_difference }
 import ./gated_patch { gated_patch }
-import ./random_patch { random_patch, random_turns }
+import ./random_patch { random_lens, random_patch, random_turns }
 
 const feedback = """
   seed = sine rings=9 arms=3 phase=#0055aa
@@ -31,6 +31,12 @@ fn main() {
 
   for seed in u64(0)..150 {
     check(gated_patch(seed), if seed < 20 { 136 } else { 8 }, 24, 4)
+  }
+
+  for seed in u64(0)..150 { check(random_lens(seed), 141, 43, 2) }
+  for seed in u64(150)..170 {
+    check(random_lens(seed), 16_383, 3, 2)
+    check(random_lens(seed), 3, 16_383, 2)
   }
 
   for (_, patch) in demo_patches { check(patch.utf8_lossy(), 272, 72, 18) }

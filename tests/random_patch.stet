@@ -40,6 +40,19 @@ pub fn random_patch(seed: u64, frames: Int = 4) -> Text {
   lines.join("\n")
 }
 
+// Shows a busy picture through a delay whose zoom can be anywhere in its range. Half of the turns
+// are square to the screen, since a long thin one would otherwise be nearly all black.
+pub fn random_lens(seed: u64) -> Text {
+  var maker = Maker { rng: random.new(seed), frames: 2 }
+  ink = one_of(edit maker.rng, ["0", "#0055aa"])
+  zoom = F64(2).pow(maker.number(8.0))
+  turn = if maker.rng.below(2) == 0 { 180.0 * F64(maker.rng.below(2)) } else { maker.number(400.0) }
+  """
+    ink = saw across={maker.number(3_000.0)} down={maker.number(3_000.0)} phase={ink}
+    screen = delay ink zoom={zoom} turn={turn} right={maker.number(0.6)} down={maker.number(0.6)}
+    """
+}
+
 // Returns turns of a random patch's knobs, to be made by hand.
 pub fn random_turns(seed: u64, frames: Int) -> List<Move> {
   var maker = Maker { rng: random.new(~seed), frames }
