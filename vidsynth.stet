@@ -76,6 +76,8 @@ pub fn Synth.turn(edit self, name: Str, to: u8, over: u32 = 0) fails Problem {
 }
 
 pub fn Synth.next_frame(edit self) -> Frame {
+  claim @player.knobs.frame == old @player.knobs.frame + 1
+
   var rgba = List.filled(4 * @width() * @height(), u8(0))
   @draw_next_frame(edit rgba)
   Frame { width: @width(), height: @height(), rgba }
@@ -84,6 +86,7 @@ pub fn Synth.next_frame(edit self) -> Frame {
 // Like `next_frame`, but draws into your own buffer, which is laid out as a Frame's `rgba` is.
 pub fn Synth.draw_next_frame(edit self, edit rgba: [u8]) {
   require rgba.size == 4 * @width() * @height()
+  claim @player.knobs.frame == old @player.knobs.frame + 1
 
   @player.draw(edit rgba)
 }
