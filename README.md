@@ -91,7 +91,7 @@ Without AVX-512, a frame takes two to four times as long. `next_frame` has to cl
 Each different signal that's delayed takes 3 bytes a pixel, or 1 if it's a gray, for as many frames as its own longest delay. It takes one more frame if that delay zooms, turns or moves.
 
 ## What's proved
-The promise that you get the pixels of working out every module at every dot is proved in the pieces below. Each says where it stops. The whole, from a patch to a frame, is only tested.
+The promise that you get the pixels of working out every module at every dot is proved in the pieces below. Each says where it stops. The whole, from a patch to a frame, is only tested, and so is that a patch with nothing wrong in it is accepted.
 
 **Overflow and arithmetic**
 - Every mixer gives each dot the answer for its own inputs alone, both in a slow signal's row and in a run of tiles. So an overflow stops at white or black, and never spills into a neighbor. The same goes for keys, tables, and turning a phase into a wave. The sine's own levels are only tested.
@@ -101,7 +101,7 @@ The promise that you get the pixels of working out every module at every dot is 
 **The shortcuts**
 - Sharing and simplifying signals changes no level: each mixer, key, `rgb`, channel and plain wire has the levels in the table above, given its inputs. Working out the ramps and the oscillators, and applying their settings and a delay's, are only tested.
 - A signal that's treated as only ever 0 or 255 is.
-- A signal that's worked out once a frame, a line or a column is the same at every dot that shares it, provided that the knobs, ramps and phases only change along their own axes. A mixer's rate is never faster than its inputs need.
+- A signal that's worked out once a frame, a line or a column is the same at every dot that shares it, provided that the knobs, ramps and phases only change along their own axes. A mixer's signal is never in a faster class than its fastest input, though that input may make no difference, as in `multiply x 0`. What `rate` reports is only tested.
 - A color that's recorded in one plane is gray at every dot.
 
 **The schedule, which is checked on every `Synth.new`**
@@ -111,18 +111,22 @@ The promise that you get the pixels of working out every module at every dot is 
 
 **Feedback**
 - A signal's store is given one frame for each that's drawn, and only once that's finished. It keeps enough of them for each of its delays, and never records over a frame that a moving delay reads.
-- A delay keeps the age and the picture that it was given. A moving one is handed the finished frame of exactly that age, or none if there isn't one yet. Looking up a still one's age finds that frame, or black. Where that's the frame being recorded over, it starts out as the oldest, and recording a run leaves its other tiles alone.
-- It's only tested that the painter looks up each delay's own frame, that each core is given the right bands, and that no delay which affects the screen is dropped.
+- A moving delay is handed the finished frame of exactly its age, or none if there isn't one yet. Looking up a still one's age finds that frame, or black. Where that's the frame being recorded over, it starts out as the oldest, and recording a run leaves its other tiles alone.
+- It's only tested that each delay in a patch gets its own age, picture and output, that the painter looks up its own frame, that each core is given the right bands, and that no delay which affects the screen is dropped.
 
 **Loops**
 - A patch is refused if it has a loop through any sockets but delays' pictures, settings included. If it's refused for a loop, the modules that are named are such a loop, so one through a delay is never the reason. The search always ends.
 
 **Knobs**
-- Each move starts on its frame and on no other, from wherever its knob is, and moves on the same frame happen in the order that they're listed. The knobs take one step for each frame, after it's drawn.
-- A glide goes steadily, stays between its ends, never turns back, and arrives after exactly its number of steps. Copying a knob's level into its signal is only tested.
+- Each move starts on its frame and on no other, from wherever its knob is, and moves on the same frame happen in the order that they're listed. The knobs take one step for each frame that you ask for, after it's drawn.
+- A glide goes steadily, stays between its ends, never turns back, and arrives after exactly its number of steps.
+- It's only tested that each name has a knob of its own, that `turn` and `knob` reach it, and that its level is copied into its signal.
+
+**Size**
+- A patch isn't refused as too large if one frame of all that it records would fit in 8 GiB, at 4 bytes a pixel. That a larger one is refused is only tested.
 
 ## What's only tested
-- That the optimized patch gives exactly the pixels of tests/plain.stet, which works out every module at every dot. They're compared on random patches and sizes, and again in the optimized build, with its vectors and threads. The patches have three knobs, turns by hand, delays of up to 17 frames, and gates that hide each other. Two frames in three are drawn into a buffer that starts with every bit wrong.
+- That the optimized patch gives exactly the pixels of tests/plain.stet, which works out every module at every dot. They're compared on random patches and sizes, and again in the optimized build, with its vectors and threads. The patches have three knobs, turns by hand, delays of up to 17 frames, zooms from all over their range, and gates that hide each other. Two frames in three are drawn into a buffer that starts with every bit wrong.
 - That mirroring a quarter of the screen's angles gives the rest. It's tried on every dot that a screen can have.
 - That slow signals stay out of the inner loop, and the reading of patches from text.
 
