@@ -1,6 +1,10 @@
 # Notes
 
 ## Open questions
+- Should a still delay of a slow signal be slow too? Every delay counts as per pixel, which falls short of rules 3 and 6. A color that changes once a frame takes 750 MB to delay by 120 frames at 1920×1080. A delayed knob can't sweep a setting, and `d = delay screen` with `screen = saw speed=d:0.1..0.2` is refused, though its loop has a delay. The alternative is a second kind of delay, which records a slow signal's row.
+- Should a long delay be refused for its memory? The size limit counts one frame of each signal, so `frames=100000` is accepted, and at 1920×1080 it grows by 6 MB a frame until the machine runs out. The alternative is to count every frame, against a limit that the caller sets.
+- Should a knob keep the fraction of a level when a move takes over? It doesn't, so a knob at 100 that's sent to 200 over 30 on every frame, as a slider might do, stays at 171 until the turns stop. Keeping it would change the levels of patches whose moves overlap.
+- Are 65,536ths fine enough for a speed? `speed=0.0001` takes 9,363 frames for a cycle, and waves at 0.001 and 0.002 drift half a cycle out of step in ten minutes. Finer speeds would change the pixels of most patches.
 - The spec doesn't say what a patch looks like, or which waves and mixers there are. README.md gives the ones that were chosen.
 - The spec doesn't say what playing speed is. It's taken as 60 frames a second at 1920×1080.
 - Does a vector register count as one of the spec's words? It's taken not to, so adding and subtracting, which are what saturates, are done in 64-bit words. The processor's own saturating bytes would save an estimated 3% on the live set.
