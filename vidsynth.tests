@@ -204,3 +204,38 @@ test "a loop through any socket but a delay's picture is refused" {
   text = "a = {module.replace("_", "b")}\nb = a\nscreen = 0"
   expect synth_of(text) fails :loop_without_delay(["a", "b"])
 }
+
+test "a delayed knob can sweep a setting" {
+  text = "k = knob 200\nlate = delay k frames=2\nscreen = saw speed=late:0..0.25"
+  expect synth_of(text).rate("late") == :frame
+  expect levels_over_time(text, 8) == [0, 0, 0, 50, 100, 150, 200, 250]
+}
+
+test "a loop through a delay can sweep a setting, so long as it's per frame" {
+  text = "d = delay screen\nscreen = saw speed=d:0.125..0.25"
+  expect synth_of(text).rate("d") == :frame and synth_of(text).rate("screen") == :frame
+  expect levels_over_time(text, 8) == [0, 32, 64, 100, 140, 184, 234, 33]
+  expect synth_of("{text} across=1") fails :setting_too_fast("screen")
+}
+
+test "a loop through a still delay is as slow as its other inputs" {
+  text = "k = knob 200\nold = delay screen\nscreen = mix old k 128"
+  expect synth_of(text).rate("old") == :frame and synth_of(text).rate("screen") == :frame
+  expect levels_over_time(text, 6) == [100, 150, 175, 187, 193, 196]
+}
+
+test "each channel of a still delay has its input's rate, and any other delay is per pixel" {
+  synth = synth_of("""
+    k = knob 200
+    y = ramp down
+    lines = delay y
+    zoomed = delay k zoom=0.5
+    r = ramp radius
+    c = rgb k r k
+    d = delay c
+    screen = red d
+    """)
+
+  expect synth.rate("lines") == :line and synth.rate("zoomed") == :pixel
+  expect synth.rate("d") == :pixel and synth.rate("screen") == :frame
+}

@@ -152,3 +152,15 @@ test "each dot has the plain version's radius and angle, down to their lowest bi
 
   expect first_difference(text, each(1, 8, 15, 17, 24, 34), each(1, 8, 9, 16, 24), 1) == none
 }
+
+test "a zoom can follow a knob late" {
+  text = """
+    k = knob 0
+    late = delay k frames=30
+    ink = saw across=3 down=2
+    screen = delay ink zoom=late:0.9..1.1
+    at 0 turn k to 255 over 4
+    """
+
+  expect first_difference(text, 9, 5, 36) == none
+}
