@@ -1,5 +1,6 @@
-import vidsynth { Move, Side, Synth }
+import vidsynth { Channel, Move, Side, Synth }
 import ./plain { Plain }
+import ./plain_rates { PlainRates }
 
 // Plays a patch on the real synthesizer and the plain one, and describes the first pixel at which
 // they differ. Each of `turns` is made by hand, just before its frame.
@@ -43,4 +44,37 @@ fn draw_over(edit synth: Synth, expected: [u8], offset: Size) -> List<u8> {
   var buffer = List.filled(offset, u8(0)) + expected.map(byte => ~byte)
   synth.draw_next_frame(edit buffer[offset..])
   buffer.split_off(offset)
+}
+
+// Whether the plain version has a control for each of a patch's settings that it can follow.
+pub fn is_playable(text: Str) -> Bool {
+  patch = vidsynth.parse(text)
+  rates = PlainRates.new(patch)
+  not patch.modules.any((_, module) => rates.is_too_fast(module))
+}
+
+// Describes the first module or channel whose rate isn't the plain version's, or a refusal that's
+// wrong or missing.
+pub fn first_wrong_rate(text: Str) -> Text? {
+  var patch = vidsynth.parse(text)
+  for name in patch.modules.keys() {
+    for channel in Channel.all {
+      patch.modules["{channel.name}_{name}"] = :channel(channel, :wire(name))
+    }
+  }
+
+  plain = PlainRates.new(patch)
+  synth = Synth.new(patch, 1, 1) catch :setting_too_fast(name) {
+    if plain.is_too_fast(patch.modules[name]) { return none }
+    return "{name} is refused for a per-frame control, in\n{text}"
+  }
+
+  for name, module in patch.modules {
+    if plain.is_too_fast(module) { return "{name}'s control is accepted, in\n{text}" }
+    if synth.rate(name) != plain.rate(name) {
+      return "{name} isn't per {plain.rate(name).name}, in\n{text}"
+    }
+  }
+
+  none
 }

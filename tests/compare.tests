@@ -1,5 +1,6 @@
 import ./gated_patch { gated_patch }
 import ./random_patch { random_lens, random_patch, random_turns }
+import ./slow_patch { slow_patch }
 
 type Width = Int where 1 <= it <= 36
 type Height = Int where 1 <= it <= 20
@@ -164,3 +165,20 @@ test "a zoom can follow a knob late" {
 
   expect first_difference(text, 9, 5, 36) == none
 }
+
+test "every channel has the plain version's rate, and only a faster control is refused" (
+  seed: u64,
+) {
+  expect first_wrong_rate(slow_patch(seed)) == none
+  expect first_wrong_rate(random_patch(seed)) == none
+}
+
+test "delays of slow signals give the plain version's pixels" (seed: u64) {
+  text = slow_patch(seed)
+  if is_playable(text) {
+    expect first_difference(text, 3, 10, 9, random_turns(seed, 9)) == none
+  }
+}
+
+// So the test above isn't empty.
+expect List.filled_by(100, seed => slow_patch(u64(seed))).count(text => is_playable(text)) >= 50
