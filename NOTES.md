@@ -1,7 +1,6 @@
 # Notes
 
 ## Open questions
-- Should a still delay of a slow signal be slow too? Every delay counts as per pixel, which falls short of rules 3 and 6. A color that changes once a frame takes 750 MB to delay by 120 frames at 1920×1080. A delayed knob can't sweep a setting, and `d = delay screen` with `screen = saw speed=d:0.1..0.2` is refused, though its loop has a delay. The alternative is a second kind of delay, which records a slow signal's row.
 - Should a long delay be refused for its memory? The size limit counts one frame of each signal, so `frames=100000` is accepted, and at 1920×1080 it grows by 6 MB a frame until the machine runs out. The alternative is to count every frame, against a limit that the caller sets.
 - Should a knob keep the fraction of a level when a move takes over? It doesn't, so a knob at 100 that's sent to 200 over 30 on every frame, as a slider might do, stays at 171 until the turns stop. Keeping it would change the levels of patches whose moves overlap.
 - Are 65,536ths fine enough for a speed? `speed=0.0001` takes 9,363 frames for a cycle, and waves at 0.001 and 0.002 drift half a cycle out of step in ten minutes. Finer speeds would change the pixels of most patches.
@@ -12,7 +11,7 @@
 
 ## Rules that must always hold
 1. I get exactly the pixels that I'd get if every module were worked out at every dot.
-2. A delay shows me a whole finished frame, exactly as old as I asked, and never the one that's being drawn.
+2. A delay, slow or not, shows me a whole finished frame, exactly as old as I asked, and never the one that's being drawn.
 3. A loop with no delay in it is refused, and a loop through a delay is played.
 4. A pixel that gets too bright or too dark stops at white or black, and its neighbor doesn't change.
 5. A knob moves on the frame that I said, never overshoots, and ends where I sent it.
@@ -27,7 +26,7 @@
 - A change of speed never makes a wave jump. It affects the step to the next frame.
 - A wave with a positive speed travels toward the start of its axis. A square starts its cycle at 255, and the other waves at 0.
 - A delay blends the four pixels around each place, so with no zoom, turn or move it's an exact copy.
-- A delay's output counts as per pixel, whatever goes into it.
+- A delay is still if both ends of its zoom are 1, and both ends of its turn and its moves are 0, to the nearest 65,536th. So `turn=360` isn't still, and nor is a sweep that's parked at 1.
 - Drawing into my own buffer writes every byte of it, whatever it held.
 - A sweep's ends are exactly two dots apart, so `k:0...5` is refused. Write `k:0..0.5` or `k:0..5`.
 - A name starts with an ASCII letter, has only letters, digits and `_`, and can't be a wave's.

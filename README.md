@@ -64,7 +64,8 @@ Each line is `NAME = MODULE` or a move, in any order, and `//` starts a comment.
 | `red A`, `green A`, `blue A` | That channel, as a gray |
 | `delay A` | A as it was `frames=` ago (1 by default), moved by `right=` and `down=` screens, and then magnified by `zoom=` and turned clockwise by `turn=` degrees. It's black beyond its edges, and until there's a frame that old. |
 
-- **Settings.** Every option but `phase` and `frames` takes a number, or a sweep such as `zoom=depth:0.9..1.1`, which goes from the first number to the second as the brightest channel of `depth` goes from 0 to 255. That control has to be a per-frame signal, and nothing that comes from a delay is one. A zoom is from 1/256 to 256, and the others are within ±32,767.
+- **Settings.** Every option but `phase` and `frames` takes a number, or a sweep such as `zoom=depth:0.9..1.1`, which goes from the first number to the second as the brightest channel of `depth` goes from 0 to 255. That control has to be a per-frame signal, which may come from a delay, or close a loop through one. A zoom is from 1/256 to 256, and the others are within ±32,767.
+- **Still delays.** A delay that never zooms, turns or moves is still, and each of its channels has the rate of that channel of A. A loop through still delays is as slow as its other inputs allow. Any other delay is per pixel.
 - **Moves.** `at 30 turn depth to 255 over 60` sets off on frame 30 and arrives on frame 90. Without `over`, it jumps. The first frame is 0.
 - **Loops.** A loop has to pass through a delay's input A. Any other is refused, and its modules are named.
 
@@ -88,7 +89,7 @@ The rest runs on all cores, in tiles of 8×8 dots, each of which is one 64-byte 
 
 Without AVX-512, a frame takes two to four times as long. `next_frame` has to clear a new buffer, which adds about 0.2 ms at 1920×1080. A program that calls `cores.use_huge_pages()` gains up to a tenth at 3840×2160.
 
-Each different signal that's delayed takes 3 bytes a pixel, or 1 if it's a gray, for as many frames as its own longest delay. It takes one more frame if that delay zooms, turns or moves. That memory is taken as the frames are drawn, and a delay that's too long for the machine isn't refused.
+Each different signal that's delayed per pixel takes 3 bytes a pixel, or 1 if it's a gray, for as many frames as its own longest delay. It takes one more frame if that delay zooms, turns or moves. A still delay's slow channel takes just a byte for each frame, or for each line of each frame. That memory is taken as the frames are drawn, and a delay that's too long for the machine isn't refused.
 
 ## What's proved
 The promise that you get the pixels of working out every module at every dot is proved in the pieces below. Each says where it stops. The whole, from a patch to a frame, is only tested, and so is that a patch with nothing wrong in it is accepted.

@@ -80,7 +80,7 @@ pub data Move { knob: Text, at: Size, to: u8, over: u32 = 0 }
 // The modules and the moves can be in any order. The one that's named "screen" is shown.
 pub data Patch { modules: Map<Text, Module>, moves: List<Move> = [] }
 
-// How often a signal can change.
+// How often a signal can change, from the slowest to the fastest.
 pub type Rate = frame | line | pixel
 
 // Why a patch is refused.

@@ -118,6 +118,14 @@ expect levels_over_time("echo = delay screen frames=2\nscreen = add echo 1", 5) 
 expect levels_over_time("a = delay 9\nb = delay a frames=2\nscreen = blue b", 5) == [0, 0, 0, 9, 9]
 expect levels_over_time("screen = delay 9 frames={Int.max_value()}", 2) == [0, 0]
 
+test "a per-pixel delay has the same ages as a slow one" {
+  ink = "x = ramp across\nink = add x 9\n"
+  expect levels_over_time("{ink}echo = delay screen frames=2\nscreen = add echo ink", 5)
+    == [9, 9, 18, 18, 27]
+  expect levels_over_time("{ink}a = delay ink\nscreen = delay a frames=2", 5) == [0, 0, 0, 9, 9]
+  expect levels_over_time("{ink}screen = delay ink frames={Int.max_value()}", 2) == [0, 0]
+}
+
 test "feedback never sees the frame that's being drawn" {
   // Each dot reads one that's drawn before it, so a leak would light them all in the first frame.
   (option, width, height) = each(("right=0.25", 4, 1), ("down=0.25", 1, 4))
@@ -145,9 +153,9 @@ test "a delay that can't be played is refused" {
   ) fails :setting_out_of_range("screen", _, _)
 }
 
-// A patch in which that many different signals are delayed.
+// A patch in which that many different per-pixel signals are delayed.
 fn chain_of_delays(count: Size) -> Text {
-  var text = "d0 = 1\nscreen = d{count}\n"
+  var text = "d0 = ramp across\nscreen = d{count}\n"
   for n in 0..count { text.add("d{n + 1} = delay d{n}\n") }
   text
 }

@@ -8,6 +8,7 @@ import ./dots { Dot, is_gray }
 import ./graph { Dial, Graph, Id, Phase, Signal, join }
 import ./grays
 import ./knobs { Cue }
+import ./rates { DelayRates }
 import ./rows { combined, mixed }
 import ./wiring
 
@@ -57,6 +58,9 @@ pub spec fn Track.serves(self, tap: Tap) -> Bool {
     and (tap.age < @length or tap.is_still() or not @is_oldest_still)
 }
 
+// One channel of a still delay, whose source changes once a frame or once a line.
+pub data SlowTap { source: Id, age: Age }
+
 // A delay whose picture isn't connected yet, because that may come from a later module.
 type LooseTap { tap: Tap, picture: Input }
 
@@ -64,11 +68,16 @@ pub type Circuit {
   pub readonly graph: Graph,
   pub readonly screen: Channels,
 
-  // The delays that affect the screen, and the colors that are recorded for them.
+  // The per-pixel delays that affect the screen, and the colors that are recorded for them.
   pub readonly taps: List<Tap> = [],
   pub readonly tracks: List<Track> = [],
 
+  // The slow ones by their ids, and the number of frames that are kept of each of their sources.
+  pub readonly slow_taps: Map<Id, SlowTap> = Map(),
+  pub readonly slow_tracks: Map<Id, Age> = Map(),
+
   loose_taps: List<LooseTap> = [],
+  delay_rates: DelayRates,
   outputs: Map<Text, Channels>,
   colored: Set<Text>,
   knob_numbers: Map<Text, Size> = Map(),
@@ -76,6 +85,16 @@ pub type Circuit {
   pub readonly cues: List<Cue> = [],
 }
   claim every tap in @taps { tap.track < @tracks.size and @tracks[tap.track].serves(tap) }
+  claim every _, tap in @slow_taps {
+    @slow_tracks.get(tap.source) is some(length) and tap.age <= length
+  }
+
+  // Recording a slow tap's source as a row loses nothing.
+  claim every id, tap in @slow_taps {
+    max(id, tap.source) < @graph.signals.size
+      and @graph.signals[id].stage is :frame | :line
+      and @graph.signals[id].stage == @graph.signals[tap.source].stage
+  }
 
   // Recording one plane of a color loses nothing.
   claim every track in @tracks { track.planes == 3 or is_gray(@graph.signals, track.color) }
@@ -111,17 +130,30 @@ pub fn Circuit.new(patch: Patch) -> Circuit fails Problem {
       and every n, move in patch.moves { result.is_cue_for(result.cues[n], move) }
   }
 
-  colored = grays.find_colored(patch)
-  var circuit = Circuit { graph: Graph.new(), screen: [0; 3], outputs: Map(), colored }
   names = wiring.sort(patch)
   prove every members: List<Text> { not wiring.is_loop(patch, members) } by {
     wiring.a_loop_has_no_order(patch, names, members)
   }
 
+  // A delay's rate is needed before its picture has been added, so it's found from a draft.
+  var draft = Circuit.with_loose_taps(patch, names, Map())
+  pictures = draft.read_pictures()
+  delay_rates = rates.of_delays(draft.graph.signals, pictures)
+
+  var circuit = Circuit.with_loose_taps(patch, names, delay_rates)
+  circuit.connect_taps()
+  circuit
+}
+
+fn Circuit.with_loose_taps(patch: Patch, names: [Text], take delay_rates: DelayRates) -> Circuit
+    fails Problem {
+  proved require wiring.is_in_order(patch, names)
+
+  colored = grays.find_colored(patch)
+  var circuit = Circuit { graph: Graph.new(), screen: [0; 3], delay_rates, outputs: Map(), colored }
   circuit.add_in_order(patch, names)
   circuit.cues = circuit.cues_for(patch.moves)
   circuit.screen = circuit.outputs.get("screen") else fail :no_screen
-  circuit.connect_taps()
   circuit
 }
 
@@ -188,11 +220,12 @@ fn Circuit.cues_for(self, moves: [Move]) -> List<Cue> fails Problem {
   })
 }
 
-// Returns the signals that the screen, the tape and the delays' settings read.
+// Returns the signals that the screen, the recordings and the delays' settings read.
 pub fn Circuit.terminals(self) -> List<Id> {
   var ids = copy @screen[..]
   for track in @tracks { ids.extend(track.signals()) }
   for tap in @taps { ids.extend(tap.controls()) }
+  ids.extend(@slow_tracks.keys())
   ids
 }
 
@@ -288,16 +321,8 @@ fn Circuit.add_delay(edit self, name: Str, delay: Delay) -> Channels fails Probl
   claim @grew_from(old self)
   claim never fails :loop_without_delay(_)
 
-  number = @loose_taps.size
-  planes = if @colored.has(name) { 3 } else { 1 }
-  output = if planes == 3 {
-    each_channel(c => @graph.delayed(number, Channel.all[c]))
-  } else {
-    [@graph.delayed(number, :red); 3]
-  }
-
-  tap = Tap {
-    output: copy output[..planes],
+  var tap = Tap {
+    output: [],
     track: 0,
     age: delay.frames,
     zoom: @dial(name, delay.zoom, zooms),
@@ -306,15 +331,40 @@ fn Circuit.add_delay(edit self, name: Str, delay: Delay) -> Channels fails Probl
     down: @dial(name, delay.down),
   }
 
+  planes = if @colored.has(name) { 3 } else { 1 }
+  output = if planes == 3 {
+    each_channel(c => @add_delayed(Channel.all[c], tap.is_still()))
+  } else {
+    [@add_delayed(:red, tap.is_still()); 3]
+  }
+
+  tap.output = output[..planes]
   @loose_taps.push(LooseTap { tap, picture: delay.picture })
   output
 }
 
-// Whether it's the same delay, and its track records the picture that was plugged into it.
+// Adds a channel of the next delay. A draft has no rates yet, and takes a still one to be per
+// frame.
+fn Circuit.add_delayed(edit self, channel: Channel, is_still: Bool) -> Id {
+  claim @grew_from(old self)
+
+  number = @loose_taps.size
+  rate: Rate = if is_still { @delay_rates.get((number, channel)) else :frame } else { :pixel }
+  @graph.delayed(number, channel, rate)
+}
+
+// Whether it's all of that delay or one plane of it, and its track records what was plugged in.
 spec fn Circuit.connects(self, tap: Tap, loose: LooseTap) -> Bool {
-  tap == Tap { ..loose.tap, track: tap.track }
-    and @tracks.get(tap.track) is some(track)
-    and @carries(track.color, loose.picture)
+  @tracks.get(tap.track) is some(track) and any picture: Channels {
+    @carries(picture, loose.picture) and is_part_of(tap, track.color, loose.tap, picture)
+  }
+}
+
+spec fn is_part_of(part: Tap, recorded: Channels, whole: Tap, picture: Channels) -> Bool {
+  part == Tap { ..whole, output: part.output, track: part.track }
+    and ((part.output == whole.output and recorded == picture) or any c in 0..3 {
+      whole.output.get(c) is some(id) and part.output == [id] and recorded == [picture[c]; 3]
+    })
 }
 
 spec fn Circuit.carries(self, color: Channels, input: Input) -> Bool {
@@ -323,18 +373,19 @@ spec fn Circuit.carries(self, color: Channels, input: Input) -> Bool {
   }
 }
 
-// Keeps the delays that affect the screen, and gives each a track.
-fn Circuit.connect_taps(edit self) fails Problem {
-  claim if succeeds and old @taps.size == 0 {
-    every tap in @taps {
-      any loose in old @loose_taps { @connects(tap, loose) }
+// Returns the color that's plugged into each loose tap.
+fn Circuit.read_pictures(edit self) -> List<Channels> fails Problem {
+  claim if succeeds {
+    result.size == @loose_taps.size and every n, each in @loose_taps {
+      @carries(result[n], each.picture)
+        and (each.tap.output.size == 3 or is_gray(@graph.signals, result[n]))
     }
   }
 
   claim @grew_from(old self)
   claim never fails :loop_without_delay(_)
 
-  loose = replace(edit @loose_taps, [])
+  loose = copy @loose_taps
   var pictures = List<Channels>()
   for number, each in loose {
     invariant pictures.size == number and @grew_from(old self)
@@ -346,15 +397,69 @@ fn Circuit.connect_taps(edit self) fails Problem {
     pictures.push(@read(each.picture))
   }
 
-  needed = find_needed(@graph.signals, @screen, pictures)
-  for number, each in loose {
-    invariant @grew_from(old self)
-      and every n in 0..loose.size { @carries(pictures[n], loose[n].picture) }
+  pictures
+}
 
-    if not each.tap.output.any(id => needed.has(id)) { continue }
-
-    @taps.push(Tap { ..each.tap, track: @track_for(pictures[number], each.tap) })
+// Keeps the delays that affect the screen, and has their pictures recorded.
+fn Circuit.connect_taps(edit self) fails Problem {
+  claim if succeeds and old @taps.size == 0 {
+    every tap in @taps {
+      any loose in old @loose_taps { @connects(tap, loose) }
+    }
   }
+
+  claim @grew_from(old self)
+  claim never fails :loop_without_delay(_)
+
+  pictures = @read_pictures()
+  loose = replace(edit @loose_taps, [])
+  needed = find_needed(@graph.signals, @screen, loose, pictures)
+  var moved = Set<Channels>()
+  for n, each in loose {
+    if not each.tap.is_still() and each.tap.output.any(id => needed.has(id)) {
+      moved.add(pictures[n])
+    }
+  }
+
+  for n, each in loose {
+    @connect(each.tap, pictures[n], moved.has(pictures[n]), needed)
+  }
+}
+
+// A still delay may have some slow channels, and then each of the others is recorded by itself. But
+// if a moving delay has the whole picture recorded anyway, they share that.
+fn Circuit.connect(edit self, tap: Tap, picture: Channels, is_moved: Bool, needed: Set<Id>) {
+  proved require tap.output.size == 3 or is_gray(@graph.signals, picture)
+
+  is_whole = is_moved or not tap.output.any(id => @graph.is_steady(id))
+  for plane, id in tap.output {
+    if not needed.has(id) { continue }
+
+    if @graph.is_steady(id) {
+      @add_slow_tap(id, SlowTap { source: picture[plane], age: tap.age })
+    } else if not is_whole {
+      @add_tap(Tap { ..tap, output: [id] }, [picture[plane]; 3])
+    }
+  }
+
+  if is_whole and tap.output.any(id => needed.has(id) and not @graph.is_steady(id)) {
+    @add_tap(tap, picture)
+  }
+}
+
+fn Circuit.add_slow_tap(edit self, id: Id, tap: SlowTap) {
+  proved require id < @graph.signals.size and @graph.is_steady(id)
+
+  if @graph.stage(id) != @graph.stage(tap.source) { panic("a still delay has its picture's rate") }
+
+  @slow_tracks[tap.source] = max(tap.age, @slow_tracks.get(tap.source) else 1)
+  @slow_taps[id] = tap
+}
+
+fn Circuit.add_tap(edit self, tap: Tap, color: Channels) {
+  proved require tap.output.size == 3 or is_gray(@graph.signals, color)
+
+  @taps.push(Tap { ..tap, track: @track_for(color, tap) })
 }
 
 fn Circuit.track_for(edit self, color: Channels, tap: Tap) -> Size {
@@ -375,8 +480,13 @@ fn Circuit.track_for(edit self, color: Channels, tap: Tap) -> Size {
   number
 }
 
-// Follows the wires back from the screen, and through each delay to its picture.
-fn find_needed(signals: [Signal], screen: Channels, pictures: [Channels]) -> Set<Id> {
+// Follows the wires back from the screen, and through each delay to its picture and its controls.
+fn find_needed(
+  signals: [Signal],
+  screen: Channels,
+  loose: [LooseTap],
+  pictures: [Channels],
+) -> Set<Id> {
   var unseen = Set<Id>(), needed = Set<Id>(), waiting = copy screen[..]
   for id in 0..signals.size { unseen.add(id) }
   while waiting.pop() is some(id) {
@@ -384,7 +494,12 @@ fn find_needed(signals: [Signal], screen: Channels, pictures: [Channels]) -> Set
 
     needed.add(id)
     node = signals[id].node
-    sources = if node is :delayed(tap, _) { copy pictures[tap][..] } else { node.inputs() }
+    sources = if node is :delayed(number, _, _) {
+      loose[number].tap.controls() + pictures[number]
+    } else {
+      node.inputs()
+    }
+
     for source in sources {
       if unseen.swap_remove(source) { waiting.push(source) }
     }

@@ -1,3 +1,4 @@
+import ../notation
 import ../patch { Color }
 
 fn circuit_of(modules: List<(Text, Module)>) -> Circuit {
@@ -38,7 +39,8 @@ test "a loop is refused even if the screen doesn't show it" {
 
 test "a signal is recorded once, and only if a delay of it reaches the screen" {
   circuit = circuit_of([
-    ("screen", :combine(:add, :wire("near"), :wire("far"))),
+    ("x", :ramp(:across)),
+    ("screen", :mix(:wire("near"), :wire("far"), :wire("x"))),
     ("near", :delay(Delay { picture: :wire("screen") })),
     ("far", :delay(Delay { picture: :wire("screen"), frames: 9 })),
     ("unused", :delay(Delay { picture: :wire("near") })),
@@ -50,9 +52,36 @@ test "a signal is recorded once, and only if a delay of it reaches the screen" {
 test "a gray is recorded in one plane, even around a loop" {
   (ink, planes) = each((Input.level(9), 1), (Input.color(Color { red: 9, green: 9, blue: 8 }), 3))
   circuit = circuit_of([
-    ("screen", :combine(:add, :wire("echo"), ink)),
+    ("x", :ramp(:across)),
+    ("screen", :mix(:wire("echo"), ink, :wire("x"))),
     ("echo", :delay(Delay { picture: :wire("screen") })),
   ])
 
   expect circuit.tracks.map(track => Int(track.planes)) == [planes]
+}
+
+test "only a delay's per-pixel channels are recorded as pictures, unless a moving one needs more" {
+  (screen, planes, slow_lengths) = each(
+    ("delay k frames=9", List<Int>(), List<Int>.filled(1, 9)),
+    ("add near far", [], [9, 9]),
+    ("d", [1], [5, 5]),
+    ("red d", [], [5]),
+    ("add d zoomed", [3], [5, 5]),
+  )
+
+  circuit = Circuit.new(notation.parse("""
+    k = knob 9
+    y = ramp down
+    r = ramp radius
+    slow = rgb k y k
+    near = delay slow frames=2
+    far = delay slow frames=9
+    c = rgb k r y
+    d = delay c frames=5
+    zoomed = delay c zoom=2
+    screen = {screen}
+    """))
+
+  expect circuit.tracks.map(track => Int(track.planes)) == planes
+  expect circuit.slow_tracks.values().map(length => Int(length)) == slow_lengths
 }

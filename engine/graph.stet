@@ -62,7 +62,7 @@ pub type Node =
   | level(u8)
   | knob(Size)
   | ramp(Axis)
-  | delayed(tap: Size, Channel)
+  | delayed(tap: Size, Channel, Rate)
   | phase(Phase)
   | wave(Wave, phase: Id, shift: Id)
   | combine(Operation, Id, Id)
@@ -72,7 +72,7 @@ pub type Node =
 
 pub spec fn Node.reads(self, id: Int) -> Bool {
   match self {
-    :level(_) | :knob(_) | :ramp(_) | :delayed(_, _) => false
+    :level(_) | :knob(_) | :ramp(_) | :delayed(_, _, _) => false
     :spread(a) => id == a
     :phase(Phase { across, down, rings, arms, speed }) => {
       id == across.control
@@ -93,7 +93,7 @@ pub fn Node.inputs(self) -> List<Id> {
   claim every id: Id { result.has(id) == @reads(id) }
 
   match self {
-    :level(_) | :knob(_) | :ramp(_) | :delayed(_, _) => []
+    :level(_) | :knob(_) | :ramp(_) | :delayed(_, _, _) => []
     :spread(a) => [a]
     :phase(Phase { across, down, rings, arms, speed }) => {
       [across, down, rings, arms, speed].map(dial => dial.control)
@@ -107,9 +107,9 @@ pub fn Node.inputs(self) -> List<Id> {
 // What a node changes with by itself, apart from its inputs.
 pub spec fn Node.own_stage(self) -> Stage {
   match self {
-    :delayed(_, _) | :ramp(:radius | :angle) => :pixel
+    :delayed(_, _, :pixel) | :ramp(:radius | :angle) => :pixel
     :ramp(:across) => :column
-    :ramp(:down) => :line
+    :delayed(_, _, :line) | :ramp(:down) => :line
     :phase(Phase { across, down, rings, arms, speed: _ }) => {
       if has_cycles(rings) or has_cycles(arms) or (has_cycles(across) and has_cycles(down)) {
         return :pixel
@@ -184,7 +184,7 @@ pub fn Graph.find(self, node: Node) -> Id? {
 // Returns about how many vector instructions a per-pixel signal's own step takes for each tile.
 pub fn Graph.cost(self, id: Id) -> Int {
   match @signals[id].node {
-    :delayed(_, _) => 40
+    :delayed(_, _, _) => 40
     :phase(_) => 16
     :key(_, _, _) => 12
     :mix(_, _, amount) => if @is_gate(amount) { 3 } else { 12 }
@@ -214,10 +214,11 @@ pub fn Graph.ramp(edit self, axis: Axis) -> Id {
   @add(:ramp(axis), stage_along(axis))
 }
 
-pub fn Graph.delayed(edit self, tap: Size, channel: Channel) -> Id {
-  claim @grew_from(old @signals, result) and @signals[result].node == :delayed(tap, channel)
+pub fn Graph.delayed(edit self, tap: Size, channel: Channel, rate: Rate) -> Id {
+  claim @grew_from(old @signals, result) and @signals[result].node == :delayed(tap, channel, rate)
+  claim @signals[result].stage.rate == rate
 
-  @add(:delayed(tap, channel), :pixel)
+  @add(:delayed(tap, channel, rate), stage_of_delay(rate))
 }
 
 pub fn Graph.phase(edit self, phase: Phase) -> Id {
@@ -348,8 +349,15 @@ fn Graph.makes_gate(self, node: Node) -> Bool {
     :wave(shape, _, _) => shape is :square
     :combine(:compare, _, _) | :key(_, _, _) => true
     :combine(_, _, _) | :mix(_, _, _) | :spread(_) => node.inputs().all(id => @is_gate(id))
-    :knob(_) | :ramp(_) | :delayed(_, _) | :phase(_) => false
+    :knob(_) | :ramp(_) | :delayed(_, _, _) | :phase(_) => false
   }
+}
+
+// One that's the same on every line is still recorded as a whole picture.
+table stage_of_delay(rate: Rate) -> Stage {
+  :frame => :frame
+  :line  => :line
+  :pixel => :pixel
 }
 
 table stage_along(axis: Axis) -> Stage {

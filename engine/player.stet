@@ -10,6 +10,7 @@ import ./knobs { Knobs }
 import ./painter { Scene }
 import ./phases { Tuning }
 import ./polar { Polar }
+import ./reel { Reel }
 import ./rows
 import ./schedule { Schedule }
 import ./strips { Strip }
@@ -29,6 +30,9 @@ pub type Player {
   // The recordings of each track, and a strip of black.
   tapes: List<Tape>,
   black: Strip,
+
+  // The recordings of each slow track, by its signal's id.
+  reels: Map<Id, Reel>,
 
   // Each slow signal's levels in this frame, by its id.
   slow_rows: List<List<u8>>,
@@ -82,7 +86,12 @@ pub fn Player.new(take circuit: Circuit, width: Side, height: Side) -> Player fa
   knobs = Knobs.new(circuit.knob_starts, circuit.cues)
   tapes = circuit.tracks.map(track => Tape.new(grid.bands(), track.length, track.is_oldest_still))
   black = strips.black(grid, 3)
-  Player { circuit, grid, polar, knobs, schedule, tapes, black, slow_rows, tunings }
+  var reels = Map<Id, Reel>()
+  for id, length in circuit.slow_tracks {
+    reels[id] = Reel.new(if signals[id].stage is :line { height } else { 1 }, length)
+  }
+
+  Player { circuit, grid, polar, knobs, schedule, tapes, black, reels, slow_rows, tunings }
 }
 
 // A per-pixel signal's row is its curve, with a byte for each level of its source. A per-frame
@@ -113,6 +122,7 @@ pub fn Player.draw(edit self, edit rgba: [u8]) {
   var recording = @take_blanks()
   @paint(edit rgba, edit recording)
   @add_to_tapes(edit recording)
+  for id, edit reel in @reels { reel.add(@slow_rows[id][..reel.row_size]) }
 
   for id in @schedule.phases {
     @tunings[id].start = @tunings[id].start +% (@cycles(@phase(id).speed) <<% 16)
@@ -236,7 +246,8 @@ fn Player.work_out(edit self, id: Id) {
     :knob(number) => out.fill(@knobs.level(number))
     :ramp(axis) =>
       rows.ramp(edit out, if axis is :down { @grid.down[..] } else { @grid.across[..] })
-    :delayed(_, _) | :key(_, _, _) => panic("these are always per pixel")
+    :delayed(_, _, _) => @fill_delayed(edit out, id)
+    :key(_, _, _) => panic("a key's step is always per pixel")
     :phase(_) => @fill_phase(edit out, id)
     :wave(wave, phase, shift) => rows.wave(edit out, wave, @row(phase), @row(shift))
     :combine(operation, a, b) => rows.combine(edit out, operation, @row(a), @row(b))
@@ -245,6 +256,16 @@ fn Player.work_out(edit self, id: Id) {
   }
 
   @slow_rows[id] = out
+}
+
+fn Player.fill_delayed(self, edit out: [u8], id: Id) {
+  tap = @circuit.slow_taps[id]
+  levels = @reels[tap.source].row(tap.age) else return out.fill(0)
+  if @circuit.graph.stage(id) is :line {
+    out[..levels.size].copy_from(levels)
+  } else {
+    out.fill(levels[0])
+  }
 }
 
 fn Player.fill_phase(self, edit out: [u8], id: Id) {

@@ -33,6 +33,18 @@ test "nor do knobs, or oscillators that follow one axis or none" {
   expect schedule.work() == 2
 }
 
+test "nor do still delays of slow signals, even in a loop" {
+  schedule = schedule_of("""
+    y = ramp down
+    pulse = sine speed=0.1 phase=#0055aa
+    late = delay pulse frames=120
+    echo = delay screen
+    screen = mix echo y late
+    """)
+
+  expect schedule.each_run.all(step => step is :show(_) | :warm(:lines(_)))
+}
+
 test "unused and repeated modules cost nothing" {
   schedule = schedule_of("""
     r = ramp radius
@@ -54,11 +66,15 @@ test "a long chain takes turns in one row" {
 }
 
 test "a key of one color is one step, and a mix by it only selects" {
-  schedule =
-    schedule_of("echo = delay screen\nnear = key echo #102030 9\nscreen = mix echo #ff0000 near")
+  schedule = schedule_of("""
+    echo = delay screen zoom=0.9
+    near = key echo #102030 9
+    screen = mix echo #ff0000 near
+    """)
+
   expect schedule.each_run.count(step => step is :key(_, _, _, _)) == 1
   expect schedule.each_run.count(step => step is :select(_, _, _, _)) == 3
-  expect schedule.work() == 7
+  expect schedule.work() == 5
 }
 
 test "a chain from one signal is looked up, however long it is" {

@@ -2,9 +2,10 @@
 // so that the code that ships is compared with the plain version too, and at real sizes.
 
 import vidsynth { Color, Move, Side, Synth }
-import ./compare { first_difference }
+import ./compare { first_difference, first_wrong_rate, is_playable }
 import ./gated_patch { gated_patch }
 import ./random_patch { random_lens, random_patch, random_turns }
+import ./slow_patch { slow_patch }
 
 const feedback = """
   seed = sine rings=9 arms=3 phase=#0055aa
@@ -33,6 +34,11 @@ fn main() {
     check(gated_patch(seed), if seed < 20 { 136 } else { 8 }, 24, 4)
   }
 
+  for seed in u64(0)..400 {
+    text = slow_patch(seed, 9)
+    if is_playable(text) { check(text, 9, 18, 24, random_turns(seed, 24)) }
+  }
+
   for seed in u64(0)..150 { check(random_lens(seed), 141, 43, 2) }
   for seed in u64(150)..170 {
     check(random_lens(seed), 16_383, 3, 2)
@@ -51,6 +57,7 @@ fn check_audits() {
   for seed in u64(0)..5_000 {
     _ = Synth.new(vidsynth.parse(random_patch(seed)), 1, 1)
     _ = Synth.new(vidsynth.parse(gated_patch(seed)), 1, 1)
+    if first_wrong_rate(slow_patch(seed)) is some(description) { panic("{description}") }
   }
 }
 
