@@ -113,6 +113,7 @@ The promise that you get the pixels of working out every module at every dot is 
 **Feedback**
 - A signal's store is given one frame for each that's drawn, and only once that's finished. It keeps enough of them for each of its delays, and never records over a frame that a moving delay reads.
 - A moving delay is handed the finished frame of exactly its age, or none if there isn't one yet. Looking up a still one's age finds that frame, or black. Where that's the frame being recorded over, it starts out as the oldest, and recording a run leaves its other tiles alone.
+- A slow delay's store is given one row for each frame that's finished, and keeps enough of them. The delay shows the row of exactly its age, or black. That it has the same rate as the signal that it records is checked on every `Synth.new`, and that a loop gets the slowest rates it can is only tested.
 - It's only tested that each delay in a patch gets its own age, picture and output, that the painter looks up its own frame, that each core is given the right bands, and that no delay which affects the screen is dropped.
 
 **Loops**
@@ -129,6 +130,7 @@ The promise that you get the pixels of working out every module at every dot is 
 ## What's only tested
 - That the optimized patch gives exactly the pixels of tests/plain.stet, which works out every module at every dot. They're compared on random patches and sizes, and again in the optimized build, with its vectors and threads. The patches have three knobs, turns by hand, delays of up to 17 frames, zooms from all over their range, and gates that hide each other. Two frames in three are drawn into a buffer that starts with every bit wrong.
 - That mirroring a quarter of the screen's angles gives the rest. It's tried on every dot that a screen can have.
+- That each channel has the rate that tests/plain_rates.stet gives it, and that a control is refused just when it's faster than per frame. These patches are thick with still delays, and their pixels are compared too.
 - That slow signals stay out of the inner loop, and the reading of patches from text.
 
 Indexes and sums that aren't proved are checked at run time, and the proofs are about calls that don't panic. Passing a buffer of the wrong size, or a pixel that's off the frame, panics.

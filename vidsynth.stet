@@ -44,7 +44,7 @@ pub fn Frame.pixel(self, x: Int, y: Int) -> Color {
 
 // A patch that's being played.
 pub type Synth { player: Player }
-  claim @player.has_tapes(false)
+  claim @player.has_tapes(false) and @player.has_reels()
 
 pub fn Synth.new(design: Patch, width: Side, height: Side) -> Synth fails Problem {
   claim if succeeds {

@@ -57,7 +57,9 @@ pub fn passes(circuit: Circuit, schedule: Schedule) -> Bool {
     if not audit.take_step(n, step) { return false }
   }
 
-  schedule.each_run.any(step => step is :show(_)) and audit.has_every_plane()
+  schedule.each_run.any(step => step is :show(_))
+    and audit.has_every_plane()
+    and circuit.slow_tracks.all((id, _) => audit.work.slow.has(id))
 }
 
 fn steady_signals(circuit: Circuit, schedule: Schedule, work: SlowWork) -> Map<Size, Id>? {

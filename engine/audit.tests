@@ -71,6 +71,15 @@ test "inputs that are swapped are refused" {
   })
 }
 
+test "a schedule that doesn't work out a slow delay's source is refused" {
+  circuit = Circuit.new(notation.parse("k = knob 9\nscreen = delay k"))
+  var schedule = Schedule.new(circuit)
+  expect passes(circuit, schedule)
+
+  schedule.each_frame.retain(id => not circuit.slow_tracks.has(id))
+  expect not passes(circuit, schedule)
+}
+
 test "the gated patches that are compared with the plain version often hide one gate behind another" {
   nested = List.filled_by(40, seed => {
     schedule = Schedule.new(Circuit.new(notation.parse(gated_patch(u64(seed)))))

@@ -367,6 +367,14 @@ spec fn is_part_of(part: Tap, recorded: Channels, whole: Tap, picture: Channels)
     })
 }
 
+// Whether it has that delay's age, and its source is its own channel of what was plugged in.
+spec fn Circuit.connects_slowly(self, id: Id, tap: SlowTap, loose: LooseTap) -> Bool {
+  tap.age == loose.tap.age and any picture: Channels {
+    @carries(picture, loose.picture)
+      and any c in 0..3 { loose.tap.output.get(c) == id and tap.source == picture[c] }
+  }
+}
+
 spec fn Circuit.carries(self, color: Channels, input: Input) -> Bool {
   every dot: Dot {
     if dot.obeys(@graph.signals) { dot.shows(@outputs, input, color) }
@@ -405,6 +413,12 @@ fn Circuit.connect_taps(edit self) fails Problem {
   claim if succeeds and old @taps.size == 0 {
     every tap in @taps {
       any loose in old @loose_taps { @connects(tap, loose) }
+    }
+  }
+
+  claim if succeeds and old @slow_taps.size == 0 {
+    every id, tap in @slow_taps {
+      any loose in old @loose_taps { @connects_slowly(id, tap, loose) }
     }
   }
 

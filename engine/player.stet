@@ -58,8 +58,18 @@ pub spec fn Player.has_tapes(self, is_recording: Bool) -> Bool {
   }
 }
 
+// The same, for each slow track's reel.
+pub spec fn Player.has_reels(self) -> Bool {
+  every id, length in @circuit.slow_tracks {
+    @reels.get(id) is some(reel) and reel.length == length and reel.past.size == @knobs.frame
+  }
+}
+
 pub fn Player.new(take circuit: Circuit, width: Side, height: Side) -> Player fails Problem {
-  claim if succeeds { result.has_tapes(false) and result.knobs.frame == 0 }
+  claim if succeeds {
+    result.has_tapes(false) and result.has_reels() and result.knobs.frame == 0
+  }
+
   claim if succeeds {
     result.knobs.script == old circuit.cues and identical(result.circuit, old circuit)
   }
@@ -108,11 +118,12 @@ fn new_row(grid: Grid, stage: Stage) -> List<u8> {
 
 pub fn Player.draw(edit self, edit rgba: [u8]) {
   require rgba.size == 4 * @grid.width * @grid.height
-  proved require @has_tapes(false)
-  claim @has_tapes(false) and @knobs.frame == old @knobs.frame + 1
+  proved require @has_tapes(false) and @has_reels()
+  claim @has_tapes(false) and @has_reels() and @knobs.frame == old @knobs.frame + 1
 
-  // The tapes only get a frame once it's finished, and the knobs only move on after that.
+  // The tapes and reels only get a frame once it's finished, and the knobs only move on after that.
   claim before Tape.add(_, _) { Player.paint returned _ }
+  claim before Reel.add(_, _) { Player.paint returned _ }
   claim before Player.work_out(_, _) { Knobs.advance never called }
   claim Knobs.advance.calls.size == 1
 
@@ -122,7 +133,7 @@ pub fn Player.draw(edit self, edit rgba: [u8]) {
   var recording = @take_blanks()
   @paint(edit rgba, edit recording)
   @add_to_tapes(edit recording)
-  for id, edit reel in @reels { reel.add(@slow_rows[id][..reel.row_size]) }
+  @add_to_reels()
 
   for id in @schedule.phases {
     @tunings[id].start = @tunings[id].start +% (@cycles(@phase(id).speed) <<% 16)
@@ -219,6 +230,16 @@ fn take_picture(edit recording: [Strip], bands: Size, tracks: Size, track: Size)
   List.filled_by(bands, band => recording[band * tracks + track].take())
 }
 
+fn Player.add_to_reels(edit self) {
+  claim every id, before in old @reels {
+    @reels.get(id) is some(reel)
+      and reel.length == before.length
+      and reel.past == [copy @slow_rows[id][..before.row_size]] + before.past
+  }
+
+  for id, edit reel in @reels { reel.add(@slow_rows[id][..reel.row_size]) }
+}
+
 fn Player.shot(self, tap: Tap) -> (Camera, View)? {
   proved require @has_tapes(true) and @circuit.taps.has(tap)
   claim (result is not none) == (not tap.is_still() and tap.age <= @knobs.frame)
@@ -259,6 +280,13 @@ fn Player.work_out(edit self, id: Id) {
 }
 
 fn Player.fill_delayed(self, edit out: [u8], id: Id) {
+  spec slow_tap = @circuit.slow_taps[id]
+  claim match @reels[slow_tap.source].past.get(slow_tap.age - 1) {
+    none => every level in out { level == 0 }
+    some(row) if @circuit.graph.stage(id) is :line => row.is_prefix_of(out)
+    some(row) => every level in out { level == row[0] }
+  }
+
   tap = @circuit.slow_taps[id]
   levels = @reels[tap.source].row(tap.age) else return out.fill(0)
   if @circuit.graph.stage(id) is :line {

@@ -29,11 +29,12 @@ pub spec fn Trace.is_from(self, circuit: Circuit, schedule: Schedule) -> Bool {
     }
 }
 
-// What has to come of it: every plane is recorded and the screen is shown, with the levels of
-// working out every signal at this dot.
+// What has to come of it: every plane and slow track is recorded and the screen is shown, with the
+// levels of working out every signal at this dot.
 pub spec fn Trace.is_right(self, circuit: Circuit, schedule: Schedule) -> Bool {
   (every n in 0..schedule.each_run.size { @writes_out_right(circuit, schedule, n) })
     and schedule.each_run.any(step => step is :show(_))
+    and (every id, _ in circuit.slow_tracks { @backdrop.slow.at(id) == @backdrop.dot.at(id) })
     and every number, track in circuit.tracks {
       every plane in 0..track.planes {
         is_recorded(schedule, schedule.each_run.size, number, plane)
