@@ -97,6 +97,34 @@ test "a knob can be turned by hand, and the patch's later moves still happen" {
   expect synth.rate("screen") == :frame
 }
 
+// Returns the levels of a knob that starts at 100, and is turned over 30 before every frame.
+fn slider_over_time(frames: Size, target: fn(Int) -> u8) -> List<u8> {
+  var synth = synth_of("k = knob 100\nscreen = k")
+  List.filled_by(frames, frame => {
+    synth.turn("k", target(frame), over: 30)
+    synth.next_reds()[0]
+  })
+}
+
+test "a knob that's sent to the same place on every frame arrives on time" {
+  levels = slider_over_time(60, _ => 120)
+  expect levels[15] == 110 and levels[29] == 119 and levels[30..].all(level => level == 120)
+  expect slider_over_time(31, _ => 200)[30] == 200
+}
+
+test "a knob follows a slider that jitters" {
+  levels = slider_over_time(91, frame => if frame % 2 == 0 { 121 } else { 119 })
+  expect levels[10] == 105 and levels[30] == 112 and levels[90] == 119
+}
+
+test "a move takes over with its fraction, and only a whole level that's reached is shown" {
+  first = "at 0 turn k to 101 over 4"
+  expect knob_over_time([first, "at 3 turn k to 102 over 5"], 10)
+    == [100, 100, 100, 100, 101, 101, 101, 101, 102, 102]
+  expect knob_over_time([first, "at 3 turn k to 98 over 11"], 16)
+    == List.filled(10, u8(100)) + [99, 99, 99, 99, 98, 98]
+}
+
 test "only a knob can be turned" {
   expect synth_of("screen = 0\nat 0 turn screen to 1") fails :unknown_knob("screen")
 
