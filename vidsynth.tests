@@ -125,6 +125,45 @@ test "a move takes over with its fraction, and only a whole level that's reached
     == List.filled(10, u8(100)) + [99, 99, 99, 99, 98, 98]
 }
 
+// A turn by hand, which is made again on some of the frames that follow.
+type Drag { to: u8, over: Over, repeats: List<Bool> }
+type Over = u32 where it <= 12
+
+test "however often a knob is turned, it only nears where it was last sent, and arrives on time" (
+  start: u8,
+  drags: List<Drag>,
+) {
+  var synth = synth_of("screen = knob {start}"), level = start
+  for Drag { to, over, repeats } in drags {
+    synth.turn("screen", to, over)
+    for frame, is_repeated in repeats {
+      if is_repeated { synth.turn("screen", to, over) }
+
+      next = synth.knob("screen")
+      expect min(level, to) <= next <= max(level, to) and synth.next_reds() == [next]
+      expect frame < over or next == to
+      level = next
+    }
+
+    level = synth.knob("screen")
+  }
+}
+
+test "moves that don't overlap go by whole levels, rounded toward where each began" (
+  start: u8,
+  trips: List<(u8, Over)>,
+) {
+  var synth = synth_of("screen = knob {start}"), from = Int(start)
+  for (to, over) in trips {
+    synth.turn("screen", to, over)
+    for frame in 0..Int(over) {
+      expect synth.next_reds()[0] == from + (to - from) * frame / over
+    }
+
+    from = to
+  }
+}
+
 test "only a knob can be turned" {
   expect synth_of("screen = 0\nat 0 turn screen to 1") fails :unknown_knob("screen")
 

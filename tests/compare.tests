@@ -1,5 +1,5 @@
 import ./gated_patch { gated_patch }
-import ./random_patch { random_lens, random_patch, random_turns }
+import ./random_patch { random_lens, random_patch, random_slides, random_turns }
 import ./slow_patch { slow_patch }
 
 type Width = Int where 1 <= it <= 36
@@ -21,6 +21,15 @@ test "each of several knobs follows its own moves and turns" (seed: u64) {
   }
 
   expect first_difference(text, 1, 1, 18, random_turns(seed, 9)) == none
+}
+
+test "a knob whose moves and turns keep taking over has the plain version's levels" (seed: u64) {
+  var text = "slider = knob 100\nscreen = slider\n"
+  for move in random_slides(~seed, each(0, 30)) {
+    text.add("at {move.at} turn slider to {move.to} over {move.over}\n")
+  }
+
+  expect first_difference(text, 1, 1, 40, random_slides(seed, 30)) == none
 }
 
 test "gates that hide each other give the plain version's pixels" (seed: u64) {

@@ -2,13 +2,18 @@
 // obvious, and must share no code with the real one.
 
 import math { tau }
-import vidsynth { Axis, Color, Delay, Input, Module, Operation, Oscillator, Patch, Setting, Wave }
+import vidsynth {
+  Axis, Color, Delay, Input, Module, Move, Operation, Oscillator, Patch, Setting, Wave,
+}
 
 pub type Plain {
   patch: Patch,
   width: Int,
   height: Int,
   frame: Int = 0,
+
+  // The turns that have been made by hand. Each comes after its frame's moves.
+  turns: List<Move> = [],
 
   // How far each oscillator has run in earlier frames, in 65,536ths of a cycle.
   travel: Map<Text, Int> = Map(),
@@ -19,6 +24,9 @@ pub type Plain {
 
 type Rgb = [Int; 3]
 
+// A knob and its latest move. `place` and `from` are in 65,536ths of a level.
+type Knob { level: Int, place: Int, from: Int, to: Int, began: Int = 0, over: Int = 0 }
+
 // One dot of the frame that's being drawn, and the modules that have been worked out there so far.
 type Dot { x: Int, y: Int, known: Map<Text, Rgb> = Map() }
 
@@ -26,9 +34,8 @@ pub fn Plain.new(take patch: Patch, width: Int, height: Int) -> Plain {
   Plain { patch, width, height }
 }
 
-// A turn by hand is a move on the next frame, after any others.
 pub fn Plain.turn(edit self, knob: Str, to: u8, over: u32) {
-  @patch.moves.push(vidsynth.Move { knob, at: @frame, to, over })
+  @turns.push(Move { knob, at: @frame, to, over })
 }
 
 pub fn Plain.next_rgba(edit self) -> List<u8> {
@@ -137,23 +144,34 @@ fn between(a: Rgb, b: Rgb, place: Int) -> Rgb {
   by_channel(c => (a[c] * (256 - weight) + b[c] * weight + 128) / 256)
 }
 
-// Replays the knob's moves from the first frame.
+// Replays the knob's moves and turns from the first frame.
 fn Plain.knob(self, name: Str, start: Int) -> Int {
-  var from = start, to = start, began = 0, over = 0
+  var knob = Knob { level: start, place: start * 65_536, from: start * 65_536, to: start }
   for frame in 0..=@frame {
+    knob.move_on(frame)
     for move in @patch.moves {
-      if move.knob != name or move.at != frame { continue }
+      if move.knob == name and move.at == frame { knob.set_off(move) }
+    }
 
-      from = partway(from, to, frame - began, over)
-      (to, began, over) = (Int(move.to), frame, Int(move.over))
+    for turn in @turns {
+      is_repeat = frame < knob.began + knob.over and turn.to == knob.to and turn.over == knob.over
+      if turn.knob == name and turn.at == frame and not is_repeat { knob.set_off(turn) }
     }
   }
 
-  partway(from, to, @frame - began, over)
+  knob.level
 }
 
-fn partway(from: Int, to: Int, elapsed: Int, over: Int) -> Int {
-  if elapsed >= over { to } else { from + (to - from) * elapsed / over }
+fn Knob.set_off(edit self, move: Move) {
+  (@from, @to, @began, @over) = (@place, Int(move.to), move.at, Int(move.over))
+  @move_on(move.at)
+}
+
+fn Knob.move_on(edit self, frame: Int) {
+  (end, elapsed) = (@to * 65_536, frame - @began)
+  @place = if elapsed >= @over { end } else { @from + (end - @from) * elapsed / @over }
+  while @place >= (@level + 1) * 65_536 { @level += 1 }
+  while @place <= (@level - 1) * 65_536 { @level -= 1 }
 }
 
 fn Plain.oscillate(self, edit dot: Dot, name: Str, oscillator: Oscillator) -> Rgb {

@@ -59,6 +59,20 @@ pub fn random_turns(seed: u64, frames: Int) -> List<Move> {
   maker.moves()
 }
 
+// Returns a slider's moves, on about half of the frames. They're short and close together, so that
+// fractions of a level matter, and many are repeats.
+pub fn random_slides(seed: u64, frames: Int) -> List<Move> {
+  var rng = random.new(seed), slides = List<Move>()
+  var latest = Move { knob: "slider", at: 0, to: 100 }
+  for at in 0..frames {
+    if rng.below(2) == 0 { latest.to = u8(97 + rng.below(7)) }
+    if rng.below(3) == 0 { latest.over = u32(rng.below(12)) }
+    if rng.below(2) == 0 { slides.push(Move { ..latest, at }) }
+  }
+
+  slides
+}
+
 fn Maker.moves(edit self) -> List<Move> {
   List.filled_by(@rng.below(10), _ => Move {
     knob: one_of(edit @rng, knobs),
