@@ -2,7 +2,6 @@
 
 ## Open questions
 - Should a long delay be refused for its memory? The size limit counts one frame of each signal, so `frames=100000` is accepted, and at 1920×1080 it grows by 6 MB a frame until the machine runs out. The alternative is to count every frame, against a limit that the caller sets.
-- Should a knob keep the fraction of a level when a move takes over? It doesn't, so a knob at 100 that's sent to 200 over 30 on every frame, as a slider might do, stays at 171 until the turns stop. Keeping it would change the levels of patches whose moves overlap.
 - Are 65,536ths fine enough for a speed? `speed=0.0001` takes 9,363 frames for a cycle, and waves at 0.001 and 0.002 drift half a cycle out of step in ten minutes. Finer speeds would change the pixels of most patches.
 - The spec doesn't say what a patch looks like, or which waves and mixers there are. README.md gives the ones that were chosen.
 - The spec doesn't say what playing speed is. It's taken as 60 frames a second at 1920×1080.
@@ -14,14 +13,16 @@
 2. A delay, slow or not, shows me a whole finished frame, exactly as old as I asked, and never the one that's being drawn.
 3. A loop with no delay in it is refused, and a loop through a delay is played.
 4. A pixel that gets too bright or too dark stops at white or black, and its neighbor doesn't change.
-5. A knob moves on the frame that I said, never overshoots, and ends where I sent it.
+5. A knob moves on the frame that I said, and ends where I sent it. However often I turn it, it never steps away from where I last sent it or overshoots, and repeating a turn never delays its arrival.
 6. Work that changes once a frame or once a line isn't done for each pixel, so my patch plays at full speed.
 
 ## Other rules
 - A loop or a missing module is refused even in a part of the patch that the screen doesn't show.
 - A loop through a setting, even a delay's or a wave's speed, has no delay in it, and is refused.
-- A move takes over from wherever its knob is. Moves on the same frame happen in the order they're listed, and a turn by hand comes after them.
-- A gliding knob and a swept setting round toward where they started. Settings are kept in 65,536ths.
+- A move takes over from its knob's place, fraction included. Moves on the same frame happen in the order they're listed, and a turn by hand comes after them.
+- A knob's place is kept in 65,536ths of a level, rounded toward where its move began. Its level, as shown and as read, only changes when that place reaches another whole level.
+- A patch's own move always sets off afresh, even if it's the same as the glide under way. A turn by hand that's the same changes nothing, whichever of the two began that glide.
+- A swept setting rounds toward its first end. Settings are kept in 65,536ths.
 - `multiply` and `mix` round down, so fading feedback reaches black.
 - A change of speed never makes a wave jump. It affects the step to the next frame.
 - A wave with a positive speed travels toward the start of its axis. A square starts its cycle at 255, and the other waves at 0.

@@ -42,7 +42,7 @@ fn main() {
 | `Synth.new(patch, width, height)` | Checks and optimizes a patch, or fails with a `Problem`. A side is 1 to 16,384 pixels. |
 | `next_frame()` | Returns the next `Frame`. Time is counted in frames, so the caller sets the pace. |
 | `draw_next_frame(edit rgba)` | Draws it into your own buffer instead. |
-| `turn(name, to, over)`, `knob(name)` | Moves a knob, starting with the next frame, or reads it. Turn it only when its target changes, since a glide that's restarted on every frame stalls. |
+| `turn(name, to, over)`, `knob(name)` | Moves a knob, starting with the next frame, or reads it. A turn with the same `to` and `over` as the glide under way changes nothing, so a slider can send one on every frame. |
 | `rate(name)` | Says whether a module changes per `:frame`, `:line` or `:pixel`. |
 
 ## Patches
@@ -120,8 +120,9 @@ The promise that you get the pixels of working out every module at every dot is 
 - A patch is refused if it has a loop through any sockets but delays' pictures, settings included. If it's refused for a loop, the modules that are named are such a loop, so one through a delay is never the reason. The search always ends.
 
 **Knobs**
-- Each move starts on its frame and on no other, from wherever its knob is, and moves on the same frame happen in the order that they're listed. The knobs take one step for each frame that you ask for, after it's drawn.
-- A glide goes steadily, stays between its ends, never turns back, and arrives after exactly its number of steps.
+- Each move starts on its frame and on no other, from wherever its knob is, fraction included, and moves on the same frame happen in the order that they're listed. The knobs take one step for each frame that you ask for, after it's drawn.
+- A glide goes steadily, stays between its ends, never turns back, and arrives after exactly its number of steps. Its level changes just when its place reaches another whole level.
+- A turn by hand that repeats the glide under way changes nothing, so it can't delay it. Any other takes over from the knob's place and level.
 - It's only tested that each name has a knob of its own, that `turn` and `knob` reach it, and that its level is copied into its signal.
 
 **Size**

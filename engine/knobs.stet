@@ -1,30 +1,68 @@
 // Where each knob is in the frame that's drawn next.
 
-// A knob's steady trip from one level to another. A knob at rest has finished one.
-type Glide { from: u8, to: u8, frames: u32 = 0, elapsed: u32 = 0 } where elapsed <= frames
+// A knob's place is in 65,536ths of a level.
+const one_level = 65_536
 
-fn Glide.level(self) -> u8 {
-  claim min(@from, @to) <= result <= max(@from, @to)
-  claim if @elapsed == @frames { result == @to } else if @elapsed == 0 { result == @from }
-  claim if @elapsed < @frames {
-    (Int(result) - @from).abs() == (Int(@to) - @from).abs() * @elapsed / @frames
+type Place = Int where 0 <= it <= 255 * one_level
+
+// A knob's steady trip from a place to a level. A knob at rest has finished one. `first_level` is
+// the level that it had as it set off.
+type Glide { from: Place, first_level: u8, to: u8, frames: u32 = 0, elapsed: u32 = 0 }
+  where elapsed <= frames and (from - one_level * first_level).abs() < one_level
+
+fn Glide.at_rest(level: u8) -> Glide {
+  Glide { from: one_level * Int(level), first_level: level, to: level }
+}
+
+fn Glide.place(self) -> Place {
+  spec goal = one_level * @to
+  claim min(@from, goal) <= result <= max(@from, goal)
+  claim if @elapsed == @frames {
+    result == goal
+  } else {
+    (result - @from).abs() == (goal - @from).abs() * @elapsed / @frames
   }
 
-  if @elapsed == @frames { return @to }
-  u8(Int(@from) + (Int(@to) - Int(@from)) * Int(@elapsed) / Int(@frames))
+  end = one_level * Int(@to)
+  if @elapsed == @frames { return end }
+  @from + (end - @from) * Int(@elapsed) / Int(@frames)
+}
+
+// The last whole level that its place has reached.
+fn Glide.level(self) -> u8 {
+  claim min(@first_level, @to) <= result <= max(@first_level, @to)
+  claim if @elapsed == @frames { result == @to } else if @elapsed == 0 { result == @first_level }
+  claim (@place() - one_level * result).abs() < one_level
+  claim if @elapsed < @frames and @from == one_level * @first_level {
+    (Int(result) - @first_level).abs() == (Int(@to) - @first_level).abs() * @elapsed / @frames
+  }
+
+  place = @place()
+  u8(Int(@first_level).clamp(place / one_level, place.ceil_div(one_level)))
 }
 
 fn Glide.advance(edit self) {
-  claim @from == old @from and @to == old @to and @frames == old @frames
+  claim self == Glide { ..old self, elapsed: @elapsed }
   claim @elapsed == min(old @elapsed + 1, @frames)
 
   // It never turns back.
   claim (Int(@to) - @level()).abs() <= (Int(@to) - (old self).level()).abs()
 
+  // Its level only changes when its place reaches another.
+  claim if (@place() - one_level * (old self).level()).abs() < one_level {
+    @level() == (old self).level()
+  }
+
   if @elapsed < @frames { @elapsed += 1 }
 }
 
-fn Glide.set_off(edit self, to: u8, over: u32) { self = Glide { from: @level(), to, frames: over } }
+fn Glide.set_off(edit self, to: u8, over: u32) {
+  self = Glide { from: @place(), first_level: @level(), to, frames: over }
+}
+
+fn Glide.is_under_way(self, to: u8, over: u32) -> Bool {
+  @elapsed < @frames and @to == to and @frames == over
+}
 
 // A timed move of the knob that has this number.
 pub data Cue { knob: Size, at: Size, to: u8, over: u32 }
@@ -34,7 +72,7 @@ spec fn after_cues(glide: Glide, knob: Int, cues: [Cue]) -> Glide {
   cue = cues.last() else return glide
   before = after_cues(glide, knob, cues[..cues.size - 1])
   if cue.knob == knob {
-    Glide { from: before.level(), to: cue.to, frames: cue.over }
+    Glide { from: before.place(), first_level: before.level(), to: cue.to, frames: cue.over }
   } else {
     before
   }
@@ -61,12 +99,11 @@ pub type Knobs {
 pub fn Knobs.new(levels: [u8], cues: [Cue]) -> Knobs {
   claim result.frame == 0 and result.script == cues and result.glides.size == levels.size
   claim every knob, level in levels {
-    result.glides[knob]
-      == after_cues(Glide { from: level, to: level }, knob, cues.filter(cue => cue.at == 0))
+    result.glides[knob] == after_cues(Glide.at_rest(level), knob, cues.filter(cue => cue.at == 0))
   }
 
   var knobs = Knobs {
-    glides: levels.map(level => Glide { from: level, to: level }),
+    glides: levels.map(Glide.at_rest),
     script: proof_only(cues),
     cues: cues.group_by(cue => cue.at),
   }
@@ -81,14 +118,19 @@ pub fn Knobs.level(self, knob: Size) -> u8 {
   @glides[knob].level()
 }
 
-// Starts from wherever the knob is, even if that's partway through another move.
+// Starts from wherever the knob is, even if that's partway through another move. A slider sends the
+// same turn again and again, so one that's already under way is left to finish.
 pub fn Knobs.turn(edit self, knob: Size, to: u8, over: u32) {
-  claim @glides[knob].level() == if over == 0 { to } else { (old @glides)[knob].level() }
-  claim @glides[knob].to == to and @glides[knob].frames == over and @glides[knob].elapsed == 0
+  spec before = (old @glides)[knob]
+  spec is_repeat = before.to == to and before.frames == over and before.elapsed < over
+  claim @glides[knob].level() == if over == 0 { to } else { before.level() }
+  claim over == 0 or @glides[knob].place() == before.place()
+  claim @glides[knob].to == to and @glides[knob].frames == over
+  claim if is_repeat { @glides[knob] == before } else { @glides[knob].elapsed == 0 }
   claim every other in 0..@glides.size { other == knob or @glides[other] == (old @glides)[other] }
   claim @frame == old @frame and @script == old @script
 
-  @glides[knob].set_off(to, over)
+  if not @glides[knob].is_under_way(to, over) { @glides[knob].set_off(to, over) }
 }
 
 // Every glide takes one step, and then the new frame's moves start, and no others.
