@@ -43,6 +43,16 @@ fn levels_over_time(text: Str, frames: Size) -> List<u8> {
 
 expect levels_over_time("screen = saw speed=0.25", 5) == [0, 64, 128, 192, 0]
 
+test "a wave is still on the beat after ten minutes" {
+  expect levels_over_time("screen = saw speed=0.0333333333", 36_001)[35_999..] == [247, 0]
+}
+
+test "a slow wave keeps its own time" {
+  levels = levels_over_time("screen = saw speed=0.0001", 10_001)
+  expect levels[5_000] == 128 and levels[9_999] == 255 and levels[10_000] == 0
+  expect levels_over_time("screen = saw speed=0.000005", 50_001)[50_000] == 64
+}
+
 test "a change of speed doesn't make a wave jump" {
   text = "gate = square speed=0.25\nscreen = saw speed=gate:0..0.125"
   expect levels_over_time(text, 7) == [0, 32, 64, 64, 64, 96, 128]
