@@ -53,6 +53,44 @@ test "a slow wave keeps its own time" {
   expect levels_over_time("screen = saw speed=0.000005", 50_001)[50_000] == 64
 }
 
+// Returns how far a wave has run by this frame, in 65,536ths of a cycle. Each of the screen's dots
+// is a 65,536th ahead of the last, so the fraction shows in where the level steps up.
+fn travel_by(frame: Size, speed: Str) -> Int {
+  var synth = synth_of("screen = saw across=0.00390625 speed={speed}", 256, 1)
+  for _ in 0..frame { _ = synth.next_frame() }
+
+  reds = synth.next_reds()
+  256 * Int(reds[0]) + reds.count(red => red != reds[0])
+}
+
+type Billionths = Int where -3_000_000_000 <= it <= 3_000_000_000
+
+test "a wave stays within a 65,536th of a cycle of the speed that was written" (
+  first: Billionths,
+  second: Billionths,
+  control: u8,
+) {
+  (low, high) = (F64(first) / 1.0e9, F64(second) / 1.0e9)
+  (setting, speed) =
+    each(("{low}", low), ("{control}:{low}..{high}", low + (high - low) * F64(control) / 255.0))
+  error = F64(travel_by(200, setting)) / 65_536.0 - 200.0 * speed
+  expect (error - error.round()).abs() < 1.0 / 65_536.0
+}
+
+test "a frame uses the nearest 65,536th of a wave's travel, and a half goes up" {
+  half = 1.0 / 131_072.0
+  expect [1, 2, 3].map(frame => travel_by(frame, "{half}")) == [1, 1, 2]
+  expect [1, 2, 3].map(frame => travel_by(frame, "{-half}")) == [0, 65_535, 65_535]
+
+  // These speeds are nearest to the 2^32nd below a half, and to the half itself.
+  step = half / 32_768.0
+  expect travel_by(1, "{half - 0.6 * step}") == 0 and travel_by(1, "{half - 0.4 * step}") == 1
+
+  // A sweep between those two rounds toward its first end.
+  expect travel_by(1, "254:{half - step}..{half}") == 0
+  expect travel_by(1, "254:{half}..{half - step}") == 1
+}
+
 test "a change of speed doesn't make a wave jump" {
   text = "gate = square speed=0.25\nscreen = saw speed=gate:0..0.125"
   expect levels_over_time(text, 7) == [0, 32, 64, 64, 64, 96, 128]

@@ -15,7 +15,7 @@ pub type Plain {
   // The turns that have been made by hand. Each comes after its frame's moves.
   turns: List<Move> = [],
 
-  // How far each oscillator has run in earlier frames, in 65,536ths of a cycle.
+  // How far each oscillator has run in earlier frames, in 2^32nds of a cycle.
   travel: Map<Text, Int> = Map(),
 
   // What went into each delay, at every dot of every earlier frame.
@@ -66,7 +66,7 @@ fn Plain.run_oscillators(edit self) {
   var dot = Dot { x: @width - 1, y: @height - 1 }, travel = copy @travel
   for name, module in @patch.modules {
     if module is :oscillator(oscillator) {
-      travel.get_or_insert(name, 0) += @setting(edit dot, oscillator.speed)
+      travel.get_or_insert(name, 0) += @setting(edit dot, oscillator.speed, 4_294_967_296.0)
     }
   }
 
@@ -175,7 +175,7 @@ fn Knob.move_on(edit self, frame: Int) {
 }
 
 fn Plain.oscillate(self, edit dot: Dot, name: Str, oscillator: Oscillator) -> Rgb {
-  phase = (@travel.get(name) else 0) * 65_536
+  phase = ((@travel.get(name) else 0) + 32_768).floor_div(65_536) * 65_536
     + @setting(edit dot, oscillator.across) * @position(dot, :across)
     + @setting(edit dot, oscillator.down) * @position(dot, :down)
     + @setting(edit dot, oscillator.rings) * @position(dot, :radius)
@@ -192,13 +192,13 @@ table shape(wave: Wave, phase: Int) -> Int {
   :sine     | _ => round(127.5 - 127.5 * (tau * (F64(phase) + 0.5) / 256.0).cos())
 }
 
-// In 65,536ths.
-fn Plain.setting(self, edit dot: Dot, setting: Setting) -> Int {
+// In 65,536ths, unless it's told how many parts there are to a whole.
+fn Plain.setting(self, edit dot: Dot, setting: Setting, parts: F64 = 65_536.0) -> Int {
   match setting {
-    :fixed(value) => round(value * 65_536.0)
+    :fixed(value) => round(value * parts)
     :swept(control, low, high) => {
       [red, green, blue] = @read(edit dot, control)
-      (from, to) = (round(low * 65_536.0), round(high * 65_536.0))
+      (from, to) = (round(low * parts), round(high * parts))
       from + (to - from) * max(red, max(green, blue)) / 255
     }
   }
