@@ -2,7 +2,6 @@
 
 ## Open questions
 - Should a long delay be refused for its memory? The size limit counts one frame of each signal, so `frames=100000` is accepted, and at 1920×1080 it grows by 6 MB a frame until the machine runs out. The alternative is to count every frame, against a limit that the caller sets.
-- Are 65,536ths fine enough for a speed? `speed=0.0001` takes 9,363 frames for a cycle, and waves at 0.001 and 0.002 drift half a cycle out of step in ten minutes. Finer speeds would change the pixels of most patches.
 - The spec doesn't say what a patch looks like, or which waves and mixers there are. README.md gives the ones that were chosen.
 - The spec doesn't say what playing speed is. It's taken as 60 frames a second at 1920×1080.
 - Does a vector register count as one of the spec's words? It's taken not to, so adding and subtracting, which are what saturates, are done in 64-bit words. The processor's own saturating bytes would save an estimated 3% on the live set.
@@ -22,7 +21,8 @@
 - A move takes over from its knob's place, fraction included. Moves on the same frame happen in the order they're listed, and a turn by hand comes after them.
 - A knob's place is kept in 65,536ths of a level, rounded toward where its move began. Its level, as shown and as read, only changes when that place reaches another whole level.
 - A patch's own move always sets off afresh, even if it's the same as the glide under way. A turn by hand that's the same changes nothing, whichever of the two began that glide.
-- A swept setting rounds toward its first end. Settings are kept in 65,536ths.
+- A swept setting rounds toward its first end. A speed, and each end of its sweep, is kept to the nearest 2^32nd of a cycle, and the other settings to the nearest 65,536th.
+- A wave's running total is kept in 2^32nds of a cycle. Each frame uses it to the nearest 65,536th, with a half going up.
 - `multiply` and `mix` round down, so fading feedback reaches black.
 - A change of speed never makes a wave jump. It affects the step to the next frame.
 - A wave with a positive speed travels toward the start of its axis. A square starts its cycle at 255, and the other waves at 0.

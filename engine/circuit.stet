@@ -18,11 +18,14 @@ pub type Channels = [Id; 3]
 // How many channels are recorded. A gray needs only one.
 pub type Planes = Int where it == 1 or it == 3
 
-// The values that a setting may have.
-type Range { low: F64, high: F64 }
+// The values that a setting may have, and how many parts of a whole it's kept in.
+type Range { low: F64, high: F64, parts: F64 = 65_536.0 }
 
 // A setting is kept as a number with 16 bits on each side of the point.
 const any_setting = Range { low: -32_767.0, high: 32_767.0 }
+
+// A speed's error would add up from frame to frame, so it has 32 bits after the point.
+const speeds = Range { ..any_setting, parts: 4_294_967_296.0 }
 
 const zooms = Range { low: camera.min_zoom, high: camera.max_zoom }
 
@@ -299,7 +302,7 @@ fn Circuit.add_oscillator(edit self, name: Str, oscillator: Oscillator) -> Chann
     down: @dial(name, oscillator.down),
     rings: @dial(name, oscillator.rings),
     arms: @dial(name, oscillator.arms),
-    speed: @dial(name, oscillator.speed),
+    speed: @dial(name, oscillator.speed, speeds),
   }
 
   (phase, shift) = (@graph.phase(clock), @read(oscillator.phase))
@@ -594,7 +597,7 @@ fn fixed_point(name: Str, value: F64, range: Range) -> Int fails Problem {
     fail :setting_out_of_range(name, range.low, range.high)
   }
 
-  (value * 65_536.0).round().to_int() else panic("every range fits")
+  (value * range.parts).round().to_int() else panic("every range fits")
 }
 
 fn Circuit.brightest(edit self, color: Channels) -> Id {

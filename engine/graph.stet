@@ -40,7 +40,7 @@ claim every a: Stage, b: Stage {
     and changes_down(join(a, b)) == (changes_down(a) or changes_down(b))
 }
 
-// A setting, in 65,536ths. Its control is in the frame stage.
+// A setting, in 65,536ths, or a speed, in 2^32nds. Its control is in the frame stage.
 pub data Dial { control: Id, low: Int, high: Int }
 
 pub fn Dial.value_at(self, level: u8) -> Int { @low + (@high - @low) * level / 255 }

@@ -9,6 +9,14 @@ import ./tiles { Tile }
 // 65,536ths.
 pub data Tuning { start: u32 = 0, across: u32 = 0, down: u32 = 0, rings: u32 = 0, arms: u32 = 0 }
 
+// Returns where a wave that has run this far starts its frame: at the nearest 65,536th of a cycle,
+// with a half going up.
+pub fn start_at(travel: u32) -> u32 {
+  claim result == (travel + 32_768) / 65_536 * 65_536 % (1 << 32)
+
+  (travel +% 0x8000) & 0xffff_0000
+}
+
 // The phases of half of a tile's dots.
 pub type Phases { high: Vector, low: Vector }
 

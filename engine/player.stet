@@ -37,9 +37,12 @@ pub type Player {
   // Each slow signal's levels in this frame, by its id.
   slow_rows: List<List<u8>>,
 
-  // Each phase signal's settings, by its id. Its start is a running total, so that a change of
-  // speed doesn't make the picture jump.
+  // Each phase signal's settings in this frame, by its id.
   tunings: List<Tuning>,
+
+  // And how far it has run, in 2^32nds of a cycle. That's a running total, so that a change of
+  // speed doesn't make the picture jump.
+  travels: List<u32>,
 }
   // Only a schedule that has passed its audit is ever played.
   claim every trace: Trace {
@@ -93,6 +96,7 @@ pub fn Player.new(take circuit: Circuit, width: Side, height: Side) -> Player fa
   for id in schedule.curve_sources { slow_rows[id] = List.filled_by(256, level => u8(level)) }
 
   tunings = List.filled(signals.size, Tuning {})
+  travels = List.filled(signals.size, u32(0))
   knobs = Knobs.new(circuit.knob_starts, circuit.cues)
   tapes = circuit.tracks.map(track => Tape.new(grid.bands(), track.length, track.is_oldest_still))
   black = strips.black(grid, 3)
@@ -101,7 +105,7 @@ pub fn Player.new(take circuit: Circuit, width: Side, height: Side) -> Player fa
     reels[id] = Reel.new(if signals[id].stage is :line { height } else { 1 }, length)
   }
 
-  Player { circuit, grid, polar, knobs, schedule, tapes, black, reels, slow_rows, tunings }
+  Player { circuit, grid, polar, knobs, schedule, tapes, black, reels, slow_rows, tunings, travels }
 }
 
 // A per-pixel signal's row is its curve, with a byte for each level of its source. A per-frame
@@ -135,10 +139,7 @@ pub fn Player.draw(edit self, edit rgba: [u8]) {
   @add_to_tapes(edit recording)
   @add_to_reels()
 
-  for id in @schedule.phases {
-    @tunings[id].start = @tunings[id].start +% (@cycles(@phase(id).speed) <<% 16)
-  }
-
+  for id in @schedule.phases { @travels[id] = @travels[id] +% @cycles(@phase(id).speed) }
   @knobs.advance()
 }
 
@@ -308,7 +309,7 @@ fn Player.fill_phase(self, edit out: [u8], id: Id) {
 fn Player.tuning(self, id: Id) -> Tuning {
   phase = @phase(id)
   Tuning {
-    start: @tunings[id].start,
+    start: phases.start_at(@travels[id]),
     across: @cycles(phase.across),
     down: @cycles(phase.down),
     rings: @cycles(phase.rings),
