@@ -362,3 +362,10 @@ test "each channel of a still delay has its input's rate, and any other delay is
   expect synth.rate("lines") == :line and synth.rate("zoomed") == :pixel
   expect synth.rate("d") == :pixel and synth.rate("screen") == :frame
 }
+
+test "every frame of a delay counts toward the size limit" {
+  rings = "x = sine rings=3 speed=0.01\nscreen = delay x"
+  expect synth_of("{rings} frames=1035", 1_920, 1_080) succeeds
+  expect synth_of("{rings} frames={each(1_036, 100_000)}", 1_920, 1_080) fails :too_large
+  expect synth_of("x = sine speed=0.01\nscreen = delay x frames=100000", 1_920, 1_080) succeeds
+}
