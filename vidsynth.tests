@@ -369,3 +369,74 @@ test "every frame of a delay counts toward the size limit" {
   expect synth_of("{rings} frames={each(1_036, 100_000)}", 1_920, 1_080) fails :too_large
   expect synth_of("x = sine speed=0.01\nscreen = delay x frames=100000", 1_920, 1_080) succeeds
 }
+
+// The signals that a drawn patch delays, and how often each changes.
+table Delayed | rate: Rate {
+  pulse       | :frame
+  tint        | :frame
+  bars        | :line
+  shades      | :line
+  columns     | :pixel
+  mixed       | :pixel
+}
+
+type DrawnDelay { of: Delayed, frames: FewFrames, is_moving: Bool, is_shown: Bool }
+type FewFrames = Int where 1 <= it <= 1_000
+type SmallSide = Int where 1 <= it <= 200
+
+// Its screen also shows a constant that is delayed by `spare_frames`, at 4 bytes each.
+fn patch_with(delays: [DrawnDelay], spare_frames: Int) -> Text {
+  var text = """
+    pulse = sine speed=0.1
+    tint = rgb pulse 9 9
+    bars = sine down=2
+    shades = rgb pulse bars 9
+    columns = sine across=2
+    mixed = rgb pulse bars columns
+    sum0 = delay 77 frames={spare_frames}
+    screen = sum{delays.size}
+
+    """
+
+  for n, delay in delays {
+    text.add("d{n} = delay {delay.of.name} frames={delay.frames}")
+    text.add(if delay.is_moving { " turn=5\n" } else { "\n" })
+    text.add("sum{n + 1} = add sum{n} {if delay.is_shown { "d{n}" } else { "1" }}\n")
+  }
+
+  text
+}
+
+fn bytes_for(delays: [DrawnDelay], width: Int, height: Int) -> Int {
+  Delayed.all.sum(signal => {
+    var per_pixel = 0, slow = 0
+    for delay in delays {
+      if delay.of != signal or not delay.is_shown { continue }
+
+      if delay.is_moving or signal.rate is :pixel {
+        per_pixel = max(per_pixel, delay.frames)
+      } else {
+        slow = max(slow, delay.frames)
+      }
+    }
+
+    4 * width * height * per_pixel + 4 * slow * (if signal.rate is :line { height } else { 1 })
+  })
+}
+
+test "a patch is too large exactly when its signals' longest delays pass the limit" (
+  delays: List<DrawnDelay>,
+  width: SmallSide,
+  height: SmallSide,
+) {
+  spare_frames = ((8 << 30) - bytes_for(delays, width, height)) / 4
+  expect synth_of(patch_with(delays, spare_frames), width, height) succeeds
+  expect synth_of(patch_with(delays, spare_frames + 1), width, height) fails :too_large
+}
+
+test "no delay is so long that its size overflows" {
+  (picture, frames) = (each("9", "y", "x", "9 zoom=2"), each(1 << 34, 1 << 62, Int.max_value()))
+  side = each(1, 16_384)
+  text = "x = ramp across\ny = ramp down\nscreen = delay {picture} frames={frames}"
+  expect synth_of(text, side, side) fails :too_large
+}
