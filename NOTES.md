@@ -1,19 +1,13 @@
 # Notes
 
-## Open questions
-- Should a long delay be refused for its memory? The size limit counts one frame of each signal, so `frames=100000` is accepted, and at 1920×1080 it grows by 6 MB a frame until the machine runs out. The alternative is to count every frame, against a limit that the caller sets.
-- The spec doesn't say what a patch looks like, or which waves and mixers there are. README.md gives the ones that were chosen.
-- The spec doesn't say what playing speed is. It's taken as 60 frames a second at 1920×1080.
-- Does a vector register count as one of the spec's words? It's taken not to, so adding and subtracting, which are what saturates, are done in 64-bit words. The processor's own saturating bytes would save an estimated 3% on the live set.
-- Should a faster signal be able to sweep a frequency or a zoom? For now that's refused, rather than sampled once a frame without saying so. Any signal can bend a wave through its phase.
-
 ## Rules that must always hold
 1. I get exactly the pixels that I'd get if every module were worked out at every dot.
 2. A delay, slow or not, shows me a whole finished frame, exactly as old as I asked, and never the one that's being drawn.
 3. A loop with no delay in it is refused, and a loop through a delay is played.
 4. A pixel that gets too bright or too dark stops at white or black, and its neighbor doesn't change.
 5. A knob moves on the frame that I said, and ends where I sent it. However often I turn it, it never steps away from where I last sent it or overshoots, and repeating a turn never delays its arrival.
-6. Work that changes once a frame or once a line isn't done for each pixel, so my patch plays at full speed.
+6. Work that changes once a frame or once a line isn't done for each pixel, so my patch plays at full speed, which is 60 frames a second at 1920×1080.
+7. A patch whose delays pass my limit is refused before its first frame.
 
 ## Other rules
 - A loop or a missing module is refused even in a part of the patch that the screen doesn't show.
@@ -31,4 +25,7 @@
 - Drawing into my own buffer writes every byte of it, whatever it held.
 - A sweep's ends are exactly two dots apart, so `k:0...5` is refused. Write `k:0..0.5` or `k:0..5`.
 - A name starts with an ASCII letter, has only letters, digits and `_`, and can't be a wave's.
-- A patch is refused as too large if one frame of all its different delayed signals would pass 8 GiB, counted at 4 bytes a pixel.
+- A delay that doesn't reach the screen, through inputs or settings, isn't recorded and doesn't count toward the size limit.
+- A still delay counts toward the limit at the rate of its fastest channel, even if only a slower one is used.
+- Two modules that are worked out in the same way from the same signals count as one delayed signal. Each delay's output is a signal of its own.
+- A limit below 0 refuses every patch.

@@ -39,7 +39,7 @@ fn main() {
 | Call | What it does |
 |-|-|
 | `parse(text)` | Reads a patch, or fails with the number of a bad line. You can also build a `Patch` as data, from the types in patch.stet. |
-| `Synth.new(patch, width, height)` | Checks and optimizes a patch, or fails with a `Problem`. A side is 1 to 16,384 pixels. |
+| `Synth.new(patch, width, height, limit)` | Checks and optimizes a patch, or fails with a `Problem`. A side is 1 to 16,384 pixels. `limit` is the size limit in bytes, and is 8 GiB if you leave it out. |
 | `next_frame()` | Returns the next `Frame`. Time is counted in frames, so the caller sets the pace. |
 | `draw_next_frame(edit rgba)` | Draws it into your own buffer instead. |
 | `turn(name, to, over)`, `knob(name)` | Moves a knob, starting with the next frame, or reads it. A turn with the same `to` and `over` as the glide under way changes nothing, so a slider can send one on every frame. |
@@ -68,6 +68,7 @@ Each line is `NAME = MODULE` or a move, in any order, and `//` starts a comment.
 - **Still delays.** A delay that never zooms, turns or moves is still, and each of its channels has the rate of that channel of A. A loop through still delays is as slow as its other inputs allow. Any other delay is per pixel.
 - **Moves.** `at 30 turn depth to 255 over 60` sets off on frame 30 and arrives on frame 90. Without `over`, it jumps. The first frame is 0.
 - **Loops.** A loop has to pass through a delay's input A. Any other is refused, and its modules are named.
+- **Size.** Each different delayed signal counts 4 bytes a pixel for each frame of its longest per-pixel delay. Its longest slow delay counts 4 bytes a frame, times the height if it's per line. If the total passes the limit, the patch is refused with `:too_large(limit)`.
 
 ## Speed
 Each channel of each module is classified by what it changes with. Per-frame and per-line signals are worked out before a frame's first line, and so are per-pixel ones that are the same on every line. Repeated and unused signals are dropped.
@@ -89,7 +90,7 @@ The rest runs on all cores, in tiles of 8×8 dots, each of which is one 64-byte 
 
 Without AVX-512, a frame takes two to four times as long. `next_frame` has to clear a new buffer, which adds about 0.2 ms at 1920×1080. A program that calls `cores.use_huge_pages()` gains up to a tenth at 3840×2160.
 
-Each different signal that's delayed per pixel takes 3 bytes a pixel, or 1 if it's a gray, for as many frames as its own longest delay. It takes one more frame if that delay zooms, turns or moves. A still delay's slow channel takes just a byte for each frame, or for each line of each frame. That memory is taken as the frames are drawn, and a delay that's too long for the machine isn't refused.
+Each different signal that's delayed per pixel takes 3 bytes a pixel, or 1 if it's a gray, for as many frames as its own longest delay. It takes one more frame if that delay zooms, turns or moves. A still delay's slow channel takes just a byte for each frame, or for each line of each frame. That memory is taken as the frames are drawn. The size limit counts the delays by its own rule, and isn't a cap on the whole program: it leaves out that extra frame, and the border of 256 bytes or more that a picture has for every 8 lines, which matters on a very narrow screen.
 
 ## What's proved
 The promise that you get the pixels of working out every module at every dot is proved in the pieces below. Each says where it stops. The whole, from a patch to a frame, is only tested, and so is that a patch with nothing wrong in it is accepted.
@@ -126,7 +127,7 @@ The promise that you get the pixels of working out every module at every dot is 
 - It's only tested that each name has a knob of its own, that `turn` and `knob` reach it, and that its level is copied into its signal.
 
 **Size**
-- A patch isn't refused as too large if one frame of all that it records would fit in 8 GiB, at 4 bytes a pixel. That a larger one is refused is only tested.
+- A patch that's wired properly is refused as too large exactly when the longest delays that were found for its signals add up to more than the limit, however long they are, and the refusal has that limit. Finding those delays and their rates is only tested, and so is that `Synth.new` hands on your limit, or else 8 GiB.
 
 ## What's only tested
 - That the optimized patch gives exactly the pixels of tests/plain.stet, which works out every module at every dot. They're compared on random patches and sizes, and again in the optimized build, with its vectors and threads. The patches have three knobs, turns by hand, delays of up to 17 frames, zooms from all over their range, and gates that hide each other. Two frames in three are drawn into a buffer that starts with every bit wrong.

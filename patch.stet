@@ -91,7 +91,7 @@ pub type Problem =
   | loop_without_delay(List<Text>)  // each of these reads the next, and the last reads the first
   | setting_too_fast(module: Text)
   | setting_out_of_range(module: Text, low: F64, high: F64)
-  | too_large  // a frame of all the delayed signals would be more than 8 GiB
+  | too_large(limit: Int)  // the delays count for more than that many bytes
 
 Problem is Shown {
   fn text(self) -> Text {
@@ -102,7 +102,7 @@ Problem is Shown {
       :loop_without_delay(names) => "this loop has no delay in it: {names.join(", ")}"
       :setting_too_fast(name) => "{name} has a setting whose control changes within a frame"
       :setting_out_of_range(name, low, high) => "{name} has a setting outside {low} to {high}"
-      :too_large => "too many signals are delayed for a screen of this size"
+      :too_large(limit) => "the delays pass the limit of {limit} bytes, so shorten or drop delays"
     }
   }
 }

@@ -46,14 +46,17 @@ pub fn Frame.pixel(self, x: Int, y: Int) -> Color {
 pub type Synth { player: Player }
   claim @player.has_tapes(false) and @player.has_reels()
 
-pub fn Synth.new(design: Patch, width: Side, height: Side) -> Synth fails Problem {
+// A patch is refused if its delays count for more than `limit` bytes, which is 8 GiB by default.
+// README.md says how they're counted.
+pub fn Synth.new(design: Patch, width: Side, height: Side, limit: Int = 8 << 30) -> Synth
+    fails Problem {
   claim if succeeds {
     every names: List<Text> { not wiring.is_loop(design, names) }
   }
 
   claim if fails :loop_without_delay(names) { wiring.is_loop(design, names) }
 
-  Synth { player: Player.new(Circuit.new(design), width, height) }
+  Synth { player: Player.new(Circuit.new(design), width, height, limit) }
 }
 
 pub fn Synth.width(self) -> Side { @player.grid.width }

@@ -231,14 +231,16 @@ test "a key is white only where every channel is close enough" {
 expect levels_over_time("echo = delay screen\nscreen = add echo 100", 4) == [100, 200, 255, 255]
 expect levels_over_time("echo = delay screen frames=2\nscreen = add echo 1", 5) == [1, 1, 2, 2, 3]
 expect levels_over_time("a = delay 9\nb = delay a frames=2\nscreen = blue b", 5) == [0, 0, 0, 9, 9]
-expect levels_over_time("screen = delay 9 frames={Int.max_value()}", 2) == [0, 0]
+
+// This is the longest that the size limit allows.
+expect levels_over_time("screen = delay 9 frames={1 << 31}", 2) == [0, 0]
 
 test "a per-pixel delay has the same ages as a slow one" {
   ink = "x = ramp across\nink = add x 9\n"
   expect levels_over_time("{ink}echo = delay screen frames=2\nscreen = add echo ink", 5)
     == [9, 9, 18, 18, 27]
   expect levels_over_time("{ink}a = delay ink\nscreen = delay a frames=2", 5) == [0, 0, 0, 9, 9]
-  expect levels_over_time("{ink}screen = delay ink frames={Int.max_value()}", 2) == [0, 0]
+  expect levels_over_time("{ink}screen = delay ink frames={1 << 31}", 2) == [0, 0]
 }
 
 test "feedback never sees the frame that's being drawn" {
@@ -280,7 +282,7 @@ expect synth_of(chain_of_delays(1_032), 1_920, 1_080) succeeds
 
 // And these are exactly 8 GiB, and 9.
 expect synth_of(chain_of_delays(8), 16_384, 16_384) succeeds
-expect synth_of(chain_of_delays(9), 16_384, 16_384) fails :too_large
+expect synth_of(chain_of_delays(9), 16_384, 16_384) fails :too_large(_)
 
 type ManyDelays = Int where 17 <= it <= 60
 type WideSide = Int where 8_192 <= it <= 16_384
@@ -291,7 +293,7 @@ test "a patch is too large only once a frame of its delayed signals passes 8 GiB
 ) {
   tallest = (8 << 30) / (4 * count * width)
   expect synth_of(chain_of_delays(count), width, tallest) succeeds
-  expect synth_of(chain_of_delays(count), width, tallest + 1) fails :too_large
+  expect synth_of(chain_of_delays(count), width, tallest + 1) fails :too_large(_)
 }
 
 test "drawing into a buffer leaves nothing of what it held" {
@@ -366,7 +368,7 @@ test "each channel of a still delay has its input's rate, and any other delay is
 test "every frame of a delay counts toward the size limit" {
   rings = "x = sine rings=3 speed=0.01\nscreen = delay x"
   expect synth_of("{rings} frames=1035", 1_920, 1_080) succeeds
-  expect synth_of("{rings} frames={each(1_036, 100_000)}", 1_920, 1_080) fails :too_large
+  expect synth_of("{rings} frames={each(1_036, 100_000)}", 1_920, 1_080) fails :too_large(_)
   expect synth_of("x = sine speed=0.01\nscreen = delay x frames=100000", 1_920, 1_080) succeeds
 }
 
@@ -431,12 +433,55 @@ test "a patch is too large exactly when its signals' longest delays pass the lim
 ) {
   spare_frames = ((8 << 30) - bytes_for(delays, width, height)) / 4
   expect synth_of(patch_with(delays, spare_frames), width, height) succeeds
-  expect synth_of(patch_with(delays, spare_frames + 1), width, height) fails :too_large
+  expect synth_of(patch_with(delays, spare_frames + 1), width, height) fails :too_large(_)
+
+  (design, total) = (parse(patch_with(delays, 1)), bytes_for(delays, width, height) + 4)
+  expect Synth.new(design, width, height, total) succeeds
+  expect Synth.new(design, width, height, total - 1) fails :too_large(_)
 }
 
 test "no delay is so long that its size overflows" {
   (picture, frames) = (each("9", "y", "x", "9 zoom=2"), each(1 << 34, 1 << 62, Int.max_value()))
   side = each(1, 16_384)
   text = "x = ramp across\ny = ramp down\nscreen = delay {picture} frames={frames}"
-  expect synth_of(text, side, side) fails :too_large
+  expect synth_of(text, side, side) fails :too_large(_)
+  expect Synth.new(parse(text), side, side, 1 << 35) fails :too_large(_)
+}
+
+test "the caller can give another limit, lower or higher" {
+  (axis, total) = each(("rings", 400_000), ("down", 4_000))
+  design = parse("""
+    x = sine {axis}=3 speed=0.01
+    a = delay x frames=10
+    b = delay x frames=4
+    screen = add a b
+    """)
+
+  expect Synth.new(design, 100, 100, total) succeeds
+  expect Synth.new(design, 100, 100, limit: total - 1) fails :too_large(_)
+  expect Synth.new(parse("screen = 9"), 100, 100, 0) succeeds
+
+  longest = Int.max_value() / 4
+  expect Synth.new(parse("screen = delay 9 frames={longest}"), 1, 1, Int.max_value()) succeeds
+  expect Synth.new(
+    parse("screen = delay 9 frames={longest + 1}"),
+    1,
+    1,
+    Int.max_value(),
+  ) fails :too_large(_)
+}
+
+test "a delay that only sweeps another's setting counts too" {
+  design = parse("late = delay 9 frames=30\nscreen = delay 9 zoom=late:1..2")
+  expect Synth.new(design, 2, 2, 136) succeeds
+  expect Synth.new(design, 2, 2, 135) fails :too_large(135)
+}
+
+test "a refusal gives the limit, and says what to do" {
+  _ = synth_of("screen = delay 9 frames={1 << 32}") catch problem {
+    expect "{problem}" == "the delays pass the limit of 8589934592 bytes, so shorten or drop delays"
+    return
+  }
+
+  panic("it was accepted")
 }

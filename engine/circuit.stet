@@ -3,9 +3,10 @@
 import ../patch {
   Age, Channel, Delay, Input, Module, Move, Operation, Oscillator, Patch, Problem, Rate, Setting,
 }
+import ./budget { LongestDelays }
 import ./camera
 import ./dots { Dot, is_gray }
-import ./graph { Dial, Graph, Id, Phase, Signal, join }
+import ./graph { Dial, Graph, Id, Phase, Signal, Stage, join }
 import ./grays
 import ./knobs { Cue }
 import ./rates { DelayRates }
@@ -78,6 +79,9 @@ pub type Circuit {
   // The slow ones by their ids, and the number of frames that are kept of each of their sources.
   pub readonly slow_taps: Map<Id, SlowTap> = Map(),
   pub readonly slow_tracks: Map<Id, Age> = Map(),
+
+  // What the size limit counts of both kinds. A delay is as fast as its fastest channel.
+  pub readonly longest_delays: LongestDelays = Map(),
 
   loose_taps: List<LooseTap> = [],
   delay_rates: DelayRates,
@@ -237,9 +241,12 @@ pub fn Circuit.knob_number(self, name: Str) -> Size fails Problem {
 }
 
 // A module is as fast as its fastest channel.
-pub fn Circuit.rate(self, name: Str) -> Rate? {
-  [red, green, blue] = try @outputs.get(name)
-  join(join(@graph.stage(red), @graph.stage(green)), @graph.stage(blue)).rate
+pub fn Circuit.rate(self, name: Str) -> Rate? { @fastest(try @outputs.get(name)) }
+
+fn Circuit.fastest(self, ids: [Id]) -> Rate {
+  var stage = Stage.frame
+  for id in ids { stage = join(stage, @graph.stage(id)) }
+  stage.rate
 }
 
 fn Circuit.add(edit self, name: Str, module: Module) -> Channels fails Problem {
@@ -372,10 +379,14 @@ spec fn is_part_of(part: Tap, recorded: Channels, whole: Tap, picture: Channels)
 
 // Whether it has that delay's age, and its source is its own channel of what was plugged in.
 spec fn Circuit.connects_slowly(self, id: Id, tap: SlowTap, loose: LooseTap) -> Bool {
-  tap.age == loose.tap.age and any picture: Channels {
-    @carries(picture, loose.picture)
-      and any c in 0..3 { loose.tap.output.get(c) == id and tap.source == picture[c] }
+  any picture: Channels {
+    @carries(picture, loose.picture) and is_channel_of(id, tap, loose.tap, picture)
   }
+}
+
+spec fn is_channel_of(id: Id, part: SlowTap, whole: Tap, picture: Channels) -> Bool {
+  part.age == whole.age
+    and any c in 0..3 { whole.output.get(c) == id and part.source == picture[c] }
 }
 
 spec fn Circuit.carries(self, color: Channels, input: Input) -> Bool {
@@ -433,9 +444,11 @@ fn Circuit.connect_taps(edit self) fails Problem {
   needed = find_needed(@graph.signals, @screen, loose, pictures)
   var moved = Set<Channels>()
   for n, each in loose {
-    if not each.tap.is_still() and each.tap.output.any(id => needed.has(id)) {
-      moved.add(pictures[n])
-    }
+    if not each.tap.output.any(id => needed.has(id)) { continue }
+    if not each.tap.is_still() { moved.add(pictures[n]) }
+
+    key = (pictures[n], @fastest(each.tap.output))
+    @longest_delays[key] = max(each.tap.age, @longest_delays.get(key) else 1)
   }
 
   for n, each in loose {
@@ -447,6 +460,15 @@ fn Circuit.connect_taps(edit self) fails Problem {
 // if a moving delay has the whole picture recorded anyway, they share that.
 fn Circuit.connect(edit self, tap: Tap, picture: Channels, is_moved: Bool, needed: Set<Id>) {
   proved require tap.output.size == 3 or is_gray(@graph.signals, picture)
+  claim identical(@graph, old @graph)
+  claim every n, track in old @tracks { n < @tracks.size and @tracks[n].color == track.color }
+  claim every part in @taps {
+    (old @taps).has(part) or is_part_of(part, @tracks[part.track].color, tap, picture)
+  }
+
+  claim every id, slow in @slow_taps {
+    (old @slow_taps).get(id) == slow or is_channel_of(id, slow, tap, picture)
+  }
 
   is_whole = is_moved or not tap.output.any(id => @graph.is_steady(id))
   for plane, id in tap.output {

@@ -1,5 +1,7 @@
 import ../notation
 import ../patch { Color }
+import ../tests/random_patch { random_patch }
+import ../tests/slow_patch { slow_patch }
 
 fn circuit_of(modules: List<(Text, Module)>) -> Circuit {
   Circuit.new(Patch { modules: Map.of_pairs(modules) })
@@ -84,4 +86,15 @@ test "only a delay's per-pixel channels are recorded as pictures, unless a movin
 
   expect circuit.tracks.map(track => Int(track.planes)) == planes
   expect circuit.slow_tracks.values().map(length => Int(length)) == slow_lengths
+}
+
+test "the levels that a patch keeps never outnumber the bytes that the limit counts" (seed: u64) {
+  text = each(slow_patch(seed, 99), random_patch(seed, 99))
+  circuit = Circuit.new(notation.parse(text)) catch :setting_too_fast(_) { return }
+  var levels = circuit.tracks.sum(track => track.planes * track.length * 16 * 9)
+  for id, length in circuit.slow_tracks {
+    levels += length * (if circuit.graph.stage(id) is :line { 9 } else { 1 })
+  }
+
+  expect not budget.fits(circuit.longest_delays, 16, 9, levels - 1)
 }

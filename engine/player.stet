@@ -2,6 +2,7 @@
 
 import ../patch { Problem }
 import ./audit
+import ./budget
 import ./camera { Aim, Camera, View }
 import ./circuit { Circuit, Tap }
 import ./graph { Dial, Id, Phase, Stage }
@@ -16,9 +17,6 @@ import ./schedule { Schedule }
 import ./strips { Strip }
 import ./tape { Picture, Tape }
 import ./traces { Trace }
-
-// This is for one frame of all the tracks. At 4 bytes a pixel, it's 8 GiB.
-const max_recorded_pixels = 1 << 31
 
 pub type Player {
   pub readonly circuit: Circuit,
@@ -68,7 +66,8 @@ pub spec fn Player.has_reels(self) -> Bool {
   }
 }
 
-pub fn Player.new(take circuit: Circuit, width: Side, height: Side) -> Player fails Problem {
+pub fn Player.new(take circuit: Circuit, width: Side, height: Side, limit: Int) -> Player
+    fails Problem {
   claim if succeeds {
     result.has_tapes(false) and result.has_reels() and result.knobs.frame == 0
   }
@@ -77,13 +76,10 @@ pub fn Player.new(take circuit: Circuit, width: Side, height: Side) -> Player fa
     result.knobs.script == old circuit.cues and identical(result.circuit, old circuit)
   }
 
-  claim succeeds or fails :too_large
+  claim succeeds or (fails :too_large(passed) and passed == limit)
+  claim fails == (budget.total_bytes(old circuit.longest_delays, width, height) > limit)
 
-  // A patch is never refused if a frame of all its tracks would fit in 8 GiB.
-  claim if fails { 4 * old circuit.tracks.size * width * height > 8 << 30 }
-
-  colors = Set.of(circuit.tracks.map(track => track.color))
-  if colors.size * width * height > max_recorded_pixels { fail :too_large }
+  if not budget.fits(circuit.longest_delays, width, height, limit) { fail :too_large(limit) }
 
   schedule = Schedule.new(circuit)
   if not audit.passes(circuit, schedule) { panic("the schedule doesn't play this patch") }
