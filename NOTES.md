@@ -11,7 +11,7 @@
 
 ## Other rules
 - A loop or a missing module is refused even in a part of the patch that the screen doesn't show.
-- A loop through a setting, even a delay's or a wave's speed, has no delay in it, and is refused.
+- A setting is no delay, even a delay's own or a wave's speed. A loop through one is refused unless it also passes through a delay's picture.
 - A move takes over from its knob's place, fraction included. Moves on the same frame happen in the order they're listed, and a turn by hand comes after them.
 - A knob's place is kept in 65,536ths of a level, rounded toward where its move began. Its level, as shown and as read, only changes when that place reaches another whole level.
 - A patch's own move always sets off afresh, even if it's the same as the glide under way. A turn by hand that's the same changes nothing, whichever of the two began that glide.

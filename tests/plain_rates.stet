@@ -1,7 +1,6 @@
 // The plain way to find how often each module changes. Like plain.stet, it's slow and obvious, and
 // must share no code with the real one.
 
-import arrays
 import vidsynth { Delay, Input, Module, Patch, Rate, Setting }
 
 // The rates of each module's red, green and blue.
@@ -78,8 +77,10 @@ fn is_always(setting: Setting, value: F64) -> Bool {
 }
 
 fn by_channel(inputs: [[Rate; 3]]) -> [Rate; 3] {
-  arrays.map([0, 1, 2], c => fastest(inputs.map(rates => rates[c])))
+  [fastest_in(inputs, 0), fastest_in(inputs, 1), fastest_in(inputs, 2)]
 }
+
+fn fastest_in(inputs: [[Rate; 3]], c: Int) -> Rate { fastest(inputs.map(rates => rates[c])) }
 
 fn fastest(rates: [Rate]) -> Rate {
   if rates.has(:pixel) { :pixel } else if rates.has(:line) { :line } else { :frame }
