@@ -103,7 +103,7 @@ The promise that you get the pixels of working out every module at every dot is 
 **The shortcuts**
 - Sharing and simplifying signals changes no level: each mixer, key, `rgb`, channel and plain wire has the levels in the table above, given its inputs. Working out the ramps and the oscillators, and applying their settings and a delay's, are only tested.
 - A signal that's treated as only ever 0 or 255 is.
-- A signal that's worked out once a frame, a line or a column is the same at every dot that shares it, provided that the knobs, ramps and phases only change along their own axes. A mixer's signal is never in a faster class than its fastest input, though that input may make no difference, as in `multiply x 0`. What `rate` reports is only tested.
+- A signal that's worked out once a frame, a line or a column is the same at every dot that shares it, provided that the knobs, ramps, phases and slow delays only change along their own axes. A mixer's signal is never in a faster class than its fastest input, though that input may make no difference, as in `multiply x 0`. What `rate` reports is only tested.
 - A color that's recorded in one plane is gray at every dot.
 
 **The schedule, which is checked on every `Synth.new`**
@@ -131,6 +131,7 @@ The promise that you get the pixels of working out every module at every dot is 
 
 ## What's only tested
 - That the optimized patch gives exactly the pixels of tests/plain.stet, which works out every module at every dot. They're compared on random patches and sizes, and again in the optimized build, with its vectors and threads. The patches have three knobs, turns by hand, delays of up to 17 frames, zooms from all over their range, and gates that hide each other. Two frames in three are drawn into a buffer that starts with every bit wrong.
+- That a wave keeps to the speed that was written, and that a slider's repeated turns arrive on time.
 - That mirroring a quarter of the screen's angles gives the rest. It's tried on every dot that a screen can have.
 - That each channel has the rate that tests/plain_rates.stet gives it, and that a control is refused just when it's faster than per frame. These patches are thick with still delays, and their pixels are compared too.
 - That slow signals stay out of the inner loop, and the reading of patches from text.

@@ -191,3 +191,20 @@ test "delays of slow signals give the plain version's pixels" (seed: u64) {
 
 // So the test above isn't empty.
 expect List.filled_by(100, seed => slow_patch(u64(seed))).count(text => is_playable(text)) >= 50
+
+test "a color of mixed rates gives the plain version's pixels, whatever else delays it" {
+  color = each("rgb pulse ink bars", "rgb ink screen pulse", "rgb screen bars screen")
+  other = each("c frames=1", "c frames=2 zoom=0.9", "c frames=3 turn=9", "ink frames=2")
+  text = """
+    pulse = saw speed=0.3
+    bars = saw down=2 speed=0.2
+    ink = saw across=1 down=2 speed=0.1
+    c = {color}
+    a = delay c frames={each(1, 2, 4)}
+    b = delay {other}
+    both = difference a b
+    screen = mix both ink 99
+    """
+
+  expect first_difference(text, 3, 9, 7) == none
+}

@@ -49,6 +49,7 @@ fn main() {
 
   check(feedback, 1920, 1080, 2)
   check_largest_screen()
+  check_longest_slow_delay()
   check_audits()
 }
 
@@ -81,5 +82,24 @@ fn check_largest_screen() {
         panic("the largest screen is wrong at ({x}, {y})")
       }
     }
+  }
+}
+
+// On the tallest screen, this is all that a limit of 64 MiB allows.
+fn check_longest_slow_delay() {
+  (height, frames) = (16_384, 1_024)
+  bars = "bars = sine down=37 speed=0.0123 phase=#0055aa\n"
+  design = vidsynth.parse("{bars}screen = delay bars frames={frames}")
+  var late = Synth.new(design, 1, height, 64 << 20)
+  var now = Synth.new(vidsynth.parse("{bars}screen = bars"), 1, height)
+  for frame in 0..3 * frames {
+    rgba = late.next_frame().rgba
+    is_right = if frame < frames {
+      rgba.chunks(4).all(pixel => pixel == [0, 0, 0, 255])
+    } else {
+      rgba == now.next_frame().rgba
+    }
+
+    if not is_right { panic("the longest slow delay is wrong on frame {frame}") }
   }
 }
