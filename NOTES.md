@@ -1,13 +1,16 @@
 # Notes
 
 ## Rules that must always hold
-1. I get exactly the pixels that I'd get if every module were worked out at every dot.
-2. A delay, slow or not, shows me a whole finished frame, exactly as old as I asked, and never the one that's being drawn.
+1. I get exactly the pixels that I'd get if every module were worked out at every dot. After any changes of patch, each wave still has its own total and each delay its own finished pictures, even where two are written alike.
+2. A delay, slow or not, shows me a whole finished frame, exactly as old as I asked, and never the one that's being drawn. If it doesn't hold one that old, it's black.
 3. A loop with no delay in it is refused, and a loop through a delay is played.
 4. A pixel that gets too bright or too dark stops at white or black, and its neighbor doesn't change.
-5. A knob moves on the frame that I said, and ends where I sent it. However often I turn it, it never steps away from where I last sent it or overshoots, and repeating a turn never delays its arrival.
+5. A knob moves on the frame that I said, and ends where I sent it. However often I turn it, it never steps away from where I last sent it or overshoots, and repeating a turn never delays its arrival. Editing its starting level sends it there.
 6. Work that changes once a frame or once a line isn't done for each pixel, so my patch plays at full speed, which is 60 frames a second at 1920×1080.
-7. A patch whose delays pass my limit is refused before its first frame.
+7. A patch whose delays pass my limit is refused before its first frame, whether I start with it or change to it.
+8. A change that's refused, or that's to the patch already playing, alters no pixel and no knob, whenever and however often I make it.
+9. Pictures that no delay can show any more are given back, so memory doesn't grow with the number of changes.
+10. At 1920×1080, an edit to one number in the live set fits, with its next frame, in a 60th of a second. Long delays don't make a change noticeably slower.
 
 ## Other rules
 - A loop or a missing module is refused even in a part of the patch that the screen doesn't show.
@@ -25,7 +28,11 @@
 - Drawing into my own buffer writes every byte of it, whatever it held.
 - A sweep's ends are exactly two dots apart, so `k:0...5` is refused. Write `k:0..0.5` or `k:0..5`.
 - A name starts with an ASCII letter, has only letters, digits and `_`, and can't be a wave's.
-- A delay that doesn't reach the screen, through inputs or settings, isn't recorded and doesn't count toward the size limit.
+- A module reaches the screen if any chain of inputs and settings leads there, whichever channels are used, and even if a sweep's ends are the same. A delay that doesn't reach it isn't recorded and doesn't count toward the size limit.
 - A still delay counts toward the limit at the rate of its fastest channel, even if only a slower one is used.
 - Two modules that are worked out in the same way from the same signals count as one delayed signal. Each delay's output is a signal of its own.
 - A limit below 0 refuses every patch.
+- A change counts toward the limit as a fresh start would. The pictures that kept delays still hold aren't counted, and two waves that are written alike count as one, even if their totals differ.
+- Changes with no frame between them act one after the other. So what one drops or shortens stays forgotten when the next puts it back, and that includes a dropped knob's turns by hand.
+- A turn by hand that's made again after a change is judged again as a repeat, against the glide that the jump and the new moves leave.
+- The demo still stops if its patch can't be played at the start. Once it's playing, a complaint stays on the bottom row until the file can be played again.
