@@ -477,6 +477,12 @@ test "a delay that only sweeps another's setting counts too" {
   expect Synth.new(design, 2, 2, 135) fails :too_large(135)
 }
 
+test "a delay counts even if none of its channels is shown" {
+  design = parse("late = delay 9 frames=30\nc = rgb 0 late 0\nscreen = red c")
+  expect Synth.new(design, 2, 2, 120) succeeds
+  expect Synth.new(design, 2, 2, 119) fails :too_large(119)
+}
+
 test "a refusal gives the limit, and says what to do" {
   _ = synth_of("screen = delay 9 frames={1 << 32}") catch problem {
     expect "{problem}" == "the delays pass the limit of 8589934592 bytes, so shorten or drop delays"

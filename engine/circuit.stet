@@ -10,6 +10,7 @@ import ./graph { Dial, Graph, Id, Phase, Signal, Stage, join }
 import ./grays
 import ./knobs { Cue }
 import ./rates { DelayRates }
+import ./reach
 import ./rows { combined, mixed }
 import ./wiring
 
@@ -66,13 +67,13 @@ pub spec fn Track.serves(self, tap: Tap) -> Bool {
 pub data SlowTap { source: Id, age: Age }
 
 // A delay whose picture isn't connected yet, because that may come from a later module.
-type LooseTap { tap: Tap, picture: Input }
+type LooseTap { name: Text, tap: Tap, picture: Input }
 
 pub type Circuit {
   pub readonly graph: Graph,
   pub readonly screen: Channels,
 
-  // The per-pixel delays that affect the screen, and the colors that are recorded for them.
+  // The per-pixel delays that reach the screen, and the colors that are recorded for them.
   pub readonly taps: List<Tap> = [],
   pub readonly tracks: List<Track> = [],
 
@@ -148,7 +149,7 @@ pub fn Circuit.new(patch: Patch) -> Circuit fails Problem {
   delay_rates = rates.of_delays(draft.graph.signals, pictures)
 
   var circuit = Circuit.with_loose_taps(patch, names, delay_rates)
-  circuit.connect_taps()
+  circuit.connect_taps(reach.find(patch))
   circuit
 }
 
@@ -319,8 +320,8 @@ fn Circuit.add_oscillator(edit self, name: Str, oscillator: Oscillator) -> Chann
 fn Circuit.add_delay(edit self, name: Str, delay: Delay) -> Channels fails Problem {
   proved require @colored.has(name) or grays.is_gray(@colored, delay.picture)
   claim if succeeds {
-    @loose_taps.last() is some(LooseTap { tap, picture })
-      and @loose_taps == old @loose_taps + [LooseTap { tap, picture }]
+    @loose_taps.last() is some(LooseTap { tap, picture, .. })
+      and @loose_taps == old @loose_taps + [LooseTap { name, tap, picture }]
       and picture == delay.picture
       and tap.age == delay.frames
       and tap.output.size is 1 | 3
@@ -349,7 +350,7 @@ fn Circuit.add_delay(edit self, name: Str, delay: Delay) -> Channels fails Probl
   }
 
   tap.output = output[..planes]
-  @loose_taps.push(LooseTap { tap, picture: delay.picture })
+  @loose_taps.push(LooseTap { name, tap, picture: delay.picture })
   output
 }
 
@@ -422,8 +423,8 @@ fn Circuit.read_pictures(edit self) -> List<Channels> fails Problem {
   pictures
 }
 
-// Keeps the delays that affect the screen, and has their pictures recorded.
-fn Circuit.connect_taps(edit self) fails Problem {
+// Keeps the delays that reach the screen, and has every channel of their pictures recorded.
+fn Circuit.connect_taps(edit self, reaching: Set<Text>) fails Problem {
   claim if succeeds and old @taps.size == 0 {
     every tap in @taps {
       any loose in old @loose_taps { @connects(tap, loose) }
@@ -441,10 +442,9 @@ fn Circuit.connect_taps(edit self) fails Problem {
 
   pictures = @read_pictures()
   loose = replace(edit @loose_taps, [])
-  needed = find_needed(@graph.signals, @screen, loose, pictures)
   var moved = Set<Channels>()
   for n, each in loose {
-    if not each.tap.output.any(id => needed.has(id)) { continue }
+    if not reaching.has(each.name) { continue }
     if not each.tap.is_still() { moved.add(pictures[n]) }
 
     key = (pictures[n], @fastest(each.tap.output))
@@ -452,13 +452,13 @@ fn Circuit.connect_taps(edit self) fails Problem {
   }
 
   for n, each in loose {
-    @connect(each.tap, pictures[n], moved.has(pictures[n]), needed)
+    if reaching.has(each.name) { @connect(each.tap, pictures[n], moved.has(pictures[n])) }
   }
 }
 
 // A still delay may have some slow channels, and then each of the others is recorded by itself. But
 // if a moving delay has the whole picture recorded anyway, they share that.
-fn Circuit.connect(edit self, tap: Tap, picture: Channels, is_moved: Bool, needed: Set<Id>) {
+fn Circuit.connect(edit self, tap: Tap, picture: Channels, is_moved: Bool) {
   proved require tap.output.size == 3 or is_gray(@graph.signals, picture)
   claim identical(@graph, old @graph)
   claim every n, track in old @tracks { n < @tracks.size and @tracks[n].color == track.color }
@@ -472,8 +472,6 @@ fn Circuit.connect(edit self, tap: Tap, picture: Channels, is_moved: Bool, neede
 
   is_whole = is_moved or not tap.output.any(id => @graph.is_steady(id))
   for plane, id in tap.output {
-    if not needed.has(id) { continue }
-
     if @graph.is_steady(id) {
       @add_slow_tap(id, SlowTap { source: picture[plane], age: tap.age })
     } else if not is_whole {
@@ -481,9 +479,7 @@ fn Circuit.connect(edit self, tap: Tap, picture: Channels, is_moved: Bool, neede
     }
   }
 
-  if is_whole and tap.output.any(id => needed.has(id) and not @graph.is_steady(id)) {
-    @add_tap(tap, picture)
-  }
+  if is_whole and tap.output.any(id => not @graph.is_steady(id)) { @add_tap(tap, picture) }
 }
 
 fn Circuit.add_slow_tap(edit self, id: Id, tap: SlowTap) {
@@ -517,34 +513,6 @@ fn Circuit.track_for(edit self, color: Channels, tap: Tap) -> Size {
   if tap.age > track.length { track = fresh }
   if tap.age == track.length and not tap.is_still() { track.is_oldest_still = false }
   number
-}
-
-// Follows the wires back from the screen, and through each delay to its picture and its controls.
-fn find_needed(
-  signals: [Signal],
-  screen: Channels,
-  loose: [LooseTap],
-  pictures: [Channels],
-) -> Set<Id> {
-  var unseen = Set<Id>(), needed = Set<Id>(), waiting = copy screen[..]
-  for id in 0..signals.size { unseen.add(id) }
-  while waiting.pop() is some(id) {
-    decreases unseen.size + waiting.size
-
-    needed.add(id)
-    node = signals[id].node
-    sources = if node is :delayed(number, _, _) {
-      loose[number].tap.controls() + pictures[number]
-    } else {
-      node.inputs()
-    }
-
-    for source in sources {
-      if unseen.swap_remove(source) { waiting.push(source) }
-    }
-  }
-
-  needed
 }
 
 fn Circuit.combine(edit self, operation: Operation, a: Channels, b: Channels) -> Channels {

@@ -67,7 +67,7 @@ test "only a delay's per-pixel channels are recorded as pictures, unless a movin
     ("delay k frames=9", List<Int>(), List<Int>.filled(1, 9)),
     ("add near far", [], [9, 9]),
     ("d", [1], [5, 5]),
-    ("red d", [], [5]),
+    ("red d", [1], [5, 5]),
     ("add d zoomed", [3], [5, 5]),
   )
 
