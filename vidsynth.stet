@@ -43,7 +43,7 @@ pub fn Frame.pixel(self, x: Int, y: Int) -> Color {
 }
 
 // A patch that's being played.
-pub type Synth { player: Player }
+pub type Synth { player: Player, design: Patch, limit: Int }
   claim @player.has_tapes(false) and @player.has_reels()
 
 // A patch is refused if its delays count for more than `limit` bytes, which is 8 GiB by default.
@@ -56,7 +56,16 @@ pub fn Synth.new(design: Patch, width: Side, height: Side, limit: Int = 8 << 30)
 
   claim if fails :loop_without_delay(names) { wiring.is_loop(design, names) }
 
-  Synth { player: Player.new(Circuit.new(design), width, height, limit) }
+  Synth { player: Player.new(Circuit.new(design), width, height, limit), design, limit }
+}
+
+// Draws the next frame from another patch, which keeps the knobs, waves and delays that have the
+// same names. It's refused if a fresh start would be, and then the old one plays on.
+pub fn Synth.change(edit self, design: Patch) fails Problem {
+  if design == @design { return }
+
+  @player.change(design, @limit)
+  @design = design
 }
 
 pub fn Synth.width(self) -> Side { @player.grid.width }

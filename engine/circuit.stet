@@ -88,7 +88,7 @@ pub type Circuit {
   delay_rates: DelayRates,
   outputs: Map<Text, Channels>,
   colored: Set<Text>,
-  knob_numbers: Map<Text, Size> = Map(),
+  pub readonly knob_numbers: Map<Text, Size> = Map(),
   pub readonly knob_starts: List<u8> = [],
   pub readonly cues: List<Cue> = [],
 }

@@ -60,9 +60,26 @@ fn Glide.set_off(edit self, to: u8, over: u32) {
   self = Glide { from: @place(), first_level: @level(), to, frames: over }
 }
 
-fn Glide.is_under_way(self, to: u8, over: u32) -> Bool {
-  @elapsed < @frames and @to == to and @frames == over
+// A slider sends the same turn again and again, so one that's already under way is left to finish.
+fn Glide.turn(edit self, turn: Turn) {
+  is_under_way = @elapsed < @frames and @to == turn.to and @frames == turn.over
+  if not is_under_way { @set_off(turn.to, turn.over) }
 }
+
+// A move that's made by hand.
+type Turn { to: u8, over: u32 }
+
+// All that decides a knob's glide in the next frame, apart from the patch's moves. A new patch has
+// other moves, so the glide is worked out again from this.
+type Basis {
+  start: u8,
+
+  // Its glide as the last frame left it, and the turns that have been made since.
+  glide: Glide,
+  turns: List<Turn> = [],
+}
+
+fn Basis.new(start: u8) -> Basis { Basis { start, glide: Glide.at_rest(start) } }
 
 // A timed move of the knob that has this number.
 pub data Cue { knob: Size, at: Size, to: u8, over: u32 }
@@ -88,6 +105,7 @@ spec fn a_frame_later(glide: Glide) -> Glide {
 // `script` has the cues as they were listed, and `cues` has them by their frames.
 pub type Knobs {
   glides: List<Glide>,
+  bases: List<Basis>,
   pub readonly script: ProofOnly<List<Cue>>,
   cues: Map<Size, List<Cue>>,
   pub readonly frame: Size = 0,
@@ -102,13 +120,37 @@ pub fn Knobs.new(levels: [u8], cues: [Cue]) -> Knobs {
     result.glides[knob] == after_cues(Glide.at_rest(level), knob, cues.filter(cue => cue.at == 0))
   }
 
+  Knobs.from_bases(levels.map(Basis.new), cues, 0)
+}
+
+// Returns a new patch's knobs, given the number that each has here if it's kept.
+pub fn Knobs.changed(self, kept: [Size?], levels: [u8], cues: [Cue]) -> Knobs {
+  require kept.size == levels.size
+
+  bases = List.filled_by(levels.size, knob => @basis_for(kept[knob], levels[knob]))
+  Knobs.from_bases(bases, cues, @frame)
+}
+
+fn Knobs.basis_for(self, kept: Size?, start: u8) -> Basis {
+  knob = kept else return Basis.new(start)
+  basis = @bases[knob]
+  if start == basis.start { basis } else { Basis { ..Basis.new(start), turns: basis.turns } }
+}
+
+fn Knobs.from_bases(take bases: List<Basis>, cues: [Cue], frame: Size) -> Knobs {
   var knobs = Knobs {
-    glides: levels.map(Glide.at_rest),
+    glides: bases.map(basis => basis.glide),
+    bases,
     script: proof_only(cues),
     cues: cues.group_by(cue => cue.at),
+    frame,
   }
 
   knobs.start_due_cues()
+  for knob, edit glide in knobs.glides {
+    for turn in knobs.bases[knob].turns { glide.turn(turn) }
+  }
+
   knobs
 }
 
@@ -118,8 +160,7 @@ pub fn Knobs.level(self, knob: Size) -> u8 {
   @glides[knob].level()
 }
 
-// Starts from wherever the knob is, even if that's partway through another move. A slider sends the
-// same turn again and again, so one that's already under way is left to finish.
+// Starts from wherever the knob is, even if that's partway through another move.
 pub fn Knobs.turn(edit self, knob: Size, to: u8, over: u32) {
   spec before = (old @glides)[knob]
   spec is_repeat = before.to == to and before.frames == over and before.elapsed < over
@@ -130,7 +171,8 @@ pub fn Knobs.turn(edit self, knob: Size, to: u8, over: u32) {
   claim every other in 0..@glides.size { other == knob or @glides[other] == (old @glides)[other] }
   claim @frame == old @frame and @script == old @script
 
-  if not @glides[knob].is_under_way(to, over) { @glides[knob].set_off(to, over) }
+  @glides[knob].turn(Turn { to, over })
+  @bases[knob].turns.push(Turn { to, over })
 }
 
 // Every glide takes one step, and then the new frame's moves start, and no others.
@@ -141,7 +183,11 @@ pub fn Knobs.advance(edit self) {
   }
 
   @frame += 1
-  for edit glide in @glides { glide.advance() }
+  for knob, edit glide in @glides {
+    glide.advance()
+    @bases[knob] = Basis { start: @bases[knob].start, glide }
+  }
+
   @start_due_cues()
 }
 

@@ -1,6 +1,6 @@
 // Draws one frame after another. It works out the slow signals, and has the cores paint the rest.
 
-import ../patch { Problem }
+import ../patch { Patch, Problem }
 import ./audit
 import ./budget
 import ./camera { Aim, Camera, View }
@@ -25,6 +25,9 @@ pub type Player {
   pub knobs: Knobs,
   schedule: Schedule,
 
+  // How many frames have been drawn from this patch.
+  played: Size = 0,
+
   // The recordings of each track, and a strip of black.
   tapes: List<Tape>,
   black: Strip,
@@ -47,14 +50,15 @@ pub type Player {
     if trace.is_from(@circuit, @schedule) { trace.is_right(@circuit, @schedule) }
   }
 
-// Whether each track has a tape of its own length, which has been given every frame so far.
+// Whether each track has a tape of its own length, which has been given each of this patch's
+// frames.
 pub spec fn Player.has_tapes(self, is_recording: Bool) -> Bool {
   @tapes.size == @circuit.tracks.size and every number, track in @circuit.tracks {
     tape = @tapes[number]
     tape.bands == @grid.bands()
       and tape.length == track.length
       and tape.is_looped == track.is_oldest_still
-      and tape.past.size == @knobs.frame
+      and tape.past.size == @played
       and tape.is_recording == is_recording
   }
 }
@@ -62,7 +66,7 @@ pub spec fn Player.has_tapes(self, is_recording: Bool) -> Bool {
 // The same, for each slow track's reel.
 pub spec fn Player.has_reels(self) -> Bool {
   every id, length in @circuit.slow_tracks {
-    @reels.get(id) is some(reel) and reel.length == length and reel.past.size == @knobs.frame
+    @reels.get(id) is some(reel) and reel.length == length and reel.past.size == @played
   }
 }
 
@@ -81,24 +85,52 @@ pub fn Player.new(take circuit: Circuit, width: Side, height: Side, limit: Int) 
 
   if not budget.fits(circuit.longest_delays, width, height, limit) { fail :too_large(limit) }
 
+  grid = Grid.new(width, height)
+  knobs = Knobs.new(circuit.knob_starts, circuit.cues)
+  Player.start(circuit, grid, Polar.new(grid), knobs)
+}
+
+// Goes on with another patch, from the next frame.
+pub fn Player.change(edit self, design: Patch, limit: Int) fails Problem {
+  circuit = Circuit.new(design)
+  if not budget.fits(circuit.longest_delays, @grid.width, @grid.height, limit) {
+    fail :too_large(limit)
+  }
+
+  knobs = @knobs.changed(@kept_knobs(circuit), circuit.knob_starts, circuit.cues)
+  polar = replace(edit @polar, Polar.new(@grid))
+  self = Player.start(circuit, @grid, polar, knobs)
+}
+
+// Returns the number that each of another circuit's knobs has in this one.
+fn Player.kept_knobs(self, next: Circuit) -> List<Size?> {
+  var kept = List<Size?>.filled(next.knob_starts.size, none)
+  for name, number in next.knob_numbers { kept[number] = @circuit.knob_numbers.get(name) }
+  kept
+}
+
+fn Player.start(
+  take circuit: Circuit,
+  take grid: Grid,
+  take polar: Polar,
+  take knobs: Knobs,
+) -> Player {
   schedule = Schedule.new(circuit)
   if not audit.passes(circuit, schedule) { panic("the schedule doesn't play this patch") }
 
   signals = circuit.graph.signals[..]
-  grid = Grid.new(width, height)
-  polar = Polar.new(grid, schedule.needs_radius, schedule.needs_angle)
+  polar.prepare(grid, schedule.needs_radius, schedule.needs_angle)
   var slow_rows = List<List<u8>>.filled(signals.size, [])
   for id in schedule.each_frame { slow_rows[id] = new_row(grid, signals[id].stage) }
   for id in schedule.curve_sources { slow_rows[id] = List.filled_by(256, level => u8(level)) }
 
   tunings = List.filled(signals.size, Tuning {})
   travels = List.filled(signals.size, u32(0))
-  knobs = Knobs.new(circuit.knob_starts, circuit.cues)
   tapes = circuit.tracks.map(track => Tape.new(grid.bands(), track.length, track.is_oldest_still))
   black = strips.black(grid, 3)
   var reels = Map<Id, Reel>()
   for id, length in circuit.slow_tracks {
-    reels[id] = Reel.new(if signals[id].stage is :line { height } else { 1 }, length)
+    reels[id] = Reel.new(if signals[id].stage is :line { grid.height } else { 1 }, length)
   }
 
   Player { circuit, grid, polar, knobs, schedule, tapes, black, reels, slow_rows, tunings, travels }
@@ -134,6 +166,7 @@ pub fn Player.draw(edit self, edit rgba: [u8]) {
   @paint(edit rgba, edit recording)
   @add_to_tapes(edit recording)
   @add_to_reels()
+  @played += 1
 
   for id in @schedule.phases { @travels[id] = @travels[id] +% @cycles(@phase(id).speed) }
   @knobs.advance()
@@ -239,7 +272,7 @@ fn Player.add_to_reels(edit self) {
 
 fn Player.shot(self, tap: Tap) -> (Camera, View)? {
   proved require @has_tapes(true) and @circuit.taps.has(tap)
-  claim (result is not none) == (not tap.is_still() and tap.age <= @knobs.frame)
+  claim (result is not none) == (not tap.is_still() and tap.age <= @played)
   claim if result is some((_, view)) { view.shows(@tapes[tap.track].past[tap.age - 1]) }
 
   if tap.is_still() { return none }

@@ -14,21 +14,23 @@ pub type RunPositions = [Positions; run_length]
 
 // A table has two rows for each band, which are its even and its odd lines, with 8 bytes for each
 // column. A row starts with a tile of padding, which mirrors the one that hangs over the right
-// edge. A table that no signal needs is empty.
+// edge. A table is empty until a signal needs it.
 pub type Polar { left_tiles: Size, top_bands: Size, radii: List<u8> = [], angles: List<u8> = [] }
 
-pub fn Polar.new(grid: Grid, has_radius: Bool, has_angle: Bool) -> Polar {
+pub fn Polar.new(grid: Grid) -> Polar {
   // The bands only mirror each other if the last one is whole.
   top_bands = if grid.height % 8 == 0 { grid.bands().ceil_div(2) } else { grid.bands() }
-  var polar = Polar { left_tiles: grid.width.ceil_div(16), top_bands }
+  Polar { left_tiles: grid.width.ceil_div(16), top_bands }
+}
+
+// Makes the tables that are needed, unless an earlier patch needed them too.
+pub fn Polar.prepare(edit self, grid: Grid, needs_radius: Bool, needs_angle: Bool) {
   diagonal = F64(grid.width * grid.width + grid.height * grid.height).sqrt()
-  if has_radius {
-    polar.radii =
-      polar.table(grid, (dx, dy) => u16.wrap(floor((dx * dx + dy * dy).sqrt() / diagonal)))
+  if needs_radius and @radii.is_empty() {
+    @radii = @table(grid, (dx, dy) => u16.wrap(floor((dx * dx + dy * dy).sqrt() / diagonal)))
   }
 
-  if has_angle { polar.angles = polar.table(grid, quarter_angle) }
-  polar
+  if needs_angle and @angles.is_empty() { @angles = @table(grid, quarter_angle) }
 }
 
 // Returns the angle rounded down plus the angle rounded up, since a mirror image rounds the other

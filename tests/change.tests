@@ -1,0 +1,101 @@
+// Changes of patch, a rule at a time. A slash separates a patch's lines.
+
+import vidsynth { Patch, Side, Synth }
+
+fn patch_of(text: Str) -> Patch { vidsynth.parse(text.replace(" / ", "\n")) }
+
+// Returns a synthesizer that has drawn that many frames.
+fn after(frames: Size, text: Str, width: Side = 1) -> Synth {
+  var synth = Synth.new(patch_of(text), width, 1)
+  for _ in 0..frames { _ = synth.next_frame() }
+  synth
+}
+
+// Makes each change in turn, and returns the pixels of the frames that follow, as 0xrrggbb.
+fn colors(take synth: Synth, changes: [Str], frames: Size) -> List<Int> {
+  for text in changes { synth.change(patch_of(text)) }
+
+  var pixels = List<Int>()
+  for _ in 0..frames {
+    for pixel in synth.next_frame().rgba.chunks(4) {
+      pixels.push(Int(pixel[0]) * 0x10000 + Int(pixel[1]) * 0x100 + pixel[2])
+    }
+  }
+
+  pixels
+}
+
+// The same, for pixels that have to be gray.
+fn grays(take synth: Synth, changes: [Str], frames: Size) -> List<Int> {
+  colors(synth, changes, frames).map(color => {
+    if color % 0x010101 != 0 { panic("{color.hex(6)} isn't a gray") }
+    color / 0x010101
+  })
+}
+
+test "the next frame is drawn from the new patch, which has the rates of a fresh start" {
+  var synth = after(3, "r = ramp radius / screen = r", 4)
+  synth.change(patch_of("a = ramp angle / screen = ramp down"))
+  expect synth.rate("screen") == :line and synth.rate("a") == :pixel and synth.rate("r") is none
+  expect grays(synth, ["screen = ramp angle"], 1) == [128, 128, 0, 0]
+  expect grays(synth, ["screen = ramp radius"], 1) == [186, 62, 62, 186]
+}
+
+test "a change is refused as a fresh start would be, and the old patch plays on" {
+  var synth = Synth.new(patch_of("d = delay screen / screen = add d 1"), 1, 1, limit: 8)
+  _ = synth.next_frame()
+  expect synth.change(patch_of("k = 9")) fails :no_screen
+  expect synth.change(patch_of("screen = delay x")) fails :unknown_module("x")
+  expect synth.change(patch_of("screen = 9 / at 0 turn k to 1")) fails :unknown_knob("k")
+  expect synth.change(patch_of("screen = screen")) fails :loop_without_delay(["screen"])
+  expect synth.change(
+    patch_of("y = ramp down / screen = saw speed=y:0..1")
+  ) fails :setting_too_fast("screen")
+  expect synth.change(patch_of("screen = delay 9 zoom=0")) fails :setting_out_of_range(
+    "screen",
+    _,
+    _,
+  )
+  expect synth.change(patch_of("screen = delay 9 frames=3")) fails :too_large(8)
+  expect grays(synth, [], 2) == [2, 3]
+  expect grays(synth, ["screen = delay 9 frames=2"], 3) == [0, 0, 9]
+}
+
+const gliding = "k = knob 100 / screen = k / at 0 turn k to 200 over 10 / at 12 turn k to 0"
+
+test "a kept knob keeps its glide, and only the new patch's later moves set off" {
+  text = "k = knob 100 / screen = k / at 2 turn k to 5 / at 13 turn k to 50"
+  expect grays(after(4, gliding), [text], 10) == [140, 150, 160, 170, 180, 190, 200, 200, 200, 50]
+}
+
+test "a knob jumps to a starting level that was edited" {
+  text = "k = knob 30 / screen = k / at 2 turn k to 5 / at 13 turn k to 50"
+  expect grays(after(4, gliding), [text], 10) == List.filled(9, 30) + [50]
+}
+
+test "a move on the next frame is the new patch's, and a turn by hand comes after it" {
+  var synth = after(2, "k = knob 100 / screen = k / at 2 turn k to 0")
+  text = "k = knob 100 / screen = k / at 2 turn k to 200 over 4"
+  expect grays(synth, [text], 5) == [100, 125, 150, 175, 200]
+
+  synth.turn("k", 60, over: 2)
+  expect grays(synth, [text], 5) == [100, 80, 60, 60, 60]
+  expect grays(synth, [text, "j = knob 1 / k = knob 20 / screen = k"], 3) == [20, 40, 60]
+}
+
+test "a turn by hand that repeated the old patch's move still counts" {
+  var synth = after(0, gliding)
+  synth.turn("k", 200, over: 10)
+  expect grays(synth, ["k = knob 100 / screen = k"], 3) == [100, 110, 120]
+}
+
+test "a knob is kept while it's out of sight, but not while it's something else" {
+  var synth = after(4, gliding)
+  synth.turn("k", 0, over: 2)
+  expect grays(synth, ["k = knob 100 / screen = 9", gliding], 2) == [140, 70]
+  expect grays(synth, ["k = 100 / screen = k", gliding], 2) == [100, 100]
+
+  synth.change(patch_of("j = knob 7 / screen = j"))
+  expect synth.knob("j") == 7
+  expect synth.turn("k", 0) fails :unknown_knob("k")
+}
