@@ -69,6 +69,20 @@ pub data SlowTap { source: Id, age: Age }
 // A delay whose picture isn't connected yet, because that may come from a later module.
 type LooseTap { name: Text, tap: Tap, picture: Input }
 
+// What a patch takes over from the one that was playing, which affects what its signals can share.
+pub data Carryover {
+  // How many frames have been drawn.
+  frames: Size = 0,
+
+  // The running total of each wave that reached the screen.
+  travels: Map<Text, u32> = Map(),
+}
+
+// A wave that isn't kept joins on the beat.
+fn Carryover.travel(self, name: Str, speed: Dial) -> u32 {
+  @travels.get(name) else (u32.wrap(@frames) *% u32.wrap(speed.low))
+}
+
 pub type Circuit {
   pub readonly graph: Graph,
   pub readonly screen: Channels,
@@ -84,6 +98,10 @@ pub type Circuit {
   // What the size limit counts of both kinds. A delay is as fast as its fastest channel.
   pub readonly longest_delays: LongestDelays = Map(),
 
+  // The phase of each wave that reaches the screen.
+  pub readonly phases: Map<Text, Id> = Map(),
+
+  carryover: Carryover,
   loose_taps: List<LooseTap> = [],
   delay_rates: DelayRates,
   outputs: Map<Text, Channels>,
@@ -122,7 +140,7 @@ spec fn Circuit.grew_from(self, before: Circuit) -> Bool {
   before.graph.signals.is_prefix_of(@graph.signals)
 }
 
-pub fn Circuit.new(patch: Patch) -> Circuit fails Problem {
+pub fn Circuit.new(patch: Patch, carryover: Carryover = Carryover {}) -> Circuit fails Problem {
   claim if succeeds {
     every name, module in patch.modules { result.works_out(name, module) }
   }
@@ -144,21 +162,35 @@ pub fn Circuit.new(patch: Patch) -> Circuit fails Problem {
   }
 
   // A delay's rate is needed before its picture has been added, so it's found from a draft.
-  var draft = Circuit.with_loose_taps(patch, names, Map())
+  var draft = Circuit.with_loose_taps(patch, names, carryover, Map())
   pictures = draft.read_pictures()
   delay_rates = rates.of_delays(draft.graph.signals, pictures)
 
-  var circuit = Circuit.with_loose_taps(patch, names, delay_rates)
-  circuit.connect_taps(reach.find(patch))
+  var circuit = Circuit.with_loose_taps(patch, names, carryover, delay_rates)
+  reaching = reach.find(patch)
+  circuit.phases.retain((name, _) => reaching.has(name))
+  circuit.connect_taps(reaching)
   circuit
 }
 
-fn Circuit.with_loose_taps(patch: Patch, names: [Text], take delay_rates: DelayRates) -> Circuit
-    fails Problem {
+fn Circuit.with_loose_taps(
+  patch: Patch,
+  names: [Text],
+  carryover: Carryover,
+  take delay_rates: DelayRates,
+) -> Circuit fails Problem {
   proved require wiring.is_in_order(patch, names)
 
   colored = grays.find_colored(patch)
-  var circuit = Circuit { graph: Graph.new(), screen: [0; 3], delay_rates, outputs: Map(), colored }
+  var circuit = Circuit {
+    graph: Graph.new(),
+    screen: [0; 3],
+    carryover,
+    delay_rates,
+    outputs: Map(),
+    colored,
+  }
+
   circuit.add_in_order(patch, names)
   circuit.cues = circuit.cues_for(patch.moves)
   circuit.screen = circuit.outputs.get("screen") else fail :no_screen
@@ -228,11 +260,12 @@ fn Circuit.cues_for(self, moves: [Move]) -> List<Cue> fails Problem {
   })
 }
 
-// Returns the signals that the screen, the recordings and the delays' settings read.
+// Returns the signals that the screen, the recordings and the delays' and waves' settings read.
 pub fn Circuit.terminals(self) -> List<Id> {
   var ids = copy @screen[..]
   for track in @tracks { ids.extend(track.signals()) }
   for tap in @taps { ids.extend(tap.controls()) }
+  for _, id in @phases { ids.extend(@graph.signals[id].node.inputs()) }
   ids.extend(@slow_tracks.keys())
   ids
 }
@@ -305,15 +338,15 @@ fn Circuit.add_oscillator(edit self, name: Str, oscillator: Oscillator) -> Chann
   claim @grew_from(old self)
   claim never fails :loop_without_delay(_)
 
-  clock = Phase {
-    across: @dial(name, oscillator.across),
-    down: @dial(name, oscillator.down),
-    rings: @dial(name, oscillator.rings),
-    arms: @dial(name, oscillator.arms),
-    speed: @dial(name, oscillator.speed, speeds),
-  }
+  across = @dial(name, oscillator.across)
+  down = @dial(name, oscillator.down)
+  rings = @dial(name, oscillator.rings)
+  arms = @dial(name, oscillator.arms)
+  speed = @dial(name, oscillator.speed, speeds)
+  clock = Phase { across, down, rings, arms, speed, travel: @carryover.travel(name, speed) }
 
   (phase, shift) = (@graph.phase(clock), @read(oscillator.phase))
+  @phases[name] = phase
   each_channel(c => @graph.wave(oscillator.wave, phase, shift[c]))
 }
 

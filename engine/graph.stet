@@ -47,8 +47,9 @@ pub fn Dial.value_at(self, level: u8) -> Int { @low + (@high - @low) * level / 2
 
 pub fn Dial.is_off(self) -> Bool { @low == 0 and @high == 0 }
 
-// How an oscillator's phase follows the pixel clock.
-pub data Phase { across: Dial, down: Dial, rings: Dial, arms: Dial, speed: Dial }
+// How an oscillator's phase follows the pixel clock. `travel` is its running total in the patch's
+// first frame, so waves that are written alike only share a phase if they're in step.
+pub data Phase { across: Dial, down: Dial, rings: Dial, arms: Dial, speed: Dial, travel: u32 }
 
 fn Phase.is_round(self) -> Bool { not (@rings.is_off() and @arms.is_off()) }
 
@@ -74,7 +75,7 @@ pub spec fn Node.reads(self, id: Int) -> Bool {
   match self {
     :level(_) | :knob(_) | :ramp(_) | :delayed(_, _, _) => false
     :spread(a) => id == a
-    :phase(Phase { across, down, rings, arms, speed }) => {
+    :phase(Phase { across, down, rings, arms, speed, travel: _ }) => {
       id == across.control
         or id == down.control
         or id == rings.control
@@ -95,7 +96,7 @@ pub fn Node.inputs(self) -> List<Id> {
   match self {
     :level(_) | :knob(_) | :ramp(_) | :delayed(_, _, _) => []
     :spread(a) => [a]
-    :phase(Phase { across, down, rings, arms, speed }) => {
+    :phase(Phase { across, down, rings, arms, speed, travel: _ }) => {
       [across, down, rings, arms, speed].map(dial => dial.control)
     }
     :wave(_, a, b) | :combine(_, a, b) => [a, b]
@@ -110,7 +111,7 @@ pub spec fn Node.own_stage(self) -> Stage {
     :delayed(_, _, :pixel) | :ramp(:radius | :angle) => :pixel
     :ramp(:across) => :column
     :delayed(_, _, :line) | :ramp(:down) => :line
-    :phase(Phase { across, down, rings, arms, speed: _ }) => {
+    :phase(Phase { across, down, rings, arms, speed: _, travel: _ }) => {
       if has_cycles(rings) or has_cycles(arms) or (has_cycles(across) and has_cycles(down)) {
         return :pixel
       }

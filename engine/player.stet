@@ -4,7 +4,7 @@ import ../patch { Patch, Problem }
 import ./audit
 import ./budget
 import ./camera { Aim, Camera, View }
-import ./circuit { Circuit, Tap }
+import ./circuit { Carryover, Circuit, Tap }
 import ./graph { Dial, Id, Phase, Stage }
 import ./grid { Grid, Side }
 import ./knobs { Knobs }
@@ -92,11 +92,16 @@ pub fn Player.new(take circuit: Circuit, width: Side, height: Side, limit: Int) 
 
 // Goes on with another patch, from the next frame.
 pub fn Player.change(edit self, design: Patch, limit: Int) fails Problem {
-  circuit = Circuit.new(design)
-  if not budget.fits(circuit.longest_delays, @grid.width, @grid.height, limit) {
+  // What's carried over makes no difference to whether it's refused.
+  fresh = Circuit.new(design)
+  if not budget.fits(fresh.longest_delays, @grid.width, @grid.height, limit) {
     fail :too_large(limit)
   }
 
+  var carryover = Carryover { frames: @knobs.frame }
+  for name, id in @circuit.phases { carryover.travels[name] = @travels[id] }
+
+  circuit = Circuit.new(design, carryover) catch _ { panic("it was accepted for a fresh start") }
   knobs = @knobs.changed(@kept_knobs(circuit), circuit.knob_starts, circuit.cues)
   polar = replace(edit @polar, Polar.new(@grid))
   self = Player.start(circuit, @grid, polar, knobs)
@@ -125,7 +130,7 @@ fn Player.start(
   for id in schedule.curve_sources { slow_rows[id] = List.filled_by(256, level => u8(level)) }
 
   tunings = List.filled(signals.size, Tuning {})
-  travels = List.filled(signals.size, u32(0))
+  travels = signals.map(signal => if signal.node is :phase(phase) { phase.travel } else { u32(0) })
   tapes = circuit.tracks.map(track => Tape.new(grid.bands(), track.length, track.is_oldest_still))
   black = strips.black(grid, 3)
   var reels = Map<Id, Reel>()

@@ -46,7 +46,7 @@ pub data Schedule {
   // The signals that may be skipped. Only the audit reads this.
   covers: Covers = Covers {},
 
-  // Every phase signal that's needed, whatever its stage.
+  // The phases whose totals are kept, whatever their stage. Some may not be shown in this patch.
   phases: List<Id> = [],
   bank_size: Size = 0,
 
@@ -76,7 +76,6 @@ pub fn Schedule.new(circuit: Circuit) -> Schedule {
   var planner = Planner { circuit, jobs: work, unread: work.count_reads() }
   for id, signal in circuit.graph.signals {
     if not work.is_needed(id) { continue }
-    if signal.node is :phase(_) { planner.schedule.phases.push(id) }
     if signal.node.needs_radius() { planner.schedule.needs_radius = true }
     if signal.node.needs_angle() { planner.schedule.needs_angle = true }
     if signal.stage is not :pixel or work.curves.tabled.has(id) {
@@ -84,6 +83,7 @@ pub fn Schedule.new(circuit: Circuit) -> Schedule {
     }
   }
 
+  planner.schedule.phases = Set.of(circuit.phases.values()).keys()
   planner.schedule.curve_sources = work.curves.lookups.values()
   found = cutoffs.find(work)
   planner.schedule.covers = Covers.new(work.order, found)

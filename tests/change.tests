@@ -99,3 +99,26 @@ test "a knob is kept while it's out of sight, but not while it's something else"
   expect synth.knob("j") == 7
   expect synth.turn("k", 0) fails :unknown_knob("k")
 }
+
+test "a kept wave keeps its total, whatever its shape, and a new one joins on the beat" {
+  text = "screen = saw speed=0.125"
+  expect grays(after(0, text), [], 3) == [0, 32, 64]
+  expect grays(after(3, text), ["screen = saw speed=0.25"], 4) == [96, 160, 224, 32]
+  expect grays(after(3, text), ["screen = triangle speed=0.25"], 4) == [192, 191, 63, 64]
+  expect grays(after(3, text), ["w = saw speed=0.25 / screen = w"], 4) == [192, 0, 64, 128]
+  expect grays(after(3, text), ["w = saw speed=255:-0.125..0.25 / screen = w"], 2) == [160, 224]
+}
+
+test "waves that are written alike keep their own totals" {
+  rest = "b = saw speed=0.25 / screen = rgb a b 0"
+  synth = after(3, "a = saw speed=0.125 / {rest}")
+  expect colors(synth, ["a = saw speed=0.25 / {rest}"], 3) == [0x60c000, 0xa00000, 0xe04000]
+}
+
+test "a wave is only kept if it reached the screen, though none of its channels need have" {
+  waves = "k = knob 255 / w = saw speed=k:0..0.125 / c = rgb 0 w 0"
+  shown = "{waves} / screen = w"
+  expect grays(after(3, "{waves} / screen = red c"), [shown], 2) == [96, 128]
+  expect grays(after(3, "{waves} / screen = 0"), [shown], 2) == [0, 32]
+  expect grays(after(3, shown), ["{waves} / screen = 0", shown], 2) == [0, 32]
+}
