@@ -4,6 +4,15 @@
 import ../patch { Age }
 import ./grid { Side }
 
+// The rows are kept in blocks of this many, so that after a change of patch they can be handed on
+// without being copied, and given back a little at a time.
+const block_rows = 256
+
+// Some rows of a block, from the oldest to the newest. Several delays may share the block.
+pub data Rows { block: Frozen<List<u8>>, row_size: Side, first: Size, count: Age }
+
+pub fn Rows.levels(self) -> [u8] { @block.value[@first * @row_size..][..@count * @row_size] }
+
 pub type Reel {
   pub readonly row_size: Side,
 
@@ -11,18 +20,24 @@ pub type Reel {
   pub readonly length: Age,
 
   // A ring of rows, and the place in it for the next one.
-  levels: List<u8> = [],
+  blocks: List<List<u8>> = [],
+  count: Size = 0,
   next: Size = 0,
 
   // Every row that has ever been added, with the newest first.
   pub readonly past: ProofOnly<List<List<u8>>> = proof_only([]),
 }
-  claim @levels.size == min(@past.size, @length) * @row_size
+  claim @count == min(@past.size, @length) and @blocks.size == @count.ceil_div(block_rows)
+  claim every n, block in @blocks {
+    block.size == min(@count - n * block_rows, block_rows) * @row_size
+  }
   claim @next < @length and (@past.size >= @length or @next == @past.size)
   claim every age in 1..min(@past.size, @length) + 1 { @holds(@place(age), @past[age - 1]) }
 
 spec fn Reel.holds(self, place: Int, row: [u8]) -> Bool {
-  row.size == @row_size and every n in 0..row.size { @levels.get(place * @row_size + n) == row[n] }
+  row.size == @row_size
+    and @blocks.get(place / block_rows) is some(block)
+    and every n in 0..row.size { block.get(place % block_rows * @row_size + n) == row[n] }
 }
 
 fn Reel.place(self, age: Int) -> Int {
@@ -41,8 +56,9 @@ pub fn Reel.row(self, age: Age) -> [u8]? {
   claim (result is not none) == (age <= @past.size)
   claim if result is some(row) { row == @past[age - 1] }
 
-  if age > @levels.size / @row_size { return none }
-  @levels[@place(age) * @row_size..][..@row_size]
+  if age > @count { return none }
+  place = @place(age)
+  @blocks[place / block_rows][place % block_rows * @row_size..][..@row_size]
 }
 
 pub fn Reel.add(edit self, finished: [u8]) {
@@ -50,13 +66,37 @@ pub fn Reel.add(edit self, finished: [u8]) {
   claim @row_size == old @row_size and @length == old @length
   claim @past == [copy finished] + old @past
 
-  start = @next * @row_size
-  if start == @levels.size {
-    @levels.extend(finished)
+  if @next / block_rows == @blocks.size { @blocks.push([]) }
+  edit block = @blocks[@next / block_rows]
+  start = @next % block_rows * @row_size
+  if @next == @count {
+    block.extend(finished)
+    @count += 1
   } else {
-    @levels[start..start + @row_size].copy_from(finished)
+    block[start..start + @row_size].copy_from(finished)
   }
 
   @next = if @next + 1 == @length { 0 } else { @next + 1 }
   @past = proof_only([copy finished] + @past)
+}
+
+// Returns all the rows that it has kept, from the oldest to the newest.
+pub fn Reel.into_rows(take self) -> List<Rows> {
+  Reel { row_size, blocks, count: kept, next, .. } = take self
+  var shared = List<Frozen<List<u8>>>()
+  for block in take blocks { shared.push(Frozen.of(block)) }
+
+  // The oldest row is in the place for the next one, once the ring is full.
+  var all = List<Rows>()
+  for (start, end) in [(next, kept), (0, next)] {
+    var place = start
+    while place < end {
+      first = place % block_rows
+      count = min(block_rows - first, end - place)
+      all.push(Rows { block: shared[place / block_rows], row_size, first, count })
+      place += count
+    }
+  }
+
+  all
 }
