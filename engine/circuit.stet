@@ -76,6 +76,9 @@ pub data Carryover {
 
   // The running total of each wave that reached the screen.
   travels: Map<Text, u32> = Map(),
+
+  // The kept delays that hold colors.
+  colored: List<Text> = [],
 }
 
 // A wave that isn't kept joins on the beat.
@@ -98,7 +101,9 @@ pub type Circuit {
   // What the size limit counts of both kinds. A delay is as fast as its fastest channel.
   pub readonly longest_delays: LongestDelays = Map(),
 
-  // The phase of each wave that reaches the screen.
+  // Each delay that reaches the screen, with all of its planes and no track, and each such wave's
+  // phase.
+  pub readonly delays: Map<Text, Tap> = Map(),
   pub readonly phases: Map<Text, Id> = Map(),
 
   carryover: Carryover,
@@ -181,7 +186,7 @@ fn Circuit.with_loose_taps(
 ) -> Circuit fails Problem {
   proved require wiring.is_in_order(patch, names)
 
-  colored = grays.find_colored(patch)
+  colored = grays.find_colored(patch, carryover.colored)
   var circuit = Circuit {
     graph: Graph.new(),
     screen: [0; 3],
@@ -276,6 +281,12 @@ pub fn Circuit.knob_number(self, name: Str) -> Size fails Problem {
 
 // A module is as fast as its fastest channel.
 pub fn Circuit.rate(self, name: Str) -> Rate? { @fastest(try @outputs.get(name)) }
+
+// Whether any channel of a module that both circuits have is slower in this one.
+pub fn Circuit.has_slower_channel(self, before: Circuit, name: Str) -> Bool {
+  (now, then) = (@outputs[name], before.outputs[name])
+  [0, 1, 2].any(c => Int(@graph.stage(now[c]).rate) < Int(before.graph.stage(then[c]).rate))
+}
 
 fn Circuit.fastest(self, ids: [Id]) -> Rate {
   var stage = Stage.frame
@@ -478,6 +489,8 @@ fn Circuit.connect_taps(edit self, reaching: Set<Text>) fails Problem {
   var moved = Set<Channels>()
   for n, each in loose {
     if not reaching.has(each.name) { continue }
+
+    @delays[each.name] = each.tap
     if not each.tap.is_still() { moved.add(pictures[n]) }
 
     key = (pictures[n], @fastest(each.tap.output))

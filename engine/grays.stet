@@ -24,10 +24,11 @@ pub spec fn stays_gray(colored: Set<Text>, module: Module) -> Bool {
 }
 
 // Color spreads from where it's made along the wires, and that includes around a feedback loop.
-pub fn find_colored(patch: Patch) -> Set<Text> {
+// It also comes from the delays in `holding`, which have kept colors from an earlier patch.
+pub fn find_colored(patch: Patch, holding: [Text] = []) -> Set<Text> {
   claim every name, module in patch.modules { result.has(name) or stays_gray(result, module) }
 
-  var readers = Map<Text, List<Text>>(), waiting = List<Text>()
+  var readers = Map<Text, List<Text>>(), waiting = copy holding
   for name, module in patch.modules {
     invariant every done, each in patch.modules {
       _rest.has(done)

@@ -2,11 +2,13 @@
 
 import ../patch { Patch, Problem }
 import ./audit
+import ./backlog { Backlog, Clip }
 import ./budget
 import ./camera { Aim, Camera, View }
 import ./circuit { Carryover, Circuit, Tap }
 import ./graph { Dial, Id, Phase, Stage }
 import ./grid { Grid, Side }
+import ./handover { Handover }
 import ./knobs { Knobs }
 import ./painter { Scene }
 import ./phases { Tuning }
@@ -34,6 +36,9 @@ pub type Player {
 
   // The recordings of each slow track, by its signal's id.
   reels: Map<Id, Reel>,
+
+  // What kept delays still hold from earlier patches, by the ids of the signals that they fill.
+  backlogs: Map<Id, Backlog> = Map(),
 
   // Each slow signal's levels in this frame, by its id.
   slow_rows: List<List<u8>>,
@@ -98,13 +103,16 @@ pub fn Player.change(edit self, design: Patch, limit: Int) fails Problem {
     fail :too_large(limit)
   }
 
-  var carryover = Carryover { frames: @knobs.frame }
+  handover =
+    Handover.new(@circuit, fresh, replace(edit @reels, Map()), replace(edit @backlogs, Map()))
+  var carryover = Carryover { frames: @knobs.frame, colored: handover.colored() }
   for name, id in @circuit.phases { carryover.travels[name] = @travels[id] }
 
   circuit = Circuit.new(design, carryover) catch _ { panic("it was accepted for a fresh start") }
   knobs = @knobs.changed(@kept_knobs(circuit), circuit.knob_starts, circuit.cues)
   polar = replace(edit @polar, Polar.new(@grid))
   self = Player.start(circuit, @grid, polar, knobs)
+  @backlogs = handover.into_backlogs(@circuit)
 }
 
 // Returns the number that each of another circuit's knobs has in this one.
@@ -172,6 +180,8 @@ pub fn Player.draw(edit self, edit rgba: [u8]) {
   @add_to_tapes(edit recording)
   @add_to_reels()
   @played += 1
+  for _, edit backlog in @backlogs { backlog.advance() }
+  @backlogs.retain((_, backlog) => backlog.held > 0)
 
   for id in @schedule.phases { @travels[id] = @travels[id] +% @cycles(@phase(id).speed) }
   @knobs.advance()
@@ -323,13 +333,23 @@ fn Player.fill_delayed(self, edit out: [u8], id: Id) {
   }
 
   tap = @circuit.slow_taps[id]
-  levels = @reels[tap.source].row(tap.age) else return out.fill(0)
+  levels = @reels[tap.source].row(tap.age) else return @fill_held(edit out, id)
   if @circuit.graph.stage(id) is :line {
     out[..levels.size].copy_from(levels)
   } else {
     out.fill(levels[0])
   }
 }
+
+// A slow delay has never been faster than it is now, or it wouldn't have been kept.
+fn Player.fill_held(self, edit out: [u8], id: Id) {
+  clip = @held(id) else return out.fill(0)
+  :rows(held) = clip else panic("a slow delay holds no pictures")
+  levels = held.levels()[..held.row_size]
+  if levels.size == 1 { out.fill(levels[0]) } else { out[..levels.size].copy_from(levels) }
+}
+
+fn Player.held(self, id: Id) -> read Clip? { (try @backlogs.get(id)).due() }
 
 fn Player.fill_phase(self, edit out: [u8], id: Id) {
   tuning = @tuning(id)

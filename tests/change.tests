@@ -122,3 +122,43 @@ test "a wave is only kept if it reached the screen, though none of its channels 
   expect grays(after(3, "{waves} / screen = 0"), [shown], 2) == [0, 32]
   expect grays(after(3, shown), ["{waves} / screen = 0", shown], 2) == [0, 32]
 }
+
+const saw = "x = saw speed=0.125"
+
+test "a kept delay goes on showing what it holds, each at its own age" {
+  text = "{saw} / screen = delay x frames=2"
+  expect grays(after(0, text), [], 5) == [0, 0, 0, 32, 64]
+
+  synth = after(5, text)
+  expect grays(synth, ["{saw} / screen = delay 255 frames=2"], 3) == [96, 128, 255]
+  expect grays(synth, ["{saw} / screen = delay x"], 2) == [128, 160]
+  expect grays(synth, ["{saw} / screen = delay x frames=4"], 4) == [0, 0, 96, 128]
+  expect grays(synth, ["{saw} / d = delay x frames=2 / screen = d"], 3) == [0, 0, 160]
+
+  // What's forgotten stays forgotten, even with no frame in between.
+  expect grays(synth, ["{saw} / screen = delay x", text], 3) == [0, 128, 160]
+}
+
+test "a delay is only kept if it reached the screen, though none of its channels need have" {
+  delays = "{saw} / a = delay x frames=2 / b = delay x frames=2"
+  both = "{delays} / screen = rgb a b 0"
+  expect colors(after(5, "{delays} / screen = a"), [both], 3) == [0x600000, 0x800000, 0xa0a000]
+  expect colors(after(5, "{delays} / screen = red c / c = rgb a b 0"), [both], 3)
+    == [0x606000, 0x808000, 0xa0a000]
+}
+
+test "a delay doesn't gain what a longer one of the same input held" {
+  rest = "b = delay x frames=4 / screen = rgb a b 0"
+  expect colors(
+    after(5, "{saw} / a = delay x / {rest}"),
+    ["{saw} / a = delay x frames=2 / {rest}"],
+    2,
+  ) == [0x002000, 0x804000]
+}
+
+test "a color that's held stays a color in a patch of grays, even around a loop" {
+  synth = after(1, "screen = delay #102030")
+  expect colors(synth, ["screen = delay 9"], 2) == [0x102030, 0x090909]
+  expect colors(synth, ["up = add screen 1 / screen = delay up"], 3)
+    == [0x102030, 0x112131, 0x122232]
+}

@@ -1,0 +1,75 @@
+// What one channel of a kept delay shows after a change of patch, until the new patch's own
+// recording is old enough. Delays that shared a recording share its memory, which is given back
+// once the last of them has shown it.
+
+import ../patch { Age }
+import ./reel { Rows }
+import ./tape { Picture }
+
+// One or more frames, as they were recorded. A color has three planes, and a gray has one.
+pub type Clip = rows(Rows) | gray(Frozen<Picture>) | color(Frozen<Picture>)
+
+fn Clip.frames(self) -> Age {
+  if self is :rows(rows) { rows.count } else { 1 }
+}
+
+// Rows that have no more levels than this are joined, or else a change on every frame would leave a
+// clip for each.
+const few_levels = 256
+
+// The frames that are to come: `blanks` black ones, and then the `held` that are in the clips.
+pub type Backlog { blanks: Size = 0, pub readonly held: Size = 0, clips: Deque<Clip> = Deque() }
+
+pub fn Backlog.new() -> Backlog { Backlog {} }
+
+// Returns the clip that starts with the frame to show now, or none if that's black.
+pub fn Backlog.due(self) -> read Clip? {
+  if @blanks > 0 { return none }
+  try @clips.first()
+}
+
+// Moves on by a frame.
+pub fn Backlog.advance(edit self) {
+  if @blanks > 0 { @blanks -= 1 } else { @keep_newest(@held - 1) }
+}
+
+// Adds what was recorded since the last change, from the oldest to the newest, and gives the delay
+// its new length.
+pub fn Backlog.carry_on(edit self, recorded: [Clip], old_age: Age, new_age: Age) {
+  // The recording may be longer than this delay was, for the sake of another.
+  kept = min(old_age, new_age)
+  for clip in recorded.last_items(kept) { @push(clip) }
+  @keep_newest(kept)
+  @blanks = new_age - @held
+}
+
+fn Backlog.push(edit self, take clip: Clip) {
+  @held += clip.frames()
+  if @clips.last() is some(:rows(earlier))
+      and clip is :rows(later)
+      and join(earlier, later) is some(rows) {
+    @clips[@clips.size - 1] = :rows(rows)
+  } else {
+    @clips.push_back(clip)
+  }
+}
+
+fn join(earlier: Rows, later: Rows) -> Rows? {
+  (row_size, count) = (later.row_size, earlier.count + later.count)
+  if earlier.row_size != row_size or count * row_size > few_levels { return none }
+
+  Rows { block: Frozen.of(concat([earlier.levels(), later.levels()])), row_size, first: 0, count }
+}
+
+fn Backlog.keep_newest(edit self, frames: Size) {
+  while @held > frames {
+    decreases @held
+
+    extra = @held - frames
+    if edit @clips[0] is :rows(rows) and rows.count > extra {
+      (rows.first, rows.count, @held) = (rows.first + extra, rows.count - extra, frames)
+    } else {
+      @held -= @clips.remove(0).frames()
+    }
+  }
+}
