@@ -2,8 +2,11 @@
 // recording is old enough. Delays that shared a recording share its memory, which is given back
 // once the last of them has shown it.
 
-import ../patch { Age }
+import parallel
+import ../patch { Age, Channel }
+import ./grid { Grid }
 import ./reel { Rows }
+import ./strips { Strip }
 import ./tape { Picture }
 
 // One or more frames, as they were recorded. A color has three planes, and a gray has one.
@@ -72,4 +75,33 @@ fn Backlog.keep_newest(edit self, frames: Size) {
       @held -= @clips.remove(0).frames()
     }
   }
+}
+
+// Returns the picture that has these channels of these clips' first frames as its planes. It only
+// has to be made if the delay was recorded in another way then, as when it was slow or gray.
+pub fn picture_of(planes: [(Clip, Channel)], grid: Grid) -> Frozen<Picture> {
+  // A delay only has one color recorded in each frame.
+  match planes {
+    [(:gray(picture), _)] | [(:color(picture), _), (:color(_), _), (:color(_), _)] => return picture
+    else => {}
+  }
+
+  var picture = List<Strip>.filled(grid.bands(), [])
+  parallel.each_index(grid.bands(), band => { picture[band] = strip_of(planes, grid, band) })
+  Frozen.of(picture)
+}
+
+fn strip_of(planes: [(Clip, Channel)], grid: Grid, band: Size) -> Strip {
+  var strip = strips.black(grid, planes.size)
+  for plane, (clip, channel) in planes {
+    match clip {
+      :gray(picture) => strips.copy_plane(edit strip, plane, grid, picture[band], 0)
+      :color(picture) => strips.copy_plane(edit strip, plane, grid, picture[band], Int(channel))
+      :rows(rows) => strips.fill_plane(edit strip, plane, grid, band, line => {
+        rows.levels()[if rows.row_size == 1 { 0 } else { line }]
+      })
+    }
+  }
+
+  strip
 }

@@ -1,9 +1,10 @@
 // Passes what each kept delay holds from one patch to the next.
 
 import ./backlog { Backlog, Clip }
-import ./circuit { Circuit }
+import ./circuit { Circuit, Planes }
 import ./graph { Id }
 import ./reel { Reel }
+import ./tape { Tape }
 
 // The backlogs of the kept delays that hold anything, with one for a gray and three for a color.
 pub type Handover { by_name: Map<Text, List<Backlog>> = Map() }
@@ -12,21 +13,34 @@ pub type Handover { by_name: Map<Text, List<Backlog>> = Map() }
 pub fn Handover.new(
   before: Circuit,
   after: Circuit,
+  take tapes: List<Tape>,
   take reels: Map<Id, Reel>,
   take backlogs: Map<Id, Backlog>,
 ) -> Handover {
   var rows = Map<Id, List<Clip>>()
   for id, reel in take reels { rows[id] = reel.into_rows().map(part => Clip.rows(part)) }
 
+  var pictures = List<List<Clip>>(), tracks = Map<Id, Size>()
+  for number, tape in take tapes { pictures.push(clips_of(tape, before.tracks[number].planes)) }
+  for tap in before.taps {
+    for id in tap.output { tracks[id] = tap.track }
+  }
+
   var handover = Handover {}
   for name, delay in before.delays {
     next = after.delays.get(name) else continue
-    if after.has_slower_channel(before, name) or after.rate(name) == :pixel { continue }
+    if after.has_slower_channel(before, name) { continue }
 
     var channels = List<Backlog>()
     for id in delay.output {
       var backlog = backlogs.swap_remove(id) else Backlog.new()
-      backlog.carry_on(rows[before.slow_taps[id].source], delay.age, next.age)
+      recorded = if before.slow_taps.get(id) is some(tap) {
+        rows[tap.source][..]
+      } else {
+        pictures[tracks[id]][..]
+      }
+
+      backlog.carry_on(recorded, delay.age, next.age)
       channels.push(backlog)
     }
 
@@ -34,6 +48,16 @@ pub fn Handover.new(
   }
 
   handover
+}
+
+fn clips_of(take tape: Tape, planes: Planes) -> List<Clip> {
+  var clips = List<Clip>()
+  for picture in take tape.into_pictures() {
+    shared = Frozen.of(picture)
+    clips.push(if planes == 3 { :color(shared) } else { :gray(shared) })
+  }
+
+  clips
 }
 
 // Returns the delays that hold colors, which they go on showing even if their inputs are now gray.

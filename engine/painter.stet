@@ -14,7 +14,7 @@ import ./polar { Polar, RunPositions }
 import ./schedule { Schedule }
 import ./screen
 import ./strips { Strip }
-import ./tape { Tape }
+import ./tape { Picture, Tape }
 import ./warming
 
 const regions = 8
@@ -31,6 +31,9 @@ pub data Scene {
   tracks: [Track],
   tapes: [Tape],
   black: [u8],
+
+  // The picture that each delay shows, if that's one that it holds from an earlier patch.
+  held: [Frozen<Picture>?],
 
   // What each moving delay sees, or none until there's a frame that's old enough.
   shots: [(Camera, View)?],
@@ -139,7 +142,12 @@ simd fn Scene.paint_band(
         }
         :replay(out, tap) => @replay(edit bank, out, tap, run)
         :echo(out, tap, plane) => {
-          strip = @old_strip(recording, @taps[tap].track, @taps[tap].age, band)
+          strip = if @held[tap] is some(picture) {
+            picture[band][..]
+          } else {
+            @old_strip(recording, @taps[tap].track, @taps[tap].age, band)
+          }
+
           strips.play(edit bank, out, strip, plane, @grid, run)
         }
         :ramp(out, axis) => {

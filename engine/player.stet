@@ -1,6 +1,6 @@
 // Draws one frame after another. It works out the slow signals, and has the cores paint the rest.
 
-import ../patch { Patch, Problem }
+import ../patch { Channel, Patch, Problem }
 import ./audit
 import ./backlog { Backlog, Clip }
 import ./budget
@@ -103,8 +103,13 @@ pub fn Player.change(edit self, design: Patch, limit: Int) fails Problem {
     fail :too_large(limit)
   }
 
-  handover =
-    Handover.new(@circuit, fresh, replace(edit @reels, Map()), replace(edit @backlogs, Map()))
+  handover = Handover.new(
+    @circuit,
+    fresh,
+    @tapes.take(),
+    replace(edit @reels, Map()),
+    replace(edit @backlogs, Map()),
+  )
   var carryover = Carryover { frames: @knobs.frame, colored: handover.colored() }
   for name, id in @circuit.phases { carryover.travels[name] = @travels[id] }
 
@@ -180,8 +185,8 @@ pub fn Player.draw(edit self, edit rgba: [u8]) {
   @add_to_tapes(edit recording)
   @add_to_reels()
   @played += 1
-  for _, edit backlog in @backlogs { backlog.advance() }
-  @backlogs.retain((_, backlog) => backlog.held > 0)
+  for _, edit each in @backlogs { each.advance() }
+  @backlogs.retain((_, each) => each.held > 0)
 
   for id in @schedule.phases { @travels[id] = @travels[id] +% @cycles(@phase(id).speed) }
   @knobs.advance()
@@ -190,8 +195,9 @@ pub fn Player.draw(edit self, edit rgba: [u8]) {
 fn Player.paint(self, edit rgba: [u8], edit recording: [Strip]) {
   proved require @has_tapes(true)
 
+  held = @circuit.taps.map(tap => @held_picture(tap))
   var shots = List<(Camera, View)?>()
-  for tap in @circuit.taps { shots.push(@shot(tap)) }
+  for number, tap in @circuit.taps { shots.push(@shot(tap, held[number])) }
 
   scene = Scene {
     grid: @grid,
@@ -201,6 +207,7 @@ fn Player.paint(self, edit rgba: [u8], edit recording: [Strip]) {
     tracks: @circuit.tracks,
     tapes: @tapes,
     black: @black,
+    held,
     shots,
     slow_rows: @slow_rows,
     tunings: @tunings,
@@ -285,14 +292,31 @@ fn Player.add_to_reels(edit self) {
   for id, edit reel in @reels { reel.add(@slow_rows[id][..reel.row_size]) }
 }
 
-fn Player.shot(self, tap: Tap) -> (Camera, View)? {
+fn Player.held_picture(self, tap: Tap) -> Frozen<Picture>? {
+  var planes = List<(Clip, Channel)>()
+  for id in tap.output {
+    :delayed(_, channel, _) =
+      @circuit.graph.signals[id].node else panic("a tap fills delayed signals")
+    planes.push((try @held(id), channel))
+  }
+
+  backlog.picture_of(planes, @grid)
+}
+
+fn Player.shot(self, tap: Tap, held: Frozen<Picture>?) -> (Camera, View)? {
   proved require @has_tapes(true) and @circuit.taps.has(tap)
-  claim (result is not none) == (not tap.is_still() and tap.age <= @played)
-  claim if result is some((_, view)) { view.shows(@tapes[tap.track].past[tap.age - 1]) }
+  claim (result is not none) == (not tap.is_still() and (tap.age <= @played or held is not none))
+  claim if result is some((_, view)) {
+    if held is some(picture) {
+      view.shows(picture.value)
+    } else {
+      view.shows(@tapes[tap.track].past[tap.age - 1])
+    }
+  }
 
   if tap.is_still() { return none }
 
-  picture = try @tapes[tap.track].frame(tap.age)
+  picture = if held is some(kept) { kept.value[..] } else { try @tapes[tap.track].frame(tap.age) }
   aim = Aim {
     zoom: @setting(tap.zoom),
     turn: @setting(tap.turn),

@@ -27,6 +27,22 @@ pub fn black(grid: Grid, planes: Size) -> Strip {
   List.filled(margin + planes * plane_size(grid) + 64, flip)
 }
 
+pub fn copy_plane(edit strip: [u8], plane: Size, grid: Grid, source: [u8], source_plane: Size) {
+  (to, from) = (tile_start(grid, plane, 0), tile_start(grid, source_plane, 0))
+  size = 64 * grid.tiles_across()
+  strip[to..to + size].copy_from(source[from..from + size])
+}
+
+// Gives each of a band's lines one level, all the way across. `level` is given a line of the
+// screen.
+pub fn fill_plane(edit strip: [u8], plane: Size, grid: Grid, band: Size, level: fn(Int) -> u8) {
+  var column = [flip; 8]
+  for k in 0..min(8, grid.height - 8 * band) { column[k] = level(8 * band + k) ^ flip }
+
+  (start, word) = (tile_start(grid, plane, 0), column.load_le64(0))
+  for x in 0..grid.width { strip.store_le64(start + 8 * x, word) }
+}
+
 // Whether dot k of a run's tile n is inside the screen's edges.
 spec fn is_on_screen(grid: Grid, run: Run, n: Int, k: Int) -> Bool {
   8 * (run.first + n) + k / 8 < grid.width and 8 * run.band + k % 8 < grid.height

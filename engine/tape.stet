@@ -88,3 +88,11 @@ pub fn Tape.add(edit self, take finished: Picture) {
   @frames.push_front(finished)
   if @frames.size > @length { @spare = @frames.pop_back() }
 }
+
+// Returns the frames that it has kept, from the oldest to the newest.
+pub fn Tape.into_pictures(take self) -> List<Picture> {
+  Tape { frames, .. } = take self
+  var pictures = frames.into_list()
+  pictures.reverse()
+  pictures
+}

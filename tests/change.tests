@@ -162,3 +162,39 @@ test "a color that's held stays a color in a patch of grays, even around a loop"
   expect colors(synth, ["up = add screen 1 / screen = delay up"], 3)
     == [0x102030, 0x112131, 0x122232]
 }
+
+test "a per-pixel delay keeps its colors, unless one of its channels becomes slower" {
+  synth = after(1, "r = ramp across / c = rgb r 0 255 / screen = delay c", 4)
+  expect colors(synth, ["r = ramp across / screen = delay r"], 2)
+    == [0x0000ff, 0x4000ff, 0x8000ff, 0xc000ff, 0x000000, 0x404040, 0x808080, 0xc0c0c0]
+  expect grays(synth, ["screen = delay 9"], 2) == [0, 0, 0, 0, 9, 9, 9, 9]
+  expect grays(synth, ["r = ramp across / c = rgb 0 r r / screen = delay c"], 1) == [0, 0, 0, 0]
+}
+
+test "a delay's new move applies at once, even to what it held while it was slow" {
+  expect grays(after(1, "screen = delay 200", 4), ["screen = delay 9 right=0.5"], 2)
+    == [0, 0, 200, 200, 0, 0, 9, 9]
+}
+
+test "delays that shared an input keep their pictures when they part, and their own when they meet" {
+  (start, lens) = ("x = saw across=1 speed=0.125 / y = add x 1", each("", "turn=360"))
+  end = "b = delay x frames=2 {lens} / screen = rgb a b 0"
+  (same, apart) =
+    ("{start} / a = delay x frames=2 / {end}", "{start} / a = delay y frames=2 / {end}")
+  expect colors(after(3, same), [apart], 3) == [0x202000, 0x404000, 0x616000]
+  expect colors(after(3, apart), [same], 3) == [0x212000, 0x414000, 0x606000]
+}
+
+const tunnel: [u8] = embed "../demo/patches/tunnel.patch"
+
+test "changes that are refused, or are to the same patch, leave the tunnel alone" {
+  text = tunnel.utf8_lossy()
+  (same, longer) = (patch_of(text), patch_of(text.replace("frames=2", "frames=3")))
+  var changed = Synth.new(same, 100, 100, 80_000), alone = Synth.new(same, 100, 100, 80_000)
+  for _ in 0..600 {
+    changed.change(same)
+    expect changed.change(longer) fails :too_large(80_000)
+    expect changed.change(patch_of("screen = add screen 1")) fails :loop_without_delay(["screen"])
+    expect changed.next_frame() == alone.next_frame()
+  }
+}
