@@ -1,4 +1,5 @@
-import vidsynth { Channel, Move, Side, Synth }
+import random
+import vidsynth { Channel, Move, Patch, Problem, Side, Synth }
 import ./plain { Plain }
 import ./plain_rates { PlainRates }
 
@@ -20,19 +21,80 @@ pub fn first_difference(
       plain.turn(turn.knob, turn.to, turn.over)
     }
 
-    expected = plain.next_rgba()
-    got = if frame % 3 == 2 {
-      synth.next_frame().rgba
-    } else {
-      draw_over(edit synth, expected, frame)
+    if next_difference(edit synth, edit plain, frame) is some(fault) {
+      return "{fault}, in\n{text}"
+    }
+  }
+
+  none
+}
+
+// The same for a set of patches. Each is followed by a few frames, or often by none, and the knobs
+// are turned by hand at random.
+pub fn first_difference_in_set(texts: [Text], width: Side, height: Side, seed: u64) -> Text? {
+  // It's sometimes too little for a patch's delays.
+  limit = 36 * width * height
+  first = vidsynth.parse("screen = 0")
+  var synth = Synth.new(first, width, height, limit), plain = Plain.new(first, width, height)
+  var rng = random.new(seed), frame: Size = 0, log = ""
+  for text in texts {
+    patch = vidsynth.parse(text)
+    refusal = try_change(edit synth, patch)
+    log.add("\n\n// Before frame {frame}:\n{text}")
+    if refusal != try_start(patch, width, height, limit) {
+      return "the last refusal is wrong, in{log}"
     }
 
-    for at, byte in expected {
-      if got[at] == byte { continue }
-
-      place = "frame {frame}, line {at / 4 / width}, pixel {at / 4 % width}, channel {at % 4}"
-      return "at {width}x{height}, {place} is {got[at]} and not {byte}, in\n{text}"
+    if refusal is none {
+      plain.change(patch)
+      rates = PlainRates.new(patch)
+      if patch.modules.any((name, _) => synth.rate(name) != rates.rate(name)) {
+        return "the last patch has a wrong rate, in{log}"
+      }
     }
+
+    for _ in 0..rng.below(6) {
+      if rng.below(3) == 0 {
+        knob = ["dial", "fader", "slider"][rng.below(3)]
+        (to, over) = ([u8(0), 99, 255][rng.below(3)], [u32(0), 3, 7][rng.below(3)])
+        synth.turn(knob, to, over) catch _ { continue }
+        plain.turn(knob, to, over)
+      } else {
+        if next_difference(edit synth, edit plain, frame) is some(fault) {
+          return "{fault}, in{log}"
+        }
+
+        frame += 1
+      }
+    }
+  }
+
+  none
+}
+
+fn try_change(edit synth: Synth, patch: Patch) -> Problem? {
+  synth.change(patch) catch problem { return problem }
+  none
+}
+
+fn try_start(patch: Patch, width: Side, height: Side, limit: Int) -> Problem? {
+  _ = Synth.new(patch, width, height, limit) catch problem { return problem }
+  none
+}
+
+fn next_difference(edit synth: Synth, edit plain: Plain, frame: Size) -> Text? {
+  (width, height, expected) = (synth.width(), synth.height(), plain.next_rgba())
+  got = if frame % 3 == 2 {
+    synth.next_frame().rgba
+  } else {
+    draw_over(edit synth, expected, frame)
+  }
+
+  for at, byte in expected {
+    if got[at] == byte { continue }
+
+    place = "frame {frame}, line {at / 4 / width}, pixel {at / 4 % width}, channel {at % 4}"
+    return "at {width}x{height}, {place} is {got[at]} and not {byte}"
   }
 
   none

@@ -1,5 +1,6 @@
 import ./gated_patch { gated_patch }
 import ./random_patch { random_lens, random_patch, random_slides, random_turns }
+import ./random_set { random_edits, random_songs }
 import ./slow_patch { slow_patch }
 
 type Width = Int where 1 <= it <= 36
@@ -207,4 +208,19 @@ test "a color of mixed rates gives the plain version's pixels, whatever else del
     """
 
   expect first_difference(text, 3, 9, 7) == none
+}
+
+test "a patch that's edited as it plays gives the plain version's pixels" (seed: u64) {
+  (width, height, longest) = each((1, 1, 7), (3, 9, 3))
+  expect first_difference_in_set(random_edits(seed, 16, 26, longest), width, height, seed) == none
+}
+
+test "one song after another gives the plain version's pixels" (seed: u64) {
+  expect first_difference_in_set(random_songs(seed, 8, 4), 3, 2, seed) == none
+}
+
+test "most of the edits that are compared are accepted, and some are refused" {
+  texts = List.filled_by(20, seed => random_edits(u64(seed), 10, 26, 3)).flat_map(set => set)
+  accepted = texts.count(text => try_start(vidsynth.parse(text), 3, 9, 36 * 3 * 9) is none)
+  expect 140 <= accepted < 200
 }

@@ -2,9 +2,10 @@
 // so that the code that ships is compared with the plain version too, and at real sizes.
 
 import vidsynth { Color, Move, Side, Synth }
-import ./compare { first_difference, first_wrong_rate, is_playable }
+import ./compare { first_difference, first_difference_in_set, first_wrong_rate, is_playable }
 import ./gated_patch { gated_patch }
 import ./random_patch { random_lens, random_patch, random_turns }
+import ./random_set { random_edits, random_songs }
 import ./slow_patch { slow_patch }
 
 const feedback = """
@@ -47,6 +48,14 @@ fn main() {
 
   for (_, patch) in demo_patches { check(patch.utf8_lossy(), 272, 72, 18) }
 
+  for seed in u64(0)..1_500 { check_set(random_edits(seed, 40, 66, 6), 2, 2, seed) }
+  for seed in u64(0)..100 {
+    check_set(random_edits(seed, 24, 40, 3), 11, 19, seed)
+    check_set(random_songs(seed, 10, 4), 11, 19, seed)
+  }
+
+  for seed in u64(100)..106 { check_set(random_edits(seed, 16, 26, 3), 139, 35, seed) }
+
   check(feedback, 1920, 1080, 2)
   check_largest_screen()
   check_longest_slow_delay()
@@ -64,6 +73,12 @@ fn check_audits() {
 
 fn check(text: Str, width: Side, height: Side, frames: Int, turns: [Move] = []) {
   if first_difference(text, width, height, frames, turns) is some(description) {
+    panic("{description}")
+  }
+}
+
+fn check_set(texts: [Text], width: Side, height: Side, seed: u64) {
+  if first_difference_in_set(texts, width, height, seed) is some(description) {
     panic("{description}")
   }
 }

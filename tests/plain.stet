@@ -5,6 +5,7 @@ import math { tau }
 import vidsynth {
   Axis, Color, Delay, Input, Module, Move, Operation, Oscillator, Patch, Setting, Wave,
 }
+import ./plain_rates { PlainRates }
 
 pub type Plain {
   patch: Patch,
@@ -12,14 +13,15 @@ pub type Plain {
   height: Int,
   frame: Int = 0,
 
-  // The turns that have been made by hand. Each comes after its frame's moves.
+  // Each knob as it was in the last frame, and the turns that have been made by hand since.
+  knobs: Map<Text, Knob> = Map(),
   turns: List<Move> = [],
 
   // How far each oscillator has run in earlier frames, in 2^32nds of a cycle.
   travel: Map<Text, Int> = Map(),
 
-  // What went into each delay, at every dot of every earlier frame.
-  history: List<Map<Text, List<Rgb>>> = [],
+  // What went into each delay, at every dot of the frames that it holds. The newest is first.
+  history: Map<Text, List<List<Rgb>>> = Map(),
 }
 
 type Rgb = [Int; 3]
@@ -36,6 +38,65 @@ pub fn Plain.new(take patch: Patch, width: Int, height: Int) -> Plain {
 
 pub fn Plain.turn(edit self, knob: Str, to: u8, over: u32) {
   @turns.push(Move { knob, at: @frame, to, over })
+}
+
+pub fn Plain.change(edit self, take patch: Patch) {
+  (rates, old_rates) = (PlainRates.new(patch), PlainRates.new(@patch))
+  var next = Plain { patch, width: @width, height: @height, frame: @frame }
+  for name, module in patch.modules {
+    before = @patch.modules.get(name)
+    match module {
+      :knob(start) => if before is some(:knob(old_start)) {
+        if start == old_start and @knobs.get(name) is some(knob) { next.knobs[name] = knob }
+        next.turns.extend(@turns.filter(turn => turn.knob == name))
+      }
+      :oscillator(oscillator) => {
+        is_kept = before is some(:oscillator(_)) and @reaches_screen(name)
+        first = match oscillator.speed {
+          :fixed(speed) | :swept(_, speed, _) => round(speed * 4_294_967_296.0)
+        }
+
+        next.travel[name] = if is_kept { @travel.get(name) else 0 } else { @frame * first }
+      }
+      :delay(delay) => if before is some(:delay(_))
+          and @reaches_screen(name)
+          and not rates.has_slower_channel(old_rates, name)
+          and @history.get(name) is some(pictures) {
+        next.history[name] = pictures.first_items(delay.frames)
+      }
+      else => {}
+    }
+  }
+
+  self = next
+}
+
+fn Plain.reaches_screen(self, name: Str) -> Bool {
+  var reached: List<Input> = [:wire("screen")]
+  for _ in 0..@patch.modules.size {
+    for reader, module in @patch.modules {
+      if not reached.has(:wire(reader)) { continue }
+      for input in sockets(module) { reached.push_unique(input) }
+    }
+  }
+
+  reached.has(:wire(name))
+}
+
+fn sockets(module: Module) -> List<Input> {
+  match module {
+    :knob(_) | :ramp(_) => []
+    :pass(a) | :channel(_, a) => [a]
+    :combine(_, a, b) => [a, b]
+    :mix(a, b, c) | :key(a, b, c) | :rgb(a, b, c) => [a, b, c]
+    :oscillator(wave) =>
+      controls([wave.across, wave.down, wave.rings, wave.arms, wave.speed]) + [wave.phase]
+    :delay(delay) => controls([delay.zoom, delay.turn, delay.right, delay.down]) + [delay.picture]
+  }
+}
+
+fn controls(settings: [Setting]) -> List<Input> {
+  settings.filter_map(setting => if setting is :swept(control, _, _) { control } else { none })
 }
 
 pub fn Plain.next_rgba(edit self) -> List<u8> {
@@ -57,7 +118,16 @@ pub fn Plain.next_rgba(edit self) -> List<u8> {
   }
 
   @run_oscillators()
-  @history.push(pictures)
+  for name, module in copy @patch.modules {
+    if module is :knob(start) { @knobs[name] = @knob(name, start) }
+    if module is :delay(delay) {
+      edit held = @history.get_or_insert(name, [])
+      held.insert(0, pictures[name])
+      held.truncate(delay.frames)
+    }
+  }
+
+  @turns.clear()
   @frame += 1
   rgba
 }
@@ -94,7 +164,7 @@ fn Plain.read(self, edit dot: Dot, input: Input) -> Rgb {
 fn Plain.work_out(self, edit dot: Dot, name: Str, module: Module) -> Rgb {
   match module {
     :pass(input) => @read(edit dot, input)
-    :knob(start) => gray(@knob(name, start))
+    :knob(start) => gray(@knob(name, start).level)
     :ramp(axis) => gray(@position(dot, axis) / 256)
     :oscillator(oscillator) => @oscillate(edit dot, name, oscillator)
     :delay(delay) => @look_back(edit dot, name, delay)
@@ -118,9 +188,8 @@ fn Plain.work_out(self, edit dot: Dot, name: Str, module: Module) -> Rgb {
 }
 
 fn Plain.look_back(self, edit dot: Dot, name: Str, delay: Delay) -> Rgb {
-  if delay.frames > @frame { return gray(0) }
-
-  picture = @history[@frame - delay.frames].get(name) else panic("every delay is recorded")
+  held = @history.get(name) else return gray(0)
+  picture = held.get(delay.frames - 1) else return gray(0)
   zoom = F64(@setting(edit dot, delay.zoom)) / 65_536.0
   turn = (F64(@setting(edit dot, delay.turn)) / 65_536.0).to_radians()
   (cos, sin) = (round(32_768.0 * turn.cos() / zoom), round(32_768.0 * turn.sin() / zoom))
@@ -144,22 +213,21 @@ fn between(a: Rgb, b: Rgb, place: Int) -> Rgb {
   by_channel(c => (a[c] * (256 - weight) + b[c] * weight + 128) / 256)
 }
 
-// Replays the knob's moves and turns from the first frame.
-fn Plain.knob(self, name: Str, start: Int) -> Int {
-  var knob = Knob { level: start, place: start * 65_536, from: start * 65_536, to: start }
-  for frame in 0..=@frame {
-    knob.move_on(frame)
-    for move in @patch.moves {
-      if move.knob == name and move.at == frame { knob.set_off(move) }
-    }
-
-    for turn in @turns {
-      is_repeat = frame < knob.began + knob.over and turn.to == knob.to and turn.over == knob.over
-      if turn.knob == name and turn.at == frame and not is_repeat { knob.set_off(turn) }
-    }
+// Returns the knob in the frame that's being drawn. The turns by hand come after its moves.
+fn Plain.knob(self, name: Str, start: Int) -> Knob {
+  at_start = Knob { level: start, place: start * 65_536, from: start * 65_536, to: start }
+  var knob = @knobs.get(name) else at_start
+  knob.move_on(@frame)
+  for move in @patch.moves {
+    if move.knob == name and move.at == @frame { knob.set_off(move) }
   }
 
-  knob.level
+  for turn in @turns {
+    is_repeat = @frame < knob.began + knob.over and turn.to == knob.to and turn.over == knob.over
+    if turn.knob == name and not is_repeat { knob.set_off(turn) }
+  }
+
+  knob
 }
 
 fn Knob.set_off(edit self, move: Move) {

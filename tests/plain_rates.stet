@@ -19,6 +19,11 @@ pub fn PlainRates.new(patch: Patch) -> PlainRates {
 
 pub fn PlainRates.rate(self, name: Str) -> Rate { fastest(@read(:wire(name))) }
 
+pub fn PlainRates.has_slower_channel(self, before: PlainRates, name: Str) -> Bool {
+  (now, then) = (@read(:wire(name)), before.read(:wire(name)))
+  [0, 1, 2].any(c => fastest([now[c], then[c]]) != now[c])
+}
+
 // Whether any of a module's settings has a control that changes within a frame.
 pub fn PlainRates.is_too_fast(self, module: Module) -> Bool {
   settings: List<Setting> = match module {
