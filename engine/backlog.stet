@@ -33,18 +33,21 @@ pub fn Backlog.due(self) -> read Clip? {
 
 // Moves on by a frame.
 pub fn Backlog.advance(edit self) {
-  if @blanks > 0 { @blanks -= 1 } else { @keep_newest(@held - 1) }
+  if @blanks > 0 { @blanks -= 1 } else { _ = @keep_newest(@held - 1) }
 }
 
 // Adds what was recorded since the last change, from the oldest to the newest, and gives the delay
-// its new length.
-pub fn Backlog.carry_on(edit self, recorded: [Clip], old_age: Age, new_age: Age) {
+// its new length. Returns the clips that it has no more use for.
+pub fn Backlog.carry_on(edit self, recorded: [Clip], old_age: Age, new_age: Age) -> List<Clip> {
   // The recording may be longer than this delay was, for the sake of another.
   kept = min(old_age, new_age)
   for clip in recorded.last_items(kept) { @push(clip) }
-  @keep_newest(kept)
+  forgotten = @keep_newest(kept)
   @blanks = new_age - @held
+  forgotten
 }
+
+pub fn Backlog.into_clips(take self) -> List<Clip> { (take @clips).into_list() }
 
 fn Backlog.push(edit self, take clip: Clip) {
   @held += clip.frames()
@@ -64,7 +67,8 @@ fn join(earlier: Rows, later: Rows) -> Rows? {
   Rows { block: Frozen.of(concat([earlier.levels(), later.levels()])), row_size, first: 0, count }
 }
 
-fn Backlog.keep_newest(edit self, frames: Size) {
+fn Backlog.keep_newest(edit self, frames: Size) -> List<Clip> {
+  var forgotten = List<Clip>()
   while @held > frames {
     decreases @held
 
@@ -72,9 +76,12 @@ fn Backlog.keep_newest(edit self, frames: Size) {
     if edit @clips[0] is :rows(rows) and rows.count > extra {
       (rows.first, rows.count, @held) = (rows.first + extra, rows.count - extra, frames)
     } else {
-      @held -= @clips.remove(0).frames()
+      @held -= @clips[0].frames()
+      forgotten.push(@clips.remove(0))
     }
   }
+
+  forgotten
 }
 
 // Returns the picture that has these channels of these clips' first frames as its planes. It only

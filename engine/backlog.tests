@@ -22,7 +22,7 @@ test "a backlog has the frames that its delay held, after black for the ages tha
   (old_age, new_age) = (each(1, 300, 700), each(1, 2, 299, 650))
   levels = List.filled_by(600, n => u8(1 + n % 251))
   var backlog = Backlog.new()
-  backlog.carry_on(clips_of(levels, max(old_age, 400)), old_age, new_age)
+  _ = backlog.carry_on(clips_of(levels, max(old_age, 400)), old_age, new_age)
 
   held = levels.last_items(min(old_age, new_age))
   expect backlog.play_out() == List.filled(new_age - held.size, u8(0)) + held
@@ -31,7 +31,7 @@ test "a backlog has the frames that its delay held, after black for the ages tha
 test "a change on every frame doesn't leave a clip for each" {
   levels = List.filled_by(1_000, n => u8(n % 251))
   var backlog = Backlog.new()
-  for level in levels { backlog.carry_on(clips_of([level], 900), 900, 900) }
+  for level in levels { _ = backlog.carry_on(clips_of([level], 900), 900, 900) }
 
   expect backlog.clips.size <= 5 and backlog.play_out() == levels[100..]
 }

@@ -3,6 +3,7 @@
 import ./backlog { Backlog, Clip }
 import ./circuit { Circuit, Planes }
 import ./graph { Id }
+import ./leftovers { Leftovers }
 import ./reel { Reel }
 import ./tape { Tape }
 
@@ -16,6 +17,7 @@ pub fn Handover.new(
   take tapes: List<Tape>,
   take reels: Map<Id, Reel>,
   take backlogs: Map<Id, Backlog>,
+  edit leftovers: Leftovers,
 ) -> Handover {
   var rows = Map<Id, List<Clip>>()
   for id, reel in take reels { rows[id] = reel.into_rows().map(part => Clip.rows(part)) }
@@ -40,13 +42,16 @@ pub fn Handover.new(
         pictures[tracks[id]][..]
       }
 
-      backlog.carry_on(recorded, delay.age, next.age)
+      leftovers.add(backlog.carry_on(recorded, delay.age, next.age))
       channels.push(backlog)
     }
 
     if channels[0].held > 0 { handover.by_name[name] = channels }
   }
 
+  for clips in take pictures { leftovers.add(clips) }
+  for _, clips in take rows { leftovers.add(clips) }
+  for _, backlog in take backlogs { leftovers.add(backlog.into_clips()) }
   handover
 }
 

@@ -10,6 +10,7 @@ import ./graph { Dial, Id, Phase, Stage }
 import ./grid { Grid, Side }
 import ./handover { Handover }
 import ./knobs { Knobs }
+import ./leftovers { Leftovers }
 import ./painter { Scene }
 import ./phases { Tuning }
 import ./polar { Polar }
@@ -39,6 +40,7 @@ pub type Player {
 
   // What kept delays still hold from earlier patches, by the ids of the signals that they fill.
   backlogs: Map<Id, Backlog> = Map(),
+  leftovers: Leftovers = Leftovers.new(),
 
   // Each slow signal's levels in this frame, by its id.
   slow_rows: List<List<u8>>,
@@ -103,12 +105,14 @@ pub fn Player.change(edit self, design: Patch, limit: Int) fails Problem {
     fail :too_large(limit)
   }
 
+  var leftovers = replace(edit @leftovers, Leftovers.new())
   handover = Handover.new(
     @circuit,
     fresh,
     @tapes.take(),
     replace(edit @reels, Map()),
     replace(edit @backlogs, Map()),
+    edit leftovers,
   )
   var carryover = Carryover { frames: @knobs.frame, colored: handover.colored() }
   for name, id in @circuit.phases { carryover.travels[name] = @travels[id] }
@@ -117,7 +121,7 @@ pub fn Player.change(edit self, design: Patch, limit: Int) fails Problem {
   knobs = @knobs.changed(@kept_knobs(circuit), circuit.knob_starts, circuit.cues)
   polar = replace(edit @polar, Polar.new(@grid))
   self = Player.start(circuit, @grid, polar, knobs)
-  @backlogs = handover.into_backlogs(@circuit)
+  (@backlogs, @leftovers) = (handover.into_backlogs(@circuit), leftovers)
 }
 
 // Returns the number that each of another circuit's knobs has in this one.
@@ -187,6 +191,7 @@ pub fn Player.draw(edit self, edit rgba: [u8]) {
   @played += 1
   for _, edit each in @backlogs { each.advance() }
   @backlogs.retain((_, each) => each.held > 0)
+  @leftovers.give_some_back()
 
   for id in @schedule.phases { @travels[id] = @travels[id] +% @cycles(@phase(id).speed) }
   @knobs.advance()
