@@ -5,7 +5,7 @@ import io
 import tasks
 import vidsynth { Frame, Patch, Side, Synth }
 
-// Plays a video synthesizer's patch.
+// Plays a video synthesizer's patch. In the terminal, it takes up the file whenever that's saved.
 data Options {
   action: Action,  // play in the terminal, record PPM pictures to standard output, or time it
   patch: cli.File,
@@ -20,6 +20,9 @@ type Count = Int where it >= 1, "has to be at least 1"
 Options is cli.Cli { action as "ACTION", patch as "PATCH" }
 
 const frames_per_second = 60
+
+// How often the patch file is read again while it plays.
+const reading_interval = 200ms
 
 fn main() -> u8 {
   options = cli.read<Options>("demo") catch e { return cli.report(e) }
@@ -36,13 +39,14 @@ fn run(options: Options) {
   (width, height) = if options.action is :play { terminal_size() } else { (1280, 720) }
   var synth = Synth.new(patch, options.width else width, options.height else height)
   match options.action {
-    :play => play(edit synth, options.frames)
+    :play => play(edit synth, options.patch, options.frames)
     :record => for _ in 0..options.frames { io.write_stdout(to_ppm(synth.next_frame())) }
     :time => time(edit synth, patch, options.frames)
   }
 }
 
-// A character is two pixels, one above the other. The last row is left for the cursor.
+// A character is two pixels, one above the other. The last row is left for the cursor, and for
+// any complaint about the patch file.
 fn terminal_size() -> (Side, Side) {
   if Terminal.size(:output) is :ok(columns, rows)
       and Side.of(columns) is some(width)
@@ -53,14 +57,57 @@ fn terminal_size() -> (Side, Side) {
   (80, 46)
 }
 
-fn play(edit synth: Synth, frames: Count) {
+fn play(edit synth: Synth, file: cli.File, frames: Count) {
+  // A patch that came down a pipe can't be read again.
+  is_watched = not is_special(file.path())
   io.write_stdout("\u{1b}[2J")
   start = Clock.monotonic()
+  var last_read = start, complaint = ""
   for number in 0..frames {
-    io.write_stdout(to_terminal(synth.next_frame()))
+    had_complaint = not complaint.is_empty()
+    if is_watched and Clock.monotonic() - last_read >= reading_interval {
+      last_read = Clock.monotonic()
+      complaint = take_up(edit synth, file.path()) else ""
+    }
+
+    var text = to_terminal(synth.next_frame())
+    if had_complaint or not complaint.is_empty() {
+      text.add(bottom_row(complaint, Terminal.size(:output)))
+    }
+
+    io.write_stdout(text)
     due = start + 1s * (number + 1) / frames_per_second
     if tasks.sleep(max(due - Clock.monotonic(), 0s)) is not :woke { return }
   }
+}
+
+// Changes to the file's patch, which does nothing if it's the one that's playing, or says why not.
+fn take_up(edit synth: Synth, path: Path) -> Text? {
+  // The path is left out, since a long one would push the reason off the row.
+  unreadable = "can't read the patch"
+  text = {
+    if is_special(path) { return "{unreadable}: it isn't an ordinary file" }
+    io.read_text(path)
+  } catch e {
+    return "{unreadable}: {e.reason}"
+  }
+
+  synth.change(vidsynth.parse(text)) catch e { return "{e}" }
+  none
+}
+
+// Reading a pipe could wait for ever, and stop the picture.
+fn is_special(path: Path) -> Bool { io.stat(path) is some(stat) and stat.kind is not :file }
+
+// Clears all that's below the picture, and writes a line that's too short to scroll it.
+fn bottom_row(complaint: Str, terminal: Terminal.size) -> Text {
+  var line = ""
+  for char in complaint.chars {
+    line.push_char(if char.is_unsafe_to_print() { '?' } else { char })
+  }
+
+  :ok(columns, rows) = terminal else return "\u{1b}[J{line}"
+  "\u{1b}[J\u{1b}[{rows};1H{line.first_bytes(max(columns - 1, 0))}"
 }
 
 fn to_terminal(frame: Frame) -> Text {

@@ -1,4 +1,30 @@
+import system { FakeDisk }
+
 const tiny = Frame { width: 1, height: 2, rgba: [1, 2, 3, 255, 4, 5, 6, 255] }
 
 expect to_ppm(tiny) == concat(["P6\n1 2\n255\n", [1, 2, 3, 4, 5, 6]])
 expect to_terminal(tiny) == "\u{1b}[H\u{1b}[38;2;1;2;3;48;2;4;5;6m▀\u{1b}[0m\n"
+
+expect bottom_row("no \u{1b}[2J\nthanks", :ok(9, 24)) == "\u{1b}[J\u{1b}[24;1Hno ?[2J?"
+expect bottom_row("", :unknown) == "\u{1b}[J"
+
+with Fs, Disk, FileInfo, FileControl = FakeDisk.new()
+
+test "a saved patch is taken up, and one that can't be played is explained" {
+  var synth = Synth.new(vidsynth.parse("screen = saw speed=0.125"), 1, 1)
+  expect take_up(edit synth, "set.patch") == "can't read the patch: no such file or folder"
+
+  (contents, complaint) = each(
+    (concat(["screen = add screen 1"]), "this loop has no delay in it: screen"),
+    (concat(["\nscreen ="]), "line 2: expected a module after ="),
+    (concat([[u8(0xff)]]), "can't read the patch: it isn't UTF-8 text"),
+  )
+
+  io.save("set.patch", contents)
+  expect take_up(edit synth, "set.patch") == complaint
+  expect [0, 1].map(_ => synth.next_frame().rgba[0]) == [0, 32]
+
+  io.save("set.patch", "screen = saw speed=0.25")
+  expect take_up(edit synth, "set.patch") is none
+  expect [0, 1].map(_ => synth.next_frame().rgba[0]) == [64, 128]
+}

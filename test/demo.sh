@@ -15,3 +15,37 @@ status=0
 tmp/demo record tmp/loop.patch 2> tmp/loop.log || status=$?
 test "$status" -eq 1
 grep -q 'this loop has no delay in it: screen' tmp/loop.log
+
+# A patch that comes down a pipe is only read once.
+test "$(echo 'screen = 9' | tmp/demo play /dev/stdin --width 1 --height 2 --frames 30 | grep -c '\[J')" -eq 0
+
+# Waits until the picture that was drawn last, or the row under it, has this text.
+shows() {
+  for _ in $(seq 100); do
+    if tail -n 2 tmp/live.log | grep -q "$1"; then return; fi
+    sleep 0.1
+  done
+
+  echo "the demo never showed $1" >&2
+  exit 1
+}
+
+rm -f tmp/live.patch
+echo 'screen = 11' > tmp/live.patch
+: > tmp/live.log
+tmp/demo play tmp/live.patch --width 1 --height 2 --frames 3600 > tmp/live.log &
+player=$!
+trap 'kill $player' EXIT
+shows '11;11;11'
+echo 'screen = 22' > tmp/live.patch
+shows '22;22;22'
+echo 'screen = missing' > tmp/live.patch
+shows 'no module is named missing'
+shows '22;22;22'
+rm tmp/live.patch
+shows 'no such file'
+mkfifo tmp/live.patch
+shows "isn't an ordinary file"
+rm tmp/live.patch
+echo 'screen = 33' > tmp/live.patch
+shows '33;33;33'
