@@ -1,7 +1,7 @@
 // Ordinary tests run vector code a lane at a time, on one core. test/built.sh builds this program,
 // so that the code that ships is compared with the plain version too, and at real sizes.
 
-import vidsynth { Color, Move, Side, Synth }
+import vidsynth { Color, Frame, Move, Side, Synth }
 import ./compare { first_difference, first_difference_in_set, first_wrong_rate, is_playable }
 import ./gated_patch { gated_patch }
 import ./random_patch { random_lens, random_patch, random_turns }
@@ -59,6 +59,7 @@ fn main() {
   check(feedback, 1920, 1080, 2)
   check_largest_screen()
   check_longest_slow_delay()
+  check_idle_edits()
   check_audits()
 }
 
@@ -89,10 +90,15 @@ fn check_largest_screen() {
   text = "x = ramp across\ny = ramp down\nramps = rgb x y 7\nscreen = delay ramps turn=180"
   var synth = Synth.new(vidsynth.parse(text), side, side)
   _ = synth.next_frame()
+  check_turned_ramps(synth.next_frame())
 
-  frame = synth.next_frame()
-  for y in 0..side {
-    for x in 0..side {
+  synth.change(vidsynth.parse("screen = delay 9 turn=180"))
+  check_turned_ramps(synth.next_frame())
+}
+
+fn check_turned_ramps(frame: Frame) {
+  for y in 0..frame.height {
+    for x in 0..frame.width {
       if frame.pixel(x, y) != Color { red: u8(255 - x / 64), green: u8(255 - y / 64), blue: 7 } {
         panic("the largest screen is wrong at ({x}, {y})")
       }
@@ -100,7 +106,8 @@ fn check_largest_screen() {
   }
 }
 
-// On the tallest screen, this is all that a limit of 64 MiB allows.
+// On the tallest screen, this is all that a limit of 64 MiB allows. Once it's full, the patch is
+// changed now and then, in a way that shouldn't show.
 fn check_longest_slow_delay() {
   (height, frames) = (16_384, 1_024)
   bars = "bars = sine down=37 speed=0.0123 phase=#0055aa\n"
@@ -108,6 +115,10 @@ fn check_longest_slow_delay() {
   var late = Synth.new(design, 1, height, 64 << 20)
   var now = Synth.new(vidsynth.parse("{bars}screen = bars"), 1, height)
   for frame in 0..3 * frames {
+    if frame > frames and frame % 300 < 2 {
+      late.change(vidsynth.parse("{bars}screen = delay bars frames={frames}\nidle = {frame % 2}"))
+    }
+
     rgba = late.next_frame().rgba
     is_right = if frame < frames {
       rgba.chunks(4).all(pixel => pixel == [0, 0, 0, 255])
@@ -116,5 +127,19 @@ fn check_longest_slow_delay() {
     }
 
     if not is_right { panic("the longest slow delay is wrong on frame {frame}") }
+  }
+}
+
+// An edit to a module that isn't shown still has everything handed over.
+fn check_idle_edits() {
+  for (name, bytes) in demo_patches {
+    text = bytes.utf8_lossy()
+    var alone = Synth.new(vidsynth.parse(text), 1920, 1080), edited = copy alone
+    for frame in 0..70 {
+      if frame % 25 > 18 { edited.change(vidsynth.parse("{text}\nidle = {frame}")) }
+      if edited.next_frame() != alone.next_frame() {
+        panic("an edit altered frame {frame} of {name}")
+      }
+    }
   }
 }
