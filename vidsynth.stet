@@ -62,6 +62,16 @@ pub fn Synth.new(design: Patch, width: Side, height: Side, limit: Int = 8 << 30)
 // Draws the next frame from another patch, which keeps the knobs, waves and delays that have the
 // same names. It's refused if a fresh start would be, and then the old one plays on.
 pub fn Synth.change(edit self, design: Patch) fails Problem {
+  claim if fails or design == old @design { identical(self, old self) }
+  claim if design == old @design { succeeds }
+  claim if succeeds { @design == design or identical(@design, design) }
+  claim @player.knobs.frame == old @player.knobs.frame and @limit == old @limit
+  claim if succeeds and design != old @design {
+    every names: List<Text> { not wiring.is_loop(design, names) }
+  }
+
+  claim if fails :loop_without_delay(names) { wiring.is_loop(design, names) }
+
   if design == @design { return }
 
   @player.change(design, @limit)

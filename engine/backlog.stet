@@ -33,12 +33,18 @@ pub fn Backlog.due(self) -> read Clip? {
 
 // Moves on by a frame.
 pub fn Backlog.advance(edit self) {
+  claim @blanks + @held == old @blanks + old @held - 1
+
   if @blanks > 0 { @blanks -= 1 } else { _ = @keep_newest(@held - 1) }
 }
 
 // Adds what was recorded since the last change, from the oldest to the newest, and gives the delay
 // its new length. Returns the clips that it has no more use for.
 pub fn Backlog.carry_on(edit self, recorded: [Clip], old_age: Age, new_age: Age) -> List<Clip> {
+  // It runs out just as the new recording is old enough, and has nothing that the delay didn't
+  // hold.
+  claim @blanks + @held == new_age and @held <= old_age
+
   // The recording may be longer than this delay was, for the sake of another.
   kept = min(old_age, new_age)
   for clip in recorded.last_items(kept) { @push(clip) }
@@ -68,6 +74,8 @@ fn join(earlier: Rows, later: Rows) -> Rows? {
 }
 
 fn Backlog.keep_newest(edit self, frames: Size) -> List<Clip> {
+  claim @held == min(old @held, frames) and @blanks == old @blanks
+
   var forgotten = List<Clip>()
   while @held > frames {
     decreases @held

@@ -83,6 +83,12 @@ pub data Carryover {
 
 // A wave that isn't kept joins on the beat.
 fn Carryover.travel(self, name: Str, speed: Dial) -> u32 {
+  claim if @travels.get(name) is some(kept) {
+    result == kept
+  } else {
+    (result - @frames * speed.low) % (1 << 32) == 0
+  }
+
   @travels.get(name) else (u32.wrap(@frames) *% u32.wrap(speed.low))
 }
 

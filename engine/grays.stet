@@ -27,6 +27,7 @@ pub spec fn stays_gray(colored: Set<Text>, module: Module) -> Bool {
 // It also comes from the delays in `holding`, which have kept colors from an earlier patch.
 pub fn find_colored(patch: Patch, holding: [Text] = []) -> Set<Text> {
   claim every name, module in patch.modules { result.has(name) or stays_gray(result, module) }
+  claim every name in holding { result.has(name) }
 
   var readers = Map<Text, List<Text>>(), waiting = copy holding
   for name, module in patch.modules {
@@ -55,6 +56,8 @@ pub fn find_colored(patch: Patch, holding: [Text] = []) -> Set<Text> {
     invariant every each, module in patch.modules {
       colored.has(each) or waiting.has(each) or not makes_color(module)
     }
+
+    invariant every each in holding { colored.has(each) or waiting.has(each) }
 
     colored.add(name)
     waiting.append(readers.swap_remove(name) else [])

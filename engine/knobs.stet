@@ -66,6 +66,19 @@ fn Glide.turn(edit self, turn: Turn) {
   if not is_under_way { @set_off(turn.to, turn.over) }
 }
 
+fn Glide.turned(self, turns: [Turn]) -> Glide {
+  claim result == after_turns(self, turns)
+
+  var glide = self
+  for n, turn in turns {
+    invariant glide == after_turns(self, turns[..n])
+
+    glide.turn(turn)
+  }
+
+  glide
+}
+
 // A move that's made by hand.
 type Turn { to: u8, over: u32 }
 
@@ -95,6 +108,17 @@ spec fn after_cues(glide: Glide, knob: Int, cues: [Cue]) -> Glide {
   }
 }
 
+// And once these turns have been made by hand.
+spec fn after_turns(glide: Glide, turns: [Turn]) -> Glide {
+  turn = turns.last() else return glide
+  before = after_turns(glide, turns[..turns.size - 1])
+  if before.to == turn.to and before.frames == turn.over and before.elapsed < turn.over {
+    before
+  } else {
+    Glide { from: before.place(), first_level: before.level(), to: turn.to, frames: turn.over }
+  }
+}
+
 spec fn a_frame_later(glide: Glide) -> Glide {
   Glide {
     ..glide,
@@ -114,6 +138,14 @@ pub type Knobs {
     (@cues.get(frame) else []) == @script.filter(cue => cue.at == frame)
   }
 
+  // So working the glides out again with the same moves changes none of them.
+  claim @glides.size == @bases.size and every knob, basis in @bases {
+    @glides[knob] == after_turns(
+      after_cues(basis.glide, knob, @script.filter(cue => cue.at == @frame)),
+      basis.turns,
+    )
+  }
+
 pub fn Knobs.new(levels: [u8], cues: [Cue]) -> Knobs {
   claim result.frame == 0 and result.script == cues and result.glides.size == levels.size
   claim every knob, level in levels {
@@ -126,6 +158,19 @@ pub fn Knobs.new(levels: [u8], cues: [Cue]) -> Knobs {
 // Returns a new patch's knobs, given the number that each has here if it's kept.
 pub fn Knobs.changed(self, kept: [Size?], levels: [u8], cues: [Cue]) -> Knobs {
   require kept.size == levels.size
+  claim result.frame == @frame and result.script == cues and result.glides.size == levels.size
+  claim every knob, level in levels {
+    if kept[knob] is some(number) {
+      @bases.get(number) is some(before)
+        and result.bases[knob] == Basis {
+          start: level,
+          glide: if level == before.start { before.glide } else { Glide.at_rest(level) },
+          turns: before.turns,
+        }
+    } else {
+      result.bases[knob] == Basis { start: level, glide: Glide.at_rest(level) }
+    }
+  }
 
   bases = List.filled_by(levels.size, knob => @basis_for(kept[knob], levels[knob]))
   Knobs.from_bases(bases, cues, @frame)
@@ -137,21 +182,28 @@ fn Knobs.basis_for(self, kept: Size?, start: u8) -> Basis {
   if start == basis.start { basis } else { Basis { ..Basis.new(start), turns: basis.turns } }
 }
 
-fn Knobs.from_bases(take bases: List<Basis>, cues: [Cue], frame: Size) -> Knobs {
-  var knobs = Knobs {
-    glides: bases.map(basis => basis.glide),
-    bases,
-    script: proof_only(cues),
-    cues: cues.group_by(cue => cue.at),
-    frame,
+fn Knobs.from_bases(take bases: List<Basis>, script: [Cue], frame: Size) -> Knobs {
+  claim result.bases == old bases and result.script == script and result.frame == frame
+
+  cues = script.group_by(cue => cue.at)
+  glides = glides_for(bases, cues.get(frame) else [])
+  Knobs { glides, bases, script: proof_only(script), cues, frame }
+}
+
+// Starts the moves that are due, and then makes the turns by hand.
+fn glides_for(bases: [Basis], due: [Cue]) -> List<Glide> {
+  claim result.size == bases.size and every knob, basis in bases {
+    result[knob] == after_turns(after_cues(basis.glide, knob, due), basis.turns)
   }
 
-  knobs.start_due_cues()
-  for knob, edit glide in knobs.glides {
-    for turn in knobs.bases[knob].turns { glide.turn(turn) }
+  var glides = bases.map(basis => basis.glide)
+  for n, cue in due {
+    invariant every knob, basis in bases { glides[knob] == after_cues(basis.glide, knob, due[..n]) }
+
+    glides[cue.knob].set_off(cue.to, cue.over)
   }
 
-  knobs
+  List.filled_by(bases.size, knob => glides[knob].turned(bases[knob].turns))
 }
 
 pub fn Knobs.level(self, knob: Size) -> u8 {
@@ -182,27 +234,15 @@ pub fn Knobs.advance(edit self) {
     @glides[knob] == after_cues(a_frame_later(glide), knob, @script.filter(cue => cue.at == @frame))
   }
 
+  claim every knob, basis in old @bases {
+    @bases[knob] == Basis { start: basis.start, glide: a_frame_later((old @glides)[knob]) }
+  }
+
   @frame += 1
-  for knob, edit glide in @glides {
-    glide.advance()
-    @bases[knob] = Basis { start: @bases[knob].start, glide }
+  for knob, edit basis in @bases {
+    basis = Basis { start: basis.start, glide: @glides[knob] }
+    basis.glide.advance()
   }
 
-  @start_due_cues()
-}
-
-fn Knobs.start_due_cues(edit self) {
-  claim @frame == old @frame and @script == old @script and @glides.size == old @glides.size
-  claim every knob, glide in old @glides {
-    @glides[knob] == after_cues(glide, knob, @script.filter(cue => cue.at == @frame))
-  }
-
-  due = @cues.get(@frame) else return
-  for n, cue in due {
-    invariant every knob, glide in old @glides {
-      @glides[knob] == after_cues(glide, knob, due[..n])
-    }
-
-    @glides[cue.knob].set_off(cue.to, cue.over)
-  }
+  @glides = glides_for(@bases, @cues.get(@frame) else [])
 }

@@ -20,6 +20,7 @@ import ./schedule { Schedule }
 import ./strips { Strip }
 import ./tape { Picture, Tape }
 import ./traces { Trace }
+import ./wiring
 
 pub type Player {
   pub readonly circuit: Circuit,
@@ -99,6 +100,14 @@ pub fn Player.new(take circuit: Circuit, width: Side, height: Side, limit: Int) 
 
 // Goes on with another patch, from the next frame.
 pub fn Player.change(edit self, design: Patch, limit: Int) fails Problem {
+  claim if fails { identical(self, old self) } else { @has_tapes(false) and @has_reels() }
+  claim @knobs.frame == old @knobs.frame
+  claim if succeeds {
+    @knobs.script == @circuit.cues and every names: List<Text> { not wiring.is_loop(design, names) }
+  }
+
+  claim if fails :loop_without_delay(names) { wiring.is_loop(design, names) }
+
   // What's carried over makes no difference to whether it's refused.
   fresh = Circuit.new(design)
   if not budget.fits(fresh.longest_delays, @grid.width, @grid.height, limit) {
@@ -137,6 +146,9 @@ fn Player.start(
   take polar: Polar,
   take knobs: Knobs,
 ) -> Player {
+  claim result.has_tapes(false) and result.has_reels()
+  claim identical(result.circuit, old circuit) and identical(result.knobs, old knobs)
+
   schedule = Schedule.new(circuit)
   if not audit.passes(circuit, schedule) { panic("the schedule doesn't play this patch") }
 
@@ -356,7 +368,7 @@ fn Player.work_out(edit self, id: Id) {
 fn Player.fill_delayed(self, edit out: [u8], id: Id) {
   spec slow_tap = @circuit.slow_taps[id]
   claim match @reels[slow_tap.source].past.get(slow_tap.age - 1) {
-    none => every level in out { level == 0 }
+    none => is_filled_from(out, @held(id))
     some(row) if @circuit.graph.stage(id) is :line => row.is_prefix_of(out)
     some(row) => every level in out { level == row[0] }
   }
@@ -372,10 +384,24 @@ fn Player.fill_delayed(self, edit out: [u8], id: Id) {
 
 // A slow delay has never been faster than it is now, or it wouldn't have been kept.
 fn Player.fill_held(self, edit out: [u8], id: Id) {
+  claim is_filled_from(out, @held(id))
+
   clip = @held(id) else return out.fill(0)
   :rows(held) = clip else panic("a slow delay holds no pictures")
   levels = held.levels()[..held.row_size]
   if levels.size == 1 { out.fill(levels[0]) } else { out[..levels.size].copy_from(levels) }
+}
+
+// Whether a slow signal has a clip's first row, or is black for want of a clip.
+spec fn is_filled_from(out: [u8], clip: read Clip?) -> Bool {
+  match clip {
+    none => every level in out { level == 0 }
+    some(:rows(held)) => every n in 0..out.size {
+      line = if held.row_size == 1 { 0 } else { n }
+      line >= held.row_size or held.block.value.get(held.first * held.row_size + line) == out[n]
+    }
+    some(_) => false
+  }
 }
 
 fn Player.held(self, id: Id) -> read Clip? { (try @backlogs.get(id)).due() }
