@@ -22,7 +22,7 @@ Options is cli.Cli { patch as "PATCH" }
 fn main() -> u8 {
   options = cli.read<Options>("bench") catch e { return cli.report(e) }
   patch = vidsynth.parse(io.read_text(options.patch.path()))
-  other = options.other.map(file => vidsynth.parse(io.read_text(file.path())))
+  other = if options.other is some(file) { vidsynth.parse(io.read_text(file.path())) } else { none }
   start = Clock.monotonic()
   var synth = Synth.new(patch, options.width, options.height), checksum: u64 = 0
   if options.fresh {

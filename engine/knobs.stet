@@ -70,11 +70,7 @@ fn Glide.turned(self, turns: [Turn]) -> Glide {
   claim result == after_turns(self, turns)
 
   var glide = self
-  for n, turn in turns {
-    invariant glide == after_turns(self, turns[..n])
-
-    glide.turn(turn)
-  }
+  for turn in turns { glide.turn(turn) }
 
   glide
 }

@@ -123,6 +123,7 @@ pub fn Player.change(edit self, design: Patch, limit: Int) fails Problem {
     replace(edit @backlogs, Map()),
     edit leftovers,
   )
+
   var carryover = Carryover { frames: @knobs.frame, colored: handover.colored() }
   for name, id in @circuit.phases { carryover.travels[name] = @travels[id] }
 
@@ -146,7 +147,7 @@ fn Player.start(
   take polar: Polar,
   take knobs: Knobs,
 ) -> Player {
-  claim result.has_tapes(false) and result.has_reels()
+  claim result.has_tapes(false) and result.has_reels() and result.played == 0
   claim identical(result.circuit, old circuit) and identical(result.knobs, old knobs)
 
   schedule = Schedule.new(circuit)
@@ -186,6 +187,7 @@ pub fn Player.draw(edit self, edit rgba: [u8]) {
   require rgba.size == 4 * @grid.width * @grid.height
   proved require @has_tapes(false) and @has_reels()
   claim @has_tapes(false) and @has_reels() and @knobs.frame == old @knobs.frame + 1
+  claim @played == old @played + 1
 
   // The tapes and reels only get a frame once it's finished, and the knobs only move on after that.
   claim before Tape.add(_, _) { Player.paint returned _ }
