@@ -7,7 +7,7 @@ A video feedback synthesizer, as a Stet package. You give it a patch of ramps, o
     tmp/demo record demo/patches/spiral.patch --frames 60 > tmp/spiral.ppm
     tmp/demo time demo/patches/stripes.patch --width 1920 --height 1080
 
-`play` needs a terminal with 24-bit color. `record` writes one PPM picture after another, which video tools can read from a pipe. `time` prints each module's rate, and the frames a second.
+`play` needs a terminal with 24-bit color. It reads the patch file five times a second, so you can edit it as it plays. If the file is missing, unreadable or refused, it says why on the bottom row and plays on. `record` writes one PPM picture after another, which video tools can read from a pipe. `time` prints each module's rate, and the frames a second.
 
 ## Use it
 Add it with `stet add PATH/TO/vidsynth toys/vidsynth`.
@@ -33,6 +33,7 @@ fn main() {
   }
 
   synth.turn("depth", 0, over: 30)  // A knob can also be turned as the patch plays.
+  synth.change(vidsynth.parse(tunnel.replace("turn=3", "turn=-3")))  // And the patch can change.
 }
 ```
 
@@ -42,6 +43,7 @@ fn main() {
 | `Synth.new(patch, width, height, limit)` | Checks and optimizes a patch, or fails with a `Problem`. A side is 1 to 16,384 pixels. `limit` is the size limit in bytes, and is 8 GiB if you leave it out. |
 | `next_frame()` | Returns the next `Frame`. Time is counted in frames, so the caller sets the pace. |
 | `draw_next_frame(edit rgba)` | Draws it into your own buffer instead. |
+| `change(patch)` | Draws the next frame from another patch, or fails with the `Problem` of a fresh start at the same size and limit. The old patch then plays on. |
 | `turn(name, to, over)`, `knob(name)` | Moves a knob, starting with the next frame, or reads it. A turn with the same `to` and `over` as the glide under way changes nothing, so a slider can send one on every frame. |
 | `rate(name)` | Says whether a module changes per `:frame`, `:line` or `:pixel`. |
 
@@ -68,10 +70,24 @@ Each line is `NAME = MODULE` or a move, in any order, and `//` starts a comment.
 - **Still delays.** A delay that never zooms, turns or moves is still, and each of its channels has the rate of that channel of A. A loop through still delays is as slow as its other inputs allow. Any other delay is per pixel.
 - **Moves.** `at 30 turn depth to 255 over 60` sets off on frame 30 and arrives on frame 90. Without `over`, it jumps. The first frame is 0.
 - **Loops.** A loop has to pass through a delay's input A. Any other is refused, and its modules are named.
-- **Size.** Each different delayed signal counts 4 bytes a pixel for each frame of its longest per-pixel delay. Its longest slow delay counts 4 bytes a frame, times the height if it's per line. If the total passes the limit, the patch is refused with `:too_large(limit)`.
+- **Reach.** A module reaches the screen if any chain of inputs and settings leads there, whichever channels are used.
+- **Size.** Only delays that reach the screen count. Each different delayed signal counts 4 bytes a pixel for each frame of its longest per-pixel delay. Its longest slow delay counts 4 bytes a frame, times the height if it's per line. If the total passes the limit, the patch is refused with `:too_large(limit)`.
+
+## Changing the patch
+The frame count goes on, and the rates are those of a fresh start. Changes with no frame between them act one after the other.
+
+A knob, wave or delay is kept if the new patch has one of the same kind and name. The four shapes of wave are one kind. But a wave or delay that didn't reach the screen in the old patch starts as new, and so does a delay with any channel that's slower than it was.
+
+| | If it's kept | If it's new |
+|-|-|-|
+| Knob | It keeps its place, level and glide, or jumps to its starting level if that was edited. | It's at its starting level. |
+| Wave | It keeps its running total. | Its total is the number of frames drawn times its speed, or the first end of its sweep. |
+| Delay | It goes on showing the pictures that it holds, each at its own age, with its new zoom, turn and moves. If it's shortened it forgets the older ones, and if it's lengthened it's black for the ages that it didn't hold. | It's black until its own pictures are old enough. |
+
+Only the new patch's moves set off, and those whose frames have passed are skipped. Turns by hand since the last frame still count, and come after any jump and the next frame's moves.
 
 ## Speed
-Each channel of each module is classified by what it changes with. Per-frame and per-line signals are worked out before a frame's first line, and so are per-pixel ones that are the same on every line. Repeated and unused signals are dropped.
+Each channel of each module is classified by what it changes with. Per-frame and per-line signals are worked out before a frame's first line, and so are per-pixel ones that are the same on every line. Repeated and unused signals are dropped, but every channel of a delay that reaches the screen is recorded, since the next patch may show it.
 
 The rest runs on all cores, in tiles of 8×8 dots, each of which is one 64-byte vector:
 - Saturating sums and differences work on eight pixels in each 64-bit word, and on eight words at once. The other mixers use the vector's own lanes.
@@ -91,6 +107,12 @@ The rest runs on all cores, in tiles of 8×8 dots, each of which is one 64-byte 
 Without AVX-512, a frame takes two to four times as long. `next_frame` has to clear a new buffer, which adds about 0.2 ms at 1920×1080. A program that calls `cores.use_huge_pages()` gains up to a tenth at 3840×2160.
 
 Each different signal that's delayed per pixel takes 3 bytes a pixel, or 1 if it's a gray, for as many frames as its own longest delay. It takes one more frame if that delay zooms, turns or moves. A still delay's slow channel takes just a byte for each frame, or for each line of each frame. That memory is taken as the frames are drawn. The size limit counts the delays by its own rule, and isn't a cap on the whole program: it leaves out that extra frame, and the border of 256 bytes or more that a picture has for every 8 lines, which matters on a very narrow screen.
+
+A change copies no pictures. Each kept delay plays out what it holds while the new patch makes its own recordings, and each picture is given back once no delay can show it. What a long delay forgets is given back at 32 pictures a frame. The program uses that memory again, though the system may still count it as the program's.
+
+At 1920×1080, an edit to one number in the live set takes 0.4 ms, and with its next frame 2 to 4 ms on four cores or 7 ms on one. `bench/main.stet` times that with `--other`. Editing, shortening or dropping a delay of 1,035 frames takes under 1 ms. Each picture that was recorded since the last change adds about 60 ns, so a delay of 200,000 frames on a tiny screen adds 11 ms.
+
+A patch can cost more after a change than from a fresh start. Waves that are written alike but have different totals are worked out, and delayed, separately. Delays that now have the same input still hold their own pictures for a while. A delay that held colors stays in color for as long as it's kept, even if its input is now gray.
 
 ## What's proved
 The promise that you get the pixels of working out every module at every dot is proved in the pieces below. Each says where it stops. The whole, from a patch to a frame, is only tested, and so is that a patch with nothing wrong in it is accepted.
@@ -112,13 +134,13 @@ The promise that you get the pixels of working out every module at every dot is 
 - That proof is about a description of what each step does, in engine/traces.stet and engine/slow_work.stet. The loops for the mixers, keys, waves, tables and gates are proved above, but it's only tested that the player and the painter follow the description as a whole.
 
 **Feedback**
-- A signal's store is given one frame for each that's drawn, and only once that's finished. It keeps enough of them for each of its delays, and never records over a frame that a moving delay reads.
-- A moving delay is handed the finished frame of exactly its age, or none if there isn't one yet. Looking up a still one's age finds that frame, or black. Where that's the frame being recorded over, it starts out as the oldest, and recording a run leaves its other tiles alone.
-- A slow delay's store is given one row for each frame that's finished, and keeps enough of them. The delay shows the row of exactly its age, or black. That it has the same rate as the signal that it records is checked on every `Synth.new`, and that a loop gets the slowest rates it can is only tested.
-- It's only tested that each delay in a patch gets its own age, picture and output, that the painter looks up its own frame, that each core is given the right bands, and that no delay which affects the screen is dropped.
+- A signal's store is given one frame for each that's drawn from its patch, and only once that's finished. It keeps enough of them for each of its delays, and never records over a frame that a moving delay reads.
+- A moving delay is handed the finished frame of exactly its age, or none if there isn't one yet, unless it has one from an earlier patch. Looking up a still one's age finds that frame, or black. Where that's the frame being recorded over, it starts out as the oldest, and recording a run leaves its other tiles alone.
+- A slow delay's store is given one row for each frame that's finished, and keeps enough of them. The delay shows the row of exactly its age, or else one from an earlier patch, or black. That it has the same rate as the signal that it records is checked on every `Synth.new`, and that a loop gets the slowest rates it can is only tested.
+- It's only tested that each delay in a patch gets its own age, picture and output, that the painter looks up its own frame, that each core is given the right bands, and that no delay which reaches the screen is dropped.
 
 **Loops**
-- A patch is refused if it has a loop through any sockets but delays' pictures, settings included. If it's refused for a loop, the modules that are named are such a loop, so one through a delay is never the reason. The search always ends.
+- A patch, at the start or in a change, is refused if it has a loop through any sockets but delays' pictures, settings included. If it's refused for a loop, the modules that are named are such a loop, so one through a delay is never the reason. The search always ends.
 
 **Knobs**
 - Each move starts on its frame and on no other, from wherever its knob is, fraction included, and moves on the same frame happen in the order that they're listed. The knobs take one step for each frame that you ask for, after it's drawn.
@@ -126,11 +148,20 @@ The promise that you get the pixels of working out every module at every dot is 
 - A turn by hand that repeats the glide under way changes nothing, so it can't delay it. Any other takes over from the knob's place and level.
 - It's only tested that each name has a knob of its own, that `turn` and `knob` reach it, and that its level is copied into its signal.
 
+**Changes**
+- A change that's refused, or that's to the patch already playing, alters nothing at all, and the second kind is never refused. No change alters the frame count.
+- A kept knob goes on from its glide, or from its edited starting level, and a new one from its own. The new patch's moves for the next frame then set off, and then the kept turns by hand. Matching knobs by name is only tested.
+- A wave whose total was handed on starts from it, and any other starts on the beat. Choosing and handing on those totals is only tested.
+- The search for what reaches the screen misses no module. That it finds no others is only tested.
+- Which delays are kept, that each shows its old pictures at exactly their ages, and that they're given back are only tested. So is that a change is refused for just the reasons of a fresh start, loops apart, and has its rates.
+
 **Size**
-- A patch that's wired properly is refused as too large exactly when the longest delays that were found for its signals add up to more than the limit, however long they are, and the refusal has that limit. Finding those delays and their rates is only tested, and so is that `Synth.new` hands on your limit, or else 8 GiB.
+- At the start, a patch that's wired properly is refused as too large exactly when the longest delays that were found for its signals add up to more than the limit, however long they are, and the refusal has that limit. Finding those delays and their rates is only tested, and so is that `Synth.new` hands on your limit, or else 8 GiB.
 
 ## What's only tested
 - That the optimized patch gives exactly the pixels of tests/plain.stet, which works out every module at every dot. They're compared on random patches and sizes, and again in the optimized build, with its vectors and threads. The patches have three knobs, turns by hand, delays of up to 17 frames, zooms from all over their range, and gates that hide each other. Two frames in three are drawn into a buffer that starts with every bit wrong.
+- That the same holds through random edits and whole new songs, with turns by hand, refusals, and several changes between two frames.
+- That the demo takes up a saved file, and complains about a bad one. The times in this file were measured by hand.
 - That a wave keeps to the speed that was written, and that a slider's repeated turns arrive on time.
 - That mirroring a quarter of the screen's angles gives the rest. It's tried on every dot that a screen can have.
 - That each channel has the rate that tests/plain_rates.stet gives it, and that a control is refused just when it's faster than per frame. These patches are thick with still delays, and their pixels are compared too.
