@@ -110,7 +110,7 @@ Each different signal that's delayed per pixel takes 3 bytes a pixel, or 1 if it
 
 A change copies no pictures. Each kept delay plays out what it holds while the new patch makes its own recordings, and each picture is given back once no delay can show it. What a long delay forgets is given back at 32 pictures a frame. The program uses that memory again, though the system may still count it as the program's.
 
-At 1920×1080, an edit to one number in the live set takes 0.4 ms, and with its next frame 2 to 4 ms on four cores or 7 ms on one. `bench/main.stet` times that with `--other`. Editing, shortening or dropping a delay of 1,035 frames takes under 1 ms. Each picture that was recorded since the last change adds about 60 ns, so a delay of 200,000 frames on a tiny screen adds 11 ms.
+At 1920×1080, an edit to one number in the live set takes 0.4 ms, and with its next frame 2 to 4 ms on four cores or 7 ms on one. `bench/main.stet` times that with `--other`. Editing or shortening a delay of 1,035 frames takes under 1 ms. Each picture that was recorded since the last change adds about 60 ns, so a delay of 200,000 frames on a tiny screen adds 11 ms.
 
 A patch can cost more after a change than from a fresh start. Waves that are written alike but have different totals are worked out, and delayed, separately. Delays that now have the same input still hold their own pictures for a while. A delay that held colors stays in color for as long as it's kept, even if its input is now gray.
 
@@ -151,7 +151,7 @@ The promise that you get the pixels of working out every module at every dot is 
 **Changes**
 - A change that's refused, or that's to the patch already playing, alters nothing at all, and the second kind is never refused. No change alters the frame count.
 - A kept knob goes on from its glide, or from its edited starting level, and a new one from its own. The new patch's moves for the next frame then set off, and then the kept turns by hand. Matching knobs by name is only tested.
-- A wave whose total was handed on starts from it, and any other starts on the beat. Choosing and handing on those totals is only tested.
+- The total that's worked out for a wave is the one that was handed on, or else the one on the beat. Which totals are handed on, and that the wave then plays from its own, are only tested.
 - The search for what reaches the screen misses no module. That it finds no others is only tested.
 - Which delays are kept, that each shows its old pictures at exactly their ages, and that they're given back are only tested. So is that a change is refused for just the reasons of a fresh start, loops apart, and has its rates.
 
