@@ -2,7 +2,7 @@
 
 ## Rules that must always hold
 1. I get exactly the pixels that I'd get if every module were worked out at every dot. After any changes of patch, each wave still has its own total and each delay its own finished pictures, even where two are written alike.
-2. A delay, slow or not, shows me a whole finished frame, exactly as old as I asked, and never the one that's being drawn. If it doesn't hold one that old, it's black.
+2. A delay, slow or not, shows me a whole finished frame, exactly as old as I asked, and never the one that's being drawn. If it doesn't hold one that old, it's black. It never shows one from an earlier patch when this patch has drawn one that's old enough.
 3. A loop with no delay in it is refused, and a loop through a delay is played.
 4. A pixel that gets too bright or too dark stops at white or black, and its neighbor doesn't change.
 5. A knob moves on the frame that I said, and ends where I sent it. However often I turn it, it never steps away from where I last sent it or overshoots, and repeating a turn never delays its arrival. Editing its starting level sends it there.
@@ -11,6 +11,7 @@
 8. A change that's refused, or that's to the patch already playing, alters no pixel and no knob, whenever and however often I make it.
 9. Pictures that no delay can show any more are given back, so memory doesn't grow with the number of changes.
 10. At 1920×1080, an edit to one number in the live set fits, with its next frame, in a 60th of a second. Long delays don't make a change noticeably slower.
+11. A delay's length answers on the very frame that its control moves, however far it jumps. Wherever the control stands, the delay holds as many pictures as the greater end of its sweep.
 
 ## Other rules
 - A loop or a missing module is refused even in a part of the patch that the screen doesn't show.
@@ -18,13 +19,15 @@
 - A move takes over from its knob's place, fraction included. Moves on the same frame happen in the order they're listed, and a turn by hand comes after them.
 - A knob's place is kept in 65,536ths of a level, rounded toward where its move began. Its level, as shown and as read, only changes when that place reaches another whole level.
 - A patch's own move always sets off afresh, even if it's the same as the glide under way. A turn by hand that's the same changes nothing, whichever of the two began that glide.
-- A swept setting rounds toward its first end. A speed, and each end of its sweep, is kept to the nearest 2^32nd of a cycle, and the other settings to the nearest 65,536th.
+- A swept setting rounds toward its first end. A speed, and each end of its sweep, is kept to the nearest 2^32nd of a cycle, and the other settings but `frames` to the nearest 65,536th.
+- Each end of a `frames` sweep is written as a fixed `frames` is, so `0` and `2.0` are bad lines.
+- A swept delay's length is its greater end, both for the size limit and in a change, even if its control is a number that never takes it there.
 - A wave's running total is kept in 2^32nds of a cycle. Each frame uses it to the nearest 65,536th, with a half going up.
 - `multiply` and `mix` round down, so fading feedback reaches black.
 - A change of speed never makes a wave jump. It affects the step to the next frame.
 - A wave with a positive speed travels toward the start of its axis. A square starts its cycle at 255, and the other waves at 0.
 - A delay blends the four pixels around each place, so with no zoom, turn or move it's an exact copy.
-- A delay is still if both ends of its zoom are 1, and both ends of its turn and its moves are 0, to the nearest 65,536th. So `turn=360` isn't still, and nor is a sweep that's parked at 1.
+- A delay is still if both ends of its zoom are 1, and both ends of its turn and its moves are 0, to the nearest 65,536th, whatever its `frames`. So `turn=360` isn't still, and nor is a sweep that's parked at 1.
 - Drawing into my own buffer writes every byte of it, whatever it held.
 - A sweep's ends are exactly two dots apart, so `k:0...5` is refused. Write `k:0..0.5` or `k:0..5`.
 - A name starts with an ASCII letter, has only letters, digits and `_`, and can't be a wave's.
