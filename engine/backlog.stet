@@ -20,15 +20,46 @@ fn Clip.frames(self) -> Age {
 // clip for each.
 const few_levels = 256
 
-// The frames that are to come: `blanks` black ones, and then the `held` that are in the clips.
-pub type Backlog { blanks: Size = 0, pub readonly held: Size = 0, clips: Deque<Clip> = Deque() }
+// The delay's length reaches back past the `held` frames that are in the clips, to `blanks` older
+// ones that it never had.
+pub type Backlog {
+  blanks: Int = 0,
+  pub readonly held: Size = 0,
+
+  // The oldest is first.
+  clips: Deque<Clip> = Deque(),
+
+  // For each clip, how many frames had been added once it was, including any that have since been
+  // forgotten. That lets a frame be found without counting through them all.
+  ends: Deque<Int> = Deque(),
+}
 
 pub fn Backlog.new() -> Backlog { Backlog {} }
 
-// Returns the clip that starts with the frame to show now, or none if that's black.
-pub fn Backlog.due(self) -> read Clip? {
-  if @blanks > 0 { return none }
-  try @clips.first()
+// Returns a clip that starts with the frame from `age` frames before the change, if it holds that.
+pub fn Backlog.frame(self, age: Int) -> Clip? {
+  claim (result is not none) == (1 <= age <= @held)
+
+  if not 1 <= age <= @held { return none }
+
+  number = @frames_added() - age
+  at = @find(number)
+  :rows(rows) = @clips[at] else return @clips[at]
+  count = @ends[at] - number
+  :rows(Rows { ..rows, first: rows.first + rows.count - count, count })
+}
+
+fn Backlog.frames_added(self) -> Int { @ends.last() else 0 }
+
+// Returns the place of the first clip that ends after this frame.
+fn Backlog.find(self, number: Int) -> Size {
+  var low = 0, high = @ends.size
+  while low < high {
+    middle = (low + high) / 2
+    if @ends[middle] > number { high = middle } else { low = middle + 1 }
+  }
+
+  low
 }
 
 // Moves on by a frame.
@@ -48,7 +79,7 @@ pub fn Backlog.carry_on(edit self, recorded: [Clip], old_age: Age, new_age: Age)
   // The recording may be longer than this delay was, for the sake of another.
   kept = min(old_age, new_age)
   for clip in recorded.last_items(kept) { @push(clip) }
-  forgotten = @keep_newest(kept)
+  forgotten = @keep_newest(min(kept, @held))
   @blanks = new_age - @held
   forgotten
 }
@@ -56,13 +87,16 @@ pub fn Backlog.carry_on(edit self, recorded: [Clip], old_age: Age, new_age: Age)
 pub fn Backlog.into_clips(take self) -> List<Clip> { (take @clips).into_list() }
 
 fn Backlog.push(edit self, take clip: Clip) {
+  end = @frames_added() + clip.frames()
   @held += clip.frames()
   if @clips.last() is some(:rows(earlier))
       and clip is :rows(later)
       and join(earlier, later) is some(rows) {
     @clips[@clips.size - 1] = :rows(rows)
+    @ends[@ends.size - 1] = end
   } else {
     @clips.push_back(clip)
+    @ends.push_back(end)
   }
 }
 
@@ -86,6 +120,7 @@ fn Backlog.keep_newest(edit self, frames: Size) -> List<Clip> {
     } else {
       @held -= @clips[0].frames()
       forgotten.push(@clips.remove(0))
+      @ends.pop_front()
     }
   }
 

@@ -1,6 +1,6 @@
 // Draws one frame after another. It works out the slow signals, and has the cores paint the rest.
 
-import ../patch { Channel, Patch, Problem }
+import ../patch { Age, Channel, Patch, Problem }
 import ./audit
 import ./backlog { Backlog, Clip }
 import ./budget
@@ -316,7 +316,7 @@ fn Player.held_picture(self, tap: Tap) -> Frozen<Picture>? {
   for id in tap.output {
     :delayed(_, channel, _) =
       @circuit.graph.signals[id].node else panic("a tap fills delayed signals")
-    planes.push((try @held(id), channel))
+    planes.push((try @held(id, tap.age), channel))
   }
 
   backlog.picture_of(planes, @grid)
@@ -370,13 +370,13 @@ fn Player.work_out(edit self, id: Id) {
 fn Player.fill_delayed(self, edit out: [u8], id: Id) {
   spec slow_tap = @circuit.slow_taps[id]
   claim match @reels[slow_tap.source].past.get(slow_tap.age - 1) {
-    none => is_filled_from(out, @held(id))
+    none => is_filled_from(out, @held(id, slow_tap.age))
     some(row) if @circuit.graph.stage(id) is :line => row.is_prefix_of(out)
     some(row) => every level in out { level == row[0] }
   }
 
   tap = @circuit.slow_taps[id]
-  levels = @reels[tap.source].row(tap.age) else return @fill_held(edit out, id)
+  levels = @reels[tap.source].row(tap.age) else return @fill_held(edit out, id, tap.age)
   if @circuit.graph.stage(id) is :line {
     out[..levels.size].copy_from(levels)
   } else {
@@ -385,17 +385,17 @@ fn Player.fill_delayed(self, edit out: [u8], id: Id) {
 }
 
 // A slow delay has never been faster than it is now, or it wouldn't have been kept.
-fn Player.fill_held(self, edit out: [u8], id: Id) {
-  claim is_filled_from(out, @held(id))
+fn Player.fill_held(self, edit out: [u8], id: Id, age: Age) {
+  claim is_filled_from(out, @held(id, age))
 
-  clip = @held(id) else return out.fill(0)
+  clip = @held(id, age) else return out.fill(0)
   :rows(held) = clip else panic("a slow delay holds no pictures")
   levels = held.levels()[..held.row_size]
   if levels.size == 1 { out.fill(levels[0]) } else { out[..levels.size].copy_from(levels) }
 }
 
 // Whether a slow signal has a clip's first row, or is black for want of a clip.
-spec fn is_filled_from(out: [u8], clip: read Clip?) -> Bool {
+spec fn is_filled_from(out: [u8], clip: Clip?) -> Bool {
   match clip {
     none => every level in out { level == 0 }
     some(:rows(held)) => every n in 0..out.size {
@@ -406,7 +406,8 @@ spec fn is_filled_from(out: [u8], clip: read Clip?) -> Bool {
   }
 }
 
-fn Player.held(self, id: Id) -> read Clip? { (try @backlogs.get(id)).due() }
+// Returns a delayed signal's frame of this age, if it's held from an earlier patch.
+fn Player.held(self, id: Id, age: Age) -> Clip? { (try @backlogs.get(id)).frame(age - @played) }
 
 fn Player.fill_phase(self, edit out: [u8], id: Id) {
   tuning = @tuning(id)

@@ -139,6 +139,13 @@ test "a kept delay goes on showing what it holds, each at its own age" {
   expect grays(synth, ["{saw} / screen = delay x", text], 3) == [0, 128, 160]
 }
 
+test "a delay can be changed to and from the longest that any limit allows" {
+  (short, long) = ("screen = delay 9 frames=2", "screen = delay 9 frames={Int.max_value() / 4}")
+  var synth = Synth.new(patch_of(short), 1, 1, Int.max_value())
+  _ = synth.next_frame()
+  expect grays(synth, [long, "{long} / idle = 1", short], 2) == [0, 9]
+}
+
 test "a delay is only kept if it reached the screen, though none of its channels need have" {
   delays = "{saw} / a = delay x frames=2 / b = delay x frames=2"
   both = "{delays} / screen = rgb a b 0"
