@@ -1,8 +1,8 @@
 // Reads a patch from text, which has a module or a move on each line. README.md describes it.
 
 import ./patch {
-  Age, Axis, Channel, Color, Delay, Input, Module, Move, Operation, Oscillator, Patch, Setting,
-  Wave,
+  Age, Axis, Channel, Color, Delay, Input, Length, Module, Move, Operation, Oscillator, Patch,
+  Setting, Wave,
 }
 
 // The first line is number 1.
@@ -112,7 +112,7 @@ fn parse_delay(picture: Str, words: [Str]) -> Delay {
   var delay = Delay { picture: parse_input(picture) }
   for option, value in parse_options(words) {
     match option {
-      "frames" => delay.frames = parse_age(value)
+      "frames" => delay.frames = parse_length(value)
       "zoom" => delay.zoom = parse_setting(value)
       "turn" => delay.turn = parse_setting(value)
       "right" => delay.right = parse_setting(value)
@@ -124,9 +124,18 @@ fn parse_delay(picture: Str, words: [Str]) -> Delay {
   delay
 }
 
-fn parse_age(word: Str) -> Age {
+// Reads a number of frames, or a sweep such as lag:2..30.
+fn parse_length(word: Str) -> Length {
+  (control, low, high) =
+    cut_sweep(word) else return :fixed(parse_age(word, "a delay of 1 frame or more"))
+
+  wanted = "a whole number of frames, from 1 up"
+  :swept(control, parse_age(low, wanted), parse_age(high, wanted))
+}
+
+fn parse_age(word: Str, wanted: Str) -> Age {
   if word.to_int() is some(number) and Age.of(number) is some(age) { return age }
-  fail expected("a delay of 1 frame or more", word)
+  fail expected(wanted, word)
 }
 
 fn parse_options(words: [Str]) -> Map<Text, Text> {
@@ -142,12 +151,18 @@ fn parse_options(words: [Str]) -> Map<Text, Text> {
 
 // Reads a number, or a sweep such as depth:0.5..2.
 fn parse_setting(word: Str) -> Setting {
+  (control, low, high) = cut_sweep(word) else return :fixed(parse_number(word))
+  :swept(control, parse_number(low), parse_number(high))
+}
+
+// Returns a sweep's control and its two ends, or none if the word has no control.
+fn cut_sweep(word: Str) -> (Input, Str, Str)? {
   (first, rest) = word.cut(':')
-  ends = rest else return :fixed(parse_number(first))
+  ends = try rest
 
   // A number may begin with its point, so a third dot would turn 1...2 into 1..0.2.
   if ends.cut_text("..") is (low, some(high)) and not high.starts_with(".") {
-    return :swept(parse_input(first), parse_number(low), parse_number(high))
+    return (parse_input(first), low, high)
   }
 
   fail expected("CONTROL:LOW..HIGH", word)

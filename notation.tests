@@ -24,7 +24,10 @@ expect module_of("saw arms=-2.5 speed=k:0..0.1 phase=p") == :oscillator(Oscillat
 })
 
 expect module_of("delay a frames=3 turn=-2")
-  == :delay(Delay { picture: :wire("a"), frames: 3, turn: :fixed(-2.0) })
+  == :delay(Delay { picture: :wire("a"), frames: :fixed(3), turn: :fixed(-2.0) })
+
+expect module_of("delay a frames=k:30..2")
+  == :delay(Delay { picture: :wire("a"), frames: :swept(:wire("k"), 30, 2) })
 
 expect module_of("knob 9") == :knob(9)
 
@@ -54,6 +57,15 @@ expect complaint("at -1 turn k to 0").starts_with("line 1: expected a number of 
 
 expect complaint("a = delay a frames=0")
   == `line 1: expected a delay of 1 frame or more, but found "0"`
+
+test "each end of a delay's sweep has to be a whole number of frames" {
+  end = each("2.5", "2.0", "0", "-1", "", "k")
+  expect complaint("a = delay a frames=k:{each("1..{end}", "{end}..1")}")
+    == "line 1: expected a whole number of frames, from 1 up, but found \"{end}\""
+}
+
+expect complaint("a = delay a frames=k:1...4")
+  == `line 1: expected CONTROL:LOW..HIGH, but found "k:1...4"`
 
 type Quarters = Int where -12 <= it <= 12
 

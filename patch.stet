@@ -46,11 +46,15 @@ pub data Oscillator {
 // A number of frames ago. It can't be 0, since that frame isn't finished.
 pub type Age = Int where it >= 1
 
+// How far back a delay looks. A swept one goes from `low` to `high` as a Setting does, in whole
+// frames that are rounded toward `low`. The delay always holds as many as the greater of the two.
+pub type Length = fixed(Age) | swept(control: Input, low: Age, high: Age)
+
 // Shows an earlier frame of any signal, moved, and then zoomed and turned about the middle of the
 // screen. It's black beyond that picture's edges, and until there's a frame that old.
 pub data Delay {
   picture: Input,
-  frames: Age = 1,
+  frames: Length = :fixed(1),
   zoom: Setting = :fixed(1.0),
 
   // In degrees, clockwise.
@@ -123,8 +127,12 @@ internal spec fn Module.reads_now(self, input: Input) -> Bool {
         or sweeps(input, arms)
         or sweeps(input, speed)
     }
-    :delay(Delay { picture: _, frames: _, zoom, turn, right, down }) => {
-      sweeps(input, zoom) or sweeps(input, turn) or sweeps(input, right) or sweeps(input, down)
+    :delay(Delay { picture: _, frames, zoom, turn, right, down }) => {
+      (frames is :swept(control, _, _) and control == input)
+        or sweeps(input, zoom)
+        or sweeps(input, turn)
+        or sweeps(input, right)
+        or sweeps(input, down)
     }
   }
 }
@@ -143,7 +151,10 @@ internal fn Module.live_inputs(self) -> List<Input> {
     :oscillator(Oscillator { across, down, rings, arms, speed, phase, .. }) => {
       controls([across, down, rings, arms, speed]) + [phase]
     }
-    :delay(Delay { zoom, turn, right, down, .. }) => controls([zoom, turn, right, down])
+    :delay(Delay { frames, zoom, turn, right, down, .. }) => {
+      lens = controls([zoom, turn, right, down])
+      if frames is :swept(control, _, _) { lens + [control] } else { lens }
+    }
     :pass(a) | :channel(_, a) => [a]
     :combine(_, a, b) => [a, b]
     :mix(a, b, c) | :key(a, b, c) | :rgb(a, b, c) => [a, b, c]

@@ -20,6 +20,7 @@ pub type Oscillator = patch.Oscillator
 pub type Wave = patch.Wave
 pub type Setting = patch.Setting
 pub type Delay = patch.Delay
+pub type Length = patch.Length
 pub type Age = patch.Age
 pub type Move = patch.Move
 pub type Rate = patch.Rate

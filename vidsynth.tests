@@ -323,7 +323,9 @@ test "a loop through any socket but a delay's picture is refused" {
     modules.push("sine {option}=_:1..2")
   }
 
-  for option in ["zoom", "turn", "right", "down"] { modules.push("delay 1 {option}=_:1..2") }
+  for option in ["frames", "zoom", "turn", "right", "down"] {
+    modules.push("delay 1 {option}=_:1..2")
+  }
 
   module = modules[each(0..modules.size)]
   text = "a = {module.replace("_", "b")}\nb = a\nscreen = 0"

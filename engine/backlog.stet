@@ -71,16 +71,21 @@ pub fn Backlog.advance(edit self) {
 
 // Adds what was recorded since the last change, from the oldest to the newest, and gives the delay
 // its new length. Returns the clips that it has no more use for.
-pub fn Backlog.carry_on(edit self, recorded: [Clip], old_age: Age, new_age: Age) -> List<Clip> {
+pub fn Backlog.carry_on(
+  edit self,
+  recorded: [Clip],
+  old_length: Age,
+  new_length: Age,
+) -> List<Clip> {
   // It runs out just as the new recording is old enough, and has nothing that the delay didn't
   // hold.
-  claim @blanks + @held == new_age and @held <= old_age
+  claim @blanks + @held == new_length and @held <= old_length
 
   // The recording may be longer than this delay was, for the sake of another.
-  kept = min(old_age, new_age)
+  kept = min(old_length, new_length)
   for clip in recorded.last_items(kept) { @push(clip) }
   forgotten = @keep_newest(min(kept, @held))
-  @blanks = new_age - @held
+  @blanks = new_length - @held
   forgotten
 }
 

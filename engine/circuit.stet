@@ -1,12 +1,13 @@
 // Checks a patch's wiring, and turns each of its modules into three signals of a graph.
 
 import ../patch {
-  Age, Channel, Delay, Input, Module, Move, Operation, Oscillator, Patch, Problem, Rate, Setting,
+  Age, Channel, Delay, Input, Length, Module, Move, Operation, Oscillator, Patch, Problem, Rate,
+  Setting,
 }
 import ./budget { LongestDelays }
 import ./camera
 import ./dots { Dot, is_gray }
-import ./graph { Dial, Graph, Id, Phase, Signal, Stage, join }
+import ./graph { Dial, Graph, Id, Lag, Phase, Signal, Stage, join }
 import ./grays
 import ./knobs { Cue }
 import ./rates { DelayRates }
@@ -35,14 +36,16 @@ const zooms = Range { low: camera.min_zoom, high: camera.max_zoom }
 pub data Tap {
   output: List<Id>,
   track: Size,
-  age: Age,
+  lag: Lag,
   zoom: Dial,
   turn: Dial,
   right: Dial,
   down: Dial,
 }
 
-pub fn Tap.controls(self) -> List<Id> { [@zoom, @turn, @right, @down].map(dial => dial.control) }
+pub fn Tap.controls(self) -> List<Id> {
+  [@zoom, @turn, @right, @down].map(dial => dial.control) + [@lag.control]
+}
 
 // Whether it always shows its picture exactly where that was.
 pub fn Tap.is_still(self) -> Bool {
@@ -55,16 +58,16 @@ pub data Track { color: Channels, planes: Planes, length: Age, is_oldest_still: 
 
 pub fn Track.signals(self) -> [Id] { @color[..@planes] }
 
-// Whether it keeps the frame that a delay reads. One that moves can read any tile at any time, so
-// its frame mustn't be the one that's being recorded over.
+// Whether it keeps every frame that a delay may read. One that moves can read any tile at any time,
+// so its frame mustn't be the one that's being recorded over.
 pub spec fn Track.serves(self, tap: Tap) -> Bool {
   @planes == tap.output.size
-    and tap.age <= @length
-    and (tap.age < @length or tap.is_still() or not @is_oldest_still)
+    and tap.lag.length() <= @length
+    and (tap.lag.length() < @length or tap.is_still() or not @is_oldest_still)
 }
 
 // One channel of a still delay, whose source changes once a frame or once a line.
-pub data SlowTap { source: Id, age: Age }
+pub data SlowTap { source: Id, lag: Lag }
 
 // A delay whose picture isn't connected yet, because that may come from a later module.
 type LooseTap { name: Text, tap: Tap, picture: Input }
@@ -123,7 +126,7 @@ pub type Circuit {
 }
   claim every tap in @taps { tap.track < @tracks.size and @tracks[tap.track].serves(tap) }
   claim every _, tap in @slow_taps {
-    @slow_tracks.get(tap.source) is some(length) and tap.age <= length
+    @slow_tracks.get(tap.source) is some(length) and tap.lag.length() <= length
   }
 
   // Recording a slow tap's source as a row loses nothing.
@@ -373,7 +376,10 @@ fn Circuit.add_delay(edit self, name: Str, delay: Delay) -> Channels fails Probl
     @loose_taps.last() is some(LooseTap { tap, picture, .. })
       and @loose_taps == old @loose_taps + [LooseTap { name, tap, picture }]
       and picture == delay.picture
-      and tap.age == delay.frames
+      and match delay.frames {
+        :fixed(age) => tap.lag.low == age and tap.lag.high == age
+        :swept(_, low, high) => tap.lag.low == low and tap.lag.high == high
+      }
       and tap.output.size is 1 | 3
       and every c in 0..3 { result[c] == tap.output[c % tap.output.size] }
   }
@@ -385,7 +391,7 @@ fn Circuit.add_delay(edit self, name: Str, delay: Delay) -> Channels fails Probl
   var tap = Tap {
     output: [],
     track: 0,
-    age: delay.frames,
+    lag: @lag(name, delay.frames),
     zoom: @dial(name, delay.zoom, zooms),
     turn: @dial(name, delay.turn),
     right: @dial(name, delay.right),
@@ -394,9 +400,9 @@ fn Circuit.add_delay(edit self, name: Str, delay: Delay) -> Channels fails Probl
 
   planes = if @colored.has(name) { 3 } else { 1 }
   output = if planes == 3 {
-    each_channel(c => @add_delayed(Channel.all[c], tap.is_still()))
+    each_channel(c => @add_delayed(Channel.all[c], tap))
   } else {
-    [@add_delayed(:red, tap.is_still()); 3]
+    [@add_delayed(:red, tap); 3]
   }
 
   tap.output = output[..planes]
@@ -406,12 +412,13 @@ fn Circuit.add_delay(edit self, name: Str, delay: Delay) -> Channels fails Probl
 
 // Adds a channel of the next delay. A draft has no rates yet, and takes a still one to be per
 // frame.
-fn Circuit.add_delayed(edit self, channel: Channel, is_still: Bool) -> Id {
+fn Circuit.add_delayed(edit self, channel: Channel, tap: Tap) -> Id {
+  proved require @graph.is_per_frame(tap.lag.control)
   claim @grew_from(old self)
 
   number = @loose_taps.size
-  rate: Rate = if is_still { @delay_rates.get((number, channel)) else :frame } else { :pixel }
-  @graph.delayed(number, channel, rate)
+  rate: Rate = if tap.is_still() { @delay_rates.get((number, channel)) else :frame } else { :pixel }
+  @graph.delayed(number, channel, rate, tap.lag.control)
 }
 
 // Whether it's all of that delay or one plane of it, and its track records what was plugged in.
@@ -428,7 +435,7 @@ spec fn is_part_of(part: Tap, recorded: Channels, whole: Tap, picture: Channels)
     })
 }
 
-// Whether it has that delay's age, and its source is its own channel of what was plugged in.
+// Whether it has that delay's lag, and its source is its own channel of what was plugged in.
 spec fn Circuit.connects_slowly(self, id: Id, tap: SlowTap, loose: LooseTap) -> Bool {
   any picture: Channels {
     @carries(picture, loose.picture) and is_channel_of(id, tap, loose.tap, picture)
@@ -436,7 +443,7 @@ spec fn Circuit.connects_slowly(self, id: Id, tap: SlowTap, loose: LooseTap) -> 
 }
 
 spec fn is_channel_of(id: Id, part: SlowTap, whole: Tap, picture: Channels) -> Bool {
-  part.age == whole.age
+  part.lag == whole.lag
     and any c in 0..3 { whole.output.get(c) == id and part.source == picture[c] }
 }
 
@@ -500,7 +507,7 @@ fn Circuit.connect_taps(edit self, reaching: Set<Text>) fails Problem {
     if not each.tap.is_still() { moved.add(pictures[n]) }
 
     key = (pictures[n], @fastest(each.tap.output))
-    @longest_delays[key] = max(each.tap.age, @longest_delays.get(key) else 1)
+    @longest_delays[key] = max(each.tap.lag.length(), @longest_delays.get(key) else 1)
   }
 
   for n, each in loose {
@@ -525,7 +532,7 @@ fn Circuit.connect(edit self, tap: Tap, picture: Channels, is_moved: Bool) {
   is_whole = is_moved or not tap.output.any(id => @graph.is_steady(id))
   for plane, id in tap.output {
     if @graph.is_steady(id) {
-      @add_slow_tap(id, SlowTap { source: picture[plane], age: tap.age })
+      @add_slow_tap(id, SlowTap { source: picture[plane], lag: tap.lag })
     } else if not is_whole {
       @add_tap(Tap { ..tap, output: [id] }, [picture[plane]; 3])
     }
@@ -539,7 +546,7 @@ fn Circuit.add_slow_tap(edit self, id: Id, tap: SlowTap) {
 
   if @graph.stage(id) != @graph.stage(tap.source) { panic("a still delay has its picture's rate") }
 
-  @slow_tracks[tap.source] = max(tap.age, @slow_tracks.get(tap.source) else 1)
+  @slow_tracks[tap.source] = max(tap.lag.length(), @slow_tracks.get(tap.source) else 1)
   @slow_taps[id] = tap
 }
 
@@ -558,12 +565,12 @@ fn Circuit.track_for(edit self, color: Channels, tap: Tap) -> Size {
   planes = tap.output.size
   number =
     @tracks.find_where(track => track.color == color and track.planes == planes) else @tracks.size
-  fresh = Track { color, planes, length: tap.age, is_oldest_still: tap.is_still() }
+  fresh = Track { color, planes, length: tap.lag.length(), is_oldest_still: tap.is_still() }
   if number == @tracks.size { @tracks.push(fresh) }
 
   edit track = @tracks[number]
-  if tap.age > track.length { track = fresh }
-  if tap.age == track.length and not tap.is_still() { track.is_oldest_still = false }
+  if tap.lag.length() > track.length { track = fresh }
+  if tap.lag.length() == track.length and not tap.is_still() { track.is_oldest_still = false }
   number
 }
 
@@ -628,10 +635,31 @@ fn Circuit.dial(edit self, name: Str, setting: Setting, range: Range = any_setti
     :swept(input, low, high) => (input, low, high)
   }
 
+  control = @control(name, input)
+  Dial { control, low: fixed_point(name, low, range), high: fixed_point(name, high, range) }
+}
+
+fn Circuit.lag(edit self, name: Str, length: Length) -> Lag fails Problem {
+  claim if succeeds { @graph.is_per_frame(result.control) }
+  claim @grew_from(old self)
+  claim never fails :loop_without_delay(_)
+
+  match length {
+    :fixed(age) => Lag { control: @graph.level(0), low: age, high: age }
+    :swept(input, low, high) => Lag { control: @control(name, input), low, high }
+  }
+}
+
+// Returns the signal that one of a module's sweeps follows.
+fn Circuit.control(edit self, name: Str, input: Input) -> Id fails Problem {
+  claim if succeeds { @graph.is_per_frame(result) }
+  claim @grew_from(old self)
+  claim never fails :loop_without_delay(_)
+
   levels = @read(input)
   control = @brightest(levels)
   if @graph.stage(control) is not :frame { fail :setting_too_fast(name) }
-  Dial { control, low: fixed_point(name, low, range), high: fixed_point(name, high, range) }
+  control
 }
 
 fn fixed_point(name: Str, value: F64, range: Range) -> Int fails Problem {

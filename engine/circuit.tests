@@ -44,7 +44,7 @@ test "a signal is recorded once, and only if a delay of it reaches the screen" {
     ("x", :ramp(:across)),
     ("screen", :mix(:wire("near"), :wire("far"), :wire("x"))),
     ("near", :delay(Delay { picture: :wire("screen") })),
-    ("far", :delay(Delay { picture: :wire("screen"), frames: 9 })),
+    ("far", :delay(Delay { picture: :wire("screen"), frames: :fixed(9) })),
     ("unused", :delay(Delay { picture: :wire("near") })),
   ])
 

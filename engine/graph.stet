@@ -1,6 +1,6 @@
 // A patch as a graph of one-byte signals, each of which knows how often it has to be worked out.
 
-import ../patch { Axis, Channel, Operation, Rate, Wave }
+import ../patch { Age, Axis, Channel, Operation, Rate, Wave }
 import ./dots { Dot }
 import ./rows { combined, mixed, waved }
 
@@ -47,6 +47,15 @@ pub fn Dial.value_at(self, level: u8) -> Int { @low + (@high - @low) * level / 2
 
 pub fn Dial.is_off(self) -> Bool { @low == 0 and @high == 0 }
 
+// How many frames back a delay looks. Its control is in the frame stage.
+pub data Lag { control: Id, low: Age, high: Age }
+
+// The ends can be too far apart for the product to fit in an Int.
+pub fn Lag.age_at(self, level: u8) -> Age { @low + Int(i128(@high - @low) * level / 255) }
+
+// How many frames the delay holds, wherever its control stands.
+pub fn Lag.length(self) -> Age { max(@low, @high) }
+
 // How an oscillator's phase follows the pixel clock. `travel` is its running total in the patch's
 // first frame, so waves that are written alike only share a phase if they're in step.
 pub data Phase { across: Dial, down: Dial, rings: Dial, arms: Dial, speed: Dial, travel: u32 }
@@ -63,7 +72,7 @@ pub type Node =
   | level(u8)
   | knob(Size)
   | ramp(Axis)
-  | delayed(tap: Size, Channel, Rate)
+  | delayed(tap: Size, Channel, Rate, control: Id)  // the control chooses its age
   | phase(Phase)
   | wave(Wave, phase: Id, shift: Id)
   | combine(Operation, Id, Id)
@@ -73,8 +82,8 @@ pub type Node =
 
 pub spec fn Node.reads(self, id: Int) -> Bool {
   match self {
-    :level(_) | :knob(_) | :ramp(_) | :delayed(_, _, _) => false
-    :spread(a) => id == a
+    :level(_) | :knob(_) | :ramp(_) => false
+    :spread(a) | :delayed(_, _, _, a) => id == a
     :phase(Phase { across, down, rings, arms, speed, travel: _ }) => {
       id == across.control
         or id == down.control
@@ -94,8 +103,8 @@ pub fn Node.inputs(self) -> List<Id> {
   claim every id: Id { result.has(id) == @reads(id) }
 
   match self {
-    :level(_) | :knob(_) | :ramp(_) | :delayed(_, _, _) => []
-    :spread(a) => [a]
+    :level(_) | :knob(_) | :ramp(_) => []
+    :spread(a) | :delayed(_, _, _, a) => [a]
     :phase(Phase { across, down, rings, arms, speed, travel: _ }) => {
       [across, down, rings, arms, speed].map(dial => dial.control)
     }
@@ -108,9 +117,9 @@ pub fn Node.inputs(self) -> List<Id> {
 // What a node changes with by itself, apart from its inputs.
 pub spec fn Node.own_stage(self) -> Stage {
   match self {
-    :delayed(_, _, :pixel) | :ramp(:radius | :angle) => :pixel
+    :delayed(_, _, :pixel, _) | :ramp(:radius | :angle) => :pixel
     :ramp(:across) => :column
-    :delayed(_, _, :line) | :ramp(:down) => :line
+    :delayed(_, _, :line, _) | :ramp(:down) => :line
     :phase(Phase { across, down, rings, arms, speed: _, travel: _ }) => {
       if has_cycles(rings) or has_cycles(arms) or (has_cycles(across) and has_cycles(down)) {
         return :pixel
@@ -185,7 +194,7 @@ pub fn Graph.find(self, node: Node) -> Id? {
 // Returns about how many vector instructions a per-pixel signal's own step takes for each tile.
 pub fn Graph.cost(self, id: Id) -> Int {
   match @signals[id].node {
-    :delayed(_, _, _) => 40
+    :delayed(_, _, _, _) => 40
     :phase(_) => 16
     :key(_, _, _) => 12
     :mix(_, _, amount) => if @is_gate(amount) { 3 } else { 12 }
@@ -215,11 +224,13 @@ pub fn Graph.ramp(edit self, axis: Axis) -> Id {
   @add(:ramp(axis), stage_along(axis))
 }
 
-pub fn Graph.delayed(edit self, tap: Size, channel: Channel, rate: Rate) -> Id {
-  claim @grew_from(old @signals, result) and @signals[result].node == :delayed(tap, channel, rate)
+pub fn Graph.delayed(edit self, tap: Size, channel: Channel, rate: Rate, control: Id) -> Id {
+  proved require @is_per_frame(control)
+  claim @grew_from(old @signals, result)
+    and @signals[result].node == :delayed(tap, channel, rate, control)
   claim @signals[result].stage.rate == rate
 
-  @add(:delayed(tap, channel, rate), stage_of_delay(rate))
+  @add(:delayed(tap, channel, rate, control), stage_of_delay(rate))
 }
 
 pub fn Graph.phase(edit self, phase: Phase) -> Id {
@@ -350,7 +361,7 @@ fn Graph.makes_gate(self, node: Node) -> Bool {
     :wave(shape, _, _) => shape is :square
     :combine(:compare, _, _) | :key(_, _, _) => true
     :combine(_, _, _) | :mix(_, _, _) | :spread(_) => node.inputs().all(id => @is_gate(id))
-    :knob(_) | :ramp(_) | :delayed(_, _, _) | :phase(_) => false
+    :knob(_) | :ramp(_) | :delayed(_, _, _, _) | :phase(_) => false
   }
 }
 

@@ -42,7 +42,7 @@ pub fn Handover.new(
         pictures[tracks[id]][..]
       }
 
-      leftovers.add(backlog.carry_on(recorded, delay.age, next.age))
+      leftovers.add(backlog.carry_on(recorded, delay.lag.length(), next.lag.length()))
       channels.push(backlog)
     }
 

@@ -58,7 +58,7 @@ fn Jobs.signal_inputs(self, id: Id) -> List<Id> {
   signal = @circuit.graph.signals[id]
   if signal.stage is not :pixel or signal.node is :phase(_) { return [] }
   if @curves.lookups.get(id) is some(source) { return [source] }
-  if signal.node is not :delayed(_, _, _) { return signal.node.inputs() }
+  if signal.node is not :delayed(_, _, _, _) { return signal.node.inputs() }
 
   // A moving delay's later planes wait for its first, which fills them all.
   (number, plane) = @plane_of(id)
@@ -101,7 +101,7 @@ fn Jobs.add_recording(edit self, number: Size, plane: Size) {
 
   // The oldest tiles may be about to be recorded over, so their echoes can't wait any longer.
   for tap in @circuit.taps {
-    is_oldest = tap.track == number and tap.age == track.length and track.is_oldest_still
+    is_oldest = tap.track == number and tap.lag.length() == track.length and track.is_oldest_still
     if is_oldest and @needed[tap.output[plane]] { @add_signal(tap.output[plane]) }
   }
 

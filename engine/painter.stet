@@ -2,6 +2,7 @@
 
 import parallel
 import cpu/simd512
+import ../patch { Age }
 import ./bank as banks
 import ./bank { Row, Run, run_length }
 import ./camera { Camera, View }
@@ -31,6 +32,9 @@ pub data Scene {
   tracks: [Track],
   tapes: [Tape],
   black: [u8],
+
+  // How far back each delay looks in this frame.
+  ages: [Age],
 
   // The picture that each delay shows, if that's one that it holds from an earlier patch.
   held: [Frozen<Picture>?],
@@ -145,7 +149,7 @@ simd fn Scene.paint_band(
           strip = if @held[tap] is some(picture) {
             picture[band][..]
           } else {
-            @old_strip(recording, @taps[tap].track, @taps[tap].age, band)
+            @old_strip(recording, @taps[tap].track, @ages[tap], band)
           }
 
           strips.play(edit bank, out, strip, plane, @grid, run)

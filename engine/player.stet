@@ -6,7 +6,7 @@ import ./backlog { Backlog, Clip }
 import ./budget
 import ./camera { Aim, Camera, View }
 import ./circuit { Carryover, Circuit, Tap }
-import ./graph { Dial, Id, Phase, Stage }
+import ./graph { Dial, Id, Lag, Phase, Stage }
 import ./grid { Grid, Side }
 import ./handover { Handover }
 import ./knobs { Knobs }
@@ -226,6 +226,7 @@ fn Player.paint(self, edit rgba: [u8], edit recording: [Strip]) {
     tracks: @circuit.tracks,
     tapes: @tapes,
     black: @black,
+    ages: @circuit.taps.map(tap => @age(tap.lag)),
     held,
     shots,
     slow_rows: @slow_rows,
@@ -314,9 +315,9 @@ fn Player.add_to_reels(edit self) {
 fn Player.held_picture(self, tap: Tap) -> Frozen<Picture>? {
   var planes = List<(Clip, Channel)>()
   for id in tap.output {
-    :delayed(_, channel, _) =
+    :delayed(_, channel, _, _) =
       @circuit.graph.signals[id].node else panic("a tap fills delayed signals")
-    planes.push((try @held(id, tap.age), channel))
+    planes.push((try @held(id, @age(tap.lag)), channel))
   }
 
   backlog.picture_of(planes, @grid)
@@ -324,18 +325,24 @@ fn Player.held_picture(self, tap: Tap) -> Frozen<Picture>? {
 
 fn Player.shot(self, tap: Tap, held: Frozen<Picture>?) -> (Camera, View)? {
   proved require @has_tapes(true) and @circuit.taps.has(tap)
-  claim (result is not none) == (not tap.is_still() and (tap.age <= @played or held is not none))
+  claim (result is not none)
+    == (not tap.is_still() and (@age(tap.lag) <= @played or held is not none))
   claim if result is some((_, view)) {
     if held is some(picture) {
       view.shows(picture.value)
     } else {
-      view.shows(@tapes[tap.track].past[tap.age - 1])
+      view.shows(@tapes[tap.track].past[@age(tap.lag) - 1])
     }
   }
 
   if tap.is_still() { return none }
 
-  picture = if held is some(kept) { kept.value[..] } else { try @tapes[tap.track].frame(tap.age) }
+  picture = if held is some(kept) {
+    kept.value[..]
+  } else {
+    try @tapes[tap.track].frame(@age(tap.lag))
+  }
+
   aim = Aim {
     zoom: @setting(tap.zoom),
     turn: @setting(tap.turn),
@@ -355,7 +362,7 @@ fn Player.work_out(edit self, id: Id) {
     :knob(number) => out.fill(@knobs.level(number))
     :ramp(axis) =>
       rows.ramp(edit out, if axis is :down { @grid.down[..] } else { @grid.across[..] })
-    :delayed(_, _, _) => @fill_delayed(edit out, id)
+    :delayed(_, _, _, _) => @fill_delayed(edit out, id)
     :key(_, _, _) => panic("a key's step is always per pixel")
     :phase(_) => @fill_phase(edit out, id)
     :wave(wave, phase, shift) => rows.wave(edit out, wave, @row(phase), @row(shift))
@@ -369,14 +376,15 @@ fn Player.work_out(edit self, id: Id) {
 
 fn Player.fill_delayed(self, edit out: [u8], id: Id) {
   spec slow_tap = @circuit.slow_taps[id]
-  claim match @reels[slow_tap.source].past.get(slow_tap.age - 1) {
-    none => is_filled_from(out, @held(id, slow_tap.age))
+  claim match @reels[slow_tap.source].past.get(@age(slow_tap.lag) - 1) {
+    none => is_filled_from(out, @held(id, @age(slow_tap.lag)))
     some(row) if @circuit.graph.stage(id) is :line => row.is_prefix_of(out)
     some(row) => every level in out { level == row[0] }
   }
 
   tap = @circuit.slow_taps[id]
-  levels = @reels[tap.source].row(tap.age) else return @fill_held(edit out, id, tap.age)
+  age = @age(tap.lag)
+  levels = @reels[tap.source].row(age) else return @fill_held(edit out, id, age)
   if @circuit.graph.stage(id) is :line {
     out[..levels.size].copy_from(levels)
   } else {
@@ -435,6 +443,8 @@ fn Player.phase(self, id: Id) -> Phase {
 }
 
 fn Player.setting(self, dial: Dial) -> Int { dial.value_at(@row(dial.control)[0]) }
+
+fn Player.age(self, lag: Lag) -> Age { lag.age_at(@row(lag.control)[0]) }
 
 // A negative setting wraps, and so runs a phase backward.
 fn Player.cycles(self, dial: Dial) -> u32 { u32.wrap(@setting(dial)) }

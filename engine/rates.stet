@@ -13,7 +13,7 @@ pub fn of_delays(draft: [Signal], pictures: [[Id; 3]]) -> DelayRates {
   var readers = List<List<Id>>.filled(draft.size, [])
   for id, signal in draft {
     sources: List<Id> = match signal.node {
-      :delayed(tap, channel, _) => [pictures[tap][Int(channel)]]
+      :delayed(tap, channel, _, _) => [pictures[tap][Int(channel)]]
       :phase(_) => []  // A control that's too fast is refused, and doesn't speed up its wave.
       else => signal.node.inputs()
     }
@@ -33,7 +33,7 @@ pub fn of_delays(draft: [Signal], pictures: [[Id; 3]]) -> DelayRates {
 
   var found: DelayRates = Map()
   for id, signal in draft {
-    if signal.node is :delayed(tap, channel, _) { found[(tap, channel)] = rates[id] }
+    if signal.node is :delayed(tap, channel, _, _) { found[(tap, channel)] = rates[id] }
   }
 
   found

@@ -163,7 +163,7 @@ pub spec fn gives(
         and plane < tap.output.size {
       is_gone = circuit.tracks.get(tap.track) is some(track)
         and track.is_oldest_still
-        and tap.age == track.length
+        and tap.lag.length() == track.length
         and is_recorded(schedule, n, tap.track, plane)
       is_gone or level == dot.at(tap.output[plane])
     }

@@ -3,7 +3,7 @@
 
 import math { tau }
 import vidsynth {
-  Axis, Color, Delay, Input, Module, Move, Operation, Oscillator, Patch, Setting, Wave,
+  Axis, Color, Delay, Input, Length, Module, Move, Operation, Oscillator, Patch, Setting, Wave,
 }
 import ./plain_rates { PlainRates }
 
@@ -62,7 +62,7 @@ pub fn Plain.change(edit self, take patch: Patch) {
           and @reaches_screen(name)
           and not rates.has_slower_channel(old_rates, name)
           and @history.get(name) is some(pictures) {
-        next.history[name] = pictures.first_items(delay.frames)
+        next.history[name] = pictures.first_items(greater_end(delay.frames))
       }
       else => {}
     }
@@ -91,7 +91,11 @@ fn sockets(module: Module) -> List<Input> {
     :mix(a, b, c) | :key(a, b, c) | :rgb(a, b, c) => [a, b, c]
     :oscillator(wave) =>
       controls([wave.across, wave.down, wave.rings, wave.arms, wave.speed]) + [wave.phase]
-    :delay(delay) => controls([delay.zoom, delay.turn, delay.right, delay.down]) + [delay.picture]
+    :delay(delay) => {
+      var inputs = controls([delay.zoom, delay.turn, delay.right, delay.down]) + [delay.picture]
+      if delay.frames is :swept(control, _, _) { inputs.push(control) }
+      inputs
+    }
   }
 }
 
@@ -123,7 +127,7 @@ pub fn Plain.next_rgba(edit self) -> List<u8> {
     if module is :delay(delay) {
       edit held = @history.get_or_insert(name, [])
       held.insert(0, pictures[name])
-      held.truncate(delay.frames)
+      held.truncate(greater_end(delay.frames))
     }
   }
 
@@ -189,7 +193,7 @@ fn Plain.work_out(self, edit dot: Dot, name: Str, module: Module) -> Rgb {
 
 fn Plain.look_back(self, edit dot: Dot, name: Str, delay: Delay) -> Rgb {
   held = @history.get(name) else return gray(0)
-  picture = held.get(delay.frames - 1) else return gray(0)
+  picture = held.get(@age(edit dot, delay.frames) - 1) else return gray(0)
   zoom = F64(@setting(edit dot, delay.zoom)) / 65_536.0
   turn = (F64(@setting(edit dot, delay.turn)) / 65_536.0).to_radians()
   (cos, sin) = (round(32_768.0 * turn.cos() / zoom), round(32_768.0 * turn.sin() / zoom))
@@ -202,6 +206,24 @@ fn Plain.look_back(self, edit dot: Dot, name: Str, delay: Delay) -> Rgb {
   above = between(@pixel(picture, x, y), @pixel(picture, x + 1, y), u)
   below = between(@pixel(picture, x, y + 1), @pixel(picture, x + 1, y + 1), u)
   between(above, below, v)
+}
+
+fn Plain.age(self, edit dot: Dot, frames: Length) -> Int {
+  match frames {
+    :fixed(age) => age
+    :swept(control, first, second) => {
+      [red, green, blue] = @read(edit dot, control)
+      steps = (second - first).abs() * max(red, max(green, blue)) / 255
+      if first < second { first + steps } else { first - steps }
+    }
+  }
+}
+
+fn greater_end(frames: Length) -> Int {
+  match frames {
+    :fixed(age) => age
+    :swept(_, first, second) => max(first, second)
+  }
 }
 
 fn Plain.pixel(self, picture: [Rgb], x: Int, y: Int) -> Rgb {

@@ -26,6 +26,11 @@ pub fn PlainRates.has_slower_channel(self, before: PlainRates, name: Str) -> Boo
 
 // Whether any of a module's settings has a control that changes within a frame.
 pub fn PlainRates.is_too_fast(self, module: Module) -> Bool {
+  if module is :delay(Delay { frames: :swept(length, _, _), .. })
+      and fastest(@read(length)) != :frame {
+    return true
+  }
+
   settings: List<Setting> = match module {
     :oscillator(wave) => [wave.across, wave.down, wave.rings, wave.arms, wave.speed]
     :delay(delay) => [delay.zoom, delay.turn, delay.right, delay.down]
