@@ -108,6 +108,21 @@ test "still and moving delays of one signal give the plain version's pixels" {
   expect first_difference(text, 11, 10, 7) == none
 }
 
+test "swept delays of one signal give the plain version's pixels, whichever is the longest" {
+  (first, second) = (each("1..3", "3..1"), each("2", "3", "4", "k:2..3 zoom=0.9", "k:1..2 turn=9"))
+  text = """
+    hop = saw speed=0.38
+    k = add hop hop
+    ink = saw across=1 down=2 speed=0.2 phase=#0055aa
+    a = delay screen frames=k:{first}
+    b = delay screen frames={second}
+    both = difference a b
+    screen = mix both ink 99
+    """
+
+  expect first_difference(text, 11, 10, 9) == none
+}
+
 test "a gate gives the plain version's pixels, whatever it goes into" {
   gate = each("compare ink 99", "square across=2 down=1", "key ink #406080 #503070", "key 99 ink y")
   screen = each(

@@ -112,7 +112,7 @@ fn Maker.oscillator(edit self) -> Text {
 fn Maker.delay(edit self) -> Text {
   picture = if @rng.below(2) == 0 { @input() } else { one_of(edit @rng, ["screen", "blend", "m3"]) }
   longest = one_of(edit @rng, [3, @frames - 1])
-  var text = "delay {picture} frames={1 + @rng.below(longest)}"
+  var text = "delay {picture} frames={@length(longest)}"
   if @rng.below(3) != 0 { text.add(" zoom={@setting(1.0, 0.9)}") }
   if @rng.below(2) == 0 { text.add(" turn={@setting(0.0, 400.0)}") }
   if @rng.below(3) == 0 {
@@ -120,6 +120,11 @@ fn Maker.delay(edit self) -> Text {
   }
 
   text
+}
+
+fn Maker.length(edit self, longest: Int) -> Text {
+  (first, second) = (1 + @rng.below(longest), 1 + @rng.below(longest))
+  if @rng.below(2) == 0 { "{first}" } else { "{one_of(edit @rng, controls)}:{first}..{second}" }
 }
 
 fn Maker.wave(edit self) -> Text { one_of(edit @rng, Wave.all).name }

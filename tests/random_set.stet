@@ -12,6 +12,14 @@ const names: List<Text> = [
   "dial", "fader", "slider", "v", "w", "a", "b", "c", "d", "tint", "sum", "screen",
 ]
 
+// No edit touches these. `jumpy` goes all over its range, and often to its very end.
+const sources = """
+  x = saw across=1.3 down=0.4 speed=0.07
+  y = saw down=1.2 speed=0.11
+  hop = saw speed=0.38
+  jumpy = add hop hop
+  """
+
 pub fn random_edits(seed: u64, count: Size, frames: Int, longest: Int) -> List<Text> {
   var maker = Maker { rng: random.new(seed), frames, longest }
   var lines = names.map(name => maker.define(name))
@@ -21,7 +29,7 @@ pub fn random_edits(seed: u64, count: Size, frames: Int, longest: Int) -> List<T
       lines[n] = maker.define(names[n])
     }
 
-    text = "x = saw across=1.3 down=0.4 speed=0.07\ny = saw down=1.2 speed=0.11\n{lines.join("\n")}"
+    text = "{sources}\n{lines.join("\n")}"
     if maker.rng.below(12) == 0 { "{text}\n{maker.mistake()}" } else { text }
   })
 }
@@ -44,7 +52,7 @@ fn Maker.define(edit self, name: Str) -> Text {
     "tint" => "rgb {@input()} {@input()} {@input()}"
     "sum" => "{@pick("add difference")} {@pick("a b c d")} {@pick("v w x y 9")}"
     "screen" => @screen()
-    else => "delay {@picture()} frames={1 + @rng.below(@longest)} {@lens()}"
+    else => "delay {@picture()} frames={@length()} {@lens()}"
   }
 
   "{name} = {module}"
@@ -64,6 +72,11 @@ fn Maker.picture(edit self) -> Text {
 }
 
 fn Maker.input(edit self) -> Text { @pick("v v w x y slider a b c 99 #10e080") }
+
+fn Maker.length(edit self) -> Text {
+  (first, second) = (1 + @rng.below(@longest), 1 + @rng.below(@longest))
+  if @rng.below(2) == 0 { "{first}" } else { "{@pick("dial fader jumpy jumpy")}:{first}..{second}" }
+}
 
 fn Maker.lens(edit self) -> Text {
   if @rng.below(3) == 0 { @pick("zoom=0.8 turn=slider:0..90 right=0.25") } else { "" }

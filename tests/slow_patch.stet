@@ -31,7 +31,7 @@ pub fn slow_patch(seed: u64, frames: Int = 3) -> Text {
 
 fn Maker.module(edit self) -> Text {
   match @rng.below(12) {
-    0..=3 => "delay {@picture()} frames={1 + @rng.below(@frames)} {@lens()}"
+    0..=3 => "delay {@picture()} frames={@length()} {@lens()}"
     4 | 5 => "rgb {@input()} {@source()} {@input()}"
     6 => "{@pick("red green blue")} {@input()}"
     7 => "{@pick("mix key")} {@input()} {@input()} {@input()}"
@@ -43,6 +43,15 @@ fn Maker.module(edit self) -> Text {
 // It can be a later module, which often makes a loop.
 fn Maker.picture(edit self) -> Text {
   if @rng.below(2) == 0 { @input() } else { "m{@rng.below(@count)}" }
+}
+
+fn Maker.length(edit self) -> Text {
+  (first, second) = (1 + @rng.below(@frames), 1 + @rng.below(@frames))
+  match @rng.below(6) {
+    0 => "{@input()}:{first}..{second}"
+    1 | 2 => "{@pick("dial pulse")}:{first}..{second}"
+    else => "{first}"
+  }
 }
 
 // Most are still, though some of those have settings.
