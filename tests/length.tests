@@ -142,3 +142,28 @@ test "a patch that's built as data can sweep a length" {
   var synth = Synth.new(design, 1, 1)
   expect play(edit synth, 6) == [0, 16, 0, 0, 16, 32]
 }
+
+const tunnel: [u8] = embed "../demo/patches/tunnel.patch"
+const lagging_tunnel: [u8] = embed "../demo/patches/lagging_tunnel.patch"
+
+fn demo(patch: [u8], width: Side, height: Side) -> Synth {
+  Synth.new(vidsynth.parse(patch.utf8_lossy()), width, height)
+}
+
+test "the second tunnel, left alone, gives the same pixels as the first" {
+  var first = demo(tunnel, 32, 18), second = demo(lagging_tunnel, 32, 18)
+  for _ in 0..600 { expect second.next_frame() == first.next_frame() }
+}
+
+test "turning up the second tunnel's lag changes its picture, and doesn't black it out" {
+  var turned = demo(lagging_tunnel, 64, 36)
+  for _ in 0..150 { _ = turned.next_frame() }
+
+  var alone = copy turned
+  turned.turn("lag", 255)
+  for _ in 150..180 {
+    frame = turned.next_frame()
+    expect frame.rgba.chunks(4).filter(pixel => pixel == [0, 0, 0, 255]).size <= 64 * 36 / 2
+    expect frame != alone.next_frame()
+  }
+}
