@@ -50,8 +50,17 @@ pub fn Dial.is_off(self) -> Bool { @low == 0 and @high == 0 }
 // How many frames back a delay looks. Its control is in the frame stage.
 pub data Lag { control: Id, low: Age, high: Age }
 
-// The ends can be too far apart for the product to fit in an Int.
-pub fn Lag.age_at(self, level: u8) -> Age { @low + Int(i128(@high - @low) * level / 255) }
+pub fn Lag.age_at(self, level: u8) -> Age {
+  // It has gone its share of the way, rounded toward the first end.
+  spec gone = (result - @low).abs()
+  claim 255 * gone <= (@high - @low).abs() * level < 255 * (gone + 1)
+
+  // It never asks for a frame that the delay doesn't hold, however far apart the ends are.
+  claim min(@low, @high) <= result <= @length()
+  claim never panics
+
+  @low + Int(i128(@high - @low) * level / 255)
+}
 
 // How many frames the delay holds, wherever its control stands.
 pub fn Lag.length(self) -> Age { max(@low, @high) }

@@ -313,11 +313,16 @@ fn Player.add_to_reels(edit self) {
 }
 
 fn Player.held_picture(self, tap: Tap) -> Frozen<Picture>? {
+  claim if @age(tap.lag) <= @played { result is none }
+
+  age = @age(tap.lag)
+  if age <= @played { return none }
+
   var planes = List<(Clip, Channel)>()
   for id in tap.output {
     :delayed(_, channel, _, _) =
       @circuit.graph.signals[id].node else panic("a tap fills delayed signals")
-    planes.push((try @held(id, @age(tap.lag)), channel))
+    planes.push((try @held(id, age), channel))
   }
 
   backlog.picture_of(planes, @grid)
@@ -325,24 +330,21 @@ fn Player.held_picture(self, tap: Tap) -> Frozen<Picture>? {
 
 fn Player.shot(self, tap: Tap, held: Frozen<Picture>?) -> (Camera, View)? {
   proved require @has_tapes(true) and @circuit.taps.has(tap)
-  claim (result is not none)
-    == (not tap.is_still() and (@age(tap.lag) <= @played or held is not none))
+  spec age = @age(tap.lag)
+  claim (result is not none) == (not tap.is_still() and (age <= @played or held is not none))
+
+  // A picture from an earlier patch only stands in for one that this patch hasn't drawn.
   claim if result is some((_, view)) {
-    if held is some(picture) {
-      view.shows(picture.value)
+    if age <= @played {
+      view.shows(@tapes[tap.track].past[age - 1])
     } else {
-      view.shows(@tapes[tap.track].past[@age(tap.lag) - 1])
+      held is some(picture) and view.shows(picture.value)
     }
   }
 
   if tap.is_still() { return none }
 
-  picture = if held is some(kept) {
-    kept.value[..]
-  } else {
-    try @tapes[tap.track].frame(@age(tap.lag))
-  }
-
+  picture = @tapes[tap.track].frame(@age(tap.lag)) else (try held).value[..]
   aim = Aim {
     zoom: @setting(tap.zoom),
     turn: @setting(tap.turn),
