@@ -26,6 +26,16 @@ test "work that comes before its inputs is refused" {
   expect not passes((_, edit schedule) => schedule.each_frame.reverse())
 }
 
+test "a slow delay that comes before the control of its length is refused" {
+  circuit = Circuit.new(notation.parse("lag = knob 9\nscreen = delay 9 frames=lag:1..4"))
+  var schedule = Schedule.new(circuit)
+  expect SlowWork.check(circuit.graph, schedule) is not none
+
+  control = circuit.slow_taps[circuit.screen[0]].lag.control
+  schedule.each_frame = schedule.each_frame.filter(id => id != control) + [control]
+  expect SlowWork.check(circuit.graph, schedule) is none
+}
+
 test "a table with no source is refused" {
   expect not passes((_, edit schedule) => schedule.curve_sources.clear())
 }

@@ -59,6 +59,8 @@ fn main() {
   check(feedback, 1920, 1080, 2)
   check_largest_screen()
   check_longest_slow_delay()
+  check_long_sweep("down=37", 1, 16_384, 1_024)
+  check_long_sweep("rings=9", 1920, 1080, 30)
   check_idle_edits()
   check_audits()
 }
@@ -128,6 +130,35 @@ fn check_longest_slow_delay() {
 
     if not is_right { panic("the longest slow delay is wrong on frame {frame}") }
   }
+}
+
+// The length jumps about on every frame, and the patch is changed now and then in a way that
+// shouldn't show. Each frame has to be one that the delay's input had.
+fn check_long_sweep(cycles: Str, width: Side, height: Side, length: Int) {
+  ink = "ink = sine {cycles} speed=0.0123 phase=#0055aa\n"
+  text = "{ink}lag = knob 0\nscreen = delay ink frames=lag:1..{length}"
+  var late = Synth.new(vidsynth.parse(text), width, height)
+  var now = Synth.new(vidsynth.parse("{ink}screen = ink"), width, height)
+  black = checksum(late.next_frame())
+  var inputs: List<u64> = [checksum(now.next_frame())]
+  for frame in 1..3 * length {
+    if frame % (length * 2 / 3) < 2 { late.change(vidsynth.parse("{text}\nidle = {frame % 2}")) }
+
+    level = if frame % 3 == 0 { 255 } else { frame * 101 % 256 }
+    late.turn("lag", u8(level))
+    age = 1 + (length - 1) * level / 255
+    if checksum(late.next_frame()) != (inputs.get(frame - age) else black) {
+      panic("a sweep of {length} frames is wrong on frame {frame}")
+    }
+
+    inputs.push(checksum(now.next_frame()))
+  }
+}
+
+fn checksum(frame: Frame) -> u64 {
+  var sum: u64 = 0
+  for pixel in frame.rgba.chunks(4) { sum = (sum ^ u64(pixel.load_le32(0))) *% 0x100_0000_01b3 }
+  sum
 }
 
 // An edit to a module that isn't shown still has everything handed over.
