@@ -4,10 +4,11 @@ A video feedback synthesizer, as a Stet package. You give it a patch of ramps, o
 ## Try it
     stet build demo/main.stet -o tmp/demo
     tmp/demo play demo/patches/tunnel.patch
+    tmp/demo play demo/patches/lagging_tunnel.patch
     tmp/demo record demo/patches/spiral.patch --frames 60 > tmp/spiral.ppm
     tmp/demo time demo/patches/stripes.patch --width 1920 --height 1080
 
-`play` needs a terminal with 24-bit color. It reads the patch file five times a second, so you can edit it as it plays. If the file is missing, unreadable or refused, it says why on the bottom row and plays on. `record` writes one PPM picture after another, which video tools can read from a pipe. `time` prints each module's rate, and the frames a second.
+`play` needs a terminal with 24-bit color. It reads the patch file five times a second, so you can edit it as it plays. If the file is missing, unreadable or refused, it says why on the bottom row and plays on. `record` writes one PPM picture after another, which video tools can read from a pipe. `time` prints each module's rate, and the frames a second. lagging_tunnel.patch is the tunnel with a knob `lag`, which sweeps its echo from 2 to 12 frames.
 
 ## Use it
 Add it with `stet add PATH/TO/vidsynth toys/vidsynth`.
@@ -39,7 +40,7 @@ fn main() {
 
 | Call | What it does |
 |-|-|
-| `parse(text)` | Reads a patch, or fails with the number of a bad line. You can also build a `Patch` as data, from the types in patch.stet. |
+| `parse(text)` | Reads a patch, or fails with the number of a bad line. You can also build a `Patch` as data, from the types in patch.stet, where a delay's `frames` is `:fixed(2)` or `:swept(:wire("lag"), 2, 30)`. |
 | `Synth.new(patch, width, height, limit)` | Checks and optimizes a patch, or fails with a `Problem`. A side is 1 to 16,384 pixels. `limit` is the size limit in bytes, and is 8 GiB if you leave it out. |
 | `next_frame()` | Returns the next `Frame`. Time is counted in frames, so the caller sets the pace. |
 | `draw_next_frame(edit rgba)` | Draws it into your own buffer instead. |
@@ -66,8 +67,9 @@ Each line is `NAME = MODULE` or a move, in any order, and `//` starts a comment.
 | `red A`, `green A`, `blue A` | That channel, as a gray |
 | `delay A` | A as it was `frames=` ago (1 by default), moved by `right=` and `down=` screens, and then magnified by `zoom=` and turned clockwise by `turn=` degrees. It's black beyond its edges, and until there's a frame that old. |
 
-- **Settings.** Every option but `phase` and `frames` takes a number, or a sweep such as `zoom=depth:0.9..1.1`, which goes from the first number to the second as the brightest channel of `depth` goes from 0 to 255. That control has to be a per-frame signal, which may come from a delay, or close a loop through one. A zoom is from 1/256 to 256, and the others are within ±32,767.
-- **Still delays.** A delay that never zooms, turns or moves is still, and each of its channels has the rate of that channel of A. A loop through still delays is as slow as its other inputs allow. Any other delay is per pixel.
+- **Settings.** Every option but `phase` takes a number, or a sweep such as `zoom=depth:0.9..1.1`, which goes from the first number to the second as the brightest channel of `depth` goes from 0 to 255. That control has to be a per-frame signal, which may come from a delay, or close a loop through one. A zoom is from 1/256 to 256, `frames` is a whole number from 1 up, and the others are within ±32,767.
+- **Swept lengths.** With `frames=lag:2..30`, the age follows `lag` on the very frame that it moves. It's rounded toward the first end, so two frames are never blended. The ends can be in either order. The delay always holds as many pictures as the greater end, so turning it up shows the older ones at once. That end is its length for the size limit, and in a change.
+- **Still delays.** A delay that never zooms, turns or moves is still, even if its `frames` is swept, and each of its channels has the rate of that channel of A. A loop through still delays is as slow as its other inputs allow. Any other delay is per pixel.
 - **Moves.** `at 30 turn depth to 255 over 60` sets off on frame 30 and arrives on frame 90. Without `over`, it jumps. The first frame is 0.
 - **Loops.** A loop has to pass through a delay's input A. Any other is refused, and its modules are named.
 - **Reach.** A module reaches the screen if any chain of inputs and settings leads there, whichever channels are used.
@@ -95,7 +97,7 @@ The rest runs on all cores, in tiles of 8×8 dots, each of which is one 64-byte 
 - What a comparator, a key or a square wave hides across 16 tiles isn't worked out there.
 - A zoom loads 8×8 pixels at once, and picks out those that 16 dots need with one shuffle.
 
-`bench/run.sh` times the four patches in demo/patches, of which live.patch is a set of 37 modules. These are frames a second with `draw_next_frame`, and the whole program's peak memory, on a shared 2.1 GHz Xeon with AVX-512. They vary by about a fifth from run to run.
+`bench/run.sh` times four of the patches in demo/patches, of which live.patch is a set of 37 modules. These are frames a second with `draw_next_frame`, and the whole program's peak memory, on a shared 2.1 GHz Xeon with AVX-512. They vary by about a fifth from run to run.
 
 | Patch | 1920×1080, one core | 1920×1080, four cores | 3840×2160, four cores |
 |-|-|-|-|
@@ -134,9 +136,10 @@ The promise that you get the pixels of working out every module at every dot is 
 - That proof is about a description of what each step does, in engine/traces.stet and engine/slow_work.stet. The loops for the mixers, keys, waves, tables and gates are proved above, but it's only tested that the player and the painter follow the description as a whole.
 
 **Feedback**
-- A signal's store is given one frame for each that's drawn from its patch, and only once that's finished. It keeps enough of them for each of its delays, and never records over a frame that a moving delay reads.
-- A moving delay is handed the finished frame of exactly its age, or none if there isn't one yet, unless it has one from an earlier patch. Looking up a still one's age finds that frame, or black. Where that's the frame being recorded over, it starts out as the oldest, and recording a run leaves its other tiles alone.
-- A slow delay's store is given one row for each frame that's finished, and keeps enough of them. The delay shows the row of exactly its age, or else one from an earlier patch, or black. That it has the same rate as the signal that it records is checked on every `Synth.new`, and that a loop gets the slowest rates it can is only tested.
+- A signal's store is given one frame for each that's drawn from its patch, and only once that's finished. It keeps enough of them for the greater end of each of its delays, and never records over a frame that a moving delay reads.
+- A swept age goes its share of the way from the first end to the second, rounded toward the first. It never leaves those ends or overflows, however far apart they are. That it's given its control's brightest channel in this very frame is only tested.
+- A moving delay is handed this patch's finished frame of exactly its age, whenever this patch has drawn one that old. Until then it's handed a picture from an earlier patch, or none. A still one isn't given an earlier patch's picture after that either. Looking up a still one's age finds that frame, or black. Where that's the frame being recorded over, it starts out as the oldest, and recording a run leaves its other tiles alone.
+- A slow delay's store is given one row for each frame that's finished, and keeps enough of them. The delay shows the row of exactly its age if this patch has drawn it, or else one from an earlier patch, or black. That it has the same rate as the signal that it records is checked on every `Synth.new`, and that a loop gets the slowest rates it can is only tested.
 - It's only tested that each delay in a patch gets its own age, picture and output, that the painter looks up its own frame, that each core is given the right bands, and that no delay which reaches the screen is dropped.
 
 **Loops**
@@ -159,7 +162,7 @@ The promise that you get the pixels of working out every module at every dot is 
 - At the start, a patch that's wired properly is refused as too large exactly when the longest delays that were found for its signals add up to more than the limit, however long they are, and the refusal has that limit. Finding those delays and their rates is only tested, and so is that `Synth.new` hands on your limit, or else 8 GiB.
 
 ## What's only tested
-- That the optimized patch gives exactly the pixels of tests/plain.stet, which works out every module at every dot. They're compared on random patches and sizes, and again in the optimized build, with its vectors and threads. The patches have three knobs, turns by hand, delays of up to 17 frames, zooms from all over their range, and gates that hide each other. Two frames in three are drawn into a buffer that starts with every bit wrong.
+- That the optimized patch gives exactly the pixels of tests/plain.stet, which works out every module at every dot. They're compared on random patches and sizes, and again in the optimized build, with its vectors and threads. The patches have three knobs, turns by hand, fixed and swept delays of up to 17 frames, zooms from all over their range, and gates that hide each other. Two frames in three are drawn into a buffer that starts with every bit wrong.
 - That the same holds through random edits and whole new songs, with turns by hand, refusals, and several changes between two frames.
 - That the demo takes up a saved file, and complains about a bad one. The times in this file were measured by hand.
 - That a wave keeps to the speed that was written, and that a slider's repeated turns arrive on time.
