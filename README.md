@@ -117,49 +117,57 @@ At 1920×1080, an edit to one number in the live set takes 0.4 ms, and with its 
 A patch can cost more after a change than from a fresh start. Waves that are written alike but have different totals are worked out, and delayed, separately. Delays that now have the same input still hold their own pictures for a while. A delay that held colors stays in color for as long as it's kept, even if its input is now gray.
 
 ## What's proved
-The promise that you get the pixels of working out every module at every dot is proved in the pieces below. Each says where it stops. The whole, from a patch to a frame, is only tested, and so is that a patch with nothing wrong in it is accepted.
+The promise is that you get the pixels of working out every module at every dot. It's proved in the pieces below, and each says where it stops. **That the pieces are joined up properly, from a patch to a frame, is only tested.** So is that a patch with nothing wrong in it is accepted.
+
+Here a *signal* is one channel of a module's output, and a *slow* one is worked out once a frame or once a line. The *mixers* are `add`, `subtract`, `multiply`, `lighten`, `darken`, `difference`, `compare` and `mix`.
 
 **Overflow and arithmetic**
-- Every mixer gives each dot the answer for its own inputs alone, both in a slow signal's row and in a run of tiles. So an overflow stops at white or black, and never spills into a neighbor. The same goes for keys, tables, and turning a phase into a wave. The sine's own levels are only tested.
-- Showing a run of tiles writes all four bytes of each of its pixels, whatever the buffer held, and no others. Recording a run, and playing it back through a still delay, keep each dot in its place. That the runs cover the screen, and that the edges of a recording stay black, are only tested.
-- A zoom blends each dot from its own four pixels and its own place, across and then down. Finding that place and fetching those pixels are only tested.
+- Every mixer gives each dot the answer for that dot's own inputs. So an overflow stops at white or black, and never spills into a neighbor. The same goes for keys, for looking a level up in a table, and for giving a wave its shape. The sine's own levels are only tested.
+- Drawing a piece of the screen writes all four bytes of each of its pixels, whatever the buffer held, and no others. That the pieces cover the screen is only tested.
+- Recording a piece, and playing it back through a still delay, keep each dot in its place. That it's black beyond a recording's edges is only tested.
+- A zoom blends each dot from the four pixels that it's given, across and then down. Finding the right place and fetching its pixels are only tested.
 
 **The shortcuts**
-- Sharing and simplifying signals changes no level: each mixer, key, `rgb`, channel and plain wire has the levels in the table above, given its inputs. Working out the ramps and the oscillators, and applying their settings and a delay's, are only tested.
-- A signal that's treated as only ever 0 or 255 is.
-- A signal that's worked out once a frame, a line or a column is the same at every dot that shares it, provided that the knobs, ramps, phases and slow delays only change along their own axes. A mixer's signal is never in a faster class than its fastest input, though that input may make no difference, as in `multiply x 0`. What `rate` reports is only tested.
-- A color that's recorded in one plane is gray at every dot.
+- Sharing and simplifying signals changes no level: each mixer, key, `rgb`, channel and plain wire has the levels in the table above, given its inputs. Working out the ramps and the waves, and applying a wave's or a delay's settings, are only tested.
+- A signal that's treated as being only 0 or 255 never has another level.
+- A signal that's worked out once a frame, a line or a column is the same at every dot that shares it, provided that the knobs, ramps, waves and slow delays that feed it only change along their own axes.
+- A mixer is never worked out more often than its inputs together call for. That counts an input that makes no difference, as in `multiply x 0`. What `rate` reports is only tested.
+- A picture that's recorded as a gray is gray at every dot.
 
-**The schedule, which is checked on every `Synth.new`**
-- The planner that reuses rows, skips what a gate hides, makes tables and orders the steps isn't proved. Each schedule that it makes is audited instead, and one that failed would be a panic. It's only tested that none does.
-- It's proved that a schedule which passes shows and records the same levels as working out every signal, at every dot, whichever skips are taken and whatever was left in the rows. That includes reading each tile of a still delay's oldest frame before it's recorded over.
-- That proof is about a description of what each step does, in engine/traces.stet and engine/slow_work.stet. The loops for the mixers, keys, waves, tables and gates are proved above, but it's only tested that the player and the painter follow the description as a whole.
+**The plan for drawing a frame**
+- The optimizer orders the work, makes tables, and skips what's hidden. It isn't proved. Instead its plan is checked whenever you start or change a patch, and one that failed would be a panic. It's only tested that none does.
+- It's proved that a plan which passes shows and records the same levels as working out every signal at every dot, whatever is skipped. It also reads a still delay's oldest frame before recording over it.
+- That proof is about a description of each step, in engine/traces.stet and engine/slow_work.stet. It's only tested that the code which draws follows that description as a whole.
 
 **Feedback**
-- A signal's store is given one frame for each that's drawn from its patch, and only once that's finished. It keeps enough of them for the greater end of each of its delays, and never records over a frame that a moving delay reads.
-- A swept age goes its share of the way from the first end to the second, rounded toward the first. It never leaves those ends or overflows, however far apart they are. That it's given its control's brightest channel in this very frame is only tested.
-- A moving delay is handed this patch's finished frame of exactly its age, whenever this patch has drawn one that old. Until then it's handed a picture from an earlier patch, or none. A still one isn't given an earlier patch's picture after that either. Looking up a still one's age finds that frame, or black. Where that's the frame being recorded over, it starts out as the oldest, and recording a run leaves its other tiles alone.
-- A slow delay's store is given one row for each frame that's finished, and keeps enough of them. The delay shows the row of exactly its age if this patch has drawn it, or else one from an earlier patch, or black. That it has the same rate as the signal that it records is checked on every `Synth.new`, and that a loop gets the slowest rates it can is only tested.
-- It's only tested that each delay in a patch gets its own age, picture and output, that the painter looks up its own frame, that each core is given the right bands, and that no delay which reaches the screen is dropped.
+- A recording gets one frame for each that you draw, and only once that frame is finished. It keeps enough of them for each of its delays, at the greater end of a sweep. A frame that a moving delay reads is never recorded over.
+- Once this patch has drawn a frame that's old enough, looking up a delay's age finds the finished frame of exactly that age, and never one from an earlier patch. That holds for moving, still and slow delays.
+- A swept age goes its share of the way from the first end to the second, rounded toward the first. It never leaves those ends or overflows, however far apart they are. That it follows its control's brightest channel, on that very frame, is only tested.
+- That a slow delay has the rate of its input is checked whenever you start or change a patch. That a loop gets the slowest rates it can is only tested.
+- It's only tested that every delay which reaches the screen is recorded, is given its own input and age, and shows the frame that was looked up for it. So is sharing the screen among the cores.
 
 **Loops**
-- A patch, at the start or in a change, is refused if it has a loop through any sockets but delays' pictures, settings included. If it's refused for a loop, the modules that are named are such a loop, so one through a delay is never the reason. The search always ends.
+- A patch with a loop is refused, at the start or in a change, unless the loop passes through a delay's input A. That includes a loop through a setting.
+- If a patch is refused for a loop, the modules that are named really are such a loop. The search for one always ends.
 
 **Knobs**
-- Each move starts on its frame and on no other, from wherever its knob is, fraction included, and moves on the same frame happen in the order that they're listed. The knobs take one step for each frame that you ask for, after it's drawn.
-- A glide goes steadily, stays between its ends, never turns back, and arrives after exactly its number of steps. Its level changes just when its place reaches another whole level.
-- A turn by hand that repeats the glide under way changes nothing, so it can't delay it. Any other takes over from the knob's place and level.
-- It's only tested that each name has a knob of its own, that `turn` and `knob` reach it, and that its level is copied into its signal.
+- Each move starts on its frame and on no other, from wherever its knob is, fraction included. Moves on the same frame happen in the order that they're listed.
+- The knobs take one step for each frame that you ask for, after it's drawn.
+- A glide goes steadily, stays between its ends, never turns back, and arrives after exactly its number of steps. The knob's level changes just when the glide reaches another whole level.
+- A turn by hand that repeats the glide under way leaves that glide alone, so it can't delay it. Any other turn takes over from where the knob is. A repeat can still count if you change the patch before the next frame, as when you edit that knob's starting level.
+- It's only tested that a knob's name finds the right knob, in `turn`, in `knob` and in a change, and that the picture uses its level.
 
 **Changes**
-- A change that's refused, or that's to the patch already playing, alters nothing at all, and the second kind is never refused. No change alters the frame count.
-- A kept knob goes on from its glide, or from its edited starting level, and a new one from its own. The new patch's moves for the next frame then set off, and then the kept turns by hand. Matching knobs by name is only tested.
-- The total that's worked out for a wave is the one that was handed on, or else the one on the beat. Which totals are handed on, and that the wave then plays from its own, are only tested.
+- A change that's refused alters nothing at all. Nor does a change to the patch already playing, which is never refused. No change alters the frame count.
+- A kept knob goes on with its glide, or jumps to its starting level if that was edited. A new knob is at its starting level. Then come the new patch's moves for the next frame, and then the turns by hand since the last.
+- A wave is given the running total that was kept for it, or else the total that's on the beat. Which waves are kept, and that each then plays from its own total, are only tested.
 - The search for what reaches the screen misses no module. That it finds no others is only tested.
-- Which delays are kept, that each shows its old pictures at exactly their ages, and that they're given back are only tested. So is that a change is refused for just the reasons of a fresh start, loops apart, and has its rates.
+- What a delay shows from an earlier patch is only tested: which delays are kept, that each old picture comes at exactly its age, and that its memory is given back.
+- Apart from loops, it's only tested that a change is refused just when a fresh start would be. That includes the size limit. So is that it has a fresh start's rates.
 
 **Size**
-- At the start, a patch that's wired properly is refused as too large exactly when the longest delays that were found for its signals add up to more than the limit, however long they are, and the refusal has that limit. Finding those delays and their rates is only tested, and so is that `Synth.new` hands on your limit, or else 8 GiB.
+- At the start, a properly wired patch is refused as too large exactly when the delays that were counted add up to more than the limit, however long they are. The refusal gives that limit.
+- Finding which delays count, and at what rate, is only tested. So is that the limit is the one you gave, or else 8 GiB.
 
 ## What's only tested
 - That the optimized patch gives exactly the pixels of tests/plain.stet, which works out every module at every dot. They're compared on random patches and sizes, and again in the optimized build, with its vectors and threads. The patches have three knobs, turns by hand, fixed and swept delays of up to 17 frames, zooms from all over their range, and gates that hide each other. Two frames in three are drawn into a buffer that starts with every bit wrong.
