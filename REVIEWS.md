@@ -1,5 +1,39 @@
 # Reviews
 
+## 2027-01-09, a second look (5b90422)
+One bug found. The review below compared the pixels with tests/plain.stet, so this one used answers that were worked out without it.
+
+### Bug: stripes that fit the screen exactly come out uneven, and the finest lose cycles
+Each of these is frame 0 from `demo record`, with and without AVX-512.
+
+| Patch | Size | The right answer | What it did |
+|-|-|-|-|
+| `screen = square across=640` | 1280×720 | 640 white stripes, with every stripe 1 pixel wide | 385 white stripes. A line starts 255, 255, 0, 255, 0, 0, 0, 255, 0, 255, 255, 255. |
+| `screen = square down=540` | 1920×1080 | Scan lines: the even lines white, and the odd ones black | 1,072 of the 1,080 lines are the opposite. Seven bands, 3 lines thick, cross the picture at line 135, 270 and so on. |
+| `screen = square across=10` | 80×46 | 20 bars, each 4 pixels wide | Their widths go 5, 4, 4, 4, 3, and repeat. |
+| `screen = saw across=10` | 1920×1080 | 0 at every 192nd pixel, where a cycle starts | 255 at eight of those ten. |
+
+README.md says that `across=` and `down=` give a wave's cycles along the screen. NOTES.md says that a square starts its cycle at 255 and a saw at 0. These settings are whole numbers and the waves stand still, so none of the rounding that NOTES.md names applies. The bands in the scan lines are plain to see.
+
+Stripes 1 pixel wide are exact at 1024×512. The first patch is exact with `phase=64`, and the third with `phase=1`. tests/plain.stet gives the same wrong pixels for the three squares, so comparing with it can't show this. Earlier tickets asked that patches keep their pixels, and these can't both keep them and be right.
+
+### What else I tried
+- Quarter, half and whole turns, and moves by whole pixels, which were exact at 20,000 places in each picture. And 150 random zooms, turns and moves of a gradient, which were within 1.4 levels of plain geometry.
+- Patches built as data, from another project: NaN, infinite and tiny settings, the least and greatest limits, names that text can't have, and a move on frame 2^56.
+- Sixteen copies of a synthesizer, made just after a change and played at once. They agreed, and changing another copy left the first alone. The live set gave the same pixels on one to four cores.
+- A day of frames at 1×1, with a glide of 5.1 million frames that swept a delay to a million. Every frame was right.
+- Speed at 1920×1080, with zooms from 0.004 to 256, which never fell below 280 frames a second on one core. Five of them, tried without AVX-512, kept above 150. Eight kinds of edit to the live set each took under 3 ms with the next frame.
+- The demo with a full disk, bad options, tiny terminals, a resize, a pause and Ctrl-C.
+
+I built it for WebAssembly but didn't run that. The toolchain here can't build for ARM.
+
+### For the owner to decide
+The five questions in the review below are still open.
+
+1. **Should `play` go on until it's stopped?** `demo play demo/patches/tunnel.patch`, as README.md gives it, ends after 10 seconds, which is hardly time to edit the file. `--frames` makes it longer, but README.md only shows that for `record`.
+2. **Should `play` follow the terminal's size?** After a terminal shrank from 20×10 to 10×5, it still wrote 9 rows of 20 characters, which no longer fit.
+3. **Should a change stay within a frame when the patch has very many moves?** With 200,000 moves added to the live set, an edit to one number took 26 ms, and with 20,000 it took 2 ms. Six sliders recorded on every frame would make 200,000 in about nine minutes.
+
 ## 2027-01-09, after swept lengths (2f7091e)
 No bug found.
 
