@@ -266,8 +266,8 @@ fn Knob.move_on(edit self, frame: Int) {
 
 fn Plain.oscillate(self, edit dot: Dot, name: Str, oscillator: Oscillator) -> Rgb {
   phase = ((@travel.get(name) else 0) + 32_768).floor_div(65_536) * 65_536
-    + @setting(edit dot, oscillator.across) * @position(dot, :across)
-    + @setting(edit dot, oscillator.down) * @position(dot, :down)
+    + (@setting(edit dot, oscillator.across) * 65_536 * dot.x).ceil_div(@width)
+    + (@setting(edit dot, oscillator.down) * 65_536 * dot.y).ceil_div(@height)
     + @setting(edit dot, oscillator.rings) * @position(dot, :radius)
     + @setting(edit dot, oscillator.arms) * @position(dot, :angle)
 

@@ -49,3 +49,34 @@ expect reds("screen = saw across=1.5", 6, 1) == [0, 64, 128, 192, 0, 64]
 
 expect reds("screen = saw across=1 down=1", 6, 3)
   == [0, 42, 85, 128, 170, 213, 85, 128, 170, 213, 0, 42, 170, 213, 0, 42, 85, 128]
+
+// Cycles of a whole number of pixels, along one side of the screen. The last may be cut short.
+type Stripes { pixels: Few, cycles: Few, is_quartered: Bool, is_backward: Bool, is_swept: Bool }
+type Few = Int where 1 <= it <= 12
+
+fn Stripes.side(self) -> Side { @pixels * @cycles }
+
+fn Stripes.period(self) -> Int {
+  @pixels * (if @is_quartered { 4 } else { 1 }) * (if @is_backward { -1 } else { 1 })
+}
+
+fn Stripes.setting(self) -> Text {
+  "{if @is_swept { "255:0.3.." } else { "" }}{F64(@side()) / F64(@period())}"
+}
+
+test "a cycle that's a whole number of pixels repeats exactly, however its wave is drawn" (
+  across: Stripes,
+  down: Stripes,
+) {
+  (width, height) = (across.side(), down.side())
+  (has_across, has_down) = each((true, false), (false, true), (true, true))
+  var text = "screen = saw {each("", "rings=0:0..3", "arms=0:0..0.5")}"
+  if has_across { text.add(" across={across.setting()}") }
+  if has_down { text.add(" down={down.setting()}") }
+
+  for at, level in reds(text, width, height) {
+    (x, y) = (if has_across { at % width } else { 0 }, if has_down { at / width } else { 0 })
+    (gone, cycle) = (x * down.period() + y * across.period(), across.period() * down.period())
+    expect level == (256 * gone * cycle.sign()).floor_div(cycle.abs()).floor_mod(256)
+  }
+}
