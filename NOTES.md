@@ -1,5 +1,8 @@
 # Notes
 
+## Open questions
+- Should `across` and `down` be kept more finely than a 65,536th? At a width of 1920, `across=19.2` is meant as a cycle of 100 pixels, but it's kept as 19.199997. So a square's first bar is 51 pixels wide and its last is 49, with 50 for all the others. I kept the rule that settings are in 65,536ths, since finer ones would change other patches' pixels. Whole numbers, halves, quarters and so on are exact.
+
 ## Rules that must always hold
 1. I get exactly the pixels that I'd get if every module were worked out at every dot. After any changes of patch, each wave still has its own total and each delay its own finished pictures, even where two are written alike.
 2. A delay, slow or not, shows me a whole finished frame, exactly as old as I asked, and never the one that's being drawn. If it doesn't hold one that old, it's black. It never shows one from an earlier patch when this patch has drawn one that's old enough.
@@ -12,6 +15,7 @@
 9. Pictures that no delay can show any more are given back, so memory doesn't grow with the number of changes.
 10. At 1920×1080, an edit to one number in the live set fits, with its next frame, in a 60th of a second. Long delays don't make a change noticeably slower.
 11. A delay's length answers on the very frame that its control moves, however far it jumps. Wherever the control stands, the delay holds as many pictures as the greater end of its sweep.
+12. Stripes whose cycle is a whole number of pixels repeat exactly, all across the screen.
 
 ## Other rules
 - A loop or a missing module is refused even in a part of the patch that the screen doesn't show.

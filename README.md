@@ -68,6 +68,7 @@ Each line is `NAME = MODULE` or a move, in any order, and `//` starts a comment.
 | `delay A` | A as it was `frames=` ago (1 by default), moved by `right=` and `down=` screens, and then magnified by `zoom=` and turned clockwise by `turn=` degrees. It's black beyond its edges, and until there's a frame that old. |
 
 - **Settings.** Every option but `phase` takes a number, or a sweep such as `zoom=depth:0.9..1.1`, which goes from the first number to the second as the brightest channel of `depth` goes from 0 to 255. That control has to be a per-frame signal, which may come from a delay, or close a loop through one. A zoom is from 1/256 to 256, `frames` is a whole number from 1 up, and the others are within ±32,767.
+- **Stripes.** At column x, a wave has gone `across` × x ÷ width cycles, and at line y, `down` × y ÷ height. Both count from 0. Each is rounded up to a 2^32nd of a cycle, so a pixel that's exactly on an edge belongs to what starts there. The settings themselves are kept in 65,536ths.
 - **Swept lengths.** With `frames=lag:2..30`, the age follows `lag` on the very frame that it moves. It's rounded toward the first end, so two frames are never blended. The ends can be in either order. The delay always holds as many pictures as the greater end, so turning it up shows the older ones at once. That end is its length for the size limit, and in a change.
 - **Still delays.** A delay that never zooms, turns or moves is still, even if its `frames` is swept, and each of its channels has the rate of that channel of A. A loop through still delays is as slow as its other inputs allow. Any other delay is per pixel.
 - **Moves.** `at 30 turn depth to 255 over 60` sets off on frame 30 and arrives on frame 90. Without `over`, it jumps. The first frame is 0.
@@ -123,6 +124,7 @@ Here a *signal* is one channel of a module's output, and a *slow* one is worked 
 
 **Overflow and arithmetic**
 - Every mixer gives each dot the answer for that dot's own inputs. So an overflow stops at white or black, and never spills into a neighbor. The same goes for keys, for looking a level up in a table, and for giving a wave its shape. The sine's own levels are only tested.
+- The step that a wave takes from one column or line to the next puts each of them at exactly its share of the cycles, rounded up. That the drawing follows that step, and adds it to the rest of the phase, is only tested.
 - Drawing a piece of the screen writes all four bytes of each of its pixels, whatever the buffer held, and no others. That the pieces cover the screen is only tested.
 - Recording a piece, and playing it back through a still delay, keep each dot in its place. That it's black beyond a recording's edges is only tested.
 - A zoom blends each dot from the four pixels that it's given, across and then down. Finding the right place and fetching its pixels are only tested.
@@ -173,6 +175,7 @@ Here a *signal* is one channel of a module's output, and a *slow* one is worked 
 - That the optimized patch gives exactly the pixels of tests/plain.stet, which works out every module at every dot. They're compared on random patches and sizes, and again in the optimized build, with its vectors and threads. The patches have three knobs, turns by hand, fixed and swept delays of up to 17 frames, zooms from all over their range, and gates that hide each other. Two frames in three are drawn into a buffer that starts with every bit wrong.
 - That the same holds through random edits and whole new songs, with turns by hand, refusals, and several changes between two frames.
 - That the demo takes up a saved file, and complains about a bad one. The times in this file were measured by hand.
+- That stripes of a whole number of pixels repeat exactly, on the whole screen.
 - That a wave keeps to the speed that was written, and that a slider's repeated turns arrive on time.
 - That mirroring a quarter of the screen's angles gives the rest. It's tried on every dot that a screen can have.
 - That each channel has the rate that tests/plain_rates.stet gives it, and that a control is refused just when it's faster than per frame. These patches are thick with still delays, and their pixels are compared too.

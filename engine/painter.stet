@@ -186,13 +186,9 @@ inline fn Scene.fill_phase(
   run: Run,
 ) {
   Run { band, first, count } = run
-  across = @grid.across[8 * first..8 * (first + count)]
   if tuning.rings == 0 and tuning.arms == 0 {
-    starts = tuning.line_starts(eight(@grid.down, band))
-    banks.fill(edit bank, out, count, n => {
-      phases.straight(starts, tuning.column_phases(eight(across, n)))
-    })
-
+    starts = tuning.line_starts(band)
+    banks.fill(edit bank, out, count, n => phases.straight(starts, tuning.column_phases(first + n)))
     return
   }
 
@@ -201,9 +197,9 @@ inline fn Scene.fill_phase(
   if tuning.is_simply_round() {
     banks.fill(edit bank, out, count, n => tuning.simply_round(round.radii[n], round.angles[n]))
   } else {
-    starts = tuning.line_starts(eight(@grid.down, band))
+    starts = tuning.line_starts(band)
     banks.fill(edit bank, out, count, n => {
-      tuning.round(starts, tuning.column_phases(eight(across, n)), round.radii[n], round.angles[n])
+      tuning.round(starts, tuning.column_phases(first + n), round.radii[n], round.angles[n])
     })
   }
 }
@@ -213,15 +209,6 @@ simd fn Scene.unfold(self, edit round: Round, run: Run, radii: Bool, angles: Boo
   if radii and not round.has_radii { @polar.fill_radii(edit round.radii, @grid, run) }
   if angles and not round.has_angles { @polar.fill_angles(edit round.angles, @grid, run) }
   (round.has_radii, round.has_angles) = (round.has_radii or radii, round.has_angles or angles)
-}
-
-// Returns the positions of a tile's columns, or of a band's lines.
-inline fn eight(positions: [u16], number: Int) -> [u16; 8] {
-  require 0 <= number, 8 * number + 8 <= positions.size
-
-  var some_eight = [u16(0); 8]
-  for k in 0..8 { some_eight[k] = positions[8 * number + k] }
-  some_eight
 }
 
 inline fn Scene.replay(self, edit bank: [Row], out: [Size], tap: Size, run: Run) {

@@ -1,13 +1,19 @@
 // Works out an oscillator's phase for a tile. A phase is in 2^32ths of a cycle, so it's meant to
 // wrap. It's kept in two 16-bit halves, since a vector multiplies those four times as fast.
 
-import ./lanes { Vector, high_product, of_u8, of_u16, u16_at }
+import ./lanes { Vector, high_product, of_u8, of_u16, of_u64, u16_at }
+import ./pitch { Pitch }
 import ./polar { Positions }
 import ./tiles { Tile }
 
-// An oscillator's settings in one frame. The last four are its cycles along each axis, in
-// 65,536ths.
-pub data Tuning { start: u32 = 0, across: u32 = 0, down: u32 = 0, rings: u32 = 0, arms: u32 = 0 }
+// An oscillator's settings in one frame. The last two are numbers of cycles, in 65,536ths.
+pub data Tuning {
+  start: u32 = 0,
+  across: Pitch = Pitch {},
+  down: Pitch = Pitch {},
+  rings: u32 = 0,
+  arms: u32 = 0,
+}
 
 // Returns where a wave that has run this far starts its frame: at the nearest 65,536th of a cycle,
 // with a half going up.
@@ -20,24 +26,35 @@ pub fn start_at(travel: u32) -> u32 {
 // The phases of half of a tile's dots.
 pub type Phases { high: Vector, low: Vector }
 
-// Returns where the even and the odd lines of a band start, given their positions down the screen.
-pub inline fn Tuning.line_starts(self, lines: [u16; 8]) -> [Phases; 2] {
+// Returns where the even and the odd lines of a band start.
+pub inline fn Tuning.line_starts(self, band: Size) -> [Phases; 2] {
   start = Phases { high: of_u16(_ => u16(@start >> 16)), low: of_u16(_ => u16.wrap(@start)) }
-  [
-    start.plus(along(@down, of_u16(k => lines[k % 4 * 2]))),
-    start.plus(along(@down, of_u16(k => lines[k % 4 * 2 + 1]))),
-  ]
+  lines = eight_from(@down, 8 * band)
+  [start.plus(picked(lines, k => k % 4 * 2)), start.plus(picked(lines, k => k % 4 * 2 + 1))]
 }
 
 // Returns the part of the phase that comes from a tile's columns, which is the same in both halves.
-pub inline fn Tuning.column_phases(self, columns: [u16; 8]) -> Phases {
-  along(@across, of_u16(k => columns[k / 4]))
+pub inline fn Tuning.column_phases(self, tile: Size) -> Phases {
+  picked(eight_from(@across, 8 * tile), k => k / 4)
+}
+
+// Returns the fine phases of eight pixels in a row, in 64-bit lanes.
+inline fn eight_from(pitch: Pitch, first: Int) -> Vector {
+  of_u64(k => pitch.fine_phase(k) +% pitch.step *% u64.wrap(first))
+}
+
+// Gives each 16-bit lane the phase of one of those eight.
+inline fn picked(eight: Vector, pixel: fn(Int) -> Int) -> Phases {
+  Phases {
+    high: of_u16(k => u16_at(eight, 4 * pixel(k) + 3)),
+    low: of_u16(k => u16_at(eight, 4 * pixel(k) + 2)),
+  }
 }
 
 // Whether `simply_round` can be used. That's so for most rings and spirals, since arms that aren't
 // whole leave a seam.
 pub fn Tuning.is_simply_round(self) -> Bool {
-  @across == 0 and @down == 0 and u16.wrap(@arms) == 0 and u16.wrap(@start) == 0
+  @across.step == 0 and @down.step == 0 and u16.wrap(@arms) == 0 and u16.wrap(@start) == 0
 }
 
 pub inline fn straight(starts: [Phases; 2], columns: Phases) -> Tile {

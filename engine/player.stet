@@ -13,6 +13,7 @@ import ./knobs { Knobs }
 import ./leftovers { Leftovers }
 import ./painter { Scene }
 import ./phases { Tuning }
+import ./pitch { Pitch }
 import ./polar { Polar }
 import ./reel { Reel }
 import ./rows
@@ -422,8 +423,8 @@ fn Player.held(self, id: Id, age: Age) -> Clip? { (try @backlogs.get(id)).frame(
 fn Player.fill_phase(self, edit out: [u8], id: Id) {
   tuning = @tuning(id)
   match @circuit.graph.stage(id) {
-    :line => rows.straight_phase(edit out, tuning.start, tuning.down, @grid.down)
-    :column => rows.straight_phase(edit out, tuning.start, tuning.across, @grid.across)
+    :line => rows.straight_phase(edit out, tuning.start, tuning.down)
+    :column => rows.straight_phase(edit out, tuning.start, tuning.across)
     else => out.fill(u8(tuning.start >> 24))
   }
 }
@@ -432,8 +433,8 @@ fn Player.tuning(self, id: Id) -> Tuning {
   phase = @phase(id)
   Tuning {
     start: phases.start_at(@travels[id]),
-    across: @cycles(phase.across),
-    down: @cycles(phase.down),
+    across: Pitch.new(@setting(phase.across), @grid.width),
+    down: Pitch.new(@setting(phase.down), @grid.height),
     rings: @cycles(phase.rings),
     arms: @cycles(phase.arms),
   }

@@ -2,6 +2,7 @@
 
 import math { tau }
 import ../patch { Operation, Wave }
+import ./pitch { Pitch }
 import ./words
 
 // The first quarter of a cycle. Vector code can read a table of this size by shuffles.
@@ -78,10 +79,8 @@ pub simd fn ramp(edit out: [u8], positions: [u16]) {
 }
 
 // A phase is in 2^32ths of a cycle, so it's meant to wrap. Its top byte is kept.
-pub simd fn straight_phase(edit out: [u8], start: u32, cycles: u32, positions: [u16]) {
-  require positions.size == out.size
-
-  for x in 0..out.size { out[x] = u8((start +% cycles *% u32(positions[x])) >> 24) }
+pub simd fn straight_phase(edit out: [u8], start: u32, pitch: Pitch) {
+  for x in 0..out.size { out[x] = u8((start +% pitch.phase(x)) >> 24) }
 }
 
 pub simd fn wave(edit out: [u8], shape: Wave, phase: [u8], shift: [u8]) {
