@@ -192,6 +192,34 @@ test "delays that shared an input keep their pictures when they part, and their 
   expect colors(after(3, apart), [same], 3) == [0x212000, 0x414000, 0x606000]
 }
 
+fn two_waves(speed: F64, frames: Int) -> Patch {
+  patch_of(
+    "a = sine rings=3 speed=0.125 / b = sine rings=3 speed={speed} / screen = difference c d / "
+      + "c = delay a frames={frames} / d = delay b frames={frames}"
+  )
+}
+
+fn two_waves_after(frames: Size, limit: Int) -> Synth {
+  var synth = Synth.new(two_waves(0.25, 2), 100, 100, limit)
+  for _ in 0..frames { _ = synth.next_frame() }
+  synth
+}
+
+test "waves that are written alike but are out of step each count toward the limit" {
+  var roomy = two_waves_after(3, 800_000)
+  expect roomy.change(two_waves(0.125, 10)) succeeds
+
+  var tight = two_waves_after(3, 799_999), alone = two_waves_after(3, 799_999)
+  expect tight.change(two_waves(0.125, 10)) fails :too_large(799_999)
+  for _ in 0..12 { expect tight.next_frame() == alone.next_frame() }
+}
+
+test "waves that are at the same place in the cycle count as one, as in a fresh start" {
+  var synth = two_waves_after(8, 400_000)
+  expect synth.change(two_waves(0.125, 10)) succeeds
+  expect Synth.new(two_waves(0.125, 10), 100, 100, 400_000) succeeds
+}
+
 const tunnel: [u8] = embed "../demo/patches/tunnel.patch"
 
 test "changes that are refused, or are to the same patch, leave the tunnel alone" {
