@@ -41,7 +41,7 @@ pub fn first_difference_in_set(texts: [Text], width: Side, height: Side, seed: u
     patch = vidsynth.parse(text)
     refusal = try_change(edit synth, patch)
     log.add("\n\n// Before frame {frame}:\n{text}")
-    if refusal != try_start(patch, width, height, limit) {
+    if refusal != try_start(told_apart(patch, plain), width, height, limit) {
       return "the last refusal is wrong, in{log}"
     }
 
@@ -70,6 +70,27 @@ pub fn first_difference_in_set(texts: [Text], width: Side, height: Side, seed: u
   }
 
   none
+}
+
+// Rewrites a patch so that its waves are only written alike if they'd be in step after a change to
+// it. A fresh start of that has the size that the change should count.
+fn told_apart(take patch: Patch, playing: Plain) -> Patch {
+  var places = List<Int>()
+  for name, edit module in patch.modules {
+    if edit module is :oscillator(wave) {
+      place = playing.travel_after_change(name, wave).floor_mod(1 << 32)
+      places.push_unique(place)
+
+      // No random speed comes near 100.
+      more = 100.0 * F64(places.find(place) else panic("it was just listed"))
+      wave.speed = match wave.speed {
+        :fixed(speed) => :fixed(speed + more)
+        :swept(control, low, high) => :swept(control, low + more, high + more)
+      }
+    }
+  }
+
+  patch
 }
 
 fn try_change(edit synth: Synth, patch: Patch) -> Problem? {

@@ -50,14 +50,7 @@ pub fn Plain.change(edit self, take patch: Patch) {
         if start == old_start and @knobs.get(name) is some(knob) { next.knobs[name] = knob }
         next.turns.extend(@turns.filter(turn => turn.knob == name))
       }
-      :oscillator(oscillator) => {
-        is_kept = before is some(:oscillator(_)) and @reaches_screen(name)
-        first = match oscillator.speed {
-          :fixed(speed) | :swept(_, speed, _) => round(speed * 4_294_967_296.0)
-        }
-
-        next.travel[name] = if is_kept { @travel.get(name) else 0 } else { @frame * first }
-      }
+      :oscillator(oscillator) => next.travel[name] = @travel_after_change(name, oscillator)
       :delay(delay) => if before is some(:delay(_))
           and @reaches_screen(name)
           and not rates.has_slower_channel(old_rates, name)
@@ -69,6 +62,16 @@ pub fn Plain.change(edit self, take patch: Patch) {
   }
 
   self = next
+}
+
+// Returns the running total that one of a new patch's waves would have.
+pub fn Plain.travel_after_change(self, name: Str, oscillator: Oscillator) -> Int {
+  is_kept = @patch.modules.get(name) is some(:oscillator(_)) and @reaches_screen(name)
+  first = match oscillator.speed {
+    :fixed(speed) | :swept(_, speed, _) => round(speed * 4_294_967_296.0)
+  }
+
+  if is_kept { @travel.get(name) else 0 } else { @frame * first }
 }
 
 fn Plain.reaches_screen(self, name: Str) -> Bool {
