@@ -2,6 +2,7 @@
 
 ## Open questions
 - Should `across` and `down` be kept more finely than a 65,536th? At a width of 1920, `across=19.2` is meant as a cycle of 100 pixels, but it's kept as 19.199997. So a square's first bar is 51 pixels wide and its last is 49, with 50 for all the others. I kept the rule that settings are in 65,536ths, since finer ones would change other patches' pixels. Whole numbers, halves, quarters and so on are exact.
+- Should the limit count the colors that a kept delay holds? Such a delay stays in color even if its input is now gray, so delays of its red, green and blue are recorded apart. They count as one signal, as in a fresh start, so a change can still pass the limit that way.
 
 ## Rules that must always hold
 1. I get exactly the pixels that I'd get if every module were worked out at every dot. After any changes of patch, each wave still has its own total and each delay its own finished pictures, even where two are written alike.
@@ -39,7 +40,7 @@
 - A still delay counts toward the limit at the rate of its fastest channel, even if only a slower one is used.
 - Two modules that are worked out in the same way from the same signals count as one delayed signal. Each delay's output is a signal of its own.
 - A limit below 0 refuses every patch.
-- A change counts toward the limit as a fresh start would. The pictures that kept delays still hold aren't counted, and two waves that are written alike count as one, even if their totals differ.
+- In a change, two waves are only at the same place in the cycle if their totals agree to a 2^32nd. The pictures that kept delays still hold aren't counted toward the limit.
 - Changes with no frame between them act one after the other. So what one drops or shortens stays forgotten when the next puts it back, and that includes a dropped knob's turns by hand.
 - A turn by hand that's made again after a change is judged again as a repeat, against the glide that the jump and the new moves leave.
 - The demo still stops if its patch can't be played at the start. Once it's playing, a complaint stays on the bottom row until the file can be played again.

@@ -44,7 +44,7 @@ fn main() {
 | `Synth.new(patch, width, height, limit)` | Checks and optimizes a patch, or fails with a `Problem`. A side is 1 to 16,384 pixels. `limit` is the size limit in bytes, and is 8 GiB if you leave it out. |
 | `next_frame()` | Returns the next `Frame`. Time is counted in frames, so the caller sets the pace. |
 | `draw_next_frame(edit rgba)` | Draws it into your own buffer instead. |
-| `change(patch)` | Draws the next frame from another patch, or fails with the `Problem` of a fresh start at the same size and limit. The old patch then plays on. |
+| `change(patch)` | Draws the next frame from another patch, or fails with a `Problem`, as a fresh start at the same size and limit would. Waves that are out of step can also make it too large. The old patch then plays on. |
 | `turn(name, to, over)`, `knob(name)` | Moves a knob, starting with the next frame, or reads it. A turn with the same `to` and `over` as the glide under way changes nothing, so a slider can send one on every frame. |
 | `rate(name)` | Says whether a module changes per `:frame`, `:line` or `:pixel`. |
 
@@ -86,6 +86,8 @@ A knob, wave or delay is kept if the new patch has one of the same kind and name
 | Knob | It keeps its place, level and glide, or jumps to its starting level if that was edited. | It's at its starting level. |
 | Wave | It keeps its running total. | Its total is the number of frames drawn times its speed, or the first end of its sweep. |
 | Delay | It goes on showing the pictures that it holds, each at its own age, with its new zoom, turn and moves. If it's shortened it forgets the older ones, and if it's lengthened it's black for the ages that it didn't hold. | It's black until its own pictures are old enough. |
+
+Waves that are written alike only count as one toward the size limit if their running totals are at the same place in the cycle, and so do the signals that are made from them. So a change can be too large where a fresh start isn't. A change to the patch already playing is never refused.
 
 Only the new patch's moves set off, and those whose frames have passed are skipped. Turns by hand since the last frame still count, and come after any jump and the next frame's moves.
 
@@ -165,7 +167,7 @@ Here a *signal* is one channel of a module's output, and a *slow* one is worked 
 - A wave is given the running total that was kept for it, or else the total that's on the beat. Which waves are kept, and that each then plays from its own total, are only tested.
 - The search for what reaches the screen misses no module. That it finds no others is only tested.
 - What a delay shows from an earlier patch is only tested: which delays are kept, that each old picture comes at exactly its age, and that its memory is given back.
-- Apart from loops, it's only tested that a change is refused just when a fresh start would be. That includes the size limit. So is that it has a fresh start's rates.
+- Apart from loops, it's only tested that a change is refused just when it should be. That includes the size limit, and how it counts waves that are out of step. So is that it has a fresh start's rates.
 
 **Size**
 - At the start, a properly wired patch is refused as too large exactly when the delays that were counted add up to more than the limit, however long they are. The refusal gives that limit.

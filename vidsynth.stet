@@ -61,7 +61,8 @@ pub fn Synth.new(design: Patch, width: Side, height: Side, limit: Int = 8 << 30)
 }
 
 // Draws the next frame from another patch, which keeps the knobs, waves and delays that have the
-// same names. It's refused if a fresh start would be, and then the old one plays on.
+// same names. It's refused if a fresh start would be, or if waves that are out of step take it past
+// the limit, and then the old one plays on.
 pub fn Synth.change(edit self, design: Patch) fails Problem {
   claim if fails or design == old @design { identical(self, old self) }
   claim if design == old @design { succeeds }

@@ -109,26 +109,27 @@ pub fn Player.change(edit self, design: Patch, limit: Int) fails Problem {
 
   claim if fails :loop_without_delay(names) { wiring.is_loop(design, names) }
 
-  // What's carried over makes no difference to whether it's refused.
-  fresh = Circuit.new(design)
-  if not budget.fits(fresh.longest_delays, @grid.width, @grid.height, limit) {
+  var carryover = Carryover { frames: @knobs.frame }
+  for name, id in @circuit.phases { carryover.travels[name] = @travels[id] }
+
+  // The limit counts waves apart if their totals differ, but leaves out what kept delays hold.
+  counted = Circuit.new(design, carryover)
+  if not budget.fits(counted.longest_delays, @grid.width, @grid.height, limit) {
     fail :too_large(limit)
   }
 
   var leftovers = replace(edit @leftovers, Leftovers.new())
   handover = Handover.new(
     @circuit,
-    fresh,
+    counted,
     @tapes.take(),
     replace(edit @reels, Map()),
     replace(edit @backlogs, Map()),
     edit leftovers,
   )
 
-  var carryover = Carryover { frames: @knobs.frame, colored: handover.colored() }
-  for name, id in @circuit.phases { carryover.travels[name] = @travels[id] }
-
-  circuit = Circuit.new(design, carryover) catch _ { panic("it was accepted for a fresh start") }
+  carryover.colored = handover.colored()
+  circuit = Circuit.new(design, carryover) catch _ { panic("held colors refuse no patch") }
   knobs = @knobs.changed(@kept_knobs(circuit), circuit.knob_starts, circuit.cues)
   polar = replace(edit @polar, Polar.new(@grid))
   self = Player.start(circuit, @grid, polar, knobs)
