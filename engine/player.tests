@@ -62,3 +62,21 @@ test "what's kept doesn't grow with the number of changes" {
     expect player.frames_held() <= 5 * 40 and player.clips_left_over() == 0
   }
 }
+
+const colored_rings = "sine rings=3 speed=0.01 phase=#0055aa"
+
+fn chain(count: Size, frames: Age) -> Patch {
+  var text = "d0 = {colored_rings}\nscreen = d{count}"
+  for n in 0..count { text.add("\nd{n + 1} = delay d{n} frames={frames}") }
+  notation.parse(text)
+}
+
+test "many delays that are dropped are given back no faster than one long one" {
+  (count, frames) = each((1, 960), (16, 60), (32, 30))
+  var player = after(max(frames, 70), chain(count, frames))
+  player.change(notation.parse("screen = 0"), 1 << 20)
+  for left in reverse 0..=30 {
+    expect player.clips_left_over() == 32 * left
+    player.play(1)
+  }
+}
