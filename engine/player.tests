@@ -80,3 +80,89 @@ test "many delays that are dropped are given back no faster than one long one" {
     player.play(1)
   }
 }
+
+// Some delays that are alike. They're in a chain, or else they all share one recording.
+type Bunch { of: Ink, count: Many, frames: Many, is_moving: Bool, is_chain: Bool }
+type Many = Int where 1 <= it <= 40
+type Bunches = List<Bunch> where it.size <= 3
+
+table Ink | wave: Str {
+  color   | colored_rings
+  gray    | "sine rings=3 speed=0.01"
+  lines   | "sine down=3 speed=0.01 phase=#0055aa"
+  pulse   | "sine speed=0.01"
+}
+
+fn patch_of(bunches: [Bunch], more: Str = "") -> Patch {
+  var lines: List<Text> = [more, "sum0 = 0"], sums = 0
+  for b, bunch in bunches {
+    lines.push("d{b}_0 = {bunch.of.wave}")
+    for n in 1..=bunch.count {
+      (source, zoom) = (if bunch.is_chain { n - 1 } else { 0 }, if bunch.is_moving { 2 } else { 1 })
+      lines.push("d{b}_{n} = delay d{b}_{source} frames={bunch.frames} zoom={zoom}")
+      lines.push("sum{sums + 1} = add sum{sums} d{b}_{n}")
+      sums += 1
+    }
+  }
+
+  notation.parse("{lines.join("\n")}\nscreen = sum{sums}")
+}
+
+fn Player.pictures_left_over(self) -> Int {
+  @leftovers.piles.sum(pile => pile.count(clip => clip is not :rows(_)))
+}
+
+// A tape that isn't looped has one more to record into.
+fn Player.pictures_recorded(self) -> Int {
+  @tapes.sum(tape => min(@played, tape.length + Int(not tape.is_looped)))
+}
+
+test "whatever delays are dropped or shortened, few pictures are given back at a time" (
+  first: Bunches,
+  second: Bunches,
+  was_edited: Bool,
+) {
+  var player = after(42, patch_of(first))
+  if was_edited { player.change(patch_of(first, "idle = 1"), 1 << 20) }
+
+  // The change itself gives back none.
+  pictures = player.pictures_recorded() + player.pictures_left_over()
+  player.change(patch_of(second), 1 << 20)
+  expect player.pictures_left_over() >= pictures
+
+  // A frame gives back more only while it takes memory for pictures of its own.
+  for _ in 0..45 {
+    (left, recorded) = (player.pictures_left_over(), player.pictures_recorded())
+    player.play(1)
+    more = if player.pictures_recorded() > recorded { 4 * player.circuit.taps.size } else { 0 }
+    expect min(left, 32) <= left - player.pictures_left_over() <= 64 + more
+  }
+}
+
+// Plays a patch, edits it in some ways, and drops it for a frame, over and over. Returns how many
+// clips each round leaves.
+fn rounds(design: Patch, frames: Int, edits: [Patch]) -> List<Int> {
+  var player = after(0, design)
+  List.filled_by(5, _ => {
+    player.change(design, 1 << 20)
+    player.play(frames)
+    for edited in edits { player.change(edited, 1 << 20) }
+    player.change(patch_of([]), 1 << 20)
+    player.play(1)
+    player.clips_left_over()
+  })
+}
+
+test "what's left over doesn't build up, however many delays are dropped each time" (
+  bunches: Bunches,
+  frames: Many,
+  was_edited: Bool,
+) {
+  // A gray that turns to color is held three times over.
+  tinted = bunches.map(bunch => Bunch { ..bunch, of: :color })
+  edits: List<Patch> = if was_edited { [patch_of(tinted)] } else { [] }
+  left = rounds(patch_of(bunches), frames, edits)
+  expect left[4] <= left[0]
+}
+
+expect rounds(chain(100, 10), 10, []).all(left => left <= 1_000)
