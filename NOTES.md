@@ -13,8 +13,8 @@
 6. Work that changes once a frame or once a line isn't done for each pixel, so my patch plays at full speed, which is 60 frames a second at 1920×1080.
 7. A patch whose delays pass my limit is refused before its first frame, whether I start with it or change to it.
 8. A change that's refused, or that's to the patch already playing, alters no pixel and no knob, whenever and however often I make it.
-9. Pictures that no delay can show any more are given back, so memory doesn't grow with the number of changes.
-10. At 1920×1080, an edit to one number in the live set fits, with its next frame, in a 60th of a second. Long delays don't make a change noticeably slower.
+9. Pictures that no delay can show any more are given back, so memory doesn't grow with the number of changes, however many delays I drop each time.
+10. At 1920×1080, an edit to one number in the live set fits, with its next frame, in a 60th of a second. Long delays don't make a change noticeably slower, and dropping or shortening many is no more noticeable than doing so to one long one. A patch with very many moves may take longer.
 11. A delay's length answers on the very frame that its control moves, however far it jumps. Wherever the control stands, the delay holds as many pictures as the greater end of its sweep.
 12. Stripes whose cycle is a whole number of pixels repeat exactly, all across the screen.
 

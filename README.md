@@ -113,7 +113,7 @@ Without AVX-512, a frame takes two to four times as long. `next_frame` has to cl
 
 Each different signal that's delayed per pixel takes 3 bytes a pixel, or 1 if it's a gray, for as many frames as its own longest delay. It takes one more frame if that delay zooms, turns or moves. A still delay's slow channel takes just a byte for each frame, or for each line of each frame. That memory is taken as the frames are drawn. The size limit counts the delays by its own rule, and isn't a cap on the whole program: it leaves out that extra frame, and the border of 256 bytes or more that a picture has for every 8 lines, which matters on a very narrow screen.
 
-A change copies no pictures. Each kept delay plays out what it holds while the new patch makes its own recordings, and each picture is given back once no delay can show it. What a long delay forgets is given back at 32 pictures a frame. The program uses that memory again, though the system may still count it as the program's.
+A change copies no pictures. Each kept delay plays out what it holds while the new patch makes its own recordings, and each picture is given back once no delay can show it. What the delays forget in a change is given back at about 32 pictures a frame, however many delays there were. While the new patch's own delays fill, it's given back that much faster, so it can't build up. The program uses that memory again, though the system may still count it as the program's.
 
 At 1920×1080, an edit to one number in the live set takes 0.4 ms, and with its next frame 2 to 4 ms on four cores or 7 ms on one. `bench/main.stet` times that with `--other`. Editing or shortening a delay of 1,035 frames takes under 1 ms. Each picture that was recorded since the last change adds about 60 ns, so a delay of 200,000 frames on a tiny screen adds 11 ms.
 
@@ -166,7 +166,7 @@ Here a *signal* is one channel of a module's output, and a *slow* one is worked 
 - A kept knob goes on with its glide, or jumps to its starting level if that was edited. A new knob is at its starting level. Then come the new patch's moves for the next frame, and then the turns by hand since the last.
 - A wave is given the running total that was kept for it, or else the total that's on the beat. Which waves are kept, and that each then plays from its own total, are only tested.
 - The search for what reaches the screen misses no module. That it finds no others is only tested.
-- What a delay shows from an earlier patch is only tested: which delays are kept, that each old picture comes at exactly its age, and that its memory is given back.
+- What a delay shows from an earlier patch is only tested: which delays are kept, that each old picture comes at exactly its age, and that its memory is given back, a little at a time.
 - Apart from loops, it's only tested that a change is refused just when it should be. That includes the size limit, and how it counts waves that are out of step. So is that it has a fresh start's rates.
 
 **Size**

@@ -42,16 +42,16 @@ pub fn Handover.new(
         pictures[tracks[id]][..]
       }
 
-      leftovers.add(backlog.carry_on(recorded, delay.lag.length(), next.lag.length()))
+      leftovers.add_held(backlog.carry_on(recorded, delay.lag.length(), next.lag.length()))
       channels.push(backlog)
     }
 
     if channels[0].held > 0 { handover.by_name[name] = channels }
   }
 
-  for clips in take pictures { leftovers.add(clips) }
-  for _, clips in take rows { leftovers.add(clips) }
-  for _, backlog in take backlogs { leftovers.add(backlog.into_clips()) }
+  for clips in take pictures { leftovers.add_recorded(clips) }
+  for _, clips in take rows { leftovers.add_recorded(clips) }
+  for _, backlog in take backlogs { leftovers.add_held(backlog.into_clips()) }
   handover
 }
 

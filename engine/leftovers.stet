@@ -1,23 +1,64 @@
 // Clips that a change of patch has finished with. Giving back gigabytes at once would hold up the
-// next frame, so a long delay's are given back over several frames.
+// show, so each frame gives back a few, however many delays they came from.
 
 import ./backlog { Clip }
+import ./circuit { Circuit }
 
-// Each pile goes this many times as fast as it was recorded, so they can't build up.
 const clips_at_once = 32
 
-pub type Leftovers { pub readonly piles: List<Deque<Clip>> = [] }
+// Each pile has its oldest clip first, and none is empty.
+pub type Piles = Deque<Deque<Clip>>
+
+// Each kind is given back at its own pace, so that many cheap clips never hurry the costly ones.
+pub type Leftovers {
+  // Pictures from tapes, where each is only once, and from backlogs, which often share them.
+  pub readonly recorded: Piles = Deque(),
+  pub readonly held: Piles = Deque(),
+
+  pub readonly rows: Piles = Deque(),
+}
 
 pub fn Leftovers.new() -> Leftovers { Leftovers {} }
 
-pub fn Leftovers.add(edit self, take clips: List<Clip>) {
-  if clips.size > clips_at_once { @piles.push(Deque.of(clips)) }
+pub fn Leftovers.add_recorded(edit self, take clips: List<Clip>) {
+  pile_up(clips, edit @recorded, edit @rows)
 }
 
-// The oldest go first, since a backlog may share the others for a while yet.
-pub fn Leftovers.give_some_back(edit self) {
-  @piles.retain(pile => pile.size > clips_at_once)
-  for edit pile in @piles {
-    for _ in 0..clips_at_once { pile.pop_front() }
+pub fn Leftovers.add_held(edit self, take clips: List<Clip>) {
+  pile_up(clips, edit @held, edit @rows)
+}
+
+fn pile_up(take clips: List<Clip>, edit pictures: Piles, edit rows: Piles) {
+  var of_pictures = Deque<Clip>(), of_rows = Deque<Clip>()
+  for clip in take clips {
+    if clip is :rows(_) { of_rows.push_back(clip) } else { of_pictures.push_back(clip) }
+  }
+
+  if not of_pictures.is_empty() { pictures.push_back(of_pictures) }
+  if not of_rows.is_empty() { rows.push_back(of_rows) }
+}
+
+// Comes before a frame of a circuit that has drawn `played` of them. Besides the usual few, it
+// gives back as many clips as that frame could leave after a later change, so they can't build up.
+// That's one for each recording that's still growing, and one for each channel of such a delay.
+pub fn Leftovers.give_some_back(edit self, circuit: Circuit, played: Size) {
+  tapes = circuit.tracks.count(track => played - Int(not track.is_oldest_still) < track.length)
+  taps = circuit.taps.count(tap => played < tap.lag.length())
+  reels = circuit.slow_tracks.count((_, length) => played < length)
+  slow_taps = circuit.slow_taps.count((_, tap) => played < tap.lag.length())
+
+  // Even a gray delay is held as three channels, if the next patch gives it color.
+  give_back(edit @recorded, clips_at_once + tapes)
+  give_back(edit @held, clips_at_once + 3 * taps)
+  give_back(edit @rows, clips_at_once + reels + 3 * slow_taps)
+}
+
+// The piles take turns, and their oldest go first, since a backlog may share the others for a while
+// yet.
+fn give_back(edit piles: Piles, count: Int) {
+  for _ in 0..count {
+    var pile = piles.pop_front() else return
+    pile.pop_front()
+    if not pile.is_empty() { piles.push_back(pile) }
   }
 }

@@ -200,6 +200,7 @@ pub fn Player.draw(edit self, edit rgba: [u8]) {
   for id in copy @schedule.each_frame { @work_out(id) }
   for id in @schedule.phases { @tunings[id] = @tuning(id) }
 
+  @leftovers.give_some_back(@circuit, @played)
   var recording = @take_blanks()
   @paint(edit rgba, edit recording)
   @add_to_tapes(edit recording)
@@ -207,7 +208,6 @@ pub fn Player.draw(edit self, edit rgba: [u8]) {
   @played += 1
   for _, edit each in @backlogs { each.advance() }
   @backlogs.retain((_, each) => each.held > 0)
-  @leftovers.give_some_back()
 
   for id in @schedule.phases { @travels[id] = @travels[id] +% @cycles(@phase(id).speed) }
   @knobs.advance()

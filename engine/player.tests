@@ -21,7 +21,13 @@ fn Player.play(edit self, frames: Int) {
 // The frames that are kept from earlier patches, in all five channels.
 fn Player.frames_held(self) -> Int { @backlogs.values().sum(each => each.held) }
 
-fn Player.clips_left_over(self) -> Int { @leftovers.piles.sum(pile => pile.size) }
+fn clips_in(piles: leftovers.Piles) -> Int { piles.map(pile => pile.size).sum() }
+
+fn Player.pictures_left_over(self) -> Int {
+  clips_in(@leftovers.recorded) + clips_in(@leftovers.held)
+}
+
+fn Player.clips_left_over(self) -> Int { @pictures_left_over() + clips_in(@leftovers.rows) }
 
 fn after(frames: Int, design: Patch) -> Player {
   var player = Player.new(Circuit.new(design), 2, 2, 1 << 20)
@@ -46,7 +52,8 @@ test "what a long delay forgets is given back over a few frames, whatever change
   player.change(each(delays_of(1), notation.parse("screen = 9")), 1 << 20)
   expect player.frames_held() <= 5 and player.clips_left_over() >= 400
 
-  for frame in 0..7 {
+  // Four channels each forgot up to 199 pictures.
+  for frame in 0..(4 * 199).ceil_div(32) {
     player.change(delays_of(1 + frame % 2), 1 << 20)
     player.play(1)
   }
@@ -59,7 +66,10 @@ test "what's kept doesn't grow with the number of changes" {
   for change in 0..300 {
     player.change(delays_of(40 + change % 2), 1 << 20)
     player.play(change % 3)
-    expect player.frames_held() <= 5 * 40 and player.clips_left_over() == 0
+    expect player.frames_held() <= 5 * 40
+
+    // Five clips from the last two frames, and one that each channel forgot, wait for a frame.
+    expect player.clips_left_over() <= if change % 3 == 0 { 5 + 5 } else { 0 }
   }
 }
 
@@ -106,10 +116,6 @@ fn patch_of(bunches: [Bunch], more: Str = "") -> Patch {
   }
 
   notation.parse("{lines.join("\n")}\nscreen = sum{sums}")
-}
-
-fn Player.pictures_left_over(self) -> Int {
-  @leftovers.piles.sum(pile => pile.count(clip => clip is not :rows(_)))
 }
 
 // A tape that isn't looped has one more to record into.

@@ -89,10 +89,12 @@ pub fn Tape.add(edit self, take finished: Picture) {
   if @frames.size > @length { @spare = @frames.pop_back() }
 }
 
-// Returns the frames that it has kept, from the oldest to the newest.
+// Returns all the frames that it has, from the oldest to the newest. The spare is the one that's
+// just too old to be read.
 pub fn Tape.into_pictures(take self) -> List<Picture> {
-  Tape { frames, .. } = take self
+  Tape { frames, spare, .. } = take self
   var pictures = frames.into_list()
+  if take spare is some(oldest) { pictures.push(oldest) }
   pictures.reverse()
   pictures
 }
