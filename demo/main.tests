@@ -1,4 +1,5 @@
 import system { FakeDisk }
+import server/scenarios { start_command, write_file }
 
 const tiny = Frame { width: 1, height: 2, rgba: [1, 2, 3, 255, 4, 5, 6, 255] }
 
@@ -8,9 +9,8 @@ expect to_terminal(tiny) == "\u{1b}[H\u{1b}[38;2;1;2;3;48;2;4;5;6m▀\u{1b}[0m\n
 expect bottom_row("no \u{1b}[2J\nthanks", :ok(9, 24)) == "\u{1b}[J\u{1b}[24;1Hno ?[2J?"
 expect bottom_row("", :unknown) == "\u{1b}[J"
 
-with Fs, Disk, FileInfo, FileControl = FakeDisk.new()
-
-test "a saved patch is taken up, and one that can't be played is explained" {
+test "a saved patch is taken up, and one that can't be played is explained"
+    with Fs, Disk, FileInfo, FileControl = FakeDisk.new() {
   var synth = Synth.new(vidsynth.parse("screen = saw speed=0.125"), 1, 1)
   expect take_up(edit synth, "set.patch") == "can't read the patch: no such file or folder"
 
@@ -27,4 +27,22 @@ test "a saved patch is taken up, and one that can't be played is explained" {
   io.save("set.patch", "screen = saw speed=0.25")
   expect take_up(edit synth, "set.patch") is none
   expect [0, 1].map(_ => synth.next_frame().rgba[0]) == [64, 128]
+}
+
+const tunnel: [u8] = embed "patches/tunnel.patch"
+
+// Each frame starts at the top left.
+fn frames_in(output: Str) -> Int { output.count("\u{1b}[H") }
+
+test "the demo plays until Ctrl-C" with scenarios {
+  scenarios.run(main, autostart: false, () => {
+    write_file("tunnel.patch", tunnel)
+    demo = start_command("play tunnel.patch --width 2 --height 2", has_terminal: true)
+    expect demo.wait_for_exit(12s) is none
+
+    drawn = frames_in(demo.terminal_output())
+    expect demo.wait_for_exit(1s) is none and frames_in(demo.terminal_output()) >= drawn + 59
+    demo.signal(:int)
+    expect demo.wait_for_exit(100ms) is not none
+  })
 }
