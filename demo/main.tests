@@ -46,3 +46,36 @@ test "the demo plays until Ctrl-C" with scenarios {
     expect demo.wait_for_exit(100ms) is not none
   })
 }
+
+type Seconds = Int where 0 <= it <= 120
+type Frames = Int where 1 <= it <= 700
+
+test "without --frames, it plays for as long as its output is open" (seconds: Seconds)
+    with scenarios {
+  scenarios.run(main, autostart: false, () => {
+    write_file("set.patch", "screen = 9")
+    demo = start_command("play set.patch --width 1 --height 2")
+    expect demo.wait_for_exit(seconds * 1s) is none
+    expect frames_in(demo.stdout()) >= 60 * seconds - 1
+
+    demo.close_output()
+    expect demo.wait_for_exit(100ms) is not none
+  })
+}
+
+// Returns what a command prints on a screen of one pixel.
+fn output_of(command: Str) -> Text {
+  write_file("set.patch", "screen = 99")
+  demo = start_command("{command} set.patch --width 1 --height 1")
+  expect demo.wait_for_exit(1m) == 0
+  demo.stdout()
+}
+
+test "with --frames, it draws just that many, and else it records 600" (frames: Frames)
+    with scenarios {
+  scenarios.run(main, autostart: false, () => {
+    expect frames_in(output_of("play --frames {frames}")) == frames
+    expect output_of("record --frames {frames}").count("P6") == frames
+    expect output_of("record").count("P6") == 600
+  })
+}
