@@ -8,7 +8,7 @@ A video feedback synthesizer, as a Stet package. You give it a patch of ramps, o
     tmp/demo record demo/patches/spiral.patch --frames 60 > tmp/spiral.ppm
     tmp/demo time demo/patches/stripes.patch --width 1920 --height 1080
 
-`play` needs a terminal with 24-bit color. It reads the patch file five times a second, so you can edit it as it plays. If the file is missing, unreadable or refused, it says why on the bottom row and plays on. `record` writes one PPM picture after another, which video tools can read from a pipe. `time` prints each module's rate, and the frames a second. lagging_tunnel.patch is the tunnel with a knob `lag`, which sweeps its echo from 2 to 12 frames.
+`play` needs a terminal with 24-bit color, and goes on until you stop it or its output is closed. `record` and `time` draw 600 frames, and `--frames` sets the number for all three. `play` reads the patch file five times a second, so you can edit it as it plays. If the file is missing, unreadable or refused, it says why on the bottom row and plays on. `record` writes one PPM picture after another, which video tools can read from a pipe. `time` prints each module's rate, and the frames a second. lagging_tunnel.patch is the tunnel with a knob `lag`, which sweeps its echo from 2 to 12 frames.
 
 ## Use it
 Add it with `stet add PATH/TO/vidsynth toys/vidsynth`.

@@ -9,9 +9,9 @@ import vidsynth { Frame, Patch, Side, Synth }
 data Options {
   action: Action,  // play in the terminal, record PPM pictures to standard output, or time it
   patch: cli.File,
-  width: Side?,         // in pixels (1280, or the terminal's)
-  height: Side?,        // in pixels (720, or the terminal's)
-  frames: Count = 600,  // how many frames to draw
+  width: Side?,    // in pixels (1280, or the terminal's)
+  height: Side?,   // in pixels (720, or the terminal's)
+  frames: Count?,  // how many frames to draw (600, but play goes on until it's stopped)
 }
 
 type Action = play | record | time
@@ -20,6 +20,9 @@ type Count = Int where it >= 1, "has to be at least 1"
 Options is cli.Cli { action as "ACTION", patch as "PATCH" }
 
 const frames_per_second = 60
+
+// How many frames are recorded or timed.
+const usual_frames = 600
 
 // How often the patch file is read again while it plays.
 const reading_interval = 200ms
@@ -38,10 +41,11 @@ fn run(options: Options) {
   patch = vidsynth.parse(io.read_text(options.patch.path()))
   (width, height) = if options.action is :play { terminal_size() } else { (1280, 720) }
   var synth = Synth.new(patch, options.width else width, options.height else height)
+  frames = options.frames else usual_frames
   match options.action {
     :play => play(edit synth, options.patch, options.frames)
-    :record => for _ in 0..options.frames { io.write_stdout(to_ppm(synth.next_frame())) }
-    :time => time(edit synth, patch, options.frames)
+    :record => for _ in 0..frames { io.write_stdout(to_ppm(synth.next_frame())) }
+    :time => time(edit synth, patch, frames)
   }
 }
 
@@ -57,13 +61,13 @@ fn terminal_size() -> (Side, Side) {
   (80, 46)
 }
 
-fn play(edit synth: Synth, file: cli.File, frames: Count) {
+fn play(edit synth: Synth, file: cli.File, frames: Count?) {
   // A patch that came down a pipe can't be read again.
   is_watched = not is_special(file.path())
   io.write_stdout("\u{1b}[2J")
   start = Clock.monotonic()
-  var last_read = start, complaint = ""
-  for number in 0..frames {
+  var last_read = start, complaint = "", drawn = 0
+  while frames != drawn {
     had_complaint = not complaint.is_empty()
     if is_watched and Clock.monotonic() - last_read >= reading_interval {
       last_read = Clock.monotonic()
@@ -76,7 +80,8 @@ fn play(edit synth: Synth, file: cli.File, frames: Count) {
     }
 
     io.write_stdout(text)
-    due = start + 1s * (number + 1) / frames_per_second
+    drawn += 1
+    due = start + 1s * drawn / frames_per_second
     if tasks.sleep(max(due - Clock.monotonic(), 0s)) is not :woke { return }
   }
 }
