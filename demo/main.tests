@@ -1,5 +1,6 @@
 import system { FakeDisk }
-import server/scenarios { start_command, write_file }
+import extra/tui
+import server/scenarios { HostProcess, start_command, write_file }
 
 const tiny = Frame { width: 1, height: 2, rgba: [1, 2, 3, 255, 4, 5, 6, 255] }
 
@@ -77,5 +78,81 @@ test "with --frames, it draws just that many, and else it records 600" (frames: 
     expect frames_in(output_of("play --frames {frames}")) == frames
     expect output_of("record --frames {frames}").count("P6") == frames
     expect output_of("record").count("P6") == 600
+  })
+}
+
+// A terminal that the demo draws on, and how much of the output it has been given.
+type Window { demo: HostProcess, pane: tui.Pane, seen: Size = 0 }
+
+// The colors of a character's upper and lower pixels, or none for a blank.
+type Character = (tui.Color, tui.Color)?
+
+const ramps = "x = ramp across\ny = ramp down\nscreen = rgb x y 0"
+
+fn Window.open(options: Str, columns: Few, rows: Few) -> Window {
+  demo = start_command("play set.patch {options}", has_terminal: true)
+  demo.resize(columns, rows)
+  var window = Window { demo, pane: tui.Pane.new(columns, rows, 100) }
+  window.watch(100ms)
+  window
+}
+
+fn Window.resize(edit self, columns: Few, rows: Few) {
+  @demo.resize(columns, rows)
+  @pane.resize(columns, rows)
+}
+
+fn Window.watch(edit self, time: Duration) {
+  expect @demo.wait_for_exit(time) is none
+  output = @demo.terminal_output()
+  _ = @pane.push(output[@seen..])
+  @seen = output.size
+}
+
+fn Window.row(self, number: Size) -> List<Character> {
+  var row = List<Character>()
+  for run in @pane.frame(0).runs()[number] {
+    for char in run.text.chars {
+      row.push(if char == ' ' { none } else { (run.style.color, run.style.background) })
+    }
+  }
+
+  row.grow_to(@pane.columns, none)
+  row
+}
+
+type Few = Int where 1 <= it <= 24
+
+// Whether it shows just these columns and lines of the ramps, on a screen of that size.
+fn Window.shows(self, screen: (Int, Int), columns: (Int, Int), lines: (Int, Int)) -> Bool {
+  List.filled_by(@pane.rows, row => @row(row)) == List.filled_by(@pane.rows, row => {
+    List<Character>.filled_by(@pane.columns, column => {
+      (x, y) = (columns.0 + column, lines.0 + 2 * row)
+      if x > columns.1 or y > lines.1 { return none }
+      (ramps_at(screen, x, y), ramps_at(screen, x, min(y + 1, lines.1)))
+    })
+  })
+}
+
+fn ramps_at(screen: (Int, Int), x: Int, y: Int) -> tui.Color {
+  :rgb(u8(256 * x / screen.0), u8(256 * y / screen.1), 0)
+}
+
+test "a terminal that's shrunk shows the middle of the picture, until it's restored"
+    with scenarios {
+  scenarios.run(main, autostart: false, () => {
+    write_file("set.patch", ramps)
+    var window = Window.open("", 20, 10)
+    expect window.shows((20, 18), (0, 19), (0, 17))
+
+    window.resize(10, 5)
+    window.watch(500ms)
+    expect window.shows((20, 18), (5, 14), (5, 12))
+    expect window.row(0)[0] is some((:rgb(0x40, 0x47, 0), _))
+    expect window.row(3)[9] is some((_, :rgb(0xb3, 0xaa, 0)))
+
+    window.resize(20, 10)
+    window.watch(500ms)
+    expect window.shows((20, 18), (0, 19), (0, 17))
   })
 }
