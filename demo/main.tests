@@ -156,3 +156,74 @@ test "a terminal that's shrunk shows the middle of the picture, until it's resto
     expect window.shows((20, 18), (0, 19), (0, 17))
   })
 }
+
+// Returns the first and last pixels that there's room for, cutting one from each end in turn.
+fn what_fits(pixels: Int, room: Int) -> (Int, Int) {
+  var first = 0, last = pixels - 1
+  for cut in 0..pixels - room {
+    if cut % 2 == 0 { last -= 1 } else { first += 1 }
+  }
+
+  (first, last)
+}
+
+// A brief one is over before the demo can notice it.
+type Resize { columns: Few, rows: Few, is_brief: Bool }
+type Resizes = List<Resize> where it.size <= 4
+
+test "after any resizes, the terminal has the middle of the picture and nothing else" (
+  width: Few,
+  height: Few,
+  start: (Few, Few),
+  resizes: Resizes,
+) with scenarios {
+  scenarios.run(main, autostart: false, () => {
+    write_file("set.patch", ramps)
+    var window = Window.open("--width {width} --height {height}", start.0, start.1)
+    for Resize { columns, rows, is_brief } in resizes
+        + [Resize { columns: start.0, rows: start.1, is_brief: false }] {
+      window.resize(columns, rows)
+      if is_brief { continue }
+
+      window.watch(50ms)
+      expect window.shows(
+        (width, height),
+        what_fits(width, columns),
+        what_fits(height, 2 * (rows - 1)),
+      )
+    }
+  })
+}
+
+test "a complaint follows the bottom row" with scenarios {
+  scenarios.run(main, autostart: false, () => {
+    write_file("set.patch", ramps)
+    var window = Window.open("", 6, 3)
+    write_file("set.patch", "idle = 1")
+    window.watch(500ms)
+    for (columns, rows, shown) in [(4, 2, "▀▀▀▀\nno"), (10, 4, "▀▀▀▀▀▀\n▀▀▀▀▀▀\n\nno module")] {
+      window.resize(columns, rows)
+      window.watch(500ms)
+      expect window.pane.frame(0).text().trim() == shown
+    }
+  })
+}
+
+test "a resize doesn't disturb the patch, or cut output that's piped" with scenarios {
+  scenarios.run(main, autostart: false, () => {
+    write_file("set.patch", "echo = delay screen\nscreen = add echo 1")
+    has_piped_output = each(false, true)
+    demo = start_command(
+      "play set.patch --width 3 --height 4 --frames 60",
+      has_piped_output: has_piped_output,
+      has_terminal: true,
+    )
+    expect demo.wait_for_exit(300ms) is none
+    demo.resize(1, 2)
+    expect demo.wait_for_exit(1s) == 0
+
+    frames = demo.stdout().split_text("\u{1b}[H").list()[1..]
+    expect frames[59].count("▀") == if has_piped_output { 6 } else { 1 }
+    for n, frame in frames { expect frame.starts_with("\u{1b}[38;2;{n + 1};") }
+  })
+}
