@@ -44,4 +44,6 @@
 - Changes with no frame between them act one after the other. So what one drops or shortens stays forgotten when the next puts it back, and that includes a dropped knob's turns by hand.
 - A turn by hand that's made again after a change is judged again as a repeat, against the glide that the jump and the new moves leave.
 - The demo still stops if its patch can't be played at the start. Once it's playing, a complaint stays on the bottom row until the file can be played again.
+- When its output is closed, the demo says so and exits with 1.
+- A picture that `--width` or `--height` makes too large for the terminal is cut from its first frame. A terminal of one row shows none of it.
 - The demo doesn't watch a patch that came down a pipe.

@@ -8,7 +8,9 @@ A video feedback synthesizer, as a Stet package. You give it a patch of ramps, o
     tmp/demo record demo/patches/spiral.patch --frames 60 > tmp/spiral.ppm
     tmp/demo time demo/patches/stripes.patch --width 1920 --height 1080
 
-`play` needs a terminal with 24-bit color, and goes on until you stop it or its output is closed. `record` and `time` draw 600 frames, and `--frames` sets the number for all three. `play` reads the patch file five times a second, so you can edit it as it plays. If the file is missing, unreadable or refused, it says why on the bottom row and plays on. `record` writes one PPM picture after another, which video tools can read from a pipe. `time` prints each module's rate, and the frames a second. lagging_tunnel.patch is the tunnel with a knob `lag`, which sweeps its echo from 2 to 12 frames.
+`play` needs a terminal with 24-bit color, and goes on until you stop it or its output is closed. `record` and `time` draw 600 frames, and `--frames` sets the number for all three. `play` reads the patch file five times a second, so you can edit it as it plays. If the file is missing, unreadable or refused, it says why on the bottom row and plays on. The picture keeps its size when the terminal is resized. If it doesn't fit, you see its middle, above a free bottom row, and an odd pixel is cut from the right or the bottom. Output that isn't to a terminal is never cut.
+
+`record` writes one PPM picture after another, which video tools can read from a pipe. `time` prints each module's rate, and the frames a second. lagging_tunnel.patch is the tunnel with a knob `lag`, which sweeps its echo from 2 to 12 frames.
 
 ## Use it
 Add it with `stet add PATH/TO/vidsynth toys/vidsynth`.
@@ -176,7 +178,7 @@ Here a *signal* is one channel of a module's output, and a *slow* one is worked 
 ## What's only tested
 - That the optimized patch gives exactly the pixels of tests/plain.stet, which works out every module at every dot. They're compared on random patches and sizes, and again in the optimized build, with its vectors and threads. The patches have three knobs, turns by hand, fixed and swept delays of up to 17 frames, zooms from all over their range, and gates that hide each other. Two frames in three are drawn into a buffer that starts with every bit wrong.
 - That the same holds through random edits and whole new songs, with turns by hand, refusals, and several changes between two frames.
-- That the demo takes up a saved file, and complains about a bad one. The times in this file were measured by hand.
+- That the demo takes up a saved file, complains about a bad one, plays until it's stopped, and fits the terminal after any resizes. The times in this file were measured by hand.
 - That stripes of a whole number of pixels repeat exactly, on the whole screen.
 - That a wave keeps to the speed that was written, and that a slider's repeated turns arrive on time.
 - That mirroring a quarter of the screen's angles gives the rest. It's tried on every dot that a screen can have.

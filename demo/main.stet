@@ -74,9 +74,11 @@ fn play(edit synth: Synth, file: cli.File, frames: Count?) {
       complaint = take_up(edit synth, file.path()) else ""
     }
 
-    var text = to_terminal(synth.next_frame())
-    if had_complaint or not complaint.is_empty() {
-      text.add(bottom_row(complaint, Terminal.size(:output)))
+    // A resize can leave anything on the screen, so in a terminal each frame covers all of it.
+    (frame, terminal) = (synth.next_frame(), Terminal.size(:output))
+    var text = to_terminal(frame, terminal)
+    if terminal is :ok(_, _) or had_complaint or not complaint.is_empty() {
+      text.add(bottom_row(complaint, terminal))
     }
 
     io.write_stdout(text)
@@ -106,6 +108,8 @@ fn is_special(path: Path) -> Bool { io.stat(path) is some(stat) and stat.kind is
 
 // Clears all that's below the picture, and writes a line that's too short to scroll it.
 fn bottom_row(complaint: Str, terminal: Terminal.size) -> Text {
+  if complaint.is_empty() { return "\u{1b}[J" }
+
   var line = ""
   for char in complaint.chars {
     line.push_char(if char.is_unsafe_to_print() { '?' } else { char })
@@ -115,19 +119,35 @@ fn bottom_row(complaint: Str, terminal: Terminal.size) -> Text {
   "\u{1b}[J\u{1b}[{rows};1H{line.first_bytes(max(columns - 1, 0))}"
 }
 
-fn to_terminal(frame: Frame) -> Text {
+// Draws as much of the picture's middle as fits above the bottom row, and clears what's beside it.
+fn to_terminal(frame: Frame, terminal: Terminal.size) -> Text {
+  (room_across, room_down) = match terminal {
+    :ok(columns, rows) => (columns, 2 * (rows - 1))
+    :unknown => (frame.width, frame.height)
+  }
+
+  (left, right) = middle(frame.width, room_across)
+  (first_line, end_line) = middle(frame.height, room_down)
   var text = "\u{1b}[H"
-  for y in 0..frame.height by 2 {
-    for x in 0..frame.width {
-      (top, bottom) = (frame.pixel(x, y), frame.pixel(x, min(y + 1, frame.height - 1)))
+  for y in first_line..end_line by 2 {
+    for x in left..right {
+      (top, bottom) = (frame.pixel(x, y), frame.pixel(x, min(y + 1, end_line - 1)))
       text.add("\u{1b}[38;2;{top.red};{top.green};{top.blue}")
       text.add(";48;2;{bottom.red};{bottom.green};{bottom.blue}m▀")
     }
 
-    text.add("\u{1b}[0m\n")
+    // After a full row, clearing would take its last character too.
+    text.add(if frame.width < room_across { "\u{1b}[0m\u{1b}[K\n" } else { "\u{1b}[0m\n" })
   }
 
   text
+}
+
+// Returns where the pixels that fit start and end. An odd one is cut from the end.
+fn middle(pixels: Side, room: Int) -> (Int, Int) {
+  shown = min(pixels, room)
+  start = (pixels - shown) / 2
+  (start, start + shown)
 }
 
 fn to_ppm(frame: Frame) -> List<u8> {
