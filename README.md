@@ -117,7 +117,9 @@ Each different signal that's delayed per pixel takes 3 bytes a pixel, or 1 if it
 
 A change copies no pictures. Each kept delay plays out what it holds while the new patch makes its own recordings, and each picture is given back once no delay can show it. What the delays forget in a change is given back at about 32 pictures a frame, however many delays there were. While the new patch's own delays fill, it's given back that much faster, so it can't build up. The program uses that memory again, though the system may still count it as the program's.
 
-At 1920×1080, an edit to one number in the live set takes 0.4 ms, and with its next frame 2 to 4 ms on four cores or 7 ms on one. `bench/main.stet` times that with `--other`. Editing or shortening a delay of 1,035 frames takes under 1 ms. Each picture that was recorded since the last change adds about 60 ns, so a delay of 200,000 frames on a tiny screen adds 11 ms.
+At 1920×1080, an edit to one number in the live set takes 0.4 ms, and with its next frame 2 to 4 ms on four cores or 7 ms on one. `bench/main.stet` times that with `--other`. Editing or shortening a delay of 1,035 frames takes under 1 ms. Each picture that was recorded since the last change adds about 60 ns, so a delay of 200,000 frames on a tiny screen adds 11 ms. Dropping 32 full delays of 30 frames takes under 2 ms with the next frame, and so does each frame after it. `slow/drops.sh` checks that against 5 ms.
+
+A change takes longer if the patch has very many moves, by roughly 1 ms for every 10,000. With 20,000 moves, an edit to the live set takes 1 to 2 ms, and with 200,000 it takes 10 to 26 ms, which can be more than a frame.
 
 A patch can cost more after a change than from a fresh start. Waves that are written alike but have different totals are worked out, and delayed, separately. Delays that now have the same input still hold their own pictures for a while. A delay that held colors stays in color for as long as it's kept, even if its input is now gray.
 
