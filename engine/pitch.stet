@@ -31,12 +31,8 @@ proof fn the_error_rounds_away(total: Int, side: Side, step: Int, n: Int) {
   require 0 <= n < side, step * side <= total * (1 << 32) < (step + 1) * side
   claim (step * n + 0xffff_ffff).floor_div(1 << 32) == (total * n).ceil_div(side)
 
-  spec short = total * (1 << 32) - step * side
   spec exact = (total * n).ceil_div(side)
-  prove 0 <= short * n < 1 << 28
-  prove step * n * side == total * n * (1 << 32) - short * n
   prove (exact - 1) * (1 << 32) * side < step * n * side <= exact * (1 << 32) * side
-  prove (exact - 1) * (1 << 32) < step * n <= exact * (1 << 32)
 }
 
 proof fn wrapping_loses_whole_cycles(pitch: Pitch, step: Int, n: Int) {
