@@ -1,7 +1,7 @@
 # Notes
 
 ## Open questions
-- Should `across` and `down` be kept more finely than a 65,536th? At a width of 1920, `across=19.2` is meant as a cycle of 100 pixels, but it's kept as 19.199997. So a square's first bar is 51 pixels wide and its last is 49, with 50 for all the others. I kept the rule that settings are in 65,536ths, since finer ones would change other patches' pixels. Whole numbers, halves, quarters and so on are exact.
+- Should `across` and `down` be kept more finely than a 65,536th? At a width of 1920, `across=19.2` is meant as a cycle of 100 pixels, but it's kept as 19.199997. So a square's first bar is 51 pixels wide, and those after it are 50. I kept the rule that settings are in 65,536ths, since finer ones would change other patches' pixels. Whole numbers, halves, quarters and so on are exact.
 - Should the limit count the colors that a kept delay holds? Such a delay stays in color even if its input is now gray, so delays of its red, green and blue are recorded apart. They count as one signal, as in a fresh start, so a change can still pass the limit that way.
 
 ## Rules that must always hold
