@@ -45,7 +45,7 @@ fn main() {
 | `parse(text)` | Reads a patch, or fails with the number of a bad line. You can also build a `Patch` as data, from the types in patch.stet, where a delay's `frames` is `:fixed(2)` or `:swept(:wire("lag"), 2, 30)`. |
 | `Synth.new(patch, width, height, limit)` | Checks and optimizes a patch, or fails with a `Problem`. A side is 1 to 16,384 pixels. `limit` is the size limit in bytes, and is 8 GiB if you leave it out. |
 | `next_frame()` | Returns the next `Frame`. Time is counted in frames, so the caller sets the pace. |
-| `draw_next_frame(edit rgba)` | Draws it into your own buffer instead. |
+| `draw_next_frame(edit rgba)` | Draws it into your own buffer instead, and writes every byte of that. |
 | `change(patch)` | Draws the next frame from another patch, or fails with a `Problem`, as a fresh start at the same size and limit would. Waves that are out of step can also make it too large. The old patch then plays on. |
 | `turn(name, to, over)`, `knob(name)` | Moves a knob, starting with the next frame, or reads it. A turn with the same `to` and `over` as the glide under way changes nothing, so a slider can send one on every frame. |
 | `rate(name)` | Says whether a module changes per `:frame`, `:line` or `:pixel`. |
@@ -70,7 +70,7 @@ Each line is `NAME = MODULE` or a move, in any order, and `//` starts a comment.
 | `delay A` | A as it was `frames=` ago (1 by default), moved by `right=` and `down=` screens, and then magnified by `zoom=` and turned clockwise by `turn=` degrees. It's black beyond its edges, and until there's a frame that old. |
 
 - **Settings.** Every option but `phase` takes a number, or a sweep such as `zoom=depth:0.9..1.1`, which goes from the first number to the second as the brightest channel of `depth` goes from 0 to 255. That control has to be a per-frame signal, which may come from a delay, or close a loop through one. A zoom is from 1/256 to 256, `frames` is a whole number from 1 up, and the others are within ±32,767.
-- **Stripes.** At column x, a wave has gone `across` × x ÷ width cycles, and at line y, `down` × y ÷ height. Both count from 0. Each is rounded up to a 2^32nd of a cycle, so a pixel that's exactly on an edge belongs to what starts there. The settings themselves are kept in 65,536ths.
+- **Stripes.** At column x, a wave has gone `across` × x ÷ width cycles, and at line y, `down` × y ÷ height. Both count from 0. Each is rounded up to a 2^32nd of a cycle, so a pixel that's exactly on an edge belongs to what starts there. Settings are kept in 65,536ths, so stripes repeat exactly when the setting, as it's kept, gives a whole number of pixels.
 - **Swept lengths.** With `frames=lag:2..30`, the age follows `lag` on the very frame that it moves. It's rounded toward the first end, so two frames are never blended. The ends can be in either order. The delay always holds as many pictures as the greater end, so turning it up shows the older ones at once. That end is its length for the size limit, and in a change.
 - **Still delays.** A delay that never zooms, turns or moves is still, even if its `frames` is swept, and each of its channels has the rate of that channel of A. A loop through still delays is as slow as its other inputs allow. Any other delay is per pixel.
 - **Moves.** `at 30 turn depth to 255 over 60` sets off on frame 30 and arrives on frame 90. Without `over`, it jumps. The first frame is 0.
@@ -89,7 +89,7 @@ A knob, wave or delay is kept if the new patch has one of the same kind and name
 | Wave | It keeps its running total. | Its total is the number of frames drawn times its speed, or the first end of its sweep. |
 | Delay | It goes on showing the pictures that it holds, each at its own age, with its new zoom, turn and moves. If it's shortened it forgets the older ones, and if it's lengthened it's black for the ages that it didn't hold. | It's black until its own pictures are old enough. |
 
-Waves that are written alike only count as one toward the size limit if their running totals are at the same place in the cycle, and so do the signals that are made from them. So a change can be too large where a fresh start isn't. A change to the patch already playing is never refused.
+Waves that are written alike only count as one toward the size limit if their running totals are at the same place in the cycle, and so do the signals that are made from them. So a change can be too large where a fresh start isn't. The limit doesn't count the pictures or the colors that a kept delay holds, so delays of its channels can take more than is counted. A change to the patch already playing is never refused.
 
 Only the new patch's moves set off, and those whose frames have passed are skipped. Turns by hand since the last frame still count, and come after any jump and the next frame's moves.
 
