@@ -1,15 +1,15 @@
 // Makes random patches that are thick with still delays, of colors whose channels have different
 // rates. Any module may sweep a setting, so some of them have to be refused.
 
-import random { Rng }
+import ./dice { Dice }
 
 // `count` is how many numbered modules there will be, and `frames` is the longest delay.
-type Maker { rng: Rng, count: Int, frames: Int, names: List<Text> }
+type Maker { dice: Dice, count: Int, frames: Int, names: List<Text> }
 
 pub fn slow_patch(seed: u64, frames: Int = 3) -> Text {
-  var rng = random.new(seed)
-  count = 3 + rng.below(10)
-  var maker = Maker { rng, count, frames, names: ["dial", "fader", "slider", "pulse"] }
+  var dice = Dice.new(seed)
+  count = 3 + dice.below(10)
+  var maker = Maker { dice, count, frames, names: ["dial", "fader", "slider", "pulse"] }
   var text = """
     dial = knob 40
     fader = knob 130
@@ -30,51 +30,46 @@ pub fn slow_patch(seed: u64, frames: Int = 3) -> Text {
 }
 
 fn Maker.module(edit self) -> Text {
-  match @rng.below(12) {
+  match @dice.below(12) {
     0..=3 => "delay {@picture()} frames={@length()} {@lens()}"
     4 | 5 => "rgb {@input()} {@source()} {@input()}"
-    6 => "{@pick("red green blue")} {@input()}"
-    7 => "{@pick("mix key")} {@input()} {@input()} {@input()}"
-    8 | 9 => "saw {@pick("speed speed down across")}={@input()}:0.1..0.9 phase={@input()}"
-    else => "{@pick("add subtract multiply difference compare")} {@input()} {@input()}"
+    6 => "{@dice.pick("red green blue")} {@input()}"
+    7 => "{@dice.pick("mix key")} {@input()} {@input()} {@input()}"
+    8 | 9 => "saw {@dice.pick("speed speed down across")}={@input()}:0.1..0.9 phase={@input()}"
+    else => "{@dice.pick("add subtract multiply difference compare")} {@input()} {@input()}"
   }
 }
 
 // It can be a later module, which often makes a loop.
 fn Maker.picture(edit self) -> Text {
-  if @rng.below(2) == 0 { @input() } else { "m{@rng.below(@count)}" }
+  if @dice.below(2) == 0 { @input() } else { "m{@dice.below(@count)}" }
 }
 
 fn Maker.length(edit self) -> Text {
-  (first, second) = (1 + @rng.below(@frames), 1 + @rng.below(@frames))
-  match @rng.below(6) {
+  (first, second) = (1 + @dice.below(@frames), 1 + @dice.below(@frames))
+  match @dice.below(6) {
     0 => "{@input()}:{first}..{second}"
-    1 | 2 => "{@pick("dial pulse")}:{first}..{second}"
+    1 | 2 => "{@dice.pick("dial pulse")}:{first}..{second}"
     else => "{first}"
   }
 }
 
 // Most are still, though some of those have settings.
 fn Maker.lens(edit self) -> Text {
-  match @rng.below(10) {
+  match @dice.below(10) {
     0 => "zoom={@input()}:0.8..1.2"
-    1 => @pick("turn=30 right=0.25 down=-0.25")
-    2 => @pick("zoom=1.000001 turn=0 right={@input()}:0..0")
+    1 => @dice.pick("turn=30 right=0.25 down=-0.25")
+    2 => @dice.pick("zoom=1.000001 turn=0 right={@input()}:0..0")
     else => ""
   }
 }
 
 fn Maker.input(edit self) -> Text {
-  match @rng.below(10) {
+  match @dice.below(10) {
     0 => @source()
-    1..=6 => @names[@names.size - 1 - @rng.below(3)]
-    else => @names[@rng.below(@names.size)]
+    1..=6 => @names[@names.size - 1 - @dice.below(3)]
+    else => @dice.one_of(@names)
   }
 }
 
-fn Maker.source(edit self) -> Text { @pick("99 #ff8001 bars bars columns rings") }
-
-fn Maker.pick(edit self, choices: Str) -> Text {
-  words = choices.words().list()
-  words[@rng.below(words.size)]
-}
+fn Maker.source(edit self) -> Text { @dice.pick("99 #ff8001 bars bars columns rings") }
