@@ -1,3 +1,5 @@
+import ./tests/chain { chain }
+
 fn synth_of(text: Str, width: Side = 1, height: Side = 1) -> Synth {
   Synth.new(parse(text), width, height)
 }
@@ -270,19 +272,17 @@ test "a delay that can't be played is refused" {
   ) fails :setting_out_of_range("screen", _, _)
 }
 
-// A patch in which that many different per-pixel signals are delayed.
-fn chain_of_delays(count: Size) -> Text {
-  var text = "d0 = ramp across\nscreen = d{count}\n"
-  for n in 0..count { text.add("d{n + 1} = delay d{n}\n") }
-  text
+// Starts a patch in which that many different per-pixel signals are delayed by a frame.
+fn start_chain(count: Size, width: Side, height: Side) -> Synth {
+  Synth.new(chain(count, 1, "ramp across"), width, height)
 }
 
 // A frame of these is 7.97 GiB.
-expect synth_of(chain_of_delays(1_032), 1_920, 1_080) succeeds
+expect start_chain(1_032, 1_920, 1_080) succeeds
 
 // And these are exactly 8 GiB, and 9.
-expect synth_of(chain_of_delays(8), 16_384, 16_384) succeeds
-expect synth_of(chain_of_delays(9), 16_384, 16_384) fails :too_large(_)
+expect start_chain(8, 16_384, 16_384) succeeds
+expect start_chain(9, 16_384, 16_384) fails :too_large(_)
 
 type ManyDelays = Int where 17 <= it <= 60
 type WideSide = Int where 8_192 <= it <= 16_384
@@ -292,8 +292,8 @@ test "a patch is too large only once a frame of its delayed signals passes 8 GiB
   width: WideSide,
 ) {
   tallest = (8 << 30) / (4 * count * width)
-  expect synth_of(chain_of_delays(count), width, tallest) succeeds
-  expect synth_of(chain_of_delays(count), width, tallest + 1) fails :too_large(_)
+  expect start_chain(count, width, tallest) succeeds
+  expect start_chain(count, width, tallest + 1) fails :too_large(_)
 }
 
 test "drawing into a buffer leaves nothing of what it held" {

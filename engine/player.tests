@@ -1,4 +1,5 @@
 import ../notation
+import ../tests/chain { chain, colored_rings }
 
 // Delays of this many frames: a gray and a color picture, and a signal that's per line.
 fn delays_of(frames: Int) -> Patch {
@@ -71,14 +72,6 @@ test "what's kept doesn't grow with the number of changes" {
     // Five clips from the last two frames, and one that each channel forgot, wait for a frame.
     expect player.clips_left_over() <= if change % 3 == 0 { 5 + 5 } else { 0 }
   }
-}
-
-const colored_rings = "sine rings=3 speed=0.01 phase=#0055aa"
-
-fn chain(count: Size, frames: Age) -> Patch {
-  var text = "d0 = {colored_rings}\nscreen = d{count}"
-  for n in 0..count { text.add("\nd{n + 1} = delay d{n} frames={frames}") }
-  notation.parse(text)
 }
 
 test "many delays that are dropped are given back no faster than one long one" {

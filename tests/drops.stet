@@ -1,19 +1,14 @@
 // Drops many delays at full size, and checks the time and the memory that it takes.
 
 import io
-import vidsynth { Patch, Synth }
+import vidsynth { Synth }
+import ./chain { chain }
 
 fn main() {
   check_memory()
   check_times(32, 30)
   check_times(16, 60)
   check_times(1, 960)
-}
-
-fn chain(count: Size, frames: Int) -> Patch {
-  var text = "d0 = sine rings=3 speed=0.01 phase=#0055aa\nscreen = d{count}"
-  for n in 0..count { text.add("\nd{n + 1} = delay d{n} frames={frames}") }
-  vidsynth.parse(text)
 }
 
 fn check_memory() {
