@@ -1,16 +1,5 @@
 import ./tests/chain { chain }
-
-fn synth_of(text: Str, width: Side = 1, height: Side = 1) -> Synth {
-  Synth.new(parse(text), width, height)
-}
-
-// Returns the red of every pixel in the next frame.
-fn Synth.next_reds(edit self) -> List<u8> { @next_frame().rgba.chunks(4).map(pixel => pixel[0]) }
-
-fn first_reds(text: Str, width: Side, height: Side) -> List<u8> {
-  var synth = synth_of(text, width, height)
-  synth.next_reds()
-}
+import ./tests/playing { after, grays, next_grays, patch_of, synth_of }
 
 test "a frame has four bytes for each pixel" {
   var synth = synth_of("x = ramp across\ny = ramp down\nscreen = rgb x y 9", 2, 2)
@@ -19,50 +8,43 @@ test "a frame has four bytes for each pixel" {
   expect frame.pixel(1, 0) == Color { red: 128, green: 0, blue: 9 }
 }
 
-expect first_reds("screen = ramp across", 4, 1) == [0, 64, 128, 192]
-expect first_reds("screen = ramp down", 1, 4) == [0, 64, 128, 192]
-expect first_reds("screen = ramp radius", 3, 3) == [170, 120, 170, 120, 0, 120, 170, 120, 170]
-expect first_reds("screen = ramp angle", 3, 3) == [160, 192, 224, 128, 0, 0, 96, 64, 32]
+expect grays(synth_of("screen = ramp across", 4, 1)) == [0, 64, 128, 192]
+expect grays(synth_of("screen = ramp down", 1, 4)) == [0, 64, 128, 192]
+expect grays(synth_of("screen = ramp radius", 3, 3)) == [170, 120, 170, 120, 0, 120, 170, 120, 170]
+expect grays(synth_of("screen = ramp angle", 3, 3)) == [160, 192, 224, 128, 0, 0, 96, 64, 32]
 
-expect first_reds("x = ramp across\nscreen = add x x", 4, 1) == [0, 128, 255, 255]
-expect first_reds("x = ramp across\nscreen = subtract 100 x", 4, 1) == [100, 36, 0, 0]
-expect first_reds("x = ramp across\nscreen = compare x 128", 4, 1) == [0, 0, 0, 255]
+expect grays(synth_of("x = ramp across\nscreen = add x x", 4, 1)) == [0, 128, 255, 255]
+expect grays(synth_of("x = ramp across\nscreen = subtract 100 x", 4, 1)) == [100, 36, 0, 0]
+expect grays(synth_of("x = ramp across\nscreen = compare x 128", 4, 1)) == [0, 0, 0, 255]
 
-expect first_reds("screen = saw across=2", 4, 1) == [0, 128, 0, 128]
-expect first_reds("screen = saw down=-1", 1, 4) == [0, 192, 128, 64]
-expect first_reds("screen = square across=1", 4, 1) == [255, 255, 0, 0]
-expect first_reds("screen = triangle across=1", 4, 1) == [0, 128, 255, 127]
-expect first_reds("screen = sine across=1", 8, 1) == [0, 38, 129, 219, 255, 217, 126, 36]
-expect first_reds("x = ramp across\nscreen = saw across=1 phase=x", 4, 1) == [0, 128, 0, 128]
-expect first_reds("screen = saw arms=1", 3, 3) == first_reds("screen = ramp angle", 3, 3)
-expect first_reds("screen = saw rings=1", 3, 3) == first_reds("screen = ramp radius", 3, 3)
+expect grays(synth_of("screen = saw across=2", 4, 1)) == [0, 128, 0, 128]
+expect grays(synth_of("screen = saw down=-1", 1, 4)) == [0, 192, 128, 64]
+expect grays(synth_of("screen = square across=1", 4, 1)) == [255, 255, 0, 0]
+expect grays(synth_of("screen = triangle across=1", 4, 1)) == [0, 128, 255, 127]
+expect grays(synth_of("screen = sine across=1", 8, 1)) == [0, 38, 129, 219, 255, 217, 126, 36]
+expect grays(synth_of("x = ramp across\nscreen = saw across=1 phase=x", 4, 1)) == [0, 128, 0, 128]
+expect grays(synth_of("screen = saw arms=1", 3, 3)) == grays(synth_of("screen = ramp angle", 3, 3))
 
-// Returns the red of a one-pixel screen in each of its first frames.
-fn levels_over_time(text: Str, frames: Size) -> List<u8> {
-  var synth = synth_of(text)
-  List.filled_by(frames, _ => synth.next_reds()[0])
-}
+expect grays(synth_of("screen = saw rings=1", 3, 3))
+  == grays(synth_of("screen = ramp radius", 3, 3))
 
-expect levels_over_time("screen = saw speed=0.25", 5) == [0, 64, 128, 192, 0]
+expect grays(synth_of("screen = saw speed=0.25"), 5) == [0, 64, 128, 192, 0]
 
 test "a wave is still on the beat after ten minutes" {
-  expect levels_over_time("screen = saw speed=0.0333333333", 36_001)[35_999..] == [247, 0]
+  expect grays(synth_of("screen = saw speed=0.0333333333"), 36_001)[35_999..] == [247, 0]
 }
 
 test "a slow wave keeps its own time" {
-  levels = levels_over_time("screen = saw speed=0.0001", 10_001)
+  levels = grays(synth_of("screen = saw speed=0.0001"), 10_001)
   expect levels[5_000] == 128 and levels[9_999] == 255 and levels[10_000] == 0
-  expect levels_over_time("screen = saw speed=0.000005", 50_001)[50_000] == 64
+  expect grays(synth_of("screen = saw speed=0.000005"), 50_001)[50_000] == 64
 }
 
 // Returns how far a wave has run by this frame, in 65,536ths of a cycle. Each of the screen's dots
 // is a 65,536th ahead of the last, so the fraction shows in where the level steps up.
 fn travel_by(frame: Size, speed: Str) -> Int {
-  var synth = synth_of("screen = saw across=0.00390625 speed={speed}", 256, 1)
-  for _ in 0..frame { _ = synth.next_frame() }
-
-  reds = synth.next_reds()
-  256 * Int(reds[0]) + reds.count(red => red != reds[0])
+  levels = grays(after(frame, synth_of("screen = saw across=0.00390625 speed={speed}", 256, 1)))
+  256 * Int(levels[0]) + levels.count(level => level != levels[0])
 }
 
 type Billionths = Int where -3_000_000_000 <= it <= 3_000_000_000
@@ -95,7 +77,7 @@ test "a frame uses the nearest 65,536th of a wave's travel, and a half goes up" 
 
 test "a change of speed doesn't make a wave jump" {
   text = "gate = square speed=0.25\nscreen = saw speed=gate:0..0.125"
-  expect levels_over_time(text, 7) == [0, 32, 64, 64, 64, 96, 128]
+  expect grays(synth_of(text), 7) == [0, 32, 64, 64, 64, 96, 128]
 }
 
 test "an oscillator's rate follows its axes and its phase" {
@@ -120,7 +102,7 @@ test "a setting that can't be followed is refused" {
 }
 
 fn knob_over_time(moves: [Str], frames: Size) -> List<u8> {
-  levels_over_time("k = knob 100\nscreen = k\n{moves.join("\n")}", frames)
+  grays(synth_of("k = knob 100\nscreen = k\n{moves.join("\n")}"), frames)
 }
 
 expect knob_over_time(["at 0 turn k to 7"], 2) == [7, 7]
@@ -142,8 +124,8 @@ test "moves on the same frame happen in the order that they're listed" {
 test "a knob can be turned by hand, and the patch's later moves still happen" {
   var synth = synth_of("screen = knob 0\nat 0 turn screen to 99 over 9\nat 3 turn screen to 5")
   synth.turn("screen", 200, over: 2)
-  expect List.filled_by(3, _ => synth.next_reds()[0]) == [0, 100, 200]
-  expect synth.knob("screen") == 5 and synth.next_reds() == [5]
+  expect next_grays(edit synth, 3) == [0, 100, 200]
+  expect synth.knob("screen") == 5 and next_grays(edit synth) == [5]
   expect synth.rate("screen") == :frame
 }
 
@@ -152,7 +134,7 @@ fn slider_over_time(frames: Size, target: fn(Int) -> u8) -> List<u8> {
   var synth = synth_of("k = knob 100\nscreen = k")
   List.filled_by(frames, frame => {
     synth.turn("k", target(frame), over: 30)
-    synth.next_reds()[0]
+    next_grays(edit synth)[0]
   })
 }
 
@@ -190,7 +172,7 @@ test "however often a knob is turned, it only nears where it was last sent, and 
       if is_repeated { synth.turn("screen", to, over) }
 
       next = synth.knob("screen")
-      expect min(level, to) <= next <= max(level, to) and synth.next_reds() == [next]
+      expect min(level, to) <= next <= max(level, to) and next_grays(edit synth) == [next]
       expect frame < over or next == to
       level = next
     }
@@ -207,7 +189,7 @@ test "moves that don't overlap go by whole levels, rounded toward where each beg
   for (to, over) in trips {
     synth.turn("screen", to, over)
     for frame in 0..Int(over) {
-      expect synth.next_reds()[0] == from + (to - from) * frame / over
+      expect next_grays(edit synth)[0] == from + (to - from) * frame / over
     }
 
     from = to
@@ -223,35 +205,35 @@ test "only a knob can be turned" {
 
 test "a key is white only where every channel is close enough" {
   colors = "x = ramp across\ncolors = rgb x 10 20\n"
-  expect first_reds("{colors}screen = key colors #400a14 0", 4, 1) == [0, 255, 0, 0]
-  expect first_reds("{colors}screen = key colors #400a14 63", 4, 1) == [0, 255, 0, 0]
-  expect first_reds("{colors}screen = key colors #400a14 64", 4, 1) == [255, 255, 255, 0]
-  expect first_reds("{colors}screen = key colors #400aff 64", 4, 1) == [0, 0, 0, 0]
-  expect first_reds("{colors}screen = key colors #400aff #0000ff", 4, 1) == [0, 255, 0, 0]
+  expect grays(synth_of("{colors}screen = key colors #400a14 0", 4, 1)) == [0, 255, 0, 0]
+  expect grays(synth_of("{colors}screen = key colors #400a14 63", 4, 1)) == [0, 255, 0, 0]
+  expect grays(synth_of("{colors}screen = key colors #400a14 64", 4, 1)) == [255, 255, 255, 0]
+  expect grays(synth_of("{colors}screen = key colors #400aff 64", 4, 1)) == [0, 0, 0, 0]
+  expect grays(synth_of("{colors}screen = key colors #400aff #0000ff", 4, 1)) == [0, 255, 0, 0]
 }
 
-expect levels_over_time("echo = delay screen\nscreen = add echo 100", 4) == [100, 200, 255, 255]
-expect levels_over_time("echo = delay screen frames=2\nscreen = add echo 1", 5) == [1, 1, 2, 2, 3]
-expect levels_over_time("a = delay 9\nb = delay a frames=2\nscreen = blue b", 5) == [0, 0, 0, 9, 9]
+expect grays(synth_of("echo = delay screen\nscreen = add echo 100"), 4) == [100, 200, 255, 255]
+expect grays(synth_of("echo = delay screen frames=2\nscreen = add echo 1"), 5) == [1, 1, 2, 2, 3]
+expect grays(synth_of("a = delay 9\nb = delay a frames=2\nscreen = blue b"), 5) == [0, 0, 0, 9, 9]
 
 // This is the longest that the size limit allows.
-expect levels_over_time("screen = delay 9 frames={1 << 31}", 2) == [0, 0]
+expect grays(synth_of("screen = delay 9 frames={1 << 31}"), 2) == [0, 0]
 
 test "a per-pixel delay has the same ages as a slow one" {
   ink = "x = ramp across\nink = add x 9\n"
-  expect levels_over_time("{ink}echo = delay screen frames=2\nscreen = add echo ink", 5)
+  expect grays(synth_of("{ink}echo = delay screen frames=2\nscreen = add echo ink"), 5)
     == [9, 9, 18, 18, 27]
-  expect levels_over_time("{ink}a = delay ink\nscreen = delay a frames=2", 5) == [0, 0, 0, 9, 9]
-  expect levels_over_time("{ink}screen = delay ink frames={1 << 31}", 2) == [0, 0]
+  expect grays(synth_of("{ink}a = delay ink\nscreen = delay a frames=2"), 5) == [0, 0, 0, 9, 9]
+  expect grays(synth_of("{ink}screen = delay ink frames={1 << 31}"), 2) == [0, 0]
 }
 
 test "feedback never sees the frame that's being drawn" {
   // Each dot reads one that's drawn before it, so a leak would light them all in the first frame.
   (option, width, height) = each(("right=0.25", 4, 1), ("down=0.25", 1, 4))
   var synth = synth_of("echo = delay screen {option}\nscreen = add echo 1", width, height)
-  expect synth.next_reds() == [1, 1, 1, 1]
-  expect synth.next_reds() == [1, 2, 2, 2]
-  expect synth.next_reds() == [1, 2, 3, 3]
+  expect next_grays(edit synth) == [1, 1, 1, 1]
+  expect next_grays(edit synth) == [1, 2, 2, 2]
+  expect next_grays(edit synth) == [1, 2, 3, 3]
 }
 
 test "a delay doesn't see another's picture beyond its own edge" {
@@ -335,20 +317,20 @@ test "a loop through any socket but a delay's picture is refused" {
 test "a delayed knob can sweep a setting" {
   text = "k = knob 200\nlate = delay k frames=2\nscreen = saw speed=late:0..0.25"
   expect synth_of(text).rate("late") == :frame
-  expect levels_over_time(text, 8) == [0, 0, 0, 50, 100, 150, 200, 250]
+  expect grays(synth_of(text), 8) == [0, 0, 0, 50, 100, 150, 200, 250]
 }
 
 test "a loop through a delay can sweep a setting, so long as it's per frame" {
   text = "d = delay screen\nscreen = saw speed=d:0.125..0.25"
   expect synth_of(text).rate("d") == :frame and synth_of(text).rate("screen") == :frame
-  expect levels_over_time(text, 8) == [0, 32, 64, 100, 140, 184, 234, 33]
+  expect grays(synth_of(text), 8) == [0, 32, 64, 100, 140, 184, 234, 33]
   expect synth_of("{text} across=1") fails :setting_too_fast("screen")
 }
 
 test "a loop through a still delay is as slow as its other inputs" {
   text = "k = knob 200\nold = delay screen\nscreen = mix old k 128"
   expect synth_of(text).rate("old") == :frame and synth_of(text).rate("screen") == :frame
-  expect levels_over_time(text, 6) == [100, 150, 175, 187, 193, 196]
+  expect grays(synth_of(text), 6) == [100, 150, 175, 187, 193, 196]
 }
 
 test "each channel of a still delay has its input's rate, and any other delay is per pixel" {
@@ -389,7 +371,7 @@ type FewFrames = Int where 1 <= it <= 1_000
 type SmallSide = Int where 1 <= it <= 200
 
 // Its screen also shows a constant that is delayed by `spare_frames`, at 4 bytes each.
-fn patch_with(delays: [DrawnDelay], spare_frames: Int) -> Text {
+fn delaying(delays: [DrawnDelay], spare_frames: Int) -> Text {
   var text = """
     pulse = sine speed=0.1
     tint = rgb pulse 9 9
@@ -434,10 +416,10 @@ test "a patch is too large exactly when its signals' longest delays pass the lim
   height: SmallSide,
 ) {
   spare_frames = ((8 << 30) - bytes_for(delays, width, height)) / 4
-  expect synth_of(patch_with(delays, spare_frames), width, height) succeeds
-  expect synth_of(patch_with(delays, spare_frames + 1), width, height) fails :too_large(_)
+  expect synth_of(delaying(delays, spare_frames), width, height) succeeds
+  expect synth_of(delaying(delays, spare_frames + 1), width, height) fails :too_large(_)
 
-  (design, total) = (parse(patch_with(delays, 1)), bytes_for(delays, width, height) + 4)
+  (design, total) = (patch_of(delaying(delays, 1)), bytes_for(delays, width, height) + 4)
   expect Synth.new(design, width, height, total) succeeds
   expect Synth.new(design, width, height, total - 1) fails :too_large(_)
 }
@@ -447,12 +429,12 @@ test "no delay is so long that its size overflows" {
   side = each(1, 16_384)
   text = "x = ramp across\ny = ramp down\nscreen = delay {picture} frames={frames}"
   expect synth_of(text, side, side) fails :too_large(_)
-  expect Synth.new(parse(text), side, side, 1 << 35) fails :too_large(_)
+  expect Synth.new(patch_of(text), side, side, 1 << 35) fails :too_large(_)
 }
 
 test "the caller can give another limit, lower or higher" {
   (axis, total) = each(("rings", 400_000), ("down", 4_000))
-  design = parse("""
+  design = patch_of("""
     x = sine {axis}=3 speed=0.01
     a = delay x frames=10
     b = delay x frames=4
@@ -461,12 +443,12 @@ test "the caller can give another limit, lower or higher" {
 
   expect Synth.new(design, 100, 100, total) succeeds
   expect Synth.new(design, 100, 100, limit: total - 1) fails :too_large(_)
-  expect Synth.new(parse("screen = 9"), 100, 100, 0) succeeds
+  expect Synth.new(patch_of("screen = 9"), 100, 100, 0) succeeds
 
   longest = Int.max_value() / 4
-  expect Synth.new(parse("screen = delay 9 frames={longest}"), 1, 1, Int.max_value()) succeeds
+  expect Synth.new(patch_of("screen = delay 9 frames={longest}"), 1, 1, Int.max_value()) succeeds
   expect Synth.new(
-    parse("screen = delay 9 frames={longest + 1}"),
+    patch_of("screen = delay 9 frames={longest + 1}"),
     1,
     1,
     Int.max_value(),
@@ -474,13 +456,13 @@ test "the caller can give another limit, lower or higher" {
 }
 
 test "a delay that only sweeps another's setting counts too" {
-  design = parse("late = delay 9 frames=30\nscreen = delay 9 zoom=late:1..2")
+  design = patch_of("late = delay 9 frames=30\nscreen = delay 9 zoom=late:1..2")
   expect Synth.new(design, 2, 2, 136) succeeds
   expect Synth.new(design, 2, 2, 135) fails :too_large(135)
 }
 
 test "a delay counts even if none of its channels is shown" {
-  design = parse("late = delay 9 frames=30\nc = rgb 0 late 0\nscreen = red c")
+  design = patch_of("late = delay 9 frames=30\nc = rgb 0 late 0\nscreen = red c")
   expect Synth.new(design, 2, 2, 120) succeeds
   expect Synth.new(design, 2, 2, 119) fails :too_large(119)
 }

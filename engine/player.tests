@@ -1,9 +1,9 @@
-import ../notation
 import ../tests/chain { chain, colored_rings }
+import ../tests/playing { patch_of }
 
 // Delays of this many frames: a gray and a color picture, and a signal that's per line.
 fn delays_of(frames: Int) -> Patch {
-  notation.parse("""
+  patch_of("""
     x = saw across=1 speed=0.1
     y = saw down=1 speed=0.1
     c = saw across=1 phase=#0055aa
@@ -30,14 +30,14 @@ fn Player.pictures_left_over(self) -> Int {
 
 fn Player.clips_left_over(self) -> Int { @pictures_left_over() + clips_in(@leftovers.rows) }
 
-fn after(frames: Int, design: Patch) -> Player {
+fn player_after(frames: Int, design: Patch) -> Player {
   var player = Player.new(Circuit.new(design), 2, 2, 1 << 20)
   player.play(frames)
   player
 }
 
 test "each frame from an earlier patch is given back once it has been shown" {
-  var player = after(20, delays_of(10))
+  var player = player_after(20, delays_of(10))
   player.change(delays_of(8), 1 << 20)
   for left in reverse 0..8 {
     player.play(1)
@@ -48,9 +48,9 @@ test "each frame from an earlier patch is given back once it has been shown" {
 }
 
 test "what a long delay forgets is given back over a few frames, whatever changes follow" {
-  var player = after(200, delays_of(200))
+  var player = player_after(200, delays_of(200))
   player.change(delays_of(199), 1 << 20)
-  player.change(each(delays_of(1), notation.parse("screen = 9")), 1 << 20)
+  player.change(each(delays_of(1), patch_of("screen = 9")), 1 << 20)
   expect player.frames_held() <= 5 and player.clips_left_over() >= 400
 
   // Four channels each forgot up to 199 pictures.
@@ -63,7 +63,7 @@ test "what a long delay forgets is given back over a few frames, whatever change
 }
 
 test "what's kept doesn't grow with the number of changes" {
-  var player = after(0, delays_of(40))
+  var player = player_after(0, delays_of(40))
   for change in 0..300 {
     player.change(delays_of(40 + change % 2), 1 << 20)
     player.play(change % 3)
@@ -76,8 +76,8 @@ test "what's kept doesn't grow with the number of changes" {
 
 test "many delays that are dropped are given back no faster than one long one" {
   (count, frames) = each((1, 960), (16, 60), (32, 30))
-  var player = after(max(frames, 70), chain(count, frames))
-  player.change(notation.parse("screen = 0"), 1 << 20)
+  var player = player_after(max(frames, 70), chain(count, frames))
+  player.change(patch_of("screen = 0"), 1 << 20)
   for left in reverse 0..=30 {
     expect player.clips_left_over() == 32 * left
     player.play(1)
@@ -96,7 +96,7 @@ table Ink | wave: Str {
   pulse   | "sine speed=0.01"
 }
 
-fn patch_of(bunches: [Bunch], more: Str = "") -> Patch {
+fn bunched(bunches: [Bunch], more: Str = "") -> Patch {
   var lines: List<Text> = [more, "sum0 = 0"], sums = 0
   for b, bunch in bunches {
     lines.push("d{b}_0 = {bunch.of.wave}")
@@ -108,7 +108,7 @@ fn patch_of(bunches: [Bunch], more: Str = "") -> Patch {
     }
   }
 
-  notation.parse("{lines.join("\n")}\nscreen = sum{sums}")
+  patch_of("{lines.join("\n")}\nscreen = sum{sums}")
 }
 
 // A tape that isn't looped has one more to record into.
@@ -121,12 +121,12 @@ test "whatever delays are dropped or shortened, few pictures are given back at a
   second: Bunches,
   was_edited: Bool,
 ) {
-  var player = after(42, patch_of(first))
-  if was_edited { player.change(patch_of(first, "idle = 1"), 1 << 20) }
+  var player = player_after(42, bunched(first))
+  if was_edited { player.change(bunched(first, "idle = 1"), 1 << 20) }
 
   // The change itself gives back none.
   pictures = player.pictures_recorded() + player.pictures_left_over()
-  player.change(patch_of(second), 1 << 20)
+  player.change(bunched(second), 1 << 20)
   expect player.pictures_left_over() >= pictures
 
   // A frame gives back more only while it takes memory for pictures of its own.
@@ -141,12 +141,12 @@ test "whatever delays are dropped or shortened, few pictures are given back at a
 // Plays a patch, edits it in some ways, and drops it for a frame, over and over. Returns how many
 // clips each round leaves.
 fn rounds(design: Patch, frames: Int, edits: [Patch]) -> List<Int> {
-  var player = after(0, design)
+  var player = player_after(0, design)
   List.filled_by(5, _ => {
     player.change(design, 1 << 20)
     player.play(frames)
     for edited in edits { player.change(edited, 1 << 20) }
-    player.change(patch_of([]), 1 << 20)
+    player.change(bunched([]), 1 << 20)
     player.play(1)
     player.clips_left_over()
   })
@@ -159,8 +159,8 @@ test "what's left over doesn't build up, however many delays are dropped each ti
 ) {
   // A gray that turns to color is held three times over.
   tinted = bunches.map(bunch => Bunch { ..bunch, of: :color })
-  edits: List<Patch> = if was_edited { [patch_of(tinted)] } else { [] }
-  left = rounds(patch_of(bunches), frames, edits)
+  edits: List<Patch> = if was_edited { [bunched(tinted)] } else { [] }
+  left = rounds(bunched(bunches), frames, edits)
   expect left[4] <= left[0]
 }
 

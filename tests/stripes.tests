@@ -1,14 +1,7 @@
-// Waves along the screen's columns and lines. The answers here don't come from plain.stet. A slash
-// separates a patch's lines.
+// Waves along the screen's columns and lines. The answers here don't come from plain.stet.
 
-import vidsynth { Side, Synth }
-
-// Returns the red of every pixel in one of a patch's frames.
-fn reds(text: Str, width: Side, height: Side, frame: Size = 0) -> List<u8> {
-  var synth = Synth.new(vidsynth.parse(text.replace(" / ", "\n")), width, height)
-  for _ in 0..frame { _ = synth.next_frame() }
-  synth.next_frame().rgba.chunks(4).map(pixel => pixel[0])
-}
+import vidsynth { Side }
+import ./playing { after, grays, synth_of }
 
 // Returns a picture that's white where this number is even, and black elsewhere.
 fn white_where_even(width: Side, height: Side, number: fn(Int, Int) -> Int) -> List<u8> {
@@ -16,15 +9,17 @@ fn white_where_even(width: Side, height: Side, number: fn(Int, Int) -> Int) -> L
 }
 
 test "the finest stripes are each one pixel wide" {
-  expect reds("screen = square across=640", 1280, 720) == white_where_even(1280, 720, (x, _) => x)
+  expect grays(synth_of("screen = square across=640", 1280, 720))
+    == white_where_even(1280, 720, (x, _) => x)
 }
 
 test "the finest scan lines have no bands across them" {
-  expect reds("screen = square down=540", 1920, 1080) == white_where_even(1920, 1080, (_, y) => y)
+  expect grays(synth_of("screen = square down=540", 1920, 1080))
+    == white_where_even(1920, 1080, (_, y) => y)
 }
 
 test "the finest stripes and scan lines together make a checkerboard" {
-  expect reds("screen = square across=960 down=540", 1920, 1080)
+  expect grays(synth_of("screen = square across=960 down=540", 1920, 1080))
     == white_where_even(1920, 1080, (x, y) => x + y)
 }
 
@@ -37,17 +32,18 @@ test "bars that fit the screen are all as wide, apart from those that its edges 
     ("screen = square across=-10", 0, 1),
   )
 
-  expect reds(text, 80, 46, frame) == white_where_even(80, 46, (x, _) => (x + 4 - first_bar) / 4)
+  expect grays(after(frame, synth_of(text, 80, 46)))
+    == white_where_even(80, 46, (x, _) => (x + 4 - first_bar) / 4)
 }
 
 test "a saw starts again on the very pixel where its cycle does" {
-  cycles = reds("screen = saw across=10", 1920, 1080).chunks(192)
+  cycles = grays(synth_of("screen = saw across=10", 1920, 1080)).chunks(192)
   expect cycles.all(cycle => cycle[0] == 0 and cycle[191] == 254)
 }
 
-expect reds("screen = saw across=1.5", 6, 1) == [0, 64, 128, 192, 0, 64]
+expect grays(synth_of("screen = saw across=1.5", 6, 1)) == [0, 64, 128, 192, 0, 64]
 
-expect reds("screen = saw across=1 down=1", 6, 3)
+expect grays(synth_of("screen = saw across=1 down=1", 6, 3))
   == [0, 42, 85, 128, 170, 213, 85, 128, 170, 213, 0, 42, 170, 213, 0, 42, 85, 128]
 
 // Cycles of a whole number of pixels, along one side of the screen. The last may be cut short.
@@ -74,7 +70,7 @@ test "a cycle that's a whole number of pixels repeats exactly, however its wave 
   if has_across { text.add(" across={across.setting()}") }
   if has_down { text.add(" down={down.setting()}") }
 
-  for at, level in reds(text, width, height) {
+  for at, level in grays(synth_of(text, width, height)) {
     (x, y) = (if has_across { at % width } else { 0 }, if has_down { at / width } else { 0 })
     (gone, cycle) = (x * down.period() + y * across.period(), across.period() * down.period())
     expect level == (256 * gone * cycle.sign()).floor_div(cycle.abs()).floor_mod(256)
