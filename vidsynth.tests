@@ -1,4 +1,3 @@
-import ./tests/chain { chain }
 import ./tests/playing { after, grays, next_grays, patch_of, synth_of }
 
 test "a frame has four bytes for each pixel" {
@@ -254,30 +253,6 @@ test "a delay that can't be played is refused" {
   ) fails :setting_out_of_range("screen", _, _)
 }
 
-// Starts a patch in which that many different per-pixel signals are delayed by a frame.
-fn start_chain(count: Size, width: Side, height: Side) -> Synth {
-  Synth.new(chain(count, 1, "ramp across"), width, height)
-}
-
-// A frame of these is 7.97 GiB.
-expect start_chain(1_032, 1_920, 1_080) succeeds
-
-// And these are exactly 8 GiB, and 9.
-expect start_chain(8, 16_384, 16_384) succeeds
-expect start_chain(9, 16_384, 16_384) fails :too_large(_)
-
-type ManyDelays = Int where 17 <= it <= 60
-type WideSide = Int where 8_192 <= it <= 16_384
-
-test "a patch is too large only once a frame of its delayed signals passes 8 GiB" (
-  count: ManyDelays,
-  width: WideSide,
-) {
-  tallest = (8 << 30) / (4 * count * width)
-  expect start_chain(count, width, tallest) succeeds
-  expect start_chain(count, width, tallest + 1) fails :too_large(_)
-}
-
 test "drawing into a buffer leaves nothing of what it held" {
   (width, height) = each((1, 1), (8, 8), (13, 11), (131, 17))
   text = each(
@@ -347,131 +322,4 @@ test "each channel of a still delay has its input's rate, and any other delay is
 
   expect synth.rate("lines") == :line and synth.rate("zoomed") == :pixel
   expect synth.rate("d") == :pixel and synth.rate("screen") == :frame
-}
-
-test "every frame of a delay counts toward the size limit" {
-  rings = "x = sine rings=3 speed=0.01\nscreen = delay x"
-  expect synth_of("{rings} frames=1035", 1_920, 1_080) succeeds
-  expect synth_of("{rings} frames={each(1_036, 100_000)}", 1_920, 1_080) fails :too_large(_)
-  expect synth_of("x = sine speed=0.01\nscreen = delay x frames=100000", 1_920, 1_080) succeeds
-}
-
-// The signals that a drawn patch delays, and how often each changes.
-table Delayed | rate: Rate {
-  pulse       | :frame
-  tint        | :frame
-  bars        | :line
-  shades      | :line
-  columns     | :pixel
-  mixed       | :pixel
-}
-
-type DrawnDelay { of: Delayed, frames: FewFrames, is_moving: Bool, is_shown: Bool }
-type FewFrames = Int where 1 <= it <= 1_000
-type SmallSide = Int where 1 <= it <= 200
-
-// Its screen also shows a constant that is delayed by `spare_frames`, at 4 bytes each.
-fn delaying(delays: [DrawnDelay], spare_frames: Int) -> Text {
-  var text = """
-    pulse = sine speed=0.1
-    tint = rgb pulse 9 9
-    bars = sine down=2
-    shades = rgb pulse bars 9
-    columns = sine across=2
-    mixed = rgb pulse bars columns
-    sum0 = delay 77 frames={spare_frames}
-    screen = sum{delays.size}
-
-    """
-
-  for n, delay in delays {
-    text.add("d{n} = delay {delay.of.name} frames={delay.frames}")
-    text.add(if delay.is_moving { " turn=5\n" } else { "\n" })
-    text.add("sum{n + 1} = add sum{n} {if delay.is_shown { "d{n}" } else { "1" }}\n")
-  }
-
-  text
-}
-
-fn bytes_for(delays: [DrawnDelay], width: Int, height: Int) -> Int {
-  Delayed.all.sum(signal => {
-    var per_pixel = 0, slow = 0
-    for delay in delays {
-      if delay.of != signal or not delay.is_shown { continue }
-
-      if delay.is_moving or signal.rate is :pixel {
-        per_pixel = max(per_pixel, delay.frames)
-      } else {
-        slow = max(slow, delay.frames)
-      }
-    }
-
-    4 * width * height * per_pixel + 4 * slow * (if signal.rate is :line { height } else { 1 })
-  })
-}
-
-test "a patch is too large exactly when its signals' longest delays pass the limit" (
-  delays: List<DrawnDelay>,
-  width: SmallSide,
-  height: SmallSide,
-) {
-  spare_frames = ((8 << 30) - bytes_for(delays, width, height)) / 4
-  expect synth_of(delaying(delays, spare_frames), width, height) succeeds
-  expect synth_of(delaying(delays, spare_frames + 1), width, height) fails :too_large(_)
-
-  (design, total) = (patch_of(delaying(delays, 1)), bytes_for(delays, width, height) + 4)
-  expect Synth.new(design, width, height, total) succeeds
-  expect Synth.new(design, width, height, total - 1) fails :too_large(_)
-}
-
-test "no delay is so long that its size overflows" {
-  (picture, frames) = (each("9", "y", "x", "9 zoom=2"), each(1 << 34, 1 << 62, Int.max_value()))
-  side = each(1, 16_384)
-  text = "x = ramp across\ny = ramp down\nscreen = delay {picture} frames={frames}"
-  expect synth_of(text, side, side) fails :too_large(_)
-  expect Synth.new(patch_of(text), side, side, 1 << 35) fails :too_large(_)
-}
-
-test "the caller can give another limit, lower or higher" {
-  (axis, total) = each(("rings", 400_000), ("down", 4_000))
-  design = patch_of("""
-    x = sine {axis}=3 speed=0.01
-    a = delay x frames=10
-    b = delay x frames=4
-    screen = add a b
-    """)
-
-  expect Synth.new(design, 100, 100, total) succeeds
-  expect Synth.new(design, 100, 100, limit: total - 1) fails :too_large(_)
-  expect Synth.new(patch_of("screen = 9"), 100, 100, 0) succeeds
-
-  longest = Int.max_value() / 4
-  expect Synth.new(patch_of("screen = delay 9 frames={longest}"), 1, 1, Int.max_value()) succeeds
-  expect Synth.new(
-    patch_of("screen = delay 9 frames={longest + 1}"),
-    1,
-    1,
-    Int.max_value(),
-  ) fails :too_large(_)
-}
-
-test "a delay that only sweeps another's setting counts too" {
-  design = patch_of("late = delay 9 frames=30\nscreen = delay 9 zoom=late:1..2")
-  expect Synth.new(design, 2, 2, 136) succeeds
-  expect Synth.new(design, 2, 2, 135) fails :too_large(135)
-}
-
-test "a delay counts even if none of its channels is shown" {
-  design = patch_of("late = delay 9 frames=30\nc = rgb 0 late 0\nscreen = red c")
-  expect Synth.new(design, 2, 2, 120) succeeds
-  expect Synth.new(design, 2, 2, 119) fails :too_large(119)
-}
-
-test "a refusal gives the limit, and says what to do" {
-  _ = synth_of("screen = delay 9 frames={1 << 32}") catch problem {
-    expect "{problem}" == "the delays pass the limit of 8589934592 bytes, so shorten or drop delays"
-    return
-  }
-
-  panic("it was accepted")
 }

@@ -1,4 +1,4 @@
-// Changes of patch, a rule at a time.
+// Changes of patch, a rule at a time. What a change counts toward the limit is in size.tests.
 
 import vidsynth { Patch, Synth }
 import ./playing { after, changed, colors, grays, patch_of, synth_of }
@@ -171,87 +171,6 @@ test "delays that shared an input keep their pictures when they part, and their 
     ("{start} / a = delay x frames=2 / {end}", "{start} / a = delay y frames=2 / {end}")
   expect colors(changed(after(3, synth_of(same)), [apart]), 3) == [0x202000, 0x404000, 0x616000]
   expect colors(changed(after(3, synth_of(apart)), [same]), 3) == [0x212000, 0x414000, 0x606000]
-}
-
-fn two_waves(speed: F64, frames: Int) -> Patch {
-  patch_of(
-    "a = sine rings=3 speed=0.125 / b = sine rings=3 speed={speed} / screen = difference c d / "
-      + "c = delay a frames={frames} / d = delay b frames={frames}"
-  )
-}
-
-fn two_waves_after(frames: Size, limit: Int) -> Synth {
-  after(frames, Synth.new(two_waves(0.25, 2), 100, 100, limit))
-}
-
-test "waves that are written alike but are out of step each count toward the limit" {
-  var roomy = two_waves_after(3, 800_000)
-  expect roomy.change(two_waves(0.125, 10)) succeeds
-
-  var tight = two_waves_after(3, 799_999), alone = two_waves_after(3, 799_999)
-  expect tight.change(two_waves(0.125, 10)) fails :too_large(799_999)
-  for _ in 0..12 { expect tight.next_frame() == alone.next_frame() }
-}
-
-test "waves that are at the same place in the cycle count as one, as in a fresh start" {
-  var synth = two_waves_after(8, 400_000)
-  expect synth.change(two_waves(0.125, 10)) succeeds
-  expect Synth.new(two_waves(0.125, 10), 100, 100, 400_000) succeeds
-}
-
-// A wave with its own delay. It runs at some eighths of a cycle a frame, and then is given one
-// eighth.
-type Voice { eighths: Eighths, is_new: Bool, frames: Few }
-type Eighths = Int where -9 <= it <= 9
-type Few = Int where 1 <= it <= 9
-
-// What each voice's delay is given, and the bytes that a frame of it counts for at 3x2.
-table Delayed | wave: Str               | picture: Str            | bytes: Int {
-  pulse       | ""                      | "_"                     | 4
-  bars        | "down=1"                | "_"                     | 8
-  rings       | "rings=3 phase=#0055aa" | "_"                     | 24
-  tinted      | "down=1"                | "rgb _ 9 9"             | 8
-  bent        | ""                      | "sine across=1 phase=_" | 24
-}
-
-fn choir(voices: [Voice], delayed: Delayed, is_changed: Bool) -> Patch {
-  var text = "sum0 = 0 / screen = sum{voices.size}"
-  for n, voice in voices {
-    name = if is_changed and voice.is_new { "new{n}" } else { "w{n}" }
-    (eighths, frames) = if is_changed { (1, voice.frames) } else { (voice.eighths, 1) }
-    text.add(" / {name} = saw {delayed.wave} speed={F64(eighths) / 8.0}")
-    text.add(" / p{n} = {delayed.picture.replace("_", name)} / d{n} = delay p{n} frames={frames}")
-    text.add(" / sum{n + 1} = difference sum{n} d{n}")
-  }
-
-  patch_of(text)
-}
-
-test "a change counts the longest delay for each place in the cycle that its waves are at" (
-  voices: List<Voice>,
-  delayed: Delayed,
-  drawn: Few,
-) {
-  var longest = [0; 8]
-  for voice in voices {
-    place = (drawn * (if voice.is_new { 1 } else { voice.eighths })).floor_mod(8)
-    longest[place] = max(longest[place], voice.frames)
-  }
-
-  (total, spare) = (delayed.bytes * longest.sum(), each(0, -1))
-
-  // The first patch may itself be too large.
-  first = Synth.new(choir(voices, delayed, false), 3, 2, total + spare) catch _ { return }
-  var synth = after(drawn, first)
-
-  (next, before) = (choir(voices, delayed, true), copy synth)
-  if spare == 0 {
-    expect synth.change(next) succeeds
-    expect synth.change(next) succeeds
-  } else {
-    expect synth.change(next) fails :too_large(_)
-    expect colors(synth, 3) == colors(before, 3)
-  }
 }
 
 const tunnel: [u8] = embed "../demo/patches/tunnel.patch"

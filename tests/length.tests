@@ -98,14 +98,6 @@ test "a sweep that can't be followed is refused" {
   expect synth_of("{delay} frames=late:4..4 / {late}") fails :setting_too_fast("screen")
 }
 
-test "the greater end counts toward the size limit, and so does a delay that only controls it" {
-  ends = each("1..30", "30..1")
-  design =
-    patch_of("x = saw speed=0.0625 / late = delay 9 frames=5 / screen = delay x frames=late:{ends}")
-  expect Synth.new(design, 2, 2, 140) succeeds
-  expect Synth.new(design, 2, 2, 139) fails :too_large(139)
-}
-
 test "the ends can be as far apart as the size limit allows" {
   far = Int.max_value() / 4
   (sweep, near) = each(("1..{far}", u8(0)), ("{far}..1", u8(255)))
