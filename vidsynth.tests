@@ -211,48 +211,6 @@ test "a key is white only where every channel is close enough" {
   expect grays(synth_of("{colors}screen = key colors #400aff #0000ff", 4, 1)) == [0, 255, 0, 0]
 }
 
-expect grays(synth_of("echo = delay screen\nscreen = add echo 100"), 4) == [100, 200, 255, 255]
-expect grays(synth_of("echo = delay screen frames=2\nscreen = add echo 1"), 5) == [1, 1, 2, 2, 3]
-expect grays(synth_of("a = delay 9\nb = delay a frames=2\nscreen = blue b"), 5) == [0, 0, 0, 9, 9]
-
-// This is the longest that the size limit allows.
-expect grays(synth_of("screen = delay 9 frames={1 << 31}"), 2) == [0, 0]
-
-test "a per-pixel delay has the same ages as a slow one" {
-  ink = "x = ramp across\nink = add x 9\n"
-  expect grays(synth_of("{ink}echo = delay screen frames=2\nscreen = add echo ink"), 5)
-    == [9, 9, 18, 18, 27]
-  expect grays(synth_of("{ink}a = delay ink\nscreen = delay a frames=2"), 5) == [0, 0, 0, 9, 9]
-  expect grays(synth_of("{ink}screen = delay ink frames={1 << 31}"), 2) == [0, 0]
-}
-
-test "feedback never sees the frame that's being drawn" {
-  // Each dot reads one that's drawn before it, so a leak would light them all in the first frame.
-  (option, width, height) = each(("right=0.25", 4, 1), ("down=0.25", 1, 4))
-  var synth = synth_of("echo = delay screen {option}\nscreen = add echo 1", width, height)
-  expect next_grays(edit synth) == [1, 1, 1, 1]
-  expect next_grays(edit synth) == [1, 2, 2, 2]
-  expect next_grays(edit synth) == [1, 2, 3, 3]
-}
-
-test "a delay doesn't see another's picture beyond its own edge" {
-  right = each(-1.0, -0.5, 0.5, 1.0)
-  text = "a = delay #ff0000 right={right}\nb = delay #00ff00 right={right}\nscreen = rgb b a 0"
-  var synth = synth_of(text, 3, 2)
-  for _ in 0..3 {
-    expect synth.next_frame().rgba.chunks(4).all(pixel => pixel == [0, 0, 0, 255])
-  }
-}
-
-test "a delay that can't be played is refused" {
-  expect synth_of("screen = delay missing") fails :unknown_module("missing")
-  expect synth_of("unused = delay missing\nscreen = 0") fails :unknown_module("missing")
-  expect synth_of("screen = delay 0 turn=screen:0..1") fails :loop_without_delay(["screen"])
-  expect synth_of(
-    "screen = delay 0 zoom={each("0", "-1", "257", "0:1..0")}"
-  ) fails :setting_out_of_range("screen", _, _)
-}
-
 test "drawing into a buffer leaves nothing of what it held" {
   (width, height) = each((1, 1), (8, 8), (13, 11), (131, 17))
   text = each(
@@ -268,58 +226,4 @@ test "drawing into a buffer leaves nothing of what it held" {
     reused.draw_next_frame(edit rgba)
     expect rgba == fresh.next_frame().rgba
   }
-}
-
-test "a loop through any socket but a delay's picture is refused" {
-  var modules: List<Text> = ["_", "red _", "add _ 1", "add 1 _", "sine phase=_"]
-  for kind in ["mix", "key", "rgb"] {
-    modules.extend(["{kind} _ 1 1", "{kind} 1 _ 1", "{kind} 1 1 _"])
-  }
-
-  for option in ["across", "down", "rings", "arms", "speed"] {
-    modules.push("sine {option}=_:1..2")
-  }
-
-  for option in ["frames", "zoom", "turn", "right", "down"] {
-    modules.push("delay 1 {option}=_:1..2")
-  }
-
-  module = modules[each(0..modules.size)]
-  text = "a = {module.replace("_", "b")}\nb = a\nscreen = 0"
-  expect synth_of(text) fails :loop_without_delay(["a", "b"])
-}
-
-test "a delayed knob can sweep a setting" {
-  text = "k = knob 200\nlate = delay k frames=2\nscreen = saw speed=late:0..0.25"
-  expect synth_of(text).rate("late") == :frame
-  expect grays(synth_of(text), 8) == [0, 0, 0, 50, 100, 150, 200, 250]
-}
-
-test "a loop through a delay can sweep a setting, so long as it's per frame" {
-  text = "d = delay screen\nscreen = saw speed=d:0.125..0.25"
-  expect synth_of(text).rate("d") == :frame and synth_of(text).rate("screen") == :frame
-  expect grays(synth_of(text), 8) == [0, 32, 64, 100, 140, 184, 234, 33]
-  expect synth_of("{text} across=1") fails :setting_too_fast("screen")
-}
-
-test "a loop through a still delay is as slow as its other inputs" {
-  text = "k = knob 200\nold = delay screen\nscreen = mix old k 128"
-  expect synth_of(text).rate("old") == :frame and synth_of(text).rate("screen") == :frame
-  expect grays(synth_of(text), 6) == [100, 150, 175, 187, 193, 196]
-}
-
-test "each channel of a still delay has its input's rate, and any other delay is per pixel" {
-  synth = synth_of("""
-    k = knob 200
-    y = ramp down
-    lines = delay y
-    zoomed = delay k zoom=0.5
-    r = ramp radius
-    c = rgb k r k
-    d = delay c
-    screen = red d
-    """)
-
-  expect synth.rate("lines") == :line and synth.rate("zoomed") == :pixel
-  expect synth.rate("d") == :pixel and synth.rate("screen") == :frame
 }

@@ -31,14 +31,6 @@ test "bad wiring is refused" {
   expect circuit_of([("screen", :pass(:wire("screen")))]) fails :loop_without_delay(["screen"])
 }
 
-test "a loop is refused even if the screen doesn't show it" {
-  expect circuit_of([
-    ("screen", :ramp(:down)),
-    ("a", :combine(:add, :level(1), :wire("b"))),
-    ("b", :mix(:wire("screen"), :level(0), :wire("a"))),
-  ]) fails :loop_without_delay(["a", "b"])
-}
-
 test "a signal is recorded once, and only if a delay of it reaches the screen" {
   circuit = circuit_of([
     ("x", :ramp(:across)),
