@@ -16,6 +16,19 @@ tmp/demo record tmp/loop.patch 2> tmp/loop.log || status=$?
 test "$status" -eq 1
 grep -q 'this loop has no delay in it: screen' tmp/loop.log
 
+printf 'x = saw speed=0.25\nscreen = rgb x 7 9\n' > tmp/saw.patch
+tmp/demo record tmp/saw.patch --width 2 --height 1 --frames 2 > tmp/saw.ppm
+printf 'P6\n2 1\n255\n\000\007\011\000\007\011P6\n2 1\n255\n\100\007\011\100\007\011' | cmp - tmp/saw.ppm
+
+# When its output is closed, it says so and exits with 1.
+{
+  status=0
+  tmp/demo play tmp/saw.patch 2> tmp/closed.log || status=$?
+  echo "$status" > tmp/closed.status
+} | head -c 1 > /dev/null
+test "$(cat tmp/closed.status)" -eq 1
+grep -q "^demo: .*it's closed" tmp/closed.log
+
 # A patch that comes down a pipe is only read once.
 test "$(echo 'screen = 9' | tmp/demo play /dev/stdin --width 1 --height 2 --frames 30 | grep -c '\[J')" -eq 0
 

@@ -1,7 +1,7 @@
 // Changes of patch, a rule at a time. What a change counts toward the limit is in size.tests.
 
 import vidsynth { Patch, Synth }
-import ./playing { after, changed, colors, grays, patch_of, synth_of }
+import ./playing { after, changed, colors, grays, next_grays, patch_of, synth_of }
 
 test "the next frame is drawn from the new patch, which has the rates of a fresh start" {
   var synth = after(3, synth_of("r = ramp radius / screen = r", 4))
@@ -57,6 +57,16 @@ test "a turn by hand that repeated the old patch's move still counts" {
   var synth = synth_of(gliding)
   synth.turn("k", 200, over: 10)
   expect grays(changed(synth, ["k = knob 100 / screen = k"]), 3) == [100, 110, 120]
+}
+
+test "a repeated turn by hand is judged again after a change" {
+  var synth = synth_of("k = knob 100 / screen = k")
+  synth.turn("k", 200, over: 10)
+  expect next_grays(edit synth, 4) == [100, 110, 120, 130]
+
+  synth.turn("k", 200, over: 10)
+  expect grays(synth, 3) == [140, 150, 160]
+  expect grays(changed(synth, ["k = knob 0 / screen = k"]), 3) == [0, 20, 40]
 }
 
 test "a knob is kept while it's out of sight, but not while it's something else" {
@@ -162,6 +172,15 @@ test "a delay's new move applies at once, even to what it held while it was slow
     changed(after(1, synth_of("screen = delay 200", 4)), ["screen = delay 9 right=0.5"]),
     2,
   ) == [0, 0, 200, 200, 0, 0, 9, 9]
+}
+
+test "a delay that gets faster with each change shows what it held at each slower rate" {
+  per_frame = after(5, synth_of("{saw} / screen = delay x frames=2", 1, 4))
+  per_line = changed(per_frame, ["y = ramp down / screen = delay y frames=2"])
+  expect grays(per_line, 3) == [96, 96, 96, 96, 128, 128, 128, 128, 0, 64, 128, 192]
+
+  per_pixel = changed(after(1, per_line), ["screen = delay 9 frames=2 down=0.25"])
+  expect grays(per_pixel, 3) == [0, 128, 128, 128, 0, 0, 64, 128, 0, 9, 9, 9]
 }
 
 test "delays that shared an input keep their pictures when they part, and their own when they meet" {

@@ -1,6 +1,7 @@
 // What a delay shows, and at what rate. Feedback is in loops.tests, and swept lengths are in
 // length.tests.
 
+import vidsynth { Rate }
 import ./playing { grays, synth_of }
 
 expect grays(synth_of("a = delay 9 / b = delay a frames=2 / screen = blue b"), 5) == [0, 0, 0, 9, 9]
@@ -39,6 +40,18 @@ test "each channel of a still delay has its input's rate, and any other delay is
 
   expect synth.rate("lines") == :line and synth.rate("zoomed") == :pixel
   expect synth.rate("d") == :pixel and synth.rate("screen") == :frame
+}
+
+test "a delay is still by the ends of its settings, as they're kept, and not by what it shows" {
+  (lens, rate) = each(
+    ("zoom=1.000001", Rate.frame),
+    ("right=k:0..0", Rate.frame),
+    ("turn=360", Rate.pixel),
+    ("zoom=k:1..2", Rate.pixel),
+  )
+
+  synth = synth_of("k = knob 0 / screen = delay 9 {lens}")
+  expect synth.rate("screen") == rate and grays(synth, 2) == [0, 9]
 }
 
 test "a delayed knob can sweep a setting" {

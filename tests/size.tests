@@ -134,6 +134,11 @@ test "the caller can give another limit, lower or higher" {
   ) fails :too_large(_)
 }
 
+test "a limit below 0 refuses even a patch with no delay" {
+  expect Synth.new(patch_of("screen = 9"), 1, 1, 0) succeeds
+  expect Synth.new(patch_of("screen = 9"), 1, 1, -1) fails :too_large(-1)
+}
+
 test "a delay that only sweeps another's setting counts too" {
   design = patch_of("late = delay 9 frames=30 / screen = delay 9 zoom=late:1..2")
   expect Synth.new(design, 2, 2, 136) succeeds
@@ -242,4 +247,25 @@ test "a change counts the longest delay for each place in the cycle that its wav
     expect synth.change(next) fails :too_large(_)
     expect colors(synth, 3) == colors(before, 3)
   }
+}
+
+test "the limit doesn't count the colors that a kept delay holds" {
+  colored = patch_of("x = sine rings=3 phase=#0055aa / d = delay x / screen = d")
+  gray = patch_of("""
+    x = sine rings=3
+    d = delay x
+    r = red d
+    g = green d
+    a = delay r frames=10
+    b = delay g frames=10
+    screen = add a b
+    """)
+
+  var roomy = after(3, Synth.new(colored, 100, 100, 440_000))
+  expect roomy.change(gray) succeeds
+  expect Synth.new(gray, 100, 100, 440_000) succeeds
+
+  var tight = after(3, Synth.new(colored, 100, 100, 439_999))
+  expect tight.change(gray) fails :too_large(439_999)
+  expect Synth.new(gray, 100, 100, 439_999) fails :too_large(439_999)
 }

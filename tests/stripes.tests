@@ -36,6 +36,12 @@ test "bars that fit the screen are all as wide, apart from those that its edges 
     == white_where_even(80, 46, (x, _) => (x + 4 - first_bar) / 4)
 }
 
+test "a setting is kept in 65,536ths, so 19.2 cycles are each a little over 100 pixels" {
+  bars = grays(synth_of("screen = square across=19.2", 1920, 1)).chunks_by(level => level)
+  expect bars.map(bar => Int(bar.size)) == [51] + List.filled(37, 50) + [19]
+  expect bars.map(bar => bar[0]) == white_where_even(39, 1, (bar, _) => bar)
+}
+
 test "a saw starts again on the very pixel where its cycle does" {
   cycles = grays(synth_of("screen = saw across=10", 1920, 1080)).chunks(192)
   expect cycles.all(cycle => cycle[0] == 0 and cycle[191] == 254)
