@@ -5,7 +5,7 @@ import ./bank { Rgb, Source }
 import ./circuit { Circuit }
 import ./covers { Cover }
 import ./dots { Dot }
-import ./graph { Id, Node, Stage }
+import ./graph { Channels, Id, Node, Stage }
 import ./jobs { Cutoff }
 import ./schedule { Schedule, Step }
 import ./slow_work { Backdrop, SlowWork }
@@ -332,6 +332,6 @@ fn Audit.read_two(self, a: Source, b: Source) -> (Id, Id)? {
   if a.is_steady and b.is_steady { none } else { (try @read(a), try @read(b)) }
 }
 
-fn Audit.read_three(self, sources: Rgb) -> [Id; 3]? {
+fn Audit.read_three(self, sources: Rgb) -> Channels? {
   [try @read(sources[0]), try @read(sources[1]), try @read(sources[2])]
 }

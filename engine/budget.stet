@@ -1,12 +1,12 @@
 // Counts a patch's delays against its size limit.
 
 import ../patch { Age, Rate }
-import ./graph { Id }
+import ./graph { Channels, Id }
 import ./grid { Side }
 
 // The frames of each delayed color's longest delay at each rate. A color's still delays all have
 // its own rate, so it has at most one slow entry, and one per-pixel one.
-pub type LongestDelays = Map<([Id; 3], Rate), Age>
+pub type LongestDelays = Map<(Channels, Rate), Age>
 
 pub spec fn total_bytes(delays: LongestDelays, width: Side, height: Side) -> Int {
   delays.entry_list().sum(delay => bytes(delay.key.1, delay.value, width, height))

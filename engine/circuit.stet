@@ -7,16 +7,13 @@ import ../patch {
 import ./budget { LongestDelays }
 import ./camera
 import ./dots { Dot, is_gray }
-import ./graph { Dial, Graph, Id, Lag, Phase, Signal, Stage, join }
+import ./graph { Channels, Dial, Graph, Id, Lag, Phase, Signal, Stage, join }
 import ./grays
 import ./knobs { Cue }
 import ./rates { DelayRates }
 import ./reach
 import ./rows { combined, mixed }
 import ./wiring
-
-// A color's red, green and blue signals.
-pub type Channels = [Id; 3]
 
 // How many channels are recorded. A gray needs only one.
 pub type Planes = Int where it == 1 or it == 3

@@ -2,7 +2,7 @@
 // claims, and none of it is built.
 
 import ../patch { Input, Module }
-import ./graph { Graph, Id, Node, Signal, Stage, can_follow }
+import ./graph { Channels, Graph, Id, Node, Signal, Stage, can_follow }
 import ./rows { combined, is_near, mixed, waved }
 
 // A level for each signal, by its id.
@@ -24,7 +24,7 @@ pub spec fn Dot.makes(self, node: Node, level: u8) -> Bool {
   }
 }
 
-pub spec fn Dot.keyed(self, a: [Id; 3], b: [Id; 3], within: [Id; 3]) -> Int {
+pub spec fn Dot.keyed(self, a: Channels, b: Channels, within: Channels) -> Int {
   is_keyed = is_near(@at(a[0]), @at(b[0]), @at(within[0]))
     and is_near(@at(a[1]), @at(b[1]), @at(within[1]))
     and is_near(@at(a[2]), @at(b[2]), @at(within[2]))
@@ -37,7 +37,7 @@ pub spec fn Dot.obeys(self, signals: [Signal]) -> Bool {
 }
 
 // One channel of what's plugged into a socket, given each module's three signals.
-pub spec fn Dot.read(self, outputs: Map<Text, [Id; 3]>, input: Input, channel: Int) -> u8 {
+pub spec fn Dot.read(self, outputs: Map<Text, Channels>, input: Input, channel: Int) -> u8 {
   require 0 <= channel < 3
 
   match input {
@@ -53,13 +53,13 @@ pub spec fn Dot.read(self, outputs: Map<Text, [Id; 3]>, input: Input, channel: I
   }
 }
 
-pub spec fn Dot.shows(self, outputs: Map<Text, [Id; 3]>, input: Input, ids: [Id; 3]) -> Bool {
+pub spec fn Dot.shows(self, outputs: Map<Text, Channels>, input: Input, ids: Channels) -> Bool {
   every c in 0..3 { @at(ids[c]) == @read(outputs, input, c) }
 }
 
 // Whether three signals have the color that README.md gives for this module. Those that make a
 // picture of their own can have any.
-pub spec fn Dot.follows(self, outputs: Map<Text, [Id; 3]>, module: Module, ids: [Id; 3]) -> Bool {
+pub spec fn Dot.follows(self, outputs: Map<Text, Channels>, module: Module, ids: Channels) -> Bool {
   every c in 0..3 {
     level = @at(ids[c])
     match module {
@@ -85,7 +85,7 @@ pub spec fn Dot.follows(self, outputs: Map<Text, [Id; 3]>, module: Module, ids: 
 }
 
 // Whether three signals have the same level as each other at every dot.
-pub spec fn is_gray(signals: [Signal], ids: [Id; 3]) -> Bool {
+pub spec fn is_gray(signals: [Signal], ids: Channels) -> Bool {
   every dot: Dot {
     if dot.obeys(signals) {
       dot.at(ids[0]) == dot.at(ids[1]) and dot.at(ids[1]) == dot.at(ids[2])
@@ -138,10 +138,10 @@ pub proof fn same_inputs_make_the_same(node: Node, here: Dot, there: Dot, first:
 
 pub proof fn other_outputs_change_nothing(
   dot: Dot,
-  before: Map<Text, [Id; 3]>,
-  after: Map<Text, [Id; 3]>,
+  before: Map<Text, Channels>,
+  after: Map<Text, Channels>,
   module: Module,
-  ids: [Id; 3],
+  ids: Channels,
 ) {
   require dot.follows(before, module, ids)
   require every name: Text {

@@ -7,6 +7,9 @@ import ./rows { combined, mixed, waved }
 // A signal's place in its graph. It only reads signals that have lower ids.
 pub type Id = Size
 
+// A color's red, green and blue signals.
+pub type Channels = [Id; 3]
+
 // What a signal changes with, apart from the frame. One that changes across a line, but is the
 // same on every line, is in the column stage, and only one line of it is worked out in a frame.
 pub table Stage | rate: Rate {
@@ -86,7 +89,7 @@ pub type Node =
   | wave(Wave, phase: Id, shift: Id)
   | combine(Operation, Id, Id)
   | mix(Id, Id, amount: Id)
-  | key([Id; 3], color: [Id; 3], within: [Id; 3])  // only for a picture and two steady colors
+  | key(Channels, color: Channels, within: Channels)  // only for a picture and two steady colors
   | spread(Id)  // a per-frame signal's byte, repeated to fill a row
 
 pub spec fn Node.reads(self, id: Int) -> Bool {
@@ -309,7 +312,7 @@ fn Graph.cheapest(self, operation: Operation, a: Id, b: Id) -> Operation {
   }
 }
 
-pub fn Graph.key(edit self, picture: [Id; 3], color: [Id; 3], within: [Id; 3]) -> Id {
+pub fn Graph.key(edit self, picture: Channels, color: Channels, within: Channels) -> Id {
   require every c in 0..3 { max(picture[c], max(color[c], within[c])) < @signals.size }
   claim @grew_from(old @signals, result)
   claim every dot: Dot {

@@ -2,14 +2,14 @@
 // module, or from the delay itself.
 
 import ../patch { Channel, Rate }
-import ./graph { Id, Signal }
+import ./graph { Channels, Id, Signal }
 
 // The rate of each channel of each delay, by the delay's number.
 pub type DelayRates = Map<(Size, Channel), Rate>
 
 // `draft` takes every still delay to be per frame. Speed spreads from where it's made along the
 // wires, so a loop is left as slow as its other inputs allow.
-pub fn of_delays(draft: [Signal], pictures: [[Id; 3]]) -> DelayRates {
+pub fn of_delays(draft: [Signal], pictures: [Channels]) -> DelayRates {
   var readers = List<List<Id>>.filled(draft.size, [])
   for id, signal in draft {
     sources: List<Id> = match signal.node {
