@@ -7,7 +7,7 @@ import ../patch {
 import ./budget { LongestDelays }
 import ./camera
 import ./dots { Dot, is_gray }
-import ./graph { Channels, Dial, Graph, Id, Lag, Phase, Signal, Stage, join }
+import ./graph { Channels, Delayed, Dial, Graph, Id, Lag, Phase, Signal, Stage, join }
 import ./grays
 import ./knobs { Cue }
 import ./rates { DelayRates }
@@ -415,7 +415,7 @@ fn Circuit.add_delayed(edit self, channel: Channel, tap: Tap) -> Id {
 
   number = @loose_taps.size
   rate: Rate = if tap.is_still() { @delay_rates.get((number, channel)) else :frame } else { :pixel }
-  @graph.delayed(number, channel, rate, tap.lag.control)
+  @graph.delayed(Delayed { delay_number: number, channel, rate, control: tap.lag.control })
 }
 
 // Whether it's all of that delay or one plane of it, and its track records what was plugged in.

@@ -14,7 +14,7 @@ pub spec fn Dot.at(self, id: Int) -> u8 { @levels.get(id) else 0 }
 // every dot covers all that a knob, a ramp, a delay or a phase could be.
 pub spec fn Dot.makes(self, node: Node, level: u8) -> Bool {
   match node {
-    :knob(_) | :ramp(_) | :delayed(_, _, _, _) | :phase(_) => true
+    :knob(_) | :ramp(_) | :delayed(_) | :phase(_) => true
     :level(fixed) => level == fixed
     :spread(a) => level == @at(a)
     :wave(shape, phase, shift) => level == waved(shape, @at(phase), @at(shift))
@@ -93,9 +93,7 @@ pub spec fn is_gray(signals: [Signal], ids: Channels) -> Bool {
   }
 }
 
-pub spec fn is_source(node: Node) -> Bool {
-  node is :knob(_) | :ramp(_) | :delayed(_, _, _, _) | :phase(_)
-}
+pub spec fn is_source(node: Node) -> Bool { node is :knob(_) | :ramp(_) | :delayed(_) | :phase(_) }
 
 // Why a slow signal can be lifted out of the inner loop. Take two dots that a stage can't tell
 // apart: any two for the frame stage, two on one line for the line stage, or two in one column. So

@@ -80,11 +80,15 @@ fn Phase.stage(self) -> Stage {
   join(if @across.is_off() { :frame } else { :column }, if @down.is_off() { :frame } else { :line })
 }
 
+// One channel of what a delay shows. The delays are numbered in the order that they're added, so
+// that each has signals of its own. The control chooses its age.
+pub data Delayed { delay_number: Size, channel: Channel, rate: Rate, control: Id }
+
 pub type Node =
   | level(u8)
   | knob(Size)
   | ramp(Axis)
-  | delayed(tap: Size, Channel, Rate, control: Id)  // the control chooses its age
+  | delayed(Delayed)
   | phase(Phase)
   | wave(Wave, phase: Id, shift: Id)
   | combine(Operation, Id, Id)
@@ -95,7 +99,8 @@ pub type Node =
 pub spec fn Node.reads(self, id: Int) -> Bool {
   match self {
     :level(_) | :knob(_) | :ramp(_) => false
-    :spread(a) | :delayed(_, _, _, a) => id == a
+    :spread(a) => id == a
+    :delayed(delayed) => id == delayed.control
     :phase(Phase { across, down, rings, arms, speed, travel: _ }) => {
       id == across.control
         or id == down.control
@@ -116,7 +121,8 @@ pub fn Node.inputs(self) -> List<Id> {
 
   match self {
     :level(_) | :knob(_) | :ramp(_) => []
-    :spread(a) | :delayed(_, _, _, a) => [a]
+    :spread(a) => [a]
+    :delayed(delayed) => [delayed.control]
     :phase(Phase { across, down, rings, arms, speed, travel: _ }) => {
       [across, down, rings, arms, speed].map(dial => dial.control)
     }
@@ -129,9 +135,9 @@ pub fn Node.inputs(self) -> List<Id> {
 // What a node changes with by itself, apart from its inputs.
 pub spec fn Node.own_stage(self) -> Stage {
   match self {
-    :delayed(_, _, :pixel, _) | :ramp(:radius | :angle) => :pixel
+    :delayed(Delayed { rate: :pixel, .. }) | :ramp(:radius | :angle) => :pixel
     :ramp(:across) => :column
-    :delayed(_, _, :line, _) | :ramp(:down) => :line
+    :delayed(Delayed { rate: :line, .. }) | :ramp(:down) => :line
     :phase(Phase { across, down, rings, arms, speed: _, travel: _ }) => {
       if has_cycles(rings) or has_cycles(arms) or (has_cycles(across) and has_cycles(down)) {
         return :pixel
@@ -206,7 +212,7 @@ pub fn Graph.find(self, node: Node) -> Id? {
 // Returns about how many vector instructions a per-pixel signal's own step takes for each tile.
 pub fn Graph.cost(self, id: Id) -> Int {
   match @signals[id].node {
-    :delayed(_, _, _, _) => 40
+    :delayed(_) => 40
     :phase(_) => 16
     :key(_, _, _) => 12
     :mix(_, _, amount) => if @is_gate(amount) { 3 } else { 12 }
@@ -236,13 +242,12 @@ pub fn Graph.ramp(edit self, axis: Axis) -> Id {
   @add(:ramp(axis), stage_along(axis))
 }
 
-pub fn Graph.delayed(edit self, tap: Size, channel: Channel, rate: Rate, control: Id) -> Id {
-  proved require @is_per_frame(control)
-  claim @grew_from(old @signals, result)
-    and @signals[result].node == :delayed(tap, channel, rate, control)
-  claim @signals[result].stage.rate == rate
+pub fn Graph.delayed(edit self, delayed: Delayed) -> Id {
+  proved require @is_per_frame(delayed.control)
+  claim @grew_from(old @signals, result) and @signals[result].node == :delayed(delayed)
+  claim @signals[result].stage.rate == delayed.rate
 
-  @add(:delayed(tap, channel, rate, control), stage_of_delay(rate))
+  @add(:delayed(delayed), stage_of_delay(delayed.rate))
 }
 
 pub fn Graph.phase(edit self, phase: Phase) -> Id {
@@ -373,7 +378,7 @@ fn Graph.makes_gate(self, node: Node) -> Bool {
     :wave(shape, _, _) => shape is :square
     :combine(:compare, _, _) | :key(_, _, _) => true
     :combine(_, _, _) | :mix(_, _, _) | :spread(_) => node.inputs().all(id => @is_gate(id))
-    :knob(_) | :ramp(_) | :delayed(_, _, _, _) | :phase(_) => false
+    :knob(_) | :ramp(_) | :delayed(_) | :phase(_) => false
   }
 }
 

@@ -58,7 +58,7 @@ fn Jobs.signal_inputs(self, id: Id) -> List<Id> {
   signal = @circuit.graph.signals[id]
   if signal.stage is not :pixel or signal.node is :phase(_) { return [] }
   if @curves.lookups.get(id) is some(source) { return [source] }
-  if signal.node is not :delayed(_, _, _, _) { return signal.node.inputs() }
+  if signal.node is not :delayed(_) { return signal.node.inputs() }
 
   // A moving delay's later planes wait for its first, which fills them all.
   (number, plane) = @plane_of(id)

@@ -322,9 +322,8 @@ fn Player.held_picture(self, tap: Tap) -> Frozen<Picture>? {
 
   var planes = List<(Clip, Channel)>()
   for id in tap.output {
-    :delayed(_, channel, _, _) =
-      @circuit.graph.signals[id].node else panic("a tap fills delayed signals")
-    planes.push((try @held(id, age), channel))
+    :delayed(delayed) = @circuit.graph.signals[id].node else panic("a tap fills delayed signals")
+    planes.push((try @held(id, age), delayed.channel))
   }
 
   backlog.picture_of(planes, @grid)
@@ -366,7 +365,7 @@ fn Player.work_out(edit self, id: Id) {
     :knob(number) => out.fill(@knobs.level(number))
     :ramp(axis) =>
       rows.ramp(edit out, if axis is :down { @grid.down[..] } else { @grid.across[..] })
-    :delayed(_, _, _, _) => @fill_delayed(edit out, id)
+    :delayed(_) => @fill_delayed(edit out, id)
     :key(_, _, _) => panic("a key's step is always per pixel")
     :phase(_) => @fill_phase(edit out, id)
     :wave(wave, phase, shift) => rows.wave(edit out, wave, @row(phase), @row(shift))

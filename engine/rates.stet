@@ -13,7 +13,7 @@ pub fn of_delays(draft: [Signal], pictures: [Channels]) -> DelayRates {
   var readers = List<List<Id>>.filled(draft.size, [])
   for id, signal in draft {
     sources: List<Id> = match signal.node {
-      :delayed(tap, channel, _, _) => [pictures[tap][Int(channel)]]
+      :delayed(delayed) => [pictures[delayed.delay_number][Int(delayed.channel)]]
       :phase(_) => []  // A control that's too fast is refused, and doesn't speed up its wave.
       else => signal.node.inputs()
     }
@@ -33,7 +33,9 @@ pub fn of_delays(draft: [Signal], pictures: [Channels]) -> DelayRates {
 
   var found: DelayRates = Map()
   for id, signal in draft {
-    if signal.node is :delayed(tap, channel, _, _) { found[(tap, channel)] = rates[id] }
+    if signal.node is :delayed(delayed) {
+      found[(delayed.delay_number, delayed.channel)] = rates[id]
+    }
   }
 
   found

@@ -161,7 +161,7 @@ fn Planner.step_for(edit self, id: Id, inputs: [Source]) -> Step? {
     }
     :key(_, _, _) => :key(@give_row(id), rgb(inputs), rgb(inputs[3..]), rgb(inputs[6..]))
     :mix(_, _, _) => :mix(@give_row(id), inputs[0], inputs[1], inputs[2])
-    :delayed(_, _, _, _) => @delay_step(id)
+    :delayed(_) => @delay_step(id)
     :level(_) | :knob(_) | :spread(_) => panic("these are never per pixel")
   }
 }
