@@ -163,7 +163,7 @@ fn Audit.take_step(edit self, n: Size, step: Step) -> Bool {
       and @has(color[1], @circuit.screen[1])
       and @has(color[2], @circuit.screen[2])
     :warm(_) => true
-    :replay(out, tap) => @replay(n, out, tap)
+    :moving_delay(out, tap) => @fill_moving_delay(n, out, tap)
     else => @fill(n, step)
   }
 }
@@ -194,8 +194,8 @@ fn Audit.has(self, source: Source, id: Id) -> Bool {
   @read(source) == id and not @schedule.covers.by_signal.has(id)
 }
 
-fn Audit.replay(edit self, n: Size, out: List<Size>, number: Size) -> Bool {
-  proved require @is_at(n) and @schedule.each_run.get(n) == :replay(out, number)
+fn Audit.fill_moving_delay(edit self, n: Size, out: List<Size>, number: Size) -> Bool {
+  proved require @is_at(n) and @schedule.each_run.get(n) == :moving_delay(out, number)
   claim if result { @follows(old self, n) }
 
   tap = @circuit.taps[number]
@@ -245,7 +245,7 @@ fn Audit.can_write(self, n: Size, id: Id) -> Bool {
 fn Audit.work_out(self, n: Size, step: Step) -> (Size, Id)? {
   proved require @is_at(n)
   claim if result is some((out, _)) {
-    step is not :replay(_, _)
+    step is not :moving_delay(_, _)
       and reads_properly(@schedule, step)
       and every row: Size { writes(step, row) == (row == out) }
   }
@@ -266,7 +266,7 @@ fn Audit.work_out(self, n: Size, step: Step) -> (Size, Id)? {
     } else {
       none
     }
-    :echo(out, tap, plane) => (out, try @echo(tap, plane))
+    :still_delay(out, tap, plane) => (out, try @still_delay_signal(tap, plane))
     :ramp(out, axis) => if axis is :radius | :angle {
       (out, try graph.find(:ramp(axis)))
     } else {
@@ -312,11 +312,11 @@ fn Audit.work_out(self, n: Size, step: Step) -> (Size, Id)? {
         not source.is_steady and @work.sources.get(curve) == id and hidden.is_seen(id, curve)
       if is_sound { (out, curve) } else { none }
     }
-    :replay(_, _) | :skip(_, _, _) | :record(_, _, _) | :show(_) | :warm(_) => none
+    :moving_delay(_, _) | :skip(_, _, _) | :record(_, _, _) | :show(_) | :warm(_) => none
   }
 }
 
-fn Audit.echo(self, number: Size, plane: Size) -> Id? {
+fn Audit.still_delay_signal(self, number: Size, plane: Size) -> Id? {
   tap = @circuit.taps[number]
   track = @circuit.tracks[tap.track]
   is_gone =

@@ -35,13 +35,13 @@ test "a schedule that leaves out any of its work is refused" {
   expect not passes_after((edit steps) => steps[n] = :warm(:lines(0)))
 }
 
-test "an echo of a plane that has been recorded over is refused" {
+test "a still delay of a plane that has been recorded over is refused" {
   is_before = each(true, false)
   passed = passes_after((edit steps) => {
-    :echo(_, tap, plane) =
-      steps[place_of(steps, step => step is :echo(_, _, _))] else panic("it's an echo")
+    :still_delay(_, tap, plane) =
+      steps[place_of(steps, step => step is :still_delay(_, _, _))] else panic("it's a still delay")
     record = place_of(steps, step => step is :record(_, _, _))
-    steps.insert(if is_before { record } else { record + 1 }, :echo(99, tap, plane))
+    steps.insert(if is_before { record } else { record + 1 }, :still_delay(99, tap, plane))
   })
 
   expect passed == is_before

@@ -144,8 +144,8 @@ simd fn Scene.paint_band(
             of_u8(k => columns[k / 16 * 16 + k / 8])
           })
         }
-        :replay(out, tap) => @replay(edit bank, out, tap, run)
-        :echo(out, tap, plane) => {
+        :moving_delay(out, tap) => @fill_moving_delay(edit bank, out, tap, run)
+        :still_delay(out, tap, plane) => {
           strip = if @held[tap] is some(picture) {
             picture[band][..]
           } else {
@@ -211,7 +211,7 @@ simd fn Scene.unfold(self, edit round: Round, run: Run, radii: Bool, angles: Boo
   (round.has_radii, round.has_angles) = (round.has_radii or radii, round.has_angles or angles)
 }
 
-inline fn Scene.replay(self, edit bank: [Row], out: [Size], tap: Size, run: Run) {
+inline fn Scene.fill_moving_delay(self, edit bank: [Row], out: [Size], tap: Size, run: Run) {
   if @shots[tap] is some((camera, view)) {
     camera.scan(edit bank, out, view, run)
   } else {
@@ -219,7 +219,7 @@ inline fn Scene.replay(self, edit bank: [Row], out: [Size], tap: Size, run: Run)
   }
 }
 
-// A looped tape's oldest tiles are still there, since a plane's echoes come before its recording.
+// A looped tape's oldest tiles are intact, since a plane's still delays come before its recording.
 inline fn Scene.old_strip(self, recording: [Strip], track: Size, age: Int, band: Size) -> [u8] {
   spec source = @tapes[track]
   claim if source.is_recording and 1 <= age <= source.length {

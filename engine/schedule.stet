@@ -13,8 +13,8 @@ import ./warming { Target }
 // `out` is a row of the bank, and may be one that the step reads.
 pub type Step =
   | spread_columns(out: Size, signal: Id)
-  | replay(out: List<Size>, tap: Size)
-  | echo(out: Size, tap: Size, plane: Size)  // a delay that's still
+  | moving_delay(out: List<Size>, tap: Size)
+  | still_delay(out: Size, tap: Size, plane: Size)
   | ramp(out: Size, Axis)
   | phase(out: Size, signal: Id)
   | wave(out: Size, Wave, phase: Source, shift: Source)
@@ -172,7 +172,7 @@ fn rgb(sources: [Source]) -> Rgb { [sources[0], sources[1], sources[2]] }
 fn Planner.delay_step(edit self, id: Id) -> Step? {
   (number, plane) = @jobs.plane_of(id)
   tap = @circuit.taps[number]
-  if tap.is_still() { return :echo(@give_row(id), number, plane) }
+  if tap.is_still() { return :still_delay(@give_row(id), number, plane) }
   if plane > 0 { return none }
 
   out = tap.output.map(signal => @give_row(signal))
@@ -180,7 +180,7 @@ fn Planner.delay_step(edit self, id: Id) -> Step? {
     if @unread[signal] == 0 { @free_rows.push(out[n]) }
   }
 
-  :replay(out, number)
+  :moving_delay(out, number)
 }
 
 fn Planner.read(edit self, id: Id) -> Source {

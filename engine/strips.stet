@@ -59,7 +59,7 @@ pub inline fn record(
   require source.row < bank.size
   spec start = tile_start(grid, plane, run.first)
 
-  // The other runs and planes are left alone, so their echoes still find the oldest frame.
+  // The other runs and planes are left alone, so their still delays can find the oldest frame.
   claim every at in 0..strip.size {
     start <= at < start + 64 * run.count or strip[at] == (old strip)[at]
   }

@@ -109,7 +109,7 @@ pub spec fn takes_step(
   if is_misused(schedule, step) { return true }
 
   (every row: Size { writes(step, row) or after.at(row) == before.at(row) }) and match step {
-    :replay(out, number) => if circuit.taps.get(number) is some(tap)
+    :moving_delay(out, number) => if circuit.taps.get(number) is some(tap)
         and not tap.is_still()
         and tap.output.size == out.size {
       every plane, row in out {
@@ -126,9 +126,9 @@ pub spec fn takes_step(
 
 pub spec fn writes(step: Step, row: Size) -> Bool {
   match step {
-    :replay(out, _) => out.has(row)
+    :moving_delay(out, _) => out.has(row)
     :spread_columns(out, _)
-      | :echo(out, _, _)
+      | :still_delay(out, _, _)
       | :ramp(out, _)
       | :phase(out, _)
       | :wave(out, _, _, _)
@@ -158,7 +158,7 @@ pub spec fn gives(
     }
 
     // The oldest frame of a looped tape is gone once its plane has been recorded over.
-    :echo(_, number, plane) => if circuit.taps.get(number) is some(tap)
+    :still_delay(_, number, plane) => if circuit.taps.get(number) is some(tap)
         and tap.is_still()
         and plane < tap.output.size {
       is_gone = circuit.tracks.get(tap.track) is some(track)
@@ -182,7 +182,7 @@ pub spec fn gives(
     :key(_, picture, color, within) =>
       level == bank.keyed(rows_of(picture), rows_of(color), rows_of(within))
     :look_up(_, source, curve) => level == backdrop.look_up(curve, bank.at(source.row))
-    :replay(_, _) | :skip(_, _, _) | :record(_, _, _) | :show(_) | :warm(_) => true
+    :moving_delay(_, _) | :skip(_, _, _) | :record(_, _, _) | :show(_) | :warm(_) => true
   }
 }
 
@@ -211,8 +211,8 @@ pub spec fn reads_properly(schedule: Schedule, step: Step) -> Bool {
     :skip(_, source, _) | :record(_, _, source) => is_labeled(schedule, source)
     :show(color) => every c in 0..3 { is_labeled(schedule, color[c]) }
     :spread_columns(_, _)
-      | :replay(_, _)
-      | :echo(_, _, _)
+      | :moving_delay(_, _)
+      | :still_delay(_, _, _)
       | :ramp(_, _)
       | :phase(_, _)
       | :warm(_) => true
