@@ -319,8 +319,9 @@ fn Audit.work_out(self, n: Size, step: Step) -> (Size, Id)? {
 fn Audit.still_delay_signal(self, number: Size, plane: Size) -> Id? {
   tap = @circuit.taps[number]
   track = @circuit.tracks[tap.track]
-  is_gone =
-    track.is_oldest_still and tap.lag.length() == track.length and @recorded.has((tap.track, plane))
+  is_gone = track.overwrites_oldest
+    and tap.lag.length() == track.length
+    and @recorded.has((tap.track, plane))
   if tap.is_still() and not is_gone { tap.output.get(plane) } else { none }
 }
 

@@ -51,7 +51,7 @@ pub fn Tap.is_still(self) -> Bool {
 
 // A color that's recorded, and the number of its frames that have to be kept. If the oldest is only
 // read by still delays, each of its tiles can be recorded over as soon as it has been read.
-pub data Track { color: Channels, planes: Planes, length: Age, is_oldest_still: Bool }
+pub data Track { color: Channels, planes: Planes, length: Age, overwrites_oldest: Bool }
 
 pub fn Track.signals(self) -> [Id] { @color[..@planes] }
 
@@ -60,7 +60,7 @@ pub fn Track.signals(self) -> [Id] { @color[..@planes] }
 pub spec fn Track.serves(self, tap: Tap) -> Bool {
   @planes == tap.output.size
     and tap.lag.length() <= @length
-    and (tap.lag.length() < @length or tap.is_still() or not @is_oldest_still)
+    and (tap.lag.length() < @length or tap.is_still() or not @overwrites_oldest)
 }
 
 // One channel of a still delay, whose source changes once a frame or once a line.
@@ -562,12 +562,12 @@ fn Circuit.track_for(edit self, color: Channels, tap: Tap) -> Size {
   planes = tap.output.size
   number =
     @tracks.find_where(track => track.color == color and track.planes == planes) else @tracks.size
-  fresh = Track { color, planes, length: tap.lag.length(), is_oldest_still: tap.is_still() }
+  fresh = Track { color, planes, length: tap.lag.length(), overwrites_oldest: tap.is_still() }
   if number == @tracks.size { @tracks.push(fresh) }
 
   edit track = @tracks[number]
   if tap.lag.length() > track.length { track = fresh }
-  if tap.lag.length() == track.length and not tap.is_still() { track.is_oldest_still = false }
+  if tap.lag.length() == track.length and not tap.is_still() { track.overwrites_oldest = false }
   number
 }
 

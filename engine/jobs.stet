@@ -101,7 +101,7 @@ fn Jobs.add_recording(edit self, number: Size, plane: Size) {
 
   // The oldest tiles may be about to be recorded over, so their still delays can't wait longer.
   for tap in @circuit.taps {
-    is_oldest = tap.track == number and tap.lag.length() == track.length and track.is_oldest_still
+    is_oldest = tap.track == number and tap.lag.length() == track.length and track.overwrites_oldest
     if is_oldest and @needed[tap.output[plane]] { @add_signal(tap.output[plane]) }
   }
 

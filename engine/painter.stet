@@ -219,7 +219,7 @@ inline fn Scene.fill_moving_delay(self, edit bank: [Row], out: [Size], tap: Size
   }
 }
 
-// A looped tape's oldest tiles are intact, since a plane's still delays come before its recording.
+// The tiles that are about to be recorded over are intact, since a plane's still delays come first.
 inline fn Scene.old_strip(self, recording: [Strip], track: Size, age: Int, band: Size) -> [u8] {
   spec source = @tapes[track]
   claim if source.is_recording and 1 <= age <= source.length {
@@ -233,6 +233,6 @@ inline fn Scene.old_strip(self, recording: [Strip], track: Size, age: Int, band:
   }
 
   tape = @tapes[track]
-  if tape.is_looped and age == tape.length { return recording[track] }
+  if tape.overwrites_oldest and age == tape.length { return recording[track] }
   if tape.frame(age) is some(picture) { picture[band][..] } else { @black }
 }

@@ -66,7 +66,7 @@ pub spec fn Player.has_tapes(self, is_recording: Bool) -> Bool {
     tape = @tapes[number]
     tape.bands == @grid.bands()
       and tape.length == track.length
-      and tape.is_looped == track.is_oldest_still
+      and tape.overwrites_oldest == track.overwrites_oldest
       and tape.past.size == @played
       and tape.is_recording == is_recording
   }
@@ -163,7 +163,7 @@ fn Player.start(
 
   tunings = List.filled(signals.size, Tuning {})
   travels = signals.map(signal => if signal.node is :phase(phase) { phase.travel } else { u32(0) })
-  tapes = circuit.tracks.map(track => Tape.new(grid.bands(), track.length, track.is_oldest_still))
+  tapes = circuit.tracks.map(track => Tape.new(grid.bands(), track.length, track.overwrites_oldest))
   black = strips.black(grid, 3)
   var reels = Map<Id, Reel>()
   for id, length in circuit.slow_tracks {
@@ -243,7 +243,7 @@ fn Player.take_blanks(edit self) -> List<Strip> {
   proved require @has_tapes(false)
   claim @has_tapes(true) and every track, tape in @tapes { tape.past == (old @tapes)[track].past }
   claim result.size == @tapes.size * @grid.bands() and every track, tape in @tapes {
-    if tape.is_looped {
+    if tape.overwrites_oldest {
       every band in 0..tape.bands {
         result[band * @tapes.size + track] == tape.oldest_strip(band)
       }
@@ -265,7 +265,7 @@ fn Player.add_to_tapes(edit self, edit recording: [Strip]) {
     before = (old @tapes)[track]
     tape.bands == before.bands
       and tape.length == before.length
-      and tape.is_looped == before.is_looped
+      and tape.overwrites_oldest == before.overwrites_oldest
       and not tape.is_recording
       and tape.past.size == before.past.size + 1
       and tape.past[1..] == before.past

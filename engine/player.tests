@@ -111,9 +111,9 @@ fn bunched(bunches: [Bunch], more: Str = "") -> Patch {
   patch_of("{lines.join("\n")}\nscreen = sum{sums}")
 }
 
-// A tape that isn't looped has one more to record into.
+// A tape that doesn't overwrite its oldest frame has one more to record into.
 fn Player.pictures_recorded(self) -> Int {
-  @tapes.sum(tape => min(@played, tape.length + Int(not tape.is_looped)))
+  @tapes.sum(tape => min(@played, tape.length + Int(not tape.overwrites_oldest)))
 }
 
 test "whatever delays are dropped or shortened, few pictures are given back at a time" (

@@ -14,7 +14,7 @@ pub type Tape {
   pub readonly length: Age,
 
   // Whether a frame is recorded over the oldest one, instead of beside it.
-  pub readonly is_looped: Bool,
+  pub readonly overwrites_oldest: Bool,
 
   // The newest is first.
   frames: Deque<Picture> = Deque(),
@@ -26,21 +26,23 @@ pub type Tape {
 }
   claim @frames.size == min(@past.size, @reach())
   claim every n in 0..@frames.size { @frames[n] == @past[n] }
-  claim not @is_looped or @spare is none
+  claim not @overwrites_oldest or @spare is none
   claim every picture in @past { picture.size == @bands }
   claim if @spare is some(picture) { picture.size == @bands }
 
 // The age of the oldest frame that can be read.
 pub spec fn Tape.reach(self) -> Int {
-  if @is_looped and @is_recording { @length - 1 } else { @length }
+  if @overwrites_oldest and @is_recording { @length - 1 } else { @length }
 }
 
-pub fn Tape.new(bands: Size, length: Age, is_looped: Bool) -> Tape {
+pub fn Tape.new(bands: Size, length: Age, overwrites_oldest: Bool) -> Tape {
   claim every age: Int { result.frame(age) is none }
   claim result.past.size == 0 and not result.is_recording
-  claim result.length == length and result.is_looped == is_looped and result.bands == bands
+  claim result.length == length
+    and result.overwrites_oldest == overwrites_oldest
+    and result.bands == bands
 
-  Tape { bands, length, is_looped }
+  Tape { bands, length, overwrites_oldest }
 }
 
 // Returns the frame from `age` frames before the one that's being drawn, if there was one.
@@ -52,22 +54,30 @@ pub fn Tape.frame(self, age: Int) -> [Strip]? {
   try @frames.get(age - 1)
 }
 
-// Returns a frame to record over, which for a full loop is its oldest. A new one's strips are
-// empty, so that the cores can share the work of making them.
+// Returns a frame to record over, which is its oldest if it's full and overwrites that. A new one's
+// strips are empty, so that the cores can share the work of making them.
 pub fn Tape.take_blank(edit self) -> Picture {
   proved require not @is_recording
-  claim @length == old @length and @is_looped == old @is_looped and @bands == old @bands
+  claim @length == old @length
+    and @overwrites_oldest == old @overwrites_oldest
+    and @bands == old @bands
   claim @is_recording and @past == old @past
-  claim if not @is_looped { identical(@frames, old @frames) }
+  claim if not @overwrites_oldest { identical(@frames, old @frames) }
   claim every age in 1..@length { @frame(age) == (old self).frame(age) }
-  claim if @is_looped and old @frames.size == @length { (old self).frame(@length) == result[..] }
+  claim if @overwrites_oldest and old @frames.size == @length {
+    (old self).frame(@length) == result[..]
+  }
+
   claim result.size == @bands
-  claim if @is_looped {
+  claim if @overwrites_oldest {
     every band, strip in result { strip == @oldest_strip(band) }
   }
 
   @is_recording = proof_only(true)
-  if @is_looped and @frames.size == @length and @frames.pop_back() is some(oldest) { return oldest }
+  if @overwrites_oldest and @frames.size == @length and @frames.pop_back() is some(oldest) {
+    return oldest
+  }
+
   @spare.take() else List<Strip>.filled(@bands, [])
 }
 
@@ -79,7 +89,9 @@ pub spec fn Tape.oldest_strip(self, band: Int) -> [u8] {
 
 pub fn Tape.add(edit self, take finished: Picture) {
   proved require @is_recording and finished.size == @bands
-  claim @length == old @length and @is_looped == old @is_looped and @bands == old @bands
+  claim @length == old @length
+    and @overwrites_oldest == old @overwrites_oldest
+    and @bands == old @bands
   claim not @is_recording and @past == [old finished] + old @past
   claim @frame(1) == (old finished)[..]
   claim every age in 2..@length + 1 { @frame(age) == (old self).frame(age - 1) }

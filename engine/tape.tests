@@ -10,7 +10,7 @@ test "a tape keeps the newest frames, and reuses the one that it drops" {
   expect tape.take_blank()[0][0] == 1
 }
 
-test "a looped tape is recorded over its oldest frame, once it has one that old" {
+test "a tape that overwrites its oldest frame only does so once it has one that old" {
   var tape = Tape.new(1, 2, true), blanks = List<Strip>()
   for number in 1..=4 {
     var frame = tape.take_blank()

@@ -157,12 +157,12 @@ pub spec fn gives(
       level == backdrop.slow.at(id)
     }
 
-    // The oldest frame of a looped tape is gone once its plane has been recorded over.
+    // If a track overwrites its oldest frame, each plane of that is gone once it's been recorded.
     :still_delay(_, number, plane) => if circuit.taps.get(number) is some(tap)
         and tap.is_still()
         and plane < tap.output.size {
       is_gone = circuit.tracks.get(tap.track) is some(track)
-        and track.is_oldest_still
+        and track.overwrites_oldest
         and tap.lag.length() == track.length
         and is_recorded(schedule, n, tap.track, plane)
       is_gone or level == dot.at(tap.output[plane])
