@@ -44,7 +44,7 @@ pub data Scene {
 
   // The slow signals' rows, the curves' tables and the oscillators' settings, by their signals'
   // ids.
-  slow_rows: [List<u8>],
+  prepared_rows: [List<u8>],
   tunings: [Tuning],
 }
 
@@ -125,7 +125,7 @@ simd fn Scene.paint_band(
 ) {
   simd512.enable()
   for steady in @schedule.each_band {
-    lines = @slow_rows[steady.signal].load_le64(if steady.is_per_line { 8 * band } else { 0 })
+    lines = @prepared_rows[steady.signal].load_le64(if steady.is_per_line { 8 * band } else { 0 })
     bank[steady.row][0] = of_u64(_ => lines)
   }
 
@@ -138,7 +138,7 @@ simd fn Scene.paint_band(
       next += 1
       match step {
         :spread_columns(out, id) => {
-          levels = @slow_rows[id][8 * first..8 * (first + count)]
+          levels = @prepared_rows[id][8 * first..8 * (first + count)]
           banks.fill(edit bank, out, count, n => {
             columns = of_u64(_ => levels.load_le64(8 * n))
             of_u8(k => columns[k / 16 * 16 + k / 8])
@@ -165,7 +165,7 @@ simd fn Scene.paint_band(
         :mix(out, a, b, amount) => banks.mix(edit bank, out, a, b, amount)
         :select(out, a, b, gate) => banks.select(edit bank, out, a, b, gate)
         :key(out, picture, color, within) => banks.key(edit bank, out, picture, color, within)
-        :look_up(out, source, curve) => banks.look_up(edit bank, out, source, @slow_rows[curve])
+        :look_up(out, source, curve) => banks.look_up(edit bank, out, source, @prepared_rows[curve])
         :skip(steps, gate, level) => if banks.is_all(bank, count, gate, level) { next += steps }
         :record(track, plane, source) => {
           strips.record(edit recording[track], plane, @grid, run, bank, source)

@@ -44,8 +44,9 @@ pub type Player {
   backlogs: Map<Id, Backlog> = Map(),
   leftovers: Leftovers = Leftovers.new(),
 
-  // Each slow signal's levels in this frame, by its id.
-  slow_rows: List<List<u8>>,
+  // What's worked out before a frame's first line, by its signal's id. That's a slow signal's
+  // levels, or a curve's table.
+  prepared_rows: List<List<u8>>,
 
   // Each phase signal's settings in this frame, by its id.
   tunings: List<Tuning>,
@@ -157,9 +158,9 @@ fn Player.start(
 
   signals = circuit.graph.signals[..]
   polar.prepare(grid, schedule.needs_radius, schedule.needs_angle)
-  var slow_rows = List<List<u8>>.filled(signals.size, [])
-  for id in schedule.each_frame { slow_rows[id] = new_row(grid, signals[id].stage) }
-  for id in schedule.curve_sources { slow_rows[id] = List.filled_by(256, level => u8(level)) }
+  var prepared_rows = List<List<u8>>.filled(signals.size, [])
+  for id in schedule.each_frame { prepared_rows[id] = new_row(grid, signals[id].stage) }
+  for id in schedule.curve_sources { prepared_rows[id] = List.filled_by(256, level => u8(level)) }
 
   tunings = List.filled(signals.size, Tuning {})
   travels = signals.map(signal => if signal.node is :phase(phase) { phase.travel } else { u32(0) })
@@ -170,7 +171,19 @@ fn Player.start(
     reels[id] = Reel.new(if signals[id].stage is :line { grid.height } else { 1 }, length)
   }
 
-  Player { circuit, grid, polar, knobs, schedule, tapes, black, reels, slow_rows, tunings, travels }
+  Player {
+    circuit,
+    grid,
+    polar,
+    knobs,
+    schedule,
+    tapes,
+    black,
+    reels,
+    prepared_rows,
+    tunings,
+    travels,
+  }
 }
 
 // A per-pixel signal's row is its curve, with a byte for each level of its source. A per-frame
@@ -231,7 +244,7 @@ fn Player.paint(self, edit rgba: [u8], edit recording: [Strip]) {
     ages: @circuit.taps.map(tap => @age(tap.lag)),
     held,
     shots,
-    slow_rows: @slow_rows,
+    prepared_rows: @prepared_rows,
     tunings: @tunings,
   }
 
@@ -308,10 +321,10 @@ fn Player.add_to_reels(edit self) {
   claim every id, before in old @reels {
     @reels.get(id) is some(reel)
       and reel.length == before.length
-      and reel.past == [copy @slow_rows[id][..before.row_size]] + before.past
+      and reel.past == [copy @prepared_rows[id][..before.row_size]] + before.past
   }
 
-  for id, edit reel in @reels { reel.add(@slow_rows[id][..reel.row_size]) }
+  for id, edit reel in @reels { reel.add(@prepared_rows[id][..reel.row_size]) }
 }
 
 fn Player.held_picture(self, tap: Tap) -> Frozen<Picture>? {
@@ -359,7 +372,7 @@ fn Player.shot(self, tap: Tap, held: Frozen<Picture>?) -> (Camera, View)? {
 // Fills a slow signal's row, or a curve's table.
 fn Player.work_out(edit self, id: Id) {
   // The row is taken out while it's written, so that the others can be read.
-  var out = @slow_rows[id].take()
+  var out = @prepared_rows[id].take()
   match @circuit.graph.signals[id].node {
     :level(level) => out.fill(level)
     :knob(number) => out.fill(@knobs.level(number))
@@ -374,7 +387,7 @@ fn Player.work_out(edit self, id: Id) {
     :spread(slower) => out.fill(@row(slower)[0])
   }
 
-  @slow_rows[id] = out
+  @prepared_rows[id] = out
 }
 
 fn Player.fill_delayed(self, edit out: [u8], id: Id) {
@@ -452,4 +465,4 @@ fn Player.age(self, lag: Lag) -> Age { lag.age_at(@row(lag.control)[0]) }
 // A negative setting wraps, and so runs a phase backward.
 fn Player.cycles(self, dial: Dial) -> u32 { u32.wrap(@setting(dial)) }
 
-fn Player.row(self, id: Id) -> [u8] { @slow_rows[id] }
+fn Player.row(self, id: Id) -> [u8] { @prepared_rows[id] }
