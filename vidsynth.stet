@@ -66,8 +66,11 @@ pub fn Synth.new(design: Patch, width: Side, height: Side, limit: Int = 8 << 30)
 pub fn Synth.change(edit self, design: Patch) fails Problem {
   claim if fails or design == old @design { identical(self, old self) }
   claim if design == old @design { succeeds }
-  claim if succeeds { @design == design or identical(@design, design) }
   claim @player.knobs.frame == old @player.knobs.frame and @limit == old @limit
+
+  // Neither of these implies the other. An equal patch is left in place, though its modules may be
+  // in another order. Any other is stored, and `==` would be false of it if it had a NaN.
+  claim if succeeds { @design == design or identical(@design, design) }
   claim if succeeds and design != old @design {
     every names: List<Text> { not wiring.is_loop(design, names) }
   }
