@@ -6,9 +6,9 @@ import ./pitch { Pitch }
 import ./polar { Positions }
 import ./tiles { Tile }
 
-// An oscillator's settings in one frame. The last two are numbers of cycles, in 65,536ths.
+// An oscillator's settings in one frame. `start`, `rings` and `arms` are in 65,536ths of a cycle.
 pub data Tuning {
-  start: u32 = 0,
+  start: u16 = 0,
   across: Pitch = Pitch {},
   down: Pitch = Pitch {},
   rings: u32 = 0,
@@ -17,10 +17,10 @@ pub data Tuning {
 
 // Returns where a wave that has run this far starts its frame: at the nearest 65,536th of a cycle,
 // with a half going up.
-pub fn start_at(travel: u32) -> u32 {
-  claim result == (travel + 32_768) / 65_536 * 65_536 % (1 << 32)
+pub fn start_at(travel: u32) -> u16 {
+  claim result == (travel + 32_768) / 65_536 % 65_536
 
-  (travel +% 0x8000) & 0xffff_0000
+  u16((travel +% 0x8000) >> 16)
 }
 
 // The phases of half of a tile's dots.
@@ -28,9 +28,13 @@ pub type Phases { high: Vector, low: Vector }
 
 // Returns where the even and the odd lines of a band start.
 pub inline fn Tuning.line_starts(self, band: Size) -> [Phases; 2] {
-  start = Phases { high: of_u16(_ => u16(@start >> 16)), low: of_u16(_ => u16.wrap(@start)) }
   lines = eight_from(@down, 8 * band)
-  [start.plus(picked(lines, k => k % 4 * 2)), start.plus(picked(lines, k => k % 4 * 2 + 1))]
+  [@from_start(picked(lines, k => k % 4 * 2)), @from_start(picked(lines, k => k % 4 * 2 + 1))]
+}
+
+// A start is a whole number of 65,536ths, so it only adds to the high half.
+inline fn Tuning.from_start(self, phases: Phases) -> Phases {
+  Phases { ..phases, high: of_u16(k => u16_at(phases.high, k) +% @start) }
 }
 
 // Returns the part of the phase that comes from a tile's columns, which is the same in both halves.
@@ -43,7 +47,8 @@ inline fn eight_from(pitch: Pitch, first: Int) -> Vector {
   of_u64(k => pitch.fine_phase(k) +% pitch.step *% u64.wrap(first))
 }
 
-// Gives each 16-bit lane the phase of one of those eight.
+// Gives each 16-bit lane the phase of one of those eight. A phase is the top 32 bits of a fine one,
+// which is four 16-bit lanes with the lowest first. So its halves are lanes 3 and 2 of those.
 inline fn picked(eight: Vector, pixel: fn(Int) -> Int) -> Phases {
   Phases {
     high: of_u16(k => u16_at(eight, 4 * pixel(k) + 3)),
@@ -54,7 +59,7 @@ inline fn picked(eight: Vector, pixel: fn(Int) -> Int) -> Phases {
 // Whether `simply_round` can be used. That's so for most rings and spirals, since arms that aren't
 // whole leave a seam.
 pub fn Tuning.is_simply_round(self) -> Bool {
-  @across.step == 0 and @down.step == 0 and u16.wrap(@arms) == 0 and u16.wrap(@start) == 0
+  @across.step == 0 and @down.step == 0 and u16.wrap(@arms) == 0
 }
 
 pub inline fn straight(starts: [Phases; 2], columns: Phases) -> Tile {
@@ -80,7 +85,7 @@ pub inline fn Tuning.simply_round(self, radius: Positions, angle: Positions) -> 
 
 inline fn Tuning.simple_half(self, radius: Vector, angle: Vector) -> Vector {
   rings = along(@rings, radius).high
-  of_u16(k => u16_at(rings, k) +% u16(@arms >> 16) *% u16_at(angle, k) +% u16(@start >> 16))
+  of_u16(k => u16_at(rings, k) +% u16(@arms >> 16) *% u16_at(angle, k) +% @start)
 }
 
 inline fn along(cycles: u32, positions: Vector) -> Phases {

@@ -438,7 +438,7 @@ fn Player.fill_phase(self, edit out: [u8], id: Id) {
   match @circuit.graph.stage(id) {
     :line => rows.straight_phase(edit out, tuning.start, tuning.down)
     :column => rows.straight_phase(edit out, tuning.start, tuning.across)
-    else => out.fill(u8(tuning.start >> 24))
+    else => out.fill(u8(tuning.start >> 8))
   }
 }
 

@@ -78,9 +78,11 @@ pub simd fn ramp(edit out: [u8], positions: [u16]) {
   for x in 0..out.size { out[x] = u8(positions[x] >> 8) }
 }
 
-// A phase is in 2^32ths of a cycle, so it's meant to wrap. Its top byte is kept.
-pub simd fn straight_phase(edit out: [u8], start: u32, pitch: Pitch) {
-  for x in 0..out.size { out[x] = u8((start +% pitch.phase(x)) >> 24) }
+// `start` is in 65,536ths of a cycle. A phase is in 2^32nds, and is meant to wrap. Its top byte is
+// kept.
+pub simd fn straight_phase(edit out: [u8], start: u16, pitch: Pitch) {
+  first = u32(start) << 16
+  for x in 0..out.size { out[x] = u8((first +% pitch.phase(x)) >> 24) }
 }
 
 pub simd fn wave(edit out: [u8], shape: Wave, phase: [u8], shift: [u8]) {
