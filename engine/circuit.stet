@@ -6,6 +6,7 @@ import ../patch {
 }
 import ./budget { LongestDelays }
 import ./camera
+import ./delays { Lens, WholeDelay }
 import ./dots { Dot, is_gray }
 import ./graph { Channels, Delayed, Dial, Graph, Id, Lag, Phase, Signal, Stage, join }
 import ./grays
@@ -29,25 +30,12 @@ const speeds = Range { ..any_setting, parts: 4_294_967_296.0 }
 
 const zooms = Range { low: camera.min_zoom, high: camera.max_zoom }
 
-// A delay. It fills a signal from each plane of one track.
-pub data Tap {
-  output: List<Id>,
-  track: Size,
-  lag: Lag,
-  zoom: Dial,
-  turn: Dial,
-  right: Dial,
-  down: Dial,
-}
+// The part of a delay that reads one track. It fills a signal from each of the track's planes.
+pub data Tap { output: List<Id>, track: Size, lag: Lag, lens: Lens }
 
-pub fn Tap.controls(self) -> List<Id> {
-  [@zoom, @turn, @right, @down].map(dial => dial.control) + [@lag.control]
-}
+pub fn Tap.controls(self) -> List<Id> { @lens.controls() + [@lag.control] }
 
-// Whether it always shows its picture exactly where that was.
-pub fn Tap.is_still(self) -> Bool {
-  @zoom.low == 65_536 and @zoom.high == 65_536 and [@turn, @right, @down].all(dial => dial.is_off())
-}
+pub fn Tap.is_still(self) -> Bool { @lens.is_still() }
 
 // A color that's recorded, and the number of its frames that have to be kept. If the oldest is only
 // read by still delays, each of its tiles can be recorded over as soon as it has been read.
@@ -66,8 +54,8 @@ pub spec fn Track.serves(self, tap: Tap) -> Bool {
 // One channel of a still delay, whose source changes once a frame or once a line.
 pub data SlowTap { source: Id, lag: Lag }
 
-// A delay whose picture isn't connected yet, because that may come from a later module.
-type LooseTap { name: Text, tap: Tap, picture: Input }
+// A delay whose picture isn't plugged in yet, because that may come from a later module.
+type LooseDelay { name: Text, picture: Input, output: List<Id>, lag: Lag, lens: Lens }
 
 // What a patch takes over from the one that was playing, which affects what its signals can share.
 pub data Carryover {
@@ -107,13 +95,12 @@ pub type Circuit {
   // What the size limit counts of both kinds. A delay is as fast as its fastest channel.
   pub readonly longest_delays: LongestDelays = Map(),
 
-  // Each delay that reaches the screen, with all of its planes and no track, and each such wave's
-  // phase.
-  pub readonly delays: Map<Text, Tap> = Map(),
+  // Each delay that reaches the screen, and each such wave's phase.
+  pub readonly delays: Map<Text, WholeDelay> = Map(),
   pub readonly phases: Map<Text, Id> = Map(),
 
   carryover: Carryover,
-  loose_taps: List<LooseTap> = [],
+  loose_delays: List<LooseDelay> = [],
   delay_rates: DelayRates,
   outputs: Map<Text, Channels>,
   colored: Set<Text>,
@@ -136,8 +123,8 @@ pub type Circuit {
   // Recording one plane of a color loses nothing.
   claim every track in @tracks { track.planes == 3 or is_gray(@graph.signals, track.color) }
   claim every name, output in @outputs { @colored.has(name) or is_gray(@graph.signals, output) }
-  claim every loose in @loose_taps {
-    loose.tap.output.size == 3 or grays.is_gray(@colored, loose.picture)
+  claim every loose in @loose_delays {
+    loose.output.size == 3 or grays.is_gray(@colored, loose.picture)
   }
 
 // Whether a module's signals follow its inputs at every dot.
@@ -173,18 +160,18 @@ pub fn Circuit.new(patch: Patch, carryover: Carryover = Carryover {}) -> Circuit
   }
 
   // A delay's rate is needed before its picture has been added, so it's found from a draft.
-  var draft = Circuit.with_loose_taps(patch, names, carryover, Map())
-  pictures = draft.read_pictures()
+  var draft = Circuit.with_loose_delays(patch, names, carryover, Map())
+  pictures = draft.plug_in_delays().map((_, delay) => delay.picture)
   delay_rates = rates.of_delays(draft.graph.signals, pictures)
 
-  var circuit = Circuit.with_loose_taps(patch, names, carryover, delay_rates)
+  var circuit = Circuit.with_loose_delays(patch, names, carryover, delay_rates)
   reaching = reach.find(patch)
   circuit.phases.retain((name, _) => reaching.has(name))
   circuit.connect_taps(reaching)
   circuit
 }
 
-fn Circuit.with_loose_taps(
+fn Circuit.with_loose_delays(
   patch: Patch,
   names: [Text],
   carryover: Carryover,
@@ -370,25 +357,24 @@ fn Circuit.add_oscillator(edit self, name: Str, oscillator: Oscillator) -> Chann
 fn Circuit.add_delay(edit self, name: Str, delay: Delay) -> Channels fails Problem {
   proved require @colored.has(name) or grays.is_gray(@colored, delay.picture)
   claim if succeeds {
-    @loose_taps.last() is some(LooseTap { tap, picture, .. })
-      and @loose_taps == old @loose_taps + [LooseTap { name, tap, picture }]
-      and picture == delay.picture
+    @loose_delays.last() is some(added)
+      and @loose_delays == old @loose_delays + [added]
+      and added.name == name
+      and added.picture == delay.picture
       and match delay.frames {
-        :fixed(age) => tap.lag.low == age and tap.lag.high == age
-        :swept(_, low, high) => tap.lag.low == low and tap.lag.high == high
+        :fixed(age) => added.lag.low == age and added.lag.high == age
+        :swept(_, low, high) => added.lag.low == low and added.lag.high == high
       }
-      and tap.output.size is 1 | 3
-      and every c in 0..3 { result[c] == tap.output[c % tap.output.size] }
+      and added.output.size is 1 | 3
+      and every c in 0..3 { result[c] == added.output[c % added.output.size] }
   }
 
   claim if succeeds { @colored.has(name) or is_gray(@graph.signals, result) }
   claim @grew_from(old self)
   claim never fails :loop_without_delay(_)
 
-  var tap = Tap {
-    output: [],
-    track: 0,
-    lag: @lag(name, delay.frames),
+  lag = @lag(name, delay.frames)
+  lens = Lens {
     zoom: @dial(name, delay.zoom, zooms),
     turn: @dial(name, delay.turn),
     right: @dial(name, delay.right),
@@ -396,52 +382,45 @@ fn Circuit.add_delay(edit self, name: Str, delay: Delay) -> Channels fails Probl
   }
 
   planes = if @colored.has(name) { 3 } else { 1 }
-  output = if planes == 3 {
-    each_channel(c => @add_delayed(Channel.all[c], tap))
+  shown = if planes == 3 {
+    each_channel(c => @add_delayed(Channel.all[c], lag, lens))
   } else {
-    [@add_delayed(:red, tap); 3]
+    [@add_delayed(:red, lag, lens); 3]
   }
 
-  tap.output = output[..planes]
-  @loose_taps.push(LooseTap { name, tap, picture: delay.picture })
-  output
+  @loose_delays.push(LooseDelay {
+    name,
+    picture: delay.picture,
+    output: shown[..planes],
+    lag,
+    lens,
+  })
+
+  shown
 }
 
 // Adds a channel of the next delay. A draft has no rates yet, and takes a still one to be per
 // frame.
-fn Circuit.add_delayed(edit self, channel: Channel, tap: Tap) -> Id {
-  proved require @graph.is_per_frame(tap.lag.control)
+fn Circuit.add_delayed(edit self, channel: Channel, lag: Lag, lens: Lens) -> Id {
+  proved require @graph.is_per_frame(lag.control)
   claim @grew_from(old self)
 
-  number = @loose_taps.size
-  rate: Rate = if tap.is_still() { @delay_rates.get((number, channel)) else :frame } else { :pixel }
-  @graph.delayed(Delayed { delay_number: number, channel, rate, control: tap.lag.control })
-}
-
-// Whether it's all of that delay or one plane of it, and its track records what was plugged in.
-spec fn Circuit.connects(self, tap: Tap, loose: LooseTap) -> Bool {
-  @tracks.get(tap.track) is some(track) and any picture: Channels {
-    @carries(picture, loose.picture) and is_part_of(tap, track.color, loose.tap, picture)
+  number = @loose_delays.size
+  rate: Rate = if lens.is_still() {
+    @delay_rates.get((number, channel)) else :frame
+  } else {
+    :pixel
   }
+
+  @graph.delayed(Delayed { delay_number: number, channel, rate, control: lag.control })
 }
 
-spec fn is_part_of(part: Tap, recorded: Channels, whole: Tap, picture: Channels) -> Bool {
-  part == Tap { ..whole, output: part.output, track: part.track }
-    and ((part.output == whole.output and recorded == picture) or any c in 0..3 {
-      whole.output.get(c) is some(id) and part.output == [id] and recorded == [picture[c]; 3]
-    })
-}
-
-// Whether it has that delay's lag, and its source is its own channel of what was plugged in.
-spec fn Circuit.connects_slowly(self, id: Id, tap: SlowTap, loose: LooseTap) -> Bool {
-  any picture: Channels {
-    @carries(picture, loose.picture) and is_channel_of(id, tap, loose.tap, picture)
-  }
-}
-
-spec fn is_channel_of(id: Id, part: SlowTap, whole: Tap, picture: Channels) -> Bool {
-  part.lag == whole.lag
-    and any c in 0..3 { whole.output.get(c) == id and part.source == picture[c] }
+// Whether it's that loose delay, with the color that its input carries.
+spec fn Circuit.has_plugged_in(self, delay: WholeDelay, loose: LooseDelay) -> Bool {
+  delay.output == loose.output
+    and delay.lag == loose.lag
+    and delay.lens == loose.lens
+    and @carries(delay.picture, loose.picture)
 }
 
 spec fn Circuit.carries(self, color: Channels, input: Input) -> Bool {
@@ -450,92 +429,98 @@ spec fn Circuit.carries(self, color: Channels, input: Input) -> Bool {
   }
 }
 
-// Returns the color that's plugged into each loose tap.
-fn Circuit.read_pictures(edit self) -> List<Channels> fails Problem {
+// Returns each delay with its picture, in the order of their numbers.
+fn Circuit.plug_in_delays(edit self) -> Map<Text, WholeDelay> fails Problem {
   claim if succeeds {
-    result.size == @loose_taps.size and every n, each in @loose_taps {
-      @carries(result[n], each.picture)
-        and (each.tap.output.size == 3 or is_gray(@graph.signals, result[n]))
+    every _, delay in result {
+      (delay.output.size == 3 or is_gray(@graph.signals, delay.picture))
+        and any loose in old @loose_delays { @has_plugged_in(delay, loose) }
     }
   }
 
   claim @grew_from(old self)
   claim never fails :loop_without_delay(_)
 
-  loose = copy @loose_taps
-  var pictures = List<Channels>()
-  for number, each in loose {
-    invariant pictures.size == number and @grew_from(old self)
-    invariant every n in 0..number { @carries(pictures[n], loose[n].picture) }
-    invariant every n in 0..number {
-      loose[n].tap.output.size == 3 or is_gray(@graph.signals, pictures[n])
-    }
-
-    pictures.push(@read(each.picture))
+  var delays = Map<Text, WholeDelay>()
+  for LooseDelay { name, picture, output, lag, lens } in take @loose_delays.take() {
+    delays[name] = WholeDelay { picture: @read(picture), output, lag, lens }
   }
 
-  pictures
+  delays
+}
+
+// Whether it's all of that delay or one plane of it, and its track records what was plugged in.
+spec fn is_part_of(tap: Tap, recorded: Channels, delay: WholeDelay) -> Bool {
+  tap.lag == delay.lag
+    and tap.lens == delay.lens
+    and ((tap.output == delay.output and recorded == delay.picture) or any c in 0..3 {
+      delay.output.get(c) is some(id) and tap.output == [id] and recorded == [delay.picture[c]; 3]
+    })
+}
+
+// Whether it has that delay's lag, and its source is its own channel of what was plugged in.
+spec fn is_channel_of(id: Id, tap: SlowTap, delay: WholeDelay) -> Bool {
+  tap.lag == delay.lag
+    and any c in 0..3 { delay.output.get(c) == id and tap.source == delay.picture[c] }
 }
 
 // Keeps the delays that reach the screen, and has every channel of their pictures recorded.
 fn Circuit.connect_taps(edit self, reaching: Set<Text>) fails Problem {
   claim if succeeds and old @taps.size == 0 {
     every tap in @taps {
-      any loose in old @loose_taps { @connects(tap, loose) }
+      any _, delay in @delays { is_part_of(tap, @tracks[tap.track].color, delay) }
     }
   }
 
   claim if succeeds and old @slow_taps.size == 0 {
     every id, tap in @slow_taps {
-      any loose in old @loose_taps { @connects_slowly(id, tap, loose) }
+      any _, delay in @delays { is_channel_of(id, tap, delay) }
     }
   }
 
   claim @grew_from(old self)
   claim never fails :loop_without_delay(_)
 
-  pictures = @read_pictures()
-  loose = replace(edit @loose_taps, [])
-  var moved = Set<Channels>()
-  for n, each in loose {
-    if not reaching.has(each.name) { continue }
+  var delays = @plug_in_delays(), moved = Set<Channels>()
+  delays.retain((name, _) => reaching.has(name))
+  for _, delay in delays {
+    if not delay.lens.is_still() { moved.add(delay.picture) }
 
-    @delays[each.name] = each.tap
-    if not each.tap.is_still() { moved.add(pictures[n]) }
-
-    key = (pictures[n], @fastest(each.tap.output))
-    @longest_delays[key] = max(each.tap.lag.length(), @longest_delays.get(key) else 1)
+    key = (delay.picture, @fastest(delay.output))
+    @longest_delays[key] = max(delay.lag.length(), @longest_delays.get(key) else 1)
   }
 
-  for n, each in loose {
-    if reaching.has(each.name) { @connect(each.tap, pictures[n], moved.has(pictures[n])) }
-  }
+  for _, delay in delays { @connect(delay, moved.has(delay.picture)) }
+  @delays = delays
 }
 
 // A still delay may have some slow channels, and then each of the others is recorded by itself. But
 // if a moving delay has the whole picture recorded anyway, they share that.
-fn Circuit.connect(edit self, tap: Tap, picture: Channels, is_moved: Bool) {
-  proved require tap.output.size == 3 or is_gray(@graph.signals, picture)
+fn Circuit.connect(edit self, delay: WholeDelay, is_moved: Bool) {
+  proved require delay.output.size == 3 or is_gray(@graph.signals, delay.picture)
   claim identical(@graph, old @graph)
   claim every n, track in old @tracks { n < @tracks.size and @tracks[n].color == track.color }
-  claim every part in @taps {
-    (old @taps).has(part) or is_part_of(part, @tracks[part.track].color, tap, picture)
+  claim every tap in @taps {
+    (old @taps).has(tap) or is_part_of(tap, @tracks[tap.track].color, delay)
   }
 
-  claim every id, slow in @slow_taps {
-    (old @slow_taps).get(id) == slow or is_channel_of(id, slow, tap, picture)
+  claim every id, tap in @slow_taps {
+    (old @slow_taps).get(id) == tap or is_channel_of(id, tap, delay)
   }
 
-  is_whole = is_moved or not tap.output.any(id => @graph.is_steady(id))
-  for plane, id in tap.output {
+  WholeDelay { picture, output, lag, lens } = delay
+  is_whole = is_moved or not output.any(id => @graph.is_steady(id))
+  for plane, id in output {
     if @graph.is_steady(id) {
-      @add_slow_tap(id, SlowTap { source: picture[plane], lag: tap.lag })
+      @add_slow_tap(id, SlowTap { source: picture[plane], lag })
     } else if not is_whole {
-      @add_tap(Tap { ..tap, output: [id] }, [picture[plane]; 3])
+      @add_tap([id], [picture[plane]; 3], lag, lens)
     }
   }
 
-  if is_whole and tap.output.any(id => not @graph.is_steady(id)) { @add_tap(tap, picture) }
+  if is_whole and output.any(id => not @graph.is_steady(id)) {
+    @add_tap(output, picture, lag, lens)
+  }
 }
 
 fn Circuit.add_slow_tap(edit self, id: Id, tap: SlowTap) {
@@ -547,28 +532,46 @@ fn Circuit.add_slow_tap(edit self, id: Id, tap: SlowTap) {
   @slow_taps[id] = tap
 }
 
-fn Circuit.add_tap(edit self, tap: Tap, color: Channels) {
-  proved require tap.output.size == 3 or is_gray(@graph.signals, color)
+fn Circuit.add_tap(edit self, output: [Id], color: Channels, lag: Lag, lens: Lens) {
+  proved require output.size == 3 or is_gray(@graph.signals, color)
 
-  @taps.push(Tap { ..tap, track: @track_for(color, tap) })
+  needed = Track {
+    color,
+    planes: output.size,
+    length: lag.length(),
+    overwrites_oldest: lens.is_still(),
+  }
+
+  @taps.push(Tap { output, track: @track_for(needed), lag, lens })
 }
 
-fn Circuit.track_for(edit self, color: Channels, tap: Tap) -> Size {
-  proved require tap.output.size == 3 or is_gray(@graph.signals, color)
+// Returns the number of a track that keeps at least what this one would. Delays of one color share
+// a track.
+fn Circuit.track_for(edit self, needed: Track) -> Size {
+  proved require needed.planes == 3 or is_gray(@graph.signals, needed.color)
   claim identical(@graph, old @graph)
-  claim result < @tracks.size and @tracks[result].color == color and @tracks[result].serves(tap)
-  claim every n, track in old @tracks { n < @tracks.size and @tracks[n].color == track.color }
+  claim result < @tracks.size and @tracks[result].keeps_all_of(needed)
+  claim every n, track in old @tracks { n < @tracks.size and @tracks[n].keeps_all_of(track) }
 
-  planes = tap.output.size
-  number =
-    @tracks.find_where(track => track.color == color and track.planes == planes) else @tracks.size
-  fresh = Track { color, planes, length: tap.lag.length(), overwrites_oldest: tap.is_still() }
-  if number == @tracks.size { @tracks.push(fresh) }
+  number = @tracks.find_where(
+    track => track.color == needed.color and track.planes == needed.planes
+  ) else @tracks.size
+  if number == @tracks.size { @tracks.push(needed) }
 
   edit track = @tracks[number]
-  if tap.lag.length() > track.length { track = fresh }
-  if tap.lag.length() == track.length and not tap.is_still() { track.overwrites_oldest = false }
+  if needed.length > track.length { track = needed }
+  if needed.length == track.length and not needed.overwrites_oldest {
+    track.overwrites_oldest = false
+  }
+
   number
+}
+
+spec fn Track.keeps_all_of(self, other: Track) -> Bool {
+  @color == other.color
+    and @planes == other.planes
+    and other.length <= @length
+    and (other.length < @length or other.overwrites_oldest or not @overwrites_oldest)
 }
 
 fn Circuit.combine(edit self, operation: Operation, a: Channels, b: Channels) -> Channels {

@@ -360,10 +360,10 @@ fn Player.shot(self, tap: Tap, held: Frozen<Picture>?) -> (Camera, View)? {
 
   picture = @tapes[tap.track].frame(@age(tap.lag)) else (try held).value[..]
   aim = Aim {
-    zoom: @setting(tap.zoom),
-    turn: @setting(tap.turn),
-    right: @setting(tap.right),
-    down: @setting(tap.down),
+    zoom: @setting(tap.lens.zoom),
+    turn: @setting(tap.lens.turn),
+    right: @setting(tap.lens.right),
+    down: @setting(tap.lens.down),
   }
 
   (Camera.new(@grid, aim), View.new(@grid, picture, @black))
