@@ -5,14 +5,11 @@ import ./bank { Rgb, Source }
 import ./circuit { Circuit }
 import ./covers { Cover }
 import ./dots { Dot }
-import ./graph { Channels, Id, Node, Stage }
+import ./graph { Channels, Id, Stage }
 import ./jobs { Cutoff }
 import ./schedule { Schedule, Step }
 import ./slow_work { Backdrop, SlowWork }
-import ./traces {
-  Trace, gives, is_labeled, is_misused, is_recorded, is_steady_row, reads_properly, starts_band,
-  takes_step, writes,
-}
+import ./traces { Trace, gives, is_recorded, is_steady_row, reads_properly, starts_band, writes }
 
 // What's known before one of the steps.
 type Audit {
@@ -59,7 +56,7 @@ pub fn passes(circuit: Circuit, schedule: Schedule) -> Bool {
 
   schedule.each_run.any(step => step is :show(_))
     and audit.has_every_plane()
-    and circuit.slow_tracks.all((id, _) => audit.work.slow.has(id))
+    and circuit.plan.slow_tracks.all((id, _) => audit.work.slow.has(id))
 }
 
 fn steady_signals(circuit: Circuit, schedule: Schedule, work: SlowWork) -> Map<Size, Id>? {
@@ -137,12 +134,12 @@ spec fn Audit.knows(self, dot: Dot, bank: Dot) -> Bool {
 
 fn Audit.has_every_plane(self) -> Bool {
   claim if result {
-    every number, track in @circuit.tracks {
+    every number, track in @circuit.plan.tracks {
       every plane in 0..track.planes { @recorded.has((number, plane)) }
     }
   }
 
-  for number, track in @circuit.tracks {
+  for number, track in @circuit.plan.tracks {
     for plane in 0..track.planes {
       if not @recorded.has((number, plane)) { return false }
     }
@@ -184,7 +181,7 @@ fn Audit.record(edit self, n: Size, track: Size, plane: Size, source: Source) ->
   proved require @is_at(n) and @schedule.each_run.get(n) == :record(track, plane, source)
   claim if result { @follows(old self, n) }
 
-  id = @circuit.tracks[track].signals().get(plane) else return false
+  id = @circuit.plan.tracks[track].signals().get(plane) else return false
   @recorded.add((track, plane))
   n >= @cover_end and @has(source, id)
 }
@@ -198,7 +195,7 @@ fn Audit.fill_moving_delay(edit self, n: Size, out: List<Size>, number: Size) ->
   proved require @is_at(n) and @schedule.each_run.get(n) == :moving_delay(out, number)
   claim if result { @follows(old self, n) }
 
-  tap = @circuit.taps[number]
+  tap = @circuit.plan.taps[number]
   if tap.is_still() or tap.output.size != out.size or out.any(row => @steady_rows.has(row)) {
     return false
   }
@@ -317,8 +314,8 @@ fn Audit.work_out(self, n: Size, step: Step) -> (Size, Id)? {
 }
 
 fn Audit.still_delay_signal(self, number: Size, plane: Size) -> Id? {
-  tap = @circuit.taps[number]
-  track = @circuit.tracks[tap.track]
+  tap = @circuit.plan.taps[number]
+  track = @circuit.plan.tracks[tap.track]
   is_gone = track.overwrites_oldest
     and tap.lag.length() == track.length
     and @recorded.has((tap.track, plane))

@@ -76,7 +76,7 @@ test "a schedule that doesn't work out a slow delay's source is refused" {
   var schedule = Schedule.new(circuit)
   expect passes(circuit, schedule)
 
-  schedule.each_frame.retain(id => not circuit.slow_tracks.has(id))
+  schedule.each_frame.retain(id => not circuit.plan.slow_tracks.has(id))
   expect not passes(circuit, schedule)
 }
 

@@ -1,12 +1,24 @@
 // Counts a patch's delays against its size limit.
 
 import ../patch { Age, Rate }
-import ./graph { Channels, Id }
+import ./delays { WholeDelay }
+import ./graph { Channels, Graph }
 import ./grid { Side }
 
 // The frames of each delayed color's longest delay at each rate. A color's still delays all have
 // its own rate, so it has at most one slow entry, and one per-pixel one.
 pub type LongestDelays = Map<(Channels, Rate), Age>
+
+// A delay is as fast as its fastest channel.
+pub fn longest_delays(graph: Graph, delays: Map<Text, WholeDelay>) -> LongestDelays {
+  var longest: LongestDelays = Map()
+  for _, delay in delays {
+    key = (delay.picture, graph.fastest_rate(delay.output))
+    longest[key] = max(delay.lag.length(), longest.get(key) else 1)
+  }
+
+  longest
+}
 
 pub spec fn total_bytes(delays: LongestDelays, width: Side, height: Side) -> Int {
   delays.entry_list().sum(delay => bytes(delay.key.1, delay.value, width, height))

@@ -1,23 +1,20 @@
 // Checks a patch's wiring, and turns each of its modules into three signals of a graph.
 
 import ../patch {
-  Age, Channel, Delay, Input, Length, Module, Move, Operation, Oscillator, Patch, Problem, Rate,
-  Setting,
+  Channel, Delay, Input, Length, Module, Move, Operation, Oscillator, Patch, Problem, Rate, Setting,
 }
 import ./budget { LongestDelays }
 import ./camera
 import ./delays { Lens, WholeDelay }
 import ./dots { Dot, is_gray }
-import ./graph { Channels, Delayed, Dial, Graph, Id, Lag, Phase, Signal, Stage, join }
+import ./graph { Channels, Delayed, Dial, Graph, Id, Lag, Phase }
 import ./grays
 import ./knobs { Cue }
+import ./plan { RecordingPlan }
 import ./rates { DelayRates }
 import ./reach
 import ./rows { combined, mixed }
 import ./wiring
-
-// How many channels are recorded. A gray needs only one.
-pub type Planes = Int where it == 1 or it == 3
 
 // The values that a setting may have, and how many parts of a whole it's kept in.
 type Range { low: F64, high: F64, parts: F64 = 65_536.0 }
@@ -29,30 +26,6 @@ const any_setting = Range { low: -32_767.0, high: 32_767.0 }
 const speeds = Range { ..any_setting, parts: 4_294_967_296.0 }
 
 const zooms = Range { low: camera.min_zoom, high: camera.max_zoom }
-
-// The part of a delay that reads one track. It fills a signal from each of the track's planes.
-pub data Tap { output: List<Id>, track: Size, lag: Lag, lens: Lens }
-
-pub fn Tap.controls(self) -> List<Id> { @lens.controls() + [@lag.control] }
-
-pub fn Tap.is_still(self) -> Bool { @lens.is_still() }
-
-// A color that's recorded, and the number of its frames that have to be kept. If the oldest is only
-// read by still delays, each of its tiles can be recorded over as soon as it has been read.
-pub data Track { color: Channels, planes: Planes, length: Age, overwrites_oldest: Bool }
-
-pub fn Track.signals(self) -> [Id] { @color[..@planes] }
-
-// Whether it keeps every frame that a delay may read. One that moves can read any tile at any time,
-// so its frame mustn't be the one that's being recorded over.
-pub spec fn Track.serves(self, tap: Tap) -> Bool {
-  @planes == tap.output.size
-    and tap.lag.length() <= @length
-    and (tap.lag.length() < @length or tap.is_still() or not @overwrites_oldest)
-}
-
-// One channel of a still delay, whose source changes once a frame or once a line.
-pub data SlowTap { source: Id, lag: Lag }
 
 // A delay whose picture isn't plugged in yet, because that may come from a later module.
 type LooseDelay { name: Text, picture: Input, output: List<Id>, lag: Lag, lens: Lens }
@@ -84,15 +57,10 @@ pub type Circuit {
   pub readonly graph: Graph,
   pub readonly screen: Channels,
 
-  // The per-pixel delays that reach the screen, and the colors that are recorded for them.
-  pub readonly taps: List<Tap> = [],
-  pub readonly tracks: List<Track> = [],
+  // What's recorded for the delays that reach the screen.
+  pub readonly plan: RecordingPlan,
 
-  // The slow ones by their ids, and the number of frames that are kept of each of their sources.
-  pub readonly slow_taps: Map<Id, SlowTap> = Map(),
-  pub readonly slow_tracks: Map<Id, Age> = Map(),
-
-  // What the size limit counts of both kinds. A delay is as fast as its fastest channel.
+  // What the size limit counts of them.
   pub readonly longest_delays: LongestDelays = Map(),
 
   // Each delay that reaches the screen, and each such wave's phase.
@@ -108,20 +76,7 @@ pub type Circuit {
   pub readonly knob_starts: List<u8> = [],
   pub readonly cues: List<Cue> = [],
 }
-  claim every tap in @taps { tap.track < @tracks.size and @tracks[tap.track].serves(tap) }
-  claim every _, tap in @slow_taps {
-    @slow_tracks.get(tap.source) is some(length) and tap.lag.length() <= length
-  }
-
-  // Recording a slow tap's source as a row loses nothing.
-  claim every id, tap in @slow_taps {
-    max(id, tap.source) < @graph.signals.size
-      and @graph.signals[id].stage is :frame | :line
-      and @graph.signals[id].stage == @graph.signals[tap.source].stage
-  }
-
-  // Recording one plane of a color loses nothing.
-  claim every track in @tracks { track.planes == 3 or is_gray(@graph.signals, track.color) }
+  claim @plan.loses_nothing(@graph)
   claim every name, output in @outputs { @colored.has(name) or is_gray(@graph.signals, output) }
   claim every loose in @loose_delays {
     loose.output.size == 3 or grays.is_gray(@colored, loose.picture)
@@ -167,7 +122,11 @@ pub fn Circuit.new(patch: Patch, carryover: Carryover = Carryover {}) -> Circuit
   var circuit = Circuit.with_loose_delays(patch, names, carryover, delay_rates)
   reaching = reach.find(patch)
   circuit.phases.retain((name, _) => reaching.has(name))
-  circuit.connect_taps(reaching)
+  var delays = circuit.plug_in_delays()
+  delays.retain((name, _) => reaching.has(name))
+  circuit.plan = RecordingPlan.new(circuit.graph, delays)
+  circuit.longest_delays = budget.longest_delays(circuit.graph, delays)
+  circuit.delays = delays
   circuit
 }
 
@@ -183,6 +142,7 @@ fn Circuit.with_loose_delays(
   var circuit = Circuit {
     graph: Graph.new(),
     screen: [0; 3],
+    plan: RecordingPlan.new(Graph.new(), Map()),
     carryover,
     delay_rates,
     outputs: Map(),
@@ -261,10 +221,10 @@ fn Circuit.cues_for(self, moves: [Move]) -> List<Cue> fails Problem {
 // Returns the signals that the screen, the recordings and the delays' and waves' settings read.
 pub fn Circuit.terminals(self) -> List<Id> {
   var ids = copy @screen[..]
-  for track in @tracks { ids.extend(track.signals()) }
-  for tap in @taps { ids.extend(tap.controls()) }
+  for track in @plan.tracks { ids.extend(track.signals()) }
+  for tap in @plan.taps { ids.extend(tap.controls()) }
   for _, id in @phases { ids.extend(@graph.signals[id].node.inputs()) }
-  ids.extend(@slow_tracks.keys())
+  ids.extend(@plan.slow_tracks.keys())
   ids
 }
 
@@ -273,18 +233,12 @@ pub fn Circuit.knob_number(self, name: Str) -> Size fails Problem {
 }
 
 // A module is as fast as its fastest channel.
-pub fn Circuit.rate(self, name: Str) -> Rate? { @fastest(try @outputs.get(name)) }
+pub fn Circuit.rate(self, name: Str) -> Rate? { @graph.fastest_rate(try @outputs.get(name)) }
 
 // Whether any channel of a module that both circuits have is slower in this one.
 pub fn Circuit.has_slower_channel(self, before: Circuit, name: Str) -> Bool {
   (now, then) = (@outputs[name], before.outputs[name])
   [0, 1, 2].any(c => Int(@graph.stage(now[c]).rate) < Int(before.graph.stage(then[c]).rate))
-}
-
-fn Circuit.fastest(self, ids: [Id]) -> Rate {
-  var stage = Stage.frame
-  for id in ids { stage = join(stage, @graph.stage(id)) }
-  stage.rate
 }
 
 fn Circuit.add(edit self, name: Str, module: Module) -> Channels fails Problem {
@@ -433,7 +387,7 @@ spec fn Circuit.carries(self, color: Channels, input: Input) -> Bool {
 fn Circuit.plug_in_delays(edit self) -> Map<Text, WholeDelay> fails Problem {
   claim if succeeds {
     every _, delay in result {
-      (delay.output.size == 3 or is_gray(@graph.signals, delay.picture))
+      delay.has_enough_planes(@graph)
         and any loose in old @loose_delays { @has_plugged_in(delay, loose) }
     }
   }
@@ -447,131 +401,6 @@ fn Circuit.plug_in_delays(edit self) -> Map<Text, WholeDelay> fails Problem {
   }
 
   delays
-}
-
-// Whether it's all of that delay or one plane of it, and its track records what was plugged in.
-spec fn is_part_of(tap: Tap, recorded: Channels, delay: WholeDelay) -> Bool {
-  tap.lag == delay.lag
-    and tap.lens == delay.lens
-    and ((tap.output == delay.output and recorded == delay.picture) or any c in 0..3 {
-      delay.output.get(c) is some(id) and tap.output == [id] and recorded == [delay.picture[c]; 3]
-    })
-}
-
-// Whether it has that delay's lag, and its source is its own channel of what was plugged in.
-spec fn is_channel_of(id: Id, tap: SlowTap, delay: WholeDelay) -> Bool {
-  tap.lag == delay.lag
-    and any c in 0..3 { delay.output.get(c) == id and tap.source == delay.picture[c] }
-}
-
-// Keeps the delays that reach the screen, and has every channel of their pictures recorded.
-fn Circuit.connect_taps(edit self, reaching: Set<Text>) fails Problem {
-  claim if succeeds and old @taps.size == 0 {
-    every tap in @taps {
-      any _, delay in @delays { is_part_of(tap, @tracks[tap.track].color, delay) }
-    }
-  }
-
-  claim if succeeds and old @slow_taps.size == 0 {
-    every id, tap in @slow_taps {
-      any _, delay in @delays { is_channel_of(id, tap, delay) }
-    }
-  }
-
-  claim @grew_from(old self)
-  claim never fails :loop_without_delay(_)
-
-  var delays = @plug_in_delays(), moved = Set<Channels>()
-  delays.retain((name, _) => reaching.has(name))
-  for _, delay in delays {
-    if not delay.lens.is_still() { moved.add(delay.picture) }
-
-    key = (delay.picture, @fastest(delay.output))
-    @longest_delays[key] = max(delay.lag.length(), @longest_delays.get(key) else 1)
-  }
-
-  for _, delay in delays { @connect(delay, moved.has(delay.picture)) }
-  @delays = delays
-}
-
-// A still delay may have some slow channels, and then each of the others is recorded by itself. But
-// if a moving delay has the whole picture recorded anyway, they share that.
-fn Circuit.connect(edit self, delay: WholeDelay, is_moved: Bool) {
-  proved require delay.output.size == 3 or is_gray(@graph.signals, delay.picture)
-  claim identical(@graph, old @graph)
-  claim every n, track in old @tracks { n < @tracks.size and @tracks[n].color == track.color }
-  claim every tap in @taps {
-    (old @taps).has(tap) or is_part_of(tap, @tracks[tap.track].color, delay)
-  }
-
-  claim every id, tap in @slow_taps {
-    (old @slow_taps).get(id) == tap or is_channel_of(id, tap, delay)
-  }
-
-  WholeDelay { picture, output, lag, lens } = delay
-  is_whole = is_moved or not output.any(id => @graph.is_steady(id))
-  for plane, id in output {
-    if @graph.is_steady(id) {
-      @add_slow_tap(id, SlowTap { source: picture[plane], lag })
-    } else if not is_whole {
-      @add_tap([id], [picture[plane]; 3], lag, lens)
-    }
-  }
-
-  if is_whole and output.any(id => not @graph.is_steady(id)) {
-    @add_tap(output, picture, lag, lens)
-  }
-}
-
-fn Circuit.add_slow_tap(edit self, id: Id, tap: SlowTap) {
-  proved require id < @graph.signals.size and @graph.is_steady(id)
-
-  if @graph.stage(id) != @graph.stage(tap.source) { panic("a still delay has its picture's rate") }
-
-  @slow_tracks[tap.source] = max(tap.lag.length(), @slow_tracks.get(tap.source) else 1)
-  @slow_taps[id] = tap
-}
-
-fn Circuit.add_tap(edit self, output: [Id], color: Channels, lag: Lag, lens: Lens) {
-  proved require output.size == 3 or is_gray(@graph.signals, color)
-
-  needed = Track {
-    color,
-    planes: output.size,
-    length: lag.length(),
-    overwrites_oldest: lens.is_still(),
-  }
-
-  @taps.push(Tap { output, track: @track_for(needed), lag, lens })
-}
-
-// Returns the number of a track that keeps at least what this one would. Delays of one color share
-// a track.
-fn Circuit.track_for(edit self, needed: Track) -> Size {
-  proved require needed.planes == 3 or is_gray(@graph.signals, needed.color)
-  claim identical(@graph, old @graph)
-  claim result < @tracks.size and @tracks[result].keeps_all_of(needed)
-  claim every n, track in old @tracks { n < @tracks.size and @tracks[n].keeps_all_of(track) }
-
-  number = @tracks.find_where(
-    track => track.color == needed.color and track.planes == needed.planes
-  ) else @tracks.size
-  if number == @tracks.size { @tracks.push(needed) }
-
-  edit track = @tracks[number]
-  if needed.length > track.length { track = needed }
-  if needed.length == track.length and not needed.overwrites_oldest {
-    track.overwrites_oldest = false
-  }
-
-  number
-}
-
-spec fn Track.keeps_all_of(self, other: Track) -> Bool {
-  @color == other.color
-    and @planes == other.planes
-    and other.length <= @length
-    and (other.length < @length or other.overwrites_oldest or not @overwrites_oldest)
 }
 
 fn Circuit.combine(edit self, operation: Operation, a: Channels, b: Channels) -> Channels {

@@ -40,7 +40,8 @@ test "a signal is recorded once, and only if a delay of it reaches the screen" {
     ("unused", :delay(Delay { picture: :wire("near") })),
   ])
 
-  expect circuit.taps.size == 2 and circuit.tracks.map(track => track.color) == [circuit.screen]
+  expect circuit.plan.taps.size == 2
+    and circuit.plan.tracks.map(track => track.color) == [circuit.screen]
 }
 
 test "a gray is recorded in one plane, even around a loop" {
@@ -51,7 +52,7 @@ test "a gray is recorded in one plane, even around a loop" {
     ("echo", :delay(Delay { picture: :wire("screen") })),
   ])
 
-  expect circuit.tracks.map(track => Int(track.planes)) == [planes]
+  expect circuit.plan.tracks.map(track => Int(track.planes)) == [planes]
 }
 
 test "only a delay's per-pixel channels are recorded as pictures, unless a moving one needs more" {
@@ -76,15 +77,15 @@ test "only a delay's per-pixel channels are recorded as pictures, unless a movin
     screen = {screen}
     """))
 
-  expect circuit.tracks.map(track => Int(track.planes)) == planes
-  expect circuit.slow_tracks.values().map(length => Int(length)) == slow_lengths
+  expect circuit.plan.tracks.map(track => Int(track.planes)) == planes
+  expect circuit.plan.slow_tracks.values().map(length => Int(length)) == slow_lengths
 }
 
 test "the levels that a patch keeps never outnumber the bytes that the limit counts" (seed: u64) {
   text = each(slow_patch(seed, 99), random_patch(seed, 99))
   circuit = Circuit.new(notation.parse(text)) catch :setting_too_fast(_) { return }
-  var levels = circuit.tracks.sum(track => track.planes * track.length * 16 * 9)
-  for id, length in circuit.slow_tracks {
+  var levels = circuit.plan.tracks.sum(track => track.planes * track.length * 16 * 9)
+  for id, length in circuit.plan.slow_tracks {
     levels += length * (if circuit.graph.stage(id) is :line { 9 } else { 1 })
   }
 

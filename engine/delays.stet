@@ -1,6 +1,7 @@
 // A delay, once its module has been turned into signals.
 
-import ./graph { Channels, Dial, Id, Lag }
+import ./dots { is_gray }
+import ./graph { Channels, Dial, Graph, Id, Lag }
 
 // How a delay zooms, turns and moves its picture.
 pub data Lens { zoom: Dial, turn: Dial, right: Dial, down: Dial }
@@ -14,3 +15,7 @@ pub fn Lens.controls(self) -> List<Id> { [@zoom, @turn, @right, @down].map(dial 
 
 // A delay with the color that's plugged into it. Its output is three signals, or one for a gray.
 pub data WholeDelay { picture: Channels, output: List<Id>, lag: Lag, lens: Lens }
+
+pub spec fn WholeDelay.has_enough_planes(self, graph: Graph) -> Bool {
+  @output.size == 3 or is_gray(graph.signals, @picture)
+}

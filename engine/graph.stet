@@ -197,6 +197,12 @@ pub fn Graph.new() -> Graph { Graph {} }
 
 pub fn Graph.stage(self, id: Id) -> Stage { @signals[id].stage }
 
+pub fn Graph.fastest_rate(self, ids: [Id]) -> Rate {
+  var stage = Stage.frame
+  for id in ids { stage = join(stage, @stage(id)) }
+  stage.rate
+}
+
 pub fn Graph.is_gate(self, id: Id) -> Bool { @signals[id].is_gate }
 
 // Whether it's the same all the way across the screen.

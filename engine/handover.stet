@@ -1,9 +1,10 @@
 // Passes what each kept delay holds from one patch to the next.
 
 import ./backlog { Backlog, Clip }
-import ./circuit { Circuit, Planes }
+import ./circuit { Circuit }
 import ./graph { Id }
 import ./leftovers { Leftovers }
+import ./plan { Planes }
 import ./reel { Reel }
 import ./tape { Tape }
 
@@ -23,8 +24,11 @@ pub fn Handover.new(
   for id, reel in take reels { rows[id] = reel.into_rows().map(part => Clip.rows(part)) }
 
   var pictures = List<List<Clip>>(), tracks = Map<Id, Size>()
-  for number, tape in take tapes { pictures.push(clips_of(tape, before.tracks[number].planes)) }
-  for tap in before.taps {
+  for number, tape in take tapes {
+    pictures.push(clips_of(tape, before.plan.tracks[number].planes))
+  }
+
+  for tap in before.plan.taps {
     for id in tap.output { tracks[id] = tap.track }
   }
 
@@ -36,7 +40,7 @@ pub fn Handover.new(
     var channels = List<Backlog>()
     for id in delay.output {
       var backlog = backlogs.swap_remove(id) else Backlog.new()
-      recorded = if before.slow_taps.get(id) is some(tap) {
+      recorded = if before.plan.slow_taps.get(id) is some(tap) {
         rows[tap.source][..]
       } else {
         pictures[tracks[id]][..]

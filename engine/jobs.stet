@@ -27,12 +27,12 @@ pub fn Jobs.new(circuit: Circuit) -> Jobs {
   reads = count_wires(circuit)
   curves = Curves.new(circuit.graph, reads)
   var jobs = Jobs { circuit, curves, needed: reads.map(count => count > 0) }
-  for number, tap in circuit.taps {
+  for number, tap in circuit.plan.taps {
     for plane, id in tap.output { jobs.planes[id] = (number, plane) }
   }
 
-  for number in circuit.tracks.sorted_indexes((a, b) => a.color[0] < b.color[0]) {
-    for plane in 0..circuit.tracks[number].planes { jobs.add_recording(number, plane) }
+  for number in circuit.plan.tracks.sorted_indexes((a, b) => a.color[0] < b.color[0]) {
+    for plane in 0..circuit.plan.tracks[number].planes { jobs.add_recording(number, plane) }
   }
 
   jobs.add(:show)
@@ -49,7 +49,7 @@ pub fn Jobs.plane_of(self, id: Id) -> (Size, Size) {
 pub fn Jobs.inputs(self, job: Job) -> List<Id> {
   match job {
     :signal(id) => @signal_inputs(id)
-    :record(track, plane) => [@circuit.tracks[track].color[plane]]
+    :record(track, plane) => [@circuit.plan.tracks[track].color[plane]]
     :show => copy @circuit.screen[..]
   }
 }
@@ -62,7 +62,7 @@ fn Jobs.signal_inputs(self, id: Id) -> List<Id> {
 
   // A moving delay's later planes wait for its first, which fills them all.
   (number, plane) = @plane_of(id)
-  tap = @circuit.taps[number]
+  tap = @circuit.plan.taps[number]
   if plane == 0 or tap.is_still() { [] } else { [tap.output[0]] }
 }
 
@@ -96,11 +96,11 @@ pub fn Jobs.count_reads(self) -> List<Int> {
 }
 
 fn Jobs.add_recording(edit self, number: Size, plane: Size) {
-  track = @circuit.tracks[number]
+  track = @circuit.plan.tracks[number]
   @add_signal(track.color[plane])
 
   // The oldest tiles may be about to be recorded over, so their still delays can't wait longer.
-  for tap in @circuit.taps {
+  for tap in @circuit.plan.taps {
     is_oldest = tap.track == number and tap.lag.length() == track.length and track.overwrites_oldest
     if is_oldest and @needed[tap.output[plane]] { @add_signal(tap.output[plane]) }
   }

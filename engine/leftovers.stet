@@ -42,10 +42,11 @@ fn pile_up(take clips: List<Clip>, edit pictures: Piles, edit rows: Piles) {
 // gives back as many clips as that frame could leave after a later change, so they can't build up.
 // That's one for each recording that's still growing, and one for each channel of such a delay.
 pub fn Leftovers.give_some_back(edit self, circuit: Circuit, played: Size) {
-  tapes = circuit.tracks.count(track => played - Int(not track.overwrites_oldest) < track.length)
-  taps = circuit.taps.count(tap => played < tap.lag.length())
-  reels = circuit.slow_tracks.count((_, length) => played < length)
-  slow_taps = circuit.slow_taps.count((_, tap) => played < tap.lag.length())
+  tapes =
+    circuit.plan.tracks.count(track => played - Int(not track.overwrites_oldest) < track.length)
+  taps = circuit.plan.taps.count(tap => played < tap.lag.length())
+  reels = circuit.plan.slow_tracks.count((_, length) => played < length)
+  slow_taps = circuit.plan.slow_taps.count((_, tap) => played < tap.lag.length())
 
   // Even a gray delay is held as three channels, if the next patch gives it color.
   give_back(edit @recorded, clips_at_once + tapes)

@@ -6,11 +6,10 @@ import ../patch { Age }
 import ./bank as banks
 import ./bank { Row, Run, run_length }
 import ./camera { Camera, View }
-import ./circuit { Tap, Track }
-import ./graph { Id }
 import ./grid { Grid }
 import ./lanes { of_u8, of_u64 }
 import ./phases { Tuning }
+import ./plan { Tap, Track }
 import ./polar { Polar, RunPositions }
 import ./schedule { Schedule }
 import ./screen

@@ -1,7 +1,7 @@
 // Works out an oscillator's phase for a tile. A phase is in 2^32ths of a cycle, so it's meant to
 // wrap. It's kept in two 16-bit halves, since a vector multiplies those four times as fast.
 
-import ./lanes { Vector, high_product, of_u8, of_u16, of_u64, u16_at }
+import ./lanes { Vector, high_product, of_u16, of_u64, u16_at }
 import ./pitch { Pitch }
 import ./polar { Positions }
 import ./tiles { Tile }

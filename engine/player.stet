@@ -5,7 +5,7 @@ import ./audit
 import ./backlog { Backlog, Clip }
 import ./budget
 import ./camera { Aim, Camera, View }
-import ./circuit { Carryover, Circuit, Tap }
+import ./circuit { Carryover, Circuit }
 import ./graph { Dial, Id, Lag, Phase, Stage }
 import ./grid { Grid, Side }
 import ./handover { Handover }
@@ -14,6 +14,7 @@ import ./leftovers { Leftovers }
 import ./painter { Scene }
 import ./phases { Tuning }
 import ./pitch { Pitch }
+import ./plan { Tap }
 import ./polar { Polar }
 import ./reel { Reel }
 import ./rows
@@ -63,7 +64,7 @@ pub type Player {
 // Whether each track has a tape of its own length, which has been given each of this patch's
 // frames.
 pub spec fn Player.has_tapes(self, is_recording: Bool) -> Bool {
-  @tapes.size == @circuit.tracks.size and every number, track in @circuit.tracks {
+  @tapes.size == @circuit.plan.tracks.size and every number, track in @circuit.plan.tracks {
     tape = @tapes[number]
     tape.bands == @grid.bands()
       and tape.length == track.length
@@ -75,7 +76,7 @@ pub spec fn Player.has_tapes(self, is_recording: Bool) -> Bool {
 
 // The same, for each slow track's reel.
 pub spec fn Player.has_reels(self) -> Bool {
-  every id, length in @circuit.slow_tracks {
+  every id, length in @circuit.plan.slow_tracks {
     @reels.get(id) is some(reel) and reel.length == length and reel.past.size == @played
   }
 }
@@ -164,10 +165,11 @@ fn Player.start(
 
   tunings = List.filled(signals.size, Tuning {})
   travels = signals.map(signal => if signal.node is :phase(phase) { phase.travel } else { u32(0) })
-  tapes = circuit.tracks.map(track => Tape.new(grid.bands(), track.length, track.overwrites_oldest))
+  tapes =
+    circuit.plan.tracks.map(track => Tape.new(grid.bands(), track.length, track.overwrites_oldest))
   black = strips.black(grid, 3)
   var reels = Map<Id, Reel>()
-  for id, length in circuit.slow_tracks {
+  for id, length in circuit.plan.slow_tracks {
     reels[id] = Reel.new(if signals[id].stage is :line { grid.height } else { 1 }, length)
   }
 
@@ -229,19 +231,19 @@ pub fn Player.draw(edit self, edit rgba: [u8]) {
 fn Player.paint(self, edit rgba: [u8], edit recording: [Strip]) {
   proved require @has_tapes(true)
 
-  held = @circuit.taps.map(tap => @held_picture(tap))
+  held = @circuit.plan.taps.map(tap => @held_picture(tap))
   var shots = List<(Camera, View)?>()
-  for number, tap in @circuit.taps { shots.push(@shot(tap, held[number])) }
+  for number, tap in @circuit.plan.taps { shots.push(@shot(tap, held[number])) }
 
   scene = Scene {
     grid: @grid,
     polar: @polar,
     schedule: @schedule,
-    taps: @circuit.taps,
-    tracks: @circuit.tracks,
+    taps: @circuit.plan.taps,
+    tracks: @circuit.plan.tracks,
     tapes: @tapes,
     black: @black,
-    ages: @circuit.taps.map(tap => @age(tap.lag)),
+    ages: @circuit.plan.taps.map(tap => @age(tap.lag)),
     held,
     shots,
     prepared_rows: @prepared_rows,
@@ -343,7 +345,7 @@ fn Player.held_picture(self, tap: Tap) -> Frozen<Picture>? {
 }
 
 fn Player.shot(self, tap: Tap, held: Frozen<Picture>?) -> (Camera, View)? {
-  proved require @has_tapes(true) and @circuit.taps.has(tap)
+  proved require @has_tapes(true) and @circuit.plan.taps.has(tap)
   spec age = @age(tap.lag)
   claim (result is not none) == (not tap.is_still() and (age <= @played or held is not none))
 
@@ -391,14 +393,14 @@ fn Player.work_out(edit self, id: Id) {
 }
 
 fn Player.fill_delayed(self, edit out: [u8], id: Id) {
-  spec slow_tap = @circuit.slow_taps[id]
+  spec slow_tap = @circuit.plan.slow_taps[id]
   claim match @reels[slow_tap.source].past.get(@age(slow_tap.lag) - 1) {
     none => is_filled_from(out, @held(id, @age(slow_tap.lag)))
     some(row) if @circuit.graph.stage(id) is :line => row.is_prefix_of(out)
     some(row) => every level in out { level == row[0] }
   }
 
-  tap = @circuit.slow_taps[id]
+  tap = @circuit.plan.slow_taps[id]
   age = @age(tap.lag)
   levels = @reels[tap.source].row(age) else return @fill_held(edit out, id, age)
   if @circuit.graph.stage(id) is :line {

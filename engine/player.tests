@@ -133,7 +133,7 @@ test "whatever delays are dropped or shortened, few pictures are given back at a
   for _ in 0..45 {
     (left, recorded) = (player.pictures_left_over(), player.pictures_recorded())
     player.play(1)
-    more = if player.pictures_recorded() > recorded { 4 * player.circuit.taps.size } else { 0 }
+    more = if player.pictures_recorded() > recorded { 4 * player.circuit.plan.taps.size } else { 0 }
     expect min(left, 32) <= left - player.pictures_left_over() <= 64 + more
   }
 }

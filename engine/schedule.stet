@@ -96,7 +96,7 @@ pub fn Schedule.new(circuit: Circuit) -> Schedule {
   steps = planner.schedule.each_run.take()
   Schedule {
     ..take planner.schedule,
-    each_run: with_warming(steps, warming.targets(circuit.tracks)),
+    each_run: with_warming(steps, warming.targets(circuit.plan.tracks)),
   }
 }
 
@@ -171,7 +171,7 @@ fn rgb(sources: [Source]) -> Rgb { [sources[0], sources[1], sources[2]] }
 // A moving delay fills all of its planes in the first one's step.
 fn Planner.delay_step(edit self, id: Id) -> Step? {
   (number, plane) = @jobs.plane_of(id)
-  tap = @circuit.taps[number]
+  tap = @circuit.plan.taps[number]
   if tap.is_still() { return :still_delay(@give_row(id), number, plane) }
   if plane > 0 { return none }
 

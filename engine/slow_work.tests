@@ -31,7 +31,7 @@ test "a slow delay that comes before the control of its length is refused" {
   var schedule = Schedule.new(circuit)
   expect SlowWork.check(circuit.graph, schedule) is not none
 
-  control = circuit.slow_taps[circuit.screen[0]].lag.control
+  control = circuit.plan.slow_taps[circuit.screen[0]].lag.control
   schedule.each_frame = schedule.each_frame.filter(id => id != control) + [control]
   expect SlowWork.check(circuit.graph, schedule) is none
 }

@@ -4,8 +4,7 @@
 import ./bank { Rgb, Source }
 import ./circuit { Circuit }
 import ./dots { Dot }
-import ./graph { Id }
-import ./rows { combined, is_near, mixed, waved }
+import ./rows { combined, mixed, waved }
 import ./schedule { Schedule, Step }
 import ./slow_work { Backdrop }
 
@@ -34,8 +33,8 @@ pub spec fn Trace.is_from(self, circuit: Circuit, schedule: Schedule) -> Bool {
 pub spec fn Trace.is_right(self, circuit: Circuit, schedule: Schedule) -> Bool {
   (every n in 0..schedule.each_run.size { @writes_out_right(circuit, schedule, n) })
     and schedule.each_run.any(step => step is :show(_))
-    and (every id, _ in circuit.slow_tracks { @backdrop.slow.at(id) == @backdrop.dot.at(id) })
-    and every number, track in circuit.tracks {
+    and (every id, _ in circuit.plan.slow_tracks { @backdrop.slow.at(id) == @backdrop.dot.at(id) })
+    and every number, track in circuit.plan.tracks {
       every plane in 0..track.planes {
         is_recorded(schedule, schedule.each_run.size, number, plane)
       }
@@ -47,7 +46,7 @@ pub spec fn Trace.writes_out_right(self, circuit: Circuit, schedule: Schedule, n
   match schedule.each_run.get(n) {
     some(:record(track, plane, source)) => {
       @skipped.get(n) == false
-        and circuit.tracks.get(track) is some(recorded)
+        and circuit.plan.tracks.get(track) is some(recorded)
         and plane < recorded.planes
         and bank.at(source.row) == dot.at(recorded.color[plane])
     }
@@ -109,7 +108,7 @@ pub spec fn takes_step(
   if is_misused(schedule, step) { return true }
 
   (every row: Size { writes(step, row) or after.at(row) == before.at(row) }) and match step {
-    :moving_delay(out, number) => if circuit.taps.get(number) is some(tap)
+    :moving_delay(out, number) => if circuit.plan.taps.get(number) is some(tap)
         and not tap.is_still()
         and tap.output.size == out.size {
       every plane, row in out {
@@ -158,10 +157,10 @@ pub spec fn gives(
     }
 
     // If a track overwrites its oldest frame, each plane of that is gone once it's been recorded.
-    :still_delay(_, number, plane) => if circuit.taps.get(number) is some(tap)
+    :still_delay(_, number, plane) => if circuit.plan.taps.get(number) is some(tap)
         and tap.is_still()
         and plane < tap.output.size {
-      is_gone = circuit.tracks.get(tap.track) is some(track)
+      is_gone = circuit.plan.tracks.get(tap.track) is some(track)
         and track.overwrites_oldest
         and tap.lag.length() == track.length
         and is_recorded(schedule, n, tap.track, plane)

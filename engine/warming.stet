@@ -2,8 +2,8 @@
 // is fetched into the cache between steps, where the wait for it overlaps their arithmetic.
 
 import ./bank { Run, run_length }
-import ./circuit { Track }
 import ./grid { Grid }
+import ./plan { Track }
 import ./strips { Strip }
 
 // Each is a kilobyte, which is about as much as a core can have on its way at once.
