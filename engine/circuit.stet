@@ -1,10 +1,8 @@
 // Checks a patch's wiring, and turns each of its modules into three signals of a graph.
 
-import ../patch {
-  Channel, Delay, Input, Length, Module, Move, Operation, Oscillator, Patch, Problem, Rate, Setting,
-}
+import ../patch { Channel, Delay, Input, Module, Move, Oscillator, Patch, Problem, Rate }
 import ./budget { LongestDelays }
-import ./camera
+import ./colors { Outputs, each_channel }
 import ./delays { Lens, WholeDelay }
 import ./dots { Dot, is_gray }
 import ./graph { Channels, Delayed, Dial, Graph, Id, Lag, Phase }
@@ -13,19 +11,8 @@ import ./knobs { Cue }
 import ./plan { RecordingPlan }
 import ./rates { DelayRates }
 import ./reach
-import ./rows { combined, mixed }
+import ./settings { Settings, speeds, zooms }
 import ./wiring
-
-// The values that a setting may have, and how many parts of a whole it's kept in.
-type Range { low: F64, high: F64, parts: F64 = 65_536.0 }
-
-// A setting is kept as a number with 16 bits on each side of the point.
-const any_setting = Range { low: -32_767.0, high: 32_767.0 }
-
-// A speed's error would add up from frame to frame, so it has 32 bits after the point.
-const speeds = Range { ..any_setting, parts: 4_294_967_296.0 }
-
-const zooms = Range { low: camera.min_zoom, high: camera.max_zoom }
 
 // A delay whose picture isn't plugged in yet, because that may come from a later module.
 type LooseDelay { name: Text, picture: Input, output: List<Id>, lag: Lag, lens: Lens }
@@ -70,7 +57,7 @@ pub type Circuit {
   carryover: Carryover,
   loose_delays: List<LooseDelay> = [],
   delay_rates: DelayRates,
-  outputs: Map<Text, Channels>,
+  outputs: Outputs,
   colored: Set<Text>,
   pub readonly knob_numbers: Map<Text, Size> = Map(),
   pub readonly knob_starts: List<u8> = [],
@@ -273,15 +260,15 @@ fn Circuit.add(edit self, name: Str, module: Module) -> Channels fails Problem {
     :delay(delay) => @add_delay(name, delay)
     :combine(operation, first, second) => {
       (a, b) = (@read(first), @read(second))
-      @combine(operation, a, b)
+      colors.combine(edit @graph, operation, a, b)
     }
     :mix(first, second, control) => {
       (a, b, amount) = (@read(first), @read(second), @read(control))
-      @mix(a, b, amount)
+      colors.mix(edit @graph, a, b, amount)
     }
     :key(first, second, tolerance) => {
       (a, b, within) = (@read(first), @read(second), @read(tolerance))
-      [@key(a, b, within); 3]
+      [colors.key(edit @graph, a, b, within); 3]
     }
     :rgb(red, green, blue) => [@read(red)[0], @read(green)[1], @read(blue)[2]]
     :channel(channel, input) => [@read(input)[Int(channel)]; 3]
@@ -296,11 +283,12 @@ fn Circuit.add_oscillator(edit self, name: Str, oscillator: Oscillator) -> Chann
   claim @grew_from(old self)
   claim never fails :loop_without_delay(_)
 
-  across = @dial(name, oscillator.across)
-  down = @dial(name, oscillator.down)
-  rings = @dial(name, oscillator.rings)
-  arms = @dial(name, oscillator.arms)
-  speed = @dial(name, oscillator.speed, speeds)
+  settings = Settings { module: name, outputs: @outputs }
+  across = settings.dial(edit @graph, oscillator.across)
+  down = settings.dial(edit @graph, oscillator.down)
+  rings = settings.dial(edit @graph, oscillator.rings)
+  arms = settings.dial(edit @graph, oscillator.arms)
+  speed = settings.dial(edit @graph, oscillator.speed, speeds)
   clock = Phase { across, down, rings, arms, speed, travel: @carryover.travel(name, speed) }
 
   (phase, shift) = (@graph.phase(clock), @read(oscillator.phase))
@@ -327,12 +315,13 @@ fn Circuit.add_delay(edit self, name: Str, delay: Delay) -> Channels fails Probl
   claim @grew_from(old self)
   claim never fails :loop_without_delay(_)
 
-  lag = @lag(name, delay.frames)
+  settings = Settings { module: name, outputs: @outputs }
+  lag = settings.lag(edit @graph, delay.frames)
   lens = Lens {
-    zoom: @dial(name, delay.zoom, zooms),
-    turn: @dial(name, delay.turn),
-    right: @dial(name, delay.right),
-    down: @dial(name, delay.down),
+    zoom: settings.dial(edit @graph, delay.zoom, zooms),
+    turn: settings.dial(edit @graph, delay.turn),
+    right: settings.dial(edit @graph, delay.right),
+    down: settings.dial(edit @graph, delay.down),
   }
 
   planes = if @colored.has(name) { 3 } else { 1 }
@@ -403,115 +392,6 @@ fn Circuit.plug_in_delays(edit self) -> Map<Text, WholeDelay> fails Problem {
   delays
 }
 
-fn Circuit.combine(edit self, operation: Operation, a: Channels, b: Channels) -> Channels {
-  claim @grew_from(old self)
-  claim every dot: Dot {
-    if dot.obeys(@graph.signals) {
-      every c in 0..3 {
-        dot.at(result[c]) == combined(operation, dot.at(a[c]), dot.at(b[c]))
-      }
-    }
-  }
-
-  each_channel(c => @graph.combine(operation, a[c], b[c]))
-}
-
-fn Circuit.mix(edit self, a: Channels, b: Channels, amount: Channels) -> Channels {
-  claim @grew_from(old self)
-  claim every dot: Dot {
-    if dot.obeys(@graph.signals) {
-      every c in 0..3 {
-        dot.at(result[c]) == mixed(dot.at(a[c]), dot.at(b[c]), dot.at(amount[c]))
-      }
-    }
-  }
-
-  each_channel(c => @graph.mix(a[c], b[c], amount[c]))
-}
-
-fn Circuit.key(edit self, a: Channels, b: Channels, within: Channels) -> Id {
-  claim @grew_from(old self)
-  claim every dot: Dot {
-    if dot.obeys(@graph.signals) { dot.at(result) == dot.keyed(a, b, within) }
-  }
-
-  if @is_one_step_key(a, b, within) { return @graph.key(a, b, within) }
-  if @is_one_step_key(b, a, within) { return @graph.key(b, a, within) }
-
-  gaps = @combine(:difference, a, b)
-  misses = @combine(:compare, gaps, within)
-  (white, any_miss) = (@graph.level(255), @brightest(misses))
-  @graph.combine(:subtract, white, any_miss)
-}
-
-// Most keys look for one color in a whole picture. A gray picture is left to the general way, which
-// can share the work between its channels.
-fn Circuit.is_one_step_key(self, picture: Channels, color: Channels, within: Channels) -> Bool {
-  picture.all(id => @graph.stage(id) is :pixel)
-    and picture != [picture[0]; 3]
-    and color.all(id => @graph.is_steady(id))
-    and within.all(id => @graph.is_steady(id))
-}
-
-fn Circuit.dial(edit self, name: Str, setting: Setting, range: Range = any_setting) -> Dial
-    fails Problem {
-  claim if succeeds { @graph.is_per_frame(result.control) }
-  claim @grew_from(old self)
-  claim never fails :loop_without_delay(_)
-
-  (input, low, high) = match setting {
-    :fixed(value) => (Input.level(0), value, value)
-    :swept(input, low, high) => (input, low, high)
-  }
-
-  control = @control(name, input)
-  Dial { control, low: fixed_point(name, low, range), high: fixed_point(name, high, range) }
-}
-
-fn Circuit.lag(edit self, name: Str, length: Length) -> Lag fails Problem {
-  claim if succeeds { @graph.is_per_frame(result.control) }
-  claim @grew_from(old self)
-  claim never fails :loop_without_delay(_)
-
-  match length {
-    :fixed(age) => Lag { control: @graph.level(0), low: age, high: age }
-    :swept(input, low, high) => Lag { control: @control(name, input), low, high }
-  }
-}
-
-// Returns the signal that one of a module's sweeps follows.
-fn Circuit.control(edit self, name: Str, input: Input) -> Id fails Problem {
-  claim if succeeds { @graph.is_per_frame(result) }
-  claim @grew_from(old self)
-  claim never fails :loop_without_delay(_)
-
-  levels = @read(input)
-  control = @brightest(levels)
-  if @graph.stage(control) is not :frame { fail :setting_too_fast(name) }
-  control
-}
-
-fn fixed_point(name: Str, value: F64, range: Range) -> Int fails Problem {
-  if not range.low <= value <= range.high {
-    fail :setting_out_of_range(name, range.low, range.high)
-  }
-
-  (value * range.parts).round().to_int() else panic("every range fits")
-}
-
-fn Circuit.brightest(edit self, color: Channels) -> Id {
-  claim @grew_from(old self)
-  claim every dot: Dot {
-    if dot.obeys(@graph.signals) {
-      dot.at(result) == max(dot.at(color[0]), max(dot.at(color[1]), dot.at(color[2])))
-    }
-  }
-
-  [red, green, blue] = color
-  warm = @graph.combine(:lighten, red, green)
-  @graph.combine(:lighten, warm, blue)
-}
-
 fn Circuit.read(edit self, input: Input) -> Channels fails Problem {
   claim if succeeds and grays.is_gray(@colored, input) { is_gray(@graph.signals, result) }
   claim @grew_from(old self)
@@ -522,11 +402,5 @@ fn Circuit.read(edit self, input: Input) -> Channels fails Problem {
     }
   }
 
-  match input {
-    :level(level) => [@graph.level(level); 3]
-    :color(color) => [@graph.level(color.red), @graph.level(color.green), @graph.level(color.blue)]
-    :wire(name) => @outputs.get(name) else fail :unknown_module(name)
-  }
+  colors.read(edit @graph, @outputs, input)
 }
-
-fn each_channel(signal: fn(Int) -> Id) -> Channels { [signal(0), signal(1), signal(2)] }
