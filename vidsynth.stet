@@ -92,13 +92,13 @@ pub fn Synth.rate(self, name: Str) -> Rate? { @player.circuit.rate(name) }
 
 // Returns the level that a knob will have in the next frame.
 pub fn Synth.knob(self, name: Str) -> u8 fails Problem {
-  @player.knobs.level(@player.circuit.knob_number(name))
+  @player.knobs.level(@player.circuit.panel.number(name))
 }
 
 // Starts a move on the next frame. It takes over from any move that the knob is making, unless that
 // has the same `to` and `over`, and the patch's later moves still happen.
 pub fn Synth.turn(edit self, name: Str, to: u8, over: u32 = 0) fails Problem {
-  knob = @player.circuit.knob_number(name)
+  knob = @player.circuit.panel.number(name)
   @player.knobs.turn(knob, to, over)
 }
 

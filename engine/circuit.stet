@@ -1,13 +1,13 @@
 // Checks a patch's wiring, and turns each of its modules into three signals of a graph.
 
-import ../patch { Channel, Delay, Input, Module, Move, Oscillator, Patch, Problem, Rate }
+import ../patch { Channel, Delay, Input, Module, Oscillator, Patch, Problem, Rate }
 import ./budget { LongestDelays }
 import ./colors { Outputs, each_channel }
 import ./delays { Lens, WholeDelay }
 import ./dots { Dot, is_gray }
 import ./graph { Channels, Delayed, Dial, Graph, Id, Lag, Phase }
 import ./grays
-import ./knobs { Cue }
+import ./panel { Panel }
 import ./plan { RecordingPlan }
 import ./rates { DelayRates }
 import ./reach
@@ -59,9 +59,7 @@ pub type Circuit {
   delay_rates: DelayRates,
   outputs: Outputs,
   colored: Set<Text>,
-  pub readonly knob_numbers: Map<Text, Size> = Map(),
-  pub readonly knob_starts: List<u8> = [],
-  pub readonly cues: List<Cue> = [],
+  pub readonly panel: Panel = Panel.new(),
 }
   claim @plan.loses_nothing(@graph)
   claim every name, output in @outputs { @colored.has(name) or is_gray(@graph.signals, output) }
@@ -91,10 +89,7 @@ pub fn Circuit.new(patch: Patch, carryover: Carryover = Carryover {}) -> Circuit
   }
 
   claim if fails :loop_without_delay(names) { wiring.is_loop(patch, names) }
-  claim if succeeds {
-    result.cues.size == patch.moves.size
-      and every n, move in patch.moves { result.is_cue_for(result.cues[n], move) }
-  }
+  claim if succeeds { result.panel.has_cues_for(patch.moves) }
 
   names = wiring.sort(patch)
   prove every members: List<Text> { not wiring.is_loop(patch, members) } by {
@@ -137,7 +132,7 @@ fn Circuit.with_loose_delays(
   }
 
   circuit.add_in_order(patch, names)
-  circuit.cues = circuit.cues_for(patch.moves)
+  circuit.panel.set_moves(patch.moves)
   circuit.screen = circuit.outputs.get("screen") else fail :no_screen
   circuit
 }
@@ -183,28 +178,6 @@ fn Circuit.add_in_order(edit self, patch: Patch, names: [Text]) fails Problem {
   }
 }
 
-spec fn Circuit.is_cue_for(self, cue: Cue, move: Move) -> Bool {
-  @knob_numbers.get(move.knob) == cue.knob
-    and cue.at == move.at
-    and cue.to == move.to
-    and cue.over == move.over
-}
-
-fn Circuit.cues_for(self, moves: [Move]) -> List<Cue> fails Problem {
-  claim if succeeds {
-    result.size == moves.size and every n, move in moves { @is_cue_for(result[n], move) }
-  }
-
-  claim succeeds or fails :unknown_knob(_)
-
-  moves.map(move => Cue {
-    knob: @knob_number(move.knob),
-    at: move.at,
-    to: move.to,
-    over: move.over,
-  })
-}
-
 // Returns the signals that the screen, the recordings and the delays' and waves' settings read.
 pub fn Circuit.terminals(self) -> List<Id> {
   var ids = copy @screen[..]
@@ -213,10 +186,6 @@ pub fn Circuit.terminals(self) -> List<Id> {
   for _, id in @phases { ids.extend(@graph.signals[id].node.inputs()) }
   ids.extend(@plan.slow_tracks.keys())
   ids
-}
-
-pub fn Circuit.knob_number(self, name: Str) -> Size fails Problem {
-  @knob_numbers.get(name) else fail :unknown_knob(name)
 }
 
 // A module is as fast as its fastest channel.
@@ -232,8 +201,8 @@ fn Circuit.add(edit self, name: Str, module: Module) -> Channels fails Problem {
   proved require @colored.has(name) or grays.stays_gray(@colored, module)
   claim if succeeds { @colored.has(name) or is_gray(@graph.signals, result) }
   claim if succeeds and module is :knob(start) {
-    @knob_numbers.get(name) is some(number)
-      and @knob_starts.get(number) == start
+    @panel.numbers.get(name) is some(number)
+      and @panel.starts.get(number) == start
       and every id in result {
         id < @graph.signals.size and @graph.signals[id].node == :knob(number)
       }
@@ -250,9 +219,7 @@ fn Circuit.add(edit self, name: Str, module: Module) -> Channels fails Problem {
   match module {
     :pass(input) => @read(input)
     :knob(start) => {
-      number = @knob_starts.size
-      @knob_starts.push(start)
-      @knob_numbers[name] = number
+      number = @panel.add_knob(name, start)
       [@graph.knob(number); 3]
     }
     :ramp(axis) => [@graph.ramp(axis); 3]

@@ -88,7 +88,7 @@ pub fn Player.new(take circuit: Circuit, width: Side, height: Side, limit: Int) 
   }
 
   claim if succeeds {
-    result.knobs.script == old circuit.cues and identical(result.circuit, old circuit)
+    result.knobs.script == old circuit.panel.cues and identical(result.circuit, old circuit)
   }
 
   claim succeeds or (fails :too_large(passed) and passed == limit)
@@ -97,7 +97,7 @@ pub fn Player.new(take circuit: Circuit, width: Side, height: Side, limit: Int) 
   if not budget.fits(circuit.longest_delays, width, height, limit) { fail :too_large(limit) }
 
   grid = Grid.new(width, height)
-  knobs = Knobs.new(circuit.knob_starts, circuit.cues)
+  knobs = Knobs.new(circuit.panel.starts, circuit.panel.cues)
   Player.start(circuit, grid, Polar.new(grid), knobs)
 }
 
@@ -106,7 +106,8 @@ pub fn Player.change(edit self, design: Patch, limit: Int) fails Problem {
   claim if fails { identical(self, old self) } else { @has_tapes(false) and @has_reels() }
   claim @knobs.frame == old @knobs.frame
   claim if succeeds {
-    @knobs.script == @circuit.cues and every names: List<Text> { not wiring.is_loop(design, names) }
+    @knobs.script == @circuit.panel.cues
+      and every names: List<Text> { not wiring.is_loop(design, names) }
   }
 
   claim if fails :loop_without_delay(names) { wiring.is_loop(design, names) }
@@ -132,17 +133,11 @@ pub fn Player.change(edit self, design: Patch, limit: Int) fails Problem {
 
   carryover.colored = handover.colored()
   circuit = Circuit.new(design, carryover) catch _ { panic("held colors refuse no patch") }
-  knobs = @knobs.changed(@kept_knobs(circuit), circuit.knob_starts, circuit.cues)
+  kept_knobs = @circuit.panel.numbers_of(circuit.panel)
+  knobs = @knobs.changed(kept_knobs, circuit.panel.starts, circuit.panel.cues)
   polar = replace(edit @polar, Polar.new(@grid))
   self = Player.start(circuit, @grid, polar, knobs)
   (@backlogs, @leftovers) = (handover.into_backlogs(@circuit), leftovers)
-}
-
-// Returns the number that each of another circuit's knobs has in this one.
-fn Player.kept_knobs(self, next: Circuit) -> List<Size?> {
-  var kept = List<Size?>.filled(next.knob_starts.size, none)
-  for name, number in next.knob_numbers { kept[number] = @circuit.knob_numbers.get(name) }
-  kept
 }
 
 fn Player.start(
