@@ -1,5 +1,5 @@
 import ../notation
-import ../patch { Color }
+import ../patch { Color, Delay, Input, Module }
 import ../tests/random_patch { random_patch }
 import ../tests/slow_patch { slow_patch }
 

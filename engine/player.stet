@@ -4,8 +4,9 @@ import ../patch { Age, Channel, Patch, Problem }
 import ./audit
 import ./backlog { Backlog, Clip }
 import ./budget
+import ./builder { Carryover }
 import ./camera { Aim, Camera, View }
-import ./circuit { Carryover, Circuit }
+import ./circuit { Circuit }
 import ./graph { Dial, Id, Lag, Phase, Stage }
 import ./grid { Grid, Side }
 import ./handover { Handover }
