@@ -45,7 +45,7 @@ pub fn Frame.pixel(self, x: Int, y: Int) -> Color {
 
 // A patch that's being played.
 pub type Synth { player: Player, design: Patch, limit: Int }
-  claim @player.has_tapes(false) and @player.has_reels()
+  claim @player.is_between_frames()
 
 // A patch is refused if its delays count for more than `limit` bytes, which is 8 GiB by default.
 // README.md says how they're counted.

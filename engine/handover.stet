@@ -1,30 +1,25 @@
 // Passes what each kept delay holds from one patch to the next.
 
-import ./backlog { Backlog, Clip }
-import ./circuit { Circuit }
-import ./graph { Id }
-import ./leftovers { Leftovers }
-import ./plan { Planes }
-import ./reel { Reel }
-import ./tape { Tape }
+part of history
 
-// The backlogs of the kept delays that hold anything, with one for a gray and three for a color.
-pub type Handover { by_name: Map<Text, List<Backlog>> = Map() }
+pub type Handover {
+  // The backlogs of the kept delays that hold anything, with one for a gray and three for a color.
+  kept: Map<Text, List<Backlog>> = Map(),
+  leftovers: Leftovers = Leftovers.new(),
+}
 
-// Takes over the recordings and the backlogs of the circuit that was playing.
-pub fn Handover.new(
-  before: Circuit,
-  after: Circuit,
-  take tapes: List<Tape>,
-  take reels: Map<Id, Reel>,
-  take backlogs: Map<Id, Backlog>,
-  edit leftovers: Leftovers,
-) -> Handover {
+// What a first patch starts with.
+pub fn Handover.empty() -> Handover { Handover {} }
+
+// Takes all the pictures out of the history of the circuit that was playing.
+pub fn Handover.new(edit history: History, before: Circuit, after: Circuit) -> Handover {
   var rows = Map<Id, List<Clip>>()
-  for id, reel in take reels { rows[id] = reel.into_rows().map(part => Clip.rows(part)) }
+  for id, reel in take replace(edit history.reels, Map()) {
+    rows[id] = reel.into_rows().map(part => Clip.rows(part))
+  }
 
   var pictures = List<List<Clip>>(), tracks = Map<Id, Size>()
-  for number, tape in take tapes {
+  for number, tape in take history.tapes.take() {
     pictures.push(clips_of(tape, before.plan.tracks[number].planes))
   }
 
@@ -32,7 +27,8 @@ pub fn Handover.new(
     for id in tap.output { tracks[id] = tap.track }
   }
 
-  var handover = Handover {}
+  var backlogs = replace(edit history.backlogs, Map()), kept = Map<Text, List<Backlog>>()
+  var leftovers = replace(edit history.leftovers, Leftovers.new())
   for name, delay in before.delays {
     next = after.delays.get(name) else continue
     if after.has_slower_channel(before, name) { continue }
@@ -50,13 +46,13 @@ pub fn Handover.new(
       channels.push(backlog)
     }
 
-    if channels[0].held > 0 { handover.by_name[name] = channels }
+    if channels[0].held > 0 { kept[name] = channels }
   }
 
   for clips in take pictures { leftovers.add_recorded(clips) }
   for _, clips in take rows { leftovers.add_recorded(clips) }
   for _, backlog in take backlogs { leftovers.add_held(backlog.into_clips()) }
-  handover
+  Handover { kept, leftovers }
 }
 
 fn clips_of(take tape: Tape, planes: Planes) -> List<Clip> {
@@ -71,13 +67,13 @@ fn clips_of(take tape: Tape, planes: Planes) -> List<Clip> {
 
 // Returns the delays that hold colors, which they go on showing even if their inputs are now gray.
 pub fn Handover.colored(self) -> List<Text> {
-  @by_name.filter_map((name, channels) => if channels.size == 3 { name } else { none })
+  @kept.filter_map((name, channels) => if channels.size == 3 { name } else { none })
 }
 
-// Returns the backlog of each signal that those delays fill.
-pub fn Handover.into_backlogs(take self, circuit: Circuit) -> Map<Id, Backlog> {
+// Returns the backlog of each signal that the kept delays fill.
+fn backlogs_by_signal(take kept: Map<Text, List<Backlog>>, circuit: Circuit) -> Map<Id, Backlog> {
   var backlogs = Map<Id, Backlog>()
-  for name, channels in take @by_name {
+  for name, channels in take kept {
     output = circuit.delays[name].output
     if channels.size < output.size {
       for id in output { backlogs[id] = channels[0] }

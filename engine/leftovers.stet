@@ -2,7 +2,7 @@
 // show, so each frame gives back a few, however many delays they came from.
 
 import ./backlog { Clip }
-import ./circuit { Circuit }
+import ./plan { RecordingPlan }
 
 const clips_at_once = 32
 
@@ -41,12 +41,11 @@ fn pile_up(take clips: List<Clip>, edit pictures: Piles, edit rows: Piles) {
 // Comes before a frame of a circuit that has drawn `played` of them. Besides the usual few, it
 // gives back as many clips as that frame could leave after a later change, so they can't build up.
 // That's one for each recording that's still growing, and one for each channel of such a delay.
-pub fn Leftovers.give_some_back(edit self, circuit: Circuit, played: Size) {
-  tapes =
-    circuit.plan.tracks.count(track => played - Int(not track.overwrites_oldest) < track.length)
-  taps = circuit.plan.taps.count(tap => played < tap.lag.length())
-  reels = circuit.plan.slow_tracks.count((_, length) => played < length)
-  slow_taps = circuit.plan.slow_taps.count((_, tap) => played < tap.lag.length())
+pub fn Leftovers.give_some_back(edit self, plan: RecordingPlan, played: Size) {
+  tapes = plan.tracks.count(track => played - Int(not track.overwrites_oldest) < track.length)
+  taps = plan.taps.count(tap => played < tap.lag.length())
+  reels = plan.slow_tracks.count((_, length) => played < length)
+  slow_taps = plan.slow_taps.count((_, tap) => played < tap.lag.length())
 
   // Even a gray delay is held as three channels, if the next patch gives it color.
   give_back(edit @recorded, clips_at_once + tapes)

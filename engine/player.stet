@@ -2,16 +2,15 @@
 
 import ../patch { Age, Channel, Patch, Problem }
 import ./audit
-import ./backlog { Backlog, Clip }
+import ./backlog { Clip }
 import ./budget
 import ./builder { Carryover }
 import ./camera { Aim, Camera, View }
 import ./circuit { Circuit }
 import ./graph { Dial, Id, Lag, Phase, Stage }
 import ./grid { Grid, Side }
-import ./handover { Handover }
+import ./history { Handover, History }
 import ./knobs { Knobs }
-import ./leftovers { Leftovers }
 import ./painter { Scene }
 import ./phases { Tuning }
 import ./pitch { Pitch }
@@ -31,20 +30,7 @@ pub type Player {
   polar: Polar,
   pub knobs: Knobs,
   schedule: Schedule,
-
-  // How many frames have been drawn from this patch.
-  played: Size = 0,
-
-  // The recordings of each track, and a strip of black.
-  tapes: List<Tape>,
-  black: Strip,
-
-  // The recordings of each slow track, by its signal's id.
-  reels: Map<Id, Reel>,
-
-  // What kept delays still hold from earlier patches, by the ids of the signals that they fill.
-  backlogs: Map<Id, Backlog> = Map(),
-  leftovers: Leftovers = Leftovers.new(),
+  pub readonly history: History,
 
   // What's worked out before a frame's first line, by its signal's id. That's a slow signal's
   // levels, or a curve's table.
@@ -62,31 +48,11 @@ pub type Player {
     if trace.is_from(@circuit, @schedule) { trace.is_right(@circuit, @schedule) }
   }
 
-// Whether each track has a tape of its own length, which has been given each of this patch's
-// frames.
-pub spec fn Player.has_tapes(self, is_recording: Bool) -> Bool {
-  @tapes.size == @circuit.plan.tracks.size and every number, track in @circuit.plan.tracks {
-    tape = @tapes[number]
-    tape.bands == @grid.bands()
-      and tape.length == track.length
-      and tape.overwrites_oldest == track.overwrites_oldest
-      and tape.past.size == @played
-      and tape.is_recording == is_recording
-  }
-}
-
-// The same, for each slow track's reel.
-pub spec fn Player.has_reels(self) -> Bool {
-  every id, length in @circuit.plan.slow_tracks {
-    @reels.get(id) is some(reel) and reel.length == length and reel.past.size == @played
-  }
-}
+pub spec fn Player.is_between_frames(self) -> Bool { @history.records(@circuit.plan, @grid, false) }
 
 pub fn Player.new(take circuit: Circuit, width: Side, height: Side, limit: Int) -> Player
     fails Problem {
-  claim if succeeds {
-    result.has_tapes(false) and result.has_reels() and result.knobs.frame == 0
-  }
+  claim if succeeds { result.is_between_frames() and result.knobs.frame == 0 }
 
   claim if succeeds {
     result.knobs.script == old circuit.panel.cues and identical(result.circuit, old circuit)
@@ -99,12 +65,12 @@ pub fn Player.new(take circuit: Circuit, width: Side, height: Side, limit: Int) 
 
   grid = Grid.new(width, height)
   knobs = Knobs.new(circuit.panel.starts, circuit.panel.cues)
-  Player.start(circuit, grid, Polar.new(grid), knobs)
+  Player.start(circuit, grid, Polar.new(grid), knobs, Handover.empty())
 }
 
 // Goes on with another patch, from the next frame.
 pub fn Player.change(edit self, design: Patch, limit: Int) fails Problem {
-  claim if fails { identical(self, old self) } else { @has_tapes(false) and @has_reels() }
+  claim if fails { identical(self, old self) } else { @is_between_frames() }
   claim @knobs.frame == old @knobs.frame
   claim if succeeds {
     @knobs.script == @circuit.panel.cues
@@ -122,23 +88,13 @@ pub fn Player.change(edit self, design: Patch, limit: Int) fails Problem {
     fail :too_large(limit)
   }
 
-  var leftovers = replace(edit @leftovers, Leftovers.new())
-  handover = Handover.new(
-    @circuit,
-    counted,
-    @tapes.take(),
-    replace(edit @reels, Map()),
-    replace(edit @backlogs, Map()),
-    edit leftovers,
-  )
-
+  handover = Handover.new(edit @history, @circuit, counted)
   carryover.colored = handover.colored()
   circuit = Circuit.new(design, carryover) catch _ { panic("held colors refuse no patch") }
   kept_knobs = @circuit.panel.numbers_of(circuit.panel)
   knobs = @knobs.changed(kept_knobs, circuit.panel.starts, circuit.panel.cues)
   polar = replace(edit @polar, Polar.new(@grid))
-  self = Player.start(circuit, @grid, polar, knobs)
-  (@backlogs, @leftovers) = (handover.into_backlogs(@circuit), leftovers)
+  self = Player.start(circuit, @grid, polar, knobs, handover)
 }
 
 fn Player.start(
@@ -146,8 +102,9 @@ fn Player.start(
   take grid: Grid,
   take polar: Polar,
   take knobs: Knobs,
+  take handover: Handover,
 ) -> Player {
-  claim result.has_tapes(false) and result.has_reels() and result.played == 0
+  claim result.is_between_frames() and result.history.played == 0
   claim identical(result.circuit, old circuit) and identical(result.knobs, old knobs)
 
   schedule = Schedule.new(circuit)
@@ -161,27 +118,8 @@ fn Player.start(
 
   tunings = List.filled(signals.size, Tuning {})
   travels = signals.map(signal => if signal.node is :phase(phase) { phase.travel } else { u32(0) })
-  tapes =
-    circuit.plan.tracks.map(track => Tape.new(grid.bands(), track.length, track.overwrites_oldest))
-  black = strips.black(grid, 3)
-  var reels = Map<Id, Reel>()
-  for id, length in circuit.plan.slow_tracks {
-    reels[id] = Reel.new(if signals[id].stage is :line { grid.height } else { 1 }, length)
-  }
-
-  Player {
-    circuit,
-    grid,
-    polar,
-    knobs,
-    schedule,
-    tapes,
-    black,
-    reels,
-    prepared_rows,
-    tunings,
-    travels,
-  }
+  history = History.new(circuit, grid, handover)
+  Player { circuit, grid, polar, knobs, schedule, history, prepared_rows, tunings, travels }
 }
 
 // A per-pixel signal's row is its curve, with a byte for each level of its source. A per-frame
@@ -198,9 +136,9 @@ fn new_row(grid: Grid, stage: Stage) -> List<u8> {
 
 pub fn Player.draw(edit self, edit rgba: [u8]) {
   require rgba.size == 4 * @grid.width * @grid.height
-  proved require @has_tapes(false) and @has_reels()
-  claim @has_tapes(false) and @has_reels() and @knobs.frame == old @knobs.frame + 1
-  claim @played == old @played + 1
+  proved require @is_between_frames()
+  claim @is_between_frames() and @knobs.frame == old @knobs.frame + 1
+  claim @history.played == old @history.played + 1
 
   // The tapes and reels only get a frame once it's finished, and the knobs only move on after that.
   claim before Tape.add(_, _) { Player.paint returned _ }
@@ -211,21 +149,16 @@ pub fn Player.draw(edit self, edit rgba: [u8]) {
   for id in copy @schedule.each_frame { @work_out(id) }
   for id in @schedule.phases { @tunings[id] = @tuning(id) }
 
-  @leftovers.give_some_back(@circuit, @played)
-  var recording = @take_blanks()
+  var recording = @history.start_frame(@circuit.plan)
   @paint(edit rgba, edit recording)
-  @add_to_tapes(edit recording)
-  @add_to_reels()
-  @played += 1
-  for _, edit each in @backlogs { each.advance() }
-  @backlogs.retain((_, each) => each.held > 0)
+  @history.finish_frame(edit recording, @prepared_rows)
 
   for id in @schedule.phases { @travels[id] = @travels[id] +% @cycles(@phase(id).speed) }
   @knobs.advance()
 }
 
 fn Player.paint(self, edit rgba: [u8], edit recording: [Strip]) {
-  proved require @has_tapes(true)
+  proved require @history.records(@circuit.plan, @grid, true)
 
   held = @circuit.plan.taps.map(tap => @held_picture(tap))
   var shots = List<(Camera, View)?>()
@@ -237,8 +170,8 @@ fn Player.paint(self, edit rgba: [u8], edit recording: [Strip]) {
     schedule: @schedule,
     taps: @circuit.plan.taps,
     tracks: @circuit.plan.tracks,
-    tapes: @tapes,
-    black: @black,
+    tapes: @history.tapes,
+    black: @history.black,
     ages: @circuit.plan.taps.map(tap => @age(tap.lag)),
     held,
     shots,
@@ -249,106 +182,31 @@ fn Player.paint(self, edit rgba: [u8], edit recording: [Strip]) {
   scene.paint(edit rgba, edit recording)
 }
 
-// Returns every track's strips, band by band, so that each core can be given its own.
-fn Player.take_blanks(edit self) -> List<Strip> {
-  proved require @has_tapes(false)
-  claim @has_tapes(true) and every track, tape in @tapes { tape.past == (old @tapes)[track].past }
-  claim result.size == @tapes.size * @grid.bands() and every track, tape in @tapes {
-    if tape.overwrites_oldest {
-      every band in 0..tape.bands {
-        result[band * @tapes.size + track] == tape.oldest_strip(band)
-      }
-    }
-  }
-
-  tracks = @tapes.size
-  var recording = List<Strip>.filled(tracks * @grid.bands(), [])
-  for track, edit tape in @tapes {
-    for band, strip in take tape.take_blank() { recording[band * tracks + track] = strip }
-  }
-
-  recording
-}
-
-fn Player.add_to_tapes(edit self, edit recording: [Strip]) {
-  proved require @has_tapes(true) and recording.size == @tapes.size * @grid.bands()
-  claim @tapes.size == old @tapes.size and every track, tape in @tapes {
-    before = (old @tapes)[track]
-    tape.bands == before.bands
-      and tape.length == before.length
-      and tape.overwrites_oldest == before.overwrites_oldest
-      and not tape.is_recording
-      and tape.past.size == before.past.size + 1
-      and tape.past[1..] == before.past
-  }
-
-  claim every track, tape in @tapes {
-    every band in 0..tape.bands {
-      tape.past[0][band] == (old recording)[band * @tapes.size + track]
-    }
-  }
-
-  (tracks, bands) = (@tapes.size, @grid.bands())
-  for track, edit tape in @tapes {
-    invariant every at in 0..recording.size {
-      at % tracks < track or recording[at] == (old recording)[at]
-    }
-
-    invariant every done in 0..track {
-      @tapes[done].past.size > 0 and @tapes[done].bands == bands and every band in 0..bands {
-        @tapes[done].past[0][band] == (old recording)[band * tracks + done]
-      }
-    }
-
-    tape.add(take_picture(edit recording, bands, tracks, track))
-  }
-}
-
-fn take_picture(edit recording: [Strip], bands: Size, tracks: Size, track: Size) -> Picture {
-  proved require track < tracks and recording.size == tracks * bands
-  claim result.size == bands
-    and every band in 0..bands { result[band] == (old recording)[band * tracks + track] }
-  claim every at in 0..recording.size {
-    at % tracks == track or recording[at] == (old recording)[at]
-  }
-
-  List.filled_by(bands, band => recording[band * tracks + track].take())
-}
-
-fn Player.add_to_reels(edit self) {
-  claim every id, before in old @reels {
-    @reels.get(id) is some(reel)
-      and reel.length == before.length
-      and reel.past == [copy @prepared_rows[id][..before.row_size]] + before.past
-  }
-
-  for id, edit reel in @reels { reel.add(@prepared_rows[id][..reel.row_size]) }
-}
-
 fn Player.held_picture(self, tap: Tap) -> Frozen<Picture>? {
-  claim if @age(tap.lag) <= @played { result is none }
+  claim if @age(tap.lag) <= @history.played { result is none }
 
   age = @age(tap.lag)
-  if age <= @played { return none }
+  if age <= @history.played { return none }
 
   var planes = List<(Clip, Channel)>()
   for id in tap.output {
     :delayed(delayed) = @circuit.graph.signals[id].node else panic("a tap fills delayed signals")
-    planes.push((try @held(id, age), delayed.channel))
+    planes.push((try @history.held(id, age), delayed.channel))
   }
 
   backlog.picture_of(planes, @grid)
 }
 
 fn Player.shot(self, tap: Tap, held: Frozen<Picture>?) -> (Camera, View)? {
-  proved require @has_tapes(true) and @circuit.plan.taps.has(tap)
+  proved require @history.records(@circuit.plan, @grid, true) and @circuit.plan.taps.has(tap)
   spec age = @age(tap.lag)
-  claim (result is not none) == (not tap.is_still() and (age <= @played or held is not none))
+  claim (result is not none)
+    == (not tap.is_still() and (age <= @history.played or held is not none))
 
   // A picture from an earlier patch only stands in for one that this patch hasn't drawn.
   claim if result is some((_, view)) {
-    if age <= @played {
-      view.shows(@tapes[tap.track].past[age - 1])
+    if age <= @history.played {
+      view.shows(@history.tapes[tap.track].past[age - 1])
     } else {
       held is some(picture) and view.shows(picture.value)
     }
@@ -356,7 +214,7 @@ fn Player.shot(self, tap: Tap, held: Frozen<Picture>?) -> (Camera, View)? {
 
   if tap.is_still() { return none }
 
-  picture = @tapes[tap.track].frame(@age(tap.lag)) else (try held).value[..]
+  picture = @history.tapes[tap.track].frame(@age(tap.lag)) else (try held).value[..]
   aim = Aim {
     zoom: @setting(tap.lens.zoom),
     turn: @setting(tap.lens.turn),
@@ -364,7 +222,7 @@ fn Player.shot(self, tap: Tap, held: Frozen<Picture>?) -> (Camera, View)? {
     down: @setting(tap.lens.down),
   }
 
-  (Camera.new(@grid, aim), View.new(@grid, picture, @black))
+  (Camera.new(@grid, aim), View.new(@grid, picture, @history.black))
 }
 
 // Fills a slow signal's row, or a curve's table.
@@ -390,15 +248,15 @@ fn Player.work_out(edit self, id: Id) {
 
 fn Player.fill_delayed(self, edit out: [u8], id: Id) {
   spec slow_tap = @circuit.plan.slow_taps[id]
-  claim match @reels[slow_tap.source].past.get(@age(slow_tap.lag) - 1) {
-    none => is_filled_from(out, @held(id, @age(slow_tap.lag)))
+  claim match @history.reels[slow_tap.source].past.get(@age(slow_tap.lag) - 1) {
+    none => is_filled_from(out, @history.held(id, @age(slow_tap.lag)))
     some(row) if @circuit.graph.stage(id) is :line => row.is_prefix_of(out)
     some(row) => every level in out { level == row[0] }
   }
 
   tap = @circuit.plan.slow_taps[id]
   age = @age(tap.lag)
-  levels = @reels[tap.source].row(age) else return @fill_held(edit out, id, age)
+  levels = @history.reels[tap.source].row(age) else return @fill_held(edit out, id, age)
   if @circuit.graph.stage(id) is :line {
     out[..levels.size].copy_from(levels)
   } else {
@@ -408,9 +266,9 @@ fn Player.fill_delayed(self, edit out: [u8], id: Id) {
 
 // A slow delay has never been faster than it is now, or it wouldn't have been kept.
 fn Player.fill_held(self, edit out: [u8], id: Id, age: Age) {
-  claim is_filled_from(out, @held(id, age))
+  claim is_filled_from(out, @history.held(id, age))
 
-  clip = @held(id, age) else return out.fill(0)
+  clip = @history.held(id, age) else return out.fill(0)
   :rows(held) = clip else panic("a slow delay holds no pictures")
   levels = held.levels()[..held.row_size]
   if levels.size == 1 { out.fill(levels[0]) } else { out[..levels.size].copy_from(levels) }
@@ -427,9 +285,6 @@ spec fn is_filled_from(out: [u8], clip: Clip?) -> Bool {
     some(_) => false
   }
 }
-
-// Returns a delayed signal's frame of this age, if it's held from an earlier patch.
-fn Player.held(self, id: Id, age: Age) -> Clip? { (try @backlogs.get(id)).frame(age - @played) }
 
 fn Player.fill_phase(self, edit out: [u8], id: Id) {
   tuning = @tuning(id)

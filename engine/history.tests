@@ -1,5 +1,9 @@
+// How a history's memory is given back, as a player plays and changes its patch.
+
+import ../patch { Patch }
 import ../tests/chain { chain, colored_rings }
 import ../tests/playing { patch_of }
+import ./player { Player }
 
 // Delays of this many frames: a gray and a color picture, and a signal that's per line.
 fn delays_of(frames: Int) -> Patch {
@@ -20,15 +24,15 @@ fn Player.play(edit self, frames: Int) {
 }
 
 // The frames that are kept from earlier patches, in all five channels.
-fn Player.frames_held(self) -> Int { @backlogs.values().sum(each => each.held) }
+fn Player.frames_held(self) -> Int { @history.backlogs.values().sum(each => each.held) }
 
 fn clips_in(piles: leftovers.Piles) -> Int { piles.map(pile => pile.size).sum() }
 
 fn Player.pictures_left_over(self) -> Int {
-  clips_in(@leftovers.recorded) + clips_in(@leftovers.held)
+  clips_in(@history.leftovers.recorded) + clips_in(@history.leftovers.held)
 }
 
-fn Player.clips_left_over(self) -> Int { @pictures_left_over() + clips_in(@leftovers.rows) }
+fn Player.clips_left_over(self) -> Int { @pictures_left_over() + clips_in(@history.leftovers.rows) }
 
 fn player_after(frames: Int, design: Patch) -> Player {
   var player = Player.new(Circuit.new(design), 2, 2, 1 << 20)
@@ -44,7 +48,7 @@ test "each frame from an earlier patch is given back once it has been shown" {
     expect player.frames_held() == 5 * left
   }
 
-  expect player.backlogs.is_empty() and player.clips_left_over() == 0
+  expect player.history.backlogs.is_empty() and player.clips_left_over() == 0
 }
 
 test "what a long delay forgets is given back over a few frames, whatever changes follow" {
@@ -113,7 +117,7 @@ fn bunched(bunches: [Bunch], more: Str = "") -> Patch {
 
 // A tape that doesn't overwrite its oldest frame has one more to record into.
 fn Player.pictures_recorded(self) -> Int {
-  @tapes.sum(tape => min(@played, tape.length + Int(not tape.overwrites_oldest)))
+  @history.tapes.sum(tape => min(@history.played, tape.length + Int(not tape.overwrites_oldest)))
 }
 
 test "whatever delays are dropped or shortened, few pictures are given back at a time" (
