@@ -3,13 +3,14 @@
 
 part handover
 
-import ../patch { Age }
+import ../patch { Age, Channel }
 import ./backlog { Backlog, Clip }
 import ./circuit { Circuit }
+import ./footage { Footage }
 import ./graph { Id }
 import ./grid { Grid }
 import ./leftovers { Leftovers }
-import ./plan { Planes, RecordingPlan }
+import ./plan { Planes, RecordingPlan, Tap }
 import ./reel { Reel }
 import ./strips { Strip }
 import ./tape { Picture, Tape }
@@ -19,21 +20,21 @@ pub type History {
   pub readonly played: Size = 0,
 
   // The recordings of each track, how many strips each of their frames has, and a strip of black.
-  pub readonly tapes: List<Tape>,
+  tapes: List<Tape>,
   bands: Size,
   pub readonly black: Strip,
 
   // The recordings of each slow track, by its signal's id.
-  pub readonly reels: Map<Id, Reel>,
+  reels: Map<Id, Reel>,
 
   // What kept delays still hold from earlier patches, by the ids of the signals that they fill.
   backlogs: Map<Id, Backlog>,
   leftovers: Leftovers,
 }
 
-// Whether it has kept up with this plan, and is either in the middle of a frame or between two.
-pub spec fn History.records(self, plan: RecordingPlan, grid: Grid, is_recording: Bool) -> Bool {
-  @bands == grid.bands() and @has_tapes(plan, is_recording) and @has_reels(plan)
+// Whether it has kept up with this circuit, and is either in the middle of a frame or between two.
+pub spec fn History.records(self, circuit: Circuit, grid: Grid, is_recording: Bool) -> Bool {
+  @bands == grid.bands() and @has_tapes(circuit.plan, is_recording) and @has_reels(circuit)
 }
 
 // Whether each track has a tape of its own length, which has been given each of this patch's
@@ -50,14 +51,17 @@ spec fn History.has_tapes(self, plan: RecordingPlan, is_recording: Bool) -> Bool
 }
 
 // The same, for each slow track's reel.
-spec fn History.has_reels(self, plan: RecordingPlan) -> Bool {
-  every id, length in plan.slow_tracks {
-    @reels.get(id) is some(reel) and reel.length == length and reel.past.size == @played
+spec fn History.has_reels(self, circuit: Circuit) -> Bool {
+  every id, length in circuit.plan.slow_tracks {
+    @reels.get(id) is some(reel)
+      and reel.length == length
+      and reel.past.size == @played
+      and (reel.row_size == 1 or circuit.graph.signals.get(id)?.stage is some(:line))
   }
 }
 
 pub fn History.new(circuit: Circuit, grid: Grid, take handover: Handover) -> History {
-  claim result.records(circuit.plan, grid, false) and result.played == 0
+  claim result.records(circuit, grid, false) and result.played == 0
 
   bands = grid.bands()
   tapes = circuit.plan.tracks.map(track => Tape.new(bands, track.length, track.overwrites_oldest))
@@ -71,9 +75,104 @@ pub fn History.new(circuit: Circuit, grid: Grid, take handover: Handover) -> His
   History { tapes, bands, black: strips.black(grid, 3), reels, backlogs, leftovers }
 }
 
-// Returns a delayed signal's frame of this age, if it's held from an earlier patch.
-pub fn History.held(self, id: Id, age: Age) -> Clip? {
-  (try @backlogs.get(id)).frame(age - @played)
+// Where a delayed signal's frame of some age comes from.
+type Origin = this_patch | earlier_patch(Clip) | nowhere
+
+// What's held from an earlier patch only stands in for a frame that this patch hasn't drawn.
+fn History.origin(self, id: Id, age: Age) -> Origin {
+  claim (result is :this_patch) == (age <= @played)
+
+  if age <= @played { return :this_patch }
+
+  held = @backlogs.get(id) else return :nowhere
+  if held.frame(age - @played) is some(clip) { :earlier_patch(clip) } else { :nowhere }
+}
+
+// Returns the picture that a per-pixel delay shows at this age, in the frame that's being drawn.
+pub fn History.footage(self, circuit: Circuit, grid: Grid, tap: Tap, age: Age) -> Footage {
+  proved require @records(circuit, grid, true) and circuit.plan.taps.has(tap)
+  proved require age <= tap.lag.length()
+  claim @is_footage_for(tap, age, result)
+
+  var planes = List<(Clip, Channel)>()
+  for id in tap.output {
+    :delayed(delayed) = circuit.graph.signals[id].node else panic("a tap fills delayed signals")
+    match @origin(id, age) {
+      :this_patch => return @recorded_footage(tap.track, age)
+      :earlier_patch(clip) => planes.push((clip, delayed.channel))
+      :nowhere => return :black
+    }
+  }
+
+  :held(backlog.picture_of(planes, grid))
+}
+
+// The only frame that a tape can have lost is its oldest, which it has given out to record over.
+fn History.recorded_footage(self, track: Size, age: Age) -> Footage {
+  if @tapes[track].frame(age) is some(picture) { :recorded(picture) } else { :overwritten(track) }
+}
+
+// Whether it's this patch's frame of exactly that age, if there is one. Only a still delay can be
+// given the frame that's being recorded over.
+pub spec fn History.is_footage_for(self, tap: Tap, age: Age, footage: Footage) -> Bool {
+  tape = @tapes.get(tap.track) else return false
+  match footage {
+    :recorded(picture) =>
+      age <= @played and tape.past.get(age - 1) is some(frame) and picture == frame[..]
+    :overwritten(track) => {
+      age <= @played
+        and track == tap.track
+        and tap.is_still()
+        and tape.overwrites_oldest
+        and age == tape.length
+    }
+    :held(_) | :black => age > @played
+  }
+}
+
+// Fills the row of a slow delay's signal with its frame of this age. That has never been faster
+// than it is now, or the delay wouldn't have been kept.
+pub fn History.fill_row(self, edit out: [u8], circuit: Circuit, id: Id, age: Age) {
+  proved require @has_reels(circuit)
+  claim @is_row_for(circuit, id, age, out)
+
+  match @origin(id, age) {
+    :this_patch => {
+      reel = @reels[circuit.plan.slow_taps[id].source]
+      spread(edit out, reel.row(age) else panic("a reel has each of this patch's frames"))
+    }
+    :earlier_patch(:rows(held)) => spread(edit out, held.levels()[..held.row_size])
+    :earlier_patch(_) => panic("a slow delay holds no pictures")
+    :nowhere => out.fill(0)
+  }
+}
+
+// A recorded row has a level for each line, or one for them all.
+fn spread(edit out: [u8], levels: [u8]) {
+  if levels.size == 1 { out.fill(levels[0]) } else { out[..levels.size].copy_from(levels) }
+}
+
+// Whether it's this patch's row of exactly that age, if there is one.
+pub spec fn History.is_row_for(self, circuit: Circuit, id: Id, age: Age, out: [u8]) -> Bool {
+  tap = circuit.plan.slow_taps.get(id) else return false
+  reel = @reels.get(tap.source) else return false
+  match reel.past.get(age - 1) {
+    none => is_filled_from(out, @origin(id, age))
+    some(row) if circuit.graph.signals.get(id)?.stage is some(:line) => row.is_prefix_of(out)
+    some(row) => every level in out { row.first() == level }
+  }
+}
+
+// Whether a slow signal has a clip's first row, or is black for want of a clip.
+spec fn is_filled_from(out: [u8], origin: Origin) -> Bool {
+  match origin {
+    :nowhere => every level in out { level == 0 }
+    :earlier_patch(:rows(held)) => every n in 0..out.size {
+      line = if held.row_size == 1 { 0 } else { n }
+      line >= held.row_size or held.block.value.get(held.first * held.row_size + line) == out[n]
+    }
+    else => false
+  }
 }
 
 // Returns the strips to record a frame in. It has every track's, band by band, so that each core

@@ -2,19 +2,18 @@
 
 import parallel
 import cpu/simd512
-import ../patch { Age }
 import ./bank as banks
 import ./bank { Row, Run, run_length }
 import ./camera { Camera, View }
+import ./footage { Footage }
 import ./grid { Grid }
 import ./lanes { of_u8, of_u64 }
 import ./phases { Tuning }
-import ./plan { Tap, Track }
+import ./plan { Track }
 import ./polar { Polar, RunPositions }
 import ./schedule { Schedule }
 import ./screen
 import ./strips { Strip }
-import ./tape { Picture, Tape }
 import ./warming
 
 const regions = 8
@@ -27,16 +26,11 @@ pub data Scene {
   grid: read Grid,
   polar: read Polar,
   schedule: read Schedule,
-  taps: [Tap],
   tracks: [Track],
-  tapes: [Tape],
   black: [u8],
 
-  // How far back each delay looks in this frame.
-  ages: [Age],
-
-  // The picture that each delay shows, if that's one that it holds from an earlier patch.
-  held: [Frozen<Picture>?],
+  // The picture that each tap shows.
+  footage: [Footage],
 
   // What each moving delay sees, or none until there's a frame that's old enough.
   shots: [(Camera, View)?],
@@ -106,7 +100,7 @@ fn Scene.paint_bands(self, edit rgba: [u8], edit recording: [Strip], top: Size) 
     edit band_rgba = rgba.chunk_up_to(n, band_size)
     @paint_band(
       edit band_rgba,
-      edit recording.chunk(n, @tapes.size),
+      edit recording.chunk(n, @tracks.size),
       edit bank,
       edit round,
       top + n,
@@ -145,12 +139,7 @@ simd fn Scene.paint_band(
         }
         :moving_delay(out, tap) => @fill_moving_delay(edit bank, out, tap, run)
         :still_delay(out, tap, plane) => {
-          strip = if @held[tap] is some(picture) {
-            picture[band][..]
-          } else {
-            @old_strip(recording, @taps[tap].track, @ages[tap], band)
-          }
-
+          strip = @footage[tap].strip(band, recording, @black)
           strips.play(edit bank, out, strip, plane, @grid, run)
         }
         :ramp(out, axis) => {
@@ -216,22 +205,4 @@ inline fn Scene.fill_moving_delay(self, edit bank: [Row], out: [Size], tap: Size
   } else {
     for row in out { bank[row].fill([0; 64]) }
   }
-}
-
-// The tiles that are about to be recorded over are intact, since a plane's still delays come first.
-inline fn Scene.old_strip(self, recording: [Strip], track: Size, age: Int, band: Size) -> [u8] {
-  spec source = @tapes[track]
-  claim if source.is_recording and 1 <= age <= source.length {
-    if age > source.reach() {
-      result == recording[track][..]
-    } else if age <= source.past.size {
-      result == source.past[age - 1][band][..]
-    } else {
-      result == @black
-    }
-  }
-
-  tape = @tapes[track]
-  if tape.overwrites_oldest and age == tape.length { return recording[track] }
-  if tape.frame(age) is some(picture) { picture[band][..] } else { @black }
 }

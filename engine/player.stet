@@ -1,12 +1,12 @@
 // Draws one frame after another. It works out the slow signals, and has the cores paint the rest.
 
-import ../patch { Age, Channel, Patch, Problem }
+import ../patch { Age, Patch, Problem }
 import ./audit
-import ./backlog { Clip }
 import ./budget
 import ./builder { Carryover }
 import ./camera { Aim, Camera, View }
 import ./circuit { Circuit }
+import ./footage { Footage }
 import ./graph { Dial, Id, Lag, Phase, Stage }
 import ./grid { Grid, Side }
 import ./history { Handover, History }
@@ -20,7 +20,7 @@ import ./reel { Reel }
 import ./rows
 import ./schedule { Schedule }
 import ./strips { Strip }
-import ./tape { Picture, Tape }
+import ./tape { Tape }
 import ./traces { Trace }
 import ./wiring
 
@@ -48,7 +48,7 @@ pub type Player {
     if trace.is_from(@circuit, @schedule) { trace.is_right(@circuit, @schedule) }
   }
 
-pub spec fn Player.is_between_frames(self) -> Bool { @history.records(@circuit.plan, @grid, false) }
+pub spec fn Player.is_between_frames(self) -> Bool { @history.records(@circuit, @grid, false) }
 
 pub fn Player.new(take circuit: Circuit, width: Side, height: Side, limit: Int) -> Player
     fails Problem {
@@ -158,22 +158,20 @@ pub fn Player.draw(edit self, edit rgba: [u8]) {
 }
 
 fn Player.paint(self, edit rgba: [u8], edit recording: [Strip]) {
-  proved require @history.records(@circuit.plan, @grid, true)
+  proved require @history.records(@circuit, @grid, true)
 
-  held = @circuit.plan.taps.map(tap => @held_picture(tap))
-  var shots = List<(Camera, View)?>()
-  for number, tap in @circuit.plan.taps { shots.push(@shot(tap, held[number])) }
+  taps = @circuit.plan.taps[..]
+  var footage = List<Footage>(), shots = List<(Camera, View)?>()
+  for tap in taps { footage.push(@footage(tap)) }
+  for number, tap in taps { shots.push(@shot(tap, footage[number])) }
 
   scene = Scene {
     grid: @grid,
     polar: @polar,
     schedule: @schedule,
-    taps: @circuit.plan.taps,
     tracks: @circuit.plan.tracks,
-    tapes: @history.tapes,
     black: @history.black,
-    ages: @circuit.plan.taps.map(tap => @age(tap.lag)),
-    held,
+    footage,
     shots,
     prepared_rows: @prepared_rows,
     tunings: @tunings,
@@ -182,39 +180,28 @@ fn Player.paint(self, edit rgba: [u8], edit recording: [Strip]) {
   scene.paint(edit rgba, edit recording)
 }
 
-fn Player.held_picture(self, tap: Tap) -> Frozen<Picture>? {
-  claim if @age(tap.lag) <= @history.played { result is none }
+fn Player.footage(self, tap: Tap) -> Footage {
+  proved require @history.records(@circuit, @grid, true) and @circuit.plan.taps.has(tap)
+  claim @history.is_footage_for(tap, @age(tap.lag), result)
 
-  age = @age(tap.lag)
-  if age <= @history.played { return none }
-
-  var planes = List<(Clip, Channel)>()
-  for id in tap.output {
-    :delayed(delayed) = @circuit.graph.signals[id].node else panic("a tap fills delayed signals")
-    planes.push((try @history.held(id, age), delayed.channel))
-  }
-
-  backlog.picture_of(planes, @grid)
+  @history.footage(@circuit, @grid, tap, @age(tap.lag))
 }
 
-fn Player.shot(self, tap: Tap, held: Frozen<Picture>?) -> (Camera, View)? {
-  proved require @history.records(@circuit.plan, @grid, true) and @circuit.plan.taps.has(tap)
-  spec age = @age(tap.lag)
-  claim (result is not none)
-    == (not tap.is_still() and (age <= @history.played or held is not none))
-
-  // A picture from an earlier patch only stands in for one that this patch hasn't drawn.
+// Returns what a moving delay sees, unless that's black.
+fn Player.shot(self, tap: Tap, footage: Footage) -> (Camera, View)? {
+  proved require @history.is_footage_for(tap, @age(tap.lag), footage)
+  claim (result is not none) == (not tap.is_still() and footage is not :black)
   claim if result is some((_, view)) {
-    if age <= @history.played {
-      view.shows(@history.tapes[tap.track].past[age - 1])
-    } else {
-      held is some(picture) and view.shows(picture.value)
+    match footage {
+      :recorded(picture) => view.shows(picture)
+      :held(picture) => view.shows(picture.value)
+      :overwritten(_) | :black => false
     }
   }
 
   if tap.is_still() { return none }
 
-  picture = @history.tapes[tap.track].frame(@age(tap.lag)) else (try held).value[..]
+  picture = try footage.picture()
   aim = Aim {
     zoom: @setting(tap.lens.zoom),
     turn: @setting(tap.lens.turn),
@@ -227,6 +214,8 @@ fn Player.shot(self, tap: Tap, held: Frozen<Picture>?) -> (Camera, View)? {
 
 // Fills a slow signal's row, or a curve's table.
 fn Player.work_out(edit self, id: Id) {
+  proved require @is_between_frames()
+
   // The row is taken out while it's written, so that the others can be read.
   var out = @prepared_rows[id].take()
   match @circuit.graph.signals[id].node {
@@ -247,43 +236,10 @@ fn Player.work_out(edit self, id: Id) {
 }
 
 fn Player.fill_delayed(self, edit out: [u8], id: Id) {
-  spec slow_tap = @circuit.plan.slow_taps[id]
-  claim match @history.reels[slow_tap.source].past.get(@age(slow_tap.lag) - 1) {
-    none => is_filled_from(out, @history.held(id, @age(slow_tap.lag)))
-    some(row) if @circuit.graph.stage(id) is :line => row.is_prefix_of(out)
-    some(row) => every level in out { level == row[0] }
-  }
+  proved require @is_between_frames()
+  claim @history.is_row_for(@circuit, id, @age(@circuit.plan.slow_taps[id].lag), out)
 
-  tap = @circuit.plan.slow_taps[id]
-  age = @age(tap.lag)
-  levels = @history.reels[tap.source].row(age) else return @fill_held(edit out, id, age)
-  if @circuit.graph.stage(id) is :line {
-    out[..levels.size].copy_from(levels)
-  } else {
-    out.fill(levels[0])
-  }
-}
-
-// A slow delay has never been faster than it is now, or it wouldn't have been kept.
-fn Player.fill_held(self, edit out: [u8], id: Id, age: Age) {
-  claim is_filled_from(out, @history.held(id, age))
-
-  clip = @history.held(id, age) else return out.fill(0)
-  :rows(held) = clip else panic("a slow delay holds no pictures")
-  levels = held.levels()[..held.row_size]
-  if levels.size == 1 { out.fill(levels[0]) } else { out[..levels.size].copy_from(levels) }
-}
-
-// Whether a slow signal has a clip's first row, or is black for want of a clip.
-spec fn is_filled_from(out: [u8], clip: Clip?) -> Bool {
-  match clip {
-    none => every level in out { level == 0 }
-    some(:rows(held)) => every n in 0..out.size {
-      line = if held.row_size == 1 { 0 } else { n }
-      line >= held.row_size or held.block.value.get(held.first * held.row_size + line) == out[n]
-    }
-    some(_) => false
-  }
+  @history.fill_row(edit out, @circuit, id, @age(@circuit.plan.slow_taps[id].lag))
 }
 
 fn Player.fill_phase(self, edit out: [u8], id: Id) {
