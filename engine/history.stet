@@ -9,7 +9,7 @@ import ./circuit { Circuit }
 import ./footage { Footage }
 import ./graph { Id }
 import ./grid { Grid }
-import ./leftovers { Leftovers }
+import ./leftovers { Growth, Leftovers }
 import ./plan { Planes, RecordingPlan, Tap }
 import ./reel { Reel }
 import ./strips { Strip }
@@ -181,8 +181,17 @@ pub fn History.start_frame(edit self, plan: RecordingPlan) -> List<Strip> {
   proved require @has_tapes(plan, false)
   claim @has_tapes(plan, true) and result.size == @tapes.size * @bands
 
-  @leftovers.give_some_back(plan, @played)
+  @leftovers.give_some_back(@growth(plan))
   @take_blanks(plan)
+}
+
+fn History.growth(self, plan: RecordingPlan) -> Growth {
+  Growth {
+    tapes: @tapes.count(tape => tape.is_growing()),
+    taps: plan.taps.count(tap => @played < tap.lag.length()),
+    reels: @reels.count((_, reel) => reel.is_growing()),
+    slow_taps: plan.slow_taps.count((_, tap) => @played < tap.lag.length()),
+  }
 }
 
 // Adds a finished frame: its strips, and its slow signals' rows by their ids.

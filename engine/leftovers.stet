@@ -2,7 +2,6 @@
 // show, so each frame gives back a few, however many delays they came from.
 
 import ./backlog { Clip }
-import ./plan { RecordingPlan }
 
 const clips_at_once = 32
 
@@ -38,19 +37,17 @@ fn pile_up(take clips: List<Clip>, edit pictures: Piles, edit rows: Piles) {
   if not of_rows.is_empty() { rows.push_back(of_rows) }
 }
 
-// Comes before a frame of a circuit that has drawn `played` of them. Besides the usual few, it
-// gives back as many clips as that frame could leave after a later change, so they can't build up.
-// That's one for each recording that's still growing, and one for each channel of such a delay.
-pub fn Leftovers.give_some_back(edit self, plan: RecordingPlan, played: Size) {
-  tapes = plan.tracks.count(track => played - Int(not track.overwrites_oldest) < track.length)
-  taps = plan.taps.count(tap => played < tap.lag.length())
-  reels = plan.slow_tracks.count((_, length) => played < length)
-  slow_taps = plan.slow_taps.count((_, tap) => played < tap.lag.length())
+// How many recordings, and how many delays of them, will hold one more frame after the next.
+pub data Growth { tapes: Int, taps: Int, reels: Int, slow_taps: Int }
 
+// Comes before a frame. Besides the usual few, it gives back as many clips as that frame could
+// leave after a later change, so they can't build up. That's one for each recording that's still
+// growing, and one for each channel of such a delay.
+pub fn Leftovers.give_some_back(edit self, growth: Growth) {
   // Even a gray delay is held as three channels, if the next patch gives it color.
-  give_back(edit @recorded, clips_at_once + tapes)
-  give_back(edit @held, clips_at_once + 3 * taps)
-  give_back(edit @rows, clips_at_once + reels + 3 * slow_taps)
+  give_back(edit @recorded, clips_at_once + growth.tapes)
+  give_back(edit @held, clips_at_once + 3 * growth.taps)
+  give_back(edit @rows, clips_at_once + growth.reels + 3 * growth.slow_taps)
 }
 
 // The piles take turns, and their oldest go first, since a backlog may share the others for a while

@@ -61,6 +61,9 @@ pub fn Reel.row(self, age: Age) -> [u8]? {
   @blocks[place / block_rows][place % block_rows * @row_size..][..@row_size]
 }
 
+// Whether the next row will take more memory.
+pub fn Reel.is_growing(self) -> Bool { @count < @length }
+
 pub fn Reel.add(edit self, finished: [u8]) {
   require finished.size == @row_size
   claim @row_size == old @row_size and @length == old @length

@@ -54,6 +54,11 @@ pub fn Tape.frame(self, age: Int) -> [Strip]? {
   try @frames.get(age - 1)
 }
 
+// Whether the next frame will take more memory, since there's no old one to record over.
+pub fn Tape.is_growing(self) -> Bool {
+  if @overwrites_oldest { @frames.size < @length } else { @spare is none }
+}
+
 // Returns a frame to record over, which is its oldest if it's full and overwrites that. A new one's
 // strips are empty, so that the cores can share the work of making them.
 pub fn Tape.take_blank(edit self) -> Picture {

@@ -22,3 +22,13 @@ test "a tape that overwrites its oldest frame only does so once it has one that 
   expect blanks == [[], [], [1], [2]]
   expect [1, 2, 3].map(age => tape.frame(age).map(frame => frame[0][0])) == [4, 3, none]
 }
+
+test "a tape grows until it has a frame to record over" {
+  (overwrites_oldest, frames) = each((true, 2), (false, 3))
+  var tape = Tape.new(1, 2, overwrites_oldest)
+  for drawn in 0..5 {
+    expect tape.is_growing() == (drawn < frames)
+    blank = tape.take_blank()
+    tape.add(blank)
+  }
+}
