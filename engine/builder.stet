@@ -42,7 +42,7 @@ pub data Netlist {
   screen: Channels,
   panel: Panel,
   phases: Map<Text, Id>,
-  delays: Map<Text, WholeDelay>,
+  delays: List<(Text, WholeDelay)>,
 }
 
 // A delay whose picture isn't plugged in yet, because that may come from a later module.
@@ -94,7 +94,7 @@ pub fn build(patch: Patch, names: [Text], carryover: Carryover, delay_rates: Del
   }
 
   claim if succeeds {
-    every _, delay in result.delays { delay.has_enough_planes(result.graph) }
+    every (_, delay) in result.delays { delay.has_enough_planes(result.graph) }
   }
 
   claim never fails :loop_without_delay(_)
@@ -289,10 +289,10 @@ spec fn Builder.has_plugged_in(self, delay: WholeDelay, loose: LooseDelay) -> Bo
     and carries(@graph, @outputs, delay.picture, loose.picture)
 }
 
-// Returns each delay with its picture, in the order of their numbers.
-fn Builder.plug_in_delays(edit self) -> Map<Text, WholeDelay> fails Problem {
+// Returns each delay's name, and the delay with its picture, in the order of their numbers.
+fn Builder.plug_in_delays(edit self) -> List<(Text, WholeDelay)> fails Problem {
   claim if succeeds {
-    every _, delay in result {
+    every (_, delay) in result {
       delay.has_enough_planes(@graph)
         and any loose in old @loose_delays { @has_plugged_in(delay, loose) }
     }
@@ -301,9 +301,9 @@ fn Builder.plug_in_delays(edit self) -> Map<Text, WholeDelay> fails Problem {
   claim @grew_from(old self)
   claim never fails :loop_without_delay(_)
 
-  var delays = Map<Text, WholeDelay>()
+  var delays = List<(Text, WholeDelay)>()
   for LooseDelay { name, picture, output, lag, lens } in take @loose_delays.take() {
-    delays[name] = WholeDelay { picture: @read(picture), output, lag, lens }
+    delays.push((name, WholeDelay { picture: @read(picture), output, lag, lens }))
   }
 
   delays

@@ -50,14 +50,16 @@ pub fn Circuit.new(patch: Patch, carryover: Carryover = Carryover {}) -> Circuit
 
   // A delay's rate is needed before its picture has been added, so it's found from a draft.
   draft = builder.build(patch, names, carryover, Map())
-  delay_rates = rates.of_delays(draft.graph.signals, draft.delays.map((_, delay) => delay.picture))
+  pictures = draft.delays.map(((_, delay)) => delay.picture)
+  delay_rates = rates.of_delays(draft.graph.signals, pictures)
   var netlist = builder.build(patch, names, carryover, delay_rates)
 
   reaching = reach.find(patch)
   netlist.phases.retain((name, _) => reaching.has(name))
-  netlist.delays.retain((name, _) => reaching.has(name))
+  netlist.delays.retain(((name, _)) => reaching.has(name))
 
-  Netlist { graph, outputs, screen, panel, phases, delays } = take netlist
+  Netlist { graph, outputs, screen, panel, phases, delays: named } = take netlist
+  delays = Map.of_pairs(named)
   plan = RecordingPlan.new(graph, delays)
   longest_delays = budget.longest_delays(graph, delays)
   Circuit { graph, outputs, screen, panel, phases, delays, plan, longest_delays }

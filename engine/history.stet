@@ -10,7 +10,7 @@ import ./footage { Footage }
 import ./graph { Id }
 import ./grid { Grid }
 import ./leftovers { Growth, Leftovers }
-import ./plan { Planes, RecordingPlan, Tap }
+import ./plan { Planes, RecordingPlan, SlowTap, Tap }
 import ./reel { Reel }
 import ./strips { Strip }
 import ./tape { Picture, Tape }
@@ -132,14 +132,14 @@ pub spec fn History.is_footage_for(self, tap: Tap, age: Age, footage: Footage) -
 
 // Fills the row of a slow delay's signal with its frame of this age. That has never been faster
 // than it is now, or the delay wouldn't have been kept.
-pub fn History.fill_row(self, edit out: [u8], circuit: Circuit, id: Id, age: Age) {
-  proved require @has_reels(circuit)
-  claim @is_row_for(circuit, id, age, out)
+pub fn History.fill_row(self, edit out: [u8], id: Id, tap: SlowTap, age: Age) {
+  proved require @reels.get(tap.source) is some(reel) and reel.past.size == @played
+  claim @is_row_for(id, tap, age, out)
 
   match @origin(id, age) {
     :this_patch => {
-      reel = @reels[circuit.plan.slow_taps[id].source]
-      spread(edit out, reel.row(age) else panic("a reel has each of this patch's frames"))
+      levels = @reels[tap.source].row(age) else panic("a reel has each of this patch's frames")
+      spread(edit out, levels)
     }
     :earlier_patch(:rows(held)) => spread(edit out, held.levels()[..held.row_size])
     :earlier_patch(_) => panic("a slow delay holds no pictures")
@@ -153,13 +153,12 @@ fn spread(edit out: [u8], levels: [u8]) {
 }
 
 // Whether it's this patch's row of exactly that age, if there is one.
-pub spec fn History.is_row_for(self, circuit: Circuit, id: Id, age: Age, out: [u8]) -> Bool {
-  tap = circuit.plan.slow_taps.get(id) else return false
+pub spec fn History.is_row_for(self, id: Id, tap: SlowTap, age: Age, out: [u8]) -> Bool {
   reel = @reels.get(tap.source) else return false
   match reel.past.get(age - 1) {
     none => is_filled_from(out, @origin(id, age))
-    some(row) if circuit.graph.signals.get(id)?.stage is some(:line) => row.is_prefix_of(out)
-    some(row) => every level in out { row.first() == level }
+    some([only]) => every level in out { level == only }
+    some(row) => row.is_prefix_of(out)
   }
 }
 

@@ -160,10 +160,8 @@ pub fn Player.draw(edit self, edit rgba: [u8]) {
 fn Player.paint(self, edit rgba: [u8], edit recording: [Strip]) {
   proved require @history.records(@circuit, @grid, true)
 
-  taps = @circuit.plan.taps[..]
-  var footage = List<Footage>(), shots = List<(Camera, View)?>()
-  for tap in taps { footage.push(@footage(tap)) }
-  for number, tap in taps { shots.push(@shot(tap, footage[number])) }
+  footage = @circuit.plan.taps.map(tap => @footage(tap))
+  shots = List.filled_by(footage.size, tap => @shot(@circuit.plan.taps[tap], footage[tap]))
 
   scene = Scene {
     grid: @grid,
@@ -237,9 +235,11 @@ fn Player.work_out(edit self, id: Id) {
 
 fn Player.fill_delayed(self, edit out: [u8], id: Id) {
   proved require @is_between_frames()
-  claim @history.is_row_for(@circuit, id, @age(@circuit.plan.slow_taps[id].lag), out)
+  spec slow_tap = @circuit.plan.slow_taps[id]
+  claim @history.is_row_for(id, slow_tap, @age(slow_tap.lag), out)
 
-  @history.fill_row(edit out, @circuit, id, @age(@circuit.plan.slow_taps[id].lag))
+  tap = @circuit.plan.slow_taps[id]
+  @history.fill_row(edit out, id, tap, @age(tap.lag))
 }
 
 fn Player.fill_phase(self, edit out: [u8], id: Id) {
