@@ -5,6 +5,7 @@ import io
 import tasks
 import vidsynth { Frame, Patch, Side, Synth }
 import ./terminal { Display }
+import ./watcher { Watcher }
 
 // Plays a video synthesizer's patch. In the terminal, it takes up the file whenever that's saved.
 data Options {
@@ -24,9 +25,6 @@ const frames_per_second = 60
 
 // How many frames are recorded or timed.
 const usual_frames = 600
-
-// How often the patch file is read again while it plays.
-const reading_interval = 200ms
 
 fn main() -> u8 {
   options = cli.read<Options>("demo") catch e { return cli.report(e) }
@@ -50,42 +48,26 @@ fn run(options: Options) {
   }
 }
 
+// With no number of frames, it goes on until it's stopped.
 fn play(edit synth: Synth, file: cli.File, frames: Count?) {
-  // A patch that came down a pipe can't be read again.
-  is_watched = not is_special(file.path())
-  var display = Display.open()
+  var watcher = Watcher.new(file.path()), display = Display.open()
   start = Clock.monotonic()
-  var last_read = start, complaint: Text? = none, drawn = 0
-  while frames != drawn {
-    if is_watched and Clock.monotonic() - last_read >= reading_interval {
-      last_read = Clock.monotonic()
-      complaint = take_up(edit synth, file.path())
-    }
-
-    display.show(synth.next_frame(), complaint)
+  var drawn = 0
+  loop {
+    watcher.check(edit synth)
+    display.show(synth.next_frame(), watcher.complaint)
     drawn += 1
-    due = start + 1s * drawn / frames_per_second
-    if tasks.sleep(max(due - Clock.monotonic(), 0s)) is not :woke { return }
+    if not wait_for_frame(drawn, start) { return }
+    if frames is some(count) and drawn == count { return }
   }
 }
 
-// Changes to the file's patch, which does nothing if it's the one that's playing, or says why not.
-fn take_up(edit synth: Synth, path: Path) -> Text? {
-  // The path is left out, since a long one would push the reason off the row.
-  unreadable = "can't read the patch"
-  text = {
-    if is_special(path) { return "{unreadable}: it isn't an ordinary file" }
-    io.read_text(path)
-  } catch e {
-    return "{unreadable}: {e.reason}"
-  }
-
-  synth.change(vidsynth.parse(text)) catch e { return "{e}" }
-  none
+// Each frame is timed from the start, so a late one doesn't delay the rest. Returns false if the
+// demo was stopped in the meantime.
+fn wait_for_frame(number: Int, start: MonotonicTime) -> Bool {
+  due = start + 1s * number / frames_per_second
+  tasks.sleep(max(due - Clock.monotonic(), 0s)) is :woke
 }
-
-// Reading a pipe could wait for ever, and stop the picture.
-fn is_special(path: Path) -> Bool { io.stat(path) is some(stat) and stat.kind is not :file }
 
 fn to_ppm(frame: Frame) -> List<u8> {
   var ppm = copy "P6\n{frame.width} {frame.height}\n255\n".bytes
