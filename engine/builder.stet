@@ -48,6 +48,10 @@ pub data Netlist {
 // A delay whose picture isn't plugged in yet, because that may come from a later module.
 type LooseDelay { name: Text, picture: Input, output: List<Id>, lag: Lag, lens: Lens }
 
+spec fn LooseDelay.is_from(self, patch: Patch) -> Bool {
+  patch.modules.get(@name) is some(:delay(written)) and written.picture == @picture
+}
+
 type Builder {
   carryover: read Carryover,
   delay_rates: read DelayRates,
@@ -68,6 +72,18 @@ pub spec fn works_out(graph: Graph, outputs: Outputs, name: Text, module: Module
   outputs.get(name) is some(output) and every dot: Dot {
     if dot.obeys(graph.signals) { dot.follows(outputs, module, output) }
   }
+}
+
+// Whether a delay's picture is the one that the patch gives it.
+pub spec fn is_plugged_in(
+  patch: Patch,
+  graph: Graph,
+  outputs: Outputs,
+  name: Text,
+  delay: WholeDelay,
+) -> Bool {
+  patch.modules.get(name) is some(:delay(written))
+    and carries(graph, outputs, delay.picture, written.picture)
 }
 
 // Whether these signals have an input's color at every dot.
@@ -94,7 +110,10 @@ pub fn build(patch: Patch, names: [Text], carryover: Carryover, delay_rates: Del
   }
 
   claim if succeeds {
-    every (_, delay) in result.delays { delay.has_enough_planes(result.graph) }
+    every (name, delay) in result.delays {
+      delay.has_enough_planes(result.graph)
+        and is_plugged_in(patch, result.graph, result.outputs, name, delay)
+    }
   }
 
   claim never fails :loop_without_delay(_)
@@ -120,6 +139,7 @@ fn Builder.add_in_order(edit self, patch: Patch, names: [Text]) fails Problem {
     every name, module in patch.modules { works_out(@graph, @outputs, name, module) }
   }
 
+  claim every loose in @loose_delays { (old @loose_delays).has(loose) or loose.is_from(patch) }
   claim never fails :loop_without_delay(_)
 
   for at, name in names {
@@ -162,6 +182,11 @@ fn Builder.add(edit self, name: Str, module: Module) -> Channels fails Problem {
       and every id in result {
         id < @graph.signals.size and @graph.signals[id].node == :knob(number)
       }
+  }
+
+  claim every loose in @loose_delays {
+    (old @loose_delays).has(loose)
+      or (loose.name == name and module is :delay(delay) and loose.picture == delay.picture)
   }
 
   claim @grew_from(old self)
@@ -292,9 +317,9 @@ spec fn Builder.has_plugged_in(self, delay: WholeDelay, loose: LooseDelay) -> Bo
 // Returns each delay's name, and the delay with its picture, in the order of their numbers.
 fn Builder.plug_in_delays(edit self) -> List<(Text, WholeDelay)> fails Problem {
   claim if succeeds {
-    every (_, delay) in result {
+    every (name, delay) in result {
       delay.has_enough_planes(@graph)
-        and any loose in old @loose_delays { @has_plugged_in(delay, loose) }
+        and any loose in old @loose_delays { loose.name == name and @has_plugged_in(delay, loose) }
     }
   }
 

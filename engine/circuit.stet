@@ -26,12 +26,18 @@ pub type Circuit {
   pub readonly plan: RecordingPlan,
   pub readonly longest_delays: LongestDelays,
 }
-  claim @plan.loses_nothing(@graph)
+  claim @plan.loses_nothing(@graph) and @plan.only_taps(@delays)
 
 pub fn Circuit.new(patch: Patch, carryover: Carryover = Carryover {}) -> Circuit fails Problem {
   claim if succeeds {
     every name, module in patch.modules {
       builder.works_out(result.graph, result.outputs, name, module)
+    }
+  }
+
+  claim if succeeds {
+    every name, delay in result.delays {
+      builder.is_plugged_in(patch, result.graph, result.outputs, name, delay)
     }
   }
 

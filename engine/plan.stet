@@ -65,6 +65,17 @@ pub spec fn RecordingPlan.loses_nothing(self, graph: Graph) -> Bool {
     }
 }
 
+// Whether each tap is a part of one of these delays, and reads what was plugged into that.
+pub spec fn RecordingPlan.only_taps(self, delays: Map<Text, WholeDelay>) -> Bool {
+  (every tap in @taps {
+    @tracks.get(tap.track) is some(track)
+      and any _, delay in delays { is_part_of(tap, track.color, delay) }
+  })
+    and every id, tap in @slow_taps {
+      any _, delay in delays { is_channel_of(id, tap, delay) }
+    }
+}
+
 // Whether it's all of that delay or one plane of it, and its track records what was plugged in.
 spec fn is_part_of(tap: Tap, recorded: Channels, delay: WholeDelay) -> Bool {
   tap.lag == delay.lag
@@ -83,14 +94,7 @@ spec fn is_channel_of(id: Id, tap: SlowTap, delay: WholeDelay) -> Bool {
 // Has every channel of these delays' pictures recorded.
 pub fn RecordingPlan.new(graph: Graph, delays: Map<Text, WholeDelay>) -> RecordingPlan {
   proved require every _, delay in delays { delay.has_enough_planes(graph) }
-  claim result.loses_nothing(graph)
-  claim every tap in result.taps {
-    any _, delay in delays { is_part_of(tap, result.tracks[tap.track].color, delay) }
-  }
-
-  claim every id, tap in result.slow_taps {
-    any _, delay in delays { is_channel_of(id, tap, delay) }
-  }
+  claim result.loses_nothing(graph) and result.only_taps(delays)
 
   var moved = Set<Channels>()
   for _, delay in delays {
