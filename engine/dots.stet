@@ -113,15 +113,6 @@ pub proof fn lifting_changes_nothing(graph: Graph, stage: Stage, here: Dot, ther
   // By induction, since a signal's inputs come before it and are no faster than it is.
   prove every id in 0..graph.signals.size {
     if can_follow(stage, graph.signals[id].stage) { here.at(id) == there.at(id) }
-  } by {
-    node = graph.signals[id].node
-    prove every input: Id {
-      if node.reads(input) { here.at(input) == there.at(input) }
-    }
-
-    if not is_source(node) {
-      same_inputs_make_the_same(node, here, there, here.at(id), there.at(id))
-    }
   }
 }
 

@@ -252,12 +252,6 @@ fn History.add_to_tapes(edit self, edit recording: [Strip]) {
       at % tracks < track or recording[at] == (old recording)[at]
     }
 
-    invariant every done in 0..track {
-      @tapes[done].past.size > 0 and @tapes[done].bands == bands and every band in 0..bands {
-        @tapes[done].past[0][band] == (old recording)[band * tracks + done]
-      }
-    }
-
     tape.add(take_picture(edit recording, bands, tracks, track))
   }
 }

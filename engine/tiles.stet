@@ -30,25 +30,15 @@ inline fn multiply(a: Tile, b: Tile) -> Tile {
   even = of_u16(k => high_product((u16_at(a, k) <<% 8) | 1, u16_at(even_b, k)))
   odd = of_u16(k => high_product((u16_at(a, k) & 0xff00) | 1, u16_at(odd_b, k)))
 
-  // Each lane has the two factors that the lemma is about.
-  prove every k in 0..32 { u16_at(even, k) / 256 == a[2 * k] * b[2 * k] / 255 } by {
-    prove u16_at(even_b, k) == 257 * b[2 * k]
-    prove (u16_at(a, k) <<% 8) | 1 == 256 * a[2 * k] + 1
-    top_byte_is_product(a[2 * k], b[2 * k])
-  }
+  // That holds in the even dots' lanes.
+  prove every k in 0..32 { u16_at(even, k) / 256 == a[2 * k] * b[2 * k] / 255 }
 
-  // And so do the odd dots' lanes.
+  // And in the odd dots'.
   prove every k in 0..32 { u16_at(odd, k) / 256 == a[2 * k + 1] * b[2 * k + 1] / 255 } by {
-    prove u16_at(odd_b, k) == 257 * b[2 * k + 1]
     prove (u16_at(a, k) & 0xff00) | 1 == 256 * a[2 * k + 1] + 1
-    top_byte_is_product(a[2 * k + 1], b[2 * k + 1])
   }
 
   lanes.top_bytes(even, odd)
-}
-
-proof fn top_byte_is_product(a: u8, b: u8) {
-  claim (256 * a + 1) * (257 * b) / 65_536 / 256 == a * b / 255
 }
 
 // Fades from a, where the amount is 0, to b, where it's 255.

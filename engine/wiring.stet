@@ -151,7 +151,6 @@ proof fn names_keep_order(
   claim is_in_order(patch, in_order)
 
   prove every n in 0..names.size { in_order.has(names[n]) } by { prove sorted.has(n) }
-  prove every at in 0..in_order.size { not in_order[..at].has(in_order[at]) }
   prove every at in 0..sorted.size {
     every n in 0..names.size {
       if needs_now(patch, in_order[at], names[n]) { in_order[..at].has(names[n]) }
