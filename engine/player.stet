@@ -48,6 +48,7 @@ pub type Player {
     if trace.is_from(@circuit, @schedule) { trace.is_right(@circuit, @schedule) }
   }
 
+// Whether its history has each frame that it has drawn, and isn't recording another.
 pub spec fn Player.is_between_frames(self) -> Bool { @history.records(@circuit, @grid, false) }
 
 pub fn Player.new(take circuit: Circuit, width: Side, height: Side, limit: Int) -> Player

@@ -30,10 +30,10 @@ inline fn multiply(a: Tile, b: Tile) -> Tile {
   even = of_u16(k => high_product((u16_at(a, k) <<% 8) | 1, u16_at(even_b, k)))
   odd = of_u16(k => high_product((u16_at(a, k) & 0xff00) | 1, u16_at(odd_b, k)))
 
-  // That holds in the even dots' lanes.
+  // The top byte of each even dot's lane is its product.
   prove every k in 0..32 { u16_at(even, k) / 256 == a[2 * k] * b[2 * k] / 255 }
 
-  // And in the odd dots'.
+  // And so is that of each odd dot's.
   prove every k in 0..32 { u16_at(odd, k) / 256 == a[2 * k + 1] * b[2 * k + 1] / 255 } by {
     prove (u16_at(a, k) & 0xff00) | 1 == 256 * a[2 * k + 1] + 1
   }
