@@ -327,6 +327,7 @@ fn Builder.plug_in_delays(edit self) -> List<(Text, WholeDelay)> fails Problem {
   claim never fails :loop_without_delay(_)
 
   var delays = List<(Text, WholeDelay)>()
+  delays.reserve(@loose_delays.size)
   for LooseDelay { name, picture, output, lag, lens } in take @loose_delays.take() {
     delays.push((name, WholeDelay { picture: @read(picture), output, lag, lens }))
   }

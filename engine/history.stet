@@ -180,7 +180,7 @@ pub fn History.start_frame(edit self, plan: RecordingPlan) -> List<Strip> {
   proved require @has_tapes(plan, false)
   claim @has_tapes(plan, true) and result.size == @tapes.size * @bands
 
-  @leftovers.give_some_back(@growth(plan))
+  if not @leftovers.is_empty() { @leftovers.give_some_back(@growth(plan)) }
   @take_blanks(plan)
 }
 

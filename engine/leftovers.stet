@@ -19,6 +19,10 @@ pub type Leftovers {
 
 pub fn Leftovers.new() -> Leftovers { Leftovers {} }
 
+pub fn Leftovers.is_empty(self) -> Bool {
+  @recorded.is_empty() and @held.is_empty() and @rows.is_empty()
+}
+
 pub fn Leftovers.add_recorded(edit self, take clips: List<Clip>) {
   pile_up(clips, edit @recorded, edit @rows)
 }
